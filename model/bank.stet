@@ -3,6 +3,7 @@
 // Oscillators run freely between notes, so the bank only does work when a note sounds. A phase is
 // in beats, from -0.5 to 0.5, and is 0 on the beat. A rate is in beats per millisecond.
 
+import masks
 import ./oscillator { Oscillator, Period }
 
 const width = 16
@@ -17,6 +18,10 @@ const homing_per_ms: F32 = 0.000_05
 
 // How quickly a pulse loses its appeal as it gets further from the preferred tempo.
 const choosiness: F32 = 1.5
+
+// Two oscillators agree if their tempos are within 5%, and their beats within 15% of a beat.
+const rate_tolerance: F32 = 0.05
+const phase_tolerance: F32 = 0.15
 
 type Lanes = [F32; width]
 
@@ -106,4 +111,127 @@ pub simd fn Bank.hear(edit self, nudge: Nudge) {
 // resonance curve, 1 / (1 + choosiness * (speed + 1 / speed - 2)), which peaks at a speed of 1.
 inline fn appeal(speed: F32) -> F32 {
   speed.sqrt() / (speed + choosiness * (speed - 1.0) * (speed - 1.0))
+}
+
+// The oscillators that agree with one of them, the center, merged into a single pulse.
+pub data Group {
+  center: Size,
+  size: Size,
+  // The member with the highest score, and that score. So a crowd counts for no more than its best.
+  strongest: Size,
+  score: F32,
+  // These are the members' averages, in which those with high scores count for most.
+  phase: F32,
+  rate: F32,
+}
+
+pub fn Bank.score(self, lane: Size) -> F32 { @rows[lane / width].score[lane % width] }
+
+fn Bank.phase_and_rate(self, lane: Size) -> (F32, F32) {
+  (@rows[lane / width].phase[lane % width], @rows[lane / width].rate[lane % width])
+}
+
+// A lane with no oscillator has a rate of 0, so it never agrees with one.
+inline fn agrees(phase_offset: F32, rate_offset: F32, center_rate: F32) -> Bool {
+  (phase_offset.abs() < phase_tolerance) & (rate_offset.abs() < rate_tolerance * center_rate)
+}
+
+pub simd fn Bank.merge(self, center: Size) -> Group {
+  (center_phase, center_rate) = @phase_and_rate(center)
+
+  // Phases wrap around, so it's the offsets from the center that are averaged.
+  var votes: Lanes = [0.0; width], phases: Lanes = [0.0; width], rates: Lanes = [0.0; width]
+  var best: Lanes = [0.0; width], best_at = [u32(0); width], sizes = [u32(0); width]
+  for at, row in @rows {
+    first_lane = u32(at * width)
+    for k in 0..width {
+      phase_offset = wrapped(row.phase[k] - center_phase)
+      rate_offset = row.rate[k] - center_rate
+      is_member = agrees(phase_offset, rate_offset, center_rate)
+      score = if is_member { row.score[k] } else { 0.0 }
+      vote = (score * score) * (score * score)
+      votes[k] += vote
+      phases[k] += vote * phase_offset
+      rates[k] += vote * rate_offset
+      sizes[k] = sizes[k] +% u32(is_member)
+      best_at[k] = if score > best[k] { first_lane } else { best_at[k] }
+      best[k] = greater(score, best[k])
+    }
+  }
+
+  var strongest = center, score = @score(center), size: Size = 0
+  for k in 0..width {
+    size += sizes[k]
+    if best[k] > score { (strongest, score) = (Int(best_at[k]) + k, best[k]) }
+  }
+
+  // With no evidence at all, the group is where its center is.
+  all_votes = total(votes)
+  share = if all_votes > F32.smallest_normal() { 1.0 / all_votes } else { 0.0 }
+  phase = wrapped(center_phase + total(phases) * share)
+  Group { center, size, strongest, score, phase, rate: center_rate + total(rates) * share }
+}
+
+inline fn total(lanes: Lanes) -> F32 {
+  var quarters = [F32(0); 4]
+  for k in 0..4 {
+    quarters[k] = (lanes[k] + lanes[k + 4]) + (lanes[k + 8] + lanes[k + 12])
+  }
+
+  (quarters[0] + quarters[2]) + (quarters[1] + quarters[3])
+}
+
+// Replaces the list's items with the lanes whose scores are over the bar, in order.
+pub simd fn Bank.find_above(self, bar: F32, edit lanes: List<Size>) {
+  lanes.clear()
+  for at, row in @rows {
+    var above = u64(masks.bitmask_x16(k => row.score[k] > bar))
+    while above != 0 {
+      lanes.push(at * width + masks.first_set_bit(above))
+      above = masks.clear_first_set_bit(above)
+    }
+  }
+}
+
+// Returns the first lane with the highest score, or none if no oscillator has any evidence.
+pub simd fn Bank.strongest(self) -> Size? {
+  var best: Lanes = [0.0; width]
+  for row in @rows {
+    for k in 0..width { best[k] = greater(row.score[k], best[k]) }
+  }
+
+  var top: F32 = 0.0
+  for k in 0..width { top = greater(best[k], top) }
+  if top == 0.0 { return none }
+
+  for at, row in @rows {
+    found = u64(masks.bitmask_x16(k => row.score[k] == top))
+    if found != 0 { return at * width + masks.first_set_bit(found) }
+  }
+
+  panic("some lane has the top score")
+}
+
+// Empties the lanes of a group's oscillators, and returns those lanes. Taking groups out of a copy
+// of the bank, one after another, puts no oscillator in two of them.
+pub simd fn Bank.remove_group(edit self, center: Size) -> List<Size> {
+  (center_phase, center_rate) = @phase_and_rate(center)
+  var lanes = List<Size>()
+  for at in 0..@rows.size {
+    edit row = @rows[at]
+    var members = u64(masks.bitmask_x16(k => {
+      agrees(wrapped(row.phase[k] - center_phase), row.rate[k] - center_rate, center_rate)
+    }))
+
+    while members != 0 {
+      k = masks.first_set_bit(members)
+      row.rate[k] = 0.0
+      row.home_rate[k] = 0.0
+      row.score[k] = 0.0
+      lanes.push(at * width + k)
+      members = masks.clear_first_set_bit(members)
+    }
+  }
+
+  lanes
 }

@@ -96,3 +96,87 @@ test "a willing oscillator takes up a new tempo, and a stubborn one doesn't" {
 test "a drum roll can't bring an oscillator to a halt" {
   expect (1.0 / after_gaps(1.0, List.filled(2000, F32(5.0))).rate).is_near(750.0, 0.01)
 }
+
+// How far one phase is past another, the short way round.
+fn phase_offset(phase: F32, from: F32) -> F32 {
+  offset = phase - from
+  if offset > 0.5 { offset - 1.0 } else if offset < -0.5 { offset + 1.0 } else { offset }
+}
+
+fn lanes_where(plain: [Single], passes: fn(Single) -> Bool) -> List<Size> {
+  var lanes = List<Size>()
+  for lane, single in plain {
+    if passes(single) { lanes.push(lane) }
+  }
+
+  lanes
+}
+
+fn plain_members(plain: [Single], center: Single) -> List<Size> {
+  lanes_where(plain, single => {
+    phase_offset(single.phase, center.phase).abs() < 0.15
+      and (single.rate - center.rate).abs() < 0.05 * center.rate
+  })
+}
+
+test "a group is the weighted average of the oscillators that agree" (count: u8, seed: Int) {
+  (bank, plain) = after_random_notes(Int(count) + 1, seed)
+  center = seed.floor_mod(plain.size)
+  members = plain_members(plain, plain[center])
+  group = bank.merge(center)
+  expect group.size == members.size and members.has(group.strongest)
+  expect group.score == plain[group.strongest].score
+  expect members.all(lane => plain[lane].score <= group.score)
+
+  var votes = 0.0, phase = 0.0, rate = 0.0
+  for lane in members {
+    vote = F64(plain[lane].score).powi(4)
+    votes += vote
+    phase += vote * F64(phase_offset(plain[lane].phase, group.phase))
+    rate += vote * F64(plain[lane].rate)
+  }
+
+  if votes > 1e-30 {
+    expect (phase / votes).is_near(0.0, 1e-5)
+    expect (rate / votes / F64(group.rate)).is_near(1.0, 1e-5)
+  } else if votes == 0.0 {
+    expect group.phase == plain[center].phase and group.rate == plain[center].rate
+  }
+}
+
+test "oscillators on either side of the half beat merge there, and not on the beat" {
+  var bank = Bank.new(
+    [0.46, 0.54].map(phase => Oscillator { period_ms: 500.0, willingness: 0.5, phase }),
+    550.0,
+  )
+  bank.rows[0].score[0] = 1.0
+  bank.rows[0].score[1] = 1.0
+  group = bank.merge(0)
+  expect group.size == 2 and group.phase.abs().is_near(0.5, 1e-6)
+}
+
+test "the searches find the lanes that a plain search does" (count: u8, seed: Int) {
+  (bank, plain) = after_random_notes(Int(count) + 1, seed)
+  bar = plain[seed.floor_mod(plain.size)].score
+  var above: List<Size> = [7]
+  bank.find_above(bar, edit above)
+  expect above == lanes_where(plain, single => single.score > bar)
+
+  top = plain.map(single => single.score).max() else panic("there's an oscillator")
+  expect bank.strongest() == lanes_where(plain, single => single.score == top and top > 0.0).first()
+}
+
+test "a removed group's oscillators are in no later group" (count: u8, seed: Int) {
+  (start, plain) = after_random_notes(count, seed)
+  var bank = start, taken = List<Size>()
+  while bank.strongest() is some(center) {
+    size = bank.merge(center).size
+    members = bank.remove_group(center)
+    expect members == plain_members(plain, plain[center]).filter(lane => not taken.has(lane))
+    expect members.size == size
+    taken.extend(members)
+  }
+
+  expect taken.size <= count
+    and lanes_where(plain, single => single.score > 0.0).all(lane => taken.has(lane))
+}
