@@ -1,0 +1,53 @@
+// Decides when a rival has been ahead of the leading pulse for long enough to take its place.
+//
+// Each note is a round. Every oscillator has its own clock, so two rivals that are both ahead don't
+// restart each other's, and can't add their times together either.
+
+must only panic explicitly
+
+// An oscillator that's ahead of the leading pulse.
+pub data Challenger { lane: Size, score: F32 }
+
+pub data Win { lane: Size, ahead_since: Int }
+
+// A streak is alive only if it reached the latest round, so a round doesn't have to visit the many
+// oscillators that are behind.
+type Streak { since: Int, last_round: Size }
+
+pub type Contest { pub readonly hold_ms: Int, round: Size, streaks: List<Streak> }
+  claim every streak in @streaks { streak.last_round <= @round }
+
+pub fn Contest.new(lanes: Size, hold_ms: Int) -> Contest {
+  claim result.hold_ms == hold_ms
+  claim every lane: Size { result.ahead_since(lane) is none }
+
+  Contest { hold_ms, round: 1, streaks: List.filled(lanes, Streak { since: 0, last_round: 0 }) }
+}
+
+// If the oscillator is ahead, returns the time since which it has been ahead in every round.
+pub fn Contest.ahead_since(self, lane: Size) -> Int? {
+  streak = try @streaks.get(lane)
+  if streak.last_round == @round { streak.since } else { none }
+}
+
+// Records who is ahead at a note, and returns the strongest of those that have stayed ahead for
+// long enough. A win stops every clock, since nobody has been ahead of the new leader yet.
+pub fn Contest.judge(edit self, time: Int, ahead: [Challenger]) -> Win? {
+  require every challenger in ahead { challenger.lane < @streaks.size }
+
+  var winner: Win? = none, best: F32 = 0.0
+  for challenger in ahead {
+    edit streak = @streaks[challenger.lane]
+    if streak.last_round < @round { streak.since = time }
+    streak.last_round = @round + 1
+
+    has_stayed = i128(time) - streak.since >= @hold_ms
+    if has_stayed and (winner is none or challenger.score > best) {
+      winner = Win { lane: challenger.lane, ahead_since: streak.since }
+      best = challenger.score
+    }
+  }
+
+  @round += if winner is none { 1 } else { 2 }
+  winner
+}
