@@ -1,11 +1,188 @@
 // Hears a beat as the music unfolds, by letting hundreds of adaptive oscillators fall into step
-// with its notes.
+// with its notes. All times are whole milliseconds, on the caller's clock.
 
 pub module
 
+import ./model/bank { Bank, Group, Nudge }
+import ./model/contest { Challenger, Contest }
 import ./model/oscillator
-
-pub type Fraction = oscillator.Fraction
 
 pub type Oscillator = oscillator.Oscillator
 pub type Period = oscillator.Period
+pub type Fraction = oscillator.Fraction
+
+// Returns oscillators whose periods go from the first to the last by equal ratios, with willingness
+// and phase scattered evenly among them.
+pub fn spread(count: Size, first_ms: Period, last_ms: Period) -> List<Oscillator> {
+  oscillator.spread(count, first_ms, last_ms)
+}
+
+pub type Span = Int where it >= 0
+pub type HalfLife = Int where it >= 1
+
+const usual_oscillators = oscillator.spread(512, 250.0, 1500.0)
+
+pub data Settings {
+  // How long a rival has to stay ahead before it takes the lead.
+  hold_ms: Span = 1500,
+  // How long the model listens before it picks its first pulse.
+  warm_up_ms: Span = 2000,
+  // A note counts for half as much after this long.
+  memory_ms: HalfLife = 3000,
+  // Of two pulses that fit the notes equally well, the one nearer to this period wins.
+  preferred_period_ms: Period = 550.0,
+  oscillators: List<Oscillator> = usual_oscillators,
+}
+
+// A strength can be on any scale, such as MIDI's velocities, since it's only compared with recent
+// ones. A note of strength 0 is silent.
+pub data Note { time_ms: Int, strength: F64 = 1.0 }
+
+// This is 285,000 years, and leaves room in an Int for the beats around a note.
+const max_time_ms = 1 << 53
+
+pub type NoteProblem = out_of_order | time_out_of_range | bad_strength
+pub data BadNote { note: Note, problem: NoteProblem }
+
+BadNote is Shown {
+  fn text(self) -> Text {
+    reason = match @problem {
+      :out_of_order => "is earlier than the note before it"
+      :time_out_of_range => "is more than 2^53 ms from 0"
+      :bad_strength => "has the strength {@note.strength}, which is negative or isn't finite"
+    }
+
+    "the note at {@note.time_ms} ms {reason}"
+  }
+}
+
+// One way of hearing the beat, shared by oscillators that agree.
+pub data Pulse {
+  period_ms: F64,
+  // The time of the beat that's nearest to the latest note.
+  beat_ms: Int,
+  // How well it fits the recent notes. This is only for comparing pulses at one moment.
+  score: F64,
+  oscillators: Size,
+}
+
+// A rival that stays ahead takes the lead at the first note from ahead_since_ms + hold_ms on.
+pub data Rival { pulse: Pulse, ahead_since_ms: Int? }
+
+// A change of mind. Both pulses are as they were at that moment.
+pub data Change { time_ms: Int, ahead_since_ms: Int, from: Pulse, to: Pulse }
+
+// The model of one listener, who hears notes one at a time.
+pub type Tracker {
+  // Every change of the leading pulse so far.
+  pub readonly changes: List<Change> = [],
+  bank: Bank,
+  contest: Contest,
+  warm_up_ms: Span,
+  memory_ms: HalfLife,
+  // These are about notes that sounded, and are 0 until one has.
+  has_heard: Bool = false,
+  now_ms: Int = 0,
+  listening_since_ms: Int = 0,
+  loudest: F64 = 0.0,
+  leading: Group? = none,
+  // These are only kept to save allocating them at each note.
+  lanes_ahead: List<Size> = [],
+  challengers: List<Challenger> = [],
+}
+
+pub fn Tracker.new(settings: Settings = Settings {}) -> Tracker {
+  Tracker {
+    bank: Bank.new(settings.oscillators, settings.preferred_period_ms),
+    contest: Contest.new(settings.oscillators.size, settings.hold_ms),
+    warm_up_ms: settings.warm_up_ms,
+    memory_ms: settings.memory_ms,
+  }
+}
+
+// Hears the next note. The notes of a chord can have the same time.
+pub fn Tracker.hear(edit self, note: Note) fails BadNote {
+  if @problem_with(note) is some(problem) { fail BadNote { note, problem } }
+  if note.strength == 0.0 { return }
+
+  @nudge_oscillators(note)
+  @leading = @choose_leader()
+}
+
+fn Tracker.problem_with(self, note: Note) -> NoteProblem? {
+  if not (-max_time_ms <= note.time_ms <= max_time_ms) { return :time_out_of_range }
+  if @has_heard and note.time_ms < @now_ms { return :out_of_order }
+  if not note.strength.is_finite() or note.strength < 0.0 { return :bad_strength }
+  none
+}
+
+fn Tracker.nudge_oscillators(edit self, note: Note) {
+  gap_ms = if @has_heard { note.time_ms - @now_ms } else { 0 }
+
+  // A stray note long before the music shouldn't use up the warm-up.
+  if not @has_heard or gap_ms > @memory_ms { @listening_since_ms = note.time_ms }
+  @has_heard = true
+  @now_ms = note.time_ms
+
+  // Cubing the loudness lets an accent stand out from the notes around it.
+  retained = (-F64(gap_ms) / F64(@memory_ms)).exp2()
+  @loudest = max(@loudest * retained, note.strength)
+  loudness = F32(note.strength / @loudest)
+  weight = loudness * loudness * loudness
+  @bank.hear(Nudge { gap_ms: F32(gap_ms), retained: F32(retained), weight })
+}
+
+fn Tracker.choose_leader(edit self) -> Group? {
+  before = @leading else {
+    if @now_ms - @listening_since_ms < @warm_up_ms { return none }
+    return @bank.merge(try @bank.strongest())
+  }
+
+  // The leader gathers around its own best oscillator, and so follows the music as it bends.
+  incumbent = @bank.merge(before.strongest)
+  @bank.find_above(incumbent.score, edit @lanes_ahead)
+  @challengers.clear()
+  for lane in @lanes_ahead {
+    @challengers.push(Challenger { lane, score: @bank.score(lane) })
+  }
+
+  win = @contest.judge(@now_ms, @challengers) else return incumbent
+
+  successor = @bank.merge(win.lane)
+  @changes.push(Change {
+    time_ms: @now_ms,
+    ahead_since_ms: win.ahead_since,
+    from: pulse_of(incumbent, @now_ms),
+    to: pulse_of(successor, @now_ms),
+  })
+
+  successor
+}
+
+// Returns the leading pulse, or none during the warm-up.
+pub fn Tracker.leader(self) -> Pulse? { pulse_of(try @leading, @now_ms) }
+
+// Returns at most this many other pulses, strongest first. No oscillator is in two pulses.
+pub fn Tracker.rivals(self, count: Size = 3) -> List<Rival> {
+  var rest = copy @bank, rivals = List<Rival>()
+  if @leading is some(leader) { _ = rest.remove_group(leader.center) }
+  while rivals.size < count and rest.strongest() is some(center) {
+    pulse = pulse_of(rest.merge(center), @now_ms)
+    members = rest.remove_group(center)
+    ahead_since_ms = members.filter_map(lane => @contest.ahead_since(lane)).min()
+    rivals.push(Rival { pulse, ahead_since_ms })
+  }
+
+  rivals
+}
+
+fn pulse_of(group: Group, now_ms: Int) -> Pulse {
+  period_ms = 1.0 / F64(group.rate)
+  since_beat_ms = (F64(group.phase) * period_ms).round().to_int() else panic("a period is finite")
+  Pulse {
+    period_ms,
+    beat_ms: now_ms - since_beat_ms,
+    score: F64(group.score),
+    oscillators: group.size,
+  }
+}

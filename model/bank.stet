@@ -31,9 +31,7 @@ type Row {
   rate: Lanes = [0.0; width],
   home_rate: Lanes = [0.0; width],
   willingness: Lanes = [0.0; width],
-  // How much of the recent notes' weight fell on this oscillator's beats.
-  evidence: Lanes = [0.0; width],
-  // The evidence, adjusted for tempo so that oscillators can be compared.
+  // How much of the recent notes' weight fell on this oscillator's beats, adjusted for its tempo.
   score: Lanes = [0.0; width],
 }
 
@@ -43,7 +41,7 @@ pub type Bank { rows: List<Row>, preferred_ms: F32 }
 pub data Nudge {
   // The time since the last note.
   gap_ms: F32,
-  // The share of the evidence that's still remembered after that gap.
+  // The share of a score that's still remembered after that gap.
   retained: F32,
   // From 0 to 1.
   weight: F32,
@@ -97,16 +95,16 @@ pub simd fn Bank.hear(edit self, nudge: Nudge) {
       new_rate = lesser(greater(bent, home_rate * F32(2.0 / 3.0)), home_rate * 1.5)
       row.rate[k] = new_rate
 
-      evidence = row.evidence[k] * retained + fit
-      row.evidence[k] = evidence
-      row.score[k] = evidence * appeal(new_rate * preferred_ms)
+      // Each note is valued at the tempo of its own time. If the whole score were valued at the
+      // latest one, an oscillator could gain by lagging as the music left the preferred tempo.
+      row.score[k] = row.score[k] * retained + fit * appeal(new_rate * preferred_ms)
     }
   }
 }
 
-// What evidence is worth at a speed, which is a multiple of the preferred tempo.
+// What a note is worth at a speed, which is a multiple of the preferred tempo.
 //
-// A pulse that's twice as fast catches every note that the slower one does, so the evidence is
+// A pulse that's twice as fast catches every note that the slower one does, so its worth is
 // divided by the root of the speed, to charge it for its empty beats. That's multiplied by a
 // resonance curve, 1 / (1 + choosiness * (speed + 1 / speed - 2)), which peaks at a speed of 1.
 inline fn appeal(speed: F32) -> F32 {

@@ -2,7 +2,7 @@ import random
 import ./oscillator { spread }
 
 // The plain version: one oscillator at a time, with no rows and no spare lanes.
-data Single { phase: F32, rate: F32, home: F32, willingness: F32, evidence: F32, score: F32 }
+data Single { phase: F32, rate: F32, home: F32, willingness: F32, score: F32 }
 
 fn plain_bank(oscillators: [Oscillator]) -> List<Single> {
   oscillators.map(each => {
@@ -12,7 +12,6 @@ fn plain_bank(oscillators: [Oscillator]) -> List<Single> {
       rate,
       home: rate,
       willingness: F32(each.willingness),
-      evidence: 0.0,
       score: 0.0,
     }
   })
@@ -30,9 +29,9 @@ fn Single.hear(edit self, nudge: Nudge) {
   @rate = @rate * (1.0 - (0.02 + 1.3 * @willingness) * pull) + drift
   @rate = @rate.clamp(@home * F32(2.0 / 3.0), @home * 1.5)
 
-  @evidence = @evidence * nudge.retained + fit
   speed = @rate * 550.0
-  @score = @evidence * (speed.sqrt() / (speed + 1.5 * (speed - 1.0) * (speed - 1.0)))
+  @score =
+    @score * nudge.retained + fit * (speed.sqrt() / (speed + 1.5 * (speed - 1.0) * (speed - 1.0)))
 }
 
 fn Bank.single(self, lane: Size) -> Single {
@@ -43,7 +42,6 @@ fn Bank.single(self, lane: Size) -> Single {
     rate: row.rate[k],
     home: row.home_rate[k],
     willingness: row.willingness[k],
-    evidence: row.evidence[k],
     score: row.score[k],
   }
 }
@@ -84,7 +82,7 @@ test "a late note slows an oscillator, and an early one hurries it" {
 
 test "a note that's halfway between beats pulls nothing, and is no evidence" {
   offbeat = after_gaps(1.0, [250.0])
-  expect offbeat.rate == offbeat.home and offbeat.evidence == 0.0
+  expect offbeat.rate == offbeat.home and offbeat.score == 0.0
 }
 
 test "a willing oscillator takes up a new tempo, and a stubborn one doesn't" {
