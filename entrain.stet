@@ -6,6 +6,7 @@ pub module
 import ./model/bank { Bank, Group, Nudge }
 import ./model/contest { Challenger, Contest }
 import ./model/oscillator
+import ./model/taps { Taps, whole_ms }
 
 pub type Oscillator = oscillator.Oscillator
 pub type Period = oscillator.Period
@@ -19,6 +20,7 @@ pub fn spread(count: Size, first_ms: Period, last_ms: Period) -> List<Oscillator
 
 pub type Span = Int where it >= 0
 pub type HalfLife = Int where it >= 1
+pub type Beats = Size where it >= 1
 
 const usual_oscillators = oscillator.spread(512, 250.0, 1500.0)
 
@@ -31,6 +33,8 @@ pub data Settings {
   memory_ms: HalfLife = 3000,
   // Of two pulses that fit the notes equally well, the one nearer to this period wins.
   preferred_period_ms: Period = 550.0,
+  // How many beats the tapping goes on for after a note, if no other note comes.
+  coast_beats: Beats = 8,
   oscillators: List<Oscillator> = usual_oscillators,
 }
 
@@ -78,8 +82,10 @@ pub type Tracker {
   pub readonly changes: List<Change> = [],
   bank: Bank,
   contest: Contest,
+  tapped: Taps = Taps.new(),
   warm_up_ms: Span,
   memory_ms: HalfLife,
+  coast_beats: Beats,
   // These are about notes that sounded, and are 0 until one has.
   has_heard: Bool = false,
   now_ms: Int = 0,
@@ -97,6 +103,7 @@ pub fn Tracker.new(settings: Settings = Settings {}) -> Tracker {
     contest: Contest.new(settings.oscillators.size, settings.hold_ms),
     warm_up_ms: settings.warm_up_ms,
     memory_ms: settings.memory_ms,
+    coast_beats: settings.coast_beats,
   }
 }
 
@@ -106,7 +113,18 @@ pub fn Tracker.hear(edit self, note: Note) fails BadNote {
   if note.strength == 0.0 { return }
 
   @nudge_oscillators(note)
-  @leading = @choose_leader()
+  leader = @choose_leader() else return
+  @leading = leader
+  @tapped.replan(note.time_ms, F64(leader.phase), 1.0 / F64(leader.rate), @coast_beats)
+}
+
+// Returns every predicted tap. Those up to the latest note are final. The rest are a forecast, in
+// which the next note can change the taps that come after it.
+pub fn Tracker.taps(self) -> [Int] { @tapped.times }
+
+// Returns the first predicted tap after a time, such as the present.
+pub fn Tracker.next_tap(self, after_ms: Int) -> Int? {
+  try @tapped.times.get(@tapped.times.partition_point(tap => tap <= after_ms))
 }
 
 fn Tracker.problem_with(self, note: Note) -> NoteProblem? {
@@ -178,10 +196,9 @@ pub fn Tracker.rivals(self, count: Size = 3) -> List<Rival> {
 
 fn pulse_of(group: Group, now_ms: Int) -> Pulse {
   period_ms = 1.0 / F64(group.rate)
-  since_beat_ms = (F64(group.phase) * period_ms).round().to_int() else panic("a period is finite")
   Pulse {
     period_ms,
-    beat_ms: now_ms - since_beat_ms,
+    beat_ms: now_ms - whole_ms(F64(group.phase) * period_ms),
     score: F64(group.score),
     oscillators: group.size,
   }

@@ -1,0 +1,30 @@
+// Returns the taps after a note on the beat at 0, and then a second note.
+fn replanned(now_ms: Int, phase: F64, period_ms: F64) -> List<Int> {
+  var taps = Taps.new()
+  taps.replan(0, 0.0, 500.0, 3)
+  taps.replan(now_ms, phase, period_ms, 2)
+  taps.times
+}
+
+test "rounding doesn't build up over a plan" {
+  var taps = Taps.new()
+  taps.replan(0, 0.0, 333.4, 5)
+  expect taps.times == [333, 667, 1000, 1334, 1667]
+}
+
+test "a note moves the taps after it, and keeps one at its own time" {
+  expect replanned(480, -0.02, 490.0) == [490, 980, 1470]
+  expect replanned(500, 0.0, 600.0) == [500, 1100, 1700]
+}
+
+test "a beat that's pulled back isn't tapped twice" {
+  expect replanned(520, -0.01, 500.0) == [500, 1025, 1525]
+}
+
+test "a beat that's pulled into the past isn't lost" {
+  expect replanned(490, 0.01, 500.0) == [491, 985, 1485]
+}
+
+test "a beat that wasn't expected isn't tapped after the fact" {
+  expect replanned(300, 0.0, 500.0) == [800, 1300]
+}

@@ -1,0 +1,82 @@
+// The taps that a tracker predicts.
+
+import entrain { Note, Settings, Tracker }
+import ./music { after, drum, metronome, restless }
+
+fn small_bank() -> Settings { Settings { oscillators: entrain.spread(100, 250.0, 1500.0) } }
+
+test "a metronome is tapped on every click after the warm-up, and for eight more" {
+  tracker = after(metronome(0, 500, 20))
+  expect tracker.taps().size == 15 + 8
+  for at, tap in tracker.taps() { expect (tap - (2500 + 500 * at)).abs() <= 10 }
+}
+
+test "tapping goes on through a rest, stops in a long silence, and starts again" {
+  notes = metronome(0, 500, 20) + metronome(11_000, 500, 4) + metronome(100_130, 500, 20)
+  tracker = after(notes)
+  expect tracker.taps().count(tap => 9700 < tap < 10_800) == 2
+  expect tracker.taps().count(tap => 12_700 < tap <= 100_130) == 8
+  expect ((tracker.next_tap(108_000) else 0) - 108_130).abs() <= 5
+}
+
+test "a syncopated rhythm is tapped on its beats, even those with no note" {
+  tracker = after(drum(0, 130, "X..xX.x...x.X.x.", 12))
+  taps = tracker.taps().filter(tap => 8200 < tap < 24_700)
+  expect taps.size == 32
+  for at, tap in taps { expect (tap - (16 + at) * 520).abs() <= 25 }
+}
+
+test "the next tap is the first one after the time that's asked about" {
+  tracker = after(metronome(0, 500, 9), Settings { coast_beats: 1 })
+  taps = tracker.taps()
+  expect tracker.next_tap(taps[0] - 1) == taps[0] and tracker.next_tap(taps[0]) == taps[1]
+  expect tracker.next_tap(4600) is none and Tracker.new().next_tap(0) is none
+}
+
+test "however the music goes on, the taps up to then are the same" (seed: Int, cut: u8) {
+  notes = restless(seed)
+  heard = Int(cut) % notes.size
+  cut_ms = notes[heard].time_ms
+  whole = after(notes, small_bank())
+  part = after(notes[..heard], small_bank())
+  expect whole.taps().filter(tap => tap <= cut_ms) == part.taps().filter(tap => tap <= cut_ms)
+  expect whole.changes.filter(change => change.time_ms < cut_ms)
+    == part.changes.filter(change => change.time_ms < cut_ms)
+}
+
+test "no two taps are too close for a hand" (seed: Int) {
+  tracker = after(restless(seed), Settings { ..small_bank(), hold_ms: 0 })
+  taps = tracker.taps()
+
+  // This is half of the shortest period that an oscillator can bend to.
+  for at in 1..taps.size { expect taps[at] - taps[at - 1] >= 83 }
+}
+
+test "the earliest and latest times, and the weakest and strongest notes, are safe" {
+  limit_ms = 1 << 53
+  strength = each(5e-324, 1.0, F64.max_value())
+  early = metronome(-limit_ms, 500, 9).map(note => Note { ..note, strength })
+  tracker = after(early + metronome(limit_ms - 10_000, 500, 21))
+  expect ((tracker.next_tap(-limit_ms + 4100) else 0) - (-limit_ms + 4500)).abs() <= 5
+  expect ((tracker.next_tap(limit_ms + 100) else 0) - (limit_ms + 500)).abs() <= 5
+}
+
+test "any settings and any notes give a finite pulse and rising taps" (
+  oscillators: List<entrain.Oscillator>,
+  hold_ms: entrain.Span,
+  memory_ms: entrain.HalfLife,
+  preferred_period_ms: entrain.Period,
+  steps: List<(u32, F64)>,
+) {
+  settings = Settings { oscillators, hold_ms, memory_ms, preferred_period_ms, warm_up_ms: 0 }
+  var tracker = Tracker.new(settings), time_ms = 0
+  for (gap_ms, strength) in steps {
+    time_ms += gap_ms
+    tracker.hear(Note { time_ms, strength }) catch e { expect e.problem == :bad_strength }
+    if tracker.leader() is some(pulse) { expect pulse.period_ms > 6.0 and pulse.score.is_finite() }
+  }
+
+  taps = tracker.taps()
+  for at in 1..taps.size { expect taps[at - 1] < taps[at] }
+  expect tracker.rivals().all(rival => rival.pulse.period_ms.is_finite())
+}
