@@ -5,9 +5,12 @@ pub module
 
 import ./model/bank { Bank, Group, Nudge }
 import ./model/contest { Challenger, Contest }
+import ./model/matching
 import ./model/oscillator
 import ./model/taps { Taps, whole_ms }
 
+pub type Agreement = matching.Agreement
+pub type Pair = matching.Pair
 pub type Oscillator = oscillator.Oscillator
 pub type Period = oscillator.Period
 pub type Fraction = oscillator.Fraction
@@ -202,4 +205,45 @@ fn pulse_of(group: Group, now_ms: Int) -> Pulse {
     score: F64(group.score),
     oscillators: group.size,
   }
+}
+
+// This is the usual window in studies of beat tracking.
+const usual_tolerance_ms = 70
+
+pub type Tapper = model | listener(Size)
+
+// The tap at this position in a list isn't later than the one before it. Positions and listeners
+// count from 0.
+pub data TapOutOfOrder { tapper: Tapper, position: Size }
+
+TapOutOfOrder is Shown {
+  fn text(self) -> Text {
+    whose = match @tapper {
+      :model => "the prediction"
+      :listener(index) => "listener {index}"
+    }
+
+    "tap {@position} of {whose} isn't later than the tap before it"
+  }
+}
+
+// Says how well predicted taps match each listener's. Two taps can match if they're at most the
+// tolerance apart, and as many are matched as can be without using any twice.
+pub fn compare(
+  predicted: [Int],
+  listeners: [List<Int>],
+  tolerance_ms: Span = usual_tolerance_ms,
+) -> List<Agreement> fails TapOutOfOrder {
+  check_order(predicted, :model)
+  var agreements = List<Agreement>()
+  for index, human in listeners {
+    check_order(human, :listener(index))
+    agreements.push(matching.agreement(predicted, human, tolerance_ms))
+  }
+
+  agreements
+}
+
+fn check_order(taps: [Int], tapper: Tapper) fails TapOutOfOrder {
+  if matching.first_out_of_order(taps) is some(position) { fail TapOutOfOrder { tapper, position } }
 }

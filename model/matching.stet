@@ -1,0 +1,92 @@
+// Compares predicted taps with a listener's.
+
+pub data Pair { predicted_ms: Int, human_ms: Int }
+
+// Each share is from 0 to 1, and is 0 if no taps matched.
+pub data Agreement {
+  pairs: List<Pair>,
+  // The share of the predicted taps that the listener made.
+  precision: F64,
+  // The share of the listener's taps that were predicted.
+  recall: F64,
+  // The harmonic mean of those two.
+  f_measure: F64,
+  // This is negative if the listener tends to tap before the model, and none if no taps matched.
+  mean_asynchrony_ms: F64?,
+}
+
+// Returns the position of the first tap that isn't later than the one before it.
+pub fn first_out_of_order(taps: [Int]) -> Size? {
+  for at in 1..taps.size {
+    if taps[at] <= taps[at - 1] { return at }
+  }
+
+  none
+}
+
+// Both lists have to be strictly increasing.
+pub fn agreement(predicted: [Int], human: [Int], tolerance_ms: Int) -> Agreement {
+  pairs = pair_up(predicted, human, tolerance_ms)
+  if pairs.is_empty() {
+    return Agreement {
+      pairs,
+      precision: 0.0,
+      recall: 0.0,
+      f_measure: 0.0,
+      mean_asynchrony_ms: none,
+    }
+  }
+
+  matched = F64(pairs.size)
+  asynchrony_ms = pairs.sum(pair => F64(i128(pair.human_ms) - pair.predicted_ms))
+  Agreement {
+    pairs,
+    precision: matched / F64(predicted.size),
+    recall: matched / F64(human.size),
+    f_measure: 2.0 * matched / F64(predicted.size + human.size),
+    mean_asynchrony_ms: asynchrony_ms / matched,
+  }
+}
+
+// Makes as many pairs as there can be, by always pairing the earliest taps that are close enough.
+fn pair_up(predicted: [Int], human: [Int], tolerance_ms: Int) -> List<Pair> {
+  var pairs = List<Pair>(), p: Size = 0, h: Size = 0
+  while p < predicted.size and h < human.size {
+    if distance(predicted[p], human[h]) > tolerance_ms {
+      if predicted[p] < human[h] { p += 1 } else { h += 1 }
+    } else if should_give_way(human, h, predicted, p, tolerance_ms) {
+      h += 1
+    } else if should_give_way(predicted, p, human, h, tolerance_ms) {
+      p += 1
+    } else {
+      pairs.push(Pair { predicted_ms: predicted[p], human_ms: human[h] })
+      p += 1
+      h += 1
+    }
+  }
+
+  pairs
+}
+
+// A tap gives its partner up to the next tap, if that one is nearer and couldn't have a later
+// partner. That costs no pair, and keeps a stray tap just before a good one out of the asynchrony.
+fn should_give_way(
+  taps: [Int],
+  at: Size,
+  partners: [Int],
+  partner: Size,
+  tolerance_ms: Int,
+) -> Bool {
+  require at < taps.size, partner < partners.size
+
+  next = taps.get(at + 1) else return false
+  if partners.get(partner + 1) is some(later) and i128(later) - next <= tolerance_ms {
+    return false
+  }
+
+  distance(next, partners[partner]) < distance(taps[at], partners[partner])
+}
+
+fn distance(a: Int, b: Int) -> i128 {
+  if a < b { i128(b) - a } else { i128(a) - b }
+}
