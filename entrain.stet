@@ -183,8 +183,10 @@ fn Tracker.choose_leader(edit self) -> Group? {
 // Returns the leading pulse, or none during the warm-up.
 pub fn Tracker.leader(self) -> Pulse? { pulse_of(try @leading, @now_ms) }
 
+const usual_rival_count = 3
+
 // Returns at most this many other pulses, strongest first. No oscillator is in two pulses.
-pub fn Tracker.rivals(self, count: Size = 3) -> List<Rival> {
+pub fn Tracker.rivals(self, count: Size = usual_rival_count) -> List<Rival> {
   var rest = copy @bank, rivals = List<Rival>()
   if @leading is some(leader) { _ = rest.remove_group(leader.center) }
   while rivals.size < count and rest.strongest() is some(center) {
@@ -246,4 +248,44 @@ pub fn compare(
 
 fn check_order(taps: [Int], tapper: Tapper) fails TapOutOfOrder {
   if matching.first_out_of_order(taps) is some(position) { fail TapOutOfOrder { tapper, position } }
+}
+
+// What the model made of a whole piece.
+pub data Report {
+  // The leader and its rivals are as they stood at the last note.
+  leader: Pulse?,
+  rivals: List<Rival>,
+  changes: List<Change>,
+  // The predicted taps, up to half a beat after the last note.
+  taps: List<Int>,
+  // The taps that would follow those. They're kept apart so that listeners who stop with the music
+  // aren't marked down.
+  continuation: List<Int>,
+  // How well `taps` matches each listener, in the order that they were given.
+  listeners: List<Agreement>,
+}
+
+// Plays a whole piece to a new tracker, and compares its taps with those of any listeners.
+pub fn listen(
+  notes: [Note],
+  listeners: [List<Int>] = [],
+  settings: Settings = Settings {},
+  tolerance_ms: Span = usual_tolerance_ms,
+  rival_count: Size = usual_rival_count,
+) -> Report fails BadNote | TapOutOfOrder {
+  var tracker = Tracker.new(settings)
+  for note in notes { tracker.hear(note) }
+
+  leader = tracker.leader()
+  end_ms = tracker.now_ms + if leader is some(pulse) { whole_ms(pulse.period_ms / 2.0) } else { 0 }
+  all_taps = tracker.taps()
+  during = all_taps.partition_point(tap => tap <= end_ms)
+  Report {
+    leader,
+    rivals: tracker.rivals(rival_count),
+    changes: tracker.changes,
+    taps: all_taps[..during],
+    continuation: all_taps[during..],
+    listeners: compare(all_taps[..during], listeners, tolerance_ms),
+  }
 }
