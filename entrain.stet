@@ -7,7 +7,7 @@ import ./model/bank { Bank, Group, Nudge }
 import ./model/contest { Challenger, Contest }
 import ./model/matching
 import ./model/oscillator
-import ./model/taps { Taps, whole_ms }
+import ./model/taps { Taps, same_until, whole_ms }
 
 pub type Agreement = matching.Agreement
 pub type Pair = matching.Pair
@@ -112,6 +112,15 @@ pub fn Tracker.new(settings: Settings = Settings {}) -> Tracker {
 
 // Hears the next note. The notes of a chord can have the same time.
 pub fn Tracker.hear(edit self, note: Note) fails BadNote {
+  claim same_until((old self).taps(), @taps(), note.time_ms)
+  claim if fails { identical(self, old self) }
+  claim succeeds
+    == (note.time_ms.abs() <= 1 << 53
+      and (not old @has_heard or note.time_ms >= old @now_ms)
+      and note.strength.is_finite()
+      and note.strength >= 0.0)
+  claim if succeeds and note.strength > 0.0 { @has_heard and @now_ms == note.time_ms }
+
   if @problem_with(note) is some(problem) { fail BadNote { note, problem } }
   if note.strength == 0.0 { return }
 
@@ -123,7 +132,11 @@ pub fn Tracker.hear(edit self, note: Note) fails BadNote {
 
 // Returns every predicted tap. Those up to the latest note are final. The rest are a forecast, in
 // which the next note can change the taps that come after it.
-pub fn Tracker.taps(self) -> [Int] { @tapped.times }
+pub fn Tracker.taps(self) -> [Int] {
+  claim every at in 1..result.size { result[at - 1] < result[at] }
+
+  @tapped.times
+}
 
 // Returns the first predicted tap after a time, such as the present.
 pub fn Tracker.next_tap(self, after_ms: Int) -> Int? {
@@ -273,6 +286,10 @@ pub fn listen(
   tolerance_ms: Span = usual_tolerance_ms,
   rival_count: Size = usual_rival_count,
 ) -> Report fails BadNote | TapOutOfOrder {
+  claim if succeeds {
+    every at in 1..result.taps.size { result.taps[at - 1] < result.taps[at] }
+  }
+
   var tracker = Tracker.new(settings)
   for note in notes { tracker.hear(note) }
 

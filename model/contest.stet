@@ -3,8 +3,6 @@
 // Each note is a round. Every oscillator has its own clock, so two rivals that are both ahead don't
 // restart each other's, and can't add their times together either.
 
-must only panic explicitly
-
 // An oscillator that's ahead of the leading pulse.
 pub data Challenger { lane: Size, score: F32 }
 

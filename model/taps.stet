@@ -6,11 +6,23 @@
 pub type Taps { pub readonly times: List<Int> }
   claim every at in 1..@times.size { @times[at - 1] < @times[at] }
 
+// Two lists have the same taps up to and including a time.
+pub spec fn same_until(a: [Int], b: [Int], time_ms: Int) -> Bool {
+  every at in 0..a.size {
+    if a[at] <= time_ms { at < b.size and b[at] == a[at] }
+  }
+    and every at in 0..b.size {
+      if b[at] <= time_ms { at < a.size and a[at] == b[at] }
+    }
+}
+
 pub fn Taps.new() -> Taps { Taps { times: [] } }
 
 // Replaces the taps after a note with those of a pulse: its beat that's nearest to the note, if
 // that's still to come, and then `count` more. The phase is how far the note is past that beat.
 pub fn Taps.replan(edit self, now_ms: Int, phase: F64, period_ms: F64, count: Size) {
+  claim same_until(old @times, @times, now_ms)
+
   var was_due = false
   while @times.last() is some(last) and last > now_ms {
     was_due = F64(last - now_ms) < period_ms / 4.0
