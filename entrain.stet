@@ -101,6 +101,8 @@ pub type Tracker {
 }
 
 pub fn Tracker.new(settings: Settings = Settings {}) -> Tracker {
+  claim result.contest.hold_ms == settings.hold_ms
+
   Tracker {
     bank: Bank.new(settings.oscillators, settings.preferred_period_ms),
     contest: Contest.new(settings.oscillators.size, settings.hold_ms),
@@ -120,6 +122,22 @@ pub fn Tracker.hear(edit self, note: Note) fails BadNote {
       and note.strength.is_finite()
       and note.strength >= 0.0)
   claim if succeeds and note.strength > 0.0 { @has_heard and @now_ms == note.time_ms }
+
+  // Unless a change is recorded, the leader stays with its own oscillators.
+  claim if @changes.size == old @changes.size and old @leading is some(before) {
+    @leading is some(after) and (after.center == before.strongest or identical(self, old self))
+  }
+
+  // A change goes to an oscillator whose clock has run for the chosen time.
+  claim @contest.hold_ms == old @contest.hold_ms
+  claim if @changes.size != old @changes.size {
+    @changes.size == old @changes.size + 1
+      and @changes.last() is some(change)
+      and @leading is some(after)
+      and change.time_ms == note.time_ms
+      and change.ahead_since_ms == (old @contest).clock_start(after.center, note.time_ms)
+      and change.time_ms - change.ahead_since_ms >= @contest.hold_ms
+  }
 
   if @problem_with(note) is some(problem) { fail BadNote { note, problem } }
   if note.strength == 0.0 { return }

@@ -135,6 +135,8 @@ inline fn agrees(phase_offset: F32, rate_offset: F32, center_rate: F32) -> Bool 
 }
 
 pub simd fn Bank.merge(self, center: Size) -> Group {
+  claim result.center == center
+
   (center_phase, center_rate) = @phase_and_rate(center)
 
   // Phases wrap around, so it's the offsets from the center that are averaged.

@@ -28,13 +28,59 @@ pub fn Contest.ahead_since(self, lane: Size) -> Int? {
   if streak.last_round == @round { streak.since } else { none }
 }
 
+// When an oscillator's clock started, if it's ahead in a new round at this time.
+pub spec fn Contest.clock_start(self, lane: Size, time: Int) -> Int { @ahead_since(lane) else time }
+
+pub spec fn has_lane(ahead: [Challenger], lane: Int) -> Bool {
+  any challenger in ahead { challenger.lane == lane }
+}
+
 // Records who is ahead at a note, and returns the strongest of those that have stayed ahead for
 // long enough. A win stops every clock, since nobody has been ahead of the new leader yet.
 pub fn Contest.judge(edit self, time: Int, ahead: [Challenger]) -> Win? {
   require every challenger in ahead { challenger.lane < @streaks.size }
 
+  claim @hold_ms == old @hold_ms
+  claim (result is not none) == any challenger in ahead {
+    time - (old self).clock_start(challenger.lane, time) >= @hold_ms
+  }
+
+  claim if result is some(win) {
+    has_lane(ahead, win.lane)
+      and win.ahead_since == (old self).clock_start(win.lane, time)
+      and time - win.ahead_since >= @hold_ms
+  }
+
+  claim every lane: Size {
+    if result is none and has_lane(ahead, lane) {
+      @ahead_since(lane) == (old self).clock_start(lane, time)
+    } else {
+      @ahead_since(lane) is none
+    }
+  }
+
   var winner: Win? = none, best: F32 = 0.0
-  for challenger in ahead {
+  for at, challenger in ahead {
+    invariant @streaks.size == old @streaks.size
+    invariant every lane in 0..@streaks.size {
+      if has_lane(ahead[..at], lane) {
+        @streaks[lane].last_round == @round + 1
+          and @streaks[lane].since == (old self).clock_start(lane, time)
+      } else {
+        @streaks[lane] == old @streaks[lane]
+      }
+    }
+
+    invariant (winner is not none) == any earlier in ahead[..at] {
+      time - (old self).clock_start(earlier.lane, time) >= @hold_ms
+    }
+
+    invariant if winner is some(win) {
+      has_lane(ahead, win.lane)
+        and win.ahead_since == (old self).clock_start(win.lane, time)
+        and time - win.ahead_since >= @hold_ms
+    }
+
     edit streak = @streaks[challenger.lane]
     if streak.last_round < @round { streak.since = time }
     streak.last_round = @round + 1
