@@ -5,7 +5,7 @@ pub module
 
 import ./model/bank { Bank, Group, Nudge }
 import ./model/contest { Challenger, Contest }
-import ./model/matching
+import ./model/matching { is_matching, is_rising }
 import ./model/oscillator
 import ./model/taps { Taps, same_until, whole_ms }
 
@@ -151,7 +151,7 @@ pub fn Tracker.hear(edit self, note: Note) fails BadNote {
 // Returns every predicted tap. Those up to the latest note are final. The rest are a forecast, in
 // which the next note can change the taps that come after it.
 pub fn Tracker.taps(self) -> [Int] {
-  claim every at in 1..result.size { result[at - 1] < result[at] }
+  claim is_rising(result)
 
   @tapped.times
 }
@@ -267,6 +267,9 @@ pub fn compare(
   listeners: [List<Int>],
   tolerance_ms: Span = usual_tolerance_ms,
 ) -> List<Agreement> fails TapOutOfOrder {
+  claim succeeds == (is_rising(predicted) and every human in listeners { is_rising(human) })
+  claim if succeeds { are_matchings(result, predicted, listeners, tolerance_ms) }
+
   check_order(predicted, :model)
   var agreements = List<Agreement>()
   for index, human in listeners {
@@ -275,6 +278,17 @@ pub fn compare(
   }
 
   agreements
+}
+
+spec fn are_matchings(
+  agreements: [Agreement],
+  predicted: [Int],
+  listeners: [List<Int>],
+  tolerance_ms: Int,
+) -> Bool {
+  agreements.size == listeners.size and every at in 0..listeners.size {
+    is_matching(agreements[at].pairs, predicted, listeners[at], tolerance_ms)
+  }
 }
 
 fn check_order(taps: [Int], tapper: Tapper) fails TapOutOfOrder {
@@ -304,8 +318,9 @@ pub fn listen(
   tolerance_ms: Span = usual_tolerance_ms,
   rival_count: Size = usual_rival_count,
 ) -> Report fails BadNote | TapOutOfOrder {
+  claim if succeeds { is_rising(result.taps) }
   claim if succeeds {
-    every at in 1..result.taps.size { result.taps[at - 1] < result.taps[at] }
+    are_matchings(result.listeners, result.taps, listeners, tolerance_ms)
   }
 
   var tracker = Tracker.new(settings)

@@ -15,8 +15,27 @@ pub data Agreement {
   mean_asynchrony_ms: F64?,
 }
 
+// Each pair is two real taps within the tolerance, and no tap is in two pairs.
+pub spec fn is_matching(pairs: [Pair], predicted: [Int], human: [Int], tolerance_ms: Int) -> Bool {
+  every at in 0..pairs.size {
+    predicted.has(pairs[at].predicted_ms)
+      and human.has(pairs[at].human_ms)
+      and (pairs[at].human_ms - pairs[at].predicted_ms).abs() <= tolerance_ms
+      and every earlier in 0..at {
+        pairs[earlier].predicted_ms < pairs[at].predicted_ms
+          and pairs[earlier].human_ms < pairs[at].human_ms
+      }
+  }
+}
+
+pub spec fn is_rising(taps: [Int]) -> Bool {
+  every at in 1..taps.size { taps[at - 1] < taps[at] }
+}
+
 // Returns the position of the first tap that isn't later than the one before it.
 pub fn first_out_of_order(taps: [Int]) -> Size? {
+  claim (result is none) == is_rising(taps)
+
   for at in 1..taps.size {
     if taps[at] <= taps[at - 1] { return at }
   }
@@ -24,8 +43,11 @@ pub fn first_out_of_order(taps: [Int]) -> Size? {
   none
 }
 
-// Both lists have to be strictly increasing.
 pub fn agreement(predicted: [Int], human: [Int], tolerance_ms: Int) -> Agreement {
+  proved require is_rising(predicted), is_rising(human)
+
+  claim is_matching(result.pairs, predicted, human, tolerance_ms)
+
   pairs = pair_up(predicted, human, tolerance_ms)
   if pairs.is_empty() {
     return Agreement {
@@ -50,8 +72,18 @@ pub fn agreement(predicted: [Int], human: [Int], tolerance_ms: Int) -> Agreement
 
 // Makes as many pairs as there can be, by always pairing the earliest taps that are close enough.
 fn pair_up(predicted: [Int], human: [Int], tolerance_ms: Int) -> List<Pair> {
+  proved require is_rising(predicted), is_rising(human)
+
+  claim is_matching(result, predicted, human, tolerance_ms)
+
   var pairs = List<Pair>(), p: Size = 0, h: Size = 0
   while p < predicted.size and h < human.size {
+    invariant is_matching(pairs, predicted, human, tolerance_ms)
+    invariant every pair in pairs {
+      (p >= predicted.size or pair.predicted_ms < predicted[p])
+        and (h >= human.size or pair.human_ms < human[h])
+    }
+
     if distance(predicted[p], human[h]) > tolerance_ms {
       if predicted[p] < human[h] { p += 1 } else { h += 1 }
     } else if should_give_way(human, h, predicted, p, tolerance_ms) {
