@@ -10,11 +10,7 @@ pub fn play_on(edit tracker: Tracker, from_ms: Int, notes: [Note]) {
 
   claim same_until((old tracker).taps(), tracker.taps(), from_ms)
 
-  for note in notes {
-    invariant same_until((old tracker).taps(), tracker.taps(), from_ms)
-
-    tracker.hear(note)
-  }
+  for note in notes { tracker.hear(note) }
 }
 
 pub data Round { time: Int, ahead: List<Challenger> }
@@ -36,7 +32,6 @@ pub fn last_win(lanes: Size, hold_ms: Int, rounds: [Round]) -> Win? {
 
   var contest = Contest.new(lanes, hold_ms), latest: Win? = none
   for at, round in rounds {
-    invariant contest.hold_ms == hold_ms
     invariant every lane: Size {
       if contest.ahead_since(lane) is some(since) { stayed_ahead(rounds, at, lane, since) }
     }

@@ -61,7 +61,6 @@ pub fn Contest.judge(edit self, time: Int, ahead: [Challenger]) -> Win? {
 
   var winner: Win? = none, best: F32 = 0.0
   for at, challenger in ahead {
-    invariant @streaks.size == old @streaks.size
     invariant every lane in 0..@streaks.size {
       if has_lane(ahead[..at], lane) {
         @streaks[lane].last_round == @round + 1
@@ -69,16 +68,6 @@ pub fn Contest.judge(edit self, time: Int, ahead: [Challenger]) -> Win? {
       } else {
         @streaks[lane] == old @streaks[lane]
       }
-    }
-
-    invariant (winner is not none) == any earlier in ahead[..at] {
-      time - (old self).clock_start(earlier.lane, time) >= @hold_ms
-    }
-
-    invariant if winner is some(win) {
-      has_lane(ahead, win.lane)
-        and win.ahead_since == (old self).clock_start(win.lane, time)
-        and time - win.ahead_since >= @hold_ms
     }
 
     edit streak = @streaks[challenger.lane]

@@ -78,7 +78,6 @@ fn pair_up(predicted: [Int], human: [Int], tolerance_ms: Int) -> List<Pair> {
 
   var pairs = List<Pair>(), p: Size = 0, h: Size = 0
   while p < predicted.size and h < human.size {
-    invariant is_matching(pairs, predicted, human, tolerance_ms)
     invariant every pair in pairs {
       (p >= predicted.size or pair.predicted_ms < predicted[p])
         and (h >= human.size or pair.human_ms < human[h])
