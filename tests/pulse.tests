@@ -78,7 +78,15 @@ test "when twos turn to threes, the mind changes once the rival has waited its t
 
 test "a rival never wins if the chosen time is longer than the music" {
   notes = drum(0, 220, "Xx", 24) + drum(10_560, 220, "Xxx", 24)
-  expect after(notes, Settings { hold_ms: Int.max_value() }).changes.is_empty()
+  tracker = after(notes, Settings { hold_ms: Int.max_value() })
+  expect tracker.changes.is_empty() and (tracker.leader()?.period_ms else 0.0).is_near(440.0, 3.0)
+}
+
+test "accents that move to the offbeat are a change of mind, at the same tempo" {
+  [change] = after(drum(0, 250, "Xx", 20) + drum(10_000, 250, "xX", 20)).changes
+    else panic("there's one change")
+  expect change.to.period_ms.is_near(500.0, 3.0)
+  expect (change.to.beat_ms % 500 - 250).abs() <= 5
 }
 
 type Hold = Int where 0 <= it <= 3000
@@ -134,6 +142,10 @@ test "a bad note is refused, and changes nothing" {
 test "a refusal says which note, and why" {
   bad = BadNote { note: Note { time_ms: 7 }, problem: :out_of_order }
   expect "{bad}" == "the note at 7 ms is earlier than the note before it"
+  far = BadNote { ..bad, problem: :time_out_of_range }
+  expect "{far}" == "the note at 7 ms is more than 2^53 ms from 0"
+  weak = BadNote { note: Note { time_ms: 7, strength: -0.5 }, problem: :bad_strength }
+  expect "{weak}" == "the note at 7 ms has the strength -0.5, which is negative or isn't finite"
 }
 
 test "a silent note changes nothing" {
