@@ -1,8 +1,10 @@
 # Notes
 
 ## Open questions
-- SPEC.md doesn't say when a pulse that bends with the music has become another pulse. Here the leader may speed up or slow down by small steps, at any note, and that isn't a change of mind. Only a move to oscillators that disagree with it is one.
+- SPEC.md doesn't say when a pulse that bends with the music has become another pulse. Here the leader may speed up, slow down or shift by small steps, at any note, and that isn't a change of mind. Only a move to oscillators that disagree with it is one. So with a very long `hold_ms`, a leader that no note supports can still drift onto the music's beat with no change recorded.
 - "Each human tap matches at most one" is read both ways: no predicted tap is matched twice either.
+- "Tap times are strictly increasing whole milliseconds" is applied to listeners' taps too, so a repeated or unsorted one is refused.
+- A listener's taps during the model's warm-up count as taps that it missed. A lab that wants to leave those out has to trim them.
 
 ## Rules that must always hold
 1. No prediction peeks ahead: a tap depends only on notes that sounded before it.
@@ -10,3 +12,17 @@
 3. No tap is counted twice: a human tap matches at most one predicted tap, and the other way round.
 4. The leading pulse changes only after a rival has stayed ahead of it for the chosen time.
 5. Bad input is refused with a reason, and leaves the model as it was.
+
+## Other rules
+- Who is ahead is judged only when a note sounds, so the lead changes only at a note. A tie isn't ahead.
+- If several rivals have waited long enough, the strongest wins. After a change, every rival's wait starts again.
+- The first leader is the best pulse at the end of the warm-up. It isn't a change, and needn't wait for `hold_ms`.
+- Before there's a leader, a silence longer than `memory_ms` restarts the warm-up. After that, the leader outlasts any silence, so use a new tracker for each piece.
+- A note's weight is the cube of its strength over the loudest recent one, which fades by `memory_ms`. A note of strength 0 is checked and then ignored.
+- The notes of a chord are heard one after another, in the order given.
+- A tap is left out if it would come less than half a beat after the one before.
+- If a note pulls a beat that was about to be tapped into the past, it's tapped 1 ms after that note.
+- A report's taps end half a beat after the last note. The later ones are its `continuation`, and aren't compared with listeners.
+- If two taps could have the same partner and no other, the nearer one gets it.
+- If no taps match, precision, recall and F-measure are 0, even if both lists are empty.
+- An oscillator's starting period is from 10 ms to 1,000 s, and it can bend to between 2/3 and 3/2 of that.

@@ -1,2 +1,68 @@
 # entrain
 A package that lets hundreds of adaptive oscillators fall into step with a rhythm, and predicts where listeners will tap and when they will change their minds.
+
+Add it with `stet add PATH_TO_THIS_FOLDER lab/entrain`. All times are whole milliseconds.
+
+```stet
+import lab/entrain { Note, Settings, Tracker }
+
+fn main() {
+  // Eighth notes, with every other one accented. Strengths can be on any scale.
+  notes = List.filled_by(40, n => {
+    Note { time_ms: n * 250, strength: if n % 2 == 0 { 100.0 } else { 60.0 } }
+  })
+
+  // A whole piece at once, with a list of taps for each listener.
+  listener = List.filled_by(15, beat => 2480 + beat * 500)
+  report = entrain.listen(notes, [listener], Settings { hold_ms: 2000 })
+  if report.leader is some(pulse) { Console.print("a beat every {pulse.period_ms.round()} ms") }
+  Console.print("{report.taps.size} taps, F-measure {report.listeners[0].f_measure.to_fixed(2)}")
+
+  // Or a note at a time, as the music unfolds.
+  var tracker = Tracker.new()
+  for note in notes { tracker.hear(note) }
+  if tracker.next_tap(9750) is some(tap) { Console.print("the next tap is at {tap} ms") }
+}
+```
+
+For a demo in which the model changes its mind, run `stet build demo/main.stet -o tmp/demo && tmp/demo`.
+
+| Call | What it gives |
+|-|-|
+| `listen(notes, listeners, settings)` | The leading pulse, its rivals, each change of mind, the predicted taps and how well they match each listener |
+| `Tracker.new(settings)`, `hear(note)` | The same model, a note at a time. Read it with `leader()`, `rivals(count)`, `changes`, `taps()` and `next_tap(after_ms)` |
+| `compare(predicted, listeners, tolerance_ms)` | For each listener: the matched pairs, precision, recall, F-measure and mean asynchrony. The usual tolerance is 70 ms |
+| `spread(count, first_ms, last_ms)` | Oscillators for the settings. You can also list your own, each with a period, a willingness and a phase |
+
+| Setting | Default | Meaning |
+|-|-|-|
+| `hold_ms` | 1500 | How long a rival has to stay ahead to take the lead |
+| `warm_up_ms` | 2000 | How long the model listens before it picks its first pulse |
+| `memory_ms` | 3000 | The half-life of a note's evidence |
+| `preferred_period_ms` | 550 | The tempo that wins when others fit as well |
+| `coast_beats` | 8 | How many beats are forecast after each note, and so tapped in a silence |
+| `oscillators` | `spread(512, 250.0, 1500.0)` | The bank |
+
+A note is refused with `BadNote` if it's earlier than the last one that sounded, more than 2^53 ms from 0, or of a strength that's negative or not finite. Taps that aren't strictly increasing are refused with `TapOutOfOrder`.
+
+## The model
+A note within a quarter of a beat of an oscillator's own pulls its phase and its tempo toward the note. The pull is stronger for a louder note and a more willing oscillator. The note also adds to that oscillator's score, by how near it fell and how appealing the tempo is. Oscillators within 5% in tempo and 15% of a beat in phase merge into a pulse, which has the score of its best member. The leading pulse follows its own best member from note to note, until an oscillator outside it has outscored it at every note for `hold_ms`.
+
+The constants were tuned on generated performances, and haven't been fitted to human taps. On those in tests/listening.tests, the mean F-measure against the intended beat is 0.96 with accents, 0.88 without, 0.96 when speeding up and 0.91 with a 5% sway. Deeper rubato tends to show up as changes of mind.
+
+With 512 oscillators, a note takes 0.4 to 0.6 µs on one core with AVX-512, and 0.6 to 0.9 µs with AVX2. To measure that, build and run bench/main.stet.
+
+## What's proved
+These hold for every call that returns.
+- Whatever is played from some time on, a tracker's taps up to and including that time stay as they were predicted.
+- Predicted taps are strictly increasing whole milliseconds.
+- Each matched pair is a real predicted tap and a real human tap within the tolerance, and no tap is in two pairs.
+- The lead only passes to an oscillator that was counted as ahead at every note for at least `hold_ms`, and that's recorded as a change. Otherwise the leader stays with the oscillator that was picked as its best. Working out which oscillators agree, which is best and which are ahead is only tested.
+- A tracker refuses exactly the bad notes described above, and a refusal changes nothing. `compare` refuses exactly the taps that aren't strictly increasing.
+
+## What's only tested
+- The vector code agrees with a plain version that runs one oscillator at a time.
+- The model finds the beat, follows gradual changes of tempo, and neither drops nor doubles a tap when a note moves the beat.
+- Past changes of mind don't depend on later notes, and `listen` reports what a tracker would.
+- Matching makes as many pairs as there can be, and its scores are right.
+- Extreme times, strengths and settings don't cause a panic. Overflow and the ranges of settings are checked at run time.
