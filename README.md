@@ -50,14 +50,14 @@ A note within a quarter of a beat of an oscillator's own pulls its phase and its
 
 The constants were tuned on generated performances, and haven't been fitted to human taps. On those in tests/listening.tests, the mean F-measure against the intended beat is 0.96 with accents, 0.88 without, 0.96 when speeding up and 0.91 with a 5% sway. Deeper rubato tends to show up as changes of mind.
 
-With 512 oscillators, a note takes 0.4 to 0.6 µs on one core with AVX-512, and 0.6 to 0.9 µs with AVX2. To measure that, build and run bench/main.stet.
+With 512 oscillators, a note takes 0.4 to 0.6 µs on one core with AVX-512, and 0.7 to 0.8 µs with AVX2. To measure that, build and run bench/main.stet.
 
 ## What's proved
 These hold for every call that returns.
 - Whatever is played from some time on, a tracker's taps up to and including that time stay as they were predicted.
 - Predicted taps are strictly increasing whole milliseconds.
 - Each matched pair is a real predicted tap and a real human tap within the tolerance, and no tap is in two pairs.
-- The lead only passes to an oscillator that was counted as ahead at every note for at least `hold_ms`, and that's recorded as a change. Otherwise the leader stays with the oscillator that was picked as its best. Working out which oscillators agree, which is best and which are ahead is only tested.
+- The lead only passes to an oscillator that was reported as ahead in every round of the contest for at least `hold_ms`, and that's recorded as a change. Otherwise the leader stays with the oscillator that was picked as its best. Working out which oscillators agree and which is best, and holding a round at each note with those that are ahead, are only tested.
 - A tracker refuses exactly the bad notes described above, and a refusal changes nothing. `compare` refuses exactly the taps that aren't strictly increasing.
 
 ## What's only tested

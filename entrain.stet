@@ -101,7 +101,7 @@ pub type Tracker {
 }
 
 pub fn Tracker.new(settings: Settings = Settings {}) -> Tracker {
-  claim result.contest.hold_ms == settings.hold_ms
+  claim result.contest.hold_ms == settings.hold_ms and not result.has_heard
 
   Tracker {
     bank: Bank.new(settings.oscillators, settings.preferred_period_ms),
@@ -115,7 +115,7 @@ pub fn Tracker.new(settings: Settings = Settings {}) -> Tracker {
 // Hears the next note. The notes of a chord can have the same time.
 pub fn Tracker.hear(edit self, note: Note) fails BadNote {
   claim same_until((old self).taps(), @taps(), note.time_ms)
-  claim if fails { identical(self, old self) }
+  claim if fails or note.strength == 0.0 { identical(self, old self) }
   claim succeeds
     == (note.time_ms.abs() <= 1 << 53
       and (not old @has_heard or note.time_ms >= old @now_ms)
