@@ -1,0 +1,244 @@
+// The whole model, written plainly and sharing no code with the package. It runs one oscillator at
+// a time and works everything out at every note. The package has to give exactly its answers.
+
+import entrain { Agreement, Change, Note, Pair, Pulse, Report, Rival, Settings }
+
+data Single {
+  phase: F32,
+  rate: F32,
+  home: F32,
+  willingness: F32,
+  score: F32 = 0.0,
+  ahead_since: Int? = none,
+}
+
+data Merged { members: List<Size>, strongest: Size, score: F32, phase: F32, rate: F32 }
+
+pub type Plain {
+  pub readonly changes: List<Change> = [],
+  pub readonly taps: List<Int> = [],
+  settings: Settings,
+  singles: List<Single>,
+  now_ms: Int? = none,
+  listening_since_ms: Int = 0,
+  loudest: F64 = 0.0,
+  leading: Merged? = none,
+}
+
+fn wrapped(phase: F32) -> F32 { phase - phase.round_half_even() }
+
+fn whole(ms: F64) -> Int { ms.round().to_int() else panic("it's finite") }
+
+pub fn Plain.new(settings: Settings) -> Plain {
+  singles = settings.oscillators.map(each => {
+    rate = F32(1.0 / each.period_ms)
+    Single { phase: wrapped(F32(each.phase)), rate, home: rate, willingness: F32(each.willingness) }
+  })
+
+  Plain { settings, singles }
+}
+
+fn Single.hear(edit self, gap_ms: F32, retained: F32, weight: F32, preferred_ms: F32) {
+  @phase = wrapped(@phase + gap_ms * @rate)
+  nearness = max(1.0 - 16.0 * @phase * @phase, 0.0)
+  fit = weight * nearness * nearness
+  pull = fit * @phase
+  @phase -= (0.3 + 0.6 * @willingness) * pull
+
+  drift = (@home - @rate) * (min(gap_ms, 1000.0) * 0.000_05)
+  @rate = @rate * (1.0 - (0.02 + 1.3 * @willingness) * pull) + drift
+  @rate = @rate.clamp(@home * F32(2.0 / 3.0), @home * 1.5)
+
+  speed = @rate * preferred_ms
+  @score = @score * retained + fit * (speed.sqrt() / (speed + 1.5 * (speed - 1.0) * (speed - 1.0)))
+}
+
+// The note has to be a good one.
+pub fn Plain.hear(edit self, note: Note) {
+  if note.strength == 0.0 { return }
+  now_ms = note.time_ms
+  gap_ms = now_ms - (@now_ms else now_ms)
+  if @now_ms is none or gap_ms > @settings.memory_ms { @listening_since_ms = now_ms }
+  @now_ms = now_ms
+
+  retained = (-F64(gap_ms) / F64(@settings.memory_ms)).exp2()
+  @loudest = max(@loudest * retained, note.strength)
+  loudness = F32(note.strength / @loudest)
+  preferred_ms = F32(@settings.preferred_period_ms)
+  for edit single in @singles {
+    single.hear(F32(gap_ms), F32(retained), loudness * loudness * loudness, preferred_ms)
+  }
+
+  leader = @choose_leader(now_ms) else return
+  @replan(now_ms, F64(leader.phase), 1.0 / F64(leader.rate))
+  @leading = leader
+}
+
+fn Plain.lanes(self) -> List<Size> { List.filled_by(@singles.size, lane => Size(lane)) }
+
+// Returns the first of these lanes that has the highest score, if that's over 0.
+fn Plain.strongest(self, lanes: [Size]) -> Size? {
+  var found: Size? = none, best: F32 = 0.0
+  for lane in lanes {
+    if @singles[lane].score > best { (found, best) = (lane, @singles[lane].score) }
+  }
+
+  found
+}
+
+// Floats round, so the order of a sum is part of the answer. Each of 16 columns is added up first.
+fn total(columns: [F32; 16]) -> F32 {
+  quarters = [0, 1, 2, 3].map(k => {
+    (columns[k] + columns[k + 4]) + (columns[k + 8] + columns[k + 12])
+  })
+
+  (quarters[0] + quarters[2]) + (quarters[1] + quarters[3])
+}
+
+fn Plain.merge(self, center: Size, lanes: [Size]) -> Merged {
+  Single { phase, rate, .. } = @singles[center]
+  members = lanes.filter(lane => {
+    wrapped(@singles[lane].phase - phase).abs() < 0.15
+      and (@singles[lane].rate - rate).abs() < 0.05 * rate
+  })
+
+  var votes = [F32(0); 16], phases = [F32(0); 16], rates = [F32(0); 16]
+  for lane in members {
+    member = @singles[lane]
+    vote = (member.score * member.score) * (member.score * member.score)
+    votes[lane % 16] += vote
+    phases[lane % 16] += vote * wrapped(member.phase - phase)
+    rates[lane % 16] += vote * (member.rate - rate)
+  }
+
+  // A tie goes to the center, and then to the first column.
+  strongest = @strongest([center].list() + members.sorted_by(lane => lane % 16)) else center
+  share = if total(votes) > F32.smallest_normal() { 1.0 / total(votes) } else { 0.0 }
+  Merged {
+    members,
+    strongest,
+    score: @singles[strongest].score,
+    phase: wrapped(phase + total(phases) * share),
+    rate: rate + total(rates) * share,
+  }
+}
+
+fn Plain.choose_leader(edit self, now_ms: Int) -> Merged? {
+  lanes = @lanes()
+  before = @leading else {
+    if now_ms - @listening_since_ms < @settings.warm_up_ms { return none }
+    return @merge(try @strongest(lanes), lanes)
+  }
+
+  incumbent = @merge(before.strongest, lanes)
+  for edit single in @singles {
+    is_ahead = single.score > incumbent.score
+    single.ahead_since = if is_ahead { single.ahead_since else now_ms } else { none }
+  }
+
+  waited = lanes.filter(lane => {
+    @singles[lane].ahead_since is some(since) and now_ms - since >= @settings.hold_ms
+  })
+
+  winner = @strongest(waited) else return incumbent
+  successor = @merge(winner, lanes)
+  @changes.push(Change {
+    time_ms: now_ms,
+    ahead_since_ms: @singles[winner].ahead_since else panic("it has waited"),
+    from: @pulse_of(incumbent),
+    to: @pulse_of(successor),
+  })
+
+  for edit single in @singles { single.ahead_since = none }
+  successor
+}
+
+fn Plain.replan(edit self, now_ms: Int, phase: F64, period_ms: F64) {
+  was_due = @next_tap(now_ms) is some(tap) and F64(tap - now_ms) < period_ms / 4.0
+  @taps.retain(tap => tap <= now_ms)
+  for beat in 0..=@settings.coast_beats {
+    wait_ms = whole((F64(beat) - phase) * period_ms)
+    if wait_ms < 1 and not (was_due and phase < 0.25) { continue }
+    time_ms = now_ms + max(wait_ms, 1)
+    if @taps.last() is some(last) and time_ms - last < max(whole(period_ms / 2.0), 1) { continue }
+    @taps.push(time_ms)
+  }
+}
+
+pub fn Plain.next_tap(self, after_ms: Int) -> Int? { try @taps.first_where(tap => tap > after_ms) }
+
+fn Plain.pulse_of(self, merged: Merged) -> Pulse {
+  period_ms = 1.0 / F64(merged.rate)
+  Pulse {
+    period_ms,
+    beat_ms: (@now_ms else 0) - whole(F64(merged.phase) * period_ms),
+    score: F64(merged.score),
+    oscillators: merged.members.size,
+  }
+}
+
+pub fn Plain.leader(self) -> Pulse? { @pulse_of(try @leading) }
+
+pub fn Plain.rivals(self, count: Size) -> List<Rival> {
+  var rest = @lanes(), rivals = List<Rival>()
+  if @leading is some(leader) { rest.retain(lane => not leader.members.has(lane)) }
+  while rivals.size < count and @strongest(rest) is some(center) {
+    merged = @merge(center, rest)
+    rest.retain(lane => not merged.members.has(lane))
+    ahead_since_ms = merged.members.filter_map(lane => @singles[lane].ahead_since).min()
+    rivals.push(Rival { pulse: @pulse_of(merged), ahead_since_ms })
+  }
+
+  rivals
+}
+
+pub fn Plain.report(self, listeners: [List<Int>], tolerance_ms: Int, rival_count: Size) -> Report {
+  end_ms = (@now_ms else 0) + whole((@leader()?.period_ms else 0.0) / 2.0)
+  taps = @taps.filter(tap => tap <= end_ms)
+  Report {
+    leader: @leader(),
+    rivals: @rivals(rival_count),
+    changes: @changes,
+    taps,
+    continuation: @taps.filter(tap => tap > end_ms),
+    listeners: listeners.map(human => plain_agreement(taps, human, tolerance_ms)),
+  }
+}
+
+fn distance(a: Int, b: Int) -> i128 {
+  if a < b { i128(b) - a } else { i128(a) - b }
+}
+
+// Whether the second of some taps should have the first of the partners, in place of the first.
+fn gives_way(taps: [Int], partners: [Int], tolerance_ms: Int) -> Bool {
+  taps.size > 1
+    and (partners.size == 1 or i128(partners[1]) - taps[1] > tolerance_ms)
+    and distance(taps[1], partners[0]) < distance(taps[0], partners[0])
+}
+
+pub fn plain_agreement(predicted: [Int], human: [Int], tolerance_ms: Int) -> Agreement {
+  var pairs = List<Pair>(), asynchrony_ms = 0.0, p = 0, h = 0
+  while p < predicted.size and h < human.size {
+    if distance(predicted[p], human[h]) > tolerance_ms {
+      if predicted[p] < human[h] { p += 1 } else { h += 1 }
+    } else if gives_way(human[h..], predicted[p..], tolerance_ms) {
+      h += 1
+    } else if gives_way(predicted[p..], human[h..], tolerance_ms) {
+      p += 1
+    } else {
+      pairs.push(Pair { predicted_ms: predicted[p], human_ms: human[h] })
+      asynchrony_ms += F64(i128(human[h]) - predicted[p])
+      p += 1
+      h += 1
+    }
+  }
+
+  matched = F64(pairs.size)
+  Agreement {
+    pairs,
+    precision: matched / F64(max(predicted.size, 1)),
+    recall: matched / F64(max(human.size, 1)),
+    f_measure: 2.0 * matched / F64(max(predicted.size + human.size, 1)),
+    mean_asynchrony_ms: if matched > 0.0 { asynchrony_ms / matched } else { none },
+  }
+}
