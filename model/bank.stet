@@ -25,14 +25,20 @@ const phase_tolerance: F32 = 0.15
 
 type Lanes = [F32; width]
 
-// The lanes after the last oscillator are all zeros, and stay that way.
+// The lanes after the last oscillator have a phase, a rate and a score of 0, and stay that way.
 type Row {
   phase: Lanes = [0.0; width],
   rate: Lanes = [0.0; width],
-  home_rate: Lanes = [0.0; width],
-  willingness: Lanes = [0.0; width],
   // How much of the recent notes' weight fell on this oscillator's beats, adjusted for its tempo.
   score: Lanes = [0.0; width],
+  // How much of the latest note's weight did.
+  fit: Lanes = [0.0; width],
+  // The rest never change. The gains say how far a pull moves the phase and the rate.
+  phase_gain: Lanes = [0.0; width],
+  rate_gain: Lanes = [0.0; width],
+  home_rate: Lanes = [0.0; width],
+  least_rate: Lanes = [0.0; width],
+  most_rate: Lanes = [0.0; width],
 }
 
 pub type Bank { rows: List<Row>, preferred_ms: F32 }
@@ -54,8 +60,11 @@ pub fn Bank.new(oscillators: [Oscillator], preferred_ms: Period) -> Bank {
     k = lane % width
     row.phase[k] = wrapped(F32(each.phase))
     row.rate[k] = F32(1.0 / each.period_ms)
+    row.phase_gain[k] = 0.3 + 0.6 * F32(each.willingness)
+    row.rate_gain[k] = 0.02 + 1.3 * F32(each.willingness)
     row.home_rate[k] = row.rate[k]
-    row.willingness[k] = F32(each.willingness)
+    row.least_rate[k] = row.rate[k] * F32(2.0 / 3.0)
+    row.most_rate[k] = row.rate[k] * 1.5
   }
 
   Bank { rows, preferred_ms: F32(preferred_ms) }
@@ -74,31 +83,59 @@ inline fn greater(a: F32, b: F32) -> F32 {
 
 // Runs every oscillator up to a note, and lets the note pull it earlier or later.
 pub simd fn Bank.hear(edit self, nudge: Nudge) {
+  // No time passes between the notes of a chord, so their copy of the loop has less to do.
+  if nudge.gap_ms == 0.0 and nudge.retained == 1.0 {
+    sweep(edit @rows, nudge, @preferred_ms, false)
+  } else {
+    sweep(edit @rows, nudge, @preferred_ms, true)
+  }
+}
+
+// A row's work is one long chain, in which each step waits for the last. So it's cut into three
+// stages that run this many rows apart, which gives the processor three chains to work on at once.
+const stage_lag = 6
+
+inline fn sweep(edit rows: [Row], nudge: Nudge, preferred_ms: F32, time_passes: Bool) {
   Nudge { gap_ms, retained, weight } = nudge
   homing = lesser(gap_ms, 1000.0) * homing_per_ms
-  preferred_ms = @preferred_ms
-
-  for edit row in @rows {
-    for k in 0..width {
-      rate = row.rate[k]
-      home_rate = row.home_rate[k]
-      willingness = row.willingness[k]
-
-      // The phase is positive if the note came after the oscillator's beat.
-      phase = wrapped(row.phase[k] + gap_ms * rate)
-      nearness = greater(1.0 - focus * phase * phase, 0.0)
-      fit = weight * nearness * nearness
-      pull = fit * phase
-      row.phase[k] = phase - (0.3 + 0.6 * willingness) * pull
-
-      bent = rate * (1.0 - (0.02 + 1.3 * willingness) * pull) + (home_rate - rate) * homing
-      new_rate = lesser(greater(bent, home_rate * F32(2.0 / 3.0)), home_rate * 1.5)
-      row.rate[k] = new_rate
-
-      // Each note is valued at the tempo of its own time. If the whole score were valued at the
-      // latest one, an oscillator could gain by lagging as the music left the preferred tempo.
-      row.score[k] = row.score[k] * retained + fit * appeal(new_rate * preferred_ms)
+  lag = min(stage_lag, rows.size)
+  for at in 0..rows.size + 2 * lag {
+    if edit rows.get(at) is some(row) { row.meet_note(gap_ms, weight, time_passes) }
+    if edit rows.get(at - lag) is some(row) { row.pull(homing, time_passes) }
+    if edit rows.get(at - 2 * lag) is some(row) {
+      row.add_evidence(retained, preferred_ms, time_passes)
     }
+  }
+}
+
+inline fn Row.meet_note(edit self, gap_ms: F32, weight: F32, time_passes: Bool) {
+  for k in 0..width {
+    // The phase is positive if the note came after the oscillator's beat.
+    phase = if time_passes { wrapped(@phase[k] + gap_ms * @rate[k]) } else { @phase[k] }
+    nearness = greater(1.0 - focus * phase * phase, 0.0)
+    @fit[k] = weight * nearness * nearness
+    if time_passes { @phase[k] = phase }
+  }
+}
+
+inline fn Row.pull(edit self, homing: F32, time_passes: Bool) {
+  for k in 0..width {
+    (phase, rate) = (@phase[k], @rate[k])
+    pull = @fit[k] * phase
+    @phase[k] = phase - @phase_gain[k] * pull
+
+    var bent = rate * (1.0 - @rate_gain[k] * pull)
+    if time_passes { bent += (@home_rate[k] - rate) * homing }
+    @rate[k] = lesser(greater(bent, @least_rate[k]), @most_rate[k])
+  }
+}
+
+// Each note is valued at the tempo of its own time. If the whole score were valued at the latest
+// one, an oscillator could gain by lagging as the music left the preferred tempo.
+inline fn Row.add_evidence(edit self, retained: F32, preferred_ms: F32, time_passes: Bool) {
+  for k in 0..width {
+    remembered = if time_passes { @score[k] * retained } else { @score[k] }
+    @score[k] = remembered + @fit[k] * appeal(@rate[k] * preferred_ms)
   }
 }
 

@@ -34,16 +34,17 @@ fn Single.hear(edit self, nudge: Nudge) {
     @score * nudge.retained + fit * (speed.sqrt() / (speed + 1.5 * (speed - 1.0) * (speed - 1.0)))
 }
 
-fn Bank.single(self, lane: Size) -> Single {
+// What a bank keeps of an oscillator. Its willingness shows in how the rest changes.
+data State { phase: F32, rate: F32, home: F32, score: F32 }
+
+fn Single.state(self) -> State {
+  State { phase: @phase, rate: @rate, home: @home, score: @score }
+}
+
+fn Bank.single(self, lane: Size) -> State {
   row = @rows[lane / width]
   k = lane % width
-  Single {
-    phase: row.phase[k],
-    rate: row.rate[k],
-    home: row.home_rate[k],
-    willingness: row.willingness[k],
-    score: row.score[k],
-  }
+  State { phase: row.phase[k], rate: row.rate[k], home: row.home_rate[k], score: row.score[k] }
 }
 
 // Plays the same random notes, with chords and silences, to a bank and to the plain version.
@@ -62,12 +63,12 @@ fn after_random_notes(count: Size, seed: Int) -> (Bank, List<Single>) {
 
 test "every lane does exactly what the plain version does" (count: u8, seed: Int) {
   (bank, plain) = after_random_notes(count, seed)
-  for lane, single in plain { expect bank.single(lane) == single }
+  for lane, single in plain { expect bank.single(lane) == single.state() }
   for lane in count..bank.rows.size * width { expect bank.single(lane).score == 0.0 }
 }
 
 // Returns an oscillator that starts at 500 ms, after notes with these gaps before them.
-fn after_gaps(willingness: F64, gaps_ms: [F32]) -> Single {
+fn after_gaps(willingness: F64, gaps_ms: [F32]) -> State {
   var bank = Bank.new([Oscillator { period_ms: 500.0, willingness }], 550.0)
   for gap_ms in gaps_ms { bank.hear(Nudge { gap_ms, retained: 0.9, weight: 1.0 }) }
   bank.single(0)
