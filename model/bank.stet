@@ -41,7 +41,22 @@ type Row {
   most_rate: Lanes = [0.0; width],
 }
 
-pub type Bank { rows: List<Row>, preferred_ms: F32 }
+const rows_per_reach = 32
+
+// The least and the most that a rate can ever be, in each of some rows. Neighbors usually start at
+// similar tempos, so this rules out about half of the rows when a group is gathered.
+type Reach {
+  least_rate: [F32; rows_per_reach] = [F32.infinity(); rows_per_reach],
+  most_rate: [F32; rows_per_reach] = [0.0; rows_per_reach],
+}
+
+pub type Bank {
+  rows: List<Row>,
+  reaches: List<Reach>,
+  preferred_ms: F32,
+  // The highest score in each column. At most notes, it shows that nobody has passed the leader.
+  top_scores: Lanes = [0.0; width],
+}
 
 // A note as the bank feels it.
 pub data Nudge {
@@ -67,7 +82,19 @@ pub fn Bank.new(oscillators: [Oscillator], preferred_ms: Period) -> Bank {
     row.most_rate[k] = row.rate[k] * 1.5
   }
 
-  Bank { rows, preferred_ms: F32(preferred_ms) }
+  var reaches = List.filled(rows.size.ceil_div(rows_per_reach), Reach {})
+  for at, row in rows {
+    var least = F32.infinity(), most: F32 = 0.0
+    for k in 0..min(width, oscillators.size - at * width) {
+      (least, most) = (lesser(row.least_rate[k], least), greater(row.most_rate[k], most))
+    }
+
+    edit reach = reaches[at / rows_per_reach]
+    reach.least_rate[at % rows_per_reach] = least
+    reach.most_rate[at % rows_per_reach] = most
+  }
+
+  Bank { rows, reaches, preferred_ms: F32(preferred_ms) }
 }
 
 inline fn wrapped(phase: F32) -> F32 { phase - phase.round_half_even() }
@@ -85,9 +112,9 @@ inline fn greater(a: F32, b: F32) -> F32 {
 pub simd fn Bank.hear(edit self, nudge: Nudge) {
   // No time passes between the notes of a chord, so their copy of the loop has less to do.
   if nudge.gap_ms == 0.0 and nudge.retained == 1.0 {
-    sweep(edit @rows, nudge, @preferred_ms, false)
+    @top_scores = sweep(edit @rows, nudge, @preferred_ms, false)
   } else {
-    sweep(edit @rows, nudge, @preferred_ms, true)
+    @top_scores = sweep(edit @rows, nudge, @preferred_ms, true)
   }
 }
 
@@ -95,17 +122,22 @@ pub simd fn Bank.hear(edit self, nudge: Nudge) {
 // stages that run this many rows apart, which gives the processor three chains to work on at once.
 const stage_lag = 6
 
-inline fn sweep(edit rows: [Row], nudge: Nudge, preferred_ms: F32, time_passes: Bool) {
+// Returns the highest score in each column.
+inline fn sweep(edit rows: [Row], nudge: Nudge, preferred_ms: F32, time_passes: Bool) -> Lanes {
   Nudge { gap_ms, retained, weight } = nudge
   homing = lesser(gap_ms, 1000.0) * homing_per_ms
   lag = min(stage_lag, rows.size)
+  var top_scores: Lanes = [0.0; width]
   for at in 0..rows.size + 2 * lag {
     if edit rows.get(at) is some(row) { row.meet_note(gap_ms, weight, time_passes) }
     if edit rows.get(at - lag) is some(row) { row.pull(homing, time_passes) }
     if edit rows.get(at - 2 * lag) is some(row) {
       row.add_evidence(retained, preferred_ms, time_passes)
+      for k in 0..width { top_scores[k] = greater(row.score[k], top_scores[k]) }
     }
   }
+
+  top_scores
 }
 
 inline fn Row.meet_note(edit self, gap_ms: F32, weight: F32, time_passes: Bool) {
@@ -171,16 +203,62 @@ inline fn agrees(phase_offset: F32, rate_offset: F32, center_rate: F32) -> Bool 
   (phase_offset.abs() < phase_tolerance) & (rate_offset.abs() < rate_tolerance * center_rate)
 }
 
+// Calls `visit` with the position of each row that could have a rate that agrees, in order.
+inline fn for_rows_near(reaches: [Reach], center_rate: F32, visit: fn(Int)) {
+  tolerance = rate_tolerance * center_rate
+  for block, reach in reaches {
+    var near = u64(masks.bitmask_x32(k => {
+      (reach.least_rate[k] - center_rate < tolerance)
+        & (center_rate - reach.most_rate[k] < tolerance)
+    }))
+
+    while near != 0 {
+      visit(block * rows_per_reach + masks.first_set_bit(near))
+      near = masks.clear_first_set_bit(near)
+    }
+  }
+}
+
+inline fn Bank.has_score_above(self, bar: F32) -> Bool {
+  masks.bitmask_x16(k => @top_scores[k] > bar) != 0
+}
+
+// Returns the strongest member of the center's group. A tie goes to the center.
+pub simd fn Bank.strongest_near(self, center: Size) -> Size {
+  score = @score(center)
+  if not @has_score_above(score) { return center }
+
+  (center_phase, center_rate) = @phase_and_rate(center)
+  var best: Lanes = [0.0; width], best_at = [u32(0); width]
+  for_rows_near(@reaches, center_rate, at => {
+    row = @rows[at]
+    first_lane = u32(at * width)
+    for k in 0..width {
+      phase_offset = wrapped(row.phase[k] - center_phase)
+      is_member = agrees(phase_offset, row.rate[k] - center_rate, center_rate)
+      member_score = if is_member { row.score[k] } else { 0.0 }
+      best_at[k] = if member_score > best[k] { first_lane } else { best_at[k] }
+      best[k] = greater(member_score, best[k])
+    }
+  })
+
+  top = highest(best)
+  if top <= score { return center }
+  k = masks.first_set_bit(u64(masks.bitmask_x16(k => best[k] == top)))
+  Int(best_at[k]) + k
+}
+
 pub simd fn Bank.merge(self, center: Size) -> Group {
   claim result.center == center
 
+  strongest = @strongest_near(center)
   (center_phase, center_rate) = @phase_and_rate(center)
 
   // Phases wrap around, so it's the offsets from the center that are averaged.
   var votes: Lanes = [0.0; width], phases: Lanes = [0.0; width], rates: Lanes = [0.0; width]
-  var best: Lanes = [0.0; width], best_at = [u32(0); width], sizes = [u32(0); width]
-  for at, row in @rows {
-    first_lane = u32(at * width)
+  var sizes = [u32(0); width]
+  for_rows_near(@reaches, center_rate, at => {
+    row = @rows[at]
     for k in 0..width {
       phase_offset = wrapped(row.phase[k] - center_phase)
       rate_offset = row.rate[k] - center_rate
@@ -191,22 +269,27 @@ pub simd fn Bank.merge(self, center: Size) -> Group {
       phases[k] += vote * phase_offset
       rates[k] += vote * rate_offset
       sizes[k] = sizes[k] +% u32(is_member)
-      best_at[k] = if score > best[k] { first_lane } else { best_at[k] }
-      best[k] = greater(score, best[k])
     }
-  }
+  })
 
-  var strongest = center, score = @score(center), size: Size = 0
-  for k in 0..width {
-    size += sizes[k]
-    if best[k] > score { (strongest, score) = (Int(best_at[k]) + k, best[k]) }
-  }
+  var size: Size = 0
+  for k in 0..width { size += sizes[k] }
 
   // With no evidence at all, the group is where its center is.
   all_votes = total(votes)
   share = if all_votes > F32.smallest_normal() { 1.0 / all_votes } else { 0.0 }
   phase = wrapped(center_phase + total(phases) * share)
-  Group { center, size, strongest, score, phase, rate: center_rate + total(rates) * share }
+  rate = center_rate + total(rates) * share
+  Group { center, size, strongest, score: @score(strongest), phase, rate }
+}
+
+inline fn highest(lanes: Lanes) -> F32 {
+  var quarters = [F32(0); 4]
+  for k in 0..4 {
+    quarters[k] = greater(greater(lanes[k], lanes[k + 4]), greater(lanes[k + 8], lanes[k + 12]))
+  }
+
+  greater(greater(quarters[0], quarters[2]), greater(quarters[1], quarters[3]))
 }
 
 inline fn total(lanes: Lanes) -> F32 {
@@ -221,6 +304,7 @@ inline fn total(lanes: Lanes) -> F32 {
 // Replaces the list's items with the lanes whose scores are over the bar, in order.
 pub simd fn Bank.find_above(self, bar: F32, edit lanes: List<Size>) {
   lanes.clear()
+  if not @has_score_above(bar) { return }
   for at, row in @rows {
     var above = u64(masks.bitmask_x16(k => row.score[k] > bar))
     while above != 0 {
