@@ -142,10 +142,40 @@ pub fn Tracker.hear(edit self, note: Note) fails BadNote {
   if @problem_with(note) is some(problem) { fail BadNote { note, problem } }
   if note.strength == 0.0 { return }
 
-  @nudge_oscillators(note)
-  leader = @choose_leader() else return
-  @leading = leader
+  leader = @follow(@take_in(note)) else return
   @tapped.replan(note.time_ms, F64(leader.phase), 1.0 / F64(leader.rate), @coast_beats)
+}
+
+const notes_per_batch = 128
+
+// The leader's place in its beat at a note.
+data Beat { time_ms: Int, phase: F32, rate: F32 }
+
+// Does what `hear` does to each note, but if one is bad, leaves the tracker unfit for use.
+//
+// Each of a note's three steps is slow to start, and waits for the one before. So a batch of notes
+// goes through one step at a time, and the processor overlaps each note's with the next note's.
+fn Tracker.hear_all(edit self, notes: [Note]) fails BadNote {
+  var onsets = List<Onset>(), beats = List<Beat>()
+  for batch in notes.chunks(notes_per_batch) {
+    onsets.clear()
+    for note in batch {
+      if @problem_with(note) is some(problem) { fail BadNote { note, problem } }
+      if note.strength != 0.0 { onsets.push(@take_in(note)) }
+    }
+
+    beats.clear()
+    for onset in onsets {
+      leader = @follow(onset) else continue
+      beats.push(Beat { time_ms: onset.time_ms, phase: leader.phase, rate: leader.rate })
+    }
+
+    for at, beat in beats {
+      next_note_ms = beats.get(at + 1)?.time_ms else Int.max_value()
+      period_ms = 1.0 / F64(beat.rate)
+      @tapped.replan(beat.time_ms, F64(beat.phase), period_ms, @coast_beats, next_note_ms)
+    }
+  }
 }
 
 // Returns every predicted tap. Those up to the latest note are final. The rest are a forecast, in
@@ -158,7 +188,7 @@ pub fn Tracker.taps(self) -> [Int] {
 
 // Returns the first predicted tap after a time, such as the present.
 pub fn Tracker.next_tap(self, after_ms: Int) -> Int? {
-  try @tapped.times.get(@tapped.times.partition_point(tap => tap <= after_ms))
+  try @tapped.times.get(@tapped.count_until(after_ms))
 }
 
 fn Tracker.problem_with(self, note: Note) -> NoteProblem? {
@@ -168,7 +198,11 @@ fn Tracker.problem_with(self, note: Note) -> NoteProblem? {
   none
 }
 
-fn Tracker.nudge_oscillators(edit self, note: Note) {
+// A note that sounded.
+data Onset { time_ms: Int, nudge: Nudge, is_in_warm_up: Bool }
+
+// Moves the clock on to a note, and weighs it.
+fn Tracker.take_in(edit self, note: Note) -> Onset {
   gap_ms = if @has_heard { note.time_ms - @now_ms } else { 0 }
 
   // A stray note long before the music shouldn't use up the warm-up.
@@ -181,12 +215,24 @@ fn Tracker.nudge_oscillators(edit self, note: Note) {
   @loudest = max(@loudest * retained, note.strength)
   loudness = F32(note.strength / @loudest)
   weight = loudness * loudness * loudness
-  @bank.hear(Nudge { gap_ms: F32(gap_ms), retained: F32(retained), weight })
+  Onset {
+    time_ms: note.time_ms,
+    nudge: Nudge { gap_ms: F32(gap_ms), retained: F32(retained), weight },
+    is_in_warm_up: note.time_ms - @listening_since_ms < @warm_up_ms,
+  }
 }
 
-fn Tracker.choose_leader(edit self) -> Group? {
+// Plays a note to the oscillators, and returns the leader after it.
+fn Tracker.follow(edit self, onset: Onset) -> Group? {
+  @bank.hear(onset.nudge)
+  leader = try @choose_leader(onset.time_ms, onset.is_in_warm_up)
+  @leading = leader
+  leader
+}
+
+fn Tracker.choose_leader(edit self, now_ms: Int, is_in_warm_up: Bool) -> Group? {
   before = @leading else {
-    if @now_ms - @listening_since_ms < @warm_up_ms { return none }
+    if is_in_warm_up { return none }
     return @bank.merge(try @bank.strongest())
   }
 
@@ -198,14 +244,14 @@ fn Tracker.choose_leader(edit self) -> Group? {
     @challengers.push(Challenger { lane, score: @bank.score(lane) })
   }
 
-  win = @contest.judge(@now_ms, @challengers) else return incumbent
+  win = @contest.judge(now_ms, @challengers) else return incumbent
 
   successor = @bank.merge(win.lane)
   @changes.push(Change {
-    time_ms: @now_ms,
+    time_ms: now_ms,
     ahead_since_ms: win.ahead_since,
-    from: pulse_of(incumbent, @now_ms),
-    to: pulse_of(successor, @now_ms),
+    from: pulse_of(incumbent, now_ms),
+    to: pulse_of(successor, now_ms),
   })
 
   successor
@@ -324,7 +370,7 @@ pub fn listen(
   }
 
   var tracker = Tracker.new(settings)
-  for note in notes { tracker.hear(note) }
+  tracker.hear_all(notes)
 
   leader = tracker.leader()
   end_ms = tracker.now_ms + if leader is some(pulse) { whole_ms(pulse.period_ms / 2.0) } else { 0 }
