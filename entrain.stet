@@ -233,7 +233,7 @@ fn Tracker.follow(edit self, onset: Onset) -> Group? {
 fn Tracker.choose_leader(edit self, now_ms: Int, is_in_warm_up: Bool) -> Group? {
   before = @leading else {
     if is_in_warm_up { return none }
-    return @bank.merge(try @bank.strongest())
+    return @bank.merge(try @bank.remainder(none).strongest)
   }
 
   // The leader gathers around its own best oscillator, and so follows the music as it bends.
@@ -264,13 +264,16 @@ const usual_rival_count = 3
 
 // Returns at most this many other pulses, strongest first. No oscillator is in two pulses.
 pub fn Tracker.rivals(self, count: Size = usual_rival_count) -> List<Rival> {
-  var rest = copy @bank, rivals = List<Rival>()
-  if @leading is some(leader) { _ = rest.remove_group(leader.center) }
-  while rivals.size < count and rest.strongest() is some(center) {
-    pulse = pulse_of(rest.merge(center), @now_ms)
-    members = rest.remove_group(center)
-    ahead_since_ms = members.filter_map(lane => @contest.ahead_since(lane)).min()
-    rivals.push(Rival { pulse, ahead_since_ms })
+  var rest = @bank.remainder(@leading?.center), rivals = List<Rival>()
+  while rivals.size < count and rest.take_group(@bank) is some(group) {
+    var ahead_since_ms: Int? = none
+    for lane in @lanes_ahead {
+      if rest.is_in_last_group(lane) and @contest.ahead_since(lane) is some(since) {
+        ahead_since_ms = min(since, ahead_since_ms else since)
+      }
+    }
+
+    rivals.push(Rival { pulse: pulse_of(group, @now_ms), ahead_since_ms })
   }
 
   rivals

@@ -24,6 +24,7 @@ const rate_tolerance: F32 = 0.05
 const phase_tolerance: F32 = 0.15
 
 type Lanes = [F32; width]
+type Column = Int where 0 <= it < width
 
 // The lanes after the last oscillator have a phase, a rate and a score of 0, and stay that way.
 type Row {
@@ -203,20 +204,22 @@ inline fn agrees(phase_offset: F32, rate_offset: F32, center_rate: F32) -> Bool 
   (phase_offset.abs() < phase_tolerance) & (rate_offset.abs() < rate_tolerance * center_rate)
 }
 
-// Calls `visit` with the position of each row that could have a rate that agrees, in order.
-inline fn for_rows_near(reaches: [Reach], center_rate: F32, visit: fn(Int)) {
+// Returns a range of rows, outside of which no rate can agree with this one.
+inline fn Bank.rows_near(self, center_rate: F32) -> (Int, Int) {
   tolerance = rate_tolerance * center_rate
-  for block, reach in reaches {
-    var near = u64(masks.bitmask_x32(k => {
+  var first = @rows.size, end = 0
+  for block, reach in @reaches {
+    near = u64(masks.bitmask_x32(k => {
       (reach.least_rate[k] - center_rate < tolerance)
         & (center_rate - reach.most_rate[k] < tolerance)
     }))
 
-    while near != 0 {
-      visit(block * rows_per_reach + masks.first_set_bit(near))
-      near = masks.clear_first_set_bit(near)
-    }
+    if near == 0 { continue }
+    first = min(first, block * rows_per_reach + masks.first_set_bit(near))
+    end = block * rows_per_reach + near.bit_width()
   }
+
+  (first, end)
 }
 
 inline fn Bank.has_score_above(self, bar: F32) -> Bool {
@@ -230,7 +233,8 @@ pub simd fn Bank.strongest_near(self, center: Size) -> Size {
 
   (center_phase, center_rate) = @phase_and_rate(center)
   var best: Lanes = [0.0; width], best_at = [u32(0); width]
-  for_rows_near(@reaches, center_rate, at => {
+  (first, end) = @rows_near(center_rate)
+  for at in first..end {
     row = @rows[at]
     first_lane = u32(at * width)
     for k in 0..width {
@@ -240,7 +244,7 @@ pub simd fn Bank.strongest_near(self, center: Size) -> Size {
       best_at[k] = if member_score > best[k] { first_lane } else { best_at[k] }
       best[k] = greater(member_score, best[k])
     }
-  })
+  }
 
   top = highest(best)
   if top <= score { return center }
@@ -248,39 +252,53 @@ pub simd fn Bank.strongest_near(self, center: Size) -> Size {
   Int(best_at[k]) + k
 }
 
+// A group's sums so far, for each column. Phases wrap around, so it's the offsets from the center
+// that are averaged.
+type Tally {
+  center_phase: F32,
+  center_rate: F32,
+  sizes: [u32; width] = [0; width],
+  votes: Lanes = [0.0; width],
+  phases: Lanes = [0.0; width],
+  rates: Lanes = [0.0; width],
+}
+
+inline fn Tally.agrees_with(self, row: Row, k: Column) -> Bool {
+  agrees(wrapped(row.phase[k] - @center_phase), row.rate[k] - @center_rate, @center_rate)
+}
+
+inline fn Tally.add(edit self, row: Row, k: Column, is_member: Bool) {
+  score = if is_member { row.score[k] } else { 0.0 }
+  vote = (score * score) * (score * score)
+  @sizes[k] = @sizes[k] +% u32(is_member)
+  @votes[k] += vote
+  @phases[k] += vote * wrapped(row.phase[k] - @center_phase)
+  @rates[k] += vote * (row.rate[k] - @center_rate)
+}
+
+inline fn Tally.group(self, center: Size, strongest: Size, score: F32) -> Group {
+  var size: Size = 0
+  for k in 0..width { size += @sizes[k] }
+
+  // With no evidence at all, the group is where its center is.
+  all_votes = total(@votes)
+  share = if all_votes > F32.smallest_normal() { 1.0 / all_votes } else { 0.0 }
+  phase = wrapped(@center_phase + total(@phases) * share)
+  Group { center, size, strongest, score, phase, rate: @center_rate + total(@rates) * share }
+}
+
 pub simd fn Bank.merge(self, center: Size) -> Group {
   claim result.center == center
 
-  strongest = @strongest_near(center)
   (center_phase, center_rate) = @phase_and_rate(center)
+  var tally = Tally { center_phase, center_rate }
+  (first, end) = @rows_near(center_rate)
+  for row in @rows[first..end] {
+    for k in 0..width { tally.add(row, k, tally.agrees_with(row, k)) }
+  }
 
-  // Phases wrap around, so it's the offsets from the center that are averaged.
-  var votes: Lanes = [0.0; width], phases: Lanes = [0.0; width], rates: Lanes = [0.0; width]
-  var sizes = [u32(0); width]
-  for_rows_near(@reaches, center_rate, at => {
-    row = @rows[at]
-    for k in 0..width {
-      phase_offset = wrapped(row.phase[k] - center_phase)
-      rate_offset = row.rate[k] - center_rate
-      is_member = agrees(phase_offset, rate_offset, center_rate)
-      score = if is_member { row.score[k] } else { 0.0 }
-      vote = (score * score) * (score * score)
-      votes[k] += vote
-      phases[k] += vote * phase_offset
-      rates[k] += vote * rate_offset
-      sizes[k] = sizes[k] +% u32(is_member)
-    }
-  })
-
-  var size: Size = 0
-  for k in 0..width { size += sizes[k] }
-
-  // With no evidence at all, the group is where its center is.
-  all_votes = total(votes)
-  share = if all_votes > F32.smallest_normal() { 1.0 / all_votes } else { 0.0 }
-  phase = wrapped(center_phase + total(phases) * share)
-  rate = center_rate + total(rates) * share
-  Group { center, size, strongest, score: @score(strongest), phase, rate }
+  strongest = @strongest_near(center)
+  tally.group(center, strongest, @score(strongest))
 }
 
 inline fn highest(lanes: Lanes) -> F32 {
@@ -314,45 +332,94 @@ pub simd fn Bank.find_above(self, bar: F32, edit lanes: List<Size>) {
   }
 }
 
-// Returns the first lane with the highest score, or none if no oscillator has any evidence.
-pub simd fn Bank.strongest(self) -> Size? {
-  var best: Lanes = [0.0; width]
-  for row in @rows {
-    for k in 0..width { best[k] = greater(row.score[k], best[k]) }
-  }
+// The highest score so far in each column, and the first row that had it.
+type Best { scores: Lanes = [0.0; width], rows: [u32; width] = [0; width] }
 
-  var top: F32 = 0.0
-  for k in 0..width { top = greater(best[k], top) }
-  if top == 0.0 { return none }
-
-  for at, row in @rows {
-    found = u64(masks.bitmask_x16(k => row.score[k] == top))
-    if found != 0 { return at * width + masks.first_set_bit(found) }
-  }
-
-  panic("some lane has the top score")
+inline fn Best.offer(edit self, at: u32, k: Column, score: F32) {
+  @rows[k] = if score > @scores[k] { at } else { @rows[k] }
+  @scores[k] = greater(score, @scores[k])
 }
 
-// Empties the lanes of a group's oscillators, and returns those lanes. Taking groups out of a copy
-// of the bank, one after another, puts no oscillator in two of them.
-pub simd fn Bank.remove_group(edit self, center: Size) -> List<Size> {
-  (center_phase, center_rate) = @phase_and_rate(center)
-  var lanes = List<Size>()
-  for at in 0..@rows.size {
-    edit row = @rows[at]
-    var members = u64(masks.bitmask_x16(k => {
-      agrees(wrapped(row.phase[k] - center_phase), row.rate[k] - center_rate, center_rate)
-    }))
+// Returns the first lane with the highest score, or none if that's 0.
+inline fn Best.lane(self) -> Size? {
+  top = highest(@scores)
+  if top == 0.0 { return none }
 
-    while members != 0 {
-      k = masks.first_set_bit(members)
-      row.rate[k] = 0.0
-      row.home_rate[k] = 0.0
-      row.score[k] = 0.0
-      lanes.push(at * width + k)
-      members = masks.clear_first_set_bit(members)
-    }
+  var lanes = [u32(0); width], first = u32.max_value()
+  for k in 0..width {
+    lanes[k] = if @scores[k] == top { @rows[k] *% width +% u32(k) } else { u32.max_value() }
   }
 
-  lanes
+  for k in 0..width { first = min(first, lanes[k]) }
+  Size(first)
+}
+
+// Takes groups out of a bank one after another, so that no oscillator is in two of them.
+pub type Remainder {
+  // The first lane with the highest score, or none if no oscillator that's left has any evidence.
+  pub readonly strongest: Size?,
+  // When an oscillator is taken, its score is replaced by its group's mark: -1, -2 and so on.
+  scores: List<Lanes>,
+  mark: F32,
+}
+
+// Returns all of the oscillators, apart from a leader's group.
+pub simd fn Bank.remainder(self, leader: Size?) -> Remainder {
+  // No rate agrees with a rate of 0.
+  (center_phase, center_rate) = if leader is some(center) {
+    @phase_and_rate(center)
+  } else {
+    (0.0, 0.0)
+  }
+
+  group = Tally { center_phase, center_rate }
+  (first, end) = @rows_near(center_rate)
+  var scores = List<Lanes>(), best = Best {}
+  scores.reserve_exact(@rows.size)
+  for at, row in @rows {
+    var left = row.score
+    if first <= at < end {
+      for k in 0..width {
+        left[k] = if group.agrees_with(row, k) { -1.0 } else { left[k] }
+      }
+    }
+
+    for k in 0..width { best.offer(u32(at), k, left[k]) }
+    scores.push(left)
+  }
+
+  Remainder { strongest: best.lane(), scores, mark: -1.0 }
+}
+
+// Takes the group of the strongest oscillator that's left.
+pub simd fn Remainder.take_group(edit self, bank: Bank) -> Group? {
+  require @scores.size == bank.rows.size
+
+  center = try @strongest
+  (center_phase, center_rate) = bank.phase_and_rate(center)
+  (first, end) = bank.rows_near(center_rate)
+  mark = @mark - 1.0
+  var tally = Tally { center_phase, center_rate }, best = Best {}
+  for at, row in bank.rows {
+    var left = @scores[at]
+    if first <= at < end {
+      for k in 0..width {
+        is_member = tally.agrees_with(row, k) & (left[k] >= 0.0)
+        tally.add(row, k, is_member)
+        left[k] = if is_member { mark } else { left[k] }
+      }
+
+      @scores[at] = left
+    }
+
+    for k in 0..width { best.offer(u32(at), k, left[k]) }
+  }
+
+  @strongest = best.lane()
+  @mark = mark
+  tally.group(center, center, bank.score(center))
+}
+
+pub fn Remainder.is_in_last_group(self, lane: Size) -> Bool {
+  @scores[lane / width][lane % width] == @mark
 }

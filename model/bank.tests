@@ -162,15 +162,16 @@ test "the searches find the lanes that a plain search does" (count: u8, seed: In
   expect above == lanes_where(plain, single => single.score > bar)
 
   top = plain.map(single => single.score).max() else panic("there's an oscillator")
-  expect bank.strongest() == lanes_where(plain, single => single.score == top and top > 0.0).first()
+  expect bank.remainder(none).strongest
+    == lanes_where(plain, single => single.score == top and top > 0.0).first()
 }
 
 test "a removed group's oscillators are in no later group" (count: u8, seed: Int) {
-  (start, plain) = after_random_notes(count, seed)
-  var bank = start, taken = List<Size>()
-  while bank.strongest() is some(center) {
-    size = bank.merge(center).size
-    members = bank.remove_group(center)
+  (bank, plain) = after_random_notes(count, seed)
+  var rest = bank.remainder(none), taken = List<Size>()
+  while rest.take_group(bank) is some(group) {
+    Group { center, size, .. } = group
+    members = List.filled_by(count, lane => Size(lane)).filter(lane => rest.is_in_last_group(lane))
     expect members == plain_members(plain, plain[center]).filter(lane => not taken.has(lane))
     expect members.size == size
     taken.extend(members)
