@@ -5,7 +5,7 @@ pub module
 
 import ./model/bank { Bank, Group, Nudge }
 import ./model/contest { Challenger, Contest }
-import ./model/matching { is_matching, is_rising }
+import ./model/matching { are_matchings, is_rising }
 import ./model/oscillator
 import ./model/taps { Taps, same_until, whole_ms }
 
@@ -320,24 +320,8 @@ pub fn compare(
   claim if succeeds { are_matchings(result, predicted, listeners, tolerance_ms) }
 
   check_order(predicted, :model)
-  var agreements = List<Agreement>()
-  for index, human in listeners {
-    check_order(human, :listener(index))
-    agreements.push(matching.agreement(predicted, human, tolerance_ms))
-  }
-
-  agreements
-}
-
-spec fn are_matchings(
-  agreements: [Agreement],
-  predicted: [Int],
-  listeners: [List<Int>],
-  tolerance_ms: Int,
-) -> Bool {
-  agreements.size == listeners.size and every at in 0..listeners.size {
-    is_matching(agreements[at].pairs, predicted, listeners[at], tolerance_ms)
-  }
+  for index, human in listeners { check_order(human, :listener(index)) }
+  matching.agreements(predicted, listeners, tolerance_ms)
 }
 
 fn check_order(taps: [Int], tapper: Tapper) fails TapOutOfOrder {

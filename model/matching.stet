@@ -1,6 +1,8 @@
 // Compares predicted taps with a listener's.
 
-pub data Pair { predicted_ms: Int, human_ms: Int }
+import ./windows { Windows }
+
+pub type Pair = windows.Pair
 
 // Each share is from 0 to 1, and is 0 if no taps matched.
 pub data Agreement {
@@ -33,7 +35,7 @@ pub spec fn is_rising(taps: [Int]) -> Bool {
 }
 
 // Returns the position of the first tap that isn't later than the one before it.
-pub fn first_out_of_order(taps: [Int]) -> Size? {
+pub simd fn first_out_of_order(taps: [Int]) -> Size? {
   claim (result is none) == is_rising(taps)
 
   for at in 1..taps.size {
@@ -43,12 +45,45 @@ pub fn first_out_of_order(taps: [Int]) -> Size? {
   none
 }
 
-pub fn agreement(predicted: [Int], human: [Int], tolerance_ms: Int) -> Agreement {
+pub spec fn are_matchings(
+  agreements: [Agreement],
+  predicted: [Int],
+  listeners: [List<Int>],
+  tolerance_ms: Int,
+) -> Bool {
+  agreements.size == listeners.size and every at in 0..listeners.size {
+    is_matching(agreements[at].pairs, predicted, listeners[at], tolerance_ms)
+  }
+}
+
+pub fn agreements(predicted: [Int], listeners: [List<Int>], tolerance_ms: Int) -> List<Agreement> {
+  proved require is_rising(predicted), every human in listeners { is_rising(human) }
+
+  tested claim are_matchings(result, predicted, listeners, tolerance_ms)
+
+  table = Windows.of(predicted, tolerance_ms, listeners.sum(human => human.size))
+    else return listeners.map(human => agreement(predicted, human, tolerance_ms))
+
+  // Pairs are gathered here, so that each listener's list can be made at its exact size.
+  var pairs = List.filled(predicted.size, Pair { predicted_ms: 0, human_ms: 0 })
+  listeners.map(human => {
+    count = table.pair_up(human, edit pairs)
+    asynchrony_ms = pairs[..count].sum(pair => pair.human_ms - pair.predicted_ms)
+    scored(copy pairs[..count], F64(asynchrony_ms), predicted.size, human.size)
+  })
+}
+
+fn agreement(predicted: [Int], human: [Int], tolerance_ms: Int) -> Agreement {
   proved require is_rising(predicted), is_rising(human)
 
   claim is_matching(result.pairs, predicted, human, tolerance_ms)
 
   pairs = pair_up(predicted, human, tolerance_ms)
+  asynchrony_ms = pairs.sum(pair => F64(i128(pair.human_ms) - pair.predicted_ms))
+  scored(pairs, asynchrony_ms, predicted.size, human.size)
+}
+
+fn scored(take pairs: List<Pair>, asynchrony_ms: F64, predicted: Size, human: Size) -> Agreement {
   if pairs.is_empty() {
     return Agreement {
       pairs,
@@ -60,12 +95,11 @@ pub fn agreement(predicted: [Int], human: [Int], tolerance_ms: Int) -> Agreement
   }
 
   matched = F64(pairs.size)
-  asynchrony_ms = pairs.sum(pair => F64(i128(pair.human_ms) - pair.predicted_ms))
   Agreement {
     pairs,
-    precision: matched / F64(predicted.size),
-    recall: matched / F64(human.size),
-    f_measure: 2.0 * matched / F64(predicted.size + human.size),
+    precision: matched / F64(predicted),
+    recall: matched / F64(human),
+    f_measure: 2.0 * matched / F64(predicted + human),
     mean_asynchrony_ms: asynchrony_ms / matched,
   }
 }

@@ -1,0 +1,89 @@
+// A quick way to match many listeners' taps with the same predicted ones.
+//
+// A predicted tap's window is the times within the tolerance of it. If no two windows overlap, a
+// human tap has at most one possible partner, and a table can find it without a search.
+
+import hint
+
+pub data Pair { predicted_ms: Int, human_ms: Int }
+
+// Times within this limit can be subtracted from each other.
+const max_time_ms = 1 << 60
+
+// Within this span, a total of asynchronies is exact as an F64, and so as if it were added as one.
+const max_span_ms = 1 << 52
+
+type Time = Int where -max_time_ms <= it <= max_time_ms
+type Tolerance = Int where 0 <= it <= max_span_ms
+type Shift = Int where 0 <= it < 63
+
+// The first tap whose window doesn't end before a slot of time, and the tap after that.
+type Slot { tap_ms: Time, next_tap_ms: Time }
+
+pub type Windows {
+  tolerance_ms: Tolerance,
+  first_ms: Time,
+  last_ms: Time,
+  // Slots start with the first window. They're 2^shift ms long, so at most one window ends in each.
+  shift: Shift,
+  slots: List<Slot>,
+}
+
+// Returns none if the windows overlap, or if the table would cost more than it saves on this many
+// human taps. The predicted taps have to be rising.
+pub fn Windows.of(taps: [Int], tolerance_ms: Int, human_taps: Int) -> Windows? {
+  if taps.size < 2 { return none }
+  first_ms = try Time.of(taps[0])
+  last_ms = try Time.of(taps[taps.size - 1])
+  if last_ms - first_ms > max_span_ms { return none }
+
+  var spacing_ms = last_ms - first_ms
+  for at in 1..taps.size { spacing_ms = min(spacing_ms, taps[at] - taps[at - 1]) }
+  if tolerance_ms < 0 or tolerance_ms >= spacing_ms.ceil_div(2) { return none }
+
+  shift = u64(spacing_ms).bit_width() - 1
+  slot_count = ((last_ms - first_ms + 2 * tolerance_ms) >> shift) + 1
+  if slot_count > human_taps { return none }
+
+  var slots = List<Slot>()
+  slots.reserve_exact(slot_count)
+  for at, tap_ms in taps {
+    last_slot = (tap_ms - first_ms + 2 * tolerance_ms) >> shift
+    slots.grow_to(last_slot + 1, Slot { tap_ms, next_tap_ms: taps.get(at + 1) else tap_ms })
+  }
+
+  Windows { tolerance_ms, first_ms, last_ms, shift, slots }
+}
+
+// Pairs each predicted tap with the nearest human tap in its window, or the earlier of two that are
+// as near. The pairs are written to the start of `pairs`, and the result is their number. The
+// human taps have to be rising.
+pub fn Windows.pair_up(self, human: [Int], edit pairs: [Pair]) -> Size {
+  hint.no_inline()
+  Windows { tolerance_ms, first_ms, last_ms, shift, slots } = self
+  (start_ms, end_ms) = (first_ms - tolerance_ms, last_ms + tolerance_ms)
+  var count: Size = 0, latest_ms = Int.min_value()
+  for human_ms in human {
+    if human_ms < start_ms or human_ms > end_ms { continue }
+    Slot { tap_ms, next_tap_ms } = slots[(human_ms - start_ms) >> shift]
+    predicted_ms = if human_ms - tap_ms > tolerance_ms { next_tap_ms } else { tap_ms }
+    late_ms = human_ms - predicted_ms
+
+    if predicted_ms == latest_ms {
+      hint.cold_path()
+
+      // This tap is the later one, so it's nearer unless it's as late as the other was early.
+      edit pair = pairs[count - 1]
+      if late_ms < predicted_ms - pair.human_ms { pair.human_ms = human_ms }
+      continue
+    }
+
+    // Whether a tap matches is hard to predict, so the pair is written first, and then kept or not.
+    is_match = late_ms >= -tolerance_ms
+    pairs[count] = Pair { predicted_ms, human_ms }
+    count += Int(is_match)
+    latest_ms = if is_match { predicted_ms } else { latest_ms }
+  }
+
+  count
+}
