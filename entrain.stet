@@ -95,8 +95,7 @@ pub type Tracker {
   listening_since_ms: Int = 0,
   loudest: F64 = 0.0,
   leading: Group? = none,
-  // These are only kept to save allocating them at each note.
-  lanes_ahead: List<Size> = [],
+  // The oscillators that were ahead of the leader at the latest note.
   challengers: List<Challenger> = [],
 }
 
@@ -238,10 +237,10 @@ fn Tracker.choose_leader(edit self, now_ms: Int, is_in_warm_up: Bool) -> Group? 
 
   // The leader gathers around its own best oscillator, and so follows the music as it bends.
   incumbent = @bank.merge(before.strongest)
-  @bank.find_above(incumbent.score, edit @lanes_ahead)
-  @challengers.clear()
-  for lane in @lanes_ahead {
-    @challengers.push(Challenger { lane, score: @bank.score(lane) })
+  if @bank.has_score_above(incumbent.score) {
+    @bank.find_above(incumbent.score, edit @challengers)
+  } else {
+    @challengers.clear()
   }
 
   win = @contest.judge(now_ms, @challengers) else return incumbent
@@ -267,7 +266,7 @@ pub fn Tracker.rivals(self, count: Size = usual_rival_count) -> List<Rival> {
   var rest = @bank.remainder(@leading?.center), rivals = List<Rival>()
   while rivals.size < count and rest.take_group(@bank) is some(group) {
     var ahead_since_ms: Int? = none
-    for lane in @lanes_ahead {
+    for Challenger { lane, .. } in @challengers {
       if rest.is_in_last_group(lane) and @contest.ahead_since(lane) is some(since) {
         ahead_since_ms = min(since, ahead_since_ms else since)
       }

@@ -4,6 +4,8 @@
 // in beats, from -0.5 to 0.5, and is 0 on the beat. A rate is in beats per millisecond.
 
 import masks
+import cpu/simd512
+import ./contest { Challenger }
 import ./oscillator { Oscillator, Period }
 
 const width = 16
@@ -111,6 +113,8 @@ inline fn greater(a: F32, b: F32) -> F32 {
 
 // Runs every oscillator up to a note, and lets the note pull it earlier or later.
 pub simd fn Bank.hear(edit self, nudge: Nudge) {
+  simd512.enable()
+
   // No time passes between the notes of a chord, so their copy of the loop has less to do.
   if nudge.gap_ms == 0.0 and nudge.retained == 1.0 {
     @top_scores = sweep(edit @rows, nudge, @preferred_ms, false)
@@ -121,7 +125,7 @@ pub simd fn Bank.hear(edit self, nudge: Nudge) {
 
 // A row's work is one long chain, in which each step waits for the last. So it's cut into three
 // stages that run this many rows apart, which gives the processor three chains to work on at once.
-const stage_lag = 6
+const stage_lag = 8
 
 // Returns the highest score in each column.
 inline fn sweep(edit rows: [Row], nudge: Nudge, preferred_ms: F32, time_passes: Bool) -> Lanes {
@@ -222,34 +226,8 @@ inline fn Bank.rows_near(self, center_rate: F32) -> (Int, Int) {
   (first, end)
 }
 
-inline fn Bank.has_score_above(self, bar: F32) -> Bool {
+pub inline fn Bank.has_score_above(self, bar: F32) -> Bool {
   masks.bitmask_x16(k => @top_scores[k] > bar) != 0
-}
-
-// Returns the strongest member of the center's group. A tie goes to the center.
-pub simd fn Bank.strongest_near(self, center: Size) -> Size {
-  score = @score(center)
-  if not @has_score_above(score) { return center }
-
-  (center_phase, center_rate) = @phase_and_rate(center)
-  var best: Lanes = [0.0; width], best_at = [u32(0); width]
-  (first, end) = @rows_near(center_rate)
-  for at in first..end {
-    row = @rows[at]
-    first_lane = u32(at * width)
-    for k in 0..width {
-      phase_offset = wrapped(row.phase[k] - center_phase)
-      is_member = agrees(phase_offset, row.rate[k] - center_rate, center_rate)
-      member_score = if is_member { row.score[k] } else { 0.0 }
-      best_at[k] = if member_score > best[k] { first_lane } else { best_at[k] }
-      best[k] = greater(member_score, best[k])
-    }
-  }
-
-  top = highest(best)
-  if top <= score { return center }
-  k = masks.first_set_bit(u64(masks.bitmask_x16(k => best[k] == top)))
-  Int(best_at[k]) + k
 }
 
 // A group's sums so far, for each column. Phases wrap around, so it's the offsets from the center
@@ -290,15 +268,34 @@ inline fn Tally.group(self, center: Size, strongest: Size, score: F32) -> Group 
 pub simd fn Bank.merge(self, center: Size) -> Group {
   claim result.center == center
 
+  simd512.enable()
   (center_phase, center_rate) = @phase_and_rate(center)
   var tally = Tally { center_phase, center_rate }
   (first, end) = @rows_near(center_rate)
-  for row in @rows[first..end] {
-    for k in 0..width { tally.add(row, k, tally.agrees_with(row, k)) }
+  center_score = @score(center)
+  if not @has_score_above(center_score) {
+    for row in @rows[first..end] {
+      for k in 0..width { tally.add(row, k, tally.agrees_with(row, k)) }
+    }
+
+    return tally.group(center, center, center_score)
   }
 
-  strongest = @strongest_near(center)
-  tally.group(center, strongest, @score(strongest))
+  var best = Best {}
+  for at in first..end {
+    (row, number) = (@rows[at], u32(at))
+    for k in 0..width {
+      is_member = tally.agrees_with(row, k)
+      tally.add(row, k, is_member)
+      best.offer(number, k, if is_member { row.score[k] } else { 0.0 })
+    }
+  }
+
+  // A tie goes to the center, and then to the first column.
+  score = highest(best.scores)
+  column = masks.first_set_bit(u64(masks.bitmask_x16(k => best.scores[k] == score)))
+  strongest = if score > center_score { Int(best.rows[column]) * width + column } else { center }
+  tally.group(center, strongest, score)
 }
 
 inline fn highest(lanes: Lanes) -> F32 {
@@ -319,14 +316,24 @@ inline fn total(lanes: Lanes) -> F32 {
   (quarters[0] + quarters[2]) + (quarters[1] + quarters[3])
 }
 
-// Replaces the list's items with the lanes whose scores are over the bar, in order.
-pub simd fn Bank.find_above(self, bar: F32, edit lanes: List<Size>) {
-  lanes.clear()
-  if not @has_score_above(bar) { return }
-  for at, row in @rows {
-    var above = u64(masks.bitmask_x16(k => row.score[k] > bar))
+const rows_per_mask = 64 / width
+
+// Replaces the list's items with the oscillators whose scores are over the bar, in order.
+pub simd fn Bank.find_above(self, bar: F32, edit ahead: List<Challenger>) {
+  simd512.enable()
+  ahead.clear()
+  for first in 0..@rows.size by rows_per_mask {
+    rows = @rows[first..min(first + rows_per_mask, @rows.size)]
+    var above: u64 = 0
+    for at in 0..rows_per_mask {
+      if rows.get(at) is some(row) {
+        above |= u64(masks.bitmask_x16(k => row.score[k] > bar)) << (at * width)
+      }
+    }
+
     while above != 0 {
-      lanes.push(at * width + masks.first_set_bit(above))
+      at = masks.first_set_bit(above)
+      ahead.push(Challenger { lane: first * width + at, score: rows[at / width].score[at % width] })
       above = masks.clear_first_set_bit(above)
     }
   }
@@ -365,6 +372,8 @@ pub type Remainder {
 
 // Returns all of the oscillators, apart from a leader's group.
 pub simd fn Bank.remainder(self, leader: Size?) -> Remainder {
+  simd512.enable()
+
   // No rate agrees with a rate of 0.
   (center_phase, center_rate) = if leader is some(center) {
     @phase_and_rate(center)
@@ -384,7 +393,8 @@ pub simd fn Bank.remainder(self, leader: Size?) -> Remainder {
       }
     }
 
-    for k in 0..width { best.offer(u32(at), k, left[k]) }
+    number = u32(at)
+    for k in 0..width { best.offer(number, k, left[k]) }
     scores.push(left)
   }
 
@@ -395,6 +405,7 @@ pub simd fn Bank.remainder(self, leader: Size?) -> Remainder {
 pub simd fn Remainder.take_group(edit self, bank: Bank) -> Group? {
   require @scores.size == bank.rows.size
 
+  simd512.enable()
   center = try @strongest
   (center_phase, center_rate) = bank.phase_and_rate(center)
   (first, end) = bank.rows_near(center_rate)
@@ -412,7 +423,8 @@ pub simd fn Remainder.take_group(edit self, bank: Bank) -> Group? {
       @scores[at] = left
     }
 
-    for k in 0..width { best.offer(u32(at), k, left[k]) }
+    number = u32(at)
+    for k in 0..width { best.offer(number, k, left[k]) }
   }
 
   @strongest = best.lane()

@@ -157,9 +157,11 @@ test "oscillators on either side of the half beat merge there, and not on the be
 test "the searches find the lanes that a plain search does" (count: u8, seed: Int) {
   (bank, plain) = after_random_notes(Int(count) + 1, seed)
   bar = plain[seed.floor_mod(plain.size)].score
-  var above: List<Size> = [7]
+  var above: List<Challenger> = [Challenger { lane: 7, score: 0.0 }]
   bank.find_above(bar, edit above)
-  expect above == lanes_where(plain, single => single.score > bar)
+  lanes = lanes_where(plain, single => single.score > bar)
+  expect above == lanes.map(lane => Challenger { lane, score: plain[lane].score })
+  expect bank.has_score_above(bar) == (lanes.size > 0)
 
   top = plain.map(single => single.score).max() else panic("there's an oscillator")
   expect bank.remainder(none).strongest
