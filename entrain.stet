@@ -232,7 +232,7 @@ fn Tracker.follow(edit self, onset: Onset) -> Group? {
 fn Tracker.choose_leader(edit self, now_ms: Int, is_in_warm_up: Bool) -> Group? {
   before = @leading else {
     if is_in_warm_up { return none }
-    return @bank.merge(try @bank.remainder(none).strongest)
+    return @bank.merge(try @bank.remainder(none).strongest())
   }
 
   // The leader gathers around its own best oscillator, and so follows the music as it bends.

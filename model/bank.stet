@@ -204,8 +204,9 @@ fn Bank.phase_and_rate(self, lane: Size) -> (F32, F32) {
 }
 
 // A lane with no oscillator has a rate of 0, so it never agrees with one.
-inline fn agrees(phase_offset: F32, rate_offset: F32, center_rate: F32) -> Bool {
-  (phase_offset.abs() < phase_tolerance) & (rate_offset.abs() < rate_tolerance * center_rate)
+inline fn Row.agrees(self, k: Column, center_phase: F32, center_rate: F32) -> Bool {
+  ((@rate[k] - center_rate).abs() < rate_tolerance * center_rate)
+    & (wrapped(@phase[k] - center_phase).abs() < phase_tolerance)
 }
 
 // Returns a range of rows, outside of which no rate can agree with this one.
@@ -241,13 +242,10 @@ type Tally {
   rates: Lanes = [0.0; width],
 }
 
-inline fn Tally.agrees_with(self, row: Row, k: Column) -> Bool {
-  agrees(wrapped(row.phase[k] - @center_phase), row.rate[k] - @center_rate, @center_rate)
-}
-
 inline fn Tally.add(edit self, row: Row, k: Column, is_member: Bool) {
-  score = if is_member { row.score[k] } else { 0.0 }
-  vote = (score * score) * (score * score)
+  // A vote is worked out for every lane and then dropped, so that it needn't wait for the test.
+  square = row.score[k] * row.score[k]
+  vote = if is_member { square * square } else { 0.0 }
   @sizes[k] = @sizes[k] +% u32(is_member)
   @votes[k] += vote
   @phases[k] += vote * wrapped(row.phase[k] - @center_phase)
@@ -265,6 +263,14 @@ inline fn Tally.group(self, center: Size, strongest: Size, score: F32) -> Group 
   Group { center, size, strongest, score, phase, rate: @center_rate + total(@rates) * share }
 }
 
+// The highest score so far in each column, and the first place that had it.
+type Best { scores: Lanes = [0.0; width], places: [u32; width] = [0; width] }
+
+inline fn Best.offer(edit self, place: u32, k: Column, score: F32) {
+  @places[k] = if score > @scores[k] { place } else { @places[k] }
+  @scores[k] = greater(score, @scores[k])
+}
+
 pub simd fn Bank.merge(self, center: Size) -> Group {
   claim result.center == center
 
@@ -275,7 +281,7 @@ pub simd fn Bank.merge(self, center: Size) -> Group {
   center_score = @score(center)
   if not @has_score_above(center_score) {
     for row in @rows[first..end] {
-      for k in 0..width { tally.add(row, k, tally.agrees_with(row, k)) }
+      for k in 0..width { tally.add(row, k, row.agrees(k, center_phase, center_rate)) }
     }
 
     return tally.group(center, center, center_score)
@@ -285,7 +291,7 @@ pub simd fn Bank.merge(self, center: Size) -> Group {
   for at in first..end {
     (row, number) = (@rows[at], u32(at))
     for k in 0..width {
-      is_member = tally.agrees_with(row, k)
+      is_member = row.agrees(k, center_phase, center_rate)
       tally.add(row, k, is_member)
       best.offer(number, k, if is_member { row.score[k] } else { 0.0 })
     }
@@ -294,7 +300,7 @@ pub simd fn Bank.merge(self, center: Size) -> Group {
   // A tie goes to the center, and then to the first column.
   score = highest(best.scores)
   column = masks.first_set_bit(u64(masks.bitmask_x16(k => best.scores[k] == score)))
-  strongest = if score > center_score { Int(best.rows[column]) * width + column } else { center }
+  strongest = if score > center_score { Int(best.places[column]) * width + column } else { center }
   tally.group(center, strongest, score)
 }
 
@@ -316,6 +322,7 @@ inline fn total(lanes: Lanes) -> F32 {
   (quarters[0] + quarters[2]) + (quarters[1] + quarters[3])
 }
 
+// The lanes of this many rows make one 64-bit mask.
 const rows_per_mask = 64 / width
 
 // Replaces the list's items with the oscillators whose scores are over the bar, in order.
@@ -339,95 +346,91 @@ pub simd fn Bank.find_above(self, bar: F32, edit ahead: List<Challenger>) {
   }
 }
 
-// The highest score so far in each column, and the first row that had it.
-type Best { scores: Lanes = [0.0; width], rows: [u32; width] = [0; width] }
-
-inline fn Best.offer(edit self, at: u32, k: Column, score: F32) {
-  @rows[k] = if score > @scores[k] { at } else { @rows[k] }
-  @scores[k] = greater(score, @scores[k])
-}
-
-// Returns the first lane with the highest score, or none if that's 0.
-inline fn Best.lane(self) -> Size? {
-  top = highest(@scores)
-  if top == 0.0 { return none }
-
-  var lanes = [u32(0); width], first = u32.max_value()
-  for k in 0..width {
-    lanes[k] = if @scores[k] == top { @rows[k] *% width +% u32(k) } else { u32.max_value() }
-  }
-
-  for k in 0..width { first = min(first, lanes[k]) }
-  Size(first)
-}
-
 // Takes groups out of a bank one after another, so that no oscillator is in two of them.
 pub type Remainder {
-  // The first lane with the highest score, or none if no oscillator that's left has any evidence.
-  pub readonly strongest: Size?,
-  // When an oscillator is taken, its score is replaced by its group's mark: -1, -2 and so on.
+  // The bank's scores, padded with zeros to a whole number of masks. When an oscillator is taken,
+  // its score is replaced by its group's mark: -1, -2 and so on.
   scores: List<Lanes>,
-  mark: F32,
+  mark: F32 = -1.0,
 }
 
-// Returns all of the oscillators, apart from a leader's group.
+// Returns all of the oscillators, apart from the group around a leader.
 pub simd fn Bank.remainder(self, leader: Size?) -> Remainder {
   simd512.enable()
+  var rest = Remainder { scores: List.filled(@rows.size.round_up(rows_per_mask), [0.0; width]) }
+  for at, row in @rows { rest.scores[at] = row.score }
 
-  // No rate agrees with a rate of 0.
-  (center_phase, center_rate) = if leader is some(center) {
-    @phase_and_rate(center)
-  } else {
-    (0.0, 0.0)
-  }
-
-  group = Tally { center_phase, center_rate }
+  (center_phase, center_rate) = @phase_and_rate(leader else return rest)
   (first, end) = @rows_near(center_rate)
-  var scores = List<Lanes>(), best = Best {}
-  scores.reserve_exact(@rows.size)
-  for at, row in @rows {
-    var left = row.score
-    if first <= at < end {
-      for k in 0..width {
-        left[k] = if group.agrees_with(row, k) { -1.0 } else { left[k] }
-      }
+  for at in first..end {
+    row = @rows[at]
+    edit left = rest.scores[at]
+    for k in 0..width {
+      left[k] = if row.agrees(k, center_phase, center_rate) { -1.0 } else { left[k] }
     }
-
-    number = u32(at)
-    for k in 0..width { best.offer(number, k, left[k]) }
-    scores.push(left)
   }
 
-  Remainder { strongest: best.lane(), scores, mark: -1.0 }
+  rest
 }
 
-// Takes the group of the strongest oscillator that's left.
-pub simd fn Remainder.take_group(edit self, bank: Bank) -> Group? {
-  require @scores.size == bank.rows.size
-
+// Returns the first lane with the highest score, or none if no oscillator that's left has any
+// evidence.
+pub simd fn Remainder.strongest(self) -> Size? {
   simd512.enable()
-  center = try @strongest
+  first_highest(@scores)
+}
+
+inline fn first_highest(scores: [Lanes]) -> Size? {
+  var best = Best {}
+  for block in 0..scores.size / rows_per_mask {
+    (rows, number) = (scores.chunk(block, rows_per_mask), u32(block))
+    for k in 0..width {
+      best.offer(
+        number,
+        k,
+        greater(greater(rows[0][k], rows[1][k]), greater(rows[2][k], rows[3][k])),
+      )
+    }
+  }
+
+  top = highest(best.scores)
+  if top == 0.0 { return none }
+
+  var columns = u64(masks.bitmask_x16(k => best.scores[k] == top)), block = scores.size
+  while columns != 0 {
+    block = min(block, Int(best.places[masks.first_set_bit(columns)]))
+    columns = masks.clear_first_set_bit(columns)
+  }
+
+  rows = scores.chunk(block, rows_per_mask)
+  var found: u64 = 0
+  for at in 0..rows_per_mask {
+    found |= u64(masks.bitmask_x16(k => rows[at][k] == top)) << (at * width)
+  }
+
+  Size(block * rows_per_mask * width + masks.first_set_bit(found))
+}
+
+// Takes the group of the strongest oscillator that's left. The bank has to be the same one.
+pub simd fn Remainder.take_group(edit self, bank: Bank) -> Group? {
+  simd512.enable()
+  center = try first_highest(@scores)
   (center_phase, center_rate) = bank.phase_and_rate(center)
   (first, end) = bank.rows_near(center_rate)
   mark = @mark - 1.0
-  var tally = Tally { center_phase, center_rate }, best = Best {}
-  for at, row in bank.rows {
-    var left = @scores[at]
-    if first <= at < end {
-      for k in 0..width {
-        is_member = tally.agrees_with(row, k) & (left[k] >= 0.0)
-        tally.add(row, k, is_member)
-        left[k] = if is_member { mark } else { left[k] }
-      }
-
-      @scores[at] = left
+  var tally = Tally { center_phase, center_rate }
+  edit scores = @scores[first..end]
+  for at, row in bank.rows[first..end] {
+    var left = scores[at]
+    for k in 0..width {
+      is_member = (left[k] >= 0.0) & row.agrees(k, center_phase, center_rate)
+      tally.add(row, k, is_member)
+      left[k] = if is_member { mark } else { left[k] }
     }
 
-    number = u32(at)
-    for k in 0..width { best.offer(number, k, left[k]) }
+    scores[at] = left
   }
 
-  @strongest = best.lane()
   @mark = mark
   tally.group(center, center, bank.score(center))
 }

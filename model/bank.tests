@@ -164,7 +164,7 @@ test "the searches find the lanes that a plain search does" (count: u8, seed: In
   expect bank.has_score_above(bar) == (lanes.size > 0)
 
   top = plain.map(single => single.score).max() else panic("there's an oscillator")
-  expect bank.remainder(none).strongest
+  expect bank.remainder(none).strongest()
     == lanes_where(plain, single => single.score == top and top > 0.0).first()
 }
 
