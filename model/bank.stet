@@ -115,7 +115,7 @@ inline fn greater(a: F32, b: F32) -> F32 {
 pub simd fn Bank.hear(edit self, nudge: Nudge) {
   simd512.enable()
 
-  // No time passes between the notes of a chord, so their copy of the loop has less to do.
+  // No time passes between the notes of a chord, so their copy of the loops has less to do.
   if nudge.gap_ms == 0.0 and nudge.retained == 1.0 {
     @top_scores = sweep(edit @rows, nudge, @preferred_ms, false)
   } else {
@@ -124,22 +124,25 @@ pub simd fn Bank.hear(edit self, nudge: Nudge) {
 }
 
 // A row's work is one long chain, in which each step waits for the last. So it's cut into three
-// stages that run this many rows apart, which gives the processor three chains to work on at once.
+// stages, and the last two run this many rows apart, which gives the processor more to do at once.
 const stage_lag = 8
 
 // Returns the highest score in each column.
 inline fn sweep(edit rows: [Row], nudge: Nudge, preferred_ms: F32, time_passes: Bool) -> Lanes {
   Nudge { gap_ms, retained, weight } = nudge
+  for edit row in rows { row.meet_note(gap_ms, weight, time_passes) }
+
   homing = lesser(gap_ms, 1000.0) * homing_per_ms
   lag = min(stage_lag, rows.size)
   var top_scores: Lanes = [0.0; width]
-  for at in 0..rows.size + 2 * lag {
-    if edit rows.get(at) is some(row) { row.meet_note(gap_ms, weight, time_passes) }
-    if edit rows.get(at - lag) is some(row) { row.pull(homing, time_passes) }
-    if edit rows.get(at - 2 * lag) is some(row) {
-      row.add_evidence(retained, preferred_ms, time_passes)
-      for k in 0..width { top_scores[k] = greater(row.score[k], top_scores[k]) }
-    }
+  for at in 0..lag { rows[at].pull(homing, time_passes) }
+  for at in lag..rows.size {
+    rows[at - lag].add_evidence(retained, preferred_ms, time_passes, edit top_scores)
+    rows[at].pull(homing, time_passes)
+  }
+
+  for at in rows.size - lag..rows.size {
+    rows[at].add_evidence(retained, preferred_ms, time_passes, edit top_scores)
   }
 
   top_scores
@@ -169,10 +172,17 @@ inline fn Row.pull(edit self, homing: F32, time_passes: Bool) {
 
 // Each note is valued at the tempo of its own time. If the whole score were valued at the latest
 // one, an oscillator could gain by lagging as the music left the preferred tempo.
-inline fn Row.add_evidence(edit self, retained: F32, preferred_ms: F32, time_passes: Bool) {
+inline fn Row.add_evidence(
+  edit self,
+  retained: F32,
+  preferred_ms: F32,
+  time_passes: Bool,
+  edit top_scores: Lanes,
+) {
   for k in 0..width {
     remembered = if time_passes { @score[k] * retained } else { @score[k] }
     @score[k] = remembered + @fit[k] * appeal(@rate[k] * preferred_ms)
+    top_scores[k] = greater(@score[k], top_scores[k])
   }
 }
 

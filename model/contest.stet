@@ -70,8 +70,9 @@ pub fn Contest.judge(edit self, time: Int, ahead: [Challenger]) -> Win? {
       }
     }
 
+    // It's hard to predict who is newly ahead, so this stores a time either way.
     edit streak = @streaks[challenger.lane]
-    if streak.last_round < @round { streak.since = time }
+    streak.since = if streak.last_round < @round { time } else { streak.since }
     streak.last_round = @round + 1
 
     has_stayed = i128(time) - streak.since >= @hold_ms
