@@ -2,7 +2,7 @@
 
 import ./windows { Windows }
 
-pub type Pair = windows.Pair
+pub data Pair { predicted_ms: Int, human_ms: Int }
 
 // Each share is from 0 to 1, and is 0 if no taps matched.
 pub data Agreement {
@@ -59,7 +59,7 @@ pub spec fn are_matchings(
 pub fn agreements(predicted: [Int], listeners: [List<Int>], tolerance_ms: Int) -> List<Agreement> {
   proved require is_rising(predicted), every human in listeners { is_rising(human) }
 
-  tested claim are_matchings(result, predicted, listeners, tolerance_ms)
+  claim are_matchings(result, predicted, listeners, tolerance_ms)
 
   table = Windows.of(predicted, tolerance_ms, listeners.sum(human => human.size))
     else return listeners.map(human => agreement(predicted, human, tolerance_ms))
@@ -67,7 +67,7 @@ pub fn agreements(predicted: [Int], listeners: [List<Int>], tolerance_ms: Int) -
   // Pairs are gathered here, so that each listener's list can be made at its exact size.
   var pairs = List.filled(predicted.size, Pair { predicted_ms: 0, human_ms: 0 })
   listeners.map(human => {
-    count = table.pair_up(human, edit pairs)
+    count = table.pair_up(predicted, human, edit pairs)
     asynchrony_ms = pairs[..count].sum(pair => pair.human_ms - pair.predicted_ms)
     scored(copy pairs[..count], F64(asynchrony_ms), predicted.size, human.size)
   })

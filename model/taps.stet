@@ -45,7 +45,7 @@ pub fn Taps.replan(
   count: Size,
   next_note_ms: Int = Int.max_value(),
 ) {
-  tested claim same_until(old @times, @times, now_ms)
+  claim same_until(old @times, @times, now_ms)
 
   @settled = @count_until(now_ms)
   was_due = @times.get(@settled) is some(tap) and F64(tap - now_ms) < period_ms / 4.0

@@ -4,8 +4,7 @@
 // human tap has at most one possible partner, and a table can find it without a search.
 
 import hint
-
-pub data Pair { predicted_ms: Int, human_ms: Int }
+import ./matching { Pair, is_matching, is_rising }
 
 // Times within this limit can be subtracted from each other.
 const max_time_ms = 1 << 60
@@ -21,7 +20,7 @@ type Shift = Int where 0 <= it < 63
 type Slot { tap_ms: Time, next_tap_ms: Time }
 
 pub type Windows {
-  tolerance_ms: Tolerance,
+  pub readonly tolerance_ms: Tolerance,
   first_ms: Time,
   last_ms: Time,
   // Slots start with the first window. They're 2^shift ms long, so at most one window ends in each.
@@ -29,9 +28,16 @@ pub type Windows {
   slots: List<Slot>,
 }
 
+// Every tap in the table is one of these.
+pub spec fn Windows.are_from(self, taps: [Int]) -> Bool {
+  every slot in @slots { taps.has(slot.tap_ms) and taps.has(slot.next_tap_ms) }
+}
+
 // Returns none if the windows overlap, or if the table would cost more than it saves on this many
 // human taps. The predicted taps have to be rising.
 pub fn Windows.of(taps: [Int], tolerance_ms: Int, human_taps: Int) -> Windows? {
+  claim if result is some(table) { table.are_from(taps) and table.tolerance_ms == tolerance_ms }
+
   if taps.size < 2 { return none }
   first_ms = try Time.of(taps[0])
   last_ms = try Time.of(taps[taps.size - 1])
@@ -48,6 +54,8 @@ pub fn Windows.of(taps: [Int], tolerance_ms: Int, human_taps: Int) -> Windows? {
   var slots = List<Slot>()
   slots.reserve_exact(slot_count)
   for at, tap_ms in taps {
+    invariant every slot in slots { taps.has(slot.tap_ms) and taps.has(slot.next_tap_ms) }
+
     last_slot = (tap_ms - first_ms + 2 * tolerance_ms) >> shift
     slots.grow_to(last_slot + 1, Slot { tap_ms, next_tap_ms: taps.get(at + 1) else tap_ms })
   }
@@ -56,30 +64,39 @@ pub fn Windows.of(taps: [Int], tolerance_ms: Int, human_taps: Int) -> Windows? {
 }
 
 // Pairs each predicted tap with the nearest human tap in its window, or the earlier of two that are
-// as near. The pairs are written to the start of `pairs`, and the result is their number. The
-// human taps have to be rising.
-pub fn Windows.pair_up(self, human: [Int], edit pairs: [Pair]) -> Size {
+// as near. The pairs are written to the start of `pairs`, and the result is their number.
+pub fn Windows.pair_up(self, predicted: [Int], human: [Int], edit pairs: [Pair]) -> Size {
+  proved require @are_from(predicted), is_rising(human)
+
+  claim result <= pairs.size and is_matching(pairs[..result], predicted, human, @tolerance_ms)
+
   hint.no_inline()
   Windows { tolerance_ms, first_ms, last_ms, shift, slots } = self
   (start_ms, end_ms) = (first_ms - tolerance_ms, last_ms + tolerance_ms)
   var count: Size = 0, latest_ms = Int.min_value()
-  for human_ms in human {
+  for at, human_ms in human {
+    invariant count <= pairs.size and is_matching(pairs[..count], predicted, human, tolerance_ms)
+    invariant if count > 0 { pairs[count - 1].predicted_ms == latest_ms }
+    invariant every earlier in 0..count {
+      pairs[earlier].predicted_ms <= latest_ms
+        and (at >= human.size or pairs[earlier].human_ms < human[at])
+    }
+
     if human_ms < start_ms or human_ms > end_ms { continue }
     Slot { tap_ms, next_tap_ms } = slots[(human_ms - start_ms) >> shift]
     predicted_ms = if human_ms - tap_ms > tolerance_ms { next_tap_ms } else { tap_ms }
-    late_ms = human_ms - predicted_ms
 
-    if predicted_ms == latest_ms {
+    if predicted_ms <= latest_ms {
       hint.cold_path()
 
-      // This tap is the later one, so it's nearer unless it's as late as the other was early.
+      // This tap is the later of two, so it's nearer unless it's as late as the other was early.
       edit pair = pairs[count - 1]
-      if late_ms < predicted_ms - pair.human_ms { pair.human_ms = human_ms }
+      if human_ms - latest_ms < latest_ms - pair.human_ms { pair.human_ms = human_ms }
       continue
     }
 
     // Whether a tap matches is hard to predict, so the pair is written first, and then kept or not.
-    is_match = late_ms >= -tolerance_ms
+    is_match = (human_ms - predicted_ms).abs() <= tolerance_ms
     pairs[count] = Pair { predicted_ms, human_ms }
     count += Int(is_match)
     latest_ms = if is_match { predicted_ms } else { latest_ms }
