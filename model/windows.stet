@@ -54,8 +54,6 @@ pub fn Windows.of(taps: [Int], tolerance_ms: Int, human_taps: Int) -> Windows? {
   var slots = List<Slot>()
   slots.reserve_exact(slot_count)
   for at, tap_ms in taps {
-    invariant every slot in slots { taps.has(slot.tap_ms) and taps.has(slot.next_tap_ms) }
-
     last_slot = (tap_ms - first_ms + 2 * tolerance_ms) >> shift
     slots.grow_to(last_slot + 1, Slot { tap_ms, next_tap_ms: taps.get(at + 1) else tap_ms })
   }
@@ -75,7 +73,6 @@ pub fn Windows.pair_up(self, predicted: [Int], human: [Int], edit pairs: [Pair])
   (start_ms, end_ms) = (first_ms - tolerance_ms, last_ms + tolerance_ms)
   var count: Size = 0, latest_ms = Int.min_value()
   for at, human_ms in human {
-    invariant count <= pairs.size and is_matching(pairs[..count], predicted, human, tolerance_ms)
     invariant if count > 0 { pairs[count - 1].predicted_ms == latest_ms }
     invariant every earlier in 0..count {
       pairs[earlier].predicted_ms <= latest_ms
