@@ -34,17 +34,25 @@ fn Single.hear(edit self, nudge: Nudge) {
     @score * nudge.retained + fit * (speed.sqrt() / (speed + 1.5 * (speed - 1.0) * (speed - 1.0)))
 }
 
-// What a bank keeps of an oscillator. Its willingness shows in how the rest changes.
-data State { phase: F32, rate: F32, home: F32, score: F32 }
+// What a bank keeps of an oscillator. It has the two gains in place of the willingness.
+data State { phase: F32, rate: F32, home: F32, gains: (F32, F32), score: F32 }
 
 fn Single.state(self) -> State {
-  State { phase: @phase, rate: @rate, home: @home, score: @score }
+  gains = (0.3 + 0.6 * @willingness, 0.02 + 1.3 * @willingness)
+  State { phase: @phase, rate: @rate, home: @home, gains, score: @score }
 }
 
 fn Bank.single(self, lane: Size) -> State {
   row = @rows[lane / width]
   k = lane % width
-  State { phase: row.phase[k], rate: row.rate[k], home: row.home_rate[k], score: row.score[k] }
+  gains = (row.phase_gain[k], row.rate_gain[k])
+  State {
+    phase: row.phase[k],
+    rate: row.rate[k],
+    home: row.home_rate[k],
+    gains,
+    score: row.score[k],
+  }
 }
 
 // Plays the same random notes, with chords and silences, to a bank and to the plain version.

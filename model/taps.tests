@@ -28,3 +28,9 @@ test "a beat that's pulled into the past isn't lost" {
 test "a beat that wasn't expected isn't tapped after the fact" {
   expect replanned(300, 0.0, 500.0) == [800, 1300]
 }
+
+test "a plan stops at its first tap after the next note" {
+  var taps = Taps.new()
+  taps.replan(0, 0.0, 500.0, 8, next_note_ms: 1000)
+  expect taps.times == [500, 1000, 1500]
+}
