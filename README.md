@@ -50,19 +50,25 @@ A note within a quarter of a beat of an oscillator's own pulls its phase and its
 
 The constants were tuned on generated performances, and haven't been fitted to human taps. On those in tests/listening.tests, the mean F-measure against the intended beat is 0.96 with accents, 0.88 without, 0.96 when speeding up and 0.91 with a 5% sway. Deeper rubato tends to show up as changes of mind.
 
-With 512 oscillators, a note takes 0.4 to 0.6 µs on one core with AVX-512, and 0.7 to 0.8 µs with AVX2. To measure that, build and run bench/main.stet.
+## Speed
+With 512 oscillators, `listen` takes 0.2 to 0.35 µs a note on one core with AVX-512, and 0.35 to 0.5 µs with AVX2. To measure that, build and run bench/main.stet.
+
+bench/study.stet is a lab's study: 200 three-minute pieces, each scored against 30 listeners under 25 settings, and then heard five times a note at a time. It takes about 2.1 s with AVX-512, in under 1 MB of memory.
+
+A call uses one core. To use more, give each its own pieces, as in `parallel.map(pieces, piece => entrain.listen(piece.notes, piece.listeners))`.
 
 ## What's proved
 These hold for every call that returns.
 - Whatever is played from some time on, a tracker's taps up to and including that time stay as they were predicted.
 - Predicted taps are strictly increasing whole milliseconds.
 - Each matched pair is a real predicted tap and a real human tap within the tolerance, and no tap is in two pairs.
-- The lead only passes to an oscillator that was reported as ahead in every round of the contest for at least `hold_ms`, and that's recorded as a change. Otherwise the leader stays with the oscillator that was picked as its best. Working out which oscillators agree and which is best, and holding a round at each note with those that are ahead, are only tested.
+- In a tracker, the lead only passes to an oscillator that was reported as ahead in every round of the contest for at least `hold_ms`, and that's recorded as a change. Otherwise the leader stays with the oscillator that was picked as its best. Working out which oscillators agree and which is best, and holding a round at each note with those that are ahead, are only tested.
 - A tracker refuses exactly the bad notes described above, and a refusal changes nothing. `compare` refuses exactly the taps that aren't strictly increasing.
 
 ## What's only tested
-- The vector code agrees with a plain version that runs one oscillator at a time.
+- Every answer is exactly that of a plain version in tests/plain.tests, which runs one oscillator at a time.
 - The model finds the beat, follows gradual changes of tempo, and neither drops nor doubles a tap when a note moves the beat.
-- Past changes of mind don't depend on later notes, and `listen` reports what a tracker would.
+- Past changes of mind don't depend on later notes.
+- `listen` reports and refuses what a tracker would. It takes its notes in batches, so the proofs about a tracker don't cover it. Those about rising taps and matched pairs do.
 - Matching makes as many pairs as there can be, and its scores are right.
 - Extreme times, strengths and settings don't cause a panic. Overflow and the ranges of settings are checked at run time.
