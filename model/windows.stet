@@ -3,7 +3,6 @@
 // A predicted tap's window is the times within the tolerance of it. If no two windows overlap, a
 // human tap has at most one possible partner, and a table can find it without a search.
 
-import hint
 import ./matching { Pair, is_matching, is_rising }
 
 // Times within this limit can be subtracted from each other.
@@ -68,7 +67,6 @@ pub fn Windows.pair_up(self, predicted: [Int], human: [Int], edit pairs: [Pair])
 
   claim result <= pairs.size and is_matching(pairs[..result], predicted, human, @tolerance_ms)
 
-  hint.no_inline()
   Windows { tolerance_ms, first_ms, last_ms, shift, slots } = self
   (start_ms, end_ms) = (first_ms - tolerance_ms, last_ms + tolerance_ms)
   var count: Size = 0, latest_ms = Int.min_value()
@@ -84,8 +82,6 @@ pub fn Windows.pair_up(self, predicted: [Int], human: [Int], edit pairs: [Pair])
     predicted_ms = if human_ms - tap_ms > tolerance_ms { next_tap_ms } else { tap_ms }
 
     if predicted_ms <= latest_ms {
-      hint.cold_path()
-
       // This tap is the later of two, so it's nearer unless it's as late as the other was early.
       edit pair = pairs[count - 1]
       if human_ms - latest_ms < latest_ms - pair.human_ms { pair.human_ms = human_ms }
