@@ -1,6 +1,6 @@
-// Rhythms that the other tests play.
+// Rhythms and settings that the other tests play.
 
-import entrain { Note, Settings, Tracker }
+import entrain { Note, Oscillator, Settings, Tracker }
 import random
 
 pub fn metronome(from_ms: Int, period_ms: Int, count: Size) -> List<Note> {
@@ -39,4 +39,58 @@ pub fn after(notes: [Note], settings: Settings = Settings {}) -> Tracker {
   var tracker = Tracker.new(settings)
   for note in notes { tracker.hear(note) }
   tracker
+}
+
+pub fn one_of<T: Copy>(edit rng: random.Rng, choices: [T]) -> T {
+  rng.choice(choices) else panic("there's a choice")
+}
+
+// Banks that rise, fall or are shuffled, and that may have twins, whose scores always tie.
+fn any_bank(edit rng: random.Rng, count: Size) -> List<Oscillator> {
+  (first_ms, last_ms) = one_of(edit rng, [
+    (250.0, 1500.0),
+    (1500.0, 250.0),
+    (480.0, 520.0),
+    (10.0, 30.0),
+    (10.0, 1_000_000.0),
+  ])
+  var bank = entrain.spread(count, first_ms, last_ms)
+  if rng.chance(0.3) { rng.shuffle(edit bank) }
+  if rng.chance(0.4) {
+    for _ in 0..count { bank[rng.below(count)] = bank[rng.below(count)] }
+  }
+
+  bank
+}
+
+pub fn any_settings(edit rng: random.Rng, oscillator_count: Size) -> Settings {
+  Settings {
+    hold_ms: one_of(edit rng, [0, 1, 300, 1500, Int.max_value()]),
+    warm_up_ms: one_of(edit rng, [0, 0, 2000]),
+    memory_ms: one_of(edit rng, [1, 200, 1000, 3000, Int.max_value()]),
+    preferred_period_ms: one_of(edit rng, [550.0, 550.0, 10.0, 1_000_000.0]),
+    coast_beats: one_of(edit rng, [1, 2, 8, 8, 21]),
+    oscillators: any_bank(edit rng, oscillator_count),
+  }
+}
+
+// Stretches at unrelated tempos, with chords, rolls, silences, and silent and very faint notes.
+pub fn any_notes(edit rng: random.Rng, count: Size) -> List<Note> {
+  var time_ms = one_of(edit rng, [0, -5000, -(1 << 53), (1 << 53) - (1 << 42)]), step_ms = 250
+  List.filled_by(count, _ => {
+    if rng.chance(0.05) {
+      step_ms = one_of(edit rng, [1, 7, 125, 170, 250, rng.between(1, 900)])
+    }
+
+    time_ms += match rng.below(100) {
+      0 => one_of(edit rng, [5000, 200_000, 1 << 32])
+      1..=20 => 0
+      21..=30 => rng.below(20)
+      else => step_ms + rng.below(step_ms / 10 + 1)
+    }
+
+    is_odd = rng.chance(0.05)
+    strength = if is_odd { one_of(edit rng, [0.0, 1e-14, 1e-4, 50.0]) } else { 0.5 + rng.float() }
+    Note { time_ms, strength }
+  })
 }
