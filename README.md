@@ -48,7 +48,16 @@ A note is refused with `BadNote` if it's earlier than the last one that sounded,
 ## The model
 A note within a quarter of a beat of an oscillator's own pulls its phase and its tempo toward the note. The pull is stronger for a louder note and a more willing oscillator. The note also adds to that oscillator's score, by how near it fell and how appealing the tempo is. Oscillators within 5% in tempo and 15% of a beat in phase merge into a pulse, which has the score of its best member. The leading pulse follows its own best member from note to note, until an oscillator outside it has outscored it at every note for `hold_ms`.
 
-The constants were tuned on generated performances, and haven't been fitted to human taps. On those in tests/listening.tests, the mean F-measure against the intended beat is 0.96 with accents, 0.88 without, 0.96 when speeding up and 0.91 with a 5% sway. Deeper rubato tends to show up as changes of mind.
+The constants were tuned on generated performances, and haven't been fitted to human taps. On those in tests/listening.tests with beats of 480 to 750 ms, the mean F-measure against the intended beat is 0.96 with accents, 0.88 without, 0.96 when speeding up and 0.91 with a 5% sway. Deeper rubato tends to show up as changes of mind.
+
+A beat that's far from `preferred_period_ms` is usually tapped at half or double time, and a fast one with no accents is often missed. So set the preference near the tempo that you expect. These are the mean F-measures, with accents and without:
+
+| Beat | Usual preference | Preference in the middle of the range |
+|-|-|-|
+| 250 to 350 ms | 0.59, 0.35 | 0.97, 0.88 |
+| 350 to 480 ms | 0.94, 0.64 | 0.97, 0.90 |
+| 750 to 1,000 ms | 0.72, 0.66 | 0.95, 0.85 |
+| 1,000 to 1,500 ms | 0.65, 0.65 | 0.91, 0.81 |
 
 ## Speed
 With 512 oscillators, `listen` takes 0.2 to 0.35 µs a note on one core with AVX-512, and 0.35 to 0.5 µs with AVX2. To measure that, build and run bench/main.stet.

@@ -1,6 +1,6 @@
 // Whole pieces, and how well the model hears them.
 
-import entrain { BadNote, Note, Settings, TapOutOfOrder, listen }
+import entrain { Agreement, BadNote, Note, Settings, TapOutOfOrder, listen }
 import random
 import ./music { after, drum, metronome }
 
@@ -39,19 +39,29 @@ test "a piece with a bad note or a bad tap is refused" {
 // What a player may do in one beat, with a character for each sixteenth.
 const figures = ["x...", "x...", "x...", "x.x.", "x.x.", "x..x", "xxxx", "x.xx", "....", "..x."]
 
-// How each style plays, and the least mean F-measure that the model should get on it.
-table Style    | accent: F64 | speeding_up: F64 | rubato: F64 | floor: F64 {
-  accented     | 0.25        | 0.0              | 0.0         | 0.95
-  deadpan      | 0.0         | 0.0              | 0.0         | 0.85
-  accelerating | 0.25        | 0.33             | 0.0         | 0.9
-  swaying      | 0.25        | 0.0              | 0.05        | 0.85
+// How each style plays, and the least mean F-measures that the model should get on it: at a
+// moderate tempo, and at any.
+table Style    | accent: F64 | speeding_up: F64 | rubato: F64 | floor: F64 | wide_floor: F64 {
+  accented     | 0.25        | 0.0              | 0.0         | 0.95       | 0.9
+  deadpan      | 0.0         | 0.0              | 0.0         | 0.85       | 0.8
+  accelerating | 0.25        | 0.33             | 0.0         | 0.9        | 0.88
+  swaying      | 0.25        | 0.0              | 0.05        | 0.85       | 0.8
+}
+
+// Ranges of beats that together cover the usual bank.
+table Tempo | least_ms: F64 | most_ms: F64 {
+  presto    | 250.0         | 350.0
+  allegro   | 350.0         | 480.0
+  moderato  | 480.0         | 750.0
+  adagio    | 750.0         | 1000.0
+  largo     | 1000.0        | 1500.0
 }
 
 // Returns the notes of 64 beats with human timing, and the beats that were meant, from the sixth
 // on.
-fn perform(style: Style, seed: Int) -> (List<Note>, List<Int>) {
+fn perform(style: Style, tempo: Tempo, seed: Int) -> (List<Note>, List<Int>) {
   var rng = random.new(seed), notes = List<Note>(), beats = List<Int>(), beat_ms = 0.0
-  first_period_ms = 480.0 + 270.0 * rng.float()
+  first_period_ms = tempo.least_ms + (tempo.most_ms - tempo.least_ms) * rng.float()
   for beat in 0..64 {
     sway = 1.0 + style.rubato * (F64(beat) * 0.4).sin()
     period_ms = first_period_ms * sway * (1.0 - style.speeding_up * F64(beat) / 64.0)
@@ -66,16 +76,41 @@ fn perform(style: Style, seed: Int) -> (List<Note>, List<Int>) {
     beat_ms += period_ms
   }
 
-  (notes, beats)
+  // At the fastest tempos, the unevenness can swap two notes.
+  (notes.sorted_by(note => note.time_ms), beats)
+}
+
+// Returns the mean of some score over 20 performances.
+fn mean_score(style: Style, tempo: Tempo, settings: Settings, score: fn(Agreement) -> F64) -> F64 {
+  var total = 0.0
+  for seed in 0..20 {
+    (notes, beats) = perform(style, tempo, seed)
+    total += score(listen(notes, [beats], settings).listeners[0])
+  }
+
+  total / 20.0
 }
 
 test "the model finds the beat that a player meant" {
   style = each(Style.all)
-  var total = 0.0
-  for seed in 0..20 {
-    (notes, beats) = perform(style, seed)
-    total += listen(notes, [beats]).listeners[0].f_measure
-  }
+  expect mean_score(style, :moderato, Settings {}, each => each.f_measure) >= style.floor
+}
 
-  expect total / 20.0 >= style.floor
+test "the model finds a beat anywhere in the bank, if it prefers that kind of tempo" {
+  (style, tempo) = (each(Style.all), each(Tempo.all))
+  settings = Settings { preferred_period_ms: (tempo.least_ms * tempo.most_ms).sqrt() }
+  expect mean_score(style, tempo, settings, each => each.f_measure) >= style.wide_floor
+}
+
+// Tapping every other beat gives full precision, and tapping twice a beat gives full recall.
+test "with the usual preference, a fast or slow beat is tapped in step, if at another level" {
+  (tempo, floors) = each(
+    (Tempo.presto, [0.9, 0.55, 0.83, 0.77]),
+    (Tempo.allegro, [0.95, 0.7, 0.9, 0.85]),
+    (Tempo.adagio, [0.96, 0.96, 0.96, 0.93]),
+    (Tempo.largo, [0.98, 0.98, 0.97, 0.95]),
+  )
+  style = each(Style.all)
+  in_step = mean_score(style, tempo, Settings {}, each => max(each.precision, each.recall))
+  expect in_step >= floors[Int(style)]
 }

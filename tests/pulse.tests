@@ -14,6 +14,17 @@ test "a metronome is heard at its own tempo" {
   expect leader.oscillators > 1 and tracker.changes.is_empty()
 }
 
+test "a metronome anywhere in the bank is heard at its own tempo, if that's preferred" {
+  period_ms = 50 * each(5..=30)
+  tracker = after(metronome(0, period_ms, 40), Settings { preferred_period_ms: F64(period_ms) })
+  expect ((tracker.leader()?.period_ms else 0.0) / F64(period_ms)).is_near(1.0, 0.005)
+}
+
+test "with the usual preference, a fast metronome is heard in twos, and a slow one is divided" {
+  (period_ms, heard_ms) = each((250, 500.0), (300, 600.0), (1000, 500.0), (1500, 750.0))
+  expect leader_after(metronome(0, period_ms, 40)).period_ms.is_near(heard_ms, 2.0)
+}
+
 test "accents decide whether quick notes go in twos or threes" {
   expect leader_after(drum(0, 220, "Xx", 30)).period_ms.is_near(440.0, 3.0)
   expect leader_after(drum(0, 220, "Xxx", 20)).period_ms.is_near(660.0, 3.0)
