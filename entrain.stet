@@ -3,12 +3,15 @@
 
 pub module
 
-import ./model/bank { Bank, Group, Nudge }
-import ./model/contest { Challenger, Contest }
+import ./model/bank { Nudge }
+import ./model/lead { Lead, Onset, pulse_of }
 import ./model/matching { are_matchings, is_rising }
 import ./model/oscillator
 import ./model/taps { Taps, same_until, whole_ms }
 
+pub type Pulse = lead.Pulse
+pub type Rival = lead.Rival
+pub type Change = lead.Change
 pub type Agreement = matching.Agreement
 pub type Pair = matching.Pair
 pub type Oscillator = oscillator.Oscillator
@@ -63,50 +66,62 @@ BadNote is Shown {
   }
 }
 
-// One way of hearing the beat, shared by oscillators that agree.
-pub data Pulse {
-  period_ms: F64,
-  // The time of the beat that's nearest to the latest note.
-  beat_ms: Int,
-  // How well it fits the recent notes. This is only for comparing pulses at one moment.
-  score: F64,
-  oscillators: Size,
-}
-
-// A rival that stays ahead takes the lead at the first note from ahead_since_ms + hold_ms on.
-pub data Rival { pulse: Pulse, ahead_since_ms: Int? }
-
-// A change of mind. Both pulses are as they were at that moment.
-pub data Change { time_ms: Int, ahead_since_ms: Int, from: Pulse, to: Pulse }
-
-// The model of one listener, who hears notes one at a time.
-pub type Tracker {
-  // Every change of the leading pulse so far.
-  pub readonly changes: List<Change> = [],
-  bank: Bank,
-  contest: Contest,
-  tapped: Taps = Taps.new(),
+// Checks each note, and weighs it against those before it.
+type Ear {
   warm_up_ms: Span,
   memory_ms: HalfLife,
-  coast_beats: Beats,
   // These are about notes that sounded, and are 0 until one has.
   has_heard: Bool = false,
   now_ms: Int = 0,
   listening_since_ms: Int = 0,
   loudest: F64 = 0.0,
-  leading: Group? = none,
-  // The oscillators that were ahead of the leader at the latest note.
-  challengers: List<Challenger> = [],
+}
+
+fn Ear.problem_with(self, note: Note) -> NoteProblem? {
+  if not (-max_time_ms <= note.time_ms <= max_time_ms) { return :time_out_of_range }
+  if @has_heard and note.time_ms < @now_ms { return :out_of_order }
+  if not note.strength.is_finite() or note.strength < 0.0 { return :bad_strength }
+  none
+}
+
+// Moves the clock on to a note, and weighs it.
+fn Ear.take_in(edit self, note: Note) -> Onset {
+  gap_ms = if @has_heard { note.time_ms - @now_ms } else { 0 }
+
+  // A stray note long before the music shouldn't use up the warm-up.
+  if not @has_heard or gap_ms > @memory_ms { @listening_since_ms = note.time_ms }
+  @has_heard = true
+  @now_ms = note.time_ms
+
+  // Cubing the loudness lets an accent stand out from the notes around it.
+  retained = (-F64(gap_ms) / F64(@memory_ms)).exp2()
+  @loudest = max(@loudest * retained, note.strength)
+  loudness = F32(note.strength / @loudest)
+  weight = loudness * loudness * loudness
+  Onset {
+    time_ms: note.time_ms,
+    nudge: Nudge { gap_ms: F32(gap_ms), retained: F32(retained), weight },
+    is_in_warm_up: note.time_ms - @listening_since_ms < @warm_up_ms,
+  }
+}
+
+// The model of one listener, who hears notes one at a time.
+pub type Tracker {
+  // Every change of the leading pulse so far.
+  pub readonly changes: List<Change> = [],
+  // A note goes through these three in turn, and none of them looks at a later one.
+  ear: Ear,
+  lead: Lead,
+  tapped: Taps = Taps.new(),
+  coast_beats: Beats,
 }
 
 pub fn Tracker.new(settings: Settings = Settings {}) -> Tracker {
-  claim result.contest.hold_ms == settings.hold_ms and not result.has_heard
+  claim result.lead.contest.hold_ms == settings.hold_ms and not result.ear.has_heard
 
   Tracker {
-    bank: Bank.new(settings.oscillators, settings.preferred_period_ms),
-    contest: Contest.new(settings.oscillators.size, settings.hold_ms),
-    warm_up_ms: settings.warm_up_ms,
-    memory_ms: settings.memory_ms,
+    ear: Ear { warm_up_ms: settings.warm_up_ms, memory_ms: settings.memory_ms },
+    lead: Lead.new(settings.oscillators, settings.preferred_period_ms, settings.hold_ms),
     coast_beats: settings.coast_beats,
   }
 }
@@ -117,31 +132,31 @@ pub fn Tracker.hear(edit self, note: Note) fails BadNote {
   claim if fails or note.strength == 0.0 { identical(self, old self) }
   claim succeeds
     == (note.time_ms.abs() <= 1 << 53
-      and (not old @has_heard or note.time_ms >= old @now_ms)
+      and (not old @ear.has_heard or note.time_ms >= old @ear.now_ms)
       and note.strength.is_finite()
       and note.strength >= 0.0)
-  claim if succeeds and note.strength > 0.0 { @has_heard and @now_ms == note.time_ms }
+  claim if succeeds and note.strength > 0.0 { @ear.has_heard and @ear.now_ms == note.time_ms }
 
   // Unless a change is recorded, the leader stays with its own oscillators.
-  claim if @changes.size == old @changes.size and old @leading is some(before) {
-    @leading is some(after) and (after.center == before.strongest or identical(self, old self))
+  claim if @changes.size == old @changes.size and old @lead.leading is some(before) {
+    @lead.leading is some(after) and (after.center == before.strongest or identical(self, old self))
   }
 
   // A change goes to an oscillator whose clock has run for the chosen time.
-  claim @contest.hold_ms == old @contest.hold_ms
+  claim @lead.contest.hold_ms == old @lead.contest.hold_ms
   claim if @changes.size != old @changes.size {
     @changes.size == old @changes.size + 1
       and @changes.last() is some(change)
-      and @leading is some(after)
+      and @lead.leading is some(after)
       and change.time_ms == note.time_ms
-      and change.ahead_since_ms == (old @contest).clock_start(after.center, note.time_ms)
-      and change.time_ms - change.ahead_since_ms >= @contest.hold_ms
+      and change.ahead_since_ms == (old @lead.contest).clock_start(after.center, note.time_ms)
+      and change.time_ms - change.ahead_since_ms >= @lead.contest.hold_ms
   }
 
-  if @problem_with(note) is some(problem) { fail BadNote { note, problem } }
+  if @ear.problem_with(note) is some(problem) { fail BadNote { note, problem } }
   if note.strength == 0.0 { return }
 
-  leader = @follow(@take_in(note)) else return
+  leader = @lead.follow(@ear.take_in(note), edit @changes) else return
   @tapped.replan(note.time_ms, F64(leader.phase), 1.0 / F64(leader.rate), @coast_beats)
 }
 
@@ -159,13 +174,13 @@ fn Tracker.hear_all(edit self, notes: [Note]) fails BadNote {
   for batch in notes.chunks(notes_per_batch) {
     onsets.clear()
     for note in batch {
-      if @problem_with(note) is some(problem) { fail BadNote { note, problem } }
-      if note.strength != 0.0 { onsets.push(@take_in(note)) }
+      if @ear.problem_with(note) is some(problem) { fail BadNote { note, problem } }
+      if note.strength != 0.0 { onsets.push(@ear.take_in(note)) }
     }
 
     beats.clear()
     for onset in onsets {
-      leader = @follow(onset) else continue
+      leader = @lead.follow(onset, edit @changes) else continue
       beats.push(Beat { time_ms: onset.time_ms, phase: leader.phase, rate: leader.rate })
     }
 
@@ -190,102 +205,14 @@ pub fn Tracker.next_tap(self, after_ms: Int) -> Int? {
   try @tapped.times.get(@tapped.count_until(after_ms))
 }
 
-fn Tracker.problem_with(self, note: Note) -> NoteProblem? {
-  if not (-max_time_ms <= note.time_ms <= max_time_ms) { return :time_out_of_range }
-  if @has_heard and note.time_ms < @now_ms { return :out_of_order }
-  if not note.strength.is_finite() or note.strength < 0.0 { return :bad_strength }
-  none
-}
-
-// A note that sounded.
-data Onset { time_ms: Int, nudge: Nudge, is_in_warm_up: Bool }
-
-// Moves the clock on to a note, and weighs it.
-fn Tracker.take_in(edit self, note: Note) -> Onset {
-  gap_ms = if @has_heard { note.time_ms - @now_ms } else { 0 }
-
-  // A stray note long before the music shouldn't use up the warm-up.
-  if not @has_heard or gap_ms > @memory_ms { @listening_since_ms = note.time_ms }
-  @has_heard = true
-  @now_ms = note.time_ms
-
-  // Cubing the loudness lets an accent stand out from the notes around it.
-  retained = (-F64(gap_ms) / F64(@memory_ms)).exp2()
-  @loudest = max(@loudest * retained, note.strength)
-  loudness = F32(note.strength / @loudest)
-  weight = loudness * loudness * loudness
-  Onset {
-    time_ms: note.time_ms,
-    nudge: Nudge { gap_ms: F32(gap_ms), retained: F32(retained), weight },
-    is_in_warm_up: note.time_ms - @listening_since_ms < @warm_up_ms,
-  }
-}
-
-// Plays a note to the oscillators, and returns the leader after it.
-fn Tracker.follow(edit self, onset: Onset) -> Group? {
-  @bank.hear(onset.nudge)
-  leader = try @choose_leader(onset.time_ms, onset.is_in_warm_up)
-  @leading = leader
-  leader
-}
-
-fn Tracker.choose_leader(edit self, now_ms: Int, is_in_warm_up: Bool) -> Group? {
-  before = @leading else {
-    if is_in_warm_up { return none }
-    return @bank.merge(try @bank.remainder(none).strongest())
-  }
-
-  // The leader gathers around its own best oscillator, and so follows the music as it bends.
-  incumbent = @bank.merge(before.strongest)
-  if @bank.has_score_above(incumbent.score) {
-    @bank.find_above(incumbent.score, edit @challengers)
-  } else {
-    @challengers.clear()
-  }
-
-  win = @contest.judge(now_ms, @challengers) else return incumbent
-
-  successor = @bank.merge(win.lane)
-  @changes.push(Change {
-    time_ms: now_ms,
-    ahead_since_ms: win.ahead_since,
-    from: pulse_of(incumbent, now_ms),
-    to: pulse_of(successor, now_ms),
-  })
-
-  successor
-}
-
 // Returns the leading pulse, or none during the warm-up.
-pub fn Tracker.leader(self) -> Pulse? { pulse_of(try @leading, @now_ms) }
+pub fn Tracker.leader(self) -> Pulse? { pulse_of(try @lead.leading, @ear.now_ms) }
 
 const usual_rival_count = 3
 
 // Returns at most this many other pulses, strongest first. No oscillator is in two pulses.
 pub fn Tracker.rivals(self, count: Size = usual_rival_count) -> List<Rival> {
-  var rest = @bank.remainder(@leading?.center), rivals = List<Rival>()
-  while rivals.size < count and rest.take_group(@bank) is some(group) {
-    var ahead_since_ms: Int? = none
-    for Challenger { lane, .. } in @challengers {
-      if rest.is_in_last_group(lane) and @contest.ahead_since(lane) is some(since) {
-        ahead_since_ms = min(since, ahead_since_ms else since)
-      }
-    }
-
-    rivals.push(Rival { pulse: pulse_of(group, @now_ms), ahead_since_ms })
-  }
-
-  rivals
-}
-
-fn pulse_of(group: Group, now_ms: Int) -> Pulse {
-  period_ms = 1.0 / F64(group.rate)
-  Pulse {
-    period_ms,
-    beat_ms: now_ms - whole_ms(F64(group.phase) * period_ms),
-    score: F64(group.score),
-    oscillators: group.size,
-  }
+  @lead.rivals(count, @ear.now_ms)
 }
 
 // This is the usual window in studies of beat tracking.
@@ -359,7 +286,8 @@ pub fn listen(
   tracker.hear_all(notes)
 
   leader = tracker.leader()
-  end_ms = tracker.now_ms + if leader is some(pulse) { whole_ms(pulse.period_ms / 2.0) } else { 0 }
+  end_ms = tracker.ear.now_ms
+    + if leader is some(pulse) { whole_ms(pulse.period_ms / 2.0) } else { 0 }
   all_taps = tracker.taps()
   during = all_taps.partition_point(tap => tap <= end_ms)
   Report {

@@ -1,0 +1,106 @@
+// Follows the leading pulse from note to note, and decides when a rival takes its place.
+
+import ./bank { Bank, Group, Nudge }
+import ./contest { Challenger, Contest }
+import ./oscillator { Oscillator, Period }
+import ./taps { whole_ms }
+
+// One way of hearing the beat, shared by oscillators that agree.
+pub data Pulse {
+  period_ms: F64,
+  // The time of the beat that's nearest to the latest note.
+  beat_ms: Int,
+  // How well it fits the recent notes. This is only for comparing pulses at one moment.
+  score: F64,
+  oscillators: Size,
+}
+
+// A rival that stays ahead takes the lead at the first note from ahead_since_ms + hold_ms on.
+pub data Rival { pulse: Pulse, ahead_since_ms: Int? }
+
+// A change of mind. Both pulses are as they were at that moment.
+pub data Change { time_ms: Int, ahead_since_ms: Int, from: Pulse, to: Pulse }
+
+// A note that sounded.
+pub data Onset { time_ms: Int, nudge: Nudge, is_in_warm_up: Bool }
+
+pub type Lead {
+  pub readonly bank: Bank,
+  pub readonly contest: Contest,
+  pub readonly leading: Group? = none,
+  // The oscillators that were ahead of the leader at the latest note.
+  challengers: List<Challenger> = [],
+}
+
+pub fn Lead.new(oscillators: [Oscillator], preferred_ms: Period, hold_ms: Int) -> Lead {
+  Lead {
+    bank: Bank.new(oscillators, preferred_ms),
+    contest: Contest.new(oscillators.size, hold_ms),
+  }
+}
+
+// Plays a note to the oscillators, and returns the leader after it.
+pub fn Lead.follow(edit self, onset: Onset, edit changes: List<Change>) -> Group? {
+  @bank.hear(onset.nudge)
+  leader = try @choose_leader(onset.time_ms, onset.is_in_warm_up, edit changes)
+  @leading = leader
+  leader
+}
+
+fn Lead.choose_leader(
+  edit self,
+  now_ms: Int,
+  is_in_warm_up: Bool,
+  edit changes: List<Change>,
+) -> Group? {
+  before = @leading else {
+    if is_in_warm_up { return none }
+    return @bank.merge(try @bank.remainder(none).strongest())
+  }
+
+  // The leader gathers around its own best oscillator, and so follows the music as it bends.
+  incumbent = @bank.merge(before.strongest)
+  if @bank.has_score_above(incumbent.score) {
+    @bank.find_above(incumbent.score, edit @challengers)
+  } else {
+    @challengers.clear()
+  }
+
+  win = @contest.judge(now_ms, @challengers) else return incumbent
+
+  successor = @bank.merge(win.lane)
+  changes.push(Change {
+    time_ms: now_ms,
+    ahead_since_ms: win.ahead_since,
+    from: pulse_of(incumbent, now_ms),
+    to: pulse_of(successor, now_ms),
+  })
+
+  successor
+}
+
+pub fn Lead.rivals(self, count: Size, now_ms: Int) -> List<Rival> {
+  var rest = @bank.remainder(@leading?.center), rivals = List<Rival>()
+  while rivals.size < count and rest.take_group(@bank) is some(group) {
+    var ahead_since_ms: Int? = none
+    for Challenger { lane, .. } in @challengers {
+      if rest.is_in_last_group(lane) and @contest.ahead_since(lane) is some(since) {
+        ahead_since_ms = min(since, ahead_since_ms else since)
+      }
+    }
+
+    rivals.push(Rival { pulse: pulse_of(group, now_ms), ahead_since_ms })
+  }
+
+  rivals
+}
+
+pub fn pulse_of(group: Group, now_ms: Int) -> Pulse {
+  period_ms = 1.0 / F64(group.rate)
+  Pulse {
+    period_ms,
+    beat_ms: now_ms - whole_ms(F64(group.phase) * period_ms),
+    score: F64(group.score),
+    oscillators: group.size,
+  }
+}
