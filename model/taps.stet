@@ -20,10 +20,69 @@ pub spec fn same_until(a: [Int], b: [Int], time_ms: Int) -> Bool {
     }
 }
 
+spec fn is_count_until(times: [Int], time_ms: Int, count: Int) -> Bool {
+  0 <= count <= times.size and every at in 0..times.size { (times[at] <= time_ms) == (at < count) }
+}
+
+spec fn starts(short: [Int], full: [Int]) -> Bool {
+  short.size <= full.size and every at in 0..short.size { short[at] == full[at] }
+}
+
+// The short list is the full one, or else stops at some tap after this time.
+pub spec fn is_cut_after(short: [Int], full: [Int], time_ms: Int) -> Bool {
+  starts(short, full)
+    and (short.size == full.size or (short.size > 0 and short[short.size - 1] > time_ms))
+}
+
+spec fn rounded(ms: F64) -> Int { ms.round().to_int() else 0 }
+
+// The taps that were kept, and then those for a pulse's first few beats.
+spec fn with_beats(
+  kept: [Int],
+  now_ms: Int,
+  phase: F64,
+  period_ms: F64,
+  was_due: Bool,
+  beats: Int,
+) -> [Int] {
+  require beats <= Int.max_value()
+
+  if beats <= 0 { return kept }
+  times = with_beats(kept, now_ms, phase, period_ms, was_due, beats - 1)
+  wait_ms = rounded((F64(beats - 1) - phase) * period_ms)
+  time_ms = now_ms + max(wait_ms, 1)
+  is_past = wait_ms < 1 and not (was_due and phase < 0.25)
+  is_crowded = times.size > 0 and time_ms - times[times.size - 1] < max(rounded(period_ms / 2.0), 1)
+  if is_past or is_crowded { times } else { times + [time_ms] }
+}
+
+// The taps after a note, if its plan isn't cut short.
+pub spec fn full_plan(times: [Int], now_ms: Int, phase: F64, period_ms: F64, count: Size) -> [Int] {
+  next = times.find_where(tap => tap > now_ms) else times.size
+  was_due = next < times.size and F64(min(times[next] - now_ms, Int.max_value())) < period_ms / 4.0
+  with_beats(times[..next], now_ms, phase, period_ms, was_due, count + 1)
+}
+
+// A note's plan is the same whether or not the one before was cut short for it.
+pub proof fn cut_is_unseen(
+  short: [Int],
+  full: [Int],
+  now_ms: Int,
+  phase: F64,
+  period_ms: F64,
+  count: Size,
+) {
+  require is_cut_after(short, full, now_ms)
+  claim full_plan(short, now_ms, phase, period_ms, count)
+    == full_plan(full, now_ms, phase, period_ms, count)
+}
+
 pub fn Taps.new() -> Taps { Taps { times: [] } }
 
 // Returns how many taps there are up to and including a time.
 pub fn Taps.count_until(self, time_ms: Int) -> Size {
+  claim is_count_until(@times, time_ms, result)
+
   // The answer is nearly always at the start of the plan, or one tap into it.
   var count = min(@settled, @times.size)
   if @times.get(count) is some(tap) { count += Int(tap <= time_ms) }
@@ -46,15 +105,21 @@ pub fn Taps.replan(
   next_note_ms: Int = Int.max_value(),
 ) {
   claim same_until(old @times, @times, now_ms)
+  claim is_cut_after(@times, full_plan(old @times, now_ms, phase, period_ms, count), next_note_ms)
 
   @settled = @count_until(now_ms)
   was_due = @times.get(@settled) is some(tap) and F64(tap - now_ms) < period_ms / 4.0
   @times.truncate(@settled)
+  spec kept = @times
+  prove full_plan(old @times, now_ms, phase, period_ms, count)
+    == with_beats(kept, now_ms, phase, period_ms, was_due, count + 1)
 
   // A note can pull a beat back before a tap that was made for it already, and a new leader's beat
   // can come just after the old one's. A hand wouldn't tap twice there.
   least_gap_ms = max(whole_ms(period_ms / 2.0), 1)
   for beat in 0..=count {
+    invariant @times == with_beats(kept, now_ms, phase, period_ms, was_due, beat)
+
     wait_ms = whole_ms((F64(beat) - phase) * period_ms)
 
     // A note can also pull a beat that was about to be tapped into the past. It's tapped at once.
@@ -62,6 +127,10 @@ pub fn Taps.replan(
     time_ms = now_ms + max(wait_ms, 1)
     if @times.last() is some(last) and time_ms - last < least_gap_ms { continue }
     @times.push(time_ms)
+    prove every beats in beat + 1..count + 2 {
+      starts(@times, with_beats(kept, now_ms, phase, period_ms, was_due, beats))
+    }
+
     if time_ms > next_note_ms { break }
   }
 }
