@@ -3,11 +3,13 @@
 
 pub module
 
+part model/batches, model/history
+
 import ./model/bank { Nudge }
 import ./model/lead { Lead, Onset, pulse_of }
 import ./model/matching { are_matchings, is_rising }
 import ./model/oscillator
-import ./model/taps { Taps, same_until, whole_ms }
+import ./model/taps { Taps, cut_is_unseen, full_plan, is_cut_after, same_until, whole_ms }
 
 pub type Pulse = lead.Pulse
 pub type Rival = lead.Rival
@@ -63,6 +65,37 @@ BadNote is Shown {
     }
 
     "the note at {@note.time_ms} ms {reason}"
+  }
+}
+
+// What can be wrong with a note of a piece.
+spec fn has_problem(notes: [Note], at: Int, problem: NoteProblem) -> Bool {
+  require 0 <= at < notes.size
+
+  note = notes[at]
+  match problem {
+    :out_of_order => any earlier in 0..at {
+      notes[earlier].strength > 0.0 and notes[earlier].time_ms > note.time_ms
+    }
+    :time_out_of_range => note.time_ms.abs() > 1 << 53
+    :bad_strength => not (note.strength.is_finite() and note.strength >= 0.0)
+  }
+}
+
+// Nothing is wrong with the first few notes.
+spec fn are_good(notes: [Note], count: Int) -> Bool {
+  count <= notes.size and every at in 0..count {
+    not has_problem(notes, at, :out_of_order)
+      and not has_problem(notes, at, :time_out_of_range)
+      and not has_problem(notes, at, :bad_strength)
+  }
+}
+
+spec fn is_first_bad(notes: [Note], refusal: BadNote) -> Bool {
+  any at in 0..notes.size {
+    are_good(notes, at)
+      and identical(refusal.note, notes[at])
+      and has_problem(notes, at, refusal.problem)
   }
 }
 
@@ -160,38 +193,6 @@ pub fn Tracker.hear(edit self, note: Note) fails BadNote {
   @tapped.replan(note.time_ms, F64(leader.phase), 1.0 / F64(leader.rate), @coast_beats)
 }
 
-const notes_per_batch = 128
-
-// The leader's place in its beat at a note.
-data Beat { time_ms: Int, phase: F32, rate: F32 }
-
-// Does what `hear` does to each note, but if one is bad, leaves the tracker unfit for use.
-//
-// Each of a note's three steps is slow to start, and waits for the one before. So a batch of notes
-// goes through one step at a time, and the processor overlaps each note's with the next note's.
-fn Tracker.hear_all(edit self, notes: [Note]) fails BadNote {
-  var onsets = List<Onset>(), beats = List<Beat>()
-  for batch in notes.chunks(notes_per_batch) {
-    onsets.clear()
-    for note in batch {
-      if @ear.problem_with(note) is some(problem) { fail BadNote { note, problem } }
-      if note.strength != 0.0 { onsets.push(@ear.take_in(note)) }
-    }
-
-    beats.clear()
-    for onset in onsets {
-      leader = @lead.follow(onset, edit @changes) else continue
-      beats.push(Beat { time_ms: onset.time_ms, phase: leader.phase, rate: leader.rate })
-    }
-
-    for at, beat in beats {
-      next_note_ms = beats.get(at + 1)?.time_ms else Int.max_value()
-      period_ms = 1.0 / F64(beat.rate)
-      @tapped.replan(beat.time_ms, F64(beat.phase), period_ms, @coast_beats, next_note_ms)
-    }
-  }
-}
-
 // Returns every predicted tap. Those up to the latest note are final. The rest are a forecast, in
 // which the next note can change the taps that come after it.
 pub fn Tracker.taps(self) -> [Int] {
@@ -277,6 +278,20 @@ pub fn listen(
   tolerance_ms: Span = usual_tolerance_ms,
   rival_count: Size = usual_rival_count,
 ) -> Report fails BadNote | TapOutOfOrder {
+  spec turns = history(Tracker.new(settings), notes)
+
+  claim succeeds == (are_good(notes, notes.size) and every human in listeners { is_rising(human) })
+  claim if fails BadNote(refusal) { is_first_bad(notes, refusal) }
+
+  // It reports what a tracker would after hearing the notes one by one.
+  claim if succeeds and turns.get(notes.size) is some(tracker) {
+    identical(result.leader, tracker.leader())
+      and identical(result.rivals, tracker.rivals(rival_count))
+      and identical(result.changes, tracker.changes)
+      and result.taps + result.continuation == tracker.taps()
+  }
+
+  claim if succeeds { is_rising(result.taps + result.continuation) }
   claim if succeeds { is_rising(result.taps) }
   claim if succeeds {
     are_matchings(result.listeners, result.taps, listeners, tolerance_ms)

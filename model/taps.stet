@@ -34,6 +34,10 @@ pub spec fn is_cut_after(short: [Int], full: [Int], time_ms: Int) -> Bool {
     and (short.size == full.size or (short.size > 0 and short[short.size - 1] > time_ms))
 }
 
+pub spec fn Taps.is_cut_from(self, full: Taps, time_ms: Int) -> Bool {
+  is_cut_after(@times, full.times, time_ms) and @settled == full.settled
+}
+
 spec fn rounded(ms: F64) -> Int { ms.round().to_int() else 0 }
 
 // The taps that were kept, and then those for a pulse's first few beats.
@@ -106,6 +110,7 @@ pub fn Taps.replan(
 ) {
   claim same_until(old @times, @times, now_ms)
   claim is_cut_after(@times, full_plan(old @times, now_ms, phase, period_ms, count), next_note_ms)
+  claim @settled == ((old @times).find_where(tap => tap > now_ms) else (old @times).size)
 
   @settled = @count_until(now_ms)
   was_due = @times.get(@settled) is some(tap) and F64(tap - now_ms) < period_ms / 4.0
