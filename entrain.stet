@@ -9,7 +9,9 @@ import ./model/bank { Nudge }
 import ./model/lead { Lead, Onset, pulse_of }
 import ./model/matching { are_matchings, is_rising }
 import ./model/oscillator
-import ./model/taps { Taps, cut_is_unseen, full_plan, is_cut_after, same_until, whole_ms }
+import ./model/taps {
+  Taps, cut_is_unseen, first_after, full_plan, is_cut_after, same_until, whole_ms,
+}
 
 pub type Pulse = lead.Pulse
 pub type Rival = lead.Rival

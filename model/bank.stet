@@ -5,7 +5,7 @@
 
 import masks
 import cpu/simd512
-import ./contest { Challenger }
+import ./contest { Challenger, has_lane }
 import ./oscillator { Oscillator, Period }
 
 const width = 16
@@ -59,6 +59,17 @@ pub type Bank {
   preferred_ms: F32,
   // The highest score in each column. At most notes, it shows that nobody has passed the leader.
   top_scores: Lanes = [0.0; width],
+}
+  claim every row in @rows { row.is_under(@top_scores) }
+
+spec fn Row.is_under(self, top_scores: Lanes) -> Bool {
+  every k in 0..width {
+    not top_scores[k].is_nan() and not (@score[k] > top_scores[k])
+  }
+}
+
+pub spec fn Bank.is_above(self, lane: Int, bar: F32) -> Bool {
+  0 <= lane < @rows.size * width and @rows[lane / width].score[lane % width] > bar
 }
 
 // A note as the bank feels it.
@@ -129,6 +140,8 @@ const stage_lag = 8
 
 // Returns the highest score in each column.
 inline fn sweep(edit rows: [Row], nudge: Nudge, preferred_ms: F32, time_passes: Bool) -> Lanes {
+  claim every row in rows { row.is_under(result) }
+
   Nudge { gap_ms, retained, weight } = nudge
   for edit row in rows { row.meet_note(gap_ms, weight, time_passes) }
 
@@ -137,11 +150,17 @@ inline fn sweep(edit rows: [Row], nudge: Nudge, preferred_ms: F32, time_passes: 
   var top_scores: Lanes = [0.0; width]
   for at in 0..lag { rows[at].pull(homing, time_passes) }
   for at in lag..rows.size {
+    invariant every k in 0..width { not top_scores[k].is_nan() }
+    invariant every done in 0..at - lag { rows[done].is_under(top_scores) }
+
     rows[at - lag].add_evidence(retained, preferred_ms, time_passes, edit top_scores)
     rows[at].pull(homing, time_passes)
   }
 
   for at in rows.size - lag..rows.size {
+    invariant every k in 0..width { not top_scores[k].is_nan() }
+    invariant every done in 0..at { rows[done].is_under(top_scores) }
+
     rows[at].add_evidence(retained, preferred_ms, time_passes, edit top_scores)
   }
 
@@ -179,7 +198,15 @@ inline fn Row.add_evidence(
   time_passes: Bool,
   edit top_scores: Lanes,
 ) {
+  proved require every k in 0..width { not top_scores[k].is_nan() }
+
+  claim @is_under(top_scores)
+  claim every k in 0..width { top_scores[k] >= old top_scores[k] }
+
   for k in 0..width {
+    invariant every j in 0..width { top_scores[j] >= old top_scores[j] }
+    invariant every j in 0..k { not (@score[j] > top_scores[j]) }
+
     remembered = if time_passes { @score[k] * retained } else { @score[k] }
     @score[k] = remembered + @fit[k] * appeal(@rate[k] * preferred_ms)
     top_scores[k] = greater(@score[k], top_scores[k])
@@ -238,6 +265,8 @@ inline fn Bank.rows_near(self, center_rate: F32) -> (Int, Int) {
 }
 
 pub inline fn Bank.has_score_above(self, bar: F32) -> Bool {
+  claim result or every lane: Size { not @is_above(lane, bar) }
+
   masks.bitmask_x16(k => @top_scores[k] > bar) != 0
 }
 
@@ -337,23 +366,64 @@ const rows_per_mask = 64 / width
 
 // Replaces the list's items with the oscillators whose scores are over the bar, in order.
 pub simd fn Bank.find_above(self, bar: F32, edit ahead: List<Challenger>) {
+  claim every lane: Size { has_lane(ahead, lane) == @is_above(lane, bar) }
+
   simd512.enable()
   ahead.clear()
   for first in 0..@rows.size by rows_per_mask {
-    rows = @rows[first..min(first + rows_per_mask, @rows.size)]
-    var above: u64 = 0
-    for at in 0..rows_per_mask {
-      if rows.get(at) is some(row) {
-        above |= u64(masks.bitmask_x16(k => row.score[k] > bar)) << (at * width)
-      }
+    invariant every lane: Size {
+      has_lane(ahead, lane) == (lane < first * width and @is_above(lane, bar))
     }
 
+    rows = @rows[first..min(first + rows_per_mask, @rows.size)]
+    var above = mask_above(rows, bar)
+    prove every k in 0..64 { has_bit(above, k) == @is_above(first * width + k, bar) }
+    spec var from = 0
     while above != 0 {
+      invariant 0 <= from <= 64
+      invariant every k in 0..64 {
+        has_bit(above, k) == (k >= from and @is_above(first * width + k, bar))
+      }
+
+      invariant every lane: Size {
+        has_lane(ahead, lane) == (lane < first * width + from and @is_above(lane, bar))
+      }
+
       at = masks.first_set_bit(above)
+      prove every lane in first * width + from..first * width + at {
+        not @is_above(lane, bar) and not has_bit(above, lane - first * width)
+      }
+
       ahead.push(Challenger { lane: first * width + at, score: rows[at / width].score[at % width] })
       above = masks.clear_first_set_bit(above)
+      spec from = at + 1
+    }
+
+    prove every lane in first * width + from..first * width + 64 {
+      not @is_above(lane, bar) and not has_bit(above, lane - first * width)
     }
   }
+}
+
+// Returns a bit for each lane of up to four rows.
+inline fn mask_above(rows: [Row], bar: F32) -> u64 {
+  claim every k in 0..64 {
+    has_bit(result, k) == (k / width < rows.size and rows[k / width].score[k % width] > bar)
+  }
+
+  var above: u64 = 0
+  for at in 0..rows_per_mask {
+    invariant every k in 0..64 {
+      has_bit(above, k)
+        == (k / width < min(at, rows.size) and rows[k / width].score[k % width] > bar)
+    }
+
+    if rows.get(at) is some(row) {
+      above |= u64(masks.bitmask_x16(k => row.score[k] > bar)) << (at * width)
+    }
+  }
+
+  above
 }
 
 // Takes groups out of a bank one after another, so that no oscillator is in two of them.

@@ -135,9 +135,10 @@ inline fn plan_all(edit tapped: Taps, beats: [Beat?], coast_beats: Beats, batch:
       tapped.is_cut_from(batch.before(at).tapped, replan_time(beats, at))
     }
 
-    proof if is_in_step { takes_step(batch, at) }
+    proof if is_in_step { replans(batch, at) }
     beat = beats[at] else continue
     (phase, period_ms) = (F64(beat.phase), 1.0 / F64(beat.rate))
+    spec plan = full_plan(tapped.times, beat.time_ms, phase, period_ms, coast_beats)
     proof if is_in_step {
       cut_is_unseen(
         tapped.times,
@@ -147,6 +148,7 @@ inline fn plan_all(edit tapped: Taps, beats: [Beat?], coast_beats: Beats, batch:
         period_ms,
         coast_beats,
       )
+      prove batch.before(at + 1).tapped.times == plan
     }
 
     tapped.replan(beat.time_ms, phase, period_ms, coast_beats, replan_time(beats, at + 1))
@@ -203,6 +205,28 @@ proof fn takes_step(batch: Batch, at: Int) {
     and identical(next, batch.before(at + 1))
 
   unfold is_step(batch.before(at), batch.note(at), batch.before(at + 1))
+}
+
+proof fn replans(batch: Batch, at: Int) {
+  require batch.is_heard(), 0 <= at < batch.size
+
+  spec before = batch.before(at)
+  spec after = batch.before(at + 1)
+
+  claim after.coast_beats == before.coast_beats
+  claim if beat_of(after, batch.note(at)) is some(beat) {
+    after.tapped.times == full_plan(
+      before.tapped.times,
+      beat.time_ms,
+      F64(beat.phase),
+      1.0 / F64(beat.rate),
+      before.coast_beats,
+    ) and after.tapped.settled == first_after(before.tapped.times, beat.time_ms)
+  } else {
+    identical(after.tapped, before.tapped)
+  }
+
+  takes_step(batch, at)
 }
 
 // The ear's clock is at the latest of the first few notes that sounded.

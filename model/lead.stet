@@ -32,6 +32,18 @@ pub type Lead {
   challengers: List<Challenger> = [],
 }
 
+// The oscillator outscores the leading pulse.
+pub spec fn Lead.is_ahead(self, lane: Size) -> Bool {
+  @leading is some(leader) and @bank.is_above(lane, leader.score)
+}
+
+// A pulse's score is an F32 that has been widened.
+pub spec fn Lead.outscores(self, lane: Size, pulse: Pulse) -> Bool {
+  any score: F32 {
+    identical(F64(score), pulse.score) and @bank.is_above(lane, score)
+  }
+}
+
 pub fn Lead.new(oscillators: [Oscillator], preferred_ms: Period, hold_ms: Int) -> Lead {
   Lead {
     bank: Bank.new(oscillators, preferred_ms),
@@ -41,6 +53,45 @@ pub fn Lead.new(oscillators: [Oscillator], preferred_ms: Period, hold_ms: Int) -
 
 // Plays a note to the oscillators, and returns the leader after it.
 pub fn Lead.follow(edit self, onset: Onset, edit changes: List<Change>) -> Group? {
+  spec now_ms = onset.time_ms
+  spec hold_ms = old @contest.hold_ms
+
+  claim @contest.hold_ms == hold_ms
+  claim identical(result, @leading)
+
+  // With no change, the leader stays with its own best oscillator. The clocks that run are just
+  // those of the oscillators that outscore it, and none has reached the chosen time.
+  claim if changes.size == old changes.size and old @leading is some(before) {
+    @leading is some(after) and after.center == before.strongest and every lane: Size {
+      if @is_ahead(lane) {
+        @contest.ahead_since(lane) == (old @contest).clock_start(lane, now_ms)
+          and now_ms - (old @contest).clock_start(lane, now_ms) < hold_ms
+      } else {
+        @contest.ahead_since(lane) is none
+      }
+    }
+  }
+
+  claim if old @leading is none {
+    identical(@contest, old @contest) and changes.size == old changes.size
+  }
+
+  claim changes.size >= old changes.size and identical(changes[..old changes.size], old changes)
+
+  // A change goes to an oscillator that outscores the old pulse, and whose clock has run for the
+  // chosen time. It stops every clock.
+  claim if changes.size != old changes.size {
+    changes.size == old changes.size + 1
+      and changes.last() is some(change)
+      and @leading is some(after)
+      and change.time_ms == now_ms
+      and identical(change.to, pulse_of(after, now_ms))
+      and @outscores(after.center, change.from)
+      and change.ahead_since_ms == (old @contest).clock_start(after.center, now_ms)
+      and now_ms - change.ahead_since_ms >= hold_ms
+      and every lane: Size { @contest.ahead_since(lane) is none }
+  }
+
   @bank.hear(onset.nudge)
   leader = try @choose_leader(onset.time_ms, onset.is_in_warm_up, edit changes)
   @leading = leader
@@ -68,6 +119,7 @@ fn Lead.choose_leader(
 
   win = @contest.judge(now_ms, @challengers) else return incumbent
 
+  prove @bank.is_above(win.lane, incumbent.score)
   successor = @bank.merge(win.lane)
   changes.push(Change {
     time_ms: now_ms,

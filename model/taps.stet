@@ -6,7 +6,7 @@
 pub type Taps {
   pub readonly times: List<Int>,
   // How many taps there were up to the latest note. The plan starts here.
-  settled: Size = 0,
+  pub readonly settled: Size = 0,
 }
   claim every at in 1..@times.size { @times[at - 1] < @times[at] }
 
@@ -60,9 +60,15 @@ spec fn with_beats(
   if is_past or is_crowded { times } else { times + [time_ms] }
 }
 
+pub spec fn first_after(times: [Int], time_ms: Int) -> Int {
+  times.find_where(tap => tap > time_ms) else times.size
+}
+
 // The taps after a note, if its plan isn't cut short.
 pub spec fn full_plan(times: [Int], now_ms: Int, phase: F64, period_ms: F64, count: Size) -> [Int] {
-  next = times.find_where(tap => tap > now_ms) else times.size
+  opaque
+
+  next = first_after(times, now_ms)
   was_due = next < times.size and F64(min(times[next] - now_ms, Int.max_value())) < period_ms / 4.0
   with_beats(times[..next], now_ms, phase, period_ms, was_due, count + 1)
 }
@@ -77,6 +83,7 @@ pub proof fn cut_is_unseen(
   count: Size,
 ) {
   require is_cut_after(short, full, now_ms)
+  claim first_after(short, now_ms) == first_after(full, now_ms)
   claim full_plan(short, now_ms, phase, period_ms, count)
     == full_plan(full, now_ms, phase, period_ms, count)
 }
@@ -110,7 +117,7 @@ pub fn Taps.replan(
 ) {
   claim same_until(old @times, @times, now_ms)
   claim is_cut_after(@times, full_plan(old @times, now_ms, phase, period_ms, count), next_note_ms)
-  claim @settled == ((old @times).find_where(tap => tap > now_ms) else (old @times).size)
+  claim @settled == first_after(old @times, now_ms)
 
   @settled = @count_until(now_ms)
   was_due = @times.get(@settled) is some(tap) and F64(tap - now_ms) < period_ms / 4.0
