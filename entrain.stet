@@ -85,7 +85,7 @@ spec fn has_problem(notes: [Note], at: Int, problem: NoteProblem) -> Bool {
 }
 
 // Nothing is wrong with the first few notes.
-spec fn are_good(notes: [Note], count: Int) -> Bool {
+internal spec fn are_good(notes: [Note], count: Int) -> Bool {
   count <= notes.size and every at in 0..count {
     not has_problem(notes, at, :out_of_order)
       and not has_problem(notes, at, :time_out_of_range)
@@ -146,7 +146,7 @@ pub type Tracker {
   pub readonly changes: List<Change> = [],
   // A note goes through these three in turn, and none of them looks at a later one.
   ear: Ear,
-  lead: Lead,
+  internal readonly lead: Lead,
   tapped: Taps = Taps.new(),
   coast_beats: Beats,
 }
@@ -171,6 +171,9 @@ pub fn Tracker.hear(edit self, note: Note) fails BadNote {
       and note.strength.is_finite()
       and note.strength >= 0.0)
   claim if succeeds and note.strength > 0.0 { @ear.has_heard and @ear.now_ms == note.time_ms }
+
+  claim @changes.size >= old @changes.size
+    and identical(@changes[..old @changes.size], old @changes)
 
   // Unless a change is recorded, the leader stays with its own oscillators.
   claim if @changes.size == old @changes.size and old @lead.leading is some(before) {

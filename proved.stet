@@ -1,6 +1,6 @@
 // Rules about many calls. This file is only here for its proofs, and users can't import it.
 
-import ./entrain { Note, Tracker }
+import ./entrain { BadNote, Change, Note, Report, Settings, Tracker, are_good, history, listen }
 import ./model/contest { Challenger, Contest, Win, has_lane }
 import ./model/taps { same_until }
 
@@ -11,6 +11,89 @@ pub fn play_on(edit tracker: Tracker, from_ms: Int, notes: [Note]) {
   claim same_until((old tracker).taps(), tracker.taps(), from_ms)
 
   for note in notes { tracker.hear(note) }
+}
+
+// A tracker accepts just the pieces that `listen` does, and `history` is what it goes through. So
+// the laws below that speak of a history cover a tracker too.
+pub fn hear_in_turn(notes: [Note], settings: Settings) -> Tracker fails BadNote {
+  spec turns = history(Tracker.new(settings), notes)
+
+  claim succeeds == are_good(notes, notes.size)
+  claim if succeeds {
+    turns.size == notes.size + 1 and identical(result, turns[notes.size])
+  }
+
+  var tracker = Tracker.new(settings)
+  for at, note in notes {
+    invariant are_good(notes, at) and tracker.is_after(notes, at)
+    invariant turns.size > at and identical(tracker, turns[at])
+
+    tracker.hear(note)
+  }
+
+  tracker
+}
+
+// A tracker gets through the piece without a panic.
+spec fn is_heard(notes: [Note], settings: Settings) -> Bool {
+  history(Tracker.new(settings), notes).size > notes.size
+}
+
+// The later list begins with the earlier, and adds no change before this time.
+spec fn adds_from(earlier: [Change], later: [Change], from_ms: Int) -> Bool {
+  earlier.size <= later.size and every at in 0..later.size {
+    if at < earlier.size { identical(later[at], earlier[at]) } else { later[at].time_ms >= from_ms }
+  }
+}
+
+// If a piece goes on from some time, the report on it has the same taps up to and including that
+// time, and the same changes of mind before it, as the report on the notes so far.
+pub proof fn listen_does_not_peek(
+  notes: [Note],
+  so_far: Size,
+  from_ms: Int,
+  settings: Settings,
+  listeners: [List<Int>],
+  tolerance_ms: entrain.Span,
+  rival_count: Size,
+) {
+  require so_far <= notes.size, is_heard(notes, settings)
+  require every at in so_far..notes.size { notes[at].time_ms >= from_ms }
+
+  claim if listen(notes[..so_far], [], settings) returns part
+      and listen(notes, listeners, settings, tolerance_ms, rival_count) returns whole {
+    same_until(part.taps + part.continuation, whole.taps + whole.continuation, from_ms)
+      and adds_from(part.changes, whole.changes, from_ms)
+  }
+
+  starts_alike(Tracker.new(settings), notes, so_far)
+  goes_on(Tracker.new(settings), notes, so_far, notes.size, from_ms)
+}
+
+proof fn starts_alike(start: Tracker, notes: [Note], count: Size) {
+  require count <= notes.size, history(start, notes).size > notes.size
+  decreases notes.size
+
+  claim history(start, notes[..count]).size == count + 1
+    and identical(history(start, notes[..count])[count], history(start, notes)[count])
+
+  if count < notes.size { starts_alike(start, notes[..notes.size - 1], count) }
+}
+
+proof fn goes_on(start: Tracker, notes: [Note], first: Size, end: Size, from_ms: Int) {
+  require first <= end <= notes.size, history(start, notes).size > notes.size
+  require every at in first..notes.size { notes[at].time_ms >= from_ms }
+  decreases end
+
+  spec turns = history(start, notes)
+
+  claim same_until(turns[first].taps(), turns[end].taps(), from_ms)
+  claim adds_from(turns[first].changes, turns[end].changes, from_ms)
+
+  if first < end {
+    goes_on(start, notes, first, end - 1, from_ms)
+    unfold entrain.is_step(turns[end - 1], notes[end - 1], turns[end])
+  }
 }
 
 pub data Round { time: Int, ahead: List<Challenger> }

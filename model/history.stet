@@ -19,10 +19,16 @@ internal spec fn is_step(before: Tracker, note: Note, after: Tracker) -> Bool {
 internal spec fn history(start: Tracker, notes: [Note]) -> [Tracker] {
   claim 1 <= result.size <= notes.size + 1 and identical(result[0], start)
   claim every at in 0..result.size - 1 { is_step(result[at], notes[at], result[at + 1]) }
+  claim result.size > notes.size
+    or after_note(result[result.size - 1], notes[result.size - 1]) is none
 
   last = notes.last() else return [start]
   before = history(start, notes[..notes.size - 1])
   if before.size < notes.size { return before }
   next = after_note(before[before.size - 1], last) else return before
   before + [next]
+}
+
+internal spec fn Tracker.is_after(self, notes: [Note], count: Int) -> Bool {
+  @ear.is_after(notes, count)
 }
