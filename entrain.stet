@@ -6,7 +6,7 @@ pub module
 part model/batches, model/history
 
 import ./model/bank { Nudge }
-import ./model/lead { Lead, Onset, pulse_of }
+import ./model/lead { Lead, Onset, is_round, pulse_of }
 import ./model/matching { are_matchings, is_rising }
 import ./model/oscillator
 import ./model/taps {

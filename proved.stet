@@ -2,6 +2,7 @@
 
 import ./entrain { BadNote, Change, Note, Report, Settings, Tracker, are_good, history, listen }
 import ./model/contest { Challenger, Contest, Win, has_lane }
+import ./model/lead { is_round, pulse_of }
 import ./model/taps { same_until }
 
 // Whatever is played from some time on, the taps up to that time are those predicted beforehand.
@@ -94,6 +95,114 @@ proof fn goes_on(start: Tracker, notes: [Note], first: Size, end: Size, from_ms:
     goes_on(start, notes, first, end - 1, from_ms)
     unfold entrain.is_step(turns[end - 1], notes[end - 1], turns[end])
   }
+}
+
+// The note at `first` sounded at that time, and the oscillator outscored the leader at every note
+// that sounded from there up to `end`.
+spec fn is_ahead_since(
+  turns: [Tracker],
+  notes: [Note],
+  end: Int,
+  lane: Size,
+  since_ms: Int,
+) -> Bool {
+  end <= notes.size < turns.size and any first in 0..min(end + 1, notes.size) {
+    notes[first].time_ms == since_ms and notes[first].strength > 0.0 and every at in first..end {
+      notes[at].strength == 0.0 or turns[at + 1].lead.is_ahead(lane)
+    }
+  }
+}
+
+// The change was made at this note, to the group around an oscillator that outscored the old pulse
+// then, and had outscored the leader at every note for the chosen time.
+spec fn is_earned(change: Change, turns: [Tracker], notes: [Note], at: Int, hold_ms: Int) -> Bool {
+  0 <= at < notes.size < turns.size
+    and change.time_ms == notes[at].time_ms
+    and turns[at + 1].lead.leading is some(winner)
+    and identical(change.to, pulse_of(winner, change.time_ms))
+    and turns[at + 1].lead.outscores(winner.center, change.from)
+    and is_ahead_since(turns, notes, at, winner.center, change.ahead_since_ms)
+    and change.time_ms - change.ahead_since_ms >= hold_ms
+}
+
+// Every change of mind in a report waited for one rival to stay ahead for the chosen time.
+pub proof fn listen_waits(
+  notes: [Note],
+  settings: Settings,
+  listeners: [List<Int>],
+  tolerance_ms: entrain.Span,
+  rival_count: Size,
+) {
+  require is_heard(notes, settings)
+
+  spec turns = history(Tracker.new(settings), notes)
+
+  claim if listen(notes, listeners, settings, tolerance_ms, rival_count) returns report {
+    every change in report.changes {
+      any at in 0..notes.size { is_earned(change, turns, notes, at, settings.hold_ms) }
+    }
+  }
+
+  tracker_waits(notes, settings, notes.size)
+}
+
+// So did each of a tracker's, after any number of notes.
+pub proof fn tracker_waits(notes: [Note], settings: Settings, count: Size) {
+  require is_heard(notes, settings), count <= notes.size
+  decreases count
+
+  spec turns = history(Tracker.new(settings), notes)
+
+  claim every change in turns[count].changes {
+    any at in 0..count { is_earned(change, turns, notes, at, settings.hold_ms) }
+  }
+
+  if count > 0 {
+    tracker_waits(notes, settings, count - 1)
+    clocks_are_true(notes, settings, count - 1)
+    takes_turn(turns[count - 1], notes[count - 1], turns[count])
+    if turns[count].changes.size != turns[count - 1].changes.size {
+      prove is_earned(
+        turns[count].changes[turns[count].changes.size - 1],
+        turns,
+        notes,
+        count - 1,
+        settings.hold_ms,
+      )
+    }
+  }
+}
+
+proof fn clocks_are_true(notes: [Note], settings: Settings, count: Size) {
+  require is_heard(notes, settings), count <= notes.size
+  decreases count
+
+  spec turns = history(Tracker.new(settings), notes)
+
+  claim turns[count].lead.contest.hold_ms == settings.hold_ms
+  claim every lane: Size {
+    if turns[count].lead.contest.ahead_since(lane) is some(since_ms) {
+      turns[count].lead.leading is not none and is_ahead_since(turns, notes, count, lane, since_ms)
+    }
+  }
+
+  if count > 0 {
+    clocks_are_true(notes, settings, count - 1)
+    takes_turn(turns[count - 1], notes[count - 1], turns[count])
+  }
+}
+
+proof fn takes_turn(before: Tracker, note: Note, after: Tracker) {
+  require entrain.is_step(before, note, after)
+
+  claim note.strength >= 0.0
+  claim if note.strength == 0.0 {
+    identical(after, before)
+  } else {
+    is_round(before.lead, before.changes, note.time_ms, after.lead, after.changes)
+  }
+
+  unfold entrain.is_step(before, note, after)
 }
 
 pub data Round { time: Int, ahead: List<Challenger> }

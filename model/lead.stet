@@ -51,46 +51,55 @@ pub fn Lead.new(oscillators: [Oscillator], preferred_ms: Period, hold_ms: Int) -
   }
 }
 
-// Plays a note to the oscillators, and returns the leader after it.
-pub fn Lead.follow(edit self, onset: Onset, edit changes: List<Change>) -> Group? {
-  spec now_ms = onset.time_ms
-  spec hold_ms = old @contest.hold_ms
+// What a note may do to the lead, and to the list of changes.
+pub spec fn is_round(
+  before: Lead,
+  earlier: [Change],
+  now_ms: Int,
+  after: Lead,
+  changes: [Change],
+) -> Bool {
+  after.contest.hold_ms == before.contest.hold_ms
+    and earlier.size <= changes.size <= earlier.size + 1
+    and identical(changes[..earlier.size], earlier)
+    and if before.leading is none {
+      changes.size == earlier.size and identical(after.contest, before.contest)
+    } else if changes.get(earlier.size) is some(change) {
+      passes_lead(before, now_ms, after, change)
+    } else {
+      keeps_lead(before, now_ms, after)
+    }
+}
 
-  claim @contest.hold_ms == hold_ms
-  claim identical(result, @leading)
-
-  // With no change, the leader stays with its own best oscillator. The clocks that run are just
-  // those of the oscillators that outscore it, and none has reached the chosen time.
-  claim if changes.size == old changes.size and old @leading is some(before) {
-    @leading is some(after) and after.center == before.strongest and every lane: Size {
-      if @is_ahead(lane) {
-        @contest.ahead_since(lane) == (old @contest).clock_start(lane, now_ms)
-          and now_ms - (old @contest).clock_start(lane, now_ms) < hold_ms
-      } else {
-        @contest.ahead_since(lane) is none
-      }
+// The leader stays with its own best oscillator. The clocks that run are just those of the
+// oscillators that outscore it, and none has reached the chosen time.
+spec fn keeps_lead(before: Lead, now_ms: Int, after: Lead) -> Bool {
+  after.leading?.center == before.leading?.strongest and every lane: Size {
+    if after.is_ahead(lane) {
+      after.contest.ahead_since(lane) == before.contest.clock_start(lane, now_ms)
+        and now_ms - before.contest.clock_start(lane, now_ms) < before.contest.hold_ms
+    } else {
+      after.contest.ahead_since(lane) is none
     }
   }
+}
 
-  claim if old @leading is none {
-    identical(@contest, old @contest) and changes.size == old changes.size
-  }
+// The lead goes to an oscillator that outscores the old pulse, and whose clock has run for the
+// chosen time. That stops every clock.
+spec fn passes_lead(before: Lead, now_ms: Int, after: Lead, change: Change) -> Bool {
+  after.leading is some(winner)
+    and change.time_ms == now_ms
+    and identical(change.to, pulse_of(winner, now_ms))
+    and after.outscores(winner.center, change.from)
+    and change.ahead_since_ms == before.contest.clock_start(winner.center, now_ms)
+    and now_ms - change.ahead_since_ms >= before.contest.hold_ms
+    and every lane: Size { after.contest.ahead_since(lane) is none }
+}
 
-  claim changes.size >= old changes.size and identical(changes[..old changes.size], old changes)
-
-  // A change goes to an oscillator that outscores the old pulse, and whose clock has run for the
-  // chosen time. It stops every clock.
-  claim if changes.size != old changes.size {
-    changes.size == old changes.size + 1
-      and changes.last() is some(change)
-      and @leading is some(after)
-      and change.time_ms == now_ms
-      and identical(change.to, pulse_of(after, now_ms))
-      and @outscores(after.center, change.from)
-      and change.ahead_since_ms == (old @contest).clock_start(after.center, now_ms)
-      and now_ms - change.ahead_since_ms >= hold_ms
-      and every lane: Size { @contest.ahead_since(lane) is none }
-  }
+// Plays a note to the oscillators, and returns the leader after it.
+pub fn Lead.follow(edit self, onset: Onset, edit changes: List<Change>) -> Group? {
+  claim is_round(old self, old changes, onset.time_ms, self, changes)
+  claim identical(result, @leading)
 
   @bank.hear(onset.nudge)
   leader = try @choose_leader(onset.time_ms, onset.is_in_warm_up, edit changes)
