@@ -173,6 +173,37 @@ pub proof fn tracker_waits(notes: [Note], settings: Settings, count: Size) {
   }
 }
 
+// If a note records no change, the leader isn't lost, and its new center is an oscillator that
+// agreed with its old one.
+pub proof fn leader_moves_by_steps(notes: [Note], settings: Settings, at: Size) {
+  require is_heard(notes, settings), at < notes.size
+
+  spec turns = history(Tracker.new(settings), notes)
+
+  claim if turns[at + 1].changes.size == turns[at].changes.size
+      and turns[at].lead.leading is some(before) {
+    turns[at + 1].lead.leading is some(after)
+      and turns[at].lead.bank.is_in_group(after.center, before.center)
+  }
+
+  keeps_its_best(notes, settings, at)
+  takes_turn(turns[at], notes[at], turns[at + 1])
+}
+
+proof fn keeps_its_best(notes: [Note], settings: Settings, count: Size) {
+  require is_heard(notes, settings), count <= notes.size
+  decreases count
+
+  spec turns = history(Tracker.new(settings), notes)
+
+  claim turns[count].lead.has_its_best()
+
+  if count > 0 {
+    keeps_its_best(notes, settings, count - 1)
+    takes_turn(turns[count - 1], notes[count - 1], turns[count])
+  }
+}
+
 proof fn clocks_are_true(notes: [Note], settings: Settings, count: Size) {
   require is_heard(notes, settings), count <= notes.size
   decreases count

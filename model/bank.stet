@@ -246,6 +246,17 @@ inline fn Row.agrees(self, k: Column, center_phase: F32, center_rate: F32) -> Bo
     & (wrapped(@phase[k] - center_phase).abs() < phase_tolerance)
 }
 
+// An oscillator is the center, or is within 5% of its tempo and 15% of a beat of its phase.
+pub spec fn Bank.is_in_group(self, lane: Size, center: Size) -> Bool {
+  if lane == center { return true }
+  row = @rows.get(lane / width) else return false
+  center_row = @rows.get(center / width) else return false
+  rate = center_row.rate[center % width]
+  offset = row.phase[lane % width] - center_row.phase[center % width]
+  (row.rate[lane % width] - rate).abs() < 0.05 * rate
+    and (offset - offset.round_half_even()).abs() < 0.15
+}
+
 // Returns a range of rows, outside of which no rate can agree with this one.
 inline fn Bank.rows_near(self, center_rate: F32) -> (Int, Int) {
   tolerance = rate_tolerance * center_rate
@@ -310,8 +321,13 @@ inline fn Best.offer(edit self, place: u32, k: Column, score: F32) {
   @scores[k] = greater(score, @scores[k])
 }
 
+spec fn Best.is_in_group(self, bank: Bank, k: Column, center: Size) -> Bool {
+  @scores[k] >= 0.0 and (@scores[k] == 0.0 or bank.is_in_group(Int(@places[k]) * width + k, center))
+}
+
 pub simd fn Bank.merge(self, center: Size) -> Group {
   claim result.center == center
+  claim @is_in_group(result.strongest, center)
 
   simd512.enable()
   (center_phase, center_rate) = @phase_and_rate(center)
@@ -328,18 +344,23 @@ pub simd fn Bank.merge(self, center: Size) -> Group {
 
   var best = Best {}
   for at in first..end {
+    invariant every j in 0..width { best.is_in_group(self, j, center) }
+
     (row, number) = (@rows[at], u32(at))
     for k in 0..width {
+      invariant every j in 0..width { best.is_in_group(self, j, center) }
+
       is_member = row.agrees(k, center_phase, center_rate)
       tally.add(row, k, is_member)
       best.offer(number, k, if is_member { row.score[k] } else { 0.0 })
     }
   }
 
-  // A tie goes to the center, and then to the first column.
+  // A tie goes to the center, and then to the first column. A score of 0 may be no member's.
   score = highest(best.scores)
   column = masks.first_set_bit(u64(masks.bitmask_x16(k => best.scores[k] == score)))
-  strongest = if score > center_score { Int(best.places[column]) * width + column } else { center }
+  is_better = score > greater(center_score, 0.0)
+  strongest = if is_better { Int(best.places[column]) * width + column } else { center }
   tally.group(center, strongest, score)
 }
 

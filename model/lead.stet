@@ -37,6 +37,12 @@ pub spec fn Lead.is_ahead(self, lane: Size) -> Bool {
   @leading is some(leader) and @bank.is_above(lane, leader.score)
 }
 
+// The oscillator that the leader will gather around next is one of its own.
+pub spec fn Lead.has_its_best(self) -> Bool {
+  leader = @leading else return true
+  @bank.is_in_group(leader.strongest, leader.center)
+}
+
 // A pulse's score is an F32 that has been widened.
 pub spec fn Lead.outscores(self, lane: Size, pulse: Pulse) -> Bool {
   any score: F32 {
@@ -62,6 +68,7 @@ pub spec fn is_round(
   after.contest.hold_ms == before.contest.hold_ms
     and earlier.size <= changes.size <= earlier.size + 1
     and identical(changes[..earlier.size], earlier)
+    and after.has_its_best()
     and if before.leading is none {
       changes.size == earlier.size and identical(after.contest, before.contest)
     } else if changes.get(earlier.size) is some(change) {
