@@ -1,5 +1,7 @@
 // Compares predicted taps with a listener's.
 
+part proofs/most_pairs
+
 import ./windows { Windows }
 
 pub data Pair { predicted_ms: Int, human_ms: Int }
@@ -34,6 +36,58 @@ pub spec fn is_rising(taps: [Int]) -> Bool {
   every at in 1..taps.size { taps[at - 1] < taps[at] }
 }
 
+// Like a matching, but the pairs can be in any order, and can cross.
+pub spec fn is_pairing(pairs: [Pair], predicted: [Int], human: [Int], tolerance_ms: Int) -> Bool {
+  every at in 0..pairs.size {
+    predicted.has(pairs[at].predicted_ms)
+      and human.has(pairs[at].human_ms)
+      and (pairs[at].human_ms - pairs[at].predicted_ms).abs() <= tolerance_ms
+      and every earlier in 0..at {
+        pairs[earlier].predicted_ms != pairs[at].predicted_ms
+          and pairs[earlier].human_ms != pairs[at].human_ms
+      }
+  }
+}
+
+// There's no way to make more pairs than this.
+pub spec fn is_most(count: Int, predicted: [Int], human: [Int], tolerance_ms: Int) -> Bool {
+  every other: List<Pair> {
+    if is_pairing(other, predicted, human, tolerance_ms) { other.size <= count }
+  }
+}
+
+// The next tap is nearer to the partner, and is too early for any later one.
+spec fn gives_way(taps: [Int], at: Int, partners: [Int], partner: Int, tolerance_ms: Int) -> Bool {
+  0 <= at < taps.size - 1
+    and 0 <= partner < partners.size
+    and (taps[at + 1] - partners[partner]).abs() < (taps[at] - partners[partner]).abs()
+    and (partner + 1 == partners.size or partners[partner + 1] - taps[at + 1] > tolerance_ms)
+}
+
+// The pairs that are chosen among the taps from two positions on.
+pub spec fn chosen_pairs(
+  predicted: [Int],
+  human: [Int],
+  tolerance_ms: Int,
+  p: Int,
+  h: Int,
+) -> [Pair] {
+  decreases max(predicted.size - p + human.size - h, 0)
+
+  if not (0 <= p < predicted.size and 0 <= h < human.size) { return [] }
+  if human[h] - predicted[p] > tolerance_ms {
+    chosen_pairs(predicted, human, tolerance_ms, p + 1, h)
+  } else if predicted[p] - human[h] > tolerance_ms
+      or gives_way(human, h, predicted, p, tolerance_ms) {
+    chosen_pairs(predicted, human, tolerance_ms, p, h + 1)
+  } else if gives_way(predicted, p, human, h, tolerance_ms) {
+    chosen_pairs(predicted, human, tolerance_ms, p + 1, h)
+  } else {
+    [Pair { predicted_ms: predicted[p], human_ms: human[h] }]
+      + chosen_pairs(predicted, human, tolerance_ms, p + 1, h + 1)
+  }
+}
+
 // Returns the position of the first tap that isn't later than the one before it.
 pub simd fn first_out_of_order(taps: [Int]) -> Size? {
   claim (result is none) == is_rising(taps)
@@ -58,6 +112,7 @@ pub spec fn are_matchings(
 
 pub fn agreements(predicted: [Int], listeners: [List<Int>], tolerance_ms: Int) -> List<Agreement> {
   proved require is_rising(predicted), every human in listeners { is_rising(human) }
+  proved require tolerance_ms >= 0
 
   claim are_matchings(result, predicted, listeners, tolerance_ms)
 
@@ -74,7 +129,7 @@ pub fn agreements(predicted: [Int], listeners: [List<Int>], tolerance_ms: Int) -
 }
 
 fn agreement(predicted: [Int], human: [Int], tolerance_ms: Int) -> Agreement {
-  proved require is_rising(predicted), is_rising(human)
+  proved require is_rising(predicted), is_rising(human), tolerance_ms >= 0
 
   claim is_matching(result.pairs, predicted, human, tolerance_ms)
 
@@ -106,12 +161,17 @@ fn scored(take pairs: List<Pair>, asynchrony_ms: F64, predicted: Size, human: Si
 
 // Makes as many pairs as there can be, by always pairing the earliest taps that are close enough.
 fn pair_up(predicted: [Int], human: [Int], tolerance_ms: Int) -> List<Pair> {
-  proved require is_rising(predicted), is_rising(human)
+  proved require is_rising(predicted), is_rising(human), tolerance_ms >= 0
 
   claim is_matching(result, predicted, human, tolerance_ms)
+  claim result == chosen_pairs(predicted, human, tolerance_ms, 0, 0)
+  claim is_most(result.size, predicted, human, tolerance_ms)
 
+  proof chooses_most(predicted, human, tolerance_ms)
   var pairs = List<Pair>(), p: Size = 0, h: Size = 0
   while p < predicted.size and h < human.size {
+    invariant pairs + chosen_pairs(predicted, human, tolerance_ms, p, h)
+      == chosen_pairs(predicted, human, tolerance_ms, 0, 0)
     invariant every pair in pairs {
       (p >= predicted.size or pair.predicted_ms < predicted[p])
         and (h >= human.size or pair.human_ms < human[h])
