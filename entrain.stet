@@ -7,7 +7,7 @@ part model/batches, model/history
 
 import ./model/bank { Nudge }
 import ./model/lead { Lead, Onset, is_round, pulse_of }
-import ./model/matching { are_matchings, is_rising }
+import ./model/matching { are_best, are_matchings, is_rising }
 import ./model/oscillator
 import ./model/taps {
   Taps, cut_is_unseen, first_after, full_plan, is_cut_after, same_until, whole_ms,
@@ -250,6 +250,7 @@ pub fn compare(
 ) -> List<Agreement> fails TapOutOfOrder {
   claim succeeds == (is_rising(predicted) and every human in listeners { is_rising(human) })
   claim if succeeds { are_matchings(result, predicted, listeners, tolerance_ms) }
+  claim if succeeds { are_best(result, predicted, listeners, tolerance_ms) }
 
   check_order(predicted, :model)
   for index, human in listeners { check_order(human, :listener(index)) }
@@ -300,6 +301,7 @@ pub fn listen(
   claim if succeeds { is_rising(result.taps) }
   claim if succeeds {
     are_matchings(result.listeners, result.taps, listeners, tolerance_ms)
+      and are_best(result.listeners, result.taps, listeners, tolerance_ms)
   }
 
   var tracker = Tracker.new(settings)

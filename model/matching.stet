@@ -51,6 +51,8 @@ pub spec fn is_pairing(pairs: [Pair], predicted: [Int], human: [Int], tolerance_
 
 // There's no way to make more pairs than this.
 pub spec fn is_most(count: Int, predicted: [Int], human: [Int], tolerance_ms: Int) -> Bool {
+  opaque
+
   every other: List<Pair> {
     if is_pairing(other, predicted, human, tolerance_ms) { other.size <= count }
   }
@@ -110,11 +112,29 @@ pub spec fn are_matchings(
   }
 }
 
+// Whichever way the taps were matched, these are the chosen pairs, and as many as there can be.
+spec fn is_best(agreement: Agreement, predicted: [Int], human: [Int], tolerance_ms: Int) -> Bool {
+  agreement.pairs == chosen_pairs(predicted, human, tolerance_ms, 0, 0)
+    and is_most(agreement.pairs.size, predicted, human, tolerance_ms)
+}
+
+pub spec fn are_best(
+  agreements: [Agreement],
+  predicted: [Int],
+  listeners: [List<Int>],
+  tolerance_ms: Int,
+) -> Bool {
+  agreements.size == listeners.size and every at in 0..listeners.size {
+    is_best(agreements[at], predicted, listeners[at], tolerance_ms)
+  }
+}
+
 pub fn agreements(predicted: [Int], listeners: [List<Int>], tolerance_ms: Int) -> List<Agreement> {
   proved require is_rising(predicted), every human in listeners { is_rising(human) }
   proved require tolerance_ms >= 0
 
   claim are_matchings(result, predicted, listeners, tolerance_ms)
+  claim are_best(result, predicted, listeners, tolerance_ms)
 
   table = Windows.of(predicted, tolerance_ms, listeners.sum(human => human.size))
     else return listeners.map(human => agreement(predicted, human, tolerance_ms))
@@ -123,6 +143,7 @@ pub fn agreements(predicted: [Int], listeners: [List<Int>], tolerance_ms: Int) -
   var pairs = List.filled(predicted.size, Pair { predicted_ms: 0, human_ms: 0 })
   listeners.map(human => {
     count = table.pair_up(predicted, human, edit pairs)
+    proof chooses_most(predicted, human, tolerance_ms)
     asynchrony_ms = pairs[..count].sum(pair => pair.human_ms - pair.predicted_ms)
     scored(copy pairs[..count], F64(asynchrony_ms), predicted.size, human.size)
   })
@@ -132,6 +153,7 @@ fn agreement(predicted: [Int], human: [Int], tolerance_ms: Int) -> Agreement {
   proved require is_rising(predicted), is_rising(human), tolerance_ms >= 0
 
   claim is_matching(result.pairs, predicted, human, tolerance_ms)
+  claim is_best(result, predicted, human, tolerance_ms)
 
   pairs = pair_up(predicted, human, tolerance_ms)
   asynchrony_ms = pairs.sum(pair => F64(i128(pair.human_ms) - pair.predicted_ms))
