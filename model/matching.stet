@@ -76,6 +76,8 @@ pub spec fn chosen_pairs(
 ) -> [Pair] {
   decreases max(predicted.size - p + human.size - h, 0)
 
+  claim result.size <= max(min(predicted.size - p, human.size - h), 0)
+
   if not (0 <= p < predicted.size and 0 <= h < human.size) { return [] }
   if human[h] - predicted[p] > tolerance_ms {
     chosen_pairs(predicted, human, tolerance_ms, p + 1, h)
@@ -112,10 +114,30 @@ pub spec fn are_matchings(
   }
 }
 
-// Whichever way the taps were matched, these are the chosen pairs, and as many as there can be.
+// The scores are those of the pairs, out of this many predicted and human taps.
+spec fn is_scored(agreement: Agreement, predicted: Size, human: Size) -> Bool {
+  Agreement { pairs, precision, recall, f_measure, mean_asynchrony_ms } = agreement
+  if pairs.is_empty() {
+    return precision == 0.0 and recall == 0.0 and f_measure == 0.0 and mean_asynchrony_ms is none
+  }
+
+  pairs.size <= min(predicted, human)
+    and identical(precision, F64(pairs.size) / F64(predicted))
+    and identical(recall, F64(pairs.size) / F64(human))
+    and identical(f_measure, 2.0 * F64(pairs.size) / F64(predicted + human))
+    and mean_asynchrony_ms is some(mean_ms)
+    and any total_ms: i128 {
+      total_ms == pairs.sum(pair => pair.human_ms - pair.predicted_ms)
+        and identical(mean_ms, F64(total_ms) / F64(pairs.size))
+    }
+}
+
+// Whichever way the taps were matched, these are the chosen pairs, as many as there can be, and
+// rightly scored.
 spec fn is_best(agreement: Agreement, predicted: [Int], human: [Int], tolerance_ms: Int) -> Bool {
   agreement.pairs == chosen_pairs(predicted, human, tolerance_ms, 0, 0)
     and is_most(agreement.pairs.size, predicted, human, tolerance_ms)
+    and is_scored(agreement, predicted.size, human.size)
 }
 
 pub spec fn are_best(
@@ -145,7 +167,7 @@ pub fn agreements(predicted: [Int], listeners: [List<Int>], tolerance_ms: Int) -
     count = table.pair_up(predicted, human, edit pairs)
     proof chooses_most(predicted, human, tolerance_ms)
     asynchrony_ms = pairs[..count].sum(pair => pair.human_ms - pair.predicted_ms)
-    scored(copy pairs[..count], F64(asynchrony_ms), predicted.size, human.size)
+    scored(copy pairs[..count], asynchrony_ms, predicted.size, human.size)
   })
 }
 
@@ -156,11 +178,16 @@ fn agreement(predicted: [Int], human: [Int], tolerance_ms: Int) -> Agreement {
   claim is_best(result, predicted, human, tolerance_ms)
 
   pairs = pair_up(predicted, human, tolerance_ms)
-  asynchrony_ms = pairs.sum(pair => F64(i128(pair.human_ms) - pair.predicted_ms))
+  asynchrony_ms = pairs.sum(pair => i128(pair.human_ms) - pair.predicted_ms)
   scored(pairs, asynchrony_ms, predicted.size, human.size)
 }
 
-fn scored(take pairs: List<Pair>, asynchrony_ms: F64, predicted: Size, human: Size) -> Agreement {
+fn scored(take pairs: List<Pair>, asynchrony_ms: i128, predicted: Size, human: Size) -> Agreement {
+  proved require pairs.size <= predicted, pairs.size <= human
+  proved require asynchrony_ms == pairs.sum(pair => pair.human_ms - pair.predicted_ms)
+
+  claim result.pairs == old pairs and is_scored(result, predicted, human)
+
   if pairs.is_empty() {
     return Agreement {
       pairs,
@@ -177,7 +204,7 @@ fn scored(take pairs: List<Pair>, asynchrony_ms: F64, predicted: Size, human: Si
     precision: matched / F64(predicted),
     recall: matched / F64(human),
     f_measure: 2.0 * matched / F64(predicted + human),
-    mean_asynchrony_ms: asynchrony_ms / matched,
+    mean_asynchrony_ms: F64(asynchrony_ms) / matched,
   }
 }
 

@@ -10,7 +10,7 @@ import ./matching { Pair, all_rise, chosen_pairs, is_matching, is_rising }
 // Times within this limit can be subtracted from each other.
 const max_time_ms = 1 << 60
 
-// Within this span, a total of asynchronies is exact as an F64, and so as if it were added as one.
+// Within this span, a total of asynchronies fits in an Int.
 const max_span_ms = 1 << 52
 
 type Time = Int where -max_time_ms <= it <= max_time_ms

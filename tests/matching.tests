@@ -45,6 +45,12 @@ test "the ends of an Int don't overflow" {
   expect one([low], [high], high).pairs.is_empty()
 }
 
+test "a small asynchrony isn't lost between two huge ones" {
+  far = 1 << 58
+  agreement = one([0, 4 * far, 8 * far], [far, 4 * far + 3, 7 * far], far)
+  expect agreement.pairs.size == 3 and agreement.mean_asynchrony_ms == 1.0
+}
+
 test "taps that repeat or go back are refused, with whose they are" {
   expect compare([1, 1], []) fails TapOutOfOrder { tapper: :model, position: 1 }
   expect compare([1], [[1], [4, 5, 3]]) fails TapOutOfOrder { tapper: :listener(1), position: 2 }

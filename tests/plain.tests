@@ -217,7 +217,7 @@ fn gives_way(taps: [Int], partners: [Int], tolerance_ms: Int) -> Bool {
 }
 
 pub fn plain_agreement(predicted: [Int], human: [Int], tolerance_ms: Int) -> Agreement {
-  var pairs = List<Pair>(), asynchrony_ms = 0.0, p = 0, h = 0
+  var pairs = List<Pair>(), asynchrony_ms: i128 = 0, p = 0, h = 0
   while p < predicted.size and h < human.size {
     if distance(predicted[p], human[h]) > tolerance_ms {
       if predicted[p] < human[h] { p += 1 } else { h += 1 }
@@ -227,7 +227,7 @@ pub fn plain_agreement(predicted: [Int], human: [Int], tolerance_ms: Int) -> Agr
       p += 1
     } else {
       pairs.push(Pair { predicted_ms: predicted[p], human_ms: human[h] })
-      asynchrony_ms += F64(i128(human[h]) - predicted[p])
+      asynchrony_ms += i128(human[h]) - predicted[p]
       p += 1
       h += 1
     }
@@ -239,6 +239,6 @@ pub fn plain_agreement(predicted: [Int], human: [Int], tolerance_ms: Int) -> Agr
     precision: matched / F64(max(predicted.size, 1)),
     recall: matched / F64(max(human.size, 1)),
     f_measure: 2.0 * matched / F64(max(predicted.size + human.size, 1)),
-    mean_asynchrony_ms: if matched > 0.0 { asynchrony_ms / matched } else { none },
+    mean_asynchrony_ms: if matched > 0.0 { F64(asynchrony_ms) / matched } else { none },
   }
 }
