@@ -93,7 +93,7 @@ internal spec fn are_good(notes: [Note], count: Int) -> Bool {
   }
 }
 
-spec fn is_first_bad(notes: [Note], refusal: BadNote) -> Bool {
+internal spec fn is_first_bad(notes: [Note], refusal: BadNote) -> Bool {
   any at in 0..notes.size {
     are_good(notes, at)
       and identical(refusal.note, notes[at])
@@ -208,6 +208,8 @@ pub fn Tracker.taps(self) -> [Int] {
 
 // Returns the first predicted tap after a time, such as the present.
 pub fn Tracker.next_tap(self, after_ms: Int) -> Int? {
+  claim result == @taps().first_where(tap => tap > after_ms)
+
   try @tapped.times.get(@tapped.count_until(after_ms))
 }
 

@@ -20,6 +20,7 @@ pub fn hear_in_turn(notes: [Note], settings: Settings) -> Tracker fails BadNote 
   spec turns = history(Tracker.new(settings), notes)
 
   claim succeeds == are_good(notes, notes.size)
+  claim if fails refusal { entrain.is_first_bad(notes, refusal) }
   claim if succeeds {
     turns.size == notes.size + 1 and identical(result, turns[notes.size])
   }
