@@ -1,15 +1,19 @@
 // Rules about many calls. This file is only here for its proofs, and users can't import it.
 
-import ./entrain { BadNote, Change, Note, Report, Settings, Tracker, are_good, history, listen }
+part model/proofs/turns
+
+import ./entrain { BadNote, Change, Note, Settings, Tracker, are_good, history, listen }
 import ./model/contest { Challenger, Contest, Win, has_lane }
 import ./model/lead { is_round, pulse_of }
 import ./model/taps { same_until }
 
-// Whatever is played from some time on, the taps up to that time are those predicted beforehand.
+// Whatever is played from some time on, the taps up to that time are those predicted beforehand,
+// and the changes of mind before it stay as they were.
 pub fn play_on(edit tracker: Tracker, from_ms: Int, notes: [Note]) {
   require every note in notes { note.time_ms >= from_ms }
 
   claim same_until((old tracker).taps(), tracker.taps(), from_ms)
+  claim adds_from((old tracker).changes, tracker.changes, from_ms)
 
   for note in notes { tracker.hear(note) }
 }
@@ -70,32 +74,6 @@ pub proof fn listen_does_not_peek(
 
   starts_alike(Tracker.new(settings), notes, so_far)
   goes_on(Tracker.new(settings), notes, so_far, notes.size, from_ms)
-}
-
-proof fn starts_alike(start: Tracker, notes: [Note], count: Size) {
-  require count <= notes.size, history(start, notes).size > notes.size
-  decreases notes.size
-
-  claim history(start, notes[..count]).size == count + 1
-    and identical(history(start, notes[..count])[count], history(start, notes)[count])
-
-  if count < notes.size { starts_alike(start, notes[..notes.size - 1], count) }
-}
-
-proof fn goes_on(start: Tracker, notes: [Note], first: Size, end: Size, from_ms: Int) {
-  require first <= end <= notes.size, history(start, notes).size > notes.size
-  require every at in first..notes.size { notes[at].time_ms >= from_ms }
-  decreases end
-
-  spec turns = history(start, notes)
-
-  claim same_until(turns[first].taps(), turns[end].taps(), from_ms)
-  claim adds_from(turns[first].changes, turns[end].changes, from_ms)
-
-  if first < end {
-    goes_on(start, notes, first, end - 1, from_ms)
-    unfold entrain.is_step(turns[end - 1], notes[end - 1], turns[end])
-  }
 }
 
 // The note at `first` sounded at that time, and the oscillator outscored the leader at every note
@@ -162,15 +140,6 @@ pub proof fn tracker_waits(notes: [Note], settings: Settings, count: Size) {
     tracker_waits(notes, settings, count - 1)
     clocks_are_true(notes, settings, count - 1)
     takes_turn(turns[count - 1], notes[count - 1], turns[count])
-    if turns[count].changes.size != turns[count - 1].changes.size {
-      prove is_earned(
-        turns[count].changes[turns[count].changes.size - 1],
-        turns,
-        notes,
-        count - 1,
-        settings.hold_ms,
-      )
-    }
   }
 }
 
@@ -188,53 +157,6 @@ pub proof fn leader_moves_by_steps(notes: [Note], settings: Settings, at: Size) 
   }
 
   keeps_its_best(notes, settings, at)
-  takes_turn(turns[at], notes[at], turns[at + 1])
-}
-
-proof fn keeps_its_best(notes: [Note], settings: Settings, count: Size) {
-  require is_heard(notes, settings), count <= notes.size
-  decreases count
-
-  spec turns = history(Tracker.new(settings), notes)
-
-  claim turns[count].lead.has_its_best()
-
-  if count > 0 {
-    keeps_its_best(notes, settings, count - 1)
-    takes_turn(turns[count - 1], notes[count - 1], turns[count])
-  }
-}
-
-proof fn clocks_are_true(notes: [Note], settings: Settings, count: Size) {
-  require is_heard(notes, settings), count <= notes.size
-  decreases count
-
-  spec turns = history(Tracker.new(settings), notes)
-
-  claim turns[count].lead.contest.hold_ms == settings.hold_ms
-  claim every lane: Size {
-    if turns[count].lead.contest.ahead_since(lane) is some(since_ms) {
-      turns[count].lead.leading is not none and is_ahead_since(turns, notes, count, lane, since_ms)
-    }
-  }
-
-  if count > 0 {
-    clocks_are_true(notes, settings, count - 1)
-    takes_turn(turns[count - 1], notes[count - 1], turns[count])
-  }
-}
-
-proof fn takes_turn(before: Tracker, note: Note, after: Tracker) {
-  require entrain.is_step(before, note, after)
-
-  claim note.strength >= 0.0
-  claim if note.strength == 0.0 {
-    identical(after, before)
-  } else {
-    is_round(before.lead, before.changes, note.time_ms, after.lead, after.changes)
-  }
-
-  unfold entrain.is_step(before, note, after)
 }
 
 pub data Round { time: Int, ahead: List<Challenger> }

@@ -150,7 +150,6 @@ inline fn sweep(edit rows: [Row], nudge: Nudge, preferred_ms: F32, time_passes: 
   var top_scores: Lanes = [0.0; width]
   for at in 0..lag { rows[at].pull(homing, time_passes) }
   for at in lag..rows.size {
-    invariant every k in 0..width { not top_scores[k].is_nan() }
     invariant every done in 0..at - lag { rows[done].is_under(top_scores) }
 
     rows[at - lag].add_evidence(retained, preferred_ms, time_passes, edit top_scores)
@@ -158,7 +157,6 @@ inline fn sweep(edit rows: [Row], nudge: Nudge, preferred_ms: F32, time_passes: 
   }
 
   for at in rows.size - lag..rows.size {
-    invariant every k in 0..width { not top_scores[k].is_nan() }
     invariant every done in 0..at { rows[done].is_under(top_scores) }
 
     rows[at].add_evidence(retained, preferred_ms, time_passes, edit top_scores)
@@ -204,9 +202,6 @@ inline fn Row.add_evidence(
   claim every k in 0..width { top_scores[k] >= old top_scores[k] }
 
   for k in 0..width {
-    invariant every j in 0..width { top_scores[j] >= old top_scores[j] }
-    invariant every j in 0..k { not (@score[j] > top_scores[j]) }
-
     remembered = if time_passes { @score[k] * retained } else { @score[k] }
     @score[k] = remembered + @fit[k] * appeal(@rate[k] * preferred_ms)
     top_scores[k] = greater(@score[k], top_scores[k])
@@ -348,8 +343,6 @@ pub simd fn Bank.merge(self, center: Size) -> Group {
 
     (row, number) = (@rows[at], u32(at))
     for k in 0..width {
-      invariant every j in 0..width { best.is_in_group(self, j, center) }
-
       is_member = row.agrees(k, center_phase, center_rate)
       tally.add(row, k, is_member)
       best.offer(number, k, if is_member { row.score[k] } else { 0.0 })
@@ -392,13 +385,8 @@ pub simd fn Bank.find_above(self, bar: F32, edit ahead: List<Challenger>) {
   simd512.enable()
   ahead.clear()
   for first in 0..@rows.size by rows_per_mask {
-    invariant every lane: Size {
-      has_lane(ahead, lane) == (lane < first * width and @is_above(lane, bar))
-    }
-
     rows = @rows[first..min(first + rows_per_mask, @rows.size)]
     var above = mask_above(rows, bar)
-    prove every k in 0..64 { has_bit(above, k) == @is_above(first * width + k, bar) }
     spec var from = 0
     while above != 0 {
       invariant 0 <= from <= 64
@@ -411,17 +399,10 @@ pub simd fn Bank.find_above(self, bar: F32, edit ahead: List<Challenger>) {
       }
 
       at = masks.first_set_bit(above)
-      prove every lane in first * width + from..first * width + at {
-        not @is_above(lane, bar) and not has_bit(above, lane - first * width)
-      }
 
       ahead.push(Challenger { lane: first * width + at, score: rows[at / width].score[at % width] })
       above = masks.clear_first_set_bit(above)
       spec from = at + 1
-    }
-
-    prove every lane in first * width + from..first * width + 64 {
-      not @is_above(lane, bar) and not has_bit(above, lane - first * width)
     }
   }
 }

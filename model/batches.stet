@@ -25,6 +25,8 @@ fn Tracker.hear_all(edit self, notes: [Note]) fails BadNote {
   var onsets = List<Onset?>(), beats = List<Beat?>(), first: Size = 0
   while first < notes.size {
     invariant first <= notes.size and are_good(notes, first) and @ear.is_after(notes, first)
+
+    // Between batches, the tracker is just what `hear` would have made it.
     invariant if turns.size > notes.size { identical(self, turns[first]) }
 
     end = min(first + notes_per_batch, notes.size)
@@ -36,7 +38,7 @@ fn Tracker.hear_all(edit self, notes: [Note]) fails BadNote {
   }
 }
 
-// Returns an onset for each note, or none for a silent one.
+// Lists an onset for each note, or none for a silent one.
 inline fn take_in_all(
   edit ear: Ear,
   notes: [Note],
@@ -75,7 +77,7 @@ inline fn take_in_all(
   }
 }
 
-// Returns a beat for each note, or none if it's silent or there's no leader yet.
+// Lists a beat for each note, or none if it's silent or there's no leader yet.
 inline fn follow_all(
   edit state: Lead,
   edit changes: List<Change>,
@@ -138,17 +140,11 @@ inline fn plan_all(edit tapped: Taps, beats: [Beat?], coast_beats: Beats, batch:
     proof if is_in_step { replans(batch, at) }
     beat = beats[at] else continue
     (phase, period_ms) = (F64(beat.phase), 1.0 / F64(beat.rate))
-    spec plan = full_plan(tapped.times, beat.time_ms, phase, period_ms, coast_beats)
+    spec uncut = batch.before(at).tapped.times
+
+    // This note can't tell that the last plan was cut short.
     proof if is_in_step {
-      cut_is_unseen(
-        tapped.times,
-        batch.before(at).tapped.times,
-        beat.time_ms,
-        phase,
-        period_ms,
-        coast_beats,
-      )
-      prove batch.before(at + 1).tapped.times == plan
+      cut_is_unseen(tapped.times, uncut, beat.time_ms, phase, period_ms, coast_beats)
     }
 
     tapped.replan(beat.time_ms, phase, period_ms, coast_beats, replan_time(beats, at + 1))
@@ -203,8 +199,6 @@ proof fn takes_step(batch: Batch, at: Int) {
 
   claim after_note(batch.before(at), batch.note(at)) is some(next)
     and identical(next, batch.before(at + 1))
-
-  unfold is_step(batch.before(at), batch.note(at), batch.before(at + 1))
 }
 
 proof fn replans(batch: Batch, at: Int) {

@@ -120,6 +120,12 @@ fn Lead.choose_leader(
   is_in_warm_up: Bool,
   edit changes: List<Change>,
 ) -> Group? {
+  claim if changes.size != old changes.size {
+    result is some(winner)
+      and changes.last() is some(change)
+      and @outscores(winner.center, change.from)
+  }
+
   before = @leading else {
     if is_in_warm_up { return none }
     return @bank.merge(try @bank.remainder(none).strongest())
@@ -135,7 +141,6 @@ fn Lead.choose_leader(
 
   win = @contest.judge(now_ms, @challengers) else return incumbent
 
-  prove @bank.is_above(win.lane, incumbent.score)
   successor = @bank.merge(win.lane)
   changes.push(Change {
     time_ms: now_ms,

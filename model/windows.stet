@@ -72,15 +72,9 @@ pub fn Windows.of(taps: [Int], tolerance_ms: Int, human_taps: Int) -> Windows? {
   slots.reserve_exact(slot_count)
   for at, tap_ms in taps {
     invariant if at > 0 { slots.size > end_slot(taps, at - 1, tolerance_ms, shift) }
-    invariant every slot in 0..slots.size { has_slot(slots, slot, taps, tolerance_ms, shift) }
 
-    spec before = slots
     last_slot = (tap_ms - first_ms + 2 * tolerance_ms) >> shift
     slots.grow_to(last_slot + 1, Slot { tap_ms, next_tap_ms: taps.get(at + 1) else tap_ms })
-    prove last_slot == end_slot(taps, at, tolerance_ms, shift)
-    prove every slot in before.size..slots.size {
-      is_slot_of(slots[slot], slot, taps, at, tolerance_ms, shift)
-    }
   }
 
   Windows { tolerance_ms, first_ms, last_ms, shift, slots }
@@ -99,14 +93,10 @@ pub fn Windows.pair_up(self, predicted: [Int], human: [Int], edit pairs: [Pair])
   var count: Size = 0, latest_ms = Int.min_value()
   spec var next = 0
   for at, human_ms in human {
+    // The pairs so far are those that a walk along both lists would choose.
     invariant count <= pairs.size
       and is_on_course(pairs[..count], predicted, human, tolerance_ms, next, at)
-    invariant if count == 0 { latest_ms == Int.min_value() }
     invariant if count > 0 { pairs[count - 1].predicted_ms == latest_ms }
-    invariant every earlier in 0..count {
-      pairs[earlier].predicted_ms <= latest_ms
-        and (at >= human.size or pairs[earlier].human_ms < human[at])
-    }
 
     spec before = pairs[..count]
     if human_ms < start_ms or human_ms > end_ms {
@@ -119,14 +109,12 @@ pub fn Windows.pair_up(self, predicted: [Int], human: [Int], edit pairs: [Pair])
     predicted_ms = if human_ms - tap_ms > tolerance_ms { next_tap_ms } else { tap_ms }
     spec found = first_open(predicted, tolerance_ms, human_ms)
     proof finds_first_open(self, predicted, human_ms)
-    prove predicted_ms == predicted[found]
     proof takes_tap(before, predicted, human, tolerance_ms, next, at, found)
 
     if predicted_ms <= latest_ms {
       // This tap is the later of two, so it's nearer unless it's as late as the other was early.
       edit pair = pairs[count - 1]
       if human_ms - latest_ms < latest_ms - pair.human_ms { pair.human_ms = human_ms }
-      prove pairs[..count] == with_tap(before, predicted_ms, human_ms, tolerance_ms)
       continue
     }
 
@@ -136,7 +124,6 @@ pub fn Windows.pair_up(self, predicted: [Int], human: [Int], edit pairs: [Pair])
     count += Int(is_match)
     latest_ms = if is_match { predicted_ms } else { latest_ms }
     spec next = if is_match { found + 1 } else { next }
-    prove pairs[..count] == with_tap(before, predicted_ms, human_ms, tolerance_ms)
   }
 
   count

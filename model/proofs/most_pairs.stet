@@ -13,8 +13,6 @@ pub proof fn chooses_most(predicted: [Int], human: [Int], tolerance_ms: Int) {
   )
 
   giving_way_is_free(predicted, human, tolerance_ms, 0, 0)
-  all_rise(predicted)
-  all_rise(human)
   prove every other: List<Pair> {
     if is_pairing(other, predicted, human, tolerance_ms) {
       other.size <= eager_count(predicted, human, tolerance_ms, 0, 0)
@@ -59,9 +57,6 @@ proof fn giving_way_is_free(predicted: [Int], human: [Int], tolerance_ms: Int, p
     giving_way_is_free(predicted, human, tolerance_ms, p + 1, h)
     giving_way_is_free(predicted, human, tolerance_ms, p, h + 1)
     giving_way_is_free(predicted, human, tolerance_ms, p + 1, h + 1)
-    unfold eager_count(predicted, human, tolerance_ms, p, h + 1)
-    unfold eager_count(predicted, human, tolerance_ms, p + 1, h)
-    unfold eager_count(predicted, human, tolerance_ms, p + 1, h + 1)
   }
 }
 
@@ -90,8 +85,6 @@ proof fn eager_is_most(
   claim pairs.size <= eager_count(predicted, human, tolerance_ms, p, h)
 
   if pairs.size == 0 { return }
-  prove are_from(pairs[..1], predicted, human, p, h) and pairs[0].human_ms >= human[h]
-  all_rise(predicted)
   all_rise(human)
   if human[h] - predicted[p] > tolerance_ms {
     eager_is_most(pairs, predicted, human, tolerance_ms, p + 1, h)
@@ -140,6 +133,4 @@ proof fn frees_taps(
   }
 
   claim is_pairing(rest, predicted, human, tolerance_ms)
-
-  unfold without_taps(pairs, predicted_ms, human_ms)
 }

@@ -38,11 +38,6 @@ spec fn first_open(taps: [Int], tolerance_ms: Int, time_ms: Int) -> Int {
   taps.find_where(tap => tap + tolerance_ms >= time_ms) else taps.size
 }
 
-proof fn slots_rise(a: Int, b: Int, shift: Shift) {
-  claim if a <= b { a >> shift <= b >> shift }
-  claim if a + (1 << shift) <= b { a >> shift < b >> shift }
-}
-
 proof fn finds_first_open(table: Windows, taps: [Int], time_ms: Int) {
   require table.is_table_of(taps)
   require table.first_ms - table.tolerance_ms <= time_ms <= table.last_ms + table.tolerance_ms
@@ -57,25 +52,10 @@ proof fn finds_first_open(table: Windows, taps: [Int], time_ms: Int) {
   }
 
   all_rise(taps)
-  prove taps[taps.size - 1] + tolerance_ms >= time_ms
   slot = offset_ms >> table.shift
   if table.slots.get(slot) is some(held) {
-    prove has_slot(table.slots, slot, taps, tolerance_ms, table.shift)
     prove every at in 0..taps.size {
       if is_slot_of(held, slot, taps, at, tolerance_ms, table.shift) { at <= found <= at + 1 }
-    } by {
-      if at > 0 {
-        slots_rise(offset_ms, taps[at - 1] - taps[0] + 2 * tolerance_ms, table.shift)
-      }
-
-      if at + 1 < taps.size {
-        slots_rise(
-          taps[at] - taps[0] + 2 * tolerance_ms,
-          taps[at + 1] - taps[0] + 2 * tolerance_ms,
-          table.shift,
-        )
-        slots_rise(taps[at + 1] - taps[0] + 2 * tolerance_ms, offset_ms, table.shift)
-      }
     }
   }
 }
@@ -142,8 +122,6 @@ proof fn outside_is_missed(predicted: [Int], tolerance_ms: Int, human_ms: Int) {
     or human_ms > predicted[predicted.size - 1] + tolerance_ms
 
   claim is_missed(predicted, tolerance_ms, human_ms, 0)
-
-  all_rise(predicted)
 }
 
 // The walk passes over a human tap that's in none of the windows ahead.
@@ -181,22 +159,7 @@ proof fn walk_skips_predicted(
   }
 }
 
-// It pairs a tap that's in a window, unless the next one is nearer.
-proof fn walk_pairs(predicted: [Int], human: [Int], tolerance_ms: Int, p: Int, h: Int) {
-  require can_use_table(predicted, human, tolerance_ms),
-    0 <= p < predicted.size,
-    0 <= h < human.size
-  require (human[h] - predicted[p]).abs() <= tolerance_ms
-
-  claim chosen_pairs(predicted, human, tolerance_ms, p, h)
-    == if h + 1 < human.size and human[h + 1] - predicted[p] < predicted[p] - human[h] {
-      chosen_pairs(predicted, human, tolerance_ms, p, h + 1)
-    } else {
-      [Pair { predicted_ms: predicted[p], human_ms: human[h] }]
-        + chosen_pairs(predicted, human, tolerance_ms, p + 1, h + 1)
-    }
-}
-
+// A tap that's in no window changes nothing.
 proof fn misses(
   pairs: [Pair],
   predicted: [Int],
@@ -211,11 +174,10 @@ proof fn misses(
 
   claim is_on_course(pairs, predicted, human, tolerance_ms, next, at + 1)
 
-  unfold is_on_course(pairs, predicted, human, tolerance_ms, next, at)
-  unfold is_on_course(pairs, predicted, human, tolerance_ms, next, at + 1)
   walk_skips_human(predicted, human, tolerance_ms, next, at)
 }
 
+// A tap in the table's range keeps the pairs on course.
 proof fn takes_tap(
   pairs: [Pair],
   predicted: [Int],
@@ -246,25 +208,14 @@ proof fn takes_tap(
   )
 
   unfold is_on_course(pairs, predicted, human, tolerance_ms, next, at)
-  unfold is_on_course(
-    after,
-    predicted,
-    human,
-    tolerance_ms,
-    if is_match { found + 1 } else { next },
-    at + 1,
-  )
   all_rise(predicted)
-  prove found >= next - 1
   if not is_match {
     misses(pairs, predicted, human, tolerance_ms, next, at)
   } else if found >= next {
-    prove not will_replace(pairs, human, at)
+    // It starts a new pair.
     walk_skips_predicted(predicted, human, tolerance_ms, next, at, found)
-    walk_pairs(predicted, human, tolerance_ms, found, at)
-  } else if will_replace(pairs, human, at) {
-    walk_pairs(predicted, human, tolerance_ms, found, at)
-  } else {
+  } else if not will_replace(pairs, human, at) {
+    // It's in the last pair's window, but is no nearer than that pair's tap.
     walk_skips_human(predicted, human, tolerance_ms, next, at)
   }
 }
