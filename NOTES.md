@@ -1,7 +1,8 @@
 # Notes
 
 ## Open questions
-- SPEC.md doesn't say when a pulse that bends with the music has become another pulse. Here the leader may speed up, slow down or shift by small steps, at any note, and that isn't a change of mind. Only a move to oscillators that disagree with it is one. So with a very long `hold_ms`, a leader that no note supports can still drift onto the music's beat with no change recorded.
+- SPEC.md doesn't say when a pulse that bends with the music has become another pulse. Here the leader gathers around its own best oscillator at every note, and that isn't a change of mind. Only a move to an oscillator outside its group is one. So with a very long `hold_ms`, a leader that no note supports can still drift onto the music's beat with no change recorded.
+- Should a large step of that kind count as a change? Each note of a chord is a step, so they add up in no time. On 500 of the study's pieces with the usual settings, the leader's beat jumped by over 15% at one note in 3,700, and by up to 28%. One chord moved it by up to 32% of a beat, or 28% in period. With long random chords and a very long `hold_ms`, that reached half a beat, or 60%. Limiting it would change the model's answers, so it's left to the owner.
 - "Each human tap matches at most one" is read both ways: no predicted tap is matched twice either.
 - "Tap times are strictly increasing whole milliseconds" is applied to listeners' taps too, so a repeated or unsorted one is refused.
 - A listener's taps during the model's warm-up count as taps that it missed. A lab that wants to leave those out has to trim them.

@@ -67,17 +67,20 @@ bench/study.stet is a lab's study: 200 three-minute pieces, each scored against 
 A call uses one core. To use more, give each its own pieces, as in `parallel.map(pieces, piece => entrain.listen(piece.notes, piece.listeners))`.
 
 ## What's proved
-These hold for every call that returns.
-- Whatever is played from some time on, a tracker's taps up to and including that time stay as they were predicted.
-- Predicted taps are strictly increasing whole milliseconds.
-- Each matched pair is a real predicted tap and a real human tap within the tolerance, and no tap is in two pairs.
-- In a tracker, the lead only passes to an oscillator that was reported as ahead in every round of the contest for at least `hold_ms`, and that's recorded as a change. Otherwise the leader stays with the oscillator that was picked as its best. Working out which oscillators agree and which is best, and holding a round at each note with those that are ahead, are only tested.
-- A tracker refuses exactly the bad notes described above, and a refusal changes nothing. `compare` refuses exactly the taps that aren't strictly increasing.
+These hold for calls that return, so they don't rule out a panic. Most are stated on the calls in entrain.stet, and those about many notes are in proved.stet.
+- **`listen` is a tracker.** Its leader, rivals, changes and taps (with the continuation) are exactly those of a tracker that hears the same notes one by one, unless that tracker would panic. So the next three rules hold for both.
+- **Nothing peeks.** Whatever is played from some time on, the taps up to and including that time stay as they were predicted, and so do the changes of mind before it.
+- **A change of mind waits.** It goes to the pulse around one oscillator, which outscored the leader at every note that sounded for at least `hold_ms`. It isn't put off either: if an oscillator has done that, a change is recorded.
+- **With no change, the leader moves only through its own oscillators.** It isn't lost, and its new center is its old one, or was within 5% in tempo and 15% of a beat of that one at the note before. This doesn't bound a jump in the pulse that's reported.
+- Predicted taps are strictly increasing whole milliseconds, and `next_tap` gives the first one after a time.
+- Each matched pair is a real predicted tap and a real human tap within the tolerance, and no tap is in two pairs. No other pairing has more pairs, and both ways of matching choose the same ones. Precision, recall, F-measure and mean asynchrony are those of the pairs.
+- A tracker and `listen` refuse exactly the bad notes described above. The refusal names the first bad note and something that's wrong with it, and leaves a tracker as it was. `compare` and `listen` refuse exactly the taps that aren't strictly increasing.
+
+The proofs take the oscillators' scores, phases and tempos as the bank has them. They don't say that those are well worked out, or that a pulse's score is that of its best member.
 
 ## What's only tested
-- Every answer is exactly that of a plain version in tests/plain.tests, which runs one oscillator at a time.
-- The model finds the beat, follows gradual changes of tempo, and neither drops nor doubles a tap when a note moves the beat.
-- Past changes of mind don't depend on later notes.
-- `listen` reports and refuses what a tracker would. It takes its notes in batches, so the proofs about a tracker don't cover it. Those about rising taps and matched pairs do.
-- Matching makes as many pairs as there can be, and its scores are right.
-- Extreme times, strengths and settings don't cause a panic. Overflow and the ranges of settings are checked at run time.
+- Every answer is exactly that of a plain version in tests/plain.tests, which runs one oscillator at a time. That covers the bank's arithmetic, a pulse's members, score and averages, the rivals, which of several waiting rivals wins, the warm-up, and where a report's taps end and its continuation begins.
+- The model finds the beat, as well as the figures above say. It follows gradual changes of tempo, and neither drops nor doubles a tap when a note moves the beat.
+- One note pulls an oscillator by less than 6.5% of a beat and 12% in tempo. With no change recorded, the leader is then within 15% of a beat and 5% in tempo of the oscillator that was its best. On eight of the study's pieces, its beat jumps by over 15% at fewer than one note in 1,000, and never by 30%. Other music can make it jump further (NOTES.md).
+- A refusal of taps says whose they are, and which one is out of order.
+- Extreme times, strengths and settings don't cause a panic. Overflow, indexes and the ranges of settings are checked at run time.
