@@ -70,7 +70,7 @@ A call uses one core. To use more, give each its own pieces, as in `parallel.map
 These hold for calls that return, so they don't rule out a panic. Most are stated on the calls in entrain.stet, and those about many notes are in proved.stet.
 - **`listen` is a tracker.** Its leader, rivals, changes and taps (with the continuation) are exactly those of a tracker that hears the same notes one by one, unless that tracker would panic. So the next three rules hold for both.
 - **Nothing peeks.** Whatever is played from some time on, the taps up to and including that time stay as they were predicted, and so do the changes of mind before it.
-- **A change of mind waits.** It goes to the pulse around one oscillator, which outscored the leader at every note that sounded for at least `hold_ms`. It isn't put off either: if an oscillator has done that, a change is recorded.
+- **A change of mind waits.** It goes to the pulse around one oscillator, which has outscored the leader for at least `hold_ms`, at every note that sounded in that time. It isn't put off either: if an oscillator has done that, a change is recorded.
 - **With no change, the leader moves only through its own oscillators.** It isn't lost, and its new center is its old one, or was within 5% in tempo and 15% of a beat of that one at the note before. This doesn't bound a jump in the pulse that's reported.
 - Predicted taps are strictly increasing whole milliseconds, and `next_tap` gives the first one after a time.
 - Each matched pair is a real predicted tap and a real human tap within the tolerance, and no tap is in two pairs. No other pairing has more pairs, and both ways of matching choose the same ones. Precision, recall, F-measure and mean asynchrony are those of the pairs.
