@@ -18,7 +18,8 @@
 - Who is ahead is judged only when a note sounds, so the lead changes only at a note. A tie isn't ahead.
 - If several rivals have waited long enough, the strongest wins. After a change, every rival's wait starts again.
 - The first leader is the best pulse at the end of the warm-up. It isn't a change, and needn't wait for `hold_ms`.
-- Before there's a leader, a silence longer than `memory_ms` restarts the warm-up. After that, the leader outlasts any silence, so use a new tracker for each piece.
+- The warm-up leaves out any gap between notes that's longer than both `memory_ms` and the slowest beat that an oscillator can bend to (3 s with the usual settings). So notes that are all that far apart get no pulse.
+- The leader outlasts any silence, so use a new tracker for each piece.
 - A note's weight is the cube of its strength over the loudest recent one, which fades by `memory_ms`. A note of strength 0 is checked and then ignored.
 - The notes of a chord are heard one after another, in the order given.
 - A tap is left out if it would come less than half a beat after the one before.

@@ -37,7 +37,7 @@ For a demo in which the model changes its mind, run `stet build demo/main.stet -
 | Setting | Default | Meaning |
 |-|-|-|
 | `hold_ms` | 1500 | How long a rival has to stay ahead to take the lead |
-| `warm_up_ms` | 2000 | How long the model listens before it picks its first pulse |
+| `warm_up_ms` | 2000 | How much music the model hears before it picks its first pulse. Long silences don't count |
 | `memory_ms` | 3000 | The half-life of a note's evidence |
 | `preferred_period_ms` | 550 | The tempo that wins when others fit as well |
 | `coast_beats` | 8 | How many beats are forecast after each note, and so tapped in a silence |
@@ -80,6 +80,7 @@ The proofs take the oscillators' scores, phases and tempos as the bank has them.
 
 ## What's only tested
 - Every answer is exactly that of a plain version in tests/plain.tests, which runs one oscillator at a time. That covers the bank's arithmetic, a pulse's members, score and averages, the rivals, which of several waiting rivals wins, the warm-up, and where a report's taps end and its continuation begins.
+- The first pulse comes after `warm_up_ms` of music, at any beat in the bank and however rests break it up.
 - The model finds the beat, as well as the figures above say. It follows gradual changes of tempo, and neither drops nor doubles a tap when a note moves the beat.
 - One note pulls an oscillator by less than 6.5% of a beat and 12% in tempo. With no change recorded, the leader is then within 15% of a beat and 5% in tempo of the oscillator that was its best. On eight of the study's pieces, its beat jumps by over 15% at fewer than one note in 1,000, and never by 30%. Other music can make it jump further (NOTES.md).
 - A refusal of taps says whose they are, and which one is out of order.

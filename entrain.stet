@@ -37,7 +37,7 @@ const usual_oscillators = oscillator.spread(512, 250.0, 1500.0)
 pub data Settings {
   // How long a rival has to stay ahead before it takes the lead.
   hold_ms: Span = 1500,
-  // How long the model listens before it picks its first pulse.
+  // How much music the model hears before it picks its first pulse. Long silences don't count.
   warm_up_ms: Span = 2000,
   // A note counts for half as much after this long.
   memory_ms: HalfLife = 3000,
@@ -105,10 +105,12 @@ internal spec fn is_first_bad(notes: [Note], refusal: BadNote) -> Bool {
 type Ear {
   warm_up_ms: Span,
   memory_ms: HalfLife,
+  // A longer gap between notes is a silence, and not part of the music.
+  longest_gap_ms: F64,
   // These are about notes that sounded, and are 0 until one has.
   has_heard: Bool = false,
   now_ms: Int = 0,
-  listening_since_ms: Int = 0,
+  music_ms: Int = 0,
   loudest: F64 = 0.0,
 }
 
@@ -124,7 +126,7 @@ fn Ear.take_in(edit self, note: Note) -> Onset {
   gap_ms = if @has_heard { note.time_ms - @now_ms } else { 0 }
 
   // A stray note long before the music shouldn't use up the warm-up.
-  if not @has_heard or gap_ms > @memory_ms { @listening_since_ms = note.time_ms }
+  if F64(gap_ms) <= @longest_gap_ms { @music_ms += gap_ms }
   @has_heard = true
   @now_ms = note.time_ms
 
@@ -136,7 +138,7 @@ fn Ear.take_in(edit self, note: Note) -> Onset {
   Onset {
     time_ms: note.time_ms,
     nudge: Nudge { gap_ms: F32(gap_ms), retained: F32(retained), weight },
-    is_in_warm_up: note.time_ms - @listening_since_ms < @warm_up_ms,
+    is_in_warm_up: @music_ms < @warm_up_ms,
   }
 }
 
@@ -154,8 +156,9 @@ pub type Tracker {
 pub fn Tracker.new(settings: Settings = Settings {}) -> Tracker {
   claim result.lead.contest.hold_ms == settings.hold_ms and not result.ear.has_heard
 
+  longest_gap_ms = max(F64(settings.memory_ms), oscillator.slowest_beat_ms(settings.oscillators))
   Tracker {
-    ear: Ear { warm_up_ms: settings.warm_up_ms, memory_ms: settings.memory_ms },
+    ear: Ear { warm_up_ms: settings.warm_up_ms, memory_ms: settings.memory_ms, longest_gap_ms },
     lead: Lead.new(settings.oscillators, settings.preferred_period_ms, settings.hold_ms),
     coast_beats: settings.coast_beats,
   }

@@ -6,7 +6,7 @@
 import masks
 import cpu/simd512
 import ./contest { Challenger, has_lane }
-import ./oscillator { Oscillator, Period }
+import ./oscillator { Oscillator, Period, most_bend }
 
 const width = 16
 
@@ -92,8 +92,8 @@ pub fn Bank.new(oscillators: [Oscillator], preferred_ms: Period) -> Bank {
     row.phase_gain[k] = 0.3 + 0.6 * F32(each.willingness)
     row.rate_gain[k] = 0.02 + 1.3 * F32(each.willingness)
     row.home_rate[k] = row.rate[k]
-    row.least_rate[k] = row.rate[k] * F32(2.0 / 3.0)
-    row.most_rate[k] = row.rate[k] * 1.5
+    row.least_rate[k] = row.rate[k] * F32(1.0 / most_bend)
+    row.most_rate[k] = row.rate[k] * F32(most_bend)
   }
 
   var reaches = List.filled(rows.size.ceil_div(rows_per_reach), Reach {})

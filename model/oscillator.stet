@@ -15,6 +15,14 @@ pub data Oscillator {
   phase: Fraction = 0.0,
 }
 
+// An oscillator can become this many times faster or slower than it started.
+pub const most_bend = 1.5
+
+// Returns the longest period that any of these can bend to, or 0 if there are none.
+pub fn slowest_beat_ms(oscillators: [Oscillator]) -> F64 {
+  most_bend * (oscillators.max_by(each => each.period_ms)?.period_ms else 0.0)
+}
+
 // These steps, from the plastic ratio, scatter points evenly over a square. So any few neighbors in
 // tempo include both stubborn and willing oscillators, on and off the beat.
 const willingness_step = 0.754_877_666_2

@@ -20,7 +20,7 @@ pub type Plain {
   settings: Settings,
   singles: List<Single>,
   now_ms: Int? = none,
-  listening_since_ms: Int = 0,
+  music_ms: Int = 0,
   loudest: F64 = 0.0,
   leading: Merged? = none,
 }
@@ -58,7 +58,8 @@ pub fn Plain.hear(edit self, note: Note) {
   if note.strength == 0.0 { return }
   now_ms = note.time_ms
   gap_ms = now_ms - (@now_ms else now_ms)
-  if @now_ms is none or gap_ms > @settings.memory_ms { @listening_since_ms = now_ms }
+  could_be_beat = @settings.oscillators.any(each => F64(gap_ms) <= 1.5 * each.period_ms)
+  if could_be_beat or gap_ms <= @settings.memory_ms { @music_ms += gap_ms }
   @now_ms = now_ms
 
   retained = (-F64(gap_ms) / F64(@settings.memory_ms)).exp2()
@@ -126,7 +127,7 @@ fn Plain.merge(self, center: Size, lanes: [Size]) -> Merged {
 fn Plain.choose_leader(edit self, now_ms: Int) -> Merged? {
   lanes = @lanes()
   before = @leading else {
-    if now_ms - @listening_since_ms < @settings.warm_up_ms { return none }
+    if @music_ms < @settings.warm_up_ms { return none }
     return @merge(try @strongest(lanes), lanes)
   }
 

@@ -17,7 +17,9 @@ test "a beat that's slower than the memory is found" {
 test "short phrases with long rests between them are tapped to" {
   report = listen(drum(0, 450, "XXXX.......", 10))
   expect (report.leader?.period_ms else 0.0).is_near(450.0, 2.0)
-  expect report.taps.first() is some(tap) and (tap - 6300).abs() <= 10
+
+  // The warm-up ends at the second phrase's third note, whose beat the pulse has just after it.
+  expect 5850 < report.taps[0] <= 5860 and (report.taps[1] - 6300).abs() <= 10
 }
 
 // Each phrase has its own beat from the bank's range, and a phrase of one note is a stray.
@@ -42,4 +44,10 @@ test "the first pulse comes after the chosen length of music, however it's broke
   }
 
   expect not tracker.taps().is_empty()
+}
+
+test "a gap is music up to the memory or the slowest beat, whichever is longer" {
+  (memory_ms, longest_gap_ms) = each((3000, 3000), (1000, 2250))
+  expect listen(metronome(0, longest_gap_ms, 2), [], Settings { memory_ms }).leader is not none
+  expect listen(metronome(0, longest_gap_ms + 1, 9), [], Settings { memory_ms }).leader is none
 }
