@@ -57,7 +57,7 @@ A beat that's far from `preferred_period_ms` is usually tapped at half or double
 | 250 to 350 ms | 0.59, 0.35 | 0.97, 0.88 |
 | 350 to 480 ms | 0.94, 0.64 | 0.97, 0.90 |
 | 750 to 1,000 ms | 0.72, 0.66 | 0.95, 0.85 |
-| 1,000 to 1,500 ms | 0.65, 0.65 | 0.91, 0.81 |
+| 1,000 to 1,500 ms | 0.64, 0.64 | 0.91, 0.80 |
 
 ## Speed
 With 512 oscillators, `listen` takes 0.2 to 0.35 µs a note on one core with AVX-512, and 0.35 to 0.5 µs with AVX2. To measure that, build and run bench/main.stet.
