@@ -89,3 +89,33 @@ test "every small case has as many pairs as there can be, and no tap is in two" 
     }
   }
 }
+
+// Whether a tap that's left over, and could only have had this partner, was nearer to it.
+fn passes_over(
+  tap: Int,
+  partner: Int,
+  unpaired: [Int],
+  partners: [Int],
+  tolerance_ms: Int,
+) -> Bool {
+  unpaired.any(other => {
+    partners.filter(each => (each - other).abs() <= tolerance_ms) == [partner]
+      and (other - partner).abs() < (tap - partner).abs()
+  })
+}
+
+test "in every small case, no pair passes over a nearer tap that had no other partner" {
+  tolerance_ms = each(0..4)
+  lists = Set.of(List.filled_by(512, taps_in)).keys()
+  for predicted in lists {
+    for human in lists {
+      pairs = one(predicted, human, tolerance_ms).pairs
+      missed = human.filter(tap => pairs.all(pair => pair.human_ms != tap))
+      extra = predicted.filter(tap => pairs.all(pair => pair.predicted_ms != tap))
+      for Pair { predicted_ms, human_ms } in pairs {
+        expect not passes_over(human_ms, predicted_ms, missed, predicted, tolerance_ms)
+        expect not passes_over(predicted_ms, human_ms, extra, human, tolerance_ms)
+      }
+    }
+  }
+}
