@@ -31,7 +31,7 @@ For a demo in which the model changes its mind, run `stet build demo/main.stet -
 |-|-|
 | `listen(notes, listeners, settings)` | The leading pulse, its rivals, each change of mind, the predicted taps and how well they match each listener |
 | `Tracker.new(settings)`, `hear(note)` | The same model, a note at a time. Read it with `leader()`, `rivals(count)`, `changes`, `taps()` and `next_tap(after_ms)` |
-| `compare(predicted, listeners, tolerance_ms)` | For each listener: the matched pairs, precision, recall, F-measure and mean asynchrony. The usual tolerance is 70 ms |
+| `compare(predicted, listeners, tolerance_ms)` | For each listener: the matched pairs, precision, recall, F-measure and mean asynchrony. The usual tolerance is 70 ms. Keep it under half a beat, or a tap may be paired with the wrong beat, which skews the asynchrony |
 | `spread(count, first_ms, last_ms)` | Oscillators for the settings. You can also list your own, each with a period, a willingness and a phase |
 
 | Setting | Default | Meaning |
@@ -40,7 +40,7 @@ For a demo in which the model changes its mind, run `stet build demo/main.stet -
 | `warm_up_ms` | 2000 | How much music the model hears before it picks its first pulse. Long silences don't count |
 | `memory_ms` | 3000 | The half-life of a note's evidence |
 | `preferred_period_ms` | 550 | The tempo that wins when others fit as well |
-| `coast_beats` | 8 | How many beats are forecast after each note, and so tapped in a silence |
+| `coast_beats` | 8 | How many beats are forecast after each note, and so tapped in a silence. Each one is stored, so a huge number runs out of memory |
 | `oscillators` | `spread(512, 250.0, 1500.0)` | The bank |
 
 A note is refused with `BadNote` if it's earlier than the last one that sounded, more than 2^53 ms from 0, or of a strength that's negative or not finite. Taps that aren't strictly increasing are refused with `TapOutOfOrder`.
@@ -48,9 +48,11 @@ A note is refused with `BadNote` if it's earlier than the last one that sounded,
 ## The model
 A note within a quarter of a beat of an oscillator's own pulls its phase and its tempo toward the note. The pull is stronger for a louder note and a more willing oscillator. The note also adds to that oscillator's score, by how near it fell and how appealing the tempo is. Oscillators within 5% in tempo and 15% of a beat in phase merge into a pulse, which has the score of its best member. The leading pulse follows its own best member from note to note, until an oscillator outside it has outscored it at every note for `hold_ms`.
 
+Following isn't a change of mind, and doesn't wait for `hold_ms`. A chord can move the leader a long way, even onto a rival that's still waiting, so `changes` doesn't list every jump of the beat (NOTES.md).
+
 The constants were tuned on generated performances, and haven't been fitted to human taps. On those in tests/listening.tests with beats of 480 to 750 ms, the mean F-measure against the intended beat is 0.96 with accents, 0.88 without, 0.96 when speeding up and 0.91 with a 5% sway. Deeper rubato tends to show up as changes of mind.
 
-A beat that's far from `preferred_period_ms` is usually tapped at half or double time, and a fast one with no accents is often missed. So set the preference near the tempo that you expect. These are the mean F-measures, with accents and without:
+A beat that's far from `preferred_period_ms` is usually tapped at half or double time, and a fast one with no accents is often missed. So set the preference near the tempo that you expect. That doesn't help with equally loud notes that are 140 ms apart or less, which can give a pulse that's far too slow. These are the mean F-measures, with accents and without:
 
 | Beat | Usual preference | Preference in the middle of the range |
 |-|-|-|
@@ -70,18 +72,19 @@ A call uses one core. To use more, give each its own pieces, as in `parallel.map
 These hold for calls that return, so they don't rule out a panic. Most are stated on the calls in entrain.stet, and those about many notes are in proved.stet.
 - **`listen` is a tracker.** Its leader, rivals, changes and taps (with the continuation) are exactly those of a tracker that hears the same notes one by one, unless that tracker would panic. So the next three rules hold for both.
 - **Nothing peeks.** Whatever is played from some time on, the taps up to and including that time stay as they were predicted, and so do the changes of mind before it.
-- **A change of mind waits.** It goes to the pulse around one oscillator, which has outscored the leader for at least `hold_ms`, at every note that sounded in that time. It isn't put off either: if an oscillator has done that, a change is recorded.
-- **With no change, the leader moves only through its own oscillators.** It isn't lost, and its new center is its old one, or was within 5% in tempo and 15% of a beat of that one at the note before. This doesn't bound a jump in the pulse that's reported.
+- **A recorded change of mind waits.** It goes to the pulse around one oscillator, which has outscored the leader for at least `hold_ms`, at every note that sounded in that time. It isn't put off either: if an oscillator has done that, a change is recorded.
+- **With no change, the leader moves only through its own oscillators.** It isn't lost, and its new center is its old one, or was within 5% in tempo and 15% of a beat of that one at the note before. This doesn't bound a jump in the pulse that's reported, or stop it landing on a rival that hasn't waited.
 - Predicted taps are strictly increasing whole milliseconds, and `next_tap` gives the first one after a time.
-- Each matched pair is a real predicted tap and a real human tap within the tolerance, and no tap is in two pairs. No other pairing has more pairs, and both ways of matching choose the same ones. Precision, recall, F-measure and mean asynchrony are those of the pairs.
+- Each matched pair is a real predicted tap and a real human tap within the tolerance, and no tap is in two pairs. No other pairing has more pairs, but another may have nearer ones. Precision, recall, F-measure and mean asynchrony are those of the pairs.
 - A tracker and `listen` refuse exactly the bad notes described above. The refusal names the first bad note and something that's wrong with it, and leaves a tracker as it was. `compare` and `listen` refuse exactly the taps that aren't strictly increasing.
 
-The proofs take the oscillators' scores, phases and tempos as the bank has them. They don't say that those are well worked out, or that a pulse's score is that of its best member.
+The proofs take the oscillators' scores, phases and tempos as the bank has them. They don't say that those are well worked out, that a pulse's score is that of its best member, or that there's ever a leader or a tap.
 
 ## What's only tested
 - Every answer is exactly that of a plain version in tests/plain.tests, which runs one oscillator at a time. That covers the bank's arithmetic, a pulse's members, score and averages, the rivals, which of several waiting rivals wins, the warm-up, and where a report's taps end and its continuation begins.
 - The first pulse comes after `warm_up_ms` of music, at any beat in the bank and however rests break it up.
-- The model finds the beat, as well as the figures above say. It follows gradual changes of tempo, and neither drops nor doubles a tap when a note moves the beat.
+- The model finds the beat, as well as the figures above say. It follows gradual changes of tempo, and neither drops nor doubles a tap when a note moves the beat by less than a quarter.
 - One note pulls an oscillator by less than 6.5% of a beat and 12% in tempo. With no change recorded, the leader is then within 15% of a beat and 5% in tempo of the oscillator that was its best. On eight of the study's pieces, its beat jumps by over 15% at fewer than one note in 1,000, and never by 30%. Other music can make it jump further (NOTES.md).
+- Of two taps that could only have the same partner, the nearer one gets it.
 - A refusal of taps says whose they are, and which one is out of order.
-- Extreme times, strengths and settings don't cause a panic. Overflow, indexes and the ranges of settings are checked at run time.
+- Extreme times, strengths and settings don't cause a panic, apart from a `coast_beats` too large for memory. Overflow, indexes and the ranges of settings are checked at run time.

@@ -15,7 +15,8 @@ pub data Pulse {
   oscillators: Size,
 }
 
-// A rival that stays ahead takes the lead at the first note from ahead_since_ms + hold_ms on.
+// A rival that stays ahead takes the lead at the first note from ahead_since_ms + hold_ms on. If
+// the leader drifts into agreement with it first, the two merge, and no change is recorded.
 pub data Rival { pulse: Pulse, ahead_since_ms: Int? }
 
 // A change of mind. Both pulses are as they were at that moment.
