@@ -7,6 +7,13 @@ pub fn metronome(from_ms: Int, period_ms: Int, count: Size) -> List<Note> {
   List.filled_by(count, beat => Note { time_ms: from_ms + beat * period_ms })
 }
 
+// Plays each note as a chord, whose notes are this far apart.
+pub fn chords(notes: [Note], size: Size, roll_ms: Int = 0) -> List<Note> {
+  notes.flat_map(note => {
+    List.filled_by(size, at => Note { ..note, time_ms: note.time_ms + at * roll_ms })
+  })
+}
+
 // Repeats a pattern with a character for each step: X is loud, x is soft and . is a rest.
 pub fn drum(from_ms: Int, step_ms: Int, pattern: Str, bars: Size) -> List<Note> {
   var notes = List<Note>()
