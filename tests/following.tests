@@ -1,7 +1,9 @@
 // How far the leader may move with no change of mind.
 
-import entrain { Note, Settings }
-import ./music { after, chords, metronome }
+import entrain { Note, Pulse, Settings, Tracker }
+import random
+import ../bench/pieces { compose }
+import ./music { after, any_notes, any_settings, chords, metronome, one_of }
 
 // These give a leader of 500 ms, with its beat at 9,500.
 fn clicks() -> List<Note> { metronome(0, 500, 20) }
@@ -30,4 +32,57 @@ test "a new tempo is still a change of mind" {
   expect not tracker.changes.is_empty()
   expect tracker.changes.all(change => change.time_ms - change.ahead_since_ms >= 1500)
   expect (tracker.leader()?.period_ms else 0.0).is_near(700.0, 14.0)
+}
+
+// How far a pulse's beat is from the nearest beat of an earlier pulse, carried forward.
+fn beat_shift_ms(pulse: Pulse, earlier: Pulse) -> F64 {
+  past_ms = F64(pulse.beat_ms - earlier.beat_ms).floor_mod(earlier.period_ms)
+  min(past_ms, earlier.period_ms - past_ms)
+}
+
+// Checks the limit after every note, using only what a caller can see.
+fn expect_limited(notes: [Note], settings: Settings) {
+  var tracker = Tracker.new(settings), chord_ms: Int? = none, before_chord: Pulse? = none
+  for note in notes {
+    if note.strength > 0.0 and not (chord_ms is some(start_ms) and note.time_ms - start_ms <= 40) {
+      (chord_ms, before_chord) = (note.time_ms, tracker.leader())
+    }
+
+    changes_before = tracker.changes.size
+    tracker.hear(note)
+    change = tracker.changes.get(changes_before)
+    if before_chord is some(earlier) {
+      // A change's old pulse has to keep the limit too.
+      followed = change?.from else tracker.leader() else panic("a leader is never lost")
+      expect (followed.period_ms - earlier.period_ms).abs() <= 0.1 * earlier.period_ms + 2.0
+      expect beat_shift_ms(followed, earlier) <= 0.15 * earlier.period_ms + 2.0
+    }
+
+    if before_chord is none or change is not none { before_chord = tracker.leader() }
+  }
+}
+
+test "no chord moves the leader past the limit, with any settings and notes" (seed: Int) {
+  var rng = random.new(seed)
+  settings = any_settings(edit rng, one_of(edit rng, [1, 2, 17, 64, rng.below(150)]))
+  expect_limited(any_notes(edit rng, 200), settings)
+}
+
+// The gaps are on both sides of the 40 ms that end a chord.
+test "nor does a long chord, a slow roll or a note just after one" (seed: Int) {
+  var rng = random.new(seed), notes = clicks(), time_ms = 9500
+  for _ in 0..12 {
+    time_ms += one_of(edit rng, [40, 41, rng.between(300, 700), rng.below(9000)])
+    notes.append(chords([Note { time_ms }], rng.between(1, 20), one_of(edit rng, [0, 1, 8, 20])))
+    time_ms = notes[notes.size - 1].time_ms
+  }
+
+  hold_ms = one_of(edit rng, [0, 20, 1500, 1_000_000_000])
+  expect_limited(notes, Settings { hold_ms, oscillators: entrain.spread(100, 250.0, 1500.0) })
+}
+
+test "nor does any chord in the study's pieces" {
+  set_time_limit(120s)
+  hold_ms = each(1500, 1_000_000_000)
+  for seed in 0..200 { expect_limited(compose(seed).notes, Settings { hold_ms }) }
 }
