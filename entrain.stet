@@ -101,6 +101,9 @@ internal spec fn is_first_bad(notes: [Note], refusal: BadNote) -> Bool {
   }
 }
 
+// A chord is a note and all that sound up to this long after it.
+const chord_ms = 40
+
 // Checks each note, and weighs it against those before it.
 type Ear {
   warm_up_ms: Span,
@@ -110,6 +113,7 @@ type Ear {
   // These are about notes that sounded, and are 0 until one has.
   has_heard: Bool = false,
   now_ms: Int = 0,
+  chord_start_ms: Int = 0,
   music_ms: Int = 0,
   loudest: F64 = 0.0,
 }
@@ -123,7 +127,10 @@ fn Ear.problem_with(self, note: Note) -> NoteProblem? {
 
 // Moves the clock on to a note, and weighs it.
 fn Ear.take_in(edit self, note: Note) -> Onset {
-  gap_ms = if @has_heard { note.time_ms - @now_ms } else { 0 }
+  previous_ms = if @has_heard { @now_ms } else { note.time_ms }
+  gap_ms = note.time_ms - previous_ms
+  starts_chord = not @has_heard or note.time_ms - @chord_start_ms > chord_ms
+  if starts_chord { @chord_start_ms = note.time_ms }
 
   // A stray note long before the music shouldn't use up the warm-up.
   if F64(gap_ms) <= @longest_gap_ms { @music_ms += gap_ms }
@@ -137,6 +144,8 @@ fn Ear.take_in(edit self, note: Note) -> Onset {
   weight = loudness * loudness * loudness
   Onset {
     time_ms: note.time_ms,
+    previous_ms,
+    starts_chord,
     nudge: Nudge { gap_ms: F32(gap_ms), retained: F32(retained), weight },
     is_in_warm_up: @music_ms < @warm_up_ms,
   }

@@ -1,5 +1,6 @@
 // Follows the leading pulse from note to note, and decides when a rival takes its place.
 
+import ./anchor { Anchor }
 import ./bank { Bank, Group, Nudge }
 import ./contest { Challenger, Contest }
 import ./oscillator { Oscillator, Period }
@@ -23,12 +24,21 @@ pub data Rival { pulse: Pulse, ahead_since_ms: Int? }
 pub data Change { time_ms: Int, ahead_since_ms: Int, from: Pulse, to: Pulse }
 
 // A note that sounded.
-pub data Onset { time_ms: Int, nudge: Nudge, is_in_warm_up: Bool }
+pub data Onset {
+  time_ms: Int,
+  // When the note before it sounded.
+  previous_ms: Int,
+  starts_chord: Bool,
+  nudge: Nudge,
+  is_in_warm_up: Bool,
+}
 
 pub type Lead {
   pub readonly bank: Bank,
   pub readonly contest: Contest,
   pub readonly leading: Group? = none,
+  // What the latest chord is measured from, once there's a leader.
+  anchor: Anchor? = none,
   // The oscillators that were ahead of the leader at the latest note.
   challengers: List<Challenger> = [],
 }
@@ -109,6 +119,10 @@ pub fn Lead.follow(edit self, onset: Onset, edit changes: List<Change>) -> Group
   claim is_round(old self, old changes, onset.time_ms, self, changes)
   claim identical(result, @leading)
 
+  if onset.starts_chord and @leading is some(before) {
+    @anchor = Anchor { leader: before, time_ms: onset.previous_ms }
+  }
+
   @bank.hear(onset.nudge)
   leader = try @choose_leader(onset.time_ms, onset.is_in_warm_up, edit changes)
   @leading = leader
@@ -129,11 +143,12 @@ fn Lead.choose_leader(
 
   before = @leading else {
     if is_in_warm_up { return none }
-    return @bank.merge(try @bank.remainder(none).strongest())
+    return @crown(try @bank.remainder(none).strongest(), now_ms)
   }
 
   // The leader gathers around its own best oscillator, and so follows the music as it bends.
-  incumbent = @bank.merge(before.strongest)
+  anchor = @anchor else panic("a leader has an anchor")
+  incumbent = anchor.limit(@bank.merge(before.strongest), now_ms)
   if @bank.has_score_above(incumbent.score) {
     @bank.find_above(incumbent.score, edit @challengers)
   } else {
@@ -142,7 +157,7 @@ fn Lead.choose_leader(
 
   win = @contest.judge(now_ms, @challengers) else return incumbent
 
-  successor = @bank.merge(win.lane)
+  successor = @crown(win.lane, now_ms)
   changes.push(Change {
     time_ms: now_ms,
     ahead_since_ms: win.ahead_since,
@@ -151,6 +166,13 @@ fn Lead.choose_leader(
   })
 
   successor
+}
+
+// Returns a new leader. The rest of the chord is measured from it.
+fn Lead.crown(edit self, center: Size, now_ms: Int) -> Group {
+  leader = @bank.merge(center)
+  @anchor = Anchor { leader, time_ms: now_ms }
+  leader
 }
 
 pub fn Lead.rivals(self, count: Size, now_ms: Int) -> List<Rival> {

@@ -7,11 +7,16 @@ import entrain { Note, Pulse, Settings, Tracker }
 import ../bench/pieces { compose }
 import ./music { restless }
 
+// These never pick a leader, since a leader can lag behind its oscillator.
 fn solo_trackers(settings: Settings) -> List<Tracker> {
-  settings.oscillators.map(each => Tracker.new(Settings { oscillators: [each], warm_up_ms: 0 }))
+  settings.oscillators.map(each => {
+    Tracker.new(Settings { oscillators: [each], warm_up_ms: Int.max_value() })
+  })
 }
 
-fn score_of(solo: Tracker) -> F64 { solo.leader()?.score else 0.0 }
+fn pulse_of(solo: Tracker) -> Pulse? { solo.rivals(1).first()?.pulse }
+
+fn score_of(solo: Tracker) -> F64 { pulse_of(solo)?.score else 0.0 }
 
 // Oscillators that are close enough for groups to overlap, or so far apart that few agree.
 fn settings_with(hold_ms: Int, is_dense: Bool) -> Settings {
@@ -49,7 +54,7 @@ test "the lead passes just when one and the same oscillator has stayed ahead for
     expect change?.ahead_since_ms == waited.max_by(((score, _)) => score).map(((_, since)) => since)
     if change is some(made) {
       expect solos.any(solo => {
-        solo.leader() is some(pulse)
+        pulse_of(solo) is some(pulse)
           and waited.has((pulse.score, made.ahead_since_ms))
           and is_within_group(made.to, pulse, note)
       })
@@ -76,32 +81,47 @@ fn is_within_pull(after: Pulse, before: Pulse, note: Note) -> Bool {
   0.888 < before.period_ms / after.period_ms < 1.12 and phase_gap(after, before, note) < 0.065
 }
 
-test "with no change, the leader is one pull and one group's width from its own best oscillator" (
+// In tempo and in phase, a pulse is within the center's group, or has gone as far from the leader
+// before the chord as the model lets it.
+fn is_keeping_up(pulse: Pulse, center: Pulse, earlier: Pulse, note: Note) -> Bool {
+  stretch = pulse.period_ms / earlier.period_ms - 1.0
+  is_stretched = stretch.abs() > 0.0899 and (stretch > 0.0) == (center.period_ms > pulse.period_ms)
+  rounding = 1.0 / pulse.period_ms + 1.0 / earlier.period_ms
+  is_shifted = phase_gap(pulse, earlier, note) + rounding > 0.0999
+  (is_stretched or (center.period_ms / pulse.period_ms).is_near(1.0, 0.05001))
+    and (is_shifted or phase_gap(pulse, center, note) <= 0.15001)
+}
+
+test "with no change, the leader keeps up with its own best oscillator as far as it may" (
   seed: Int,
   hold_ms: Hold,
   is_dense: Bool,
 ) {
   settings = settings_with(hold_ms, is_dense)
   var tracker = Tracker.new(settings), solos = solo_trackers(settings)
+  var chord_ms = Int.min_value(), before_chord: Pulse? = none
   for note in restless(seed) {
     (before, changes_before) = (tracker.leader(), tracker.changes.size)
+    if note.time_ms > chord_ms + 40 { (chord_ms, before_chord) = (note.time_ms, before) }
+    measured_from = before_chord
     tracker.hear(note)
+    if before is none or tracker.changes.size > changes_before { before_chord = tracker.leader() }
     var moves = List<(Pulse, Pulse)>()
     for edit solo in solos {
-      earlier = solo.leader()
+      earlier = pulse_of(solo)
       solo.hear(note)
-      if earlier is some(from) and solo.leader() is some(to) { moves.push((from, to)) }
+      if earlier is some(from) and pulse_of(solo) is some(to) { moves.push((from, to)) }
     }
 
     expect moves.all(((from, to)) => is_within_pull(to, from, note))
 
     // A change's old pulse has to follow on from the leader too.
-    leader = before else continue
+    (leader, origin) = (before else continue, measured_from else panic("there was a leader"))
     incumbent = tracker.changes.get(changes_before)?.from
       else tracker.leader()
       else panic("a leader is never lost")
     expect moves.any(((from, to)) => {
-      from.score == leader.score and is_within_group(incumbent, to, note)
+      from.score == leader.score and is_keeping_up(incumbent, to, origin, note)
     })
   }
 }

@@ -23,6 +23,9 @@ pub type Plain {
   music_ms: Int = 0,
   loudest: F64 = 0.0,
   leading: Merged? = none,
+  chord_ms: Int? = none,
+  // The leader that this chord is measured from, and the time at which it had that phase.
+  before_chord: (Merged, Int)? = none,
 }
 
 fn wrapped(phase: F32) -> F32 { phase - phase.round_half_even() }
@@ -60,6 +63,11 @@ pub fn Plain.hear(edit self, note: Note) {
   gap_ms = now_ms - (@now_ms else now_ms)
   could_be_beat = @settings.oscillators.any(each => F64(gap_ms) <= 1.5 * each.period_ms)
   if could_be_beat or gap_ms <= @settings.memory_ms { @music_ms += gap_ms }
+  if @chord_ms is none or now_ms > (@chord_ms else 0) + 40 {
+    @chord_ms = now_ms
+    if @leading is some(leader) { @before_chord = (leader, now_ms - gap_ms) }
+  }
+
   @now_ms = now_ms
 
   retained = (-F64(gap_ms) / F64(@settings.memory_ms)).exp2()
@@ -70,7 +78,9 @@ pub fn Plain.hear(edit self, note: Note) {
     single.hear(F32(gap_ms), F32(retained), loudness * loudness * loudness, preferred_ms)
   }
 
+  change_count = @changes.size
   leader = @choose_leader(now_ms) else return
+  if @leading is none or @changes.size > change_count { @before_chord = (leader, now_ms) }
   @replan(now_ms, F64(leader.phase), 1.0 / F64(leader.rate))
   @leading = leader
 }
@@ -124,6 +134,21 @@ fn Plain.merge(self, center: Size, lanes: [Size]) -> Merged {
   }
 }
 
+// Takes the leader as far toward its oscillators as one chord may.
+fn Plain.step_toward(self, take goal: Merged, now_ms: Int) -> Merged {
+  (from, from_ms) = @before_chord else panic("there's a leader")
+  carried = F64(from.phase) + F64(now_ms - from_ms) * F64(from.rate)
+  expected = carried - carried.round_half_even()
+  ahead = F64(goal.phase) - expected - (F64(goal.phase) - expected).round_half_even()
+  if ahead.abs() > 0.1 {
+    phase = expected + if ahead > 0.0 { 0.1 } else { -0.1 }
+    goal.phase = F32(phase - phase.round_half_even())
+  }
+
+  goal.rate = min(max(goal.rate, from.rate / 1.09), from.rate / (1.0 - 0.09))
+  goal
+}
+
 fn Plain.choose_leader(edit self, now_ms: Int) -> Merged? {
   lanes = @lanes()
   before = @leading else {
@@ -131,7 +156,7 @@ fn Plain.choose_leader(edit self, now_ms: Int) -> Merged? {
     return @merge(try @strongest(lanes), lanes)
   }
 
-  incumbent = @merge(before.strongest, lanes)
+  incumbent = @step_toward(@merge(before.strongest, lanes), now_ms)
   for edit single in @singles {
     is_ahead = single.score > incumbent.score
     single.ahead_since = if is_ahead { single.ahead_since else now_ms } else { none }
