@@ -1,7 +1,8 @@
 // Fast notes and chords.
 
-import entrain { Note, Report, listen }
-import ./music { chords, metronome }
+import entrain { Note, Report, Tracker, listen }
+import random
+import ./music { after, any_settings, chords, metronome, one_of }
 
 // The longest time with no tap, from some time to the last note.
 fn longest_wait_ms(report: Report, from_ms: Int, notes: [Note]) -> Int {
@@ -23,5 +24,67 @@ test "a run of sixteenths in a steady piece is tapped on its beats" {
   expect report.changes.is_empty()
   for beat_ms in 3000..=29_500 by 500 {
     expect report.taps.count(tap => (tap - beat_ms).abs() <= 20) == 1
+  }
+}
+
+// From the first pulse on, it's one that a person could tap, and 2 s never pass without a tap.
+fn expect_tapped(notes: [Note]) {
+  var tracker = Tracker.new()
+  for note in notes {
+    tracker.hear(note)
+    if tracker.leader() is some(pulse) { expect 300.0 <= pulse.period_ms <= 900.0 }
+  }
+
+  expect longest_wait_ms(listen(notes), notes[0].time_ms + 2000, notes) < 2000
+}
+
+test "equal notes or chords at any spacing from 60 to 250 ms are tapped to the end" {
+  set_time_limit(120s)
+  size = each(1..=6)
+  for step_ms in 60..=250 {
+    expect_tapped(chords(metronome(0, step_ms, 30_000 / step_ms), size))
+  }
+}
+
+test "so are ones that are rolled, or a little uneven in time or strength" (seed: Int) {
+  var rng = random.new(seed)
+  (step_ms, unevenness) = (rng.between(60, 250), one_of(edit rng, [0.0, 0.1]))
+  notes = metronome(0, step_ms, 15_000 / step_ms).map(note => {
+    Note { time_ms: note.time_ms + rng.below(8), strength: 1.0 + unevenness * rng.float() }
+  })
+
+  expect_tapped(chords(notes, rng.between(1, 6), rng.below(3)))
+}
+
+// Rolls, clusters and chords of any size, at any speed up to 250 ms.
+fn any_fast_notes(edit rng: random.Rng, count: Size) -> List<Note> {
+  least_ms = one_of(edit rng, [1, 5, 21, 41, rng.between(1, 200)])
+  most_ms = least_ms + one_of(edit rng, [0, 1, 10, 50])
+  (size, unevenness) = (one_of(edit rng, [1, 1, 2, 6, 20]), one_of(edit rng, [0.0, 0.01, 1.0]))
+  var time_ms = 0
+  notes = List.filled_by(count / size, _ => {
+    time_ms += rng.between(least_ms, most_ms)
+    Note { time_ms, strength: 1.0 + unevenness * rng.float() }
+  })
+
+  chords(notes, size)
+}
+
+test "with any settings, no fast notes hold up the tapping for three beats" (seed: Int) {
+  var rng = random.new(seed)
+  var tracker = Tracker.new(any_settings(edit rng, one_of(edit rng, [1, 17, 100, 300])))
+  var tapped_ms: Int? = none, slowest_ms = 0.0
+  for note in any_fast_notes(edit rng, 1000) {
+    if tapped_ms is some(last_ms)
+        and tracker.next_tap(last_ms) is some(tap)
+        and tap <= note.time_ms {
+      (tapped_ms, slowest_ms) = (note.time_ms, 0.0)
+    }
+
+    tracker.hear(note)
+    pulse = tracker.leader() else continue
+    slowest_ms = max(slowest_ms, pulse.period_ms)
+    tapped_ms = tapped_ms else note.time_ms
+    expect F64(note.time_ms - (tapped_ms else 0)) < 3.0 * slowest_ms
   }
 }
