@@ -1,7 +1,6 @@
 # Notes
 
 ## Open questions
-- Should the model be retuned for fast, even notes? With equal strengths 80 to 140 ms apart, the notes drag the slowest oscillators along, and the leader is a pulse of 1.3 to 2.2 s where a listener would tap every few notes.
 
 ## Rules that must always hold
 1. No prediction peeks ahead: a tap depends only on notes that sounded before it.
@@ -9,7 +8,8 @@
 3. No tap is counted twice: a human tap matches at most one predicted tap, and the other way round.
 4. The leading pulse changes only after a rival has stayed ahead of it for the chosen time.
 5. With no change recorded, no chord moves the leader past the limit on following, with any settings. After each of its notes, the period is within 10% of the one before the chord, and the beat is within 15% of that period of one of the earlier leader's beats. Rounding may add 2 ms. If a leader is picked or changed during a chord, the rest of the chord is measured from it.
-6. Bad input is refused with a reason, and leaves the model as it was.
+6. Fast notes or chords never stall the tapping. With the usual settings, equal notes or chords of up to six, at any even spacing from 60 to 250 ms, get a leader of 300 to 900 ms, and from the end of the warm-up 2 s never pass without a tap.
+7. Bad input is refused with a reason, and leaves the model as it was.
 
 ## Other rules
 - Who is ahead is judged only when a note sounds, so the lead changes only at a note. A tie isn't ahead.
@@ -18,8 +18,9 @@
 - The warm-up leaves out any gap between notes that's longer than both `memory_ms` and the slowest beat that an oscillator can bend to (3 s with the usual settings). So notes that are all that far apart get no pulse.
 - The leader outlasts any silence, so use a new tracker for each piece.
 - A note's weight is the cube of its strength over the loudest recent one, which fades by `memory_ms`. A note of strength 0 is checked and then ignored.
-- The notes of a chord are heard one after another, in the order given. None waits for the rest.
-- A chord moves the leader by at most 9% of its period and a tenth of a beat, which keeps it inside rule 5's limit. If its oscillators have gone further, it catches up over the next chords.
+- The notes of a chord are heard one after another, in the order given. None waits for the rest. Together they pull no more than one note of full weight.
+- An oscillator feels a chord within a quarter of its beat, but no further off than 0.8 of the time since the chord before, or 60 ms if that's more. That distance grows and shrinks as its period bends.
+- A chord moves the leader by at most 9% of its period and a tenth of a beat, which keeps it inside rule 5's limit. If its oscillators have gone further, it catches up over the next chords. Following never holds it back by more than a third of the time that has passed.
 - A tap is left out if it would come less than half a beat after the one before.
 - If a tap was due within a quarter of a beat, and a note pulls its beat into the past, it's tapped 1 ms after that note. A beat that jumps there from further off isn't tapped.
 - A report's taps end half a beat after the last note. The later ones are its `continuation`, and aren't compared with listeners.

@@ -52,7 +52,7 @@ Following is limited. A chord is a note and all that sound up to and including 4
 
 The constants were tuned on generated performances, and haven't been fitted to human taps. On those in tests/listening.tests with beats of 480 to 750 ms, the mean F-measure against the intended beat is 0.96 with accents, 0.88 without, 0.96 when speeding up and 0.91 with a 5% sway. Deeper rubato tends to show up as changes of mind.
 
-A beat that's far from `preferred_period_ms` is usually tapped at half or double time, and a fast one with no accents is often missed. So set the preference near the tempo that you expect. That doesn't help with equally loud notes that are 140 ms apart or less, which can give a pulse that's far too slow. These are the mean F-measures, with accents and without:
+A beat that's far from `preferred_period_ms` is usually tapped at half or double time, and a fast one with no accents is often missed. So set the preference near the tempo that you expect. These are the mean F-measures, with accents and without:
 
 | Beat | Usual preference | Preference in the middle of the range |
 |-|-|-|

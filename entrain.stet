@@ -6,6 +6,7 @@ pub module
 part model/batches, model/history
 
 import ./model/bank { Nudge }
+import ./model/chord { Chord }
 import ./model/lead { Lead, Onset, is_round, pulse_of }
 import ./model/matching { are_best, are_matchings, is_rising }
 import ./model/oscillator
@@ -101,9 +102,6 @@ internal spec fn is_first_bad(notes: [Note], refusal: BadNote) -> Bool {
   }
 }
 
-// A chord is a note and all that sound up to this long after it.
-const chord_ms = 40
-
 // Checks each note, and weighs it against those before it.
 type Ear {
   warm_up_ms: Span,
@@ -113,9 +111,9 @@ type Ear {
   // These are about notes that sounded, and are 0 until one has.
   has_heard: Bool = false,
   now_ms: Int = 0,
-  chord_start_ms: Int = 0,
   music_ms: Int = 0,
   loudest: F64 = 0.0,
+  chord: Chord = Chord.new(),
 }
 
 fn Ear.problem_with(self, note: Note) -> NoteProblem? {
@@ -129,8 +127,7 @@ fn Ear.problem_with(self, note: Note) -> NoteProblem? {
 fn Ear.take_in(edit self, note: Note) -> Onset {
   previous_ms = if @has_heard { @now_ms } else { note.time_ms }
   gap_ms = note.time_ms - previous_ms
-  starts_chord = not @has_heard or note.time_ms - @chord_start_ms > chord_ms
-  if starts_chord { @chord_start_ms = note.time_ms }
+  starts_chord = @chord.move_to(note.time_ms)
 
   // A stray note long before the music shouldn't use up the warm-up.
   if F64(gap_ms) <= @longest_gap_ms { @music_ms += gap_ms }
@@ -146,7 +143,13 @@ fn Ear.take_in(edit self, note: Note) -> Onset {
     time_ms: note.time_ms,
     previous_ms,
     starts_chord,
-    nudge: Nudge { gap_ms: F32(gap_ms), retained: F32(retained), weight },
+    nudge: Nudge {
+      gap_ms: F32(gap_ms),
+      retained: F32(retained),
+      weight,
+      grip: @chord.take_grip(weight),
+      reach_ms: @chord.reach_ms(),
+    },
     is_in_warm_up: @music_ms < @warm_up_ms,
   }
 }

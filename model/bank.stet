@@ -11,8 +11,8 @@ import ./oscillator { Oscillator, Period, most_bend }
 const width = 16
 
 // An oscillator attends only to notes within a quarter of a beat of its own. So one that has found
-// the beat isn't thrown by the eighth and sixteenth notes in between.
-const focus: F32 = 16.0
+// the beat isn't thrown by the eighth and sixteenth notes in between. A note's reach can be less.
+const least_focus: F32 = 4.0
 
 // An oscillator drifts back to its starting tempo by this share, which is 5% a second, to keep the
 // bank spread over all tempos. A silence counts as a second at most, so that it keeps the beat.
@@ -40,6 +40,7 @@ type Row {
   phase_gain: Lanes = [0.0; width],
   rate_gain: Lanes = [0.0; width],
   home_rate: Lanes = [0.0; width],
+  home_period: Lanes = [0.0; width],
   least_rate: Lanes = [0.0; width],
   most_rate: Lanes = [0.0; width],
 }
@@ -80,6 +81,10 @@ pub data Nudge {
   retained: F32,
   // From 0 to 1.
   weight: F32,
+  // The share of that weight that pulls. All of it is evidence.
+  grip: F32 = 1.0,
+  // An oscillator at its starting tempo doesn't feel the note further than this from its beat.
+  reach_ms: F32 = F32.infinity(),
 }
 
 pub fn Bank.new(oscillators: [Oscillator], preferred_ms: Period) -> Bank {
@@ -92,6 +97,7 @@ pub fn Bank.new(oscillators: [Oscillator], preferred_ms: Period) -> Bank {
     row.phase_gain[k] = 0.3 + 0.6 * F32(each.willingness)
     row.rate_gain[k] = 0.02 + 1.3 * F32(each.willingness)
     row.home_rate[k] = row.rate[k]
+    row.home_period[k] = F32(each.period_ms)
     row.least_rate[k] = row.rate[k] * F32(1.0 / most_bend)
     row.most_rate[k] = row.rate[k] * F32(most_bend)
   }
@@ -142,18 +148,19 @@ const stage_lag = 8
 inline fn sweep(edit rows: [Row], nudge: Nudge, preferred_ms: F32, time_passes: Bool) -> Lanes {
   claim every row in rows { row.is_under(result) }
 
-  Nudge { gap_ms, retained, weight } = nudge
-  for edit row in rows { row.meet_note(gap_ms, weight, time_passes) }
+  Nudge { gap_ms, retained, weight, grip, reach_ms } = nudge
+  focus_per_ms = 1.0 / reach_ms
+  for edit row in rows { row.meet_note(gap_ms, weight, focus_per_ms, time_passes) }
 
   homing = lesser(gap_ms, 1000.0) * homing_per_ms
   lag = min(stage_lag, rows.size)
   var top_scores: Lanes = [0.0; width]
-  for at in 0..lag { rows[at].pull(homing, time_passes) }
+  for at in 0..lag { rows[at].pull(grip, homing, time_passes) }
   for at in lag..rows.size {
     invariant every done in 0..at - lag { rows[done].is_under(top_scores) }
 
     rows[at - lag].add_evidence(retained, preferred_ms, time_passes, edit top_scores)
-    rows[at].pull(homing, time_passes)
+    rows[at].pull(grip, homing, time_passes)
   }
 
   for at in rows.size - lag..rows.size {
@@ -165,20 +172,23 @@ inline fn sweep(edit rows: [Row], nudge: Nudge, preferred_ms: F32, time_passes: 
   top_scores
 }
 
-inline fn Row.meet_note(edit self, gap_ms: F32, weight: F32, time_passes: Bool) {
+inline fn Row.meet_note(edit self, gap_ms: F32, weight: F32, focus_per_ms: F32, time_passes: Bool) {
   for k in 0..width {
     // The phase is positive if the note came after the oscillator's beat.
     phase = if time_passes { wrapped(@phase[k] + gap_ms * @rate[k]) } else { @phase[k] }
-    nearness = greater(1.0 - focus * phase * phase, 0.0)
+
+    // The distance is 1 where the note is no longer felt. The starting tempo saves a division.
+    distance = phase * greater(@home_period[k] * focus_per_ms, least_focus)
+    nearness = greater(1.0 - distance * distance, 0.0)
     @fit[k] = weight * nearness * nearness
     if time_passes { @phase[k] = phase }
   }
 }
 
-inline fn Row.pull(edit self, homing: F32, time_passes: Bool) {
+inline fn Row.pull(edit self, grip: F32, homing: F32, time_passes: Bool) {
   for k in 0..width {
     (phase, rate) = (@phase[k], @rate[k])
-    pull = @fit[k] * phase
+    pull = @fit[k] * (phase * grip)
     @phase[k] = phase - @phase_gain[k] * pull
 
     var bent = rate * (1.0 - @rate_gain[k] * pull)

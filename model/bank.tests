@@ -2,7 +2,7 @@ import random
 import ./oscillator { spread }
 
 // The plain version: one oscillator at a time, with no rows and no spare lanes.
-data Single { phase: F32, rate: F32, home: F32, willingness: F32, score: F32 }
+data Single { phase: F32, rate: F32, home: F32, home_ms: F32, willingness: F32, score: F32 }
 
 fn plain_bank(oscillators: [Oscillator]) -> List<Single> {
   oscillators.map(each => {
@@ -11,6 +11,7 @@ fn plain_bank(oscillators: [Oscillator]) -> List<Single> {
       phase: F32(each.phase) - F32(each.phase).round_half_even(),
       rate,
       home: rate,
+      home_ms: F32(each.period_ms),
       willingness: F32(each.willingness),
       score: 0.0,
     }
@@ -20,9 +21,10 @@ fn plain_bank(oscillators: [Oscillator]) -> List<Single> {
 fn Single.hear(edit self, nudge: Nudge) {
   @phase += nudge.gap_ms * @rate
   @phase -= @phase.round_half_even()
-  nearness = if @phase.abs() < 0.25 { 1.0 - 16.0 * @phase * @phase } else { 0.0 }
+  distance = @phase.abs() * max(4.0, @home_ms * (1.0 / nudge.reach_ms))
+  nearness = if distance < 1.0 { 1.0 - distance * distance } else { 0.0 }
   fit = nudge.weight * nearness * nearness
-  pull = fit * @phase
+  pull = fit * (@phase * nudge.grip)
   @phase -= (0.3 + 0.6 * @willingness) * pull
 
   drift = (@home - @rate) * (min(nudge.gap_ms, 1000.0) * 0.000_05)
@@ -61,7 +63,14 @@ fn after_random_notes(count: Size, seed: Int) -> (Bank, List<Single>) {
   var bank = Bank.new(oscillators, 550.0), plain = plain_bank(oscillators), rng = random.new(seed)
   for _ in 0..rng.below(60) {
     gap_ms = [0, 250, 500, rng.below(900), rng.below(9000)][rng.below(5)]
-    nudge = Nudge { gap_ms: F32(gap_ms), retained: F32(rng.float()), weight: F32(rng.float()) }
+    nudge = Nudge {
+      gap_ms: F32(gap_ms),
+      retained: F32(rng.float()),
+      weight: F32(rng.float()),
+      grip: F32(rng.float()),
+      reach_ms: F32(rng.between(60, 300)),
+    }
+
     bank.hear(nudge)
     for edit single in plain { single.hear(nudge) }
   }

@@ -64,10 +64,15 @@ test "the lead passes just when one and the same oscillator has stayed ahead for
   }
 }
 
-// How far apart two pulses are at a note, in beats, beyond what whole milliseconds can explain.
-fn phase_gap(a: Pulse, b: Pulse, note: Note) -> F64 {
+// How far one pulse is ahead of another at a note, in beats.
+fn phase_lead(a: Pulse, b: Pulse, note: Note) -> F64 {
   beats = F64(note.time_ms - a.beat_ms) / a.period_ms - F64(note.time_ms - b.beat_ms) / b.period_ms
-  (beats - beats.round()).abs() - 0.5 / a.period_ms - 0.5 / b.period_ms
+  beats - beats.round()
+}
+
+// How far apart they are, beyond what whole milliseconds can explain.
+fn phase_gap(a: Pulse, b: Pulse, note: Note) -> F64 {
+  phase_lead(a, b, note).abs() - 0.5 / a.period_ms - 0.5 / b.period_ms
 }
 
 fn is_within_group(pulse: Pulse, center: Pulse, note: Note) -> Bool {
@@ -83,11 +88,13 @@ fn is_within_pull(after: Pulse, before: Pulse, note: Note) -> Bool {
 
 // In tempo and in phase, a pulse is within the center's group, or has gone as far from the leader
 // before the chord as the model lets it.
-fn is_keeping_up(pulse: Pulse, center: Pulse, earlier: Pulse, note: Note) -> Bool {
+fn is_keeping_up(pulse: Pulse, center: Pulse, origin: (Pulse, Int), note: Note) -> Bool {
+  (earlier, earlier_ms) = origin
   stretch = pulse.period_ms / earlier.period_ms - 1.0
   is_stretched = stretch.abs() > 0.0899 and (stretch > 0.0) == (center.period_ms > pulse.period_ms)
-  rounding = 1.0 / pulse.period_ms + 1.0 / earlier.period_ms
-  is_shifted = phase_gap(pulse, earlier, note) + rounding > 0.0999
+  most_behind = min(0.1, F64(note.time_ms - earlier_ms) / earlier.period_ms / 3.0)
+  rounding = 0.51 / pulse.period_ms + 0.51 / earlier.period_ms
+  is_shifted = not (rounding - most_behind < phase_lead(pulse, earlier, note) < 0.1 - rounding)
   (is_stretched or (center.period_ms / pulse.period_ms).is_near(1.0, 0.05001))
     and (is_shifted or phase_gap(pulse, center, note) <= 0.15001)
 }
@@ -99,13 +106,20 @@ test "with no change, the leader keeps up with its own best oscillator as far as
 ) {
   settings = settings_with(hold_ms, is_dense)
   var tracker = Tracker.new(settings), solos = solo_trackers(settings)
-  var chord_ms = Int.min_value(), before_chord: Pulse? = none
+  var chord_ms = Int.min_value(), previous_ms = 0, before_chord: (Pulse, Int)? = none
   for note in restless(seed) {
     (before, changes_before) = (tracker.leader(), tracker.changes.size)
-    if note.time_ms > chord_ms + 40 { (chord_ms, before_chord) = (note.time_ms, before) }
+    if note.time_ms > chord_ms + 40 {
+      (chord_ms, before_chord) = (note.time_ms, before.map(pulse => (pulse, previous_ms)))
+    }
+
+    previous_ms = note.time_ms
     measured_from = before_chord
     tracker.hear(note)
-    if before is none or tracker.changes.size > changes_before { before_chord = tracker.leader() }
+    if before is none or tracker.changes.size > changes_before {
+      before_chord = tracker.leader().map(pulse => (pulse, note.time_ms))
+    }
+
     var moves = List<(Pulse, Pulse)>()
     for edit solo in solos {
       earlier = pulse_of(solo)

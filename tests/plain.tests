@@ -7,6 +7,7 @@ data Single {
   phase: F32,
   rate: F32,
   home: F32,
+  home_ms: F32,
   willingness: F32,
   score: F32 = 0.0,
   ahead_since: Int? = none,
@@ -23,7 +24,9 @@ pub type Plain {
   music_ms: Int = 0,
   loudest: F64 = 0.0,
   leading: Merged? = none,
-  chord_ms: Int? = none,
+  // When each chord began, and how much of the latest one's pull is left.
+  chords_ms: List<Int> = [],
+  pull_left: F32 = 0.0,
   // The leader that this chord is measured from, and the time at which it had that phase.
   before_chord: (Merged, Int)? = none,
 }
@@ -35,17 +38,27 @@ fn whole(ms: F64) -> Int { ms.round().to_int() else panic("it's finite") }
 pub fn Plain.new(settings: Settings) -> Plain {
   singles = settings.oscillators.map(each => {
     rate = F32(1.0 / each.period_ms)
-    Single { phase: wrapped(F32(each.phase)), rate, home: rate, willingness: F32(each.willingness) }
+    Single {
+      phase: wrapped(F32(each.phase)),
+      rate,
+      home: rate,
+      home_ms: F32(each.period_ms),
+      willingness: F32(each.willingness),
+    }
   })
 
   Plain { settings, singles }
 }
 
-fn Single.hear(edit self, gap_ms: F32, retained: F32, weight: F32, preferred_ms: F32) {
+data Felt { gap_ms: F32, retained: F32, weight: F32, grip: F32, reach_ms: F32, preferred_ms: F32 }
+
+fn Single.hear(edit self, felt: Felt) {
+  Felt { gap_ms, retained, weight, grip, reach_ms, preferred_ms } = felt
   @phase = wrapped(@phase + gap_ms * @rate)
-  nearness = max(1.0 - 16.0 * @phase * @phase, 0.0)
+  distance = @phase * max(4.0, @home_ms * (1.0 / reach_ms))
+  nearness = max(1.0 - distance * distance, 0.0)
   fit = weight * nearness * nearness
-  pull = fit * @phase
+  pull = fit * (@phase * grip)
   @phase -= (0.3 + 0.6 * @willingness) * pull
 
   drift = (@home - @rate) * (min(gap_ms, 1000.0) * 0.000_05)
@@ -63,8 +76,9 @@ pub fn Plain.hear(edit self, note: Note) {
   gap_ms = now_ms - (@now_ms else now_ms)
   could_be_beat = @settings.oscillators.any(each => F64(gap_ms) <= 1.5 * each.period_ms)
   if could_be_beat or gap_ms <= @settings.memory_ms { @music_ms += gap_ms }
-  if @chord_ms is none or now_ms > (@chord_ms else 0) + 40 {
-    @chord_ms = now_ms
+  if not (@chords_ms.last() is some(start_ms) and now_ms <= start_ms + 40) {
+    @chords_ms.push(now_ms)
+    @pull_left = 1.0
     if @leading is some(leader) { @before_chord = (leader, now_ms - gap_ms) }
   }
 
@@ -73,10 +87,19 @@ pub fn Plain.hear(edit self, note: Note) {
   retained = (-F64(gap_ms) / F64(@settings.memory_ms)).exp2()
   @loudest = max(@loudest * retained, note.strength)
   loudness = F32(note.strength / @loudest)
-  preferred_ms = F32(@settings.preferred_period_ms)
-  for edit single in @singles {
-    single.hear(F32(gap_ms), F32(retained), loudness * loudness * loudness, preferred_ms)
+  weight = loudness * loudness * loudness
+  step_ms = if @chords_ms.last_items(2) is [a, b] { F32(b - a) } else { F32.infinity() }
+  felt = Felt {
+    gap_ms: F32(gap_ms),
+    retained: F32(retained),
+    weight,
+    grip: if weight > @pull_left { @pull_left / weight } else { 1.0 },
+    reach_ms: max(0.8 * step_ms, 60.0),
+    preferred_ms: F32(@settings.preferred_period_ms),
   }
+
+  @pull_left = max(@pull_left - weight, 0.0)
+  for edit single in @singles { single.hear(felt) }
 
   change_count = @changes.size
   leader = @choose_leader(now_ms) else return
@@ -137,11 +160,13 @@ fn Plain.merge(self, center: Size, lanes: [Size]) -> Merged {
 // Takes the leader as far toward its oscillators as one chord may.
 fn Plain.step_toward(self, take goal: Merged, now_ms: Int) -> Merged {
   (from, from_ms) = @before_chord else panic("there's a leader")
-  carried = F64(from.phase) + F64(now_ms - from_ms) * F64(from.rate)
+  beats = F64(now_ms - from_ms) * F64(from.rate)
+  carried = F64(from.phase) + beats
   expected = carried - carried.round_half_even()
   ahead = F64(goal.phase) - expected - (F64(goal.phase) - expected).round_half_even()
-  if ahead.abs() > 0.1 {
-    phase = expected + if ahead > 0.0 { 0.1 } else { -0.1 }
+  most_behind = min(0.1, (1.0 - 2.0 / 3.0) * beats)
+  if ahead > 0.1 or ahead < -most_behind {
+    phase = expected + if ahead > 0.0 { 0.1 } else { -most_behind }
     goal.phase = F32(phase - phase.round_half_even())
   }
 
