@@ -23,6 +23,7 @@
 - A chord moves the leader by at most 9% of its period and a tenth of a beat, which keeps it inside rule 5's limit. If its oscillators have gone further, it catches up over the next chords. Following never holds it back by more than a third of the time that has passed.
 - A tap is left out if it would come less than half a beat after the one before.
 - If a tap was due within a quarter of a beat, and a note pulls its beat into the past, it's tapped 1 ms after that note. A beat that jumps there from further off isn't tapped.
+- If changes of mind keep putting a tap off, as they can when `hold_ms` is less than a beat, it's made 1 ms after the first note at which it's a whole beat overdue. It was due a beat after the first note since the last tap.
 - A report's taps end half a beat after the last note. The later ones are its `continuation`, and aren't compared with listeners.
 - Listeners' taps have to be strictly increasing too, and those during the warm-up count as missed.
 - Of the pairings with the most pairs, the earliest taps that are close enough are paired, at any tolerance.

@@ -140,11 +140,12 @@ inline fn plan_all(edit tapped: Taps, beats: [Beat?], coast_beats: Beats, batch:
     proof if is_in_step { replans(batch, at) }
     beat = beats[at] else continue
     (phase, period_ms) = (F64(beat.phase), 1.0 / F64(beat.rate))
-    spec uncut = batch.before(at).tapped.times
+    spec uncut = batch.before(at).tapped
+    spec due_ms = uncut.due_after(beat.time_ms, period_ms)
 
     // This note can't tell that the last plan was cut short.
     proof if is_in_step {
-      cut_is_unseen(tapped.times, uncut, beat.time_ms, phase, period_ms, coast_beats)
+      cut_is_unseen(tapped.times, uncut.times, beat.time_ms, due_ms, phase, period_ms, coast_beats)
     }
 
     tapped.replan(beat.time_ms, phase, period_ms, coast_beats, replan_time(beats, at + 1))
@@ -212,10 +213,13 @@ proof fn replans(batch: Batch, at: Int) {
     after.tapped.times == full_plan(
       before.tapped.times,
       beat.time_ms,
+      before.tapped.due_after(beat.time_ms, 1.0 / F64(beat.rate)),
       F64(beat.phase),
       1.0 / F64(beat.rate),
       before.coast_beats,
-    ) and after.tapped.settled == first_after(before.tapped.times, beat.time_ms)
+    )
+      and after.tapped.settled == first_after(before.tapped.times, beat.time_ms)
+      and after.tapped.due_ms == before.tapped.due_after(beat.time_ms, 1.0 / F64(beat.rate))
   } else {
     identical(after.tapped, before.tapped)
   }

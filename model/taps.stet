@@ -7,6 +7,8 @@ pub type Taps {
   pub readonly times: List<Int>,
   // How many taps there were up to the latest note. The plan starts here.
   pub readonly settled: Size = 0,
+  // When the next tap should have come by, as judged at the first note after the last one.
+  pub readonly due_ms: Int? = none,
 }
   claim every at in 1..@times.size { @times[at - 1] < @times[at] }
 
@@ -35,7 +37,7 @@ pub spec fn is_cut_after(short: [Int], full: [Int], time_ms: Int) -> Bool {
 }
 
 pub spec fn Taps.is_cut_from(self, full: Taps, time_ms: Int) -> Bool {
-  is_cut_after(@times, full.times, time_ms) and @settled == full.settled
+  is_cut_after(@times, full.times, time_ms) and @settled == full.settled and @due_ms == full.due_ms
 }
 
 spec fn rounded(ms: F64) -> Int { ms.round().to_int() else 0 }
@@ -65,12 +67,34 @@ pub spec fn first_after(times: [Int], time_ms: Int) -> Int {
 }
 
 // The taps after a note, if its plan isn't cut short.
-pub spec fn full_plan(times: [Int], now_ms: Int, phase: F64, period_ms: F64, count: Size) -> [Int] {
+pub spec fn full_plan(
+  times: [Int],
+  now_ms: Int,
+  due_ms: Int,
+  phase: F64,
+  period_ms: F64,
+  count: Size,
+) -> [Int] {
   opaque
 
   next = first_after(times, now_ms)
   was_due = next < times.size and F64(min(times[next] - now_ms, Int.max_value())) < period_ms / 4.0
-  with_beats(times[..next], now_ms, phase, period_ms, was_due, count + 1)
+  kept = if now_ms - due_ms >= rounded(period_ms) {
+    times[..next] + [now_ms + 1]
+  } else {
+    times[..next]
+  }
+
+  with_beats(kept, now_ms, phase, period_ms, was_due, count + 1)
+}
+
+// When the next tap is due, after a note.
+pub spec fn Taps.due_after(self, now_ms: Int, period_ms: F64) -> Int {
+  if @due_ms is some(due_ms) and first_after(@times, now_ms) == @settled {
+    due_ms
+  } else {
+    now_ms + rounded(period_ms)
+  }
 }
 
 // A note's plan is the same whether or not the one before was cut short for it.
@@ -78,14 +102,15 @@ pub proof fn cut_is_unseen(
   short: [Int],
   full: [Int],
   now_ms: Int,
+  due_ms: Int,
   phase: F64,
   period_ms: F64,
   count: Size,
 ) {
   require is_cut_after(short, full, now_ms)
   claim first_after(short, now_ms) == first_after(full, now_ms)
-  claim full_plan(short, now_ms, phase, period_ms, count)
-    == full_plan(full, now_ms, phase, period_ms, count)
+  claim full_plan(short, now_ms, due_ms, phase, period_ms, count)
+    == full_plan(full, now_ms, due_ms, phase, period_ms, count)
 }
 
 pub fn Taps.new() -> Taps { Taps { times: [] } }
@@ -115,16 +140,29 @@ pub fn Taps.replan(
   count: Size,
   next_note_ms: Int = Int.max_value(),
 ) {
-  claim same_until(old @times, @times, now_ms)
-  claim is_cut_after(@times, full_plan(old @times, now_ms, phase, period_ms, count), next_note_ms)
-  claim @settled == first_after(old @times, now_ms)
+  spec next_due_ms = (old self).due_after(now_ms, period_ms)
+  spec plan = full_plan(old @times, now_ms, next_due_ms, phase, period_ms, count)
 
-  @settled = @count_until(now_ms)
+  claim same_until(old @times, @times, now_ms)
+  claim is_cut_after(@times, plan, next_note_ms)
+  claim @settled == first_after(old @times, now_ms) and @due_ms == next_due_ms
+
+  (settled, beat_ms) = (@count_until(now_ms), whole_ms(period_ms))
+  due_ms = if @due_ms is some(earlier_ms) and settled == @settled {
+    earlier_ms
+  } else {
+    now_ms + beat_ms
+  }
+
+  (@settled, @due_ms) = (settled, due_ms)
   was_due = @times.get(@settled) is some(tap) and F64(tap - now_ms) < period_ms / 4.0
   @times.truncate(@settled)
+
+  // With a short hold, the lead can keep passing to whichever oscillator has just had its beat, and
+  // each change puts the tap off. One that's a whole beat overdue is tapped at once.
+  if now_ms - due_ms >= beat_ms { @times.push(now_ms + 1) }
   spec kept = @times
-  prove full_plan(old @times, now_ms, phase, period_ms, count)
-    == with_beats(kept, now_ms, phase, period_ms, was_due, count + 1)
+  prove plan == with_beats(kept, now_ms, phase, period_ms, was_due, count + 1)
 
   // A note can pull a beat back before a tap that was made for it already, and a new leader's beat
   // can come just after the old one's. A hand wouldn't tap twice there.

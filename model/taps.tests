@@ -29,6 +29,12 @@ test "a beat that wasn't expected isn't tapped after the fact" {
   expect replanned(300, 0.0, 500.0) == [800, 1300]
 }
 
+test "a tap that keeps being put off is made once it's a whole beat overdue" {
+  var taps = Taps.new()
+  for now_ms in 0..=1100 by 100 { taps.replan(now_ms, 0.1, 500.0, 1) }
+  expect taps.times == [1001, 1550]
+}
+
 test "a plan stops at its first tap after the next note" {
   var taps = Taps.new()
   taps.replan(0, 0.0, 500.0, 8, next_note_ms: 1000)

@@ -27,6 +27,8 @@ pub type Plain {
   // When each chord began, and how much of the latest one's pull is left.
   chords_ms: List<Int> = [],
   pull_left: F32 = 0.0,
+  // When the tap at each position was first due.
+  dues_ms: Map<Int, Int> = Map(),
   // The leader that this chord is measured from, and the time at which it had that phase.
   before_chord: (Merged, Int)? = none,
 }
@@ -207,6 +209,8 @@ fn Plain.choose_leader(edit self, now_ms: Int) -> Merged? {
 fn Plain.replan(edit self, now_ms: Int, phase: F64, period_ms: F64) {
   was_due = @next_tap(now_ms) is some(tap) and F64(tap - now_ms) < period_ms / 4.0
   @taps.retain(tap => tap <= now_ms)
+  due_ms = @dues_ms.get_or_insert(@taps.size, now_ms + whole(period_ms))
+  if now_ms >= due_ms + whole(period_ms) { @taps.push(now_ms + 1) }
   for beat in 0..=@settings.coast_beats {
     wait_ms = whole((F64(beat) - phase) * period_ms)
     if wait_ms < 1 and not (was_due and phase < 0.25) { continue }
