@@ -1,8 +1,8 @@
 // Fast notes and chords.
 
-import entrain { Note, Report, Tracker, listen }
+import entrain { Note, Report, Settings, Tracker, listen }
 import random
-import ./music { after, any_settings, chords, metronome, one_of }
+import ./music { after, any_settings, chords, drum, metronome, one_of }
 
 // The longest time with no tap, from some time to the last note.
 fn longest_wait_ms(report: Report, from_ms: Int, notes: [Note]) -> Int {
@@ -87,4 +87,52 @@ test "with any settings, no fast notes hold up the tapping for three beats" (see
     tapped_ms = tapped_ms else note.time_ms
     expect F64(note.time_ms - (tapped_ms else 0)) < 3.0 * slowest_ms
   }
+}
+
+// Plays 20 clicks, a run that divides 30 more of their beats, and then 10 clicks.
+fn expect_kept(period_ms: Int, division: Int, size: Size, settings: Settings = Settings {}) {
+  run = List.filled_by(30 * division, step => {
+    Note { time_ms: 20 * period_ms + step * period_ms / division }
+  })
+
+  notes = metronome(0, period_ms, 20) + chords(run, size) + metronome(50 * period_ms, period_ms, 10)
+  report = listen(notes, [], settings)
+  expect report.changes.all(change => change.time_ms < 15 * period_ms)
+  taps = report.taps.filter(tap => tap > 15 * period_ms - 20)
+  expect taps.size == 45
+  for at, tap in taps { expect (tap - (15 + at) * period_ms).abs() <= 20 }
+}
+
+test "a slow or a quick beat is kept through a run that would suggest another" {
+  (period_ms, division) = each((900, 4), (800, 4), (750, 3), (350, 2), (870, 14))
+  expect_kept(period_ms, division, each(1, 6))
+}
+
+// Clicks outside this range are heard at half or double time in the first place.
+type Beat = Int where 345 <= it <= 900
+
+test "any beat is kept through any even run that fits it" (period_ms: Beat, seed: Int) {
+  var rng = random.new(seed)
+  division = rng.between(period_ms.ceil_div(250), period_ms / 60)
+  expect_kept(period_ms, division, rng.between(1, 6))
+}
+
+test "so is a slower beat, if the settings prefer it" {
+  expect_kept(1200, each(5, 6, 8), 1, Settings { preferred_period_ms: 1000.0 })
+}
+
+test "a run that doesn't fit the beat gets a pulse of its own" {
+  (period_ms, step_ms) = each((500, 200), (600, 250), (830, 190), (860, 235))
+  report = listen(metronome(0, period_ms, 20) + metronome(20 * period_ms, step_ms, 100))
+  heard_ms = report.leader?.period_ms else 0.0
+  steps = heard_ms / F64(step_ms)
+  expect 300.0 <= heard_ms <= 900.0 and steps.is_near(steps.round(), 0.02)
+}
+
+test "accents in a run still move the beat, whether they're louder notes or larger chords" {
+  by_size =
+    (metronome(10_000, 250, 40) + metronome(10_250, 500, 20)).sorted_by(note => note.time_ms)
+  run = each(drum(10_000, 250, "xX", 20), drum(10_000, 125, "xxXx", 20), by_size)
+  leader = after(metronome(0, 500, 20) + run).leader() else panic("there's a leader")
+  expect leader.period_ms.is_near(500.0, 3.0) and (leader.beat_ms % 500 - 250).abs() <= 5
 }
