@@ -1,6 +1,8 @@
 # Notes
 
 ## Open questions
+- Should a run keep the beat when its notes are only nearly equal in strength? Today they have to be exactly equal, since any difference is taken for an accent. A run with strengths 10% apart is still tapped to the end, but after a beat that's far from 500 ms it usually brings a change of mind, to a pulse of about 400 to 650 ms.
+- Clicks 900 to 930 ms apart are heard at their own tempo. Should a run that fits such a beat keep it, or get a leader of 300 to 900 ms? Rules 6 and 7 clash there, and today rule 6 wins from 902 ms up.
 
 ## Rules that must always hold
 1. No prediction peeks ahead: a tap depends only on notes that sounded before it.
@@ -9,7 +11,8 @@
 4. The leading pulse changes only after a rival has stayed ahead of it for the chosen time.
 5. With no change recorded, no chord moves the leader past the limit on following, with any settings. After each of its notes, the period is within 10% of the one before the chord, and the beat is within 15% of that period of one of the earlier leader's beats. Rounding may add 2 ms. If a leader is picked or changed during a chord, the rest of the chord is measured from it.
 6. Fast notes or chords never stall the tapping. With the usual settings, equal notes or chords of up to six, at any even spacing from 60 to 250 ms, get a leader of 300 to 900 ms, and from the end of the warm-up 2 s never pass without a tap.
-7. Bad input is refused with a reason, and leaves the model as it was.
+7. A beat that was already found is kept through an even run that fits it.
+8. Bad input is refused with a reason, and leaves the model as it was.
 
 ## Other rules
 - Who is ahead is judged only when a note sounds, so the lead changes only at a note. A tie isn't ahead.
@@ -18,8 +21,10 @@
 - The warm-up leaves out any gap between notes that's longer than both `memory_ms` and the slowest beat that an oscillator can bend to (3 s with the usual settings). So notes that are all that far apart get no pulse.
 - The leader outlasts any silence, so use a new tracker for each piece.
 - A note's weight is the cube of its strength over the loudest recent one, which fades by `memory_ms`. A note of strength 0 is checked and then ignored.
-- The notes of a chord are heard one after another, in the order given. None waits for the rest. Together they pull no more than one note of full weight.
+- The notes of a chord are heard one after another, in the order given. None waits for the rest. Together they pull no more than one note of full weight. They weigh no more than one such note for each 50 ms since the chord before, or one if that's more.
 - An oscillator feels a chord within a quarter of its beat, but no further off than 0.8 of the time since the chord before, or 60 ms if that's more. That distance grows and shrinks as its period bends.
+- An even run begins at the third of three chords whose gaps are up to 275 ms, and within a ratio of 1.25 of each other. The first two have the same total strength. A note that takes a chord past that total is an accent, and is heard as usual.
+- A run fits the leader if that's two or more of its mean steps long, to within a quarter of a step, and is 0.545 to 1.64 times `preferred_period_ms`. Then only the chord that's nearest to each beat counts, and the leader's tempo is the preferred one.
 - A chord moves the leader by at most 9% of its period and a tenth of a beat, which keeps it inside rule 5's limit. If its oscillators have gone further, it catches up over the next chords. Following never holds it back by more than a third of the time that has passed.
 - A tap is left out if it would come less than half a beat after the one before.
 - If a tap was due within a quarter of a beat, and a note pulls its beat into the past, it's tapped 1 ms after that note. A beat that jumps there from further off isn't tapped.

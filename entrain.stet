@@ -127,7 +127,7 @@ fn Ear.problem_with(self, note: Note) -> NoteProblem? {
 fn Ear.take_in(edit self, note: Note) -> Onset {
   previous_ms = if @has_heard { @now_ms } else { note.time_ms }
   gap_ms = note.time_ms - previous_ms
-  starts_chord = @chord.move_to(note.time_ms)
+  starts_chord = @chord.add(note.time_ms, note.strength)
 
   // A stray note long before the music shouldn't use up the warm-up.
   if F64(gap_ms) <= @longest_gap_ms { @music_ms += gap_ms }
@@ -138,16 +138,17 @@ fn Ear.take_in(edit self, note: Note) -> Onset {
   retained = (-F64(gap_ms) / F64(@memory_ms)).exp2()
   @loudest = max(@loudest * retained, note.strength)
   loudness = F32(note.strength / @loudest)
-  weight = loudness * loudness * loudness
+  (weight, grip) = @chord.make_room(loudness * loudness * loudness)
   Onset {
     time_ms: note.time_ms,
     previous_ms,
     starts_chord,
+    run: @chord.run(),
     nudge: Nudge {
       gap_ms: F32(gap_ms),
       retained: F32(retained),
       weight,
-      grip: @chord.take_grip(weight),
+      grip,
       reach_ms: @chord.reach_ms(),
     },
     is_in_warm_up: @music_ms < @warm_up_ms,

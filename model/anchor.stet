@@ -17,15 +17,21 @@ const least_pace = 2.0 / 3.0
 
 fn wrapped(phase: F64) -> F64 { phase - phase.round_half_even() }
 
+// How many of its beats have passed by some time.
+fn Anchor.beats_until(self, time_ms: Int) -> F64 { F64(time_ms - @time_ms) * F64(@leader.rate) }
+
+// Its phase, carried forward to some time. An F32 would lose that in a long silence.
+pub fn Anchor.phase_at(self, time_ms: Int) -> F64 {
+  wrapped(F64(@leader.phase) + @beats_until(time_ms))
+}
+
 // Returns a group, with its tempo and phase as near to its own as the limit allows.
 pub fn Anchor.limit(self, group: Group, now_ms: Int) -> Group {
   rate = group.rate.clamp(@leader.rate / (1.0 + most_stretch), @leader.rate / (1.0 - most_stretch))
-
-  // An F32 would lose the phase in a long silence.
-  beats = F64(now_ms - @time_ms) * F64(@leader.rate)
-  carried = wrapped(F64(@leader.phase) + beats)
+  carried = @phase_at(now_ms)
   wanted = wrapped(F64(group.phase) - carried)
-  shift = wanted.clamp(-min(most_shift, (1.0 - least_pace) * beats), most_shift)
+  most_behind = min(most_shift, (1.0 - least_pace) * @beats_until(now_ms))
+  shift = wanted.clamp(-most_behind, most_shift)
   Group {
     ..group,
     rate,

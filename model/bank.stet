@@ -6,7 +6,7 @@
 import masks
 import cpu/simd512
 import ./contest { Challenger, has_lane }
-import ./oscillator { Oscillator, Period, most_bend }
+import ./oscillator { Oscillator, most_bend }
 
 const width = 16
 
@@ -57,7 +57,6 @@ type Reach {
 pub type Bank {
   rows: List<Row>,
   reaches: List<Reach>,
-  preferred_ms: F32,
   // The highest score in each column. At most notes, it shows that nobody has passed the leader.
   top_scores: Lanes = [0.0; width],
 }
@@ -87,7 +86,7 @@ pub data Nudge {
   reach_ms: F32 = F32.infinity(),
 }
 
-pub fn Bank.new(oscillators: [Oscillator], preferred_ms: Period) -> Bank {
+pub fn Bank.new(oscillators: [Oscillator]) -> Bank {
   var rows = List.filled(oscillators.size.ceil_div(width), Row {})
   for lane, each in oscillators {
     edit row = rows[lane / width]
@@ -114,7 +113,7 @@ pub fn Bank.new(oscillators: [Oscillator], preferred_ms: Period) -> Bank {
     reach.most_rate[at % rows_per_reach] = most
   }
 
-  Bank { rows, reaches, preferred_ms: F32(preferred_ms) }
+  Bank { rows, reaches }
 }
 
 inline fn wrapped(phase: F32) -> F32 { phase - phase.round_half_even() }
@@ -129,14 +128,14 @@ inline fn greater(a: F32, b: F32) -> F32 {
 }
 
 // Runs every oscillator up to a note, and lets the note pull it earlier or later.
-pub simd fn Bank.hear(edit self, nudge: Nudge) {
+pub simd fn Bank.hear(edit self, nudge: Nudge, preferred_ms: F32) {
   simd512.enable()
 
   // No time passes between the notes of a chord, so their copy of the loops has less to do.
   if nudge.gap_ms == 0.0 and nudge.retained == 1.0 {
-    @top_scores = sweep(edit @rows, nudge, @preferred_ms, false)
+    @top_scores = sweep(edit @rows, nudge, preferred_ms, false)
   } else {
-    @top_scores = sweep(edit @rows, nudge, @preferred_ms, true)
+    @top_scores = sweep(edit @rows, nudge, preferred_ms, true)
   }
 }
 

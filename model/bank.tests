@@ -60,7 +60,7 @@ fn Bank.single(self, lane: Size) -> State {
 // Plays the same random notes, with chords and silences, to a bank and to the plain version.
 fn after_random_notes(count: Size, seed: Int) -> (Bank, List<Single>) {
   oscillators = spread(count, 400.0, 700.0)
-  var bank = Bank.new(oscillators, 550.0), plain = plain_bank(oscillators), rng = random.new(seed)
+  var bank = Bank.new(oscillators), plain = plain_bank(oscillators), rng = random.new(seed)
   for _ in 0..rng.below(60) {
     gap_ms = [0, 250, 500, rng.below(900), rng.below(9000)][rng.below(5)]
     nudge = Nudge {
@@ -71,7 +71,7 @@ fn after_random_notes(count: Size, seed: Int) -> (Bank, List<Single>) {
       reach_ms: F32(rng.between(60, 300)),
     }
 
-    bank.hear(nudge)
+    bank.hear(nudge, 550.0)
     for edit single in plain { single.hear(nudge) }
   }
 
@@ -86,8 +86,11 @@ test "every lane does exactly what the plain version does" (count: u8, seed: Int
 
 // Returns an oscillator that starts at 500 ms, after notes with these gaps before them.
 fn after_gaps(willingness: F64, gaps_ms: [F32]) -> State {
-  var bank = Bank.new([Oscillator { period_ms: 500.0, willingness }], 550.0)
-  for gap_ms in gaps_ms { bank.hear(Nudge { gap_ms, retained: 0.9, weight: 1.0 }) }
+  var bank = Bank.new([Oscillator { period_ms: 500.0, willingness }])
+  for gap_ms in gaps_ms {
+    bank.hear(Nudge { gap_ms, retained: 0.9, weight: 1.0 }, 550.0)
+  }
+
   bank.single(0)
 }
 
@@ -161,10 +164,8 @@ test "a group is the weighted average of the oscillators that agree" (count: u8,
 }
 
 test "oscillators on either side of the half beat merge there, and not on the beat" {
-  var bank = Bank.new(
-    [0.46, 0.54].map(phase => Oscillator { period_ms: 500.0, willingness: 0.5, phase }),
-    550.0,
-  )
+  var bank =
+    Bank.new([0.46, 0.54].map(phase => Oscillator { period_ms: 500.0, willingness: 0.5, phase }))
   bank.rows[0].score[0] = 1.0
   bank.rows[0].score[1] = 1.0
   group = bank.merge(0)

@@ -1,43 +1,93 @@
-// Gathers notes into chords, so that a crowd of notes doesn't overpower the oscillators.
+// Gathers notes into chords, and chords into even runs, so that a crowd of notes doesn't overpower
+// the oscillators.
 
 // A chord is a note and all that sound up to this long after it.
-const chord_ms = 40
+const longest_chord_ms = 40.0
 
 // A note is felt this far from a beat, as a share of the time since the chord before. That's under
 // 1, so that one fast note on the beat counts for more than two on either side of it.
-const reach_per_step: F32 = 0.8
+const reach_per_step = 0.8
 
 // This leaves room for a player's unevenness.
-const least_reach_ms: F32 = 60.0
+const least_reach_ms = 60.0
+
+// A chord weighs no more than one loud note for each of these since the chord before. So the first
+// chords of a run can't outweigh the beat before they're known to be a run.
+const ms_per_weight = 50.0
+
+// A run's steps are up to 250 ms, give or take some unevenness, and each is within this ratio of
+// the one before.
+const longest_step_ms = 275.0
+const most_unevenness = 1.25
 
 // The chord that's sounding.
 pub type Chord {
-  // These are none until there has been a chord, and a chord before it.
   start_ms: Int? = none,
-  step_ms: Int? = none,
-  // How much more of its notes' weight may pull.
+  // The time since the chord before it began.
+  step_ms: F64 = F64.infinity(),
+  // The sum of its notes' strengths so far, and that of the chord before it.
+  strength: F64 = 0.0,
+  previous_strength: F64 = 0.0,
+  // The even steps that led up to it. Every chord but the first has at least one.
+  run_ms: F64 = 0.0,
+  run_steps: Size = 0,
+  // How much more its notes may weigh, and how much of that may pull.
+  weight_left: F32 = 0.0,
   pull_left: F32 = 0.0,
+}
+
+// A chord that only carries on an even run: when it began, and the run's mean step.
+pub data Run { chord_ms: Int, step_ms: F64 }
+
+// Whether a beat is two or more whole steps, to within a quarter of one.
+pub fn Run.fits(self, period_ms: F64) -> Bool {
+  steps = period_ms / @step_ms
+  steps > 1.5 and (steps - steps.round_half_even()).abs() < 0.25
 }
 
 pub fn Chord.new() -> Chord { Chord {} }
 
-// Moves on to a note, and returns whether that starts the next chord.
-pub fn Chord.move_to(edit self, time_ms: Int) -> Bool {
-  step_ms = @start_ms.map(start_ms => time_ms - start_ms)
-  if step_ms is some(since_ms) and since_ms <= chord_ms { return false }
-  self = Chord { start_ms: time_ms, step_ms, pull_left: 1.0 }
+// Adds a note, and returns whether it starts the next chord.
+pub fn Chord.add(edit self, time_ms: Int, strength: F64) -> Bool {
+  step_ms = if @start_ms is some(start_ms) { F64(time_ms - start_ms) } else { F64.infinity() }
+  if step_ms <= longest_chord_ms {
+    @strength += strength
+    return false
+  }
+
+  is_even = @strength == @previous_strength
+    and step_ms <= longest_step_ms
+    and max(step_ms, @step_ms) <= most_unevenness * min(step_ms, @step_ms)
+  self = Chord {
+    start_ms: time_ms,
+    step_ms,
+    strength,
+    previous_strength: @strength,
+    run_ms: if is_even { @run_ms + step_ms } else { step_ms },
+    run_steps: if is_even { @run_steps + 1 } else { 1 },
+    weight_left: F32(max(step_ms / ms_per_weight, 1.0)),
+    pull_left: 1.0,
+  }
+
   true
 }
 
-// Returns the share of a note's weight that pulls. A whole chord pulls no more than one loud note.
-pub fn Chord.take_grip(edit self, weight: F32) -> F32 {
+// Returns as much of a note's weight as the chord has room for, and the share of that which pulls.
+// A whole chord pulls no more than one loud note.
+pub fn Chord.make_room(edit self, full_weight: F32) -> (F32, F32) {
+  weight = min(full_weight, @weight_left)
   pull = min(weight, @pull_left)
+  @weight_left -= weight
   @pull_left -= pull
-  if pull < weight { pull / weight } else { 1.0 }
+  (weight, if pull < weight { pull / weight } else { 1.0 })
 }
 
 // How far from its beat an oscillator may feel this chord. If it felt every note of a fast run,
 // each would pull it back as far as it had come since the last, and it would stand still.
-pub fn Chord.reach_ms(self) -> F32 {
-  max(reach_per_step * F32(@step_ms else return F32.infinity()), least_reach_ms)
+pub fn Chord.reach_ms(self) -> F32 { F32(max(reach_per_step * @step_ms, least_reach_ms)) }
+
+// Returns none unless this chord follows two equal ones in step, and is so far no louder than they.
+pub fn Chord.run(self) -> Run? {
+  if @run_steps < 2 or @strength > @previous_strength { return none }
+  Run { chord_ms: try @start_ms, step_ms: @run_ms / F64(@run_steps) }
 }

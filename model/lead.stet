@@ -2,6 +2,7 @@
 
 import ./anchor { Anchor }
 import ./bank { Bank, Group, Nudge }
+import ./chord { Run }
 import ./contest { Challenger, Contest }
 import ./oscillator { Oscillator, Period }
 import ./taps { whole_ms }
@@ -29,6 +30,7 @@ pub data Onset {
   // When the note before it sounded.
   previous_ms: Int,
   starts_chord: Bool,
+  run: Run?,
   nudge: Nudge,
   is_in_warm_up: Bool,
 }
@@ -37,6 +39,7 @@ pub type Lead {
   pub readonly bank: Bank,
   pub readonly contest: Contest,
   pub readonly leading: Group? = none,
+  preferred_ms: F32,
   // What the latest chord is measured from, once there's a leader.
   anchor: Anchor? = none,
   // The oscillators that were ahead of the leader at the latest note.
@@ -63,8 +66,9 @@ pub spec fn Lead.outscores(self, lane: Size, pulse: Pulse) -> Bool {
 
 pub fn Lead.new(oscillators: [Oscillator], preferred_ms: Period, hold_ms: Int) -> Lead {
   Lead {
-    bank: Bank.new(oscillators, preferred_ms),
+    bank: Bank.new(oscillators),
     contest: Contest.new(oscillators.size, hold_ms),
+    preferred_ms: F32(preferred_ms),
   }
 }
 
@@ -123,10 +127,35 @@ pub fn Lead.follow(edit self, onset: Onset, edit changes: List<Change>) -> Group
     @anchor = Anchor { leader: before, time_ms: onset.previous_ms }
   }
 
-  @bank.hear(onset.nudge)
+  (nudge, preferred_ms) = @as_heard(onset)
+  @bank.hear(nudge, preferred_ms)
   leader = try @choose_leader(onset.time_ms, onset.is_in_warm_up, edit changes)
   @leading = leader
   leader
+}
+
+// A run keeps only a beat in this range of preferred periods, which is usually 300 to 902 ms. Or it
+// could drag one that didn't fit it out to the next step, and keep it there.
+const quickest_kept: F32 = 0.545
+const slowest_kept: F32 = 1.64
+
+// Returns a note as the oscillators are to hear it, and the period to prefer.
+//
+// An even run fits many beats, and can't settle which is meant. So if it fits the leader, it's
+// heard as that pulse: the notes between its beats count for nothing, and its tempo is preferred.
+fn Lead.as_heard(self, onset: Onset) -> (Nudge, F32) {
+  if onset.run is some(run) and @anchor is some(anchor) {
+    period_ms = 1.0 / anchor.leader.rate
+    if run.fits(F64(period_ms)) and quickest_kept < period_ms / @preferred_ms < slowest_kept {
+      is_on_beat = anchor.phase_at(run.chord_ms).abs() * F64(period_ms) <= run.step_ms / 2.0
+      return (
+        if is_on_beat { onset.nudge } else { Nudge { ..onset.nudge, weight: 0.0 } },
+        period_ms,
+      )
+    }
+  }
+
+  (onset.nudge, @preferred_ms)
 }
 
 fn Lead.choose_leader(

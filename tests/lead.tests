@@ -1,7 +1,8 @@
 // How the lead may move, judged only by what a caller can see.
 //
-// Oscillators don't affect each other. So a tracker with just one of them shows what that one is
-// doing in a full bank, without a look at the contest's clocks or at the groups.
+// Oscillators don't affect each other, apart from in a run of equal notes, and this music has none.
+// So a tracker with just one of them shows what that one is doing in a full bank, without a look
+// at the contest's clocks or at the groups.
 
 import entrain { Note, Pulse, Settings, Tracker }
 import ../bench/pieces { compose }

@@ -15,6 +15,9 @@ data Single {
 
 data Merged { members: List<Size>, strongest: Size, score: F32, phase: F32, rate: F32 }
 
+// When a chord began, and the sum of its strengths.
+data Struck { time_ms: Int, strength: F64 }
+
 pub type Plain {
   pub readonly changes: List<Change> = [],
   pub readonly taps: List<Int> = [],
@@ -24,8 +27,9 @@ pub type Plain {
   music_ms: Int = 0,
   loudest: F64 = 0.0,
   leading: Merged? = none,
-  // When each chord began, and how much of the latest one's pull is left.
-  chords_ms: List<Int> = [],
+  chords: List<Struck> = [],
+  // How much of the latest chord's weight and pull are left.
+  weight_left: F32 = 0.0,
   pull_left: F32 = 0.0,
   // When the tap at each position was first due.
   dues_ms: Map<Int, Int> = Map(),
@@ -78,29 +82,30 @@ pub fn Plain.hear(edit self, note: Note) {
   gap_ms = now_ms - (@now_ms else now_ms)
   could_be_beat = @settings.oscillators.any(each => F64(gap_ms) <= 1.5 * each.period_ms)
   if could_be_beat or gap_ms <= @settings.memory_ms { @music_ms += gap_ms }
-  if not (@chords_ms.last() is some(start_ms) and now_ms <= start_ms + 40) {
-    @chords_ms.push(now_ms)
-    @pull_left = 1.0
+  if not (@chords.last() is some(chord) and now_ms <= chord.time_ms + 40) {
+    @chords.push(Struck { time_ms: now_ms, strength: 0.0 })
+    (@weight_left, @pull_left) = (F32(max(@step_to(@chords.size - 1) / 50.0, 1.0)), 1.0)
     if @leading is some(leader) { @before_chord = (leader, now_ms - gap_ms) }
   }
 
   @now_ms = now_ms
+  @chords[@chords.size - 1].strength += note.strength
 
   retained = (-F64(gap_ms) / F64(@settings.memory_ms)).exp2()
   @loudest = max(@loudest * retained, note.strength)
   loudness = F32(note.strength / @loudest)
-  weight = loudness * loudness * loudness
-  step_ms = if @chords_ms.last_items(2) is [a, b] { F32(b - a) } else { F32.infinity() }
-  felt = Felt {
+  weight = min(loudness * loudness * loudness, @weight_left)
+  var felt = Felt {
     gap_ms: F32(gap_ms),
     retained: F32(retained),
     weight,
     grip: if weight > @pull_left { @pull_left / weight } else { 1.0 },
-    reach_ms: max(0.8 * step_ms, 60.0),
+    reach_ms: F32(max(0.8 * @step_to(@chords.size - 1), 60.0)),
     preferred_ms: F32(@settings.preferred_period_ms),
   }
 
-  @pull_left = max(@pull_left - weight, 0.0)
+  (@weight_left, @pull_left) = (@weight_left - weight, max(@pull_left - weight, 0.0))
+  @keep_beat(edit felt)
   for edit single in @singles { single.hear(felt) }
 
   change_count = @changes.size
@@ -108,6 +113,38 @@ pub fn Plain.hear(edit self, note: Note) {
   if @leading is none or @changes.size > change_count { @before_chord = (leader, now_ms) }
   @replan(now_ms, F64(leader.phase), 1.0 / F64(leader.rate))
   @leading = leader
+}
+
+fn Plain.step_to(self, at: Size) -> F64 {
+  if at == 0 { F64.infinity() } else { F64(@chords[at].time_ms - @chords[at - 1].time_ms) }
+}
+
+// Whether a chord comes in step after two equal ones.
+fn Plain.is_in_run(self, at: Int) -> Bool {
+  if at < 2 { return false }
+  (step_ms, earlier_ms) = (@step_to(at), @step_to(at - 1))
+  @chords[at - 2].strength == @chords[at - 1].strength
+    and step_ms <= min(275.0, 1.25 * earlier_ms)
+    and earlier_ms <= 1.25 * step_ms
+}
+
+// In an even run that fits the leader, only its beats are heard, and its tempo is preferred.
+fn Plain.keep_beat(self, edit felt: Felt) {
+  (leader, leader_ms) = @before_chord else return
+  last = @chords.size - 1
+  if not @is_in_run(last) or @chords[last].strength > @chords[last - 1].strength { return }
+  var first = last
+  while @is_in_run(first) { first -= 1 }
+  time_ms = @chords[last].time_ms
+  step_ms = F64(time_ms - @chords[first - 1].time_ms) / F64(last - first + 1)
+
+  period_ms = 1.0 / leader.rate
+  steps = F64(period_ms) / step_ms
+  if steps.round() < 2.0 or (steps - steps.round()).abs() >= 0.25 { return }
+  if not (0.545 < period_ms / felt.preferred_ms < 1.64) { return }
+  felt.preferred_ms = period_ms
+  beats = F64(leader.phase) + F64(time_ms - leader_ms) * F64(leader.rate)
+  if (beats - beats.round()).abs() * F64(period_ms) > step_ms / 2.0 { felt.weight = 0.0 }
 }
 
 fn Plain.lanes(self) -> List<Size> { List.filled_by(@singles.size, lane => Size(lane)) }

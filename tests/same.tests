@@ -3,7 +3,7 @@
 import entrain { Note, Settings, Tracker, compare, listen }
 import random
 import ../bench/pieces { compose }
-import ./music { any_notes, any_settings, one_of }
+import ./music { any_notes, any_settings, chords, one_of }
 import ./plain { Plain, plain_agreement }
 
 // Compares all that can be read after every note, and then the report on the whole piece.
@@ -37,6 +37,24 @@ test "any settings and notes get the plain version's answers" (seed: Int) {
   notes = any_notes(edit rng, rng.below(120))
   listener = Set.of(notes.map(note => note.time_ms)).keys()
   expect_same(notes, [listener, []], settings, one_of(edit rng, [0, 1, 3, 3, 1 << 56]))
+}
+
+// Drawn strengths are never equal, so the notes above have no even runs.
+test "so do runs of equal notes and chords, with an accent now and then" (seed: Int) {
+  var rng = random.new(seed), notes = List<Note>(), time_ms = 0
+  settings = any_settings(edit rng, one_of(edit rng, [1, 17, 65]))
+  for _ in 0..5 {
+    step_ms = one_of(edit rng, [20, 40, 125, 275, rng.between(41, 250), rng.between(250, 900)])
+    (size, roll_ms) = (rng.between(1, 4), rng.below(3))
+    unevenness_ms = one_of(edit rng, [0, 5, step_ms / 2])
+    for _ in 0..rng.below(20) {
+      time_ms += step_ms + rng.between(0, unevenness_ms)
+      strength = if rng.chance(0.1) { 2.0 * rng.float() } else { 1.0 }
+      notes.append(chords([Note { time_ms, strength }], size + Int(rng.chance(0.1)), roll_ms))
+    }
+  }
+
+  expect_same(notes, [], settings, 2)
 }
 
 test "a piece of several batches gets the plain version's report" (seed: Int) {
