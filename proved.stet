@@ -1,11 +1,13 @@
 // Rules about many calls. This file is only here for its proofs, and users can't import it.
 
-part model/proofs/turns
+part model/proofs/limit, model/proofs/turns
 
-import ./entrain { BadNote, Change, Note, Settings, Tracker, are_good, history, listen }
+import ./entrain { BadNote, Change, Note, Pulse, Settings, Tracker, are_good, history, listen }
+import ./model/anchor { Anchor, is_near, is_near_by, wrapped }
+import ./model/bank { Group, Phase, Rate }
 import ./model/contest { Challenger, Contest, Win, has_lane }
-import ./model/lead { is_round, pulse_of }
-import ./model/taps { same_until }
+import ./model/lead { is_anchored, is_round, pulse_of }
+import ./model/taps { same_until, whole_ms }
 
 // Whatever is played from some time on, the taps up to that time are those predicted beforehand,
 // and the changes of mind before it stay as they were.
@@ -138,8 +140,7 @@ pub proof fn tracker_waits(notes: [Note], settings: Settings, count: Size) {
 
   if count > 0 {
     tracker_waits(notes, settings, count - 1)
-    clocks_are_true(notes, settings, count - 1)
-    takes_turn(turns[count - 1], notes[count - 1], turns[count])
+    earns_its_change(notes, settings, count - 1)
   }
 }
 
@@ -157,6 +158,64 @@ pub proof fn leader_moves_by_steps(notes: [Note], settings: Settings, at: Size) 
   }
 
   keeps_its_best(notes, settings, at)
+}
+
+// When the chord began that's sounding after the first few notes.
+spec fn chord_start(notes: [Note], count: Int) -> Int? {
+  require count <= notes.size
+
+  if count <= 0 { return none }
+  (note, earlier) = (notes[count - 1], chord_start(notes, count - 1))
+  is_in_chord = earlier is some(start_ms) and note.time_ms - start_ms <= 40
+  if note.strength == 0.0 or is_in_chord { earlier } else { note.time_ms }
+}
+
+// The turn that that chord is measured from: the one before it, or the latest in it at which a
+// leader was picked or changed.
+spec fn origin(turns: [Tracker], notes: [Note], count: Int) -> Int {
+  require 0 <= count <= notes.size < turns.size
+
+  claim 0 <= result <= count
+
+  if count == 0 { return 0 }
+  before = turns[count - 1]
+  if before.lead.leading is none or turns[count].changes.size != before.changes.size {
+    return count
+  }
+
+  if chord_start(notes, count) != chord_start(notes, count - 1) { return count - 1 }
+  origin(turns, notes, count - 1)
+}
+
+spec fn keeps_period(earlier: Pulse, later: Pulse) -> Bool {
+  (later.period_ms - earlier.period_ms).abs() <= 0.1 * earlier.period_ms
+}
+
+spec fn keeps_beat(earlier: Pulse, later: Pulse) -> Bool {
+  any beats: Int {
+    (F64(later.beat_ms - earlier.beat_ms) - F64(beats) * earlier.period_ms).abs()
+      <= 0.15 * earlier.period_ms + 2.0
+  }
+}
+
+// After any note, the leader is within the limit on following of the one that its chord is measured
+// from. For its beat, this leaves out a silence of over 34 years.
+pub proof fn chords_keep_the_limit(notes: [Note], settings: Settings, count: Size) {
+  require is_heard(notes, settings), count <= notes.size
+
+  spec turns = history(Tracker.new(settings), notes)
+  spec from = turns[origin(turns, notes, count)]
+
+  claim if turns[count].leader() is some(later) {
+    from.leader() is some(earlier)
+      and keeps_period(earlier, later)
+      and (turns[count].now_ms() - from.now_ms() > 1 << 40 or keeps_beat(earlier, later))
+  }
+
+  has_its_anchor(notes, settings, count)
+  if turns[count].lead.leading is some(leader) and turns[count].lead.anchor is some(anchor) {
+    allows_in_ms(anchor, leader, turns[count].now_ms())
+  }
 }
 
 pub data Round { time: Int, ahead: List<Challenger> }

@@ -1,6 +1,6 @@
 // Limits how far the leader can follow its oscillators during one chord.
 
-import ./bank { Group }
+import ./bank { Group, Phase, Rate }
 
 // The leader as it stood before a chord, or as it was picked or changed during one.
 pub data Anchor { leader: Group, time_ms: Int }
@@ -15,26 +15,73 @@ const most_shift = 0.1
 // pace.
 const least_pace = 2.0 / 3.0
 
-fn wrapped(phase: F64) -> F64 { phase - phase.round_half_even() }
+pub fn wrapped(phase: F64) -> F64 {
+  claim if phase.abs() <= 1e13 { result.abs() <= 0.51 }
+
+  phase - phase.round()
+}
 
 // How many of its beats have passed by some time.
-fn Anchor.beats_until(self, time_ms: Int) -> F64 { F64(time_ms - @time_ms) * F64(@leader.rate) }
+pub fn Anchor.beats_until(self, time_ms: Int) -> F64 { F64(time_ms - @time_ms) * F64(@leader.rate) }
+
+// The proofs allow for the worst rounding, so they only reach 34 years past an anchor.
+pub spec fn Anchor.is_recent(self, now_ms: Int) -> Bool { 0 <= now_ms - @time_ms <= 1 << 40 }
 
 // Its phase, carried forward to some time. An F32 would lose that in a long silence.
 pub fn Anchor.phase_at(self, time_ms: Int) -> F64 {
+  claim if @is_recent(time_ms) { result.abs() <= 0.51 }
+
+  proof if @is_recent(time_ms) { has_range(@leader.phase, @leader.rate, time_ms - @time_ms) }
   wrapped(F64(@leader.phase) + @beats_until(time_ms))
+}
+
+proof fn has_range(phase: Phase, rate: Rate, gap_ms: Int) {
+  require 0 <= gap_ms <= 1 << 40
+  claim F64(gap_ms) * F64(rate) >= 0.0 and (F64(phase) + F64(gap_ms) * F64(rate)).abs() <= 1e13
+}
+
+// Two phases are within a tenth of a beat, one way round or the other.
+pub spec fn is_near(a: F64, b: F64) -> Bool {
+  is_near_by(a, b, 0) or is_near_by(a, b, 1) or is_near_by(a, b, -1)
+}
+
+pub spec fn is_near_by(a: F64, b: F64, turn: Int) -> Bool { (a - b - F64(turn)).abs() <= 0.1001 }
+
+// The limit, in tempo and phase. proved.stet has it in a caller's terms.
+pub spec fn Anchor.allows(self, group: Group, now_ms: Int) -> Bool {
+  period_ms = 1.0 / F64(@leader.rate)
+  (1.0 / F64(group.rate) - period_ms).abs() <= 0.091 * period_ms
+    and (not @is_recent(now_ms)
+      or is_near(
+        F64(group.phase),
+        wrapped(F64(@leader.phase) + F64(now_ms - @time_ms) * F64(@leader.rate)),
+      ))
 }
 
 // Returns a group, with its tempo and phase as near to its own as the limit allows.
 pub fn Anchor.limit(self, group: Group, now_ms: Int) -> Group {
+  claim @allows(result, now_ms)
+
   rate = group.rate.clamp(@leader.rate / (1.0 + most_stretch), @leader.rate / (1.0 - most_stretch))
-  carried = @phase_at(now_ms)
-  wanted = wrapped(F64(group.phase) - carried)
   most_behind = min(most_shift, (1.0 - least_pace) * @beats_until(now_ms))
-  shift = wanted.clamp(-most_behind, most_shift)
-  Group {
-    ..group,
-    rate,
-    phase: if shift == wanted { group.phase } else { F32(wrapped(carried + shift)) },
-  }
+  Group { ..group, rate, phase: toward(group.phase, @phase_at(now_ms), most_behind) }
+}
+
+fn toward(goal: Phase, carried: F64, most_behind: F64) -> F32 {
+  claim if carried.abs() <= 0.51 and 0.0 <= most_behind <= 0.1 { is_near(F64(result), carried) }
+
+  wanted = wrapped(F64(goal) - carried)
+  if -most_behind <= wanted <= most_shift { return goal }
+  shift = if wanted > 0.0 { most_shift } else { -most_behind }
+  proof if carried.abs() <= 0.51 and shift.abs() <= 0.1 { stays_near(carried, shift) }
+  F32(wrapped(carried + shift))
+}
+
+proof fn stays_near(carried: F64, shift: F64) {
+  require carried.abs() <= 0.51, shift.abs() <= 0.1
+  claim is_near(F64(F32(wrapped(carried + shift))), carried)
+
+  spec turn = (carried + shift).round()
+  prove turn == 0.0 or turn == 1.0 or turn == -1.0
+  prove (F64(F32(wrapped(carried + shift))) - carried + turn).abs() <= 0.10001
 }

@@ -226,6 +226,11 @@ inline fn appeal(speed: F32) -> F32 {
   speed.sqrt() / (speed + choosiness * (speed - 1.0) * (speed - 1.0))
 }
 
+pub type Phase = F32 where -0.5 <= it <= 0.5
+
+// This has room for any period that an oscillator can bend to.
+pub type Rate = F32 where 1e-7 <= it <= 1.0
+
 // The oscillators that agree with one of them, the center, merged into a single pulse.
 pub data Group {
   center: Size,
@@ -234,8 +239,8 @@ pub data Group {
   strongest: Size,
   score: F32,
   // These are the members' averages, in which those with high scores count for most.
-  phase: F32,
-  rate: F32,
+  phase: Phase,
+  rate: Rate,
 }
 
 pub fn Bank.score(self, lane: Size) -> F32 { @rows[lane / width].score[lane % width] }

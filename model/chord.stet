@@ -2,7 +2,7 @@
 // the oscillators.
 
 // A chord is a note and all that sound up to this long after it.
-const longest_chord_ms = 40.0
+const longest_chord_ms = 40
 
 // A note is felt this far from a beat, as a share of the time since the chord before. That's under
 // 1, so that one fast note on the beat counts for more than two on either side of it.
@@ -22,7 +22,7 @@ const most_unevenness = 1.25
 
 // The chord that's sounding.
 pub type Chord {
-  start_ms: Int? = none,
+  pub readonly start_ms: Int? = none,
   // The time since the chord before it began.
   step_ms: F64 = F64.infinity(),
   // The sum of its notes' strengths so far, and that of the chord before it.
@@ -49,12 +49,12 @@ pub fn Chord.new() -> Chord { Chord {} }
 
 // Adds a note, and returns whether it starts the next chord.
 pub fn Chord.add(edit self, time_ms: Int, strength: F64) -> Bool {
-  step_ms = if @start_ms is some(start_ms) { F64(time_ms - start_ms) } else { F64.infinity() }
-  if step_ms <= longest_chord_ms {
+  if @start_ms is some(start_ms) and time_ms - start_ms <= longest_chord_ms {
     @strength += strength
     return false
   }
 
+  step_ms = if @start_ms is some(start_ms) { F64(time_ms - start_ms) } else { F64.infinity() }
   is_even = @strength == @previous_strength
     and step_ms <= longest_step_ms
     and max(step_ms, @step_ms) <= most_unevenness * min(step_ms, @step_ms)

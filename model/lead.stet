@@ -41,7 +41,7 @@ pub type Lead {
   pub readonly leading: Group? = none,
   preferred_ms: F32,
   // What the latest chord is measured from, once there's a leader.
-  anchor: Anchor? = none,
+  pub readonly anchor: Anchor? = none,
   // The oscillators that were ahead of the leader at the latest note.
   challengers: List<Challenger> = [],
 }
@@ -118,9 +118,43 @@ spec fn passes_lead(before: Lead, now_ms: Int, after: Lead, change: Change) -> B
     and every lane: Size { after.contest.ahead_since(lane) is none }
 }
 
+// A new leader is its own anchor. One that follows stays within the limit of the anchor that it
+// had, or at the start of a chord, of where it stood.
+pub spec fn is_anchored(
+  before: Lead,
+  previous_ms: Int,
+  starts_chord: Bool,
+  is_change: Bool,
+  now_ms: Int,
+  after: Lead,
+) -> Bool {
+  opaque
+
+  leader = after.leading else return before.leading is none
+  anchor = after.anchor else return false
+  if before.leading is some(earlier) and not is_change {
+    anchor.allows(leader, now_ms)
+      and if starts_chord {
+        identical(anchor, Anchor { leader: earlier, time_ms: previous_ms })
+      } else {
+        identical(after.anchor, before.anchor)
+      }
+  } else {
+    identical(anchor, Anchor { leader, time_ms: now_ms })
+  }
+}
+
 // Plays a note to the oscillators, and returns the leader after it.
 pub fn Lead.follow(edit self, onset: Onset, edit changes: List<Change>) -> Group? {
   claim is_round(old self, old changes, onset.time_ms, self, changes)
+  claim is_anchored(
+    old self,
+    onset.previous_ms,
+    onset.starts_chord,
+    changes.size != old changes.size,
+    onset.time_ms,
+    self,
+  )
   claim identical(result, @leading)
 
   if onset.starts_chord and @leading is some(before) {

@@ -185,4 +185,10 @@ pub fn Taps.replan(
   }
 }
 
-pub fn whole_ms(ms: F64) -> Int { ms.round().to_int() else panic("a pulse's period is finite") }
+pub fn whole_ms(ms: F64) -> Int {
+  claim if ms.abs() <= 1e7 {
+    (F64(result) - ms).abs() <= 0.501 and result.abs() <= 20_000_000
+  }
+
+  ms.round().to_int() else panic("a pulse's period is finite")
+}

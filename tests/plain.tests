@@ -201,12 +201,12 @@ fn Plain.step_toward(self, take goal: Merged, now_ms: Int) -> Merged {
   (from, from_ms) = @before_chord else panic("there's a leader")
   beats = F64(now_ms - from_ms) * F64(from.rate)
   carried = F64(from.phase) + beats
-  expected = carried - carried.round_half_even()
-  ahead = F64(goal.phase) - expected - (F64(goal.phase) - expected).round_half_even()
+  expected = carried - carried.round()
+  ahead = F64(goal.phase) - expected - (F64(goal.phase) - expected).round()
   most_behind = min(0.1, (1.0 - 2.0 / 3.0) * beats)
   if ahead > 0.1 or ahead < -most_behind {
     phase = expected + if ahead > 0.0 { 0.1 } else { -most_behind }
-    goal.phase = F32(phase - phase.round_half_even())
+    goal.phase = F32(phase - phase.round())
   }
 
   goal.rate = min(max(goal.rate, from.rate / 1.09), from.rate / (1.0 - 0.09))

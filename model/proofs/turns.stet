@@ -64,6 +64,23 @@ proof fn clocks_are_true(notes: [Note], settings: Settings, count: Size) {
   }
 }
 
+// A note keeps the earlier changes of mind, and any that it adds is earned.
+proof fn earns_its_change(notes: [Note], settings: Settings, at: Size) {
+  require is_heard(notes, settings), at < notes.size
+
+  spec turns = history(Tracker.new(settings), notes)
+  spec earlier = turns[at].changes
+  spec later = turns[at + 1].changes
+
+  claim earlier.size <= later.size <= earlier.size + 1 and identical(later[..earlier.size], earlier)
+  claim if later.get(earlier.size) is some(change) {
+    is_earned(change, turns, notes, at, settings.hold_ms)
+  }
+
+  clocks_are_true(notes, settings, at)
+  takes_turn(turns[at], notes[at], turns[at + 1])
+}
+
 proof fn takes_turn(before: Tracker, note: Note, after: Tracker) {
   require entrain.is_step(before, note, after)
 
