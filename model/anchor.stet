@@ -82,6 +82,5 @@ proof fn stays_near(carried: F64, shift: F64) {
   claim is_near(F64(F32(wrapped(carried + shift))), carried)
 
   spec turn = (carried + shift).round()
-  prove turn == 0.0 or turn == 1.0 or turn == -1.0
   prove (F64(F32(wrapped(carried + shift))) - carried + turn).abs() <= 0.10001
 }

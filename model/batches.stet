@@ -24,6 +24,7 @@ fn Tracker.hear_all(edit self, notes: [Note]) fails BadNote {
   spec start = self
   var onsets = List<Onset?>(), beats = List<Beat?>(), first: Size = 0
   while first < notes.size {
+    // The notes so far are good, and the next is checked against the latest that sounded.
     invariant first <= notes.size and are_good(notes, first) and @ear.is_after(notes, first)
 
     // Between batches, the tracker is just what `hear` would have made it.
