@@ -124,7 +124,7 @@ fn Ear.problem_with(self, note: Note) -> NoteProblem? {
 }
 
 // Moves the clock on to a note, and weighs it.
-fn Ear.take_in(edit self, note: Note) -> Onset {
+inline fn Ear.take_in(edit self, note: Note) -> Onset {
   previous_ms = if @has_heard { @now_ms } else { note.time_ms }
   gap_ms = note.time_ms - previous_ms
   starts_chord = @chord.add(note.time_ms, note.strength)

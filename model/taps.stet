@@ -132,7 +132,7 @@ pub fn Taps.count_until(self, time_ms: Int) -> Size {
 //
 // If the next note's time is known, the plan stops at its first tap after that. The next note will
 // replace that tap and any later ones, and only looks at the first.
-pub fn Taps.replan(
+pub inline fn Taps.replan(
   edit self,
   now_ms: Int,
   phase: F64,
