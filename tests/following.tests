@@ -81,6 +81,14 @@ test "nor does a long chord, a slow roll or a note just after one" (seed: Int) {
   expect_limited(notes, Settings { hold_ms, oscillators: entrain.spread(100, 250.0, 1500.0) })
 }
 
+// The proof of the limit doesn't reach this far.
+test "nor does a chord after the longest silence" {
+  first_ms = -(1 << 53)
+  last_ms = (1 << 53) - each(0..500)
+  notes = metronome(first_ms, 500, 9) + chords([Note { time_ms: last_ms }], 4)
+  expect_limited(notes, Settings { oscillators: entrain.spread(100, 250.0, 1500.0) })
+}
+
 test "nor does any chord in the study's pieces" {
   set_time_limit(120s)
   hold_ms = each(1500, 1_000_000_000)

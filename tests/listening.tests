@@ -2,6 +2,7 @@
 
 import entrain { Agreement, BadNote, Note, Settings, TapOutOfOrder, listen }
 import random
+import ../bench/pieces { Piece, compose }
 import ./music { after, drum, metronome }
 
 test "a report has what a tracker has after the same notes" {
@@ -113,4 +114,15 @@ test "with the usual preference, a fast or slow beat is tapped in step, if at an
   style = each(Style.all)
   in_step = mean_score(style, tempo, Settings {}, each => max(each.precision, each.recall))
   expect in_step >= floors[Int(style)]
+}
+
+test "the study's listeners are matched as well as README.md says" {
+  set_time_limit(120s)
+  var total = 0.0
+  for seed in 0..200 {
+    Piece { notes, listeners } = compose(seed)
+    total += listen(notes, listeners).listeners.sum(each => each.f_measure) / F64(listeners.size)
+  }
+
+  expect total / 200.0 >= 0.835
 }
