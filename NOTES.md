@@ -1,7 +1,7 @@
 # Notes
 
 ## Open questions
-- Should a run keep the beat when its notes are only nearly equal in strength? Today they have to be exactly equal, since any difference is taken for an accent. A run with strengths 10% apart is still tapped to the end, but after a beat that's far from 500 ms it usually brings a change of mind, to a pulse of about 400 to 650 ms.
+- Should a run keep the beat when its notes are only nearly equal in strength? Today they have to be exactly equal, since any difference is taken for an accent. A run with strengths 10% apart is still tapped to the end, but after a beat that's far from 500 ms it usually brings a change of mind, to a pulse near the preferred one.
 - Clicks 900 to 930 ms apart are heard at their own tempo. Should a run that fits such a beat keep it, or get a leader of 300 to 900 ms? Rules 6 and 7 clash there, and today rule 6 wins from 902 ms up.
 
 ## Rules that must always hold

@@ -50,41 +50,46 @@ A note within a quarter of a beat of an oscillator's own pulls its phase and its
 
 Following is limited. A chord is a note and all that sound up to and including 40 ms after it, and one chord moves the leader's period by at most 10%, and its beat by at most 15% of that period. Only a recorded change moves it further. Following by such steps isn't a change of mind, however far it goes in the end, and nor is merging with a rival that the leader has come to agree with.
 
-The constants were tuned on generated performances, and haven't been fitted to human taps. On those in tests/listening.tests with beats of 480 to 750 ms, the mean F-measure against the intended beat is 0.96 with accents, 0.88 without, 0.96 when speeding up and 0.91 with a 5% sway. Deeper rubato tends to show up as changes of mind.
+Among fast notes, an oscillator only feels those that are nearest to its beat, and a chord pulls no more than one loud note. So with the usual settings, equal notes or chords of up to six, at any even spacing from 60 to 250 ms, get a leader of 300 to 900 ms and are tapped to the end. Such a run can't settle which beat is meant, so if it fits the leader, only the notes on the leader's beats count, and the beat is kept. That takes exactly equal strengths, since any difference is heard as an accent.
+
+The constants were tuned on generated performances, and haven't been fitted to human taps. On those in tests/listening.tests with beats of 480 to 750 ms, the mean F-measure against the intended beat is 0.96 with accents, 0.88 without, 0.96 when speeding up and 0.92 with a 5% sway. Against the made-up listeners of bench/study.stet, it's 0.84 with the usual settings, and 0.83 over all 25. Deeper rubato tends to show up as changes of mind.
 
 A beat that's far from `preferred_period_ms` is usually tapped at half or double time, and a fast one with no accents is often missed. So set the preference near the tempo that you expect. These are the mean F-measures, with accents and without:
 
 | Beat | Usual preference | Preference in the middle of the range |
 |-|-|-|
-| 250 to 350 ms | 0.59, 0.35 | 0.97, 0.88 |
-| 350 to 480 ms | 0.94, 0.64 | 0.97, 0.90 |
-| 750 to 1,000 ms | 0.72, 0.66 | 0.95, 0.85 |
-| 1,000 to 1,500 ms | 0.64, 0.64 | 0.91, 0.80 |
+| 250 to 350 ms | 0.61, 0.42 | 0.97, 0.88 |
+| 350 to 480 ms | 0.96, 0.76 | 0.97, 0.91 |
+| 750 to 1,000 ms | 0.71, 0.66 | 0.95, 0.87 |
+| 1,000 to 1,500 ms | 0.64, 0.64 | 0.92, 0.82 |
 
 ## Speed
-With 512 oscillators, `listen` takes 0.2 to 0.35 µs a note on one core with AVX-512, and 0.35 to 0.5 µs with AVX2. To measure that, build and run bench/main.stet.
+With 512 oscillators, `listen` takes 0.45 to 0.5 µs a note on one core with AVX-512, and 0.55 to 0.65 µs with AVX2. These figures are the best of nine runs on a busy, shared machine, and a quiet one may be twice as fast. To measure yours, build and run bench/main.stet.
 
-bench/study.stet is a lab's study: 200 three-minute pieces, each scored against 30 listeners under 25 settings, and then heard five times a note at a time. It takes about 2.1 s with AVX-512, in under 1 MB of memory.
+bench/study.stet is a lab's study: 200 three-minute pieces, each scored against 30 listeners under 25 settings, and then heard five times a note at a time. It takes about 5 s with AVX-512, in under 1 MB of memory.
 
 A call uses one core. To use more, give each its own pieces, as in `parallel.map(pieces, piece => entrain.listen(piece.notes, piece.listeners))`.
 
 ## What's proved
 These hold for calls that return, so they don't rule out a panic. Most are stated on the calls in entrain.stet, and those about many notes are in proved.stet.
-- **`listen` is a tracker.** Its leader, rivals, changes and taps (with the continuation) are exactly those of a tracker that hears the same notes one by one, unless that tracker would panic. So the next three rules hold for both.
+- **`listen` is a tracker.** Its leader, rivals, changes and taps (with the continuation) are exactly those of a tracker that hears the same notes one by one, unless that tracker would panic. So the next four rules hold for both.
 - **Nothing peeks.** Whatever is played from some time on, the taps up to and including that time stay as they were predicted, and so do the changes of mind before it.
 - **A recorded change of mind waits.** It goes to the pulse around one oscillator, which has outscored the leader for at least `hold_ms`, at every note that sounded in that time. It isn't put off either: if an oscillator has done that, a change is recorded.
-- **With no change, the leader moves only through its own oscillators.** It isn't lost, and its new center is its old one, or was within 5% in tempo and 15% of a beat of that one at the note before. This doesn't bound a jump in the pulse that's reported, or stop it landing on a rival that hasn't waited.
+- **With no change, no chord moves the leader past the limit.** With any settings, after each note of a chord, the leader's period is within 10% of the one before that chord. Its beat is within 15% of that period, plus 2 ms, of one of the earlier leader's beats. If a leader is picked or changed during a chord, the rest of the chord is measured from it. For the beat, the proof leaves out a chord that follows over 34 years of silence.
+- **With no change, the leader gathers only around its own oscillators.** It isn't lost, and its new center is its old one, or was within 5% in tempo and 15% of a beat of that one at the note before.
 - Predicted taps are strictly increasing whole milliseconds, and `next_tap` gives the first one after a time.
 - Each matched pair is a real predicted tap and a real human tap within the tolerance, and no tap is in two pairs. No other pairing has more pairs, but another may have nearer ones. Precision, recall, F-measure and mean asynchrony are those of the pairs.
 - A tracker and `listen` refuse exactly the bad notes described above. The refusal names the first bad note and something that's wrong with it, and leaves a tracker as it was. `compare` and `listen` refuse exactly the taps that aren't strictly increasing.
 
-The proofs take the oscillators' scores, phases and tempos as the bank has them. They don't say that those are well worked out, that a pulse's score is that of its best member, or that there's ever a leader or a tap.
+The proofs take the oscillators' scores, phases and tempos as the bank has them. They don't say that those are well worked out, that a pulse's score is that of its best member, that the leader follows them at all, or that there's ever a leader or a tap.
 
 ## What's only tested
-- Every answer is exactly that of a plain version in tests/plain.tests, which runs one oscillator at a time. That covers the bank's arithmetic, a pulse's members, score and averages, the rivals, which of several waiting rivals wins, the warm-up, and where a report's taps end and its continuation begins.
+- Every answer is exactly that of a plain version in tests/plain.tests, which runs one oscillator at a time. That covers the bank's arithmetic, how chords and runs are weighed, a pulse's members, score and averages, the rivals, which of several waiting rivals wins, the warm-up, and where a report's taps end and its continuation begins.
 - The first pulse comes after `warm_up_ms` of music, at any beat in the bank and however rests break it up.
+- Fast notes or chords don't stall the tapping. That's tried at every spacing from 60 to 250 ms with every size of chord up to six, and on drawn rolls and clusters with any settings, where three beats never pass without a tap.
+- A beat of 345 to 900 ms is kept through an even run that fits it. Accents, or a run that doesn't fit, still move it.
 - The model finds the beat, as well as the figures above say. It follows gradual changes of tempo, and neither drops nor doubles a tap when a note moves the beat by less than a quarter.
-- One note pulls an oscillator by less than 6.5% of a beat and 12% in tempo. With no change recorded, the leader is then within 15% of a beat and 5% in tempo of the oscillator that was its best. On eight of the study's pieces, its beat jumps by over 15% at fewer than one note in 1,000, and never by 30%. Other music can make it jump further (NOTES.md).
+- One note pulls an oscillator by less than 6.5% of a beat and 12% in tempo. With no change recorded, the leader is then within 15% of a beat and 5% in tempo of the oscillator that was its best, or has moved as far as it may. A change's old pulse keeps the limit on following too.
 - Of two taps that could only have the same partner, the nearer one gets it.
 - A refusal of taps says whose they are, and which one is out of order.
-- Extreme times, strengths and settings don't cause a panic, apart from a `coast_beats` too large for memory. Overflow, indexes and the ranges of settings are checked at run time.
+- Extreme times, strengths and settings don't cause a panic, apart from a `coast_beats` too large for memory. Overflow, indexes and the ranges of settings and of a pulse's phase and tempo are checked at run time.
