@@ -97,6 +97,8 @@ spec fn is_ahead_since(
 // The change was made at this note, to the group around an oscillator that outscored the old pulse
 // then, and had outscored the leader at every note for the chosen time.
 spec fn is_earned(change: Change, turns: [Tracker], notes: [Note], at: Int, hold_ms: Int) -> Bool {
+  opaque
+
   0 <= at < notes.size < turns.size
     and change.time_ms == notes[at].time_ms
     and turns[at + 1].lead.leading is some(winner)
