@@ -1,0 +1,52 @@
+// Chords on a beat that sways, and on one that doesn't.
+
+import entrain { Note, listen }
+import ./music { chords }
+
+// How the beats are played. Each has a four-note chord, and a note at each of these later quarters.
+data Rhythm { quarters: List<Int>, roll_ms: Int = 0, rests_every_fourth: Bool = false }
+
+// Plays 64 beats that repeat these lengths. The last 59 have to be tapped, with no change of mind.
+fn expect_followed(lengths_ms: [Int], rhythm: Rhythm) {
+  var notes = List<Note>(), beats = List<Int>(), beat_ms = 0
+  for beat in 0..64 {
+    length_ms = lengths_ms[beat % lengths_ms.size]
+    if not (rhythm.rests_every_fourth and beat % 4 == 3) {
+      notes.append(chords([Note { time_ms: beat_ms }], 4, rhythm.roll_ms))
+      for quarter in rhythm.quarters {
+        notes.push(Note { time_ms: beat_ms + quarter * length_ms / 4 })
+      }
+    }
+
+    beats.push(beat_ms)
+    beat_ms += length_ms
+  }
+
+  report = listen(notes, [beats[5..].list()])
+  expect report.changes.is_empty() and report.listeners[0].f_measure >= 0.95
+}
+
+const gentle_sway = [500, 520, 540, 560, 540, 520, 500, 480, 460, 440, 460, 480]
+
+test "a dotted rhythm is followed as it sways, whether its chords are struck or rolled" {
+  expect_followed(gentle_sway, Rhythm { quarters: [3], roll_ms: each(0, 5) })
+}
+
+test "so is a slower one" {
+  lengths_ms = [700, 725, 750, 775, 750, 725, 700, 675, 650, 625, 650, 675]
+  expect_followed(lengths_ms, Rhythm { quarters: [3] })
+}
+
+test "swaying eighths are followed across their rests" {
+  expect_followed(gentle_sway, Rhythm { quarters: [2], rests_every_fourth: true })
+}
+
+test "bare chords are followed across their rests, through a deep sway" {
+  lengths_ms = [500, 525, 550, 575, 600, 575, 550, 525, 500, 475, 450, 425, 400, 425, 450, 475]
+  expect_followed(lengths_ms, Rhythm { quarters: [], rests_every_fourth: true })
+}
+
+test "chords among sixteenths are followed through a deep sway" {
+  lengths_ms = [600, 630, 660, 690, 720, 690, 660, 630, 600, 570, 540, 510, 480, 510, 540, 570]
+  expect_followed(lengths_ms, Rhythm { quarters: [1, 2, 3] })
+}
