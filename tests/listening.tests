@@ -58,20 +58,37 @@ table Tempo | least_ms: F64 | most_ms: F64 {
   largo     | 1000.0        | 1500.0
 }
 
+// What's played on a beat: how many notes, each with its own time and strength, and how many times
+// each of those is doubled exactly.
+table Voicing  | notes: Size | copies: Size {
+  single       | 1           | 1
+  struck_chord | 1           | 4
+  loose_chord  | 4           | 1
+}
+
 // Returns the notes of 64 beats with human timing, and the beats that were meant, from the sixth
 // on.
-fn perform(style: Style, tempo: Tempo, seed: Int) -> (List<Note>, List<Int>) {
+fn perform(
+  style: Style,
+  tempo: Tempo,
+  rubato: F64,
+  on_beat: Voicing,
+  seed: Int,
+) -> (List<Note>, List<Int>) {
   var rng = random.new(seed), notes = List<Note>(), beats = List<Int>(), beat_ms = 0.0
   first_period_ms = tempo.least_ms + (tempo.most_ms - tempo.least_ms) * rng.float()
   for beat in 0..64 {
-    sway = 1.0 + style.rubato * (F64(beat) * 0.4).sin()
+    sway = 1.0 + rubato * (F64(beat) * 0.4).sin()
     period_ms = first_period_ms * sway * (1.0 - style.speeding_up * F64(beat) / 64.0)
     if beat >= 5 { beats.push(beat_ms.to_int() else panic("it's finite")) }
     for step, mark in figures[rng.below(figures.size)].bytes {
       if mark == '.' { continue }
       time_ms = (beat_ms + F64(step) * period_ms / 4.0).to_int() else panic("it's finite")
-      strength = 0.45 + 0.2 * rng.float() + if step == 0 { style.accent } else { 0.0 }
-      notes.push(Note { time_ms: time_ms + rng.between(-20, 20), strength })
+      (voicing, accent) = if step == 0 { (on_beat, style.accent) } else { (Voicing.single, 0.0) }
+      for _ in 0..voicing.notes {
+        strength = 0.45 + 0.2 * rng.float() + accent
+        notes.grow_by(voicing.copies, Note { time_ms: time_ms + rng.between(-20, 20), strength })
+      }
     }
 
     beat_ms += period_ms
@@ -85,7 +102,7 @@ fn perform(style: Style, tempo: Tempo, seed: Int) -> (List<Note>, List<Int>) {
 fn mean_score(style: Style, tempo: Tempo, settings: Settings, score: fn(Agreement) -> F64) -> F64 {
   var total = 0.0
   for seed in 0..20 {
-    (notes, beats) = perform(style, tempo, seed)
+    (notes, beats) = perform(style, tempo, style.rubato, :single, seed)
     total += score(listen(notes, [beats], settings).listeners[0])
   }
 
@@ -95,6 +112,24 @@ fn mean_score(style: Style, tempo: Tempo, settings: Settings, score: fn(Agreemen
 test "the model finds the beat that a player meant" {
   style = each(Style.all)
   expect mean_score(style, :moderato, Settings {}, each => each.f_measure) >= style.floor
+}
+
+// The benchmarks are README.md's, from a model in which nothing limited a chord's pull.
+test "chords played with rubato are followed to within 0.06 of the benchmark" {
+  set_time_limit(120s)
+  (voicing, rubato, benchmark) = each(
+    (Voicing.struck_chord, 0.1, 0.89),
+    (Voicing.struck_chord, 0.15, 0.804),
+    (Voicing.loose_chord, 0.1, 0.928),
+    (Voicing.loose_chord, 0.15, 0.854),
+  )
+  var total = 0.0
+  for seed in 0..200 {
+    (notes, beats) = perform(:accented, :moderato, rubato, voicing, seed)
+    total += listen(notes, [beats]).listeners[0].f_measure
+  }
+
+  expect total / 200.0 >= benchmark - 0.06
 }
 
 test "the model finds a beat anywhere in the bank, if it prefers that kind of tempo" {
