@@ -89,13 +89,23 @@ test "with any settings, no fast notes hold up the tapping for three beats" (see
   }
 }
 
-// Plays 20 clicks, a run that divides 30 more of their beats, and then 10 clicks.
-fn expect_kept(period_ms: Int, division: Int, size: Size, settings: Settings = Settings {}) {
+// Plays 20 clicks, a run that divides 30 more of their beats, and then 10 clicks. The clicks can be
+// chords too.
+fn expect_kept(
+  period_ms: Int,
+  division: Int,
+  size: Size,
+  settings: Settings = Settings {},
+  click_size: Size = 1,
+  roll_ms: Int = 0,
+) {
   run = List.filled_by(30 * division, step => {
     Note { time_ms: 20 * period_ms + step * period_ms / division }
   })
 
-  notes = metronome(0, period_ms, 20) + chords(run, size) + metronome(50 * period_ms, period_ms, 10)
+  notes = chords(metronome(0, period_ms, 20), click_size, roll_ms)
+    + chords(run, size, roll_ms)
+    + chords(metronome(50 * period_ms, period_ms, 10), click_size, roll_ms)
   report = listen(notes, [], settings)
   expect report.changes.all(change => change.time_ms < 15 * period_ms)
   taps = report.taps.filter(tap => tap > 15 * period_ms - 20)
@@ -115,6 +125,13 @@ test "any beat is kept through any even run that fits it" (period_ms: Beat, seed
   var rng = random.new(seed)
   division = rng.between(period_ms.ceil_div(250), period_ms / 60)
   expect_kept(period_ms, division, rng.between(1, 6))
+}
+
+test "so is a beat of chords, however they're rolled" (period_ms: Beat, seed: Int) {
+  var rng = random.new(seed)
+  division = rng.between(period_ms.ceil_div(250), period_ms / 60)
+  (size, click_size, roll_ms) = (rng.between(1, 6), rng.between(1, 6), rng.below(8))
+  expect_kept(period_ms, division, size, click_size: click_size, roll_ms: roll_ms)
 }
 
 test "so is a slower beat, if the settings prefer it" {

@@ -1,7 +1,7 @@
 // Chords on a beat that sways, and on one that doesn't.
 
 import entrain { Note, listen }
-import ./music { chords }
+import ./music { chords, metronome }
 
 // How the beats are played. Each has a four-note chord, and a note at each of these later quarters.
 data Rhythm { quarters: List<Int>, roll_ms: Int = 0, rests_every_fourth: Bool = false }
@@ -49,4 +49,15 @@ test "bare chords are followed across their rests, through a deep sway" {
 test "chords among sixteenths are followed through a deep sway" {
   lengths_ms = [600, 630, 660, 690, 720, 690, 660, 630, 600, 570, 540, 510, 480, 510, 540, 570]
   expect_followed(lengths_ms, Rhythm { quarters: [1, 2, 3] })
+}
+
+// A chord that pulled too well would let an oscillator of the wrong tempo stay on the beat.
+test "steady chords are heard at their own tempo, with no change of mind" {
+  set_time_limit(120s)
+  (size, roll_ms) = each((4, 0), (4, 4), (10, 0), (10, 4))
+  for period_ms in 345..=900 by 5 {
+    report = listen(chords(metronome(0, period_ms, 40), size, roll_ms))
+    expect report.changes.all(change => change.time_ms <= 10 * period_ms)
+    expect ((report.leader?.period_ms else 0.0) / F64(period_ms)).is_near(1.0, 0.03)
+  }
 }
