@@ -150,6 +150,7 @@ inline fn Ear.take_in(edit self, note: Note) -> Onset {
       weight,
       grip,
       reach_ms: @chord.reach_ms(),
+      late_ms: if starts_chord { none } else { @chord.late_ms(note.time_ms) },
     },
     is_in_warm_up: @music_ms < @warm_up_ms,
   }

@@ -84,6 +84,8 @@ pub data Nudge {
   grip: F32 = 1.0,
   // An oscillator at its starting tempo doesn't feel the note further than this from its beat.
   reach_ms: F32 = F32.infinity(),
+  // The time since its chord began, or none for a chord's first note.
+  late_ms: F32? = none,
 }
 
 pub fn Bank.new(oscillators: [Oscillator]) -> Bank {
@@ -131,9 +133,12 @@ inline fn greater(a: F32, b: F32) -> F32 {
 pub simd fn Bank.hear(edit self, nudge: Nudge, preferred_ms: F32) {
   simd512.enable()
 
-  // No time passes between the notes of a chord, so their copy of the loops has less to do.
-  if nudge.gap_ms == 0.0 and nudge.retained == 1.0 {
-    @top_scores = sweep(edit @rows, nudge, preferred_ms, false)
+  // A chord's first note, those struck with it and those that come later each have their own copy
+  // of the loops, with only the work that they need.
+  if nudge.late_ms is none {
+    @top_scores = sweep(edit @rows, Nudge { ..nudge, late_ms: none }, preferred_ms, true)
+  } else if nudge.late_ms == 0.0 {
+    @top_scores = sweep(edit @rows, Nudge { ..nudge, late_ms: 0.0 }, preferred_ms, false)
   } else {
     @top_scores = sweep(edit @rows, nudge, preferred_ms, true)
   }
@@ -147,19 +152,21 @@ const stage_lag = 8
 inline fn sweep(edit rows: [Row], nudge: Nudge, preferred_ms: F32, time_passes: Bool) -> Lanes {
   claim every row in rows { row.is_under(result) }
 
-  Nudge { gap_ms, retained, weight, grip, reach_ms } = nudge
+  Nudge { gap_ms, retained, weight, grip, reach_ms, late_ms } = nudge
   focus_per_ms = 1.0 / reach_ms
-  for edit row in rows { row.meet_note(gap_ms, weight, focus_per_ms, time_passes) }
+  for edit row in rows {
+    row.meet_note(gap_ms, late_ms, weight, focus_per_ms, time_passes)
+  }
 
   homing = lesser(gap_ms, 1000.0) * homing_per_ms
   lag = min(stage_lag, rows.size)
   var top_scores: Lanes = [0.0; width]
-  for at in 0..lag { rows[at].pull(grip, homing, time_passes) }
+  for at in 0..lag { rows[at].pull(late_ms, grip, homing, time_passes) }
   for at in lag..rows.size {
     invariant every done in 0..at - lag { rows[done].is_under(top_scores) }
 
     rows[at - lag].add_evidence(retained, preferred_ms, time_passes, edit top_scores)
-    rows[at].pull(grip, homing, time_passes)
+    rows[at].pull(late_ms, grip, homing, time_passes)
   }
 
   for at in rows.size - lag..rows.size {
@@ -171,23 +178,36 @@ inline fn sweep(edit rows: [Row], nudge: Nudge, preferred_ms: F32, time_passes: 
   top_scores
 }
 
-inline fn Row.meet_note(edit self, gap_ms: F32, weight: F32, focus_per_ms: F32, time_passes: Bool) {
+// How far past an oscillator's beat a note's chord began. If a roll's notes were each felt at their
+// own time, they would drag a steady beat late.
+inline fn miss(phase: F32, rate: F32, late_ms: F32?) -> F32 {
+  if late_ms is some(ms) and ms > 0.0 { phase - ms * rate } else { phase }
+}
+
+inline fn Row.meet_note(
+  edit self,
+  gap_ms: F32,
+  late_ms: F32?,
+  weight: F32,
+  focus_per_ms: F32,
+  time_passes: Bool,
+) {
   for k in 0..width {
     // The phase is positive if the note came after the oscillator's beat.
     phase = if time_passes { wrapped(@phase[k] + gap_ms * @rate[k]) } else { @phase[k] }
 
     // The distance is 1 where the note is no longer felt. The starting tempo saves a division.
-    distance = phase * greater(@home_period[k] * focus_per_ms, least_focus)
+    distance = miss(phase, @rate[k], late_ms) * greater(@home_period[k] * focus_per_ms, least_focus)
     nearness = greater(1.0 - distance * distance, 0.0)
     @fit[k] = weight * nearness * nearness
     if time_passes { @phase[k] = phase }
   }
 }
 
-inline fn Row.pull(edit self, grip: F32, homing: F32, time_passes: Bool) {
+inline fn Row.pull(edit self, late_ms: F32?, grip: F32, homing: F32, time_passes: Bool) {
   for k in 0..width {
     (phase, rate) = (@phase[k], @rate[k])
-    pull = @fit[k] * (phase * grip)
+    pull = @fit[k] * (miss(phase, rate, late_ms) * grip)
     @phase[k] = phase - @phase_gain[k] * pull
 
     var bent = rate * (1.0 - @rate_gain[k] * pull)

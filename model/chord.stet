@@ -82,6 +82,11 @@ pub fn Chord.make_room(edit self, full_weight: F32) -> (F32, F32) {
   (weight, if pull < weight { pull / weight } else { 1.0 })
 }
 
+// How long after its start one of its notes came.
+pub fn Chord.late_ms(self, time_ms: Int) -> F32 {
+  F32(time_ms - (@start_ms else panic("it has a note")))
+}
+
 // How far from its beat an oscillator may feel this chord. If it felt every note of a fast run,
 // each would pull it back as far as it had come since the last, and it would stand still.
 pub fn Chord.reach_ms(self) -> F32 { F32(max(reach_per_step * @step_ms, least_reach_ms)) }

@@ -56,15 +56,24 @@ pub fn Plain.new(settings: Settings) -> Plain {
   Plain { settings, singles }
 }
 
-data Felt { gap_ms: F32, retained: F32, weight: F32, grip: F32, reach_ms: F32, preferred_ms: F32 }
+data Felt {
+  gap_ms: F32,
+  late_ms: F32,
+  retained: F32,
+  weight: F32,
+  grip: F32,
+  reach_ms: F32,
+  preferred_ms: F32,
+}
 
 fn Single.hear(edit self, felt: Felt) {
-  Felt { gap_ms, retained, weight, grip, reach_ms, preferred_ms } = felt
+  Felt { gap_ms, late_ms, retained, weight, grip, reach_ms, preferred_ms } = felt
   @phase = wrapped(@phase + gap_ms * @rate)
-  distance = @phase * max(4.0, @home_ms * (1.0 / reach_ms))
+  at_chord = @phase - late_ms * @rate
+  distance = at_chord * max(4.0, @home_ms * (1.0 / reach_ms))
   nearness = max(1.0 - distance * distance, 0.0)
   fit = weight * nearness * nearness
-  pull = fit * (@phase * grip)
+  pull = fit * (at_chord * grip)
   @phase -= (0.3 + 0.6 * @willingness) * pull
 
   drift = (@home - @rate) * (min(gap_ms, 1000.0) * 0.000_05)
@@ -97,6 +106,7 @@ pub fn Plain.hear(edit self, note: Note) {
   weight = min(loudness * loudness * loudness, @weight_left)
   var felt = Felt {
     gap_ms: F32(gap_ms),
+    late_ms: F32(now_ms - @chords[@chords.size - 1].time_ms),
     retained: F32(retained),
     weight,
     grip: if weight > @pull_left { @pull_left / weight } else { 1.0 },

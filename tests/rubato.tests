@@ -51,6 +51,12 @@ test "chords among sixteenths are followed through a deep sway" {
   expect_followed(lengths_ms, Rhythm { quarters: [1, 2, 3] })
 }
 
+test "a rolled chord is tapped at its start" {
+  taps = listen(chords(metronome(0, 500, 30), 6, 8)).taps.filter(tap => tap > 4750)
+  expect taps.size == 20
+  for at, tap in taps { expect (tap - (10 + at) * 500).abs() <= 3 }
+}
+
 // A chord that pulled too well would let an oscillator of the wrong tempo stay on the beat.
 test "steady chords are heard at their own tempo, with no change of mind" {
   set_time_limit(120s)
