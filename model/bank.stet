@@ -84,7 +84,7 @@ pub data Nudge {
   grip: F32 = 1.0,
   // An oscillator at its starting tempo doesn't feel the note further than this from its beat.
   reach_ms: F32 = F32.infinity(),
-  // The time since its chord began, or none for a chord's first note.
+  // The time since its chord was struck, or none for a chord's first note.
   late_ms: F32? = none,
 }
 
@@ -137,7 +137,7 @@ pub simd fn Bank.hear(edit self, nudge: Nudge, preferred_ms: F32) {
   // of the loops, with only the work that they need.
   if nudge.late_ms is none {
     @top_scores = sweep(edit @rows, Nudge { ..nudge, late_ms: none }, preferred_ms, true)
-  } else if nudge.late_ms == 0.0 {
+  } else if nudge.late_ms == 0.0 and nudge.gap_ms == 0.0 {
     @top_scores = sweep(edit @rows, Nudge { ..nudge, late_ms: 0.0 }, preferred_ms, false)
   } else {
     @top_scores = sweep(edit @rows, nudge, preferred_ms, true)
@@ -178,8 +178,8 @@ inline fn sweep(edit rows: [Row], nudge: Nudge, preferred_ms: F32, time_passes: 
   top_scores
 }
 
-// How far past an oscillator's beat a note's chord began. If a roll's notes were each felt at their
-// own time, they would drag a steady beat late.
+// How far past an oscillator's beat a note's chord was struck. If a roll's notes were each felt at
+// their own time, they would drag a steady beat late.
 inline fn miss(phase: F32, rate: F32, late_ms: F32?) -> F32 {
   if late_ms is some(ms) and ms > 0.0 { phase - ms * rate } else { phase }
 }

@@ -4,6 +4,9 @@
 // A chord is a note and all that sound up to this long after it.
 const longest_chord_ms = 40
 
+// If a note is this many times as strong as the rest of its chord so far, those were grace notes.
+const grace_ratio = 1.25
+
 // A note is felt this far from a beat, as a share of the time since the chord before. That's under
 // 1, so that one fast note on the beat counts for more than two on either side of it.
 const reach_per_step = 0.8
@@ -23,6 +26,8 @@ const most_unevenness = 1.25
 // The chord that's sounding.
 pub type Chord {
   pub readonly start_ms: Int? = none,
+  // When its first note came, apart from grace notes.
+  struck_ms: Int = 0,
   // The time since the chord before it began.
   step_ms: F64 = F64.infinity(),
   // The sum of its notes' strengths so far, and that of the chord before it.
@@ -50,6 +55,7 @@ pub fn Chord.new() -> Chord { Chord {} }
 // Adds a note, and returns whether it starts the next chord.
 pub fn Chord.add(edit self, time_ms: Int, strength: F64) -> Bool {
   if @start_ms is some(start_ms) and time_ms - start_ms <= longest_chord_ms {
+    if strength > grace_ratio * @strength { @struck_ms = time_ms }
     @strength += strength
     return false
   }
@@ -60,6 +66,7 @@ pub fn Chord.add(edit self, time_ms: Int, strength: F64) -> Bool {
     and max(step_ms, @step_ms) <= most_unevenness * min(step_ms, @step_ms)
   self = Chord {
     start_ms: time_ms,
+    struck_ms: time_ms,
     step_ms,
     strength,
     previous_strength: @strength,
@@ -82,10 +89,8 @@ pub fn Chord.make_room(edit self, full_weight: F32) -> (F32, F32) {
   (weight, if pull < weight { pull / weight } else { 1.0 })
 }
 
-// How long after its start one of its notes came.
-pub fn Chord.late_ms(self, time_ms: Int) -> F32 {
-  F32(time_ms - (@start_ms else panic("it has a note")))
-}
+// How long after it was struck its latest note came.
+pub fn Chord.late_ms(self, time_ms: Int) -> F32 { F32(time_ms - @struck_ms) }
 
 // How far from its beat an oscillator may feel this chord. If it felt every note of a fast run,
 // each would pull it back as far as it had come since the last, and it would stand still.

@@ -28,6 +28,8 @@ pub type Plain {
   loudest: F64 = 0.0,
   leading: Merged? = none,
   chords: List<Struck> = [],
+  // When the latest chord is felt to have sounded.
+  felt_ms: Int = 0,
   // How much of the latest chord's weight and pull are left.
   weight_left: F32 = 0.0,
   pull_left: F32 = 0.0,
@@ -98,6 +100,7 @@ pub fn Plain.hear(edit self, note: Note) {
   }
 
   @now_ms = now_ms
+  if note.strength > 1.25 * @chords[@chords.size - 1].strength { @felt_ms = now_ms }
   @chords[@chords.size - 1].strength += note.strength
 
   retained = (-F64(gap_ms) / F64(@settings.memory_ms)).exp2()
@@ -106,7 +109,7 @@ pub fn Plain.hear(edit self, note: Note) {
   weight = min(loudness * loudness * loudness, @weight_left)
   var felt = Felt {
     gap_ms: F32(gap_ms),
-    late_ms: F32(now_ms - @chords[@chords.size - 1].time_ms),
+    late_ms: F32(now_ms - @felt_ms),
     retained: F32(retained),
     weight,
     grip: if weight > @pull_left { @pull_left / weight } else { 1.0 },

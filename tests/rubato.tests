@@ -57,6 +57,16 @@ test "a rolled chord is tapped at its start" {
   for at, tap in taps { expect (tap - (10 + at) * 500).abs() <= 3 }
 }
 
+test "a grace note isn't taken for its chord's start" {
+  notes = metronome(0, 500, 30).flat_map(note => {
+    [Note { time_ms: note.time_ms - 35, strength: 0.3 }, note].list()
+  })
+
+  taps = listen(notes).taps.filter(tap => tap > 4750)
+  expect taps.size == 20
+  for at, tap in taps { expect (tap - (10 + at) * 500).abs() <= 3 }
+}
+
 // A chord that pulled too well would let an oscillator of the wrong tempo stay on the beat.
 test "steady chords are heard at their own tempo, with no change of mind" {
   set_time_limit(120s)
