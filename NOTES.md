@@ -21,8 +21,10 @@ None.
 - The warm-up leaves out any gap between notes that's longer than both `memory_ms` and the slowest beat that an oscillator can bend to (3 s with the usual settings). So notes that are all that far apart get no pulse.
 - The leader outlasts any silence, so use a new tracker for each piece.
 - A note's weight is the cube of its strength over the loudest recent one, which fades by `memory_ms`. A note of strength 0 is checked and then ignored.
-- The notes of a chord are heard one after another, in the order given. None waits for the rest, and each is felt as if it had sounded with the first. Together they pull no more than one note of full weight. They weigh no more than one such note for each 50 ms since the chord before, or one if that's more.
+- The notes of a chord are heard one after another, in the order given. None waits for the rest, and each is felt as if it had sounded with the first. Together they weigh no more than one note of full weight for each 50 ms since the chord before, or one if that's more.
 - If a note is over 1.25 times as strong as the rest of its chord so far, those were grace notes. It and the chord's later notes are felt at its time.
+- Each note of a chord pulls with all of its weight. But a chord that begins up to 275 ms after the one before pulls no more than one note of full weight, apart from any notes that take it past that one's total strength.
+- If a note would bend an oscillator past its fastest or slowest tempo, it only moves that oscillator's beat if it's the first of its chord.
 - An oscillator feels a chord within a quarter of its beat, but no further off than 0.8 of the time since the chord before, or 60 ms if that's more. That distance grows and shrinks as its period bends.
 - An even run begins at the third of three chords whose gaps are up to 275 ms, and within a ratio of 1.25 of each other. The first two have the same total strength. A note that takes a chord past that total is an accent, and is heard as usual.
 - A run fits the leader if that's two or more of its mean steps long, to within a quarter of a step, and is 0.545 to 1.64 times `preferred_period_ms`. Then only the chord that's nearest to each beat counts, and the leader's tempo is the preferred one.

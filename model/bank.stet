@@ -208,11 +208,15 @@ inline fn Row.pull(edit self, late_ms: F32?, grip: F32, homing: F32, time_passes
   for k in 0..width {
     (phase, rate) = (@phase[k], @rate[k])
     pull = @fit[k] * (miss(phase, rate, late_ms) * grip)
-    @phase[k] = phase - @phase_gain[k] * pull
 
     var bent = rate * (1.0 - @rate_gain[k] * pull)
     if time_passes { bent += (@home_rate[k] - rate) * homing }
     @rate[k] = lesser(greater(bent, @least_rate[k]), @most_rate[k])
+
+    // An oscillator that can't bend to the tempo is only moved by a chord's first note. The rest
+    // would drag it onto every beat, and it could take the lead at the wrong tempo.
+    is_moved = (late_ms is none) | (@rate[k] == bent)
+    @phase[k] = if is_moved { phase - @phase_gain[k] * pull } else { phase }
   }
 }
 

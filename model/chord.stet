@@ -36,7 +36,7 @@ pub type Chord {
   // The even steps that led up to it. Every chord but the first has at least one.
   run_ms: F64 = 0.0,
   run_steps: Size = 0,
-  // How much more its notes may weigh, and how much of that may pull.
+  // How much more its notes may weigh, and how much of that may pull in a run.
   weight_left: F32 = 0.0,
   pull_left: F32 = 0.0,
 }
@@ -79,13 +79,19 @@ pub fn Chord.add(edit self, time_ms: Int, strength: F64) -> Bool {
   true
 }
 
+// Whether its notes so far add up to more than the chord before it.
+fn Chord.is_accented(self) -> Bool { @strength > @previous_strength }
+
 // Returns as much of a note's weight as the chord has room for, and the share of that which pulls.
-// A whole chord pulls no more than one loud note.
+//
+// It takes the pull of all of a chord's notes to keep up with rubato. But a chord that comes
+// quickly may be part of a run, so short of an accent, it pulls no more than one loud note.
 pub fn Chord.make_room(edit self, full_weight: F32) -> (F32, F32) {
   weight = min(full_weight, @weight_left)
-  pull = min(weight, @pull_left)
+  may_be_run = @step_ms <= longest_step_ms and not @is_accented()
+  pull = if may_be_run { min(weight, @pull_left) } else { weight }
   @weight_left -= weight
-  @pull_left -= pull
+  @pull_left = max(@pull_left - pull, 0.0)
   (weight, if pull < weight { pull / weight } else { 1.0 })
 }
 
@@ -98,6 +104,6 @@ pub fn Chord.reach_ms(self) -> F32 { F32(max(reach_per_step * @step_ms, least_re
 
 // Returns none unless this chord follows two equal ones in step, and is so far no louder than they.
 pub fn Chord.run(self) -> Run? {
-  if @run_steps < 2 or @strength > @previous_strength { return none }
+  if @run_steps < 2 or @is_accented() { return none }
   Run { chord_ms: try @start_ms, step_ms: @run_ms / F64(@run_steps) }
 }

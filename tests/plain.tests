@@ -60,6 +60,7 @@ pub fn Plain.new(settings: Settings) -> Plain {
 
 data Felt {
   gap_ms: F32,
+  is_first: Bool,
   late_ms: F32,
   retained: F32,
   weight: F32,
@@ -69,18 +70,19 @@ data Felt {
 }
 
 fn Single.hear(edit self, felt: Felt) {
-  Felt { gap_ms, late_ms, retained, weight, grip, reach_ms, preferred_ms } = felt
+  Felt { gap_ms, is_first, late_ms, retained, weight, grip, reach_ms, preferred_ms } = felt
   @phase = wrapped(@phase + gap_ms * @rate)
   at_chord = @phase - late_ms * @rate
   distance = at_chord * max(4.0, @home_ms * (1.0 / reach_ms))
   nearness = max(1.0 - distance * distance, 0.0)
   fit = weight * nearness * nearness
   pull = fit * (at_chord * grip)
-  @phase -= (0.3 + 0.6 * @willingness) * pull
 
   drift = (@home - @rate) * (min(gap_ms, 1000.0) * 0.000_05)
   @rate = @rate * (1.0 - (0.02 + 1.3 * @willingness) * pull) + drift
-  @rate = @rate.clamp(@home * F32(2.0 / 3.0), @home * 1.5)
+  (least, most) = (@home * F32(2.0 / 3.0), @home * 1.5)
+  if is_first or least <= @rate <= most { @phase -= (0.3 + 0.6 * @willingness) * pull }
+  @rate = @rate.clamp(least, most)
 
   speed = @rate * preferred_ms
   @score = @score * retained + fit * (speed.sqrt() / (speed + 1.5 * (speed - 1.0) * (speed - 1.0)))
@@ -93,7 +95,8 @@ pub fn Plain.hear(edit self, note: Note) {
   gap_ms = now_ms - (@now_ms else now_ms)
   could_be_beat = @settings.oscillators.any(each => F64(gap_ms) <= 1.5 * each.period_ms)
   if could_be_beat or gap_ms <= @settings.memory_ms { @music_ms += gap_ms }
-  if not (@chords.last() is some(chord) and now_ms <= chord.time_ms + 40) {
+  is_first = not (@chords.last() is some(chord) and now_ms <= chord.time_ms + 40)
+  if is_first {
     @chords.push(Struck { time_ms: now_ms, strength: 0.0 })
     (@weight_left, @pull_left) = (F32(max(@step_to(@chords.size - 1) / 50.0, 1.0)), 1.0)
     if @leading is some(leader) { @before_chord = (leader, now_ms - gap_ms) }
@@ -107,13 +110,16 @@ pub fn Plain.hear(edit self, note: Note) {
   @loudest = max(@loudest * retained, note.strength)
   loudness = F32(note.strength / @loudest)
   weight = min(loudness * loudness * loudness, @weight_left)
+  last = @chords.size - 1
+  is_limited = @step_to(last) <= 275.0 and @chords[last].strength <= @chords[last - 1].strength
   var felt = Felt {
     gap_ms: F32(gap_ms),
+    is_first,
     late_ms: F32(now_ms - @felt_ms),
     retained: F32(retained),
     weight,
-    grip: if weight > @pull_left { @pull_left / weight } else { 1.0 },
-    reach_ms: F32(max(0.8 * @step_to(@chords.size - 1), 60.0)),
+    grip: if is_limited and weight > @pull_left { @pull_left / weight } else { 1.0 },
+    reach_ms: F32(max(0.8 * @step_to(last), 60.0)),
     preferred_ms: F32(@settings.preferred_period_ms),
   }
 
