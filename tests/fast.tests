@@ -138,6 +138,30 @@ test "so is a slower beat, if the settings prefer it" {
   expect_kept(1200, each(5, 6, 8), 1, Settings { preferred_period_ms: 1000.0 })
 }
 
+// Plays 20 clicks, a run of chords that leaves out its first steps, and then 8 clicks. The two taps
+// around the run's entry may be off, since its first chords can't be told from rubato.
+fn is_kept_from(first_step: Size, period_ms: Int, division: Int, size: Size) -> Bool {
+  run = List.filled_by(12 * division, step => {
+    Note { time_ms: 20 * period_ms + step * period_ms / division }
+  })
+
+  notes = metronome(0, period_ms, 20)
+    + chords(run[first_step..], size)
+    + metronome(32 * period_ms, period_ms, 8)
+  report = listen(notes)
+  taps = report.taps.filter(tap => tap > 15 * period_ms - 20)
+  for at, tap in taps {
+    if 15 + at is not 20 | 21 and (tap - (15 + at) * period_ms).abs() > 20 { return false }
+  }
+
+  taps.size == 25 and report.changes.all(change => change.time_ms < 15 * period_ms)
+}
+
+test "a beat is kept through a run of chords that enters just after it, before it or halfway" {
+  (first_step, period_ms, division) = each((1, 500, 6), (5, 600, 6), (6, 730, 12))
+  expect is_kept_from(first_step, period_ms, division, each(2, 4, 6))
+}
+
 test "a run that doesn't fit the beat gets a pulse of its own" {
   (period_ms, step_ms) = each((500, 200), (600, 250), (830, 190), (860, 235))
   report = listen(metronome(0, period_ms, 20) + metronome(20 * period_ms, step_ms, 100))
