@@ -162,6 +162,20 @@ test "a beat is kept through a run of chords that enters just after it, before i
   expect is_kept_from(first_step, period_ms, division, each(2, 4, 6))
 }
 
+// The few that are lost enter about a quarter of a beat from it. See the open question in NOTES.md.
+test "so are 99 in 100 of all beats, wherever a run of chords enters" {
+  set_time_limit(120s)
+  var rng = random.new(0), kept = 0
+  for _ in 0..1000 {
+    period_ms = rng.between(345, 900)
+    division = rng.between(period_ms.ceil_div(250), period_ms / 60)
+    first_step = rng.between(1, division - 1)
+    kept += Int(is_kept_from(first_step, period_ms, division, rng.between(2, 6)))
+  }
+
+  expect kept >= 990
+}
+
 test "a run that doesn't fit the beat gets a pulse of its own" {
   (period_ms, step_ms) = each((500, 200), (600, 250), (830, 190), (860, 235))
   report = listen(metronome(0, period_ms, 20) + metronome(20 * period_ms, step_ms, 100))
