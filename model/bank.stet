@@ -28,6 +28,9 @@ const phase_tolerance: F32 = 0.15
 type Lanes = [F32; width]
 type Column = Int where 0 <= it < width
 
+type Stance { phase: Lanes = [0.0; width], rate: Lanes = [0.0; width], score: Lanes = [0.0; width] }
+type Turn = Int where 0 <= it < 2
+
 // The lanes after the last oscillator have a phase, a rate and a score of 0, and stay that way.
 type Row {
   phase: Lanes = [0.0; width],
@@ -36,6 +39,8 @@ type Row {
   score: Lanes = [0.0; width],
   // How much of the latest note's weight did.
   fit: Lanes = [0.0; width],
+  // How it stood just before each of the last two chords. The two places are used in turn.
+  stances: [Stance; 2] = [Stance {}; 2],
   // The rest never change. The gains say how far a pull moves the phase and the rate.
   phase_gain: Lanes = [0.0; width],
   rate_gain: Lanes = [0.0; width],
@@ -59,6 +64,8 @@ pub type Bank {
   reaches: List<Reach>,
   // The highest score in each column. At most notes, it shows that nobody has passed the leader.
   top_scores: Lanes = [0.0; width],
+  // Which of a row's stances is the older, and so the next to be replaced.
+  older: Turn = 0,
 }
   claim every row in @rows { row.is_under(@top_scores) }
 
@@ -136,11 +143,12 @@ pub simd fn Bank.hear(edit self, nudge: Nudge, preferred_ms: F32) {
   // A chord's first note, those struck with it and those that come later each have their own copy
   // of the loops, with only the work that they need.
   if nudge.late_ms is none {
-    @top_scores = sweep(edit @rows, Nudge { ..nudge, late_ms: none }, preferred_ms, true)
+    @top_scores = sweep(edit @rows, Nudge { ..nudge, late_ms: none }, preferred_ms, @older, true)
+    @older = 1 - @older
   } else if nudge.late_ms == 0.0 and nudge.gap_ms == 0.0 {
-    @top_scores = sweep(edit @rows, Nudge { ..nudge, late_ms: 0.0 }, preferred_ms, false)
+    @top_scores = sweep(edit @rows, Nudge { ..nudge, late_ms: 0.0 }, preferred_ms, @older, false)
   } else {
-    @top_scores = sweep(edit @rows, nudge, preferred_ms, true)
+    @top_scores = sweep(edit @rows, nudge, preferred_ms, @older, true)
   }
 }
 
@@ -149,13 +157,20 @@ pub simd fn Bank.hear(edit self, nudge: Nudge, preferred_ms: F32) {
 const stage_lag = 8
 
 // Returns the highest score in each column.
-inline fn sweep(edit rows: [Row], nudge: Nudge, preferred_ms: F32, time_passes: Bool) -> Lanes {
+inline fn sweep(
+  edit rows: [Row],
+  nudge: Nudge,
+  preferred_ms: F32,
+  turn: Turn,
+  time_passes: Bool,
+) -> Lanes {
   claim every row in rows { row.is_under(result) }
 
   Nudge { gap_ms, retained, weight, grip, reach_ms, late_ms } = nudge
   focus_per_ms = 1.0 / reach_ms
   for edit row in rows {
     row.meet_note(gap_ms, late_ms, weight, focus_per_ms, time_passes)
+    if late_ms is none { row.keep_stance(turn, retained) }
   }
 
   homing = lesser(gap_ms, 1000.0) * homing_per_ms
@@ -204,6 +219,12 @@ inline fn Row.meet_note(
   }
 }
 
+inline fn Row.keep_stance(edit self, turn: Turn, retained: F32) {
+  edit stance = @stances[turn]
+  (stance.phase, stance.rate) = (@phase, @rate)
+  for k in 0..width { stance.score[k] = @score[k] * retained }
+}
+
 inline fn Row.pull(edit self, late_ms: F32?, grip: F32, homing: F32, time_passes: Bool) {
   for k in 0..width {
     (phase, rate) = (@phase[k], @rate[k])
@@ -248,6 +269,26 @@ inline fn Row.add_evidence(
 // resonance curve, 1 / (1 + choosiness * (speed + 1 / speed - 2)), which peaks at a speed of 1.
 inline fn appeal(speed: F32) -> F32 {
   speed.sqrt() / (speed + choosiness * (speed - 1.0) * (speed - 1.0))
+}
+
+// An oscillator can take a run's chord for its beat if the steps are under a quarter of that beat.
+// This leaves some room for unevenness.
+const longest_misleading_step: F32 = 0.27
+
+// Takes back what the last two chords added to the scores, and their pulls on any oscillator that
+// their step could have misled. The first of them began `since_ms` before the latest note.
+pub simd fn Bank.take_back(edit self, step_ms: F32, since_ms: F32) {
+  simd512.enable()
+  for edit row in @rows {
+    Stance { phase, rate, score } = row.stances[@older]
+    for k in 0..width {
+      row.score[k] = lesser(score[k], row.score[k])
+      if step_ms * rate[k] < longest_misleading_step {
+        row.phase[k] = wrapped(phase[k] + since_ms * rate[k])
+        row.rate[k] = rate[k]
+      }
+    }
+  }
 }
 
 pub type Phase = F32 where -0.5 <= it <= 0.5

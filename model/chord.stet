@@ -36,13 +36,24 @@ pub type Chord {
   // The even steps that led up to it. Every chord but the first has at least one.
   run_ms: F64 = 0.0,
   run_steps: Size = 0,
+  // A fresh start is a chord of several notes that isn't known to be in a run. If a run that
+  // came out of another were new too, some rhythms would have every chord taken back.
+  has_several: Bool = false,
+  is_after_fresh_start: Bool = false,
+  is_third_from_fresh_start: Bool = false,
   // How much more its notes may weigh, and how much of that may pull in a run.
   weight_left: F32 = 0.0,
   pull_left: F32 = 0.0,
 }
 
-// A chord that only carries on an even run: when it began, and the run's mean step.
-pub data Run { chord_ms: Int, step_ms: F64 }
+// A chord that only carries on an even run.
+pub data Run {
+  // When the chord began, and the run's mean step.
+  chord_ms: Int,
+  step_ms: F64,
+  // It's the third of a run that had a fresh start, so the first two were heard as other music.
+  is_new: Bool,
+}
 
 // Whether a beat is two or more whole steps, to within a quarter of one.
 pub fn Run.fits(self, period_ms: F64) -> Bool {
@@ -57,6 +68,7 @@ pub fn Chord.add(edit self, time_ms: Int, strength: F64) -> Bool {
   if @start_ms is some(start_ms) and time_ms - start_ms <= longest_chord_ms {
     if strength > grace_ratio * @strength { @struck_ms = time_ms }
     @strength += strength
+    @has_several = true
     return false
   }
 
@@ -72,6 +84,8 @@ pub fn Chord.add(edit self, time_ms: Int, strength: F64) -> Bool {
     previous_strength: @strength,
     run_ms: if is_even { @run_ms + step_ms } else { step_ms },
     run_steps: if is_even { @run_steps + 1 } else { 1 },
+    is_after_fresh_start: @has_several and @run_steps < 2,
+    is_third_from_fresh_start: @is_after_fresh_start and @run_steps < 2,
     weight_left: F32(max(step_ms / ms_per_weight, 1.0)),
     pull_left: 1.0,
   }
@@ -105,5 +119,9 @@ pub fn Chord.reach_ms(self) -> F32 { F32(max(reach_per_step * @step_ms, least_re
 // Returns none unless this chord follows two equal ones in step, and is so far no louder than they.
 pub fn Chord.run(self) -> Run? {
   if @run_steps < 2 or @is_accented() { return none }
-  Run { chord_ms: try @start_ms, step_ms: @run_ms / F64(@run_steps) }
+  Run {
+    chord_ms: try @start_ms,
+    step_ms: @run_ms / F64(@run_steps),
+    is_new: @is_third_from_fresh_start,
+  }
 }

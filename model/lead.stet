@@ -161,6 +161,11 @@ pub fn Lead.follow(edit self, onset: Onset, edit changes: List<Change>) -> Group
     @anchor = Anchor { leader: before, time_ms: onset.previous_ms }
   }
 
+  // If a run enters off the beat, its first two chords are taken for rubato, and could lose it.
+  if onset.starts_chord and onset.run is some(run) and run.is_new {
+    @bank.take_back(F32(run.step_ms), F32(2.0 * run.step_ms) - onset.nudge.gap_ms)
+  }
+
   (nudge, preferred_ms) = @as_heard(onset)
   @bank.hear(nudge, preferred_ms)
   leader = try @choose_leader(onset.time_ms, onset.is_in_warm_up, edit changes)

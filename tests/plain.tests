@@ -15,8 +15,8 @@ data Single {
 
 data Merged { members: List<Size>, strongest: Size, score: F32, phase: F32, rate: F32 }
 
-// When a chord began, and the sum of its strengths.
-data Struck { time_ms: Int, strength: F64 }
+// When a chord began, how many notes it has, and the sum of their strengths.
+data Struck { time_ms: Int, size: Size = 0, strength: F64 = 0.0 }
 
 pub type Plain {
   pub readonly changes: List<Change> = [],
@@ -28,6 +28,8 @@ pub type Plain {
   loudest: F64 = 0.0,
   leading: Merged? = none,
   chords: List<Struck> = [],
+  // The oscillators as each of the last two chords found them.
+  found: List<List<Single>> = [],
   // When the latest chord is felt to have sounded.
   felt_ms: Int = 0,
   // How much of the latest chord's weight and pull are left.
@@ -97,7 +99,7 @@ pub fn Plain.hear(edit self, note: Note) {
   if could_be_beat or gap_ms <= @settings.memory_ms { @music_ms += gap_ms }
   is_first = not (@chords.last() is some(chord) and now_ms <= chord.time_ms + 40)
   if is_first {
-    @chords.push(Struck { time_ms: now_ms, strength: 0.0 })
+    @chords.push(Struck { time_ms: now_ms })
     (@weight_left, @pull_left) = (F32(max(@step_to(@chords.size - 1) / 50.0, 1.0)), 1.0)
     if @leading is some(leader) { @before_chord = (leader, now_ms - gap_ms) }
   }
@@ -105,6 +107,7 @@ pub fn Plain.hear(edit self, note: Note) {
   @now_ms = now_ms
   if note.strength > 1.25 * @chords[@chords.size - 1].strength { @felt_ms = now_ms }
   @chords[@chords.size - 1].strength += note.strength
+  @chords[@chords.size - 1].size += 1
 
   retained = (-F64(gap_ms) / F64(@settings.memory_ms)).exp2()
   @loudest = max(@loudest * retained, note.strength)
@@ -124,6 +127,11 @@ pub fn Plain.hear(edit self, note: Note) {
   }
 
   (@weight_left, @pull_left) = (@weight_left - weight, max(@pull_left - weight, 0.0))
+  if is_first {
+    @take_back(now_ms - gap_ms)
+    @remember(felt)
+  }
+
   @keep_beat(edit felt)
   for edit single in @singles { single.hear(felt) }
 
@@ -145,6 +153,35 @@ fn Plain.is_in_run(self, at: Int) -> Bool {
   @chords[at - 2].strength == @chords[at - 1].strength
     and step_ms <= min(275.0, 1.25 * earlier_ms)
     and earlier_ms <= 1.25 * step_ms
+}
+
+fn Plain.remember(edit self, felt: Felt) {
+  @found.push(@singles.map(single => {
+    Single {
+      ..single,
+      phase: wrapped(single.phase + felt.gap_ms * single.rate),
+      score: single.score * felt.retained,
+    }
+  }))
+
+  if @found.size > 2 { _ = @found.remove(0) }
+}
+
+// At the third chord of a run of chords that doesn't come out of another run, the first two are
+// undone. This leaves the oscillators at the time of the note before.
+fn Plain.take_back(edit self, previous_ms: Int) {
+  last = @chords.size - 1
+  if not @is_in_run(last) or @is_in_run(last - 1) or @is_in_run(last - 2) { return }
+  (first, third) = (@chords[last - 2], @chords[last])
+  if first.size == 1 or third.strength > first.strength { return }
+  step_ms = F32(third.time_ms - first.time_ms) / 2.0
+  for lane, was in @found[0] {
+    edit single = @singles[lane]
+    single.score = min(single.score, was.score)
+    if step_ms * was.rate >= 0.27 { continue }
+    single.phase = wrapped(was.phase + F32(previous_ms - first.time_ms) * was.rate)
+    single.rate = was.rate
+  }
 }
 
 // In an even run that fits the leader, only its beats are heard, and its tempo is preferred.
