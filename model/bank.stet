@@ -28,9 +28,6 @@ const phase_tolerance: F32 = 0.15
 type Lanes = [F32; width]
 type Column = Int where 0 <= it < width
 
-type Stance { phase: Lanes = [0.0; width], rate: Lanes = [0.0; width], score: Lanes = [0.0; width] }
-type Turn = Int where 0 <= it < 2
-
 // The lanes after the last oscillator have a phase, a rate and a score of 0, and stay that way.
 type Row {
   phase: Lanes = [0.0; width],
@@ -39,8 +36,6 @@ type Row {
   score: Lanes = [0.0; width],
   // How much of the latest note's weight did.
   fit: Lanes = [0.0; width],
-  // How it stood just before each of the last two chords. The two places are used in turn.
-  stances: [Stance; 2] = [Stance {}; 2],
   // The rest never change. The gains say how far a pull moves the phase and the rate.
   phase_gain: Lanes = [0.0; width],
   rate_gain: Lanes = [0.0; width],
@@ -49,6 +44,9 @@ type Row {
   least_rate: Lanes = [0.0; width],
   most_rate: Lanes = [0.0; width],
 }
+
+// A row as a chord found it.
+type Stance { phase: Lanes = [0.0; width], rate: Lanes = [0.0; width], score: Lanes = [0.0; width] }
 
 const rows_per_reach = 32
 
@@ -64,8 +62,9 @@ pub type Bank {
   reaches: List<Reach>,
   // The highest score in each column. At most notes, it shows that nobody has passed the leader.
   top_scores: Lanes = [0.0; width],
-  // Which of a row's stances is the older, and so the next to be replaced.
-  older: Turn = 0,
+  // The rows as the latest chord found them, and as the one before it did.
+  latest: List<Stance>,
+  earlier: List<Stance>,
 }
   claim every row in @rows { row.is_under(@top_scores) }
 
@@ -122,7 +121,8 @@ pub fn Bank.new(oscillators: [Oscillator]) -> Bank {
     reach.most_rate[at % rows_per_reach] = most
   }
 
-  Bank { rows, reaches }
+  stances = List.filled(rows.size, Stance {})
+  Bank { rows, reaches, latest: stances, earlier: stances }
 }
 
 inline fn wrapped(phase: F32) -> F32 { phase - phase.round_half_even() }
@@ -143,12 +143,14 @@ pub simd fn Bank.hear(edit self, nudge: Nudge, preferred_ms: F32) {
   // A chord's first note, those struck with it and those that come later each have their own copy
   // of the loops, with only the work that they need.
   if nudge.late_ms is none {
-    @top_scores = sweep(edit @rows, Nudge { ..nudge, late_ms: none }, preferred_ms, @older, true)
-    @older = 1 - @older
+    swap(edit @latest, edit @earlier)
+    @top_scores =
+      sweep(edit @rows, edit @latest, Nudge { ..nudge, late_ms: none }, preferred_ms, true)
   } else if nudge.late_ms == 0.0 and nudge.gap_ms == 0.0 {
-    @top_scores = sweep(edit @rows, Nudge { ..nudge, late_ms: 0.0 }, preferred_ms, @older, false)
+    @top_scores =
+      sweep(edit @rows, edit @latest, Nudge { ..nudge, late_ms: 0.0 }, preferred_ms, false)
   } else {
-    @top_scores = sweep(edit @rows, nudge, preferred_ms, @older, true)
+    @top_scores = sweep(edit @rows, edit @latest, nudge, preferred_ms, true)
   }
 }
 
@@ -156,12 +158,12 @@ pub simd fn Bank.hear(edit self, nudge: Nudge, preferred_ms: F32) {
 // stages, and the last two run this many rows apart, which gives the processor more to do at once.
 const stage_lag = 8
 
-// Returns the highest score in each column.
+// Returns the highest score in each column. At a chord's first note, it also fills in the stances.
 inline fn sweep(
   edit rows: [Row],
+  edit stances: [Stance],
   nudge: Nudge,
   preferred_ms: F32,
-  turn: Turn,
   time_passes: Bool,
 ) -> Lanes {
   claim every row in rows { row.is_under(result) }
@@ -170,17 +172,21 @@ inline fn sweep(
   focus_per_ms = 1.0 / reach_ms
   for edit row in rows {
     row.meet_note(gap_ms, late_ms, weight, focus_per_ms, time_passes)
-    if late_ms is none { row.keep_stance(turn, retained) }
   }
 
   homing = lesser(gap_ms, 1000.0) * homing_per_ms
   lag = min(stage_lag, rows.size)
   var top_scores: Lanes = [0.0; width]
-  for at in 0..lag { rows[at].pull(late_ms, grip, homing, time_passes) }
+  for at in 0..lag {
+    if late_ms is none { rows[at].copy_to(edit stances[at], retained) }
+    rows[at].pull(late_ms, grip, homing, time_passes)
+  }
+
   for at in lag..rows.size {
     invariant every done in 0..at - lag { rows[done].is_under(top_scores) }
 
     rows[at - lag].add_evidence(retained, preferred_ms, time_passes, edit top_scores)
+    if late_ms is none { rows[at].copy_to(edit stances[at], retained) }
     rows[at].pull(late_ms, grip, homing, time_passes)
   }
 
@@ -195,8 +201,8 @@ inline fn sweep(
 
 // How far past an oscillator's beat a note's chord was struck. If a roll's notes were each felt at
 // their own time, they would drag a steady beat late.
-inline fn miss(phase: F32, rate: F32, late_ms: F32?) -> F32 {
-  if late_ms is some(ms) and ms > 0.0 { phase - ms * rate } else { phase }
+inline fn miss(phase: F32, rate: F32, late_ms: F32?, time_passes: Bool) -> F32 {
+  if time_passes and late_ms is some(ms) { phase - ms * rate } else { phase }
 }
 
 inline fn Row.meet_note(
@@ -212,23 +218,26 @@ inline fn Row.meet_note(
     phase = if time_passes { wrapped(@phase[k] + gap_ms * @rate[k]) } else { @phase[k] }
 
     // The distance is 1 where the note is no longer felt. The starting tempo saves a division.
-    distance = miss(phase, @rate[k], late_ms) * greater(@home_period[k] * focus_per_ms, least_focus)
+    distance = miss(phase, @rate[k], late_ms, time_passes)
+      * greater(@home_period[k] * focus_per_ms, least_focus)
     nearness = greater(1.0 - distance * distance, 0.0)
     @fit[k] = weight * nearness * nearness
     if time_passes { @phase[k] = phase }
   }
 }
 
-inline fn Row.keep_stance(edit self, turn: Turn, retained: F32) {
-  edit stance = @stances[turn]
-  (stance.phase, stance.rate) = (@phase, @rate)
-  for k in 0..width { stance.score[k] = @score[k] * retained }
+inline fn Row.copy_to(self, edit stance: Stance, retained: F32) {
+  for k in 0..width {
+    stance.phase[k] = @phase[k]
+    stance.rate[k] = @rate[k]
+    stance.score[k] = @score[k] * retained
+  }
 }
 
 inline fn Row.pull(edit self, late_ms: F32?, grip: F32, homing: F32, time_passes: Bool) {
   for k in 0..width {
     (phase, rate) = (@phase[k], @rate[k])
-    pull = @fit[k] * (miss(phase, rate, late_ms) * grip)
+    pull = @fit[k] * (miss(phase, rate, late_ms, time_passes) * grip)
 
     var bent = rate * (1.0 - @rate_gain[k] * pull)
     if time_passes { bent += (@home_rate[k] - rate) * homing }
@@ -279,8 +288,8 @@ const longest_misleading_step: F32 = 0.27
 // their step could have misled. The first of them began `since_ms` before the latest note.
 pub simd fn Bank.take_back(edit self, step_ms: F32, since_ms: F32) {
   simd512.enable()
-  for edit row in @rows {
-    Stance { phase, rate, score } = row.stances[@older]
+  for at, edit row in @rows {
+    Stance { phase, rate, score } = @earlier[at]
     for k in 0..width {
       row.score[k] = lesser(score[k], row.score[k])
       if step_ms * rate[k] < longest_misleading_step {
