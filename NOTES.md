@@ -1,7 +1,8 @@
 # Notes
 
 ## Open questions
-None.
+- May the answers for lone notes move, so that rule 7 holds for a run that enters off the beat? Lone notes have to keep exactly their answers, and about 1 in 6 such runs of them loses the beat, so today rule 7 gives way there. For runs of chords it's about 1 in 300, since their first two chords are taken back, and the same could be done for lone notes.
+- Is it enough that nearly all runs of chords that enter off the beat keep it? The first chord of one can't be told from rubato, so rules 7 and 8 clash, and it moves the leader. The next tap or two may be off, and a slow beat can be lost to large chords that enter about a quarter of a beat from it.
 
 ## Rules that must always hold
 1. No prediction peeks ahead: a tap depends only on notes that sounded before it.

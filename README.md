@@ -46,13 +46,20 @@ For a demo in which the model changes its mind, run `stet build demo/main.stet -
 A note is refused with `BadNote` if it's earlier than the last one that sounded, more than 2^53 ms from 0, or of a strength that's negative or not finite. Taps that aren't strictly increasing are refused with `TapOutOfOrder`.
 
 ## The model
-A note within a quarter of a beat of an oscillator's own pulls its phase and its tempo toward the note. The pull is stronger for a louder note and a more willing oscillator. The note also adds to that oscillator's score, by how near it fell and how appealing the tempo is. Oscillators within 5% in tempo and 15% of a beat in phase merge into a pulse, which has the score of its best member. The leading pulse follows its own best member from note to note, until an oscillator outside it has outscored it at every note for `hold_ms`.
+A note within a quarter of a beat of an oscillator's own pulls its phase and its tempo toward the note. The pull is stronger for a louder note and a more willing oscillator. Every note of a chord pulls, toward the time at which the chord was struck, so chords are followed through deeper rubato than lone notes. The note also adds to that oscillator's score, by how near it fell and how appealing the tempo is. Oscillators within 5% in tempo and 15% of a beat in phase merge into a pulse, which has the score of its best member. The leading pulse follows its own best member from note to note, until an oscillator outside it has outscored it at every note for `hold_ms`.
 
 Following is limited. A chord is a note and all that sound up to and including 40 ms after it, and one chord moves the leader's period by at most 10%, and its beat by at most 15% of that period. Only a recorded change moves it further. Following by such steps isn't a change of mind, however far it goes in the end, and nor is merging with a rival that the leader has come to agree with.
 
-Among fast notes, an oscillator only feels those that are nearest to its beat, and a chord pulls no more than one loud note. So with the usual settings, equal notes or chords of up to six, at any even spacing from 60 to 250 ms, get a leader of 300 to 900 ms and are tapped to the end. Such a run can't settle which beat is meant, so if it fits the leader, only the notes on the leader's beats count, and the beat is kept. That takes exactly equal strengths, since any difference is heard as an accent.
+Among fast notes, an oscillator only feels those that are nearest to its beat, and a chord with no accent pulls no more than one loud note. So with the usual settings, equal notes or chords of up to six, at any even spacing from 60 to 250 ms, get a leader of 300 to 900 ms and are tapped to the end. Such a run can't settle which beat is meant, so if it fits the leader, only the notes on the leader's beats count, and the beat is kept. That takes a beat of 345 to 900 ms and exactly equal strengths, since any difference is heard as an accent. A run that enters off the beat is first heard as rubato, so it can put a tap or two off, and can lose the beat (NOTES.md).
 
-The constants were tuned on generated performances, and haven't been fitted to human taps. On those in tests/listening.tests with beats of 480 to 750 ms, the mean F-measure against the intended beat is 0.96 with accents, 0.88 without, 0.96 when speeding up and 0.92 with a 5% sway. Against the made-up listeners of bench/study.stet, it's 0.84 with the usual settings, and 0.83 over all 25. Deeper rubato tends to show up as changes of mind.
+The constants were tuned on generated performances, and haven't been fitted to human taps. On those in tests/listening.tests with beats of 480 to 750 ms, the mean F-measure against the intended beat is 0.96 with accents, 0.88 without, 0.96 when speeding up and 0.92 with a 5% sway. Against the made-up listeners of bench/study.stet, it's 0.85 with the usual settings, and 0.83 over all 25. Deeper rubato in lone notes tends to show up as changes of mind.
+
+These are the mean F-measures of 200 such performances with accents, rubato and four-note chords on the beat. The benchmark, in brackets, is this model before it had any limits on fast notes or on following.
+
+| Chords | 10% sway | 15% sway |
+|-|-|-|
+| Struck together | 0.88 (0.89) | 0.77 (0.80) |
+| Each note with its own time and strength | 0.91 (0.93) | 0.82 (0.85) |
 
 A beat that's far from `preferred_period_ms` is usually tapped at half or double time, and a fast one with no accents is often missed. So set the preference near the tempo that you expect. These are the mean F-measures, with accents and without:
 
@@ -64,7 +71,7 @@ A beat that's far from `preferred_period_ms` is usually tapped at half or double
 | 1,000 to 1,500 ms | 0.64, 0.64 | 0.92, 0.82 |
 
 ## Speed
-With 512 oscillators, `listen` takes 0.45 to 0.5 µs a note on one core with AVX-512, and 0.55 to 0.65 µs with AVX2. These figures are the best of nine runs on a busy, shared machine, and a quiet one may be twice as fast. To measure yours, build and run bench/main.stet.
+With 512 oscillators, `listen` takes about 0.5 to 0.6 µs a note on one core with AVX-512, and 0.6 to 0.7 µs with AVX2. These figures are from the best runs on a busy, shared machine, and a quiet one may be twice as fast. To measure yours, build and run bench/main.stet.
 
 bench/study.stet is a lab's study: 200 three-minute pieces, each scored against 30 listeners under 25 settings, and then heard five times a note at a time. It takes about 5 s with AVX-512, in under 1 MB of memory.
 
@@ -84,12 +91,13 @@ These hold for calls that return, so they don't rule out a panic. Most are state
 The proofs take the oscillators' scores, phases and tempos as the bank has them. They don't say that those are well worked out, that a pulse's score is that of its best member, that the leader follows them at all, or that there's ever a leader or a tap.
 
 ## What's only tested
-- Every answer is exactly that of a plain version in tests/plain.tests, which runs one oscillator at a time. That covers the bank's arithmetic, how chords and runs are weighed, a pulse's members, score and averages, the rivals, which of several waiting rivals wins, the warm-up, and where a report's taps end and its continuation begins.
+- Every answer is exactly that of a plain version in tests/plain.tests, which runs one oscillator at a time. That covers the bank's arithmetic, how chords and runs are weighed and taken back, a pulse's members, score and averages, the rivals, which of several waiting rivals wins, the warm-up, and where a report's taps end and its continuation begins.
 - The first pulse comes after `warm_up_ms` of music, at any beat in the bank and however rests break it up.
 - Fast notes or chords don't stall the tapping. That's tried at every spacing from 60 to 250 ms with every size of chord up to six, and on drawn rolls and clusters with any settings, where three beats never pass without a tap.
-- A beat of 345 to 900 ms is kept through an even run that fits it. Accents, or a run that doesn't fit, still move it.
+- A beat of 345 to 900 ms is kept through an even run that fits it and starts on the beat, whether its chords are struck or rolled. Of 1,000 drawn runs of chords that enter off the beat, at least 990 keep it. Accents, or a run that doesn't fit, still move it.
 - The model finds the beat, as well as the figures above say. It follows gradual changes of tempo, and neither drops nor doubles a tap when a note moves the beat by less than a quarter.
-- One note pulls an oscillator by less than 6.5% of a beat and 12% in tempo. With no change recorded, the leader is then within 15% of a beat and 5% in tempo of the oscillator that was its best, or has moved as far as it may. A change's old pulse keeps the limit on following too.
+- Chords with rubato are followed to within 0.06 of the benchmark, and steady ones are heard at their own tempo. Music with no two notes within 40 ms gets a fixed set of answers on 200 drawn pieces.
+- One note pulls an oscillator by less than 6.5% of a beat and 12% in tempo, apart from taking back a run's first chords. With no change recorded, the leader is then within 15% of a beat and 5% in tempo of the oscillator that was its best, or has moved as far as it may. A change's old pulse keeps the limit on following too.
 - Of two taps that could only have the same partner, the nearer one gets it.
 - A refusal of taps says whose they are, and which one is out of order.
 - Extreme times, strengths and settings don't cause a panic, apart from a `coast_beats` too large for memory. Overflow, indexes and the ranges of settings and of a pulse's phase and tempo are checked at run time.

@@ -159,5 +159,5 @@ test "the study's listeners are matched as well as README.md says" {
     total += listen(notes, listeners).listeners.sum(each => each.f_measure) / F64(listeners.size)
   }
 
-  expect total / 200.0 >= 0.835
+  expect total / 200.0 >= 0.845
 }
