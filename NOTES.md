@@ -1,8 +1,7 @@
 # Notes
 
 ## Open questions
-- May the answers for lone notes move, so that rule 7 holds for a run that enters off the beat? Lone notes have to keep exactly their answers, and about 1 in 6 such runs of them loses the beat, so today rule 7 gives way there. For runs of chords it's about 1 in 300, since their first two chords are taken back, and the same could be done for lone notes.
-- Is it enough that nearly all runs of chords that enter off the beat keep it? The first chord of one can't be told from rubato, so rules 7 and 8 clash, and it moves the leader. The next tap or two may be off, and a slow beat can be lost to large chords that enter about a quarter of a beat from it.
+None.
 
 ## Rules that must always hold
 1. No prediction peeks ahead: a tap depends only on notes that sounded before it.
@@ -11,9 +10,12 @@
 4. The leading pulse changes only after a rival has stayed ahead of it for the chosen time.
 5. With no change recorded, no chord moves the leader past the limit on following, with any settings. After each of its notes, the period is within 10% of the one before the chord, and the beat is within 15% of that period of one of the earlier leader's beats. Rounding may add 2 ms. If a leader is picked or changed during a chord, the rest of the chord is measured from it.
 6. Fast notes or chords never stall the tapping. With the usual settings, equal notes or chords of up to six, at any even spacing from 60 to 250 ms, get a leader of 300 to 900 ms, and from the end of the warm-up 2 s never pass without a tap.
-7. A beat of 345 to 900 ms that was already found is kept through an even run that fits it, if the run's strengths are exactly equal.
+7. A beat of 345 to 900 ms that was already found is kept through an even run that fits it, if the run starts on the beat and its strengths are exactly equal. It's also kept through 99 in 100 such runs of chords that don't start on it. Nothing is promised for a run of lone notes that doesn't.
 8. Chords played with rubato are followed. On README.md's made-up performances with accents, beats of 480 to 750 ms and four-note chords on the beat, the mean F-measure is at most 0.06 below README.md's benchmark, with a sway of 10% and of 15%.
 9. Bad input is refused with a reason, and leaves the model as it was.
+10. Once the fifth tap of a listener's change is made, no later tap moves, alters or removes that change.
+11. What foresaw a listener's change depends on no note at or after its time.
+12. No change, the model's or a listener's, is in two pairs, and no other pairing has more pairs.
 
 ## Other rules
 - Who is ahead is judged only when a note sounds, so the lead changes only at a note. A tie isn't ahead.
@@ -40,3 +42,10 @@
 - If two taps could have the same partner and no other, the nearer one gets it.
 - If no taps match, precision, recall and F-measure are 0, even if both lists are empty.
 - An oscillator's starting period is from 10 ms to 1,000 s, and it can bend to between 2/3 and 3/2 of that.
+- Five taps in a row have a period, which is a quarter of their span. They're steady if each of the middle three is within 15% of that period of where even spacing would put it. This limit and those below include their edges.
+- An earlier five explain a later five if the longer period is at most 1.2 times the shorter, and the later five's first tap is a whole number of earlier periods from the earlier five's last tap, give or take 30% of one. After more than four of those periods, only the periods are compared.
+- A listener's change is a steady five that the latest earlier steady five don't explain, if the five that start one tap earlier aren't steady. The first steady five are never one.
+- A pulse foresees a listener's change if its period agrees with the new one, and the change's time is within 20% of the pulse's period of one of its beats. Two periods agree if the longer is at most 1.1 times the shorter.
+- The pulses are taken as they stood after the last note that sounded before the change. The leader is tried first, and then the chosen number of rivals in order. With no leader, nobody foresaw it.
+- The model's changes count for a listener from that listener's first tap to their last, and several at one time count as the last of them. They're paired with the listener's as taps are, with the window as the tolerance.
+- With 30 listeners, scoring their changes takes at most three times as long as scoring their taps with `listen`.

@@ -50,7 +50,7 @@ A note within a quarter of a beat of an oscillator's own pulls its phase and its
 
 Following is limited. A chord is a note and all that sound up to and including 40 ms after it, and one chord moves the leader's period by at most 10%, and its beat by at most 15% of that period. Only a recorded change moves it further. Following by such steps isn't a change of mind, however far it goes in the end, and nor is merging with a rival that the leader has come to agree with.
 
-Among fast notes, an oscillator only feels those that are nearest to its beat, and a chord with no accent pulls no more than one loud note. So with the usual settings, equal notes or chords of up to six, at any even spacing from 60 to 250 ms, get a leader of 300 to 900 ms and are tapped to the end. Such a run can't settle which beat is meant, so if it fits the leader, only the notes on the leader's beats count, and the beat is kept. That takes a beat of 345 to 900 ms and exactly equal strengths, since any difference is heard as an accent. A run that enters off the beat is first heard as rubato, so it can put a tap or two off, and can lose the beat (NOTES.md).
+Among fast notes, an oscillator only feels those that are nearest to its beat, and a chord with no accent pulls no more than one loud note. So with the usual settings, equal notes or chords of up to six, at any even spacing from 60 to 250 ms, get a leader of 300 to 900 ms and are tapped to the end. Such a run can't settle which beat is meant, so if it fits the leader, only the notes on the leader's beats count, and the beat is kept. That takes a beat of 345 to 900 ms and exactly equal strengths, since any difference is heard as an accent. A run that enters off the beat is first heard as rubato, so it can put a tap or two off. The beat is kept through 99 in 100 such runs of chords, but is lost in about 1 in 6 of lone notes.
 
 The constants were tuned on generated performances, and haven't been fitted to human taps. On those in tests/listening.tests with beats of 480 to 750 ms, the mean F-measure against the intended beat is 0.96 with accents, 0.88 without, 0.96 when speeding up and 0.92 with a 5% sway. Against the made-up listeners of bench/study.stet, it's 0.85 with the usual settings, and 0.83 over all 25. Deeper rubato in lone notes tends to show up as changes of mind.
 

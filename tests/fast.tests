@@ -162,7 +162,7 @@ test "a beat is kept through a run of chords that enters just after it, before i
   expect is_kept_from(first_step, period_ms, division, each(2, 4, 6))
 }
 
-// The few that are lost enter about a quarter of a beat from it. See the open question in NOTES.md.
+// The few that are lost enter about a quarter of a beat from it. See rule 7 in NOTES.md.
 test "so are 99 in 100 of all beats, wherever a run of chords enters" {
   set_time_limit(120s)
   var rng = random.new(0), kept = 0
