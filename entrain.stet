@@ -9,6 +9,7 @@ import ./model/bank { Nudge }
 import ./model/chord { Chord }
 import ./model/lead { Lead, Onset, is_round, pulse_of }
 import ./model/matching { are_best, are_matchings, is_rising }
+import ./model/minds
 import ./model/oscillator
 import ./model/taps {
   Taps, cut_is_unseen, first_after, full_plan, is_cut_after, same_until, whole_ms,
@@ -19,6 +20,7 @@ pub type Rival = lead.Rival
 pub type Change = lead.Change
 pub type Agreement = matching.Agreement
 pub type Pair = matching.Pair
+pub type ListenerChange = minds.ListenerChange
 pub type Oscillator = oscillator.Oscillator
 pub type Period = oscillator.Period
 pub type Fraction = oscillator.Fraction
@@ -339,4 +341,10 @@ pub fn listen(
     continuation: all_taps[during..],
     listeners: compare(all_taps[..during], listeners, tolerance_ms),
   }
+}
+
+// Lists the changes of mind in one listener's taps, in order. A refusal calls them listener 0.
+pub fn find_changes(taps: [Int]) -> List<ListenerChange> fails TapOutOfOrder {
+  check_order(taps, :listener(0))
+  minds.changes_in(taps)
 }

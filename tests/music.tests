@@ -7,6 +7,11 @@ pub fn metronome(from_ms: Int, period_ms: Int, count: Size) -> List<Note> {
   List.filled_by(count, beat => Note { time_ms: from_ms + beat * period_ms })
 }
 
+// Taps from one time to another, including both.
+pub fn tapping(from_ms: Int, to_ms: Int, period_ms: Int) -> List<Int> {
+  List.filled_by((to_ms - from_ms) / period_ms + 1, beat => from_ms + beat * period_ms)
+}
+
 // Plays each note as a chord, whose notes are this far apart.
 pub fn chords(notes: [Note], size: Size, roll_ms: Int = 0) -> List<Note> {
   notes.flat_map(note => {
@@ -99,5 +104,21 @@ pub fn any_notes(edit rng: random.Rng, count: Size) -> List<Note> {
     is_odd = rng.chance(0.05)
     strength = if is_odd { one_of(edit rng, [0.0, 1e-14, 1e-4, 50.0]) } else { 0.5 + rng.float() }
     Note { time_ms, strength }
+  })
+}
+
+// A listener who often changes tempo, pauses or stumbles. On a coarse grid, taps often fall on the
+// very edge of a limit.
+pub fn fickle_taps(edit rng: random.Rng, from_ms: Int, count: Size, grid_ms: Int) -> List<Int> {
+  var time_ms = from_ms, steps = 20
+  unevenness = one_of(edit rng, [0, 0, 1, 4])
+  List.filled_by(count, _ => {
+    if rng.chance(0.12) {
+      steps = one_of(edit rng, [10, 20, 20, 24, rng.between(1, 36)])
+    }
+
+    gap = if rng.chance(0.1) { rng.between(1, 5 * steps) } else { steps }
+    time_ms += (gap + rng.between(0, unevenness)) * grid_ms
+    time_ms
   })
 }

@@ -1,0 +1,68 @@
+// Finds where a listener changed their mind, from their taps alone.
+//
+// A tap can be any Int, and each limit includes its edge. So the sums are exact, in i128s, and are
+// made with a five's span, which is four periods.
+
+// The listener settled into a new tempo, or into a new place in the beat.
+pub data ListenerChange {
+  // The first of five steady taps.
+  time_ms: Int,
+  // The last of them, at which the change is known.
+  fifth_tap_ms: Int,
+  old_period_ms: F64,
+  new_period_ms: F64,
+}
+
+// Five taps in a row.
+data Five { first_ms: Int, last_ms: Int }
+
+fn Five.span_ms(self) -> i128 { i128(@last_ms) - @first_ms }
+
+fn Five.period_ms(self) -> F64 { F64(@span_ms()) / 4.0 }
+
+// Each of the middle three is within 15% of a period of where even spacing would put it.
+fn is_steady(taps: [Int], first: Size) -> Bool {
+  span_ms = i128(taps[first + 4]) - taps[first]
+  for step in 1..4 {
+    miss = 4 * (i128(taps[first + step]) - taps[first]) - step * span_ms
+    if 20 * miss.abs() > 3 * span_ms { return false }
+  }
+
+  true
+}
+
+// The later five go on at about this tempo, and within 30% of a period of these beats. After more
+// than four periods, a listener can't be expected to have kept their place.
+fn Five.explains(self, later: Five) -> Bool {
+  (span_ms, later_span_ms) = (@span_ms(), later.span_ms())
+  if 5 * max(span_ms, later_span_ms) > 6 * min(span_ms, later_span_ms) { return false }
+  gap_ms = i128(later.first_ms) - @last_ms
+  if gap_ms > span_ms { return true }
+  past_beat = (4 * gap_ms).floor_mod(span_ms)
+  10 * min(past_beat, span_ms - past_beat) <= 3 * span_ms
+}
+
+// The taps have to be rising.
+pub fn changes_in(taps: [Int]) -> List<ListenerChange> {
+  var changes = List<ListenerChange>(), latest_steady: Five? = none, was_steady = false
+  for first in 0..taps.size - 4 {
+    if not is_steady(taps, first) {
+      was_steady = false
+      continue
+    }
+
+    five = Five { first_ms: taps[first], last_ms: taps[first + 4] }
+    if not was_steady and latest_steady is some(earlier) and not earlier.explains(five) {
+      changes.push(ListenerChange {
+        time_ms: five.first_ms,
+        fifth_tap_ms: five.last_ms,
+        old_period_ms: earlier.period_ms(),
+        new_period_ms: five.period_ms(),
+      })
+    }
+
+    (latest_steady, was_steady) = (five, true)
+  }
+
+  changes
+}
