@@ -11,6 +11,7 @@ import ./model/lead { Lead, Onset, is_round, pulse_of }
 import ./model/matching { are_best, are_matchings, is_rising }
 import ./model/minds
 import ./model/oscillator
+import ./model/scoring { Timeline }
 import ./model/taps {
   Taps, cut_is_unseen, first_after, full_plan, is_cut_after, same_until, whole_ms,
 }
@@ -21,6 +22,8 @@ pub type Change = lead.Change
 pub type Agreement = matching.Agreement
 pub type Pair = matching.Pair
 pub type ListenerChange = minds.ListenerChange
+pub type ChangePair = scoring.ChangePair
+pub type ChangeScore = scoring.ChangeScore
 pub type Oscillator = oscillator.Oscillator
 pub type Period = oscillator.Period
 pub type Fraction = oscillator.Fraction
@@ -347,4 +350,33 @@ pub fn listen(
 pub fn find_changes(taps: [Int]) -> List<ListenerChange> fails TapOutOfOrder {
   check_order(taps, :listener(0))
   minds.changes_in(taps)
+}
+
+const usual_window_ms = 5000
+
+// How the model's changes of mind in a piece compare with its listeners'.
+pub data ChangeReport {
+  // All of the model's, as `listen` gives them.
+  changes: List<Change>,
+  // There's one for each listener, in the order that they were given.
+  listeners: List<ChangeScore>,
+}
+
+// Plays a whole piece to the model, and scores it on each listener's changes of mind. Two changes
+// can be paired if they're at most the window apart.
+pub fn score_changes(
+  notes: [Note],
+  listeners: [List<Int>],
+  settings: Settings = Settings {},
+  window_ms: Span = usual_window_ms,
+) -> ChangeReport fails BadNote | TapOutOfOrder {
+  var tracker = Tracker.new(settings)
+  tracker.hear_all(notes)
+  for index, taps in listeners { check_order(taps, :listener(index)) }
+
+  timeline = Timeline.of(tracker.changes)
+  ChangeReport {
+    changes: tracker.changes,
+    listeners: listeners.map(taps => timeline.score(taps, minds.changes_in(taps), window_ms)),
+  }
 }

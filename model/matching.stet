@@ -171,7 +171,7 @@ pub fn agreements(predicted: [Int], listeners: [List<Int>], tolerance_ms: Int) -
   })
 }
 
-fn agreement(predicted: [Int], human: [Int], tolerance_ms: Int) -> Agreement {
+pub fn agreement(predicted: [Int], human: [Int], tolerance_ms: Int) -> Agreement {
   proved require is_rising(predicted), is_rising(human), tolerance_ms >= 0
 
   claim is_matching(result.pairs, predicted, human, tolerance_ms)

@@ -1,6 +1,7 @@
 // The rules on listeners' changes, written plainly and sharing no code with the package.
 
-import entrain { ListenerChange }
+import entrain { Change, ChangePair, ChangeReport, ChangeScore, ListenerChange, Note, Settings }
+import ./plain { Plain, plain_agreement }
 
 // Times here are in 400ths of a millisecond, so any whole percentage of a period is a whole number.
 const fine = 400
@@ -41,4 +42,48 @@ pub fn plain_changes(taps: [Int]) -> List<ListenerChange> {
       new_period_ms: F64(i128(taps[first + 4]) - taps[first]) / 4.0,
     }
   })
+}
+
+fn agree(a_ms: F64, b_ms: F64) -> Bool { max(a_ms, b_ms) / min(a_ms, b_ms) <= 1.1 }
+
+fn plain_score(model: [Change], taps: [Int], window_ms: Int) -> ChangeScore {
+  changes = plain_changes(taps)
+  var counted = Map<Int, F64>(), own = Map<Int, F64>()
+  for change in model {
+    if taps.any(tap => tap <= change.time_ms) and taps.any(tap => tap >= change.time_ms) {
+      counted[change.time_ms] = change.to.period_ms
+    }
+  }
+
+  for change in changes { own[change.time_ms] = change.new_period_ms }
+  pairs = plain_agreement(counted.keys(), own.keys(), window_ms).pairs.map(pair => {
+    ChangePair {
+      model_ms: pair.predicted_ms,
+      listener_ms: pair.human_ms,
+      periods_agree: agree(counted[pair.predicted_ms], own[pair.human_ms]),
+    }
+  })
+
+  (lag_ms, all) = (pairs.sum(pair => pair.listener_ms - pair.model_ms), counted.size + own.size)
+  ChangeScore {
+    changes,
+    model_change_count: counted.size,
+    pairs,
+    mean_lag_ms: if pairs.is_empty() { none } else { F64(lag_ms) / F64(pairs.size) },
+    f_measure: if all == 0 { none } else { F64(2 * pairs.size) / F64(all) },
+  }
+}
+
+pub fn plain_report(
+  notes: [Note],
+  listeners: [List<Int>],
+  settings: Settings,
+  window_ms: Int,
+) -> ChangeReport {
+  var plain = Plain.new(settings)
+  for note in notes { plain.hear(note) }
+  ChangeReport {
+    changes: plain.changes,
+    listeners: listeners.map(taps => plain_score(plain.changes, taps, window_ms)),
+  }
 }

@@ -1,0 +1,74 @@
+// Scores the model's changes of mind against a listener's.
+
+import ./lead { Change }
+import ./matching
+import ./minds { ListenerChange }
+
+// One of the model's changes and one of a listener's, and whether their new periods agree.
+pub data ChangePair { model_ms: Int, listener_ms: Int, periods_agree: Bool }
+
+pub data ChangeScore {
+  changes: List<ListenerChange>,
+  // How many of the model's changes came from the listener's first tap to their last.
+  model_change_count: Size,
+  pairs: List<ChangePair>,
+  // This is positive if the listener tends to change after the model, and none with no pairs.
+  mean_lag_ms: F64?,
+  // This is none if neither side has a change that counts.
+  f_measure: F64?,
+}
+
+// The longer is at most 1.1 times the shorter. A float can't hold 1.1 exactly.
+fn periods_agree(a_ms: F64, b_ms: F64) -> Bool { 10.0 * max(a_ms, b_ms) <= 11.0 * min(a_ms, b_ms) }
+
+// The times at which the lead changed, and the period that it had after each.
+pub type Timeline { times_ms: List<Int>, periods_ms: List<F64> }
+
+// Several changes at one time count as the last of them.
+pub fn Timeline.of(changes: [Change]) -> Timeline {
+  var times_ms = List<Int>(), periods_ms = List<F64>()
+  for at, change in changes {
+    if changes.get(at + 1) is some(next) and next.time_ms == change.time_ms { continue }
+    times_ms.push(change.time_ms)
+    periods_ms.push(change.to.period_ms)
+  }
+
+  Timeline { times_ms, periods_ms }
+}
+
+// Returns the times from a listener's first tap to their last.
+fn Timeline.during(self, taps: [Int]) -> [Int] {
+  if taps.is_empty() { return [] }
+  first = @times_ms.partition_point(time_ms => time_ms < taps[0])
+  end = @times_ms.partition_point(time_ms => time_ms <= taps[taps.size - 1])
+  @times_ms[first..end]
+}
+
+pub fn Timeline.score(
+  self,
+  taps: [Int],
+  take changes: List<ListenerChange>,
+  window_ms: Int,
+) -> ChangeScore {
+  model_times = @during(taps)
+  listener_times = changes.map(change => change.time_ms)
+  agreement = matching.agreement(model_times, listener_times, window_ms)
+  pairs = agreement.pairs.map(pair => {
+    model_at = @times_ms.partition_point(time_ms => time_ms < pair.predicted_ms)
+    listener_at = listener_times.partition_point(time_ms => time_ms < pair.human_ms)
+    ChangePair {
+      model_ms: pair.predicted_ms,
+      listener_ms: pair.human_ms,
+      periods_agree: periods_agree(@periods_ms[model_at], changes[listener_at].new_period_ms),
+    }
+  })
+
+  has_changes = model_times.size + changes.size > 0
+  ChangeScore {
+    changes,
+    model_change_count: model_times.size,
+    pairs,
+    mean_lag_ms: agreement.mean_asynchrony_ms,
+    f_measure: if has_changes { agreement.f_measure } else { none },
+  }
+}
