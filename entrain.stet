@@ -3,7 +3,7 @@
 
 pub module
 
-part model/batches, model/history
+part model/batches, model/history, model/playback
 
 import ./model/bank { Nudge }
 import ./model/chord { Chord }
@@ -11,7 +11,7 @@ import ./model/lead { Lead, Onset, is_round, pulse_of }
 import ./model/matching { are_best, are_matchings, is_rising }
 import ./model/minds
 import ./model/oscillator
-import ./model/scoring { Timeline }
+import ./model/scoring { Timeline, foresees }
 import ./model/taps {
   Taps, cut_is_unseen, first_after, full_plan, is_cut_after, same_until, whole_ms,
 }
@@ -22,6 +22,8 @@ pub type Change = lead.Change
 pub type Agreement = matching.Agreement
 pub type Pair = matching.Pair
 pub type ListenerChange = minds.ListenerChange
+pub type Foreseer = scoring.Foreseer
+pub type Foresight = scoring.Foresight
 pub type ChangePair = scoring.ChangePair
 pub type ChangeScore = scoring.ChangeScore
 pub type Oscillator = oscillator.Oscillator
@@ -362,21 +364,36 @@ pub data ChangeReport {
   listeners: List<ChangeScore>,
 }
 
-// Plays a whole piece to the model, and scores it on each listener's changes of mind. Two changes
-// can be paired if they're at most the window apart.
+// Plays a whole piece to the model, and scores it on each listener's changes of mind. The leader or
+// one of this many rivals can foresee a change, and two changes can be paired if they're at most
+// the window apart.
 pub fn score_changes(
   notes: [Note],
   listeners: [List<Int>],
   settings: Settings = Settings {},
+  rival_count: Size = usual_rival_count,
   window_ms: Span = usual_window_ms,
 ) -> ChangeReport fails BadNote | TapOutOfOrder {
-  var tracker = Tracker.new(settings)
-  tracker.hear_all(notes)
-  for index, taps in listeners { check_order(taps, :listener(index)) }
-
-  timeline = Timeline.of(tracker.changes)
-  ChangeReport {
-    changes: tracker.changes,
-    listeners: listeners.map(taps => timeline.score(taps, minds.changes_in(taps), window_ms)),
+  var playback = Playback.new(settings, rival_count)
+  for index, taps in listeners {
+    check_order(taps, :listener(index)) catch refusal {
+      // As in `listen`, a bad note is refused first.
+      playback.play_to(notes, notes.size)
+      fail refusal
+    }
   }
+
+  var foresights = listeners.map(taps => {
+    minds.changes_in(taps).map(change => Foresight { change, foreseen_by: :nobody })
+  })
+
+  playback.foresee(notes, edit foresights)
+  playback.play_to(notes, notes.size)
+
+  timeline = Timeline.of(playback.changes)
+  scores = List.filled_by(listeners.size, at => {
+    timeline.score(listeners[at], foresights[at], window_ms)
+  })
+
+  ChangeReport { changes: playback.changes, listeners: scores }
 }

@@ -1,14 +1,20 @@
 // Scores the model's changes of mind against a listener's.
 
-import ./lead { Change }
+import ./lead { Change, Pulse }
 import ./matching
 import ./minds { ListenerChange }
+
+// A rival is given by its place, which counts from 0, as in `Tracker.rivals`.
+pub type Foreseer = leader | rival(Size) | nobody
+
+// One of a listener's changes, and which of the model's pulses foresaw it.
+pub data Foresight { change: ListenerChange, foreseen_by: Foreseer }
 
 // One of the model's changes and one of a listener's, and whether their new periods agree.
 pub data ChangePair { model_ms: Int, listener_ms: Int, periods_agree: Bool }
 
 pub data ChangeScore {
-  changes: List<ListenerChange>,
+  changes: List<Foresight>,
   // How many of the model's changes came from the listener's first tap to their last.
   model_change_count: Size,
   pairs: List<ChangePair>,
@@ -20,6 +26,13 @@ pub data ChangeScore {
 
 // The longer is at most 1.1 times the shorter. A float can't hold 1.1 exactly.
 fn periods_agree(a_ms: F64, b_ms: F64) -> Bool { 10.0 * max(a_ms, b_ms) <= 11.0 * min(a_ms, b_ms) }
+
+// The pulse has about the new period, and the change is within 20% of a period of one of its beats.
+pub fn foresees(pulse: Pulse, change: ListenerChange) -> Bool {
+  if not periods_agree(pulse.period_ms, change.new_period_ms) { return false }
+  past_beat_ms = F64(i128(change.time_ms) - pulse.beat_ms).floor_mod(pulse.period_ms)
+  5.0 * min(past_beat_ms, pulse.period_ms - past_beat_ms) <= pulse.period_ms
+}
 
 // The times at which the lead changed, and the period that it had after each.
 pub type Timeline { times_ms: List<Int>, periods_ms: List<F64> }
@@ -47,11 +60,11 @@ fn Timeline.during(self, taps: [Int]) -> [Int] {
 pub fn Timeline.score(
   self,
   taps: [Int],
-  take changes: List<ListenerChange>,
+  take changes: List<Foresight>,
   window_ms: Int,
 ) -> ChangeScore {
   model_times = @during(taps)
-  listener_times = changes.map(change => change.time_ms)
+  listener_times = changes.map(each => each.change.time_ms)
   agreement = matching.agreement(model_times, listener_times, window_ms)
   pairs = agreement.pairs.map(pair => {
     model_at = @times_ms.partition_point(time_ms => time_ms < pair.predicted_ms)
@@ -59,7 +72,10 @@ pub fn Timeline.score(
     ChangePair {
       model_ms: pair.predicted_ms,
       listener_ms: pair.human_ms,
-      periods_agree: periods_agree(@periods_ms[model_at], changes[listener_at].new_period_ms),
+      periods_agree: periods_agree(
+        @periods_ms[model_at],
+        changes[listener_at].change.new_period_ms,
+      ),
     }
   })
 

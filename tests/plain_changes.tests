@@ -1,6 +1,9 @@
 // The rules on listeners' changes, written plainly and sharing no code with the package.
 
-import entrain { Change, ChangePair, ChangeReport, ChangeScore, ListenerChange, Note, Settings }
+import entrain {
+  Change, ChangePair, ChangeReport, ChangeScore, Foreseer, Foresight, ListenerChange, Note, Pulse,
+  Settings,
+}
 import ./plain { Plain, plain_agreement }
 
 // Times here are in 400ths of a millisecond, so any whole percentage of a period is a whole number.
@@ -46,7 +49,7 @@ pub fn plain_changes(taps: [Int]) -> List<ListenerChange> {
 
 fn agree(a_ms: F64, b_ms: F64) -> Bool { max(a_ms, b_ms) / min(a_ms, b_ms) <= 1.1 }
 
-fn plain_score(model: [Change], taps: [Int], window_ms: Int) -> ChangeScore {
+fn plain_score(model: [Change], standings: [Standing], taps: [Int], window_ms: Int) -> ChangeScore {
   changes = plain_changes(taps)
   var counted = Map<Int, F64>(), own = Map<Int, F64>()
   for change in model {
@@ -66,7 +69,7 @@ fn plain_score(model: [Change], taps: [Int], window_ms: Int) -> ChangeScore {
 
   (lag_ms, all) = (pairs.sum(pair => pair.listener_ms - pair.model_ms), counted.size + own.size)
   ChangeScore {
-    changes,
+    changes: changes.map(change => Foresight { change, foreseen_by: foreseer(standings, change) }),
     model_change_count: counted.size,
     pairs,
     mean_lag_ms: if pairs.is_empty() { none } else { F64(lag_ms) / F64(pairs.size) },
@@ -74,16 +77,37 @@ fn plain_score(model: [Change], taps: [Int], window_ms: Int) -> ChangeScore {
   }
 }
 
+fn foresees(pulse: Pulse, change: ListenerChange) -> Bool {
+  beats = F64(change.time_ms - pulse.beat_ms) / pulse.period_ms
+  agree(pulse.period_ms, change.new_period_ms) and (beats - beats.round()).abs() <= 0.2
+}
+
+// The pulses after a note: the leader, and then its rivals.
+data Standing { time_ms: Int, pulses: List<Pulse> }
+
+fn foreseer(standings: [Standing], change: ListenerChange) -> Foreseer {
+  before = standings.last_where(each => each.time_ms < change.time_ms) else return :nobody
+  place = before.pulses.find_where(pulse => foresees(pulse, change)) else return :nobody
+  if place == 0 { :leader } else { :rival(place - 1) }
+}
+
 pub fn plain_report(
   notes: [Note],
   listeners: [List<Int>],
   settings: Settings,
+  rival_count: Size,
   window_ms: Int,
 ) -> ChangeReport {
-  var plain = Plain.new(settings)
-  for note in notes { plain.hear(note) }
+  var plain = Plain.new(settings), standings = List<Standing>()
+  for note in notes.filter(each => each.strength > 0.0) {
+    plain.hear(note)
+    leader = plain.leader() else continue
+    pulses = [leader].list() + plain.rivals(rival_count).map(rival => rival.pulse)
+    standings.push(Standing { time_ms: note.time_ms, pulses })
+  }
+
   ChangeReport {
     changes: plain.changes,
-    listeners: listeners.map(taps => plain_score(plain.changes, taps, window_ms)),
+    listeners: listeners.map(taps => plain_score(plain.changes, standings, taps, window_ms)),
   }
 }

@@ -1,7 +1,8 @@
 // How the model is scored on listeners' changes of mind.
 
 import entrain {
-  BadNote, ChangePair, ChangeScore, Note, Settings, TapOutOfOrder, listen, score_changes,
+  BadNote, ChangePair, ChangeScore, Foreseer, Foresight, Note, Settings, TapOutOfOrder, listen,
+  score_changes,
 }
 import random
 import ./music { any_notes, any_settings, fickle_taps, metronome, one_of, tapping }
@@ -28,8 +29,8 @@ test "listeners who change before the model, with it and after it are each paire
   expect report.changes[0].to.period_ms.is_near(700.0, 5.0)
   expect report.listeners.map(each => each.mean_lag_ms else 1.0) == [-1400.0, 0.0, 700.0]
   for at, each in report.listeners {
-    expect each.changes.map(change => (change.time_ms, change.old_period_ms, change.new_period_ms))
-      == [(times[at], 500.0, 700.0)]
+    [Foresight { change, .. }] = each.changes else panic("there's one change")
+    expect (change.time_ms, change.old_period_ms, change.new_period_ms) == (times[at], 500.0, 700.0)
     expect each.pairs == [pair(times[at], true)] and each.f_measure == 1.0
   }
 }
@@ -88,8 +89,58 @@ test "bad notes and taps are refused as `listen` refuses them, notes first" {
   panic("it should have been refused")
 }
 
-test "any piece gets the plain version's scores" (seed: Int) {
-  var rng = random.new(seed)
+fn foreseers(taps: List<Int>, rival_count: Size = 3, notes: [Note] = slowing()) -> List<Foreseer> {
+  report = score_changes(notes, [taps], rival_count: rival_count)
+  report.listeners[0].changes.map(each => each.foreseen_by)
+}
+
+test "a change is foreseen by the first rival until that has led before it, and then by the leader" {
+  for time_ms in [13_000, 14_400] {
+    expect foreseers(listener(time_ms, 30_500, 700)) == [:rival(0)]
+    expect foreseers(listener(time_ms, 30_500, 700), 0) == [:nobody]
+  }
+
+  for time_ms in [14_401, 15_100, 19_400, 19_401] {
+    expect foreseers(listener(time_ms, time_ms + 2800, 700), each(0, 3)) == [:leader]
+  }
+}
+
+test "the third rival foresees double time, unless fewer rivals count" {
+  taps = listener(15_100, 30_500, 350)
+  expect score(taps).changes.map(each => (each.change.time_ms, each.foreseen_by))
+    == [(15_100, :rival(2))]
+  expect foreseers(taps, 2) == [:nobody]
+}
+
+test "with no leader yet, nobody foresees a change, though there are pulses" {
+  expect foreseers(tapping(-4000, 0, 1000) + tapping(2000, 4000, 500), 100) == [:nobody]
+  expect foreseers(tapping(-4000, 0, 1000) + tapping(2500, 4500, 500), 100) == [:leader]
+}
+
+test "the last note's pulses foresee a change after it" {
+  expect foreseers(listener(37_500, 40_300, 700)) == [:leader]
+  expect foreseers(listener(37_850, 40_650, 700), 0) == [:nobody]
+}
+
+test "a silent note from after a change doesn't hide the notes before it" {
+  var notes = slowing()
+  notes.insert(10, Note { time_ms: 1 << 40, strength: 0.0 })
+  expect foreseers(listener(15_100, 30_500, 700), 3, notes) == [:leader]
+}
+
+test "the furthest times don't overflow" {
+  notes = metronome(each(-(1 << 53), (1 << 53) - 10_000), 500, 20)
+  (least, most) = (Int.min_value(), Int.max_value())
+  taps = tapping(least, least + 400, 100)
+    + tapping(least + 1000, least + 3000, 500)
+    + tapping(most - 6000, most - 5600, 100)
+    + tapping(most - 2000, most, 500)
+  expect score_changes(notes, [taps], window_ms: most).listeners[0].changes.size == 3
+}
+
+data Study { notes: List<Note>, listeners: List<List<Int>>, settings: Settings, rival_count: Size }
+
+fn any_study(edit rng: random.Rng) -> Study {
   settings = any_settings(edit rng, one_of(edit rng, [0, 1, 17, 40, 40]))
   notes = any_notes(edit rng, rng.below(200))
   listeners = List.filled_by(rng.below(5), _ => {
@@ -97,7 +148,27 @@ test "any piece gets the plain version's scores" (seed: Int) {
     fickle_taps(edit rng, from_ms, rng.below(100), one_of(edit rng, [1, 10, 25]))
   })
 
+  Study { notes, listeners, settings, rival_count: one_of(edit rng, [0, 1, 3, 1 << 56]) }
+}
+
+test "any piece gets the plain version's scores" (seed: Int) {
+  var rng = random.new(seed)
+  Study { notes, listeners, settings, rival_count } = any_study(edit rng)
   window_ms = one_of(edit rng, [0, 300, 5000, Int.max_value()])
-  expect score_changes(notes, listeners, settings, window_ms)
-    == plain_report(notes, listeners, settings, window_ms)
+  expect score_changes(notes, listeners, settings, rival_count, window_ms)
+    == plain_report(notes, listeners, settings, rival_count, window_ms)
+}
+
+test "what foresaw a change depends on no note from its time on, or other listener" (seed: Int) {
+  var rng = random.new(seed)
+  Study { notes, listeners, settings, rival_count } = any_study(edit rng)
+  for at, whole in score_changes(notes, listeners, settings, rival_count).listeners {
+    for position, each in whole.changes {
+      time_ms = each.change.time_ms
+      var other = notes.filter(note => note.time_ms < time_ms)
+      if time_ms.abs() < 1 << 53 { other.push(Note { time_ms, strength: 1000.0 }) }
+      alone = score_changes(other, [listeners[at]], settings, rival_count).listeners[0]
+      expect alone.changes[position] == each
+    }
+  }
 }
