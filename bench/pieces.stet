@@ -4,7 +4,7 @@ import entrain { Note }
 import random
 
 const piece_ms = 180_000.0
-const listener_count = 30
+pub const listener_count = 30
 
 // What a player may do in one beat, with a character for each subdivision.
 const figures = ["x", "x", "xx", "xx", "xx", "xxx", "x..x", "xxxx", "xxxx", "x.xx", ".", ".x"]
