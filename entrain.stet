@@ -391,9 +391,7 @@ pub fn score_changes(
   playback.play_to(notes, notes.size)
 
   timeline = Timeline.of(playback.changes)
-  scores = List.filled_by(listeners.size, at => {
-    timeline.score(listeners[at], foresights[at], window_ms)
-  })
-
+  var scores = List<ChangeScore>()
+  for at, own in take foresights { scores.push(timeline.score(listeners[at], own, window_ms)) }
   ChangeReport { changes: playback.changes, listeners: scores }
 }

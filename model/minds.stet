@@ -13,22 +13,33 @@ pub data ListenerChange {
   new_period_ms: F64,
 }
 
+// The difference always fits in a u64, which is quicker to multiply than an i128 is.
+fn time_between(earlier_ms: Int, later_ms: Int) -> u64 {
+  proved require earlier_ms <= later_ms
+
+  claim result == later_ms - earlier_ms
+
+  u64.wrap(later_ms -% earlier_ms)
+}
+
 // Five taps in a row.
 data Five { first_ms: Int, last_ms: Int }
 
-fn Five.span_ms(self) -> i128 { i128(@last_ms) - @first_ms }
+fn Five.span_ms(self) -> i128 { time_between(@first_ms, @last_ms) }
 
-fn Five.period_ms(self) -> F64 { F64(@span_ms()) / 4.0 }
+fn Five.period_ms(self) -> F64 { F64(time_between(@first_ms, @last_ms)) / 4.0 }
 
 // Each of the middle three is within 15% of a period of where even spacing would put it.
 fn is_steady(taps: [Int], first: Size) -> Bool {
-  span_ms = i128(taps[first + 4]) - taps[first]
+  five = taps[first..first + 5]
+  span_ms = i128(time_between(five[0], five[4]))
+  var is_even = true
   for step in 1..4 {
-    miss = 4 * (i128(taps[first + step]) - taps[first]) - step * span_ms
-    if 20 * miss.abs() > 3 * span_ms { return false }
+    offset = 80 * i128(time_between(five[0], five[step]))
+    is_even &= ((20 * step - 3) * span_ms <= offset) & (offset <= (20 * step + 3) * span_ms)
   }
 
-  true
+  is_even
 }
 
 // The later five go on at about this tempo, and within 30% of a period of these beats. After more

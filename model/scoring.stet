@@ -30,8 +30,9 @@ fn periods_agree(a_ms: F64, b_ms: F64) -> Bool { 10.0 * max(a_ms, b_ms) <= 11.0 
 // The pulse has about the new period, and the change is within 20% of a period of one of its beats.
 pub fn foresees(pulse: Pulse, change: ListenerChange) -> Bool {
   if not periods_agree(pulse.period_ms, change.new_period_ms) { return false }
-  past_beat_ms = F64(i128(change.time_ms) - pulse.beat_ms).floor_mod(pulse.period_ms)
-  5.0 * min(past_beat_ms, pulse.period_ms - past_beat_ms) <= pulse.period_ms
+  offset_ms = F64(i128(change.time_ms) - pulse.beat_ms)
+  miss_ms = offset_ms - (offset_ms / pulse.period_ms).round_half_even() * pulse.period_ms
+  5.0 * miss_ms.abs() <= pulse.period_ms
 }
 
 // The times at which the lead changed, and the period that it had after each.
