@@ -41,10 +41,13 @@ pub fn compose(seed: Int) -> Piece {
   Piece { notes, listeners: List.filled_by(listener_count, _ => tap_along(beats, edit rng)) }
 }
 
-// People tap a little early and unevenly, miss a beat now and then, and sometimes add one.
 fn tap_along(beats: [F64], edit rng: random.Rng) -> List<Int> {
   lead_ms = 50.0 * rng.float()
-  unevenness_ms = 15.0 + 25.0 * rng.float()
+  tap(beats, lead_ms, 15.0 + 25.0 * rng.float(), edit rng)
+}
+
+// People tap a little early and unevenly, miss a beat now and then, and sometimes add one.
+pub fn tap(beats: [F64], lead_ms: F64, unevenness_ms: F64, edit rng: random.Rng) -> List<Int> {
   var taps = List<Int>()
   for beat_ms in beats[rng.between(2, 8)..] {
     if rng.chance(0.03) { continue }
