@@ -1,7 +1,7 @@
-// Plays a drum pattern whose accents turn from twos to threes, and compares the model's taps with
-// those of three made-up listeners.
+// Plays a drum pattern whose accents turn from twos to threes, and compares the model's taps and
+// changes of mind with those of three made-up listeners.
 
-import entrain { Note, Pulse }
+import entrain { ChangeScore, Foresight, Note, Pulse }
 
 const step_ms = 220
 
@@ -33,6 +33,25 @@ fn describe(pulse: Pulse) -> Text {
 
 fn seconds(time_ms: Int) -> Text { "{(F64(time_ms) / 1000.0).to_fixed(1)} s" }
 
+fn describe_change(foresight: Foresight) -> Text {
+  change = foresight.change
+  periods = "from {change.old_period_ms.to_fixed(0)} to {change.new_period_ms.to_fixed(0)} ms"
+  foreseer = match foresight.foreseen_by {
+    :leader => "the leader"
+    :rival(place) => "rival {place + 1}"
+    :nobody => "nobody"
+  }
+
+  "changed {periods} at {seconds(change.time_ms)}, which {foreseer} foresaw"
+}
+
+fn describe_score(score: ChangeScore) -> Text {
+  f_measure = score.f_measure else return "no changes to score"
+  paired = "paired with {score.pairs.size} of the model's {score.model_change_count}"
+  lag = if score.mean_lag_ms is some(lag_ms) { ", mean lag {lag_ms.to_fixed(0)} ms" } else { "" }
+  "{paired}, F-measure of changes {f_measure.to_fixed(2)}{lag}"
+}
+
 fn main() {
   // They differ in when they change their minds.
   names = ["quick", "slow", "never"]
@@ -42,12 +61,18 @@ fn main() {
     tapping(10, pattern.size, 2),
   ]
 
-  report = entrain.listen(notes(), listeners, entrain.Settings { hold_ms: 1500 })
+  settings = entrain.Settings { hold_ms: 1500 }
+  report = entrain.listen(notes(), listeners, settings)
+  scores = entrain.score_changes(notes(), listeners, settings).listeners
 
   Console.print("notes   {pattern}")
   Console.print(timeline("model", report.taps, "|"))
   Console.print(timeline("change", report.changes.map(change => change.time_ms), "^"))
-  for index, taps in listeners { Console.print(timeline(names[index], taps, "|")) }
+  for index, taps in listeners {
+    Console.print(timeline(names[index], taps, "|"))
+    times_ms = entrain.find_changes(taps).map(change => change.time_ms)
+    if not times_ms.is_empty() { Console.print(timeline("change", times_ms, "^")) }
+  }
 
   Console.print("")
   for change in report.changes {
@@ -60,6 +85,8 @@ fn main() {
 
   Console.print("")
   for index, agreement in report.listeners {
-    Console.print("{names[index].pad_end(8)}F-measure {agreement.f_measure.to_fixed(2)}")
+    Console.print("{names[index].pad_end(8)}F-measure of taps {agreement.f_measure.to_fixed(2)}")
+    for foresight in scores[index].changes { Console.print("        {describe_change(foresight)}") }
+    Console.print("        {describe_score(scores[index])}")
   }
 }
