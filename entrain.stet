@@ -350,6 +350,9 @@ pub fn listen(
 
 // Lists the changes of mind in one listener's taps, in order. A refusal calls them listener 0.
 pub fn find_changes(taps: [Int]) -> List<ListenerChange> fails TapOutOfOrder {
+  claim succeeds == is_rising(taps)
+  claim if succeeds { minds.are_changes_of(result, taps) }
+
   check_order(taps, :listener(0))
   minds.changes_in(taps)
 }

@@ -7,6 +7,8 @@ import ./model/anchor { Anchor, is_near, is_near_by, wrapped }
 import ./model/bank { Group, Phase, Rate }
 import ./model/contest { Challenger, Contest, Win, has_lane }
 import ./model/lead { is_anchored, is_round, pulse_of }
+import ./model/matching { is_rising }
+import ./model/minds
 import ./model/taps { same_until, whole_ms }
 
 // Whatever is played from some time on, the taps up to that time are those predicted beforehand,
@@ -218,6 +220,21 @@ pub proof fn chords_keep_the_limit(notes: [Note], settings: Settings, count: Siz
   if turns[count].lead.leading is some(leader) and turns[count].lead.anchor is some(anchor) {
     allows_in_ms(anchor, leader, turns[count].now_ms())
   }
+}
+
+// A listener's first few taps have just those of their changes whose fifth taps are among them.
+pub proof fn later_taps_keep_changes(taps: [Int], so_far: Size) {
+  require 0 < so_far <= taps.size
+
+  claim if entrain.find_changes(taps[..so_far]) returns part
+      and entrain.find_changes(taps) returns whole {
+    part.size <= whole.size
+      and identical(whole[..part.size], part)
+      and every at in part.size..whole.size { whole[at].fifth_tap_ms > taps[so_far - 1] }
+  }
+
+  minds.starts_alike(taps, so_far, so_far - 4)
+  if is_rising(taps) { minds.only_adds(taps, so_far, taps.size - 4) }
 }
 
 pub data Round { time: Int, ahead: List<Challenger> }
