@@ -3,7 +3,7 @@
 
 pub module
 
-part model/batches, model/history, model/playback
+part model/batches, model/history, model/playback, model/proofs/playing
 
 import ./model/bank { Nudge }
 import ./model/chord { Chord }
@@ -377,6 +377,15 @@ pub fn score_changes(
   rival_count: Size = usual_rival_count,
   window_ms: Span = usual_window_ms,
 ) -> ChangeReport fails BadNote | TapOutOfOrder {
+  claim succeeds == (are_good(notes, notes.size) and every taps in listeners { is_rising(taps) })
+  claim if fails BadNote(refusal) { is_first_bad(notes, refusal) }
+  claim if succeeds {
+    result.listeners.size == listeners.size and every at in 0..listeners.size {
+      has_changes(result.listeners[at].changes, listeners[at])
+        and scoring.has_most_pairs(result.listeners[at], result.changes, listeners[at], window_ms)
+    }
+  }
+
   var playback = Playback.new(settings, rival_count)
   for index, taps in listeners {
     check_order(taps, :listener(index)) catch refusal {
@@ -390,11 +399,22 @@ pub fn score_changes(
     minds.changes_in(taps).map(change => Foresight { change, foreseen_by: :nobody })
   })
 
+  prove are_found(foresights, listeners)
   playback.foresee(notes, edit foresights)
   playback.play_to(notes, notes.size)
 
   timeline = Timeline.of(playback.changes)
   var scores = List<ChangeScore>()
-  for at, own in take foresights { scores.push(timeline.score(listeners[at], own, window_ms)) }
+  prove are_found(foresights, listeners)
+  spec found = foresights
+  for at, own in take foresights {
+    invariant scores.size == at and every done in 0..at {
+      identical(scores[done].changes, found[done])
+        and scoring.has_most_pairs(scores[done], playback.changes, listeners[done], window_ms)
+    }
+
+    scores.push(timeline.score(listeners[at], own, window_ms))
+  }
+
   ChangeReport { changes: playback.changes, listeners: scores }
 }

@@ -15,12 +15,22 @@ type Playback {
 }
 
 fn Playback.new(settings: Settings, rival_count: Size) -> Playback {
+  claim result.played == 0 and not result.ear.has_heard and result.changes.is_empty()
+
   Tracker { ear, lead, .. } = take Tracker.new(settings)
   Playback { ear, lead, rival_count }
 }
 
 fn Playback.play_to(edit self, notes: [Note], end: Size) fails BadNote {
-  for note in notes[@played..end] {
+  proved require @is_in(notes), @played <= end <= notes.size
+
+  claim if fails refusal { is_first_bad(notes, refusal) }
+  claim if succeeds { @is_in(notes) and @played == end }
+
+  for at in @played..end {
+    invariant are_good(notes, at) and @ear.is_after(notes, at) and @ear.is_past(@changes)
+
+    note = notes[at]
     if @ear.problem_with(note) is some(problem) { fail BadNote { note, problem } }
     if note.strength > 0.0 { _ = @lead.follow(@ear.take_in(note), edit @changes) }
     @rivals = none
@@ -31,6 +41,11 @@ fn Playback.play_to(edit self, notes: [Note], end: Size) fails BadNote {
 
 // Stops at the first note that sounds at or after a time. Silent notes needn't be in order.
 fn Playback.play_until(edit self, notes: [Note], time_ms: Int) fails BadNote {
+  proved require @is_in(notes)
+
+  claim if fails refusal { is_first_bad(notes, refusal) }
+  claim if succeeds { @is_in(notes) }
+
   rest = notes[@played..]
   count = rest.find_where(note => note.strength > 0.0 and note.time_ms >= time_ms) else rest.size
   @play_to(notes, @played + count)
@@ -63,7 +78,15 @@ fn in_time_order(listeners: [List<Foresight>]) -> List<Place> {
 
 // Plays as far as the last of the listeners' changes, and fills in what foresaw each.
 fn Playback.foresee(edit self, notes: [Note], edit listeners: [List<Foresight>]) fails BadNote {
+  proved require @is_in(notes)
+
+  claim if fails refusal { is_first_bad(notes, refusal) }
+  claim if succeeds { @is_in(notes) }
+  claim have_same_changes(old listeners, listeners)
+
   for place in in_time_order(listeners) {
+    invariant @is_in(notes) and have_same_changes(old listeners, listeners)
+
     @play_until(notes, place.time_ms)
     edit foresight = listeners[place.listener][place.position]
     foresight.foreseen_by = @foreseer(foresight.change)

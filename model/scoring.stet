@@ -1,7 +1,9 @@
 // Scores the model's changes of mind against a listener's.
 
+part proofs/scores
+
 import ./lead { Change, Pulse }
-import ./matching
+import ./matching { Pair, all_rise, is_rising }
 import ./minds { ListenerChange }
 
 // A rival is given by its place, which counts from 0, as in `Tracker.rivals`.
@@ -40,8 +42,26 @@ pub type Timeline { times_ms: List<Int>, periods_ms: List<F64> }
 
 // Several changes at one time count as the last of them.
 pub fn Timeline.of(changes: [Change]) -> Timeline {
+  proved require are_in_order(changes)
+
+  claim result.is_of(changes)
+
   var times_ms = List<Int>(), periods_ms = List<F64>()
   for at, change in changes {
+    invariant is_rising(times_ms)
+    invariant if times_ms.last() is some(last_ms) and at < changes.size {
+      last_ms < changes[at].time_ms
+    }
+
+    invariant every done in 0..at {
+      times_ms.has(changes[done].time_ms)
+        or (at < changes.size and changes[done].time_ms == changes[at].time_ms)
+    }
+
+    invariant every time_ms in times_ms {
+      any each in changes { each.time_ms == time_ms }
+    }
+
     if changes.get(at + 1) is some(next) and next.time_ms == change.time_ms { continue }
     times_ms.push(change.time_ms)
     periods_ms.push(change.to.period_ms)
@@ -52,6 +72,15 @@ pub fn Timeline.of(changes: [Change]) -> Timeline {
 
 // Returns the times from a listener's first tap to their last.
 fn Timeline.during(self, taps: [Int]) -> [Int] {
+  proved require is_rising(@times_ms)
+
+  claim is_rising(result)
+  claim every time_ms: Int {
+    result.has(time_ms)
+      == (@times_ms.has(time_ms) and taps.size > 0 and taps[0] <= time_ms <= taps[taps.size - 1])
+  }
+
+  proof all_rise(@times_ms)
   if taps.is_empty() { return [] }
   first = @times_ms.partition_point(time_ms => time_ms < taps[0])
   end = @times_ms.partition_point(time_ms => time_ms <= taps[taps.size - 1])
@@ -64,6 +93,16 @@ pub fn Timeline.score(
   take changes: List<Foresight>,
   window_ms: Int,
 ) -> ChangeScore {
+  proved require is_rising(@times_ms), window_ms >= 0
+  proved require every at in 1..changes.size {
+    changes[at - 1].change.time_ms < changes[at].change.time_ms
+  }
+
+  claim identical(result.changes, old changes)
+  claim every model: List<Change> {
+    if @is_of(model) { has_most_pairs(result, model, taps, window_ms) }
+  }
+
   model_times = @during(taps)
   listener_times = changes.map(each => each.change.time_ms)
   agreement = matching.agreement(model_times, listener_times, window_ms)
@@ -79,6 +118,20 @@ pub fn Timeline.score(
       ),
     }
   })
+
+  prove every model: List<Change> {
+    if @is_of(model) { is_pairing(pairs, model, taps, changes, window_ms) }
+  }
+
+  prove every model: List<Change> {
+    every other: List<ChangePair> {
+      if @is_of(model) and is_pairing(other, model, taps, changes, window_ms) {
+        other.size <= pairs.size
+      }
+    }
+  } by {
+    is_no_larger(other, pairs.size, model, taps, changes, model_times, listener_times, window_ms)
+  }
 
   has_changes = model_times.size + changes.size > 0
   ChangeScore {
