@@ -377,12 +377,21 @@ pub fn score_changes(
   rival_count: Size = usual_rival_count,
   window_ms: Span = usual_window_ms,
 ) -> ChangeReport fails BadNote | TapOutOfOrder {
+  spec turns = history(Tracker.new(settings), notes)
+
   claim succeeds == (are_good(notes, notes.size) and every taps in listeners { is_rising(taps) })
   claim if fails BadNote(refusal) { is_first_bad(notes, refusal) }
   claim if succeeds {
     result.listeners.size == listeners.size and every at in 0..listeners.size {
       has_changes(result.listeners[at].changes, listeners[at])
         and scoring.has_most_pairs(result.listeners[at], result.changes, listeners[at], window_ms)
+    }
+  }
+
+  // The changes and the pulses are those of a tracker that hears the notes one by one.
+  claim if succeeds and turns.get(notes.size) is some(tracker) {
+    identical(result.changes, tracker.changes) and every score in result.listeners {
+      every each in score.changes { is_judged(each, turns, notes, rival_count) }
     }
   }
 

@@ -2,7 +2,10 @@
 
 part model/proofs/limit, model/proofs/turns
 
-import ./entrain { BadNote, Change, Note, Pulse, Settings, Tracker, are_good, history, listen }
+import ./entrain {
+  BadNote, Change, Foresight, Note, Pulse, Settings, Tracker, are_good, count_before, history,
+  listen, score_changes,
+}
 import ./model/anchor { Anchor, is_near, is_near_by, wrapped }
 import ./model/bank { Group, Phase, Rate }
 import ./model/contest { Challenger, Contest, Win, has_lane }
@@ -235,6 +238,42 @@ pub proof fn later_taps_keep_changes(taps: [Int], so_far: Size) {
 
   minds.starts_alike(taps, so_far, so_far - 4)
   if is_rising(taps) { minds.only_adds(taps, so_far, taps.size - 4) }
+}
+
+// If a piece goes on from some time, each listener's changes up to and including that time are
+// foreseen by just what foresees them in the notes so far.
+pub proof fn foresight_does_not_peek(
+  notes: [Note],
+  so_far: Size,
+  from_ms: Int,
+  listeners: [List<Int>],
+  settings: Settings,
+  rival_count: Size,
+  window_ms: entrain.Span,
+) {
+  require so_far <= notes.size, is_heard(notes, settings)
+  require every at in so_far..notes.size {
+    notes[at].strength == 0.0 or notes[at].time_ms >= from_ms
+  }
+
+  claim if score_changes(notes[..so_far], listeners, settings, rival_count, window_ms) returns part
+      and score_changes(notes, listeners, settings, rival_count, window_ms) returns whole {
+    every listener in 0..listeners.size {
+      agree_until(part.listeners[listener].changes, whole.listeners[listener].changes, from_ms)
+    }
+  }
+
+  starts_alike(Tracker.new(settings), notes, so_far)
+  prove every time_ms: Int {
+    if time_ms <= from_ms { stands_alike(Tracker.new(settings), notes, so_far, time_ms) }
+  } by {
+    ignores_the_rest(Tracker.new(settings), notes, so_far, time_ms)
+  }
+}
+
+spec fn agree_until(a: [Foresight], b: [Foresight], time_ms: Int) -> Bool {
+  a.size == b.size
+    and every at in 0..a.size { a[at].change.time_ms > time_ms or identical(a[at], b[at]) }
 }
 
 pub data Round { time: Int, ahead: List<Challenger> }

@@ -30,6 +30,46 @@ proof fn goes_on(start: Tracker, notes: [Note], first: Size, end: Size, from_ms:
   }
 }
 
+// Just before a time, a tracker is the same whether or not the piece stops after a few notes.
+spec fn stands_alike(start: Tracker, notes: [Note], count: Size, time_ms: Int) -> Bool {
+  count <= notes.size
+    and history(start, notes[..count]).get(count_before(notes[..count], time_ms)) is some(part)
+    and history(start, notes).get(count_before(notes, time_ms)) is some(whole)
+    and identical(part, whole)
+}
+
+proof fn ignores_the_rest(start: Tracker, notes: [Note], count: Size, time_ms: Int) {
+  require count <= notes.size, history(start, notes).size > notes.size
+  require every at in count..notes.size {
+    notes[at].strength == 0.0 or notes[at].time_ms >= time_ms
+  }
+
+  claim stands_alike(start, notes, count, time_ms)
+
+  spec before = count_before(notes[..count], time_ms)
+  starts_alike(start, notes, count)
+  starts_alike(start, notes, before)
+  starts_alike(start, notes[..count], before)
+  prove identical(notes[..count][..before], notes[..before])
+  prove before <= count_before(notes, time_ms)
+  ignores_silence(start, notes, before, count_before(notes, time_ms))
+}
+
+proof fn ignores_silence(start: Tracker, notes: [Note], first: Size, end: Size) {
+  require first <= end <= notes.size, history(start, notes).size > notes.size
+  require every at in first..end { not (notes[at].strength > 0.0) }
+  decreases end
+
+  spec turns = history(start, notes)
+
+  claim identical(turns[first], turns[end])
+
+  if first < end {
+    ignores_silence(start, notes, first, end - 1)
+    takes_turn(turns[end - 1], notes[end - 1], turns[end])
+  }
+}
+
 proof fn keeps_its_best(notes: [Note], settings: Settings, count: Size) {
   require is_heard(notes, settings), count <= notes.size
   decreases count
