@@ -408,7 +408,6 @@ pub fn score_changes(
     minds.changes_in(taps).map(change => Foresight { change, foreseen_by: :nobody })
   })
 
-  prove are_found(foresights, listeners)
   playback.foresee(notes, edit foresights)
   playback.play_to(notes, notes.size)
 

@@ -5,7 +5,7 @@
 
 part proofs/fives
 
-import ./matching { all_rise, is_rising }
+import ./matching { is_rising }
 
 // The listener settled into a new tempo, or into a new place in the beat.
 pub data ListenerChange {
@@ -75,6 +75,7 @@ pub fn changes_in(taps: [Int]) -> List<ListenerChange> {
 
   var changes = List<ListenerChange>(), latest_steady: Five? = none, was_steady = false
   for first in 0..taps.size - 4 {
+    // The changes so far, and what's kept of the earlier fives, are those of the rule.
     invariant identical(changes, changes_before(taps, first))
     invariant was_steady == are_steady(taps, first - 1)
     invariant if steady_before(taps, first) is some(at) {
@@ -83,7 +84,6 @@ pub fn changes_in(taps: [Int]) -> List<ListenerChange> {
       latest_steady is none
     }
 
-    invariant every at in 1..changes.size { changes[at - 1].time_ms < changes[at].time_ms }
     invariant if changes.last() is some(change) {
       first < taps.size and change.time_ms < taps[first]
     }

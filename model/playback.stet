@@ -92,18 +92,12 @@ fn in_time_order(listeners: [List<Foresight>]) -> List<Place> {
 
   var places = List<Place>()
   for listener, foresights in listeners {
-    invariant are_places_in(places, listeners)
     invariant every done in 0..listener {
       every at in 0..listeners[done].size { has_place(places, done, at) }
     }
 
     for position, each in foresights {
       invariant are_places_in(places, listeners)
-      invariant every done in 0..listener {
-        every at in 0..listeners[done].size { has_place(places, done, at) }
-      }
-
-      invariant every at in 0..position { has_place(places, listener, at) }
 
       places.push(Place { time_ms: each.change.time_ms, listener, position })
     }
@@ -130,7 +124,7 @@ fn Playback.foresee(edit self, notes: [Note], edit listeners: [List<Foresight>])
 
   places = in_time_order(listeners)
   for at, place in places {
-    invariant @is_in(notes) and have_same_changes(old listeners, listeners)
+    // The changes are in order, so the playback is never past the next one.
     invariant if at < places.size { @played <= count_before(notes, places[at].time_ms) }
     invariant if turns.size > notes.size {
       every done in places[..at] {

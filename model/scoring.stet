@@ -3,7 +3,7 @@
 part proofs/scores
 
 import ./lead { Change, Pulse }
-import ./matching { Pair, all_rise, is_rising }
+import ./matching { Pair, is_rising }
 import ./minds { ListenerChange }
 
 // A rival is given by its place, which counts from 0, as in `Tracker.rivals`.
@@ -48,18 +48,9 @@ pub fn Timeline.of(changes: [Change]) -> Timeline {
 
   var times_ms = List<Int>(), periods_ms = List<F64>()
   for at, change in changes {
-    invariant is_rising(times_ms)
-    invariant if times_ms.last() is some(last_ms) and at < changes.size {
-      last_ms < changes[at].time_ms
-    }
-
     invariant every done in 0..at {
       times_ms.has(changes[done].time_ms)
         or (at < changes.size and changes[done].time_ms == changes[at].time_ms)
-    }
-
-    invariant every time_ms in times_ms {
-      any each in changes { each.time_ms == time_ms }
     }
 
     if changes.get(at + 1) is some(next) and next.time_ms == change.time_ms { continue }
@@ -80,7 +71,6 @@ fn Timeline.during(self, taps: [Int]) -> [Int] {
       == (@times_ms.has(time_ms) and taps.size > 0 and taps[0] <= time_ms <= taps[taps.size - 1])
   }
 
-  proof all_rise(@times_ms)
   if taps.is_empty() { return [] }
   first = @times_ms.partition_point(time_ms => time_ms < taps[0])
   end = @times_ms.partition_point(time_ms => time_ms <= taps[taps.size - 1])

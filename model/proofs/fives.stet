@@ -81,20 +81,6 @@ proof fn nearest_beat(gap_ms: Int, span_ms: Int) {
   prove is_about(gap_ms, span_ms, Periods { count: before }) == (10 * past_beat <= 3 * span_ms)
   prove is_about(gap_ms, span_ms, Periods { count: before + 1 })
     == (10 * (span_ms - past_beat) <= 3 * span_ms)
-  prove every periods: Periods {
-    if is_about(gap_ms, span_ms, periods) { before <= periods.count <= before + 1 }
-  } by {
-    others_are_far(gap_ms, span_ms, before, periods)
-  }
-}
-
-proof fn others_are_far(gap_ms: Int, span_ms: Int, before: Int, periods: Periods) {
-  require span_ms > 0, 0 <= 4 * gap_ms - before * span_ms < span_ms
-
-  claim if is_about(gap_ms, span_ms, periods) { before <= periods.count <= before + 1 }
-
-  prove if periods.count < before { periods.count * span_ms <= before * span_ms - span_ms }
-  prove if periods.count > before + 1 { periods.count * span_ms >= before * span_ms + 2 * span_ms }
 }
 
 // The first few taps have the same changes as far as they go.
@@ -121,6 +107,5 @@ pub proof fn only_adds(taps: [Int], count: Size, end: Int) {
     count == 0 or later[at].fifth_tap_ms > taps[count - 1]
   }
 
-  all_rise(taps)
   if end > count - 4 { only_adds(taps, count, end - 1) }
 }

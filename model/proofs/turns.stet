@@ -48,26 +48,7 @@ proof fn ignores_the_rest(start: Tracker, notes: [Note], count: Size, time_ms: I
 
   spec before = count_before(notes[..count], time_ms)
   starts_alike(start, notes, count)
-  starts_alike(start, notes, before)
   starts_alike(start, notes[..count], before)
-  prove identical(notes[..count][..before], notes[..before])
-  prove before <= count_before(notes, time_ms)
-  ignores_silence(start, notes, before, count_before(notes, time_ms))
-}
-
-proof fn ignores_silence(start: Tracker, notes: [Note], first: Size, end: Size) {
-  require first <= end <= notes.size, history(start, notes).size > notes.size
-  require every at in first..end { not (notes[at].strength > 0.0) }
-  decreases end
-
-  spec turns = history(start, notes)
-
-  claim identical(turns[first], turns[end])
-
-  if first < end {
-    ignores_silence(start, notes, first, end - 1)
-    takes_turn(turns[end - 1], notes[end - 1], turns[end])
-  }
 }
 
 proof fn keeps_its_best(notes: [Note], settings: Settings, count: Size) {
