@@ -1,7 +1,7 @@
 # Notes
 
 ## Open questions
-None.
+- Does the limit of three times `listen` for scoring changes have to hold for any listeners and any count of rivals? It's kept on the study's listeners with any count, and just kept with the usual settings if all 30 change at every fourth tap. Such listeners take it over the limit with many rivals, which have to be worked out one after another at nearly every note, or with few notes and a small bank. README.md has the figures.
 
 ## Rules that must always hold
 1. No prediction peeks ahead: a tap depends only on notes that sounded before it.
@@ -48,4 +48,5 @@ None.
 - A pulse foresees a listener's change if its period agrees with the new one, and the change's time is within 20% of the pulse's period of one of its beats. Two periods agree if the longer is at most 1.1 times the shorter.
 - The pulses are taken as they stood after the last note that sounded before the change. The leader is tried first, and then the chosen number of rivals in order. With no leader, nobody foresaw it.
 - The model's changes count for a listener from that listener's first tap to their last, and several at one time count as the last of them. They're paired with the listener's as taps are, with the window as the tolerance.
-- With 30 listeners, scoring their changes takes at most three times as long as scoring their taps with `listen`.
+- With 30 listeners, scoring their changes takes at most three times as long as scoring their taps with `listen`, apart from the cases in the open question.
+- `find_changes` calls its listener 0 when it refuses their taps.

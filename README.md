@@ -25,13 +25,15 @@ fn main() {
 }
 ```
 
-For a demo in which the model changes its mind, run `stet build demo/main.stet -o tmp/demo && tmp/demo`.
+For a demo in which the model and its listeners change their minds, run `stet build demo/main.stet -o tmp/demo && tmp/demo`.
 
 | Call | What it gives |
 |-|-|
 | `listen(notes, listeners, settings)` | The leading pulse, its rivals, each change of mind, the predicted taps and how well they match each listener |
 | `Tracker.new(settings)`, `hear(note)` | The same model, a note at a time. Read it with `leader()`, `rivals(count)`, `changes`, `taps()` and `next_tap(after_ms)` |
 | `compare(predicted, listeners, tolerance_ms)` | For each listener: the matched pairs, precision, recall, F-measure and mean asynchrony. The usual tolerance is 70 ms. Keep it under half a beat, or a tap may be paired with the wrong beat, which skews the asynchrony |
+| `find_changes(taps)` | Each change of mind in one listener's taps: its time, its fifth tap's time, and the old and new periods |
+| `score_changes(notes, listeners, settings, rival_count, window_ms)` | The model's changes, and for each listener: their changes with what foresaw each, how many of the model's count, the pairs, the mean lag and the F-measure. Usually 3 rivals count, and the window is 5,000 ms |
 | `spread(count, first_ms, last_ms)` | Oscillators for the settings. You can also list your own, each with a period, a willingness and a phase |
 
 | Setting | Default | Meaning |
@@ -70,10 +72,52 @@ A beat that's far from `preferred_period_ms` is usually tapped at half or double
 | 750 to 1,000 ms | 0.71, 0.66 | 0.95, 0.87 |
 | 1,000 to 1,500 ms | 0.64, 0.64 | 0.92, 0.82 |
 
+## Listeners' changes of mind
+```stet
+import lab/entrain { Note }
+
+fn main() {
+  // The beat slows from 500 ms to 700, and a listener follows it at 13 s.
+  notes = List.filled_by(50, n => Note { time_ms: if n < 20 { n * 500 } else { n * 700 - 3800 } })
+  taps = List.filled_by(14, n => 3000 + n * 500) + List.filled_by(26, n => 13_000 + n * 700)
+
+  for change in entrain.find_changes(taps) {
+    Console.print("{change.old_period_ms} to {change.new_period_ms} ms at {change.time_ms}")
+  }
+
+  score = entrain.score_changes(notes, [taps]).listeners[0]
+  if score.changes[0].foreseen_by is :rival(place) { Console.print("rival {place} foresaw it") }
+  if score.mean_lag_ms is some(lag_ms) { Console.print("the lag is {lag_ms} ms") }
+}
+```
+This prints `500 to 700 ms at 13000`, `rival 0 foresaw it` and `the lag is -1400 ms`. Rivals count from 0, and the lag is negative because the listener changed 1.4 s before the model.
+
+A listener has changed their mind when their taps stop being steady, and then five steady ones have a period over 1.2 times longer or shorter, or are over 30% of a period off the old beat. So a gradual change of tempo isn't one. A pulse foresaw it if, after the last note before it, that pulse had the new period to within a ratio of 1.1, and a beat within 20% of a period of it. The model's changes from a listener's first tap to their last are paired with that listener's as taps are. NOTES.md has the exact rules.
+
+These limits are from bench/limits.stet, and haven't been measured on people. Its made-up listeners start at a beat of 400 to 800 ms, miss 3% of their taps and add a stray one after 1%. There are 1,000 for each figure. A real change is found if one is listed within 5 s of it, with its new period right to 10%.
+
+| Standard deviation of a tap | 15 ms | 25 ms | 40 ms |
+|-|-|-|-|
+| Changes to half or double time that are found | 98% | 97% | 92% |
+| Changes of tempo by 3 to 2, either way | 99% | 99% | 97% |
+| Changes of tempo by 4 to 3, either way | 99% | 97% | 92% |
+| Shifts of half a beat | 79% | 73% | 53% |
+| False changes in an hour of keeping one beat | 0.1 | 1.3 | 20.2 |
+
+A shift is easily lost, since a missed or uneven tap near it can leave more than four periods between the steady fives, and then only their tempos are compared.
+
+Some changes are foreseen by chance, and more rivals foresee more. So compare the share that's foreseen with these, which are for a random beat of 300 to 900 ms at a random time in the study's pieces.
+
+| Rivals that count | 0 | 1 | 3 (usual) | 10 | 30 |
+|-|-|-|-|-|-|
+| Random beats that count as foreseen | 8% | 12% | 21% | 47% | 84% |
+
 ## Speed
 With 512 oscillators, `listen` takes about 0.5 to 0.6 µs a note on one core with AVX-512, and 0.6 to 0.7 µs with AVX2. These figures are from the best runs on a busy, shared machine, and a quiet one may be twice as fast. To measure yours, build and run bench/main.stet.
 
 bench/study.stet is a lab's study: 200 three-minute pieces, each scored against 30 listeners under 25 settings, and then heard five times a note at a time. It takes about 5 s with AVX-512, in under 1 MB of memory.
+
+With the study's 30 listeners, `score_changes` takes about 1.1 times as long as `listen`, and at most twice as long on bare clicks, with a small bank or with every rival counted. If all 30 change at every fourth tap, it takes twice as long on the study's pieces, and three times on clicks. For such listeners, it can take more than that with a smaller bank, and over 20 times with every rival counted. bench/changes.stet measures these.
 
 A call uses one core. To use more, give each its own pieces, as in `parallel.map(pieces, piece => entrain.listen(piece.notes, piece.listeners))`.
 
@@ -86,7 +130,10 @@ These hold for calls that return, so they don't rule out a panic. Most are state
 - **With no change, the leader gathers only around its own oscillators.** It isn't lost, and its new center is its old one, or was within 5% in tempo and 15% of a beat of that one at the note before.
 - Predicted taps are strictly increasing whole milliseconds, and `next_tap` gives the first one after a time.
 - Each matched pair is a real predicted tap and a real human tap within the tolerance, and no tap is in two pairs. No other pairing has more pairs, but another may have nearer ones. Precision, recall, F-measure and mean asynchrony are those of the pairs.
-- A tracker and `listen` refuse exactly the bad notes described above. The refusal names the first bad note and something that's wrong with it, and leaves a tracker as it was. `compare` and `listen` refuse exactly the taps that aren't strictly increasing.
+- **A listener's changes are just those of the rule, and later taps leave them alone.** Once a change's fifth tap is made, no later tap moves, alters or removes it. `score_changes` lists the same changes as `find_changes`.
+- **What foresaw a change doesn't peek.** It's the first that foresees it of a tracker's leader and rivals, as they stood after the last note before it, so no note from its time on affects it. The model's changes are that tracker's too. This leaves out a piece on which a tracker would panic, and whether one pulse foresees one change is only tested.
+- **No change is in two pairs, and no other pairing has more.** Each pair is one of the listener's changes and one of the model's, from their first tap to their last, within the window.
+- A tracker, `listen` and `score_changes` refuse exactly the bad notes described above. The refusal names the first bad note and something that's wrong with it, and leaves a tracker as it was. `compare`, `listen`, `find_changes` and `score_changes` refuse exactly the taps that aren't strictly increasing.
 
 The proofs take the oscillators' scores, phases and tempos as the bank has them. They don't say that those are well worked out, that a pulse's score is that of its best member, that the leader follows them at all, or that there's ever a leader or a tap.
 
@@ -98,6 +145,8 @@ The proofs take the oscillators' scores, phases and tempos as the bank has them.
 - The model finds the beat, as well as the figures above say. It follows gradual changes of tempo, and neither drops nor doubles a tap when a note moves the beat by less than a quarter.
 - Chords with rubato are followed to within 0.06 of the benchmark, and steady ones are heard at their own tempo. Music with no two notes within 40 ms gets a fixed set of answers on 200 drawn pieces.
 - One note pulls an oscillator by less than 6.5% of a beat and 12% in tempo, apart from taking back a run's first chords. With no change recorded, the leader is then within 15% of a beat and 5% in tempo of the oscillator that was its best, or has moved as far as it may. A change's old pulse keeps the limit on following too.
+- Every score of changes is exactly that of a plain version in tests/plain_changes.tests. That covers whether a pulse foresees a change, whether two periods agree, how many of the model's changes count and which of several at one time, which of the largest pairings is chosen, the mean lag and the F-measure.
+- Changes are found, falsely listed and foreseen by chance as often as the figures above say.
 - Of two taps that could only have the same partner, the nearer one gets it.
-- A refusal of taps says whose they are, and which one is out of order.
+- A refusal of taps says whose they are, and which one is out of order. If a note is bad too, the note is refused.
 - Extreme times, strengths and settings don't cause a panic, apart from a `coast_beats` too large for memory. Overflow, indexes and the ranges of settings and of a pulse's phase and tempo are checked at run time.
