@@ -1,7 +1,7 @@
 # Notes
 
 ## Open questions
-- Does the limit of three times `listen` for scoring changes have to hold for any listeners and any count of rivals? It's kept on the study's listeners with any count, and just kept with the usual settings if all 30 change at every fourth tap. Such listeners take it over the limit with many rivals, which have to be worked out one after another at nearly every note, or with few notes and a small bank. README.md has the figures.
+None.
 
 ## Rules that must always hold
 1. No prediction peeks ahead: a tap depends only on notes that sounded before it.
@@ -16,6 +16,8 @@
 10. Once the fifth tap of a listener's change is made, no later tap moves, alters or removes that change.
 11. What foresaw a listener's change depends on no note at or after its time.
 12. No change, the model's or a listener's, is in two pairs, and no other pairing has more pairs.
+13. With an anticipation of 0, every answer is as it was before there was such a setting, and no slower.
+14. The anticipation changes no leader, rival or change of mind, and no score of changes.
 
 ## Other rules
 - Who is ahead is judged only when a note sounds, so the lead changes only at a note. A tie isn't ahead.
@@ -33,8 +35,10 @@
 - If a run's first chord has several notes and wasn't in a run itself, its first two chords are taken back at the third. No oscillator keeps a higher score than it had before them, and one whose beat is over 3.7 steps long goes on as if they hadn't pulled it. Taps and changes that were made meanwhile stay.
 - A run fits the leader if that's two or more of its mean steps long, to within a quarter of a step, and is 0.545 to 1.64 times `preferred_period_ms`. Then only the chord that's nearest to each beat counts, and the leader's tempo is the preferred one.
 - A chord moves the leader by at most 9% of its period and a tenth of a beat, which keeps it inside rule 5's limit. If its oscillators have gone further, it catches up over the next chords. Following never holds it back by more than a third of the time that has passed.
+- Each tap is aimed `anticipation_ms` before one of the leader's beats, as the notes before the tap have it. By rule 1, a note between the tap and its beat can't move it, and a beat that's only found after its tap's time isn't tapped. The rules below go by the taps' own times.
+- The anticipation doesn't change which beats are forecast, unless it leaves none of their taps after the note. Then the forecast goes on to the first beat that can be tapped.
 - A tap is left out if it would come less than half a beat after the one before.
-- If a tap was due within a quarter of a beat, and a note pulls its beat into the past, it's tapped 1 ms after that note. A beat that jumps there from further off isn't tapped.
+- If a tap was due within a quarter of a beat, and a note pulls it less than a quarter of a beat into the past, it's made 1 ms after that note. One that jumps there from further off isn't made.
 - If changes of mind keep putting a tap off, as they can when `hold_ms` is less than a beat, it's made 1 ms after the first note at which it's a whole beat overdue. It was due a beat after the first note since the last tap.
 - A report's taps end half a beat after the last note. The later ones are its `continuation`, and aren't compared with listeners.
 - Listeners' taps have to be strictly increasing too, and those during the warm-up count as missed.
@@ -48,5 +52,5 @@
 - A pulse foresees a listener's change if its period agrees with the new one, and the change's time is within 20% of the pulse's period of one of its beats. Two periods agree if the longer is at most 1.1 times the shorter.
 - The pulses are taken as they stood after the last note that sounded before the change. The leader is tried first, and then the chosen number of rivals in order. With no leader, nobody foresaw it.
 - The model's changes count for a listener from that listener's first tap to their last, and several at one time count as the last of them. They're paired with the listener's as taps are, with the window as the tolerance.
-- With 30 listeners, scoring their changes takes at most three times as long as scoring their taps with `listen`, apart from the cases in the open question.
+- With the usual settings and count of rivals, and 30 listeners like the study's, scoring their changes takes at most three times as long as scoring their taps with `listen`.
 - `find_changes` calls its listener 0 when it refuses their taps.
