@@ -29,6 +29,7 @@ pub type ChangeScore = scoring.ChangeScore
 pub type Oscillator = oscillator.Oscillator
 pub type Period = oscillator.Period
 pub type Fraction = oscillator.Fraction
+pub type Anticipation = taps.Anticipation
 
 // Returns oscillators whose periods go from the first to the last by equal ratios, with willingness
 // and phase scattered evenly among them.
@@ -53,6 +54,8 @@ pub data Settings {
   preferred_period_ms: Period = 550.0,
   // How many beats the tapping goes on for after a note, if no other note comes.
   coast_beats: Beats = 8,
+  // How long before the leader's beat each tap is aimed. Only the taps move.
+  anticipation_ms: Anticipation = 0,
   oscillators: List<Oscillator> = usual_oscillators,
 }
 
@@ -170,7 +173,7 @@ pub type Tracker {
   // A note goes through these three in turn, and none of them looks at a later one.
   ear: Ear,
   internal readonly lead: Lead,
-  tapped: Taps = Taps.new(),
+  tapped: Taps,
   coast_beats: Beats,
 }
 
@@ -181,6 +184,7 @@ pub fn Tracker.new(settings: Settings = Settings {}) -> Tracker {
   Tracker {
     ear: Ear { warm_up_ms: settings.warm_up_ms, memory_ms: settings.memory_ms, longest_gap_ms },
     lead: Lead.new(settings.oscillators, settings.preferred_period_ms, settings.hold_ms),
+    tapped: Taps.new(settings.anticipation_ms),
     coast_beats: settings.coast_beats,
   }
 }

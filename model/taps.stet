@@ -1,9 +1,14 @@
 // Turns the leading pulse into tap times.
 //
 // Taps are always planned ahead, from the notes so far. A note can only replace the part of the
-// plan that comes after it, so no tap can depend on a later note, or on one at its own time.
+// plan that comes after it, so no tap can depend on a later note, or on one at its own time. That's
+// why the anticipation is part of the plan, and isn't taken off the taps afterward.
+
+pub type Anticipation = Int where 0 <= it <= 200
 
 pub type Taps {
+  // How long before its beat each tap is aimed.
+  pub readonly anticipation_ms: Anticipation,
   pub readonly times: List<Int>,
   // How many taps there were up to the latest note. The plan starts here.
   pub readonly settled: Size = 0,
@@ -113,7 +118,7 @@ pub proof fn cut_is_unseen(
     == full_plan(full, now_ms, due_ms, phase, period_ms, count)
 }
 
-pub fn Taps.new() -> Taps { Taps { times: [] } }
+pub fn Taps.new(anticipation_ms: Anticipation = 0) -> Taps { Taps { anticipation_ms, times: [] } }
 
 // Returns how many taps there are up to and including a time.
 pub fn Taps.count_until(self, time_ms: Int) -> Size {
@@ -128,7 +133,7 @@ pub fn Taps.count_until(self, time_ms: Int) -> Size {
 }
 
 // Replaces the taps after a note with those of a pulse: its beat that's nearest to the note, if
-// that's still to come, and then `count` more. The phase is how far the note is past that beat.
+// its tap is still to come, and then `count` more. The phase is how far the note is past that beat.
 //
 // If the next note's time is known, the plan stops at its first tap after that. The next note will
 // replace that tap and any later ones, and only looks at the first.
@@ -167,13 +172,20 @@ pub inline fn Taps.replan(
   // A note can pull a beat back before a tap that was made for it already, and a new leader's beat
   // can come just after the old one's. A hand wouldn't tap twice there.
   least_gap_ms = max(whole_ms(period_ms / 2.0), 1)
-  for beat in 0..=count {
+
+  // The anticipation can put all of those taps in the past, and then the plan goes on until it has
+  // one. A beat lasts over 1 ms, so a spare beat for each millisecond is enough.
+  for beat in 0..=count + @anticipation_ms {
     invariant @times == with_beats(kept, now_ms, phase, period_ms, was_due, beat)
 
-    wait_ms = whole_ms((F64(beat) - phase) * period_ms)
+    if beat > count and @times.size > @settled { break }
+    wait_ms = whole_ms((F64(beat) - phase) * period_ms) - @anticipation_ms
 
-    // A note can also pull a beat that was about to be tapped into the past. It's tapped at once.
-    if wait_ms < 1 and not (was_due and phase < 0.25) { continue }
+    // A note can also pull a tap that was about to be made into the past. It's made at once.
+    if wait_ms < 1 and not (was_due and is_just_past(phase, period_ms, @anticipation_ms, beat)) {
+      continue
+    }
+
     time_ms = now_ms + max(wait_ms, 1)
     if @times.last() is some(last) and time_ms - last < least_gap_ms { continue }
     @times.push(time_ms)
@@ -183,6 +195,11 @@ pub inline fn Taps.replan(
 
     if time_ms > next_note_ms { break }
   }
+}
+
+// The note is less than a quarter of a beat past where this beat's tap is aimed.
+fn is_just_past(phase: F64, period_ms: F64, anticipation_ms: Anticipation, beat: Int) -> Bool {
+  phase - F64(beat) + F64(anticipation_ms) / period_ms < 0.25
 }
 
 pub fn whole_ms(ms: F64) -> Int {

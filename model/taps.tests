@@ -1,6 +1,6 @@
 // Returns the taps after a note on the beat at 0, and then a second note.
-fn replanned(now_ms: Int, phase: F64, period_ms: F64) -> List<Int> {
-  var taps = Taps.new()
+fn replanned(now_ms: Int, phase: F64, period_ms: F64, early_ms: Anticipation = 0) -> List<Int> {
+  var taps = Taps.new(early_ms)
   taps.replan(0, 0.0, 500.0, 3)
   taps.replan(now_ms, phase, period_ms, 2)
   taps.times
@@ -39,4 +39,25 @@ test "a plan stops at its first tap after the next note" {
   var taps = Taps.new()
   taps.replan(0, 0.0, 500.0, 8, next_note_ms: 1000)
   expect taps.times == [500, 1000, 1500]
+}
+
+test "an early tap is neither moved nor made again by a note between it and its beat" {
+  expect replanned(400, -0.1, 500.0, 200) == [300, 750, 1250]
+  expect replanned(310, -0.48, 500.0, 200) == [300, 850, 1350]
+}
+
+test "an early tap that's pulled into the past isn't lost, whichever beat is nearest" {
+  expect replanned(290, -0.38, 500.0, 200) == [291, 780, 1280]
+  expect replanned(250, 0.35, 300.0, 200) == [251, 545]
+}
+
+test "an early tap that jumps a quarter of a beat into the past isn't made" {
+  expect replanned(290, -0.1, 500.0, 200) == [640, 1140]
+}
+
+test "a plan goes on to its first tap, if the anticipation puts all of its own in the past" {
+  (count, expected) = each((1, [40].list()), (3, [40]), (4, [40]), (5, [40, 100]))
+  var taps = Taps.new(200)
+  taps.replan(0, 0.0, 60.0, count)
+  expect taps.times == expected
 }

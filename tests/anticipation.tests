@@ -1,8 +1,74 @@
 // Tapping ahead of the beat.
 
-import entrain { listen }
+import entrain { Anticipation, Note, Report, Settings, listen, score_changes }
 import random
-import ./music { any_notes, any_settings, one_of }
+import ./music { after, any_notes, any_on_beat_settings, metronome, one_of, tapping }
+
+fn clicks() -> List<Note> { metronome(0, 500, 21) }
+
+fn early_by(anticipation_ms: Anticipation) -> Settings {
+  Settings { warm_up_ms: 4000, anticipation_ms }
+}
+
+fn is_near(tap: Int?, expected_ms: Int) -> Bool {
+  tap is some(ms) and (ms - expected_ms).abs() <= 2
+}
+
+fn expect_near(taps: [Int], expected: [Int]) {
+  expect taps.size == expected.size
+  for at, tap in taps { expect is_near(tap, expected[at]) }
+}
+
+test "the anticipation is from 0 to 200 ms, and usually 0" {
+  expect Settings {}.anticipation_ms == 0
+  expect [-1, 0, 200, 201].map(ms => Anticipation.of(ms) is not none) == [false, true, true, false]
+}
+
+test "the taps and their continuation come early by the anticipation" {
+  (anticipation_ms, taps, continuation) = each(
+    (0, tapping(4500, 10_000, 500), tapping(10_500, 14_000, 500)),
+    (40, tapping(4460, 9960, 500), tapping(10_460, 13_960, 500)),
+    (200, tapping(4300, 9800, 500), tapping(10_300, 13_800, 500)),
+  )
+  report = listen(clicks(), [], early_by(anticipation_ms))
+  expect_near(report.taps, taps)
+  expect_near(report.continuation, continuation)
+}
+
+test "a listener is compared with the earlier taps" {
+  [on_beat, halfway, with_them] = [0, 40, 80].map(ms => {
+    listen(clicks(), [tapping(4420, 9920, 500)], early_by(ms)).listeners[0]
+  }) else panic("there are three")
+
+  expect on_beat.pairs.is_empty() and on_beat.f_measure == 0.0
+  expect_near(halfway.pairs.map(pair => pair.predicted_ms), tapping(4460, 9960, 500))
+  expect halfway.f_measure == 1.0 and (halfway.mean_asynchrony_ms else 0.0).is_near(-40.0, 2.0)
+  expect (with_them.mean_asynchrony_ms else 99.0).is_near(0.0, 2.0)
+}
+
+test "a tracker's next tap is early too" {
+  tracker = after(clicks(), early_by(40))
+  expect is_near(tracker.next_tap(10_000), 10_460) and is_near(tracker.next_tap(10_480), 10_960)
+}
+
+test "a tap falls before or after the end of a report by its own time" {
+  (anticipation_ms, last_ms, next_ms) = each((0, 10_000, 10_500), (40, 10_460, 10_960))
+  report = listen(clicks() + [Note { time_ms: 10_230 }], [], early_by(anticipation_ms))
+  expect is_near(report.taps.last(), last_ms) and is_near(report.continuation.first(), next_ms)
+}
+
+test "the leader's beat and the rivals stay where they are" {
+  (early, on_beat) = (listen(clicks(), [], early_by(200)), listen(clicks(), [], early_by(0)))
+  leader = early.leader else panic("there's a leader")
+  expect leader.period_ms.is_near(500.0, 2.0) and is_near(leader.beat_ms, 10_000)
+  expect early.leader == on_beat.leader and early.rivals == on_beat.rivals
+}
+
+test "the same rival foresees a listener's change" {
+  taps = tapping(4500, 7000, 500) + tapping(8000, 12_000, 1000)
+  score = score_changes(clicks(), [taps], early_by(each(0, 200))).listeners[0]
+  expect score.changes.map(each => (each.change.time_ms, each.foreseen_by)) == [(7000, :rival(1))]
+}
 
 // The checksum was taken before there was an anticipation.
 test "with no anticipation, drawn pieces get exactly the reports that they're known to" {
@@ -10,7 +76,7 @@ test "with no anticipation, drawn pieces get exactly the reports that they're kn
   var checksum: u64 = 0
   for seed in 0..300 {
     var rng = random.new(seed)
-    settings = any_settings(edit rng, one_of(edit rng, [1, 17, 65]))
+    settings = any_on_beat_settings(edit rng, one_of(edit rng, [1, 17, 65]))
     notes = any_notes(edit rng, 200)
     report = listen(notes, [Set.of(notes.map(note => note.time_ms)).keys()], settings)
     for byte in "{report}".bytes { checksum = checksum *% 31 +% u64(byte) }

@@ -2,7 +2,7 @@
 
 import entrain { Note, Settings, listen }
 import random
-import ./music { any_settings, one_of }
+import ./music { any_on_beat_settings, one_of }
 
 // Stretches of equal or uneven notes, some of them even runs, that start on and off the beat.
 fn lone_notes(edit rng: random.Rng) -> List<Note> {
@@ -25,7 +25,7 @@ test "lone notes get exactly the reports that they're known to" {
   var checksum: u64 = 0
   for seed in 0..200 {
     var rng = random.new(seed)
-    settings = if seed % 2 == 0 { Settings {} } else { any_settings(edit rng, 65) }
+    settings = if seed % 2 == 0 { Settings {} } else { any_on_beat_settings(edit rng, 65) }
     report = listen(lone_notes(edit rng), [], settings)
     text = "{report.taps} {report.continuation} {report.changes} {report.rivals}"
     for byte in text.bytes { checksum = checksum *% 31 +% u64(byte) }

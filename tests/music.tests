@@ -76,6 +76,11 @@ fn any_bank(edit rng: random.Rng, count: Size) -> List<Oscillator> {
 }
 
 pub fn any_settings(edit rng: random.Rng, oscillator_count: Size) -> Settings {
+  anticipation_ms = one_of(edit rng, [0, 0, 1, 200, rng.below(201), rng.below(201)])
+  Settings { ..any_on_beat_settings(edit rng, oscillator_count), anticipation_ms }
+}
+
+pub fn any_on_beat_settings(edit rng: random.Rng, oscillator_count: Size) -> Settings {
   Settings {
     hold_ms: one_of(edit rng, [0, 1, 300, 1500, Int.max_value()]),
     warm_up_ms: one_of(edit rng, [0, 0, 2000]),

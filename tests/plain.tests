@@ -304,10 +304,14 @@ fn Plain.replan(edit self, now_ms: Int, phase: F64, period_ms: F64) {
   @taps.retain(tap => tap <= now_ms)
   due_ms = @dues_ms.get_or_insert(@taps.size, now_ms + whole(period_ms))
   if now_ms >= due_ms + whole(period_ms) { @taps.push(now_ms + 1) }
-  for beat in 0..=@settings.coast_beats {
-    wait_ms = whole((F64(beat) - phase) * period_ms)
-    if wait_ms < 1 and not (was_due and phase < 0.25) { continue }
-    time_ms = now_ms + max(wait_ms, 1)
+  var beat = -1
+  while beat < @settings.coast_beats or @next_tap(now_ms) is none {
+    beat += 1
+    beat_ms = now_ms + whole((F64(beat) - phase) * period_ms)
+    aim_ms = beat_ms - @settings.anticipation_ms
+    beats_late = phase - F64(beat) + F64(@settings.anticipation_ms) / period_ms
+    if aim_ms <= now_ms and not (was_due and beats_late < 0.25) { continue }
+    time_ms = max(aim_ms, now_ms + 1)
     if @taps.last() is some(last) and time_ms - last < max(whole(period_ms / 2.0), 1) { continue }
     @taps.push(time_ms)
   }
