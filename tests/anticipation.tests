@@ -1,8 +1,11 @@
 // Tapping ahead of the beat.
 
-import entrain { Anticipation, Note, Report, Settings, listen, score_changes }
+import entrain { Anticipation, Note, Report, Settings, Tracker, listen, score_changes }
 import random
-import ./music { after, any_notes, any_on_beat_settings, metronome, one_of, tapping }
+import ../bench/pieces { Piece, compose }
+import ./music {
+  after, any_notes, any_on_beat_settings, chords, fickle_taps, metronome, one_of, tapping,
+}
 
 fn clicks() -> List<Note> { metronome(0, 500, 21) }
 
@@ -68,6 +71,74 @@ test "the same rival foresees a listener's change" {
   taps = tapping(4500, 7000, 500) + tapping(8000, 12_000, 1000)
   score = score_changes(clicks(), [taps], early_by(each(0, 200))).listeners[0]
   expect score.changes.map(each => (each.change.time_ms, each.foreseen_by)) == [(7000, :rival(1))]
+}
+
+fn all_taps(report: Report) -> List<Int> { report.taps + report.continuation }
+
+type Beat = Int where 345 <= it <= 900
+
+// The forecasts are compared, since a note on the beat is too late to correct an early tap.
+test "a steady beat gets the same taps, only earlier" (period_ms: Beat, early_ms: Anticipation) {
+  settings = Settings { coast_beats: each(1, 8) }
+  var on_beat = Tracker.new(settings)
+  var early = Tracker.new(Settings { ..settings, anticipation_ms: early_ms })
+  for note in metronome(0, period_ms, 30) {
+    on_beat.hear(note)
+    early.hear(note)
+    from_ms = note.time_ms + period_ms / 4
+    expect early.taps().filter(tap => tap > from_ms)
+      == on_beat.taps().map(tap => tap - early_ms).filter(tap => tap > from_ms)
+  }
+
+  // None is lost or doubled, after the note that ends the warm-up.
+  picked_ms = 2000.round_up(period_ms)
+  expect early.taps().size == on_beat.taps().count(tap => tap - early_ms > picked_ms)
+}
+
+test "a beat that's shorter than the anticipation is still tapped every time" {
+  (period_ms, coast_beats) = (each(60, 130, 190), each(1, 8))
+  oscillators = [entrain.Oscillator { period_ms: F64(period_ms), willingness: 0.5, phase: 0.0 }]
+  settings = Settings { ..early_by(200), coast_beats, oscillators: oscillators.list() }
+  taps = listen(metronome(0, period_ms, 200), [], settings).taps
+  expected = tapping(100 * period_ms - 200, 190 * period_ms - 200, period_ms)
+  expect_near(taps.filter(tap => expected[0] - 20 < tap < expected[90] + 20), expected)
+}
+
+test "fast notes or chords are tapped to the end" (anticipation_ms: Anticipation, seed: Int) {
+  var rng = random.new(seed)
+  step_ms = rng.between(60, 250)
+  notes = chords(metronome(0, step_ms, 15_000 / step_ms), rng.between(1, 6))
+  times = [2000].list() + listen(notes, [], Settings { anticipation_ms }).taps + [15_000]
+  for at in 1..times.size { expect times[at] - times[at - 1] < 2000 }
+}
+
+test "the study's pieces get as many taps, and nearly all of them are just earlier" {
+  set_time_limit(120s)
+  anticipation_ms = each(40, 200)
+  var on_beat_count = 0, early_count = 0, matched = 0
+  for seed in 0..20 {
+    Piece { notes, .. } = compose(seed)
+    on_beat = all_taps(listen(notes))
+    early = all_taps(listen(notes, [], Settings { anticipation_ms }))
+    on_beat_count += on_beat.size
+    early_count += early.size
+    matched += entrain.compare(early, [on_beat.map(tap => tap - anticipation_ms)], 30)[0].pairs.size
+  }
+
+  expect (early_count - on_beat_count).abs() <= on_beat_count / 200
+  expect matched >= on_beat_count * 95 / 100
+}
+
+test "only the taps move" (anticipation_ms: Anticipation, seed: Int) {
+  var rng = random.new(seed)
+  on_beat = any_on_beat_settings(edit rng, one_of(edit rng, [1, 17, 40]))
+  early = Settings { ..on_beat, anticipation_ms }
+  notes = any_notes(edit rng, rng.between(1, 200))
+  (a, b) = (listen(notes, [], on_beat), listen(notes, [], early))
+  expect a.leader == b.leader and a.rivals == b.rivals and a.changes == b.changes
+
+  listeners = [fickle_taps(edit rng, notes[0].time_ms, 100, 25)]
+  expect score_changes(notes, listeners, on_beat) == score_changes(notes, listeners, early)
 }
 
 // The checksum was taken before there was an anticipation.

@@ -1,6 +1,6 @@
 // The taps that a tracker predicts.
 
-import entrain { Note, Settings, Tracker }
+import entrain { Anticipation, Note, Settings, Tracker }
 import ./music { after, drum, metronome, restless }
 
 fn small_bank() -> Settings { Settings { oscillators: entrain.spread(100, 250.0, 1500.0) } }
@@ -35,17 +35,23 @@ test "the next tap is the first one after the time that's asked about" {
 
 test "however the music goes on, the taps up to then are the same" (seed: Int, cut: u8) {
   notes = restless(seed)
+  settings = Settings { ..small_bank(), anticipation_ms: each(0, 40, 200) }
   heard = Int(cut) % notes.size
   cut_ms = notes[heard].time_ms
-  whole = after(notes, small_bank())
-  part = after(notes[..heard], small_bank())
+  whole = after(notes, settings)
+  part = after(notes[..heard], settings)
   expect whole.taps().filter(tap => tap <= cut_ms) == part.taps().filter(tap => tap <= cut_ms)
   expect whole.changes.filter(change => change.time_ms < cut_ms)
     == part.changes.filter(change => change.time_ms < cut_ms)
 }
 
 test "no two taps are too close for a hand" (seed: Int) {
-  tracker = after(restless(seed), Settings { ..small_bank(), hold_ms: 0 })
+  tracker = after(restless(seed), Settings {
+    ..small_bank(),
+    hold_ms: 0,
+    anticipation_ms: each(0, 40, 200),
+  })
+
   taps = tracker.taps()
 
   // This is half of the shortest period that an oscillator can bend to.
@@ -66,9 +72,18 @@ test "any settings and any notes give a finite pulse and rising taps" (
   hold_ms: entrain.Span,
   memory_ms: entrain.HalfLife,
   preferred_period_ms: entrain.Period,
+  anticipation_ms: Anticipation,
   steps: List<(u32, F64)>,
 ) {
-  settings = Settings { oscillators, hold_ms, memory_ms, preferred_period_ms, warm_up_ms: 0 }
+  settings = Settings {
+    oscillators,
+    hold_ms,
+    memory_ms,
+    preferred_period_ms,
+    anticipation_ms,
+    warm_up_ms: 0,
+  }
+
   var tracker = Tracker.new(settings), time_ms = 0
   for (gap_ms, strength) in steps {
     time_ms += gap_ms
