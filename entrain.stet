@@ -13,7 +13,7 @@ import ./model/minds
 import ./model/oscillator
 import ./model/scoring { Timeline, foresees }
 import ./model/taps {
-  Taps, cut_is_unseen, first_after, full_plan, is_cut_after, same_until, whole_ms,
+  Forecast, Taps, cut_is_unseen, first_after, full_plan, is_cut_after, same_until, whole_ms,
 }
 
 pub type Pulse = lead.Pulse

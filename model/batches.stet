@@ -146,7 +146,7 @@ inline fn plan_all(edit tapped: Taps, beats: [Beat?], coast_beats: Beats, batch:
 
     // This note can't tell that the last plan was cut short.
     proof if is_in_step {
-      cut_is_unseen(tapped.times, uncut.times, beat.time_ms, due_ms, phase, period_ms, coast_beats)
+      cut_is_unseen(tapped.times, uncut.times, due_ms, forecast_at(batch.before(at), beat))
     }
 
     tapped.replan(beat.time_ms, phase, period_ms, coast_beats, replan_time(beats, at + 1))
@@ -196,6 +196,16 @@ spec fn beat_of(after: Tracker, note: Note) -> Beat? {
   Beat { time_ms: note.time_ms, phase: leader.phase, rate: leader.rate }
 }
 
+spec fn forecast_at(before: Tracker, beat: Beat) -> Forecast {
+  Forecast {
+    now_ms: beat.time_ms,
+    phase: F64(beat.phase),
+    period_ms: 1.0 / F64(beat.rate),
+    count: before.coast_beats,
+    anticipation_ms: before.tapped.anticipation_ms,
+  }
+}
+
 proof fn takes_step(batch: Batch, at: Int) {
   require batch.is_heard(), 0 <= at < batch.size
 
@@ -210,14 +220,12 @@ proof fn replans(batch: Batch, at: Int) {
   spec after = batch.before(at + 1)
 
   claim after.coast_beats == before.coast_beats
+    and after.tapped.anticipation_ms == before.tapped.anticipation_ms
   claim if beat_of(after, batch.note(at)) is some(beat) {
     after.tapped.times == full_plan(
       before.tapped.times,
-      beat.time_ms,
       before.tapped.due_after(beat.time_ms, 1.0 / F64(beat.rate)),
-      F64(beat.phase),
-      1.0 / F64(beat.rate),
-      before.coast_beats,
+      forecast_at(before, beat),
     )
       and after.tapped.settled == first_after(before.tapped.times, beat.time_ms)
       and after.tapped.due_ms == before.tapped.due_after(beat.time_ms, 1.0 / F64(beat.rate))

@@ -42,29 +42,37 @@ pub spec fn is_cut_after(short: [Int], full: [Int], time_ms: Int) -> Bool {
 }
 
 pub spec fn Taps.is_cut_from(self, full: Taps, time_ms: Int) -> Bool {
-  is_cut_after(@times, full.times, time_ms) and @settled == full.settled and @due_ms == full.due_ms
+  is_cut_after(@times, full.times, time_ms)
+    and @settled == full.settled
+    and @due_ms == full.due_ms
+    and @anticipation_ms == full.anticipation_ms
 }
 
 spec fn rounded(ms: F64) -> Int { ms.round().to_int() else 0 }
 
-// The taps that were kept, and then those for a pulse's first few beats.
-spec fn with_beats(
-  kept: [Int],
+// A pulse as it stands at a note, how many of its beats are forecast, and how early they're tapped.
+pub spec data Forecast {
   now_ms: Int,
   phase: F64,
   period_ms: F64,
-  was_due: Bool,
-  beats: Int,
-) -> [Int] {
+  count: Size,
+  anticipation_ms: Anticipation,
+}
+
+// The taps that were kept, and then those for a pulse's first few beats.
+spec fn with_beats(kept: [Int], forecast: Forecast, was_due: Bool, beats: Int) -> [Int] {
   require beats <= Int.max_value()
 
   if beats <= 0 { return kept }
-  times = with_beats(kept, now_ms, phase, period_ms, was_due, beats - 1)
-  wait_ms = rounded((F64(beats - 1) - phase) * period_ms)
+  Forecast { now_ms, phase, period_ms, count, anticipation_ms } = forecast
+  (times, beat) = (with_beats(kept, forecast, was_due, beats - 1), beats - 1)
+  wait_ms = rounded((F64(beat) - phase) * period_ms) - anticipation_ms
   time_ms = now_ms + max(wait_ms, 1)
-  is_past = wait_ms < 1 and not (was_due and phase < 0.25)
+  is_spare = beat > count and times.size > 0 and times[times.size - 1] > now_ms
+  is_past =
+    wait_ms < 1 and not (was_due and phase - F64(beat) + F64(anticipation_ms) / period_ms < 0.25)
   is_crowded = times.size > 0 and time_ms - times[times.size - 1] < max(rounded(period_ms / 2.0), 1)
-  if is_past or is_crowded { times } else { times + [time_ms] }
+  if is_spare or is_past or is_crowded { times } else { times + [time_ms] }
 }
 
 pub spec fn first_after(times: [Int], time_ms: Int) -> Int {
@@ -72,16 +80,10 @@ pub spec fn first_after(times: [Int], time_ms: Int) -> Int {
 }
 
 // The taps after a note, if its plan isn't cut short.
-pub spec fn full_plan(
-  times: [Int],
-  now_ms: Int,
-  due_ms: Int,
-  phase: F64,
-  period_ms: F64,
-  count: Size,
-) -> [Int] {
+pub spec fn full_plan(times: [Int], due_ms: Int, forecast: Forecast) -> [Int] {
   opaque
 
+  Forecast { now_ms, period_ms, count, anticipation_ms, .. } = forecast
   next = first_after(times, now_ms)
   was_due = next < times.size and F64(min(times[next] - now_ms, Int.max_value())) < period_ms / 4.0
   kept = if now_ms - due_ms >= rounded(period_ms) {
@@ -90,7 +92,7 @@ pub spec fn full_plan(
     times[..next]
   }
 
-  with_beats(kept, now_ms, phase, period_ms, was_due, count + 1)
+  with_beats(kept, forecast, was_due, count + anticipation_ms + 1)
 }
 
 // When the next tap is due, after a note.
@@ -103,19 +105,10 @@ pub spec fn Taps.due_after(self, now_ms: Int, period_ms: F64) -> Int {
 }
 
 // A note's plan is the same whether or not the one before was cut short for it.
-pub proof fn cut_is_unseen(
-  short: [Int],
-  full: [Int],
-  now_ms: Int,
-  due_ms: Int,
-  phase: F64,
-  period_ms: F64,
-  count: Size,
-) {
-  require is_cut_after(short, full, now_ms)
-  claim first_after(short, now_ms) == first_after(full, now_ms)
-  claim full_plan(short, now_ms, due_ms, phase, period_ms, count)
-    == full_plan(full, now_ms, due_ms, phase, period_ms, count)
+pub proof fn cut_is_unseen(short: [Int], full: [Int], due_ms: Int, forecast: Forecast) {
+  require is_cut_after(short, full, forecast.now_ms)
+  claim first_after(short, forecast.now_ms) == first_after(full, forecast.now_ms)
+  claim full_plan(short, due_ms, forecast) == full_plan(full, due_ms, forecast)
 }
 
 pub fn Taps.new(anticipation_ms: Anticipation = 0) -> Taps { Taps { anticipation_ms, times: [] } }
@@ -146,7 +139,15 @@ pub inline fn Taps.replan(
   next_note_ms: Int = Int.max_value(),
 ) {
   spec next_due_ms = (old self).due_after(now_ms, period_ms)
-  spec plan = full_plan(old @times, now_ms, next_due_ms, phase, period_ms, count)
+  spec forecast = Forecast {
+    now_ms,
+    phase,
+    period_ms,
+    count,
+    anticipation_ms: old @anticipation_ms,
+  }
+
+  spec plan = full_plan(old @times, next_due_ms, forecast)
 
   claim same_until(old @times, @times, now_ms)
   claim is_cut_after(@times, plan, next_note_ms)
@@ -167,7 +168,7 @@ pub inline fn Taps.replan(
   // each change puts the tap off. One that's a whole beat overdue is tapped at once.
   if now_ms - due_ms >= beat_ms { @times.push(now_ms + 1) }
   spec kept = @times
-  prove plan == with_beats(kept, now_ms, phase, period_ms, was_due, count + 1)
+  prove plan == with_beats(kept, forecast, was_due, count + @anticipation_ms + 1)
 
   // A note can pull a beat back before a tap that was made for it already, and a new leader's beat
   // can come just after the old one's. A hand wouldn't tap twice there.
@@ -176,9 +177,18 @@ pub inline fn Taps.replan(
   // The anticipation can put all of those taps in the past, and then the plan goes on until it has
   // one. A beat lasts over 1 ms, so a spare beat for each millisecond is enough.
   for beat in 0..=count + @anticipation_ms {
-    invariant @times == with_beats(kept, now_ms, phase, period_ms, was_due, beat)
+    invariant @times == with_beats(kept, forecast, was_due, beat)
+    invariant @times.size >= @settled
+      and (@times.size > @settled) == (@times.size > 0 and @times[@times.size - 1] > now_ms)
 
-    if beat > count and @times.size > @settled { break }
+    if beat > count and @times.size > @settled {
+      prove every beats in beat..count + @anticipation_ms + 2 {
+        @times == with_beats(kept, forecast, was_due, beats)
+      }
+
+      break
+    }
+
     wait_ms = whole_ms((F64(beat) - phase) * period_ms) - @anticipation_ms
 
     // A note can also pull a tap that was about to be made into the past. It's made at once.
@@ -189,8 +199,8 @@ pub inline fn Taps.replan(
     time_ms = now_ms + max(wait_ms, 1)
     if @times.last() is some(last) and time_ms - last < least_gap_ms { continue }
     @times.push(time_ms)
-    prove every beats in beat + 1..count + 2 {
-      starts(@times, with_beats(kept, now_ms, phase, period_ms, was_due, beats))
+    prove every beats in beat + 1..count + @anticipation_ms + 2 {
+      starts(@times, with_beats(kept, forecast, was_due, beats))
     }
 
     if time_ms > next_note_ms { break }
