@@ -392,6 +392,16 @@ pub fn score_changes(
     }
   }
 
+  // Nothing else goes into a score.
+  claim if succeeds {
+    every at in 0..listeners.size {
+      identical(
+        result.listeners[at],
+        Timeline.of(result.changes).score(listeners[at], result.listeners[at].changes, window_ms),
+      )
+    }
+  }
+
   // The changes and the pulses are those of a tracker that hears the notes one by one.
   claim if succeeds and turns.get(notes.size) is some(tracker) {
     identical(result.changes, tracker.changes) and every score in result.listeners {
@@ -422,6 +432,7 @@ pub fn score_changes(
   for at, own in take foresights {
     invariant scores.size == at and every done in 0..at {
       identical(scores[done].changes, found[done])
+        and identical(scores[done], timeline.score(listeners[done], found[done], window_ms))
         and scoring.has_most_pairs(scores[done], playback.changes, listeners[done], window_ms)
     }
 

@@ -276,6 +276,54 @@ spec fn agree_until(a: [Foresight], b: [Foresight], time_ms: Int) -> Bool {
     and every at in 0..a.size { a[at].change.time_ms > time_ms or identical(a[at], b[at]) }
 }
 
+spec fn differ_in_anticipation(a: Settings, b: Settings) -> Bool {
+  identical(a, Settings { ..b, anticipation_ms: a.anticipation_ms })
+}
+
+// The anticipation changes no leader, rival or change of mind.
+pub proof fn only_taps_move(
+  notes: [Note],
+  a: Settings,
+  b: Settings,
+  listeners: [List<Int>],
+  tolerance_ms: entrain.Span,
+  rival_count: Size,
+) {
+  require differ_in_anticipation(a, b), is_heard(notes, a), is_heard(notes, b)
+
+  claim if listen(notes, listeners, a, tolerance_ms, rival_count) returns one
+      and listen(notes, listeners, b, tolerance_ms, rival_count) returns other {
+    identical(one.leader, other.leader)
+      and identical(one.rivals, other.rivals)
+      and identical(one.changes, other.changes)
+  }
+
+  hear_alike(notes, a, b, notes.size)
+}
+
+// Nor does it change any score of changes.
+pub proof fn scores_ignore_anticipation(
+  notes: [Note],
+  a: Settings,
+  b: Settings,
+  listeners: [List<Int>],
+  rival_count: Size,
+  window_ms: entrain.Span,
+) {
+  require differ_in_anticipation(a, b), is_heard(notes, a), is_heard(notes, b)
+
+  claim if score_changes(notes, listeners, a, rival_count, window_ms) returns one
+      and score_changes(notes, listeners, b, rival_count, window_ms) returns other {
+    identical(one, other)
+  }
+
+  prove every count in 0..notes.size + 1 {
+    history(Tracker.new(a), notes)[count].hears_like(history(Tracker.new(b), notes)[count])
+  } by {
+    hear_alike(notes, a, b, count)
+  }
+}
+
 pub data Round { time: Int, ahead: List<Challenger> }
 
 // The oscillator was ahead in a round at that time, and in every later one before `end`.

@@ -38,3 +38,8 @@ internal spec fn Tracker.chord_ms(self) -> Int? { @ear.chord.start_ms }
 internal spec fn Tracker.is_after(self, notes: [Note], count: Int) -> Bool {
   @ear.is_after(notes, count)
 }
+
+// The trackers differ at most in their taps.
+internal spec fn Tracker.hears_like(self, other: Tracker) -> Bool {
+  identical(@ear, other.ear) and identical(@lead, other.lead) and identical(@changes, other.changes)
+}

@@ -112,3 +112,20 @@ proof fn takes_turn(before: Tracker, note: Note, after: Tracker) {
     is_round(before.lead, before.changes, note.time_ms, after.lead, after.changes)
   }
 }
+
+// Whatever the anticipation, trackers go through the same turns, apart from their taps.
+proof fn hear_alike(notes: [Note], a: Settings, b: Settings, count: Size) {
+  require differ_in_anticipation(a, b), is_heard(notes, a), is_heard(notes, b), count <= notes.size
+  decreases count
+
+  spec a_turns = history(Tracker.new(a), notes)
+  spec b_turns = history(Tracker.new(b), notes)
+
+  claim a_turns[count].hears_like(b_turns[count])
+
+  if count > 0 {
+    hear_alike(notes, a, b, count - 1)
+    unfold entrain.is_step(a_turns[count - 1], notes[count - 1], a_turns[count])
+    unfold entrain.is_step(b_turns[count - 1], notes[count - 1], b_turns[count])
+  }
+}
