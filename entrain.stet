@@ -179,6 +179,7 @@ pub type Tracker {
 
 pub fn Tracker.new(settings: Settings = Settings {}) -> Tracker {
   claim result.lead.contest.hold_ms == settings.hold_ms and not result.ear.has_heard
+  claim result.tapped.anticipation_ms == settings.anticipation_ms
 
   longest_gap_ms = max(F64(settings.memory_ms), oscillator.slowest_beat_ms(settings.oscillators))
   Tracker {
@@ -199,6 +200,12 @@ pub fn Tracker.hear(edit self, note: Note) fails BadNote {
       and note.strength.is_finite()
       and note.strength >= 0.0)
   claim if succeeds and note.strength > 0.0 { @ear.has_heard and @ear.now_ms == note.time_ms }
+
+  // The taps are aimed the chosen time before the leader's beats.
+  claim @tapped.anticipation_ms == old @tapped.anticipation_ms
+  claim if succeeds and note.strength > 0.0 and @lead.leading is some(leader) {
+    @tapped.are_aimed(note.time_ms, F64(leader.phase), 1.0 / F64(leader.rate))
+  }
 
   claim @changes.size >= old @changes.size
     and identical(@changes[..old @changes.size], old @changes)

@@ -50,6 +50,15 @@ pub spec fn Taps.is_cut_from(self, full: Taps, time_ms: Int) -> Bool {
 
 spec fn rounded(ms: F64) -> Int { ms.round().to_int() else 0 }
 
+// Each tap after a note is made at once, or comes the anticipation before one of a pulse's beats.
+pub spec fn Taps.are_aimed(self, now_ms: Int, phase: F64, period_ms: F64) -> Bool {
+  every tap in @times {
+    tap <= now_ms + 1 or any beat in 0..Int.max_value() {
+      tap + @anticipation_ms == now_ms + rounded((F64(beat) - phase) * period_ms)
+    }
+  }
+}
+
 // A pulse as it stands at a note, how many of its beats are forecast, and how early they're tapped.
 pub spec data Forecast {
   now_ms: Int,
@@ -150,6 +159,7 @@ pub inline fn Taps.replan(
   spec plan = full_plan(old @times, next_due_ms, forecast)
 
   claim same_until(old @times, @times, now_ms)
+  claim @are_aimed(now_ms, phase, period_ms)
   claim is_cut_after(@times, plan, next_note_ms)
   claim @settled == first_after(old @times, now_ms) and @due_ms == next_due_ms
 
@@ -178,6 +188,7 @@ pub inline fn Taps.replan(
   // one. A beat lasts over 1 ms, so a spare beat for each millisecond is enough.
   for beat in 0..=count + @anticipation_ms {
     invariant @times == with_beats(kept, forecast, was_due, beat)
+    invariant @are_aimed(now_ms, phase, period_ms)
     invariant @times.size >= @settled
       and (@times.size > @settled) == (@times.size > 0 and @times[@times.size - 1] > now_ms)
 
