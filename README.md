@@ -43,6 +43,7 @@ For a demo in which the model and its listeners change their minds, run `stet bu
 | `memory_ms` | 3000 | The half-life of a note's evidence |
 | `preferred_period_ms` | 550 | The tempo that wins when others fit as well |
 | `coast_beats` | 8 | How many beats are forecast after each note, and so tapped in a silence. Each one is stored, so a huge number runs out of memory |
+| `anticipation_ms` | 0 | How long before the leader's beat each tap is aimed, from 0 to 200. See [Tapping early](#tapping-early) |
 | `oscillators` | `spread(512, 250.0, 1500.0)` | The bank |
 
 A note is refused with `BadNote` if it's earlier than the last one that sounded, more than 2^53 ms from 0, or of a strength that's negative or not finite. Taps that aren't strictly increasing are refused with `TapOutOfOrder`.
@@ -71,6 +72,22 @@ A beat that's far from `preferred_period_ms` is usually tapped at half or double
 | 350 to 480 ms | 0.96, 0.76 | 0.97, 0.91 |
 | 750 to 1,000 ms | 0.71, 0.66 | 0.95, 0.87 |
 | 1,000 to 1,500 ms | 0.64, 0.64 | 0.92, 0.82 |
+
+## Tapping early
+People tap a little ahead of the beat, and `anticipation_ms` lets the model do so too. It moves the taps, their continuation and `next_tap`, and listeners are compared with the earlier taps. Pulses, changes of mind and their scores stay as they are.
+
+To choose it, take a listener's `mean_asynchrony_ms`, which is negative if they tap before the model, and subtract it from the anticipation that it was measured with. Round that, and keep it from 0 to 200. So a mean asynchrony of -40 calls for 40 if it was measured with 0, and for 80 if it was measured with 40.
+
+Only paired taps count in that mean, so the usual tolerance understates a large lead, or finds no pairs at all. Measure it with a wider one, under half a beat. These means are for made-up listeners whose taps are uneven by 25 ms, on 200 performances with accents:
+
+| Listener | Anticipation | Tolerance | Mean asynchrony | F-measure |
+|-|-|-|-|-|
+| On the beat | 0 | 70 | 3 | 0.96 |
+| 60 ms early | 0 | 70 | -41 | 0.67 |
+| 60 ms early | 0 | 150 | -56 | 0.98 |
+| 60 ms early | 56 | 70 | -4 | 0.96 |
+
+An early tap doesn't peek, so a note between it and its beat is too late to correct it. The taps therefore aren't always exactly those of 0, moved earlier. On the study's pieces, with 40 or 200, at least 95% are within 30 ms of that.
 
 ## Listeners' changes of mind
 ```stet
@@ -128,6 +145,8 @@ These hold for calls that return, so they don't rule out a panic. Most are state
 - **A recorded change of mind waits.** It goes to the pulse around one oscillator, which has outscored the leader for at least `hold_ms`, at every note that sounded in that time. It isn't put off either: if an oscillator has done that, a change is recorded.
 - **With no change, no chord moves the leader past the limit.** With any settings, after each note of a chord, the leader's period is within 10% of the one before that chord. Its beat is within 15% of that period, plus 2 ms, of one of the earlier leader's beats. If a leader is picked or changed during a chord, the rest of the chord is measured from it. For the beat, the proof leaves out a chord that follows over 34 years of silence.
 - **With no change, the leader gathers only around its own oscillators.** It isn't lost, and its new center is its old one, or was within 5% in tempo and 15% of a beat of that one at the note before.
+- **The anticipation moves only the taps.** With any two anticipations, `listen` gives the same leader, rivals and changes, and `score_changes` gives the same report. This leaves out a piece on which a tracker would panic.
+- Each tap that a tracker plans at a note comes the anticipation before one of the leader's beats, or else 1 ms after that note. Which beats get a tap is only tested.
 - Predicted taps are strictly increasing whole milliseconds, and `next_tap` gives the first one after a time.
 - Each matched pair is a real predicted tap and a real human tap within the tolerance, and no tap is in two pairs. No other pairing has more pairs, but another may have nearer ones. Precision, recall, F-measure and mean asynchrony are those of the pairs.
 - **A listener's changes are just those of the rule, and later taps leave them alone.** Once a change's fifth tap is made, no later tap moves, alters or removes it. `score_changes` lists the same changes as `find_changes`.
@@ -139,6 +158,7 @@ The proofs take the oscillators' scores, phases and tempos as the bank has them.
 
 ## What's only tested
 - Every answer is exactly that of a plain version in tests/plain.tests, which runs one oscillator at a time. That covers the bank's arithmetic, how chords and runs are weighed and taken back, a pulse's members, score and averages, the rivals, which of several waiting rivals wins, the warm-up, and where a report's taps end and its continuation begins.
+- With an anticipation of 0, 300 drawn pieces get the reports that they got before there was such a setting. With any other, steady clicks of 345 to 900 ms get the same forecast, only earlier, with no tap lost or doubled. A beat that's shorter than the anticipation is still tapped, and early listeners are matched as the figures above say.
 - The first pulse comes after `warm_up_ms` of music, at any beat in the bank and however rests break it up.
 - Fast notes or chords don't stall the tapping. That's tried at every spacing from 60 to 250 ms with every size of chord up to six, and on drawn rolls and clusters with any settings, where three beats never pass without a tap.
 - A beat of 345 to 900 ms is kept through an even run that fits it and starts on the beat, whether its chords are struck or rolled. Of 1,000 drawn runs of chords that enter off the beat, at least 990 keep it. Accents, or a run that doesn't fit, still move it.

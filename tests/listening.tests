@@ -1,6 +1,6 @@
 // Whole pieces, and how well the model hears them.
 
-import entrain { Agreement, BadNote, Note, Settings, TapOutOfOrder, listen }
+import entrain { Agreement, Anticipation, BadNote, Note, Settings, TapOutOfOrder, listen }
 import random
 import ../bench/pieces { Piece, compose }
 import ./music { after, drum, metronome }
@@ -160,4 +160,34 @@ test "the study's listeners are matched as well as README.md says" {
   }
 
   expect total / 200.0 >= 0.845
+}
+
+// Returns the mean F-measure and asynchrony of listeners who tap the beats of 200 performances this
+// early on average, give or take 25 ms.
+fn early_listeners(lead_ms: F64, anticipation_ms: Anticipation, tolerance_ms: Int) -> (F64, F64) {
+  var rng = random.new(0), f_measures = 0.0, asynchronies_ms = 0.0
+  for seed in 0..200 {
+    (notes, beats) = perform(:accented, :moderato, 0.0, :single, seed)
+    taps = beats.map(
+      beat_ms => beat_ms
+        + ((25.0 * rng.normal() - lead_ms).round().to_int() else panic("it's finite"))
+    )
+    agreement = listen(notes, [taps], Settings { anticipation_ms }, tolerance_ms).listeners[0]
+    f_measures += agreement.f_measure
+    asynchronies_ms += agreement.mean_asynchrony_ms else panic("some taps are paired")
+  }
+
+  (f_measures / 200.0, asynchronies_ms / 200.0)
+}
+
+test "an early listener is matched as well as README.md says" {
+  set_time_limit(120s)
+  (lead_ms, anticipation_ms, tolerance_ms, expected) = each(
+    (0.0, 0, 70, ("0.96", 3.0)),
+    (60.0, 0, 70, ("0.67", -41.0)),
+    (60.0, 0, 150, ("0.98", -56.0)),
+    (60.0, 56, 70, ("0.96", -4.0)),
+  )
+  (f_measure, asynchrony_ms) = early_listeners(lead_ms, anticipation_ms, tolerance_ms)
+  expect (f_measure.to_fixed(2), asynchrony_ms.round()) == expected
 }
