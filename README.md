@@ -87,7 +87,7 @@ Only paired taps count in that mean, so the usual tolerance understates a large 
 | 60 ms early | 0 | 150 | -56 | 0.98 |
 | 60 ms early | 56 | 70 | -4 | 0.96 |
 
-An early tap doesn't peek, so a note between it and its beat is too late to correct it. The taps therefore aren't always exactly those of 0, moved earlier. On the study's pieces, with 40 or 200, at least 95% are within 30 ms of that.
+An early tap doesn't peek, so a note between it and its beat is too late to correct it. The taps therefore aren't always exactly those of 0, moved earlier. On the study's pieces, with 40 or 200, at least 95% are within 30 ms of that. The forecast also ends that much sooner, so if `coast_beats` beats last little longer than the anticipation, raise it, or taps will be missed between notes.
 
 ## Listeners' changes of mind
 ```stet
@@ -158,7 +158,7 @@ The proofs take the oscillators' scores, phases and tempos as the bank has them.
 
 ## What's only tested
 - Every answer is exactly that of a plain version in tests/plain.tests, which runs one oscillator at a time. That covers the bank's arithmetic, how chords and runs are weighed and taken back, a pulse's members, score and averages, the rivals, which of several waiting rivals wins, the warm-up, and where a report's taps end and its continuation begins.
-- With an anticipation of 0, 300 drawn pieces get the reports that they got before there was such a setting. With any other, steady clicks of 345 to 900 ms get the same forecast, only earlier, with no tap lost or doubled. A beat that's shorter than the anticipation is still tapped, and early listeners are matched as the figures above say.
+- With an anticipation of 0, 300 drawn pieces get the reports that they got before there was such a setting. With any other, steady clicks of 345 to 900 ms get the same forecast, only earlier, with no tap lost or doubled. Clicks that are closer than the anticipation are each still tapped, and early listeners are matched as the figures above say.
 - The first pulse comes after `warm_up_ms` of music, at any beat in the bank and however rests break it up.
 - Fast notes or chords don't stall the tapping. That's tried at every spacing from 60 to 250 ms with every size of chord up to six, and on drawn rolls and clusters with any settings, where three beats never pass without a tap.
 - A beat of 345 to 900 ms is kept through an even run that fits it and starts on the beat, whether its chords are struck or rolled. Of 1,000 drawn runs of chords that enter off the beat, at least 990 keep it. Accents, or a run that doesn't fit, still move it.
