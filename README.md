@@ -139,22 +139,30 @@ With the study's 30 listeners, `score_changes` takes about 1.1 times as long as 
 A call uses one core. To use more, give each its own pieces, as in `parallel.map(pieces, piece => entrain.listen(piece.notes, piece.listeners))`.
 
 ## What's proved
-These hold for calls that return, so they don't rule out a panic. Most are stated on the calls in entrain.stet, and those about many notes are in proved.stet.
-- **`listen` is a tracker.** Its leader, rivals, changes and taps (with the continuation) are exactly those of a tracker that hears the same notes one by one, unless that tracker would panic. So the next four rules hold for both.
-- **Nothing peeks.** Whatever is played from some time on, the taps up to and including that time stay as they were predicted, and so do the changes of mind before it.
-- **A recorded change of mind waits.** It goes to the pulse around one oscillator, which has outscored the leader for at least `hold_ms`, at every note that sounded in that time. It isn't put off either: if an oscillator has done that, a change is recorded.
-- **With no change, no chord moves the leader past the limit.** With any settings, after each note of a chord, the leader's period is within 10% of the one before that chord. Its beat is within 15% of that period, plus 2 ms, of one of the earlier leader's beats. If a leader is picked or changed during a chord, the rest of the chord is measured from it. For the beat, the proof leaves out a chord that follows over 34 years of silence.
-- **With no change, the leader gathers only around its own oscillators.** It isn't lost, and its new center is its old one, or was within 5% in tempo and 15% of a beat of that one at the note before.
-- **The anticipation moves only the taps.** With any two anticipations, `listen` gives the same leader, rivals and changes, and `score_changes` gives the same report. This leaves out a piece on which a tracker would panic.
-- Each tap that a tracker plans at a note comes the anticipation before one of the leader's beats, or else 1 ms after that note. Which beats get a tap is only tested.
-- Predicted taps are strictly increasing whole milliseconds, and `next_tap` gives the first one after a time.
-- Each matched pair is a real predicted tap and a real human tap within the tolerance, and no tap is in two pairs. No other pairing has more pairs, but another may have nearer ones. Precision, recall, F-measure and mean asynchrony are those of the pairs.
-- **A listener's changes are just those of the rule, and later taps leave them alone.** Once a change's fifth tap is made, no later tap moves, alters or removes it. `score_changes` lists the same changes as `find_changes`.
-- **What foresaw a change doesn't peek.** It's the first that foresees it of a tracker's leader and rivals, as they stood after the last note before it, so no note from its time on affects it. The model's changes are that tracker's too. This leaves out a piece on which a tracker would panic, and whether one pulse foresees one change is only tested.
-- **No change is in two pairs, and no other pairing has more.** Each pair is one of the listener's changes and one of the model's, from their first tap to their last, within the window.
-- A tracker, `listen` and `score_changes` refuse exactly the bad notes described above. The refusal names the first bad note and something that's wrong with it, and leaves a tracker as it was. `compare`, `listen`, `find_changes` and `score_changes` refuse exactly the taps that aren't strictly increasing.
+These rules hold for calls that return, on pieces that a tracker gets through, so they don't rule out a panic. Most are stated on the calls in entrain.stet, and those about many notes are in proved.stet.
 
-The proofs take the oscillators' scores, phases and tempos as the bank has them. They don't say that those are well worked out, that a pulse's score is that of its best member, that the leader follows them at all, or that there's ever a leader or a tap.
+They don't say that the model finds the beat, or that there's ever a leader or a tap. How the oscillators move and are scored, and how a pulse's period, beat and score come from its members, are only tested.
+
+The model:
+- **`listen` is a tracker.** Its leader, rivals, changes and taps (with the continuation) are exactly those of a tracker that hears the same notes one by one. So the rules on the model hold for both.
+- **Nothing peeks.** Whatever is played from some time on, the taps up to and including that time stay as they were predicted, and so do the changes of mind before it.
+- **A recorded change of mind waits.** The lead goes to the pulse around one oscillator, which has outscored the leader for at least `hold_ms`, at every note that sounded in that time. Once an oscillator has done that, a change is recorded. That the change's `from` pulse is the leader that lost is only tested.
+- **Without a recorded change, the leader moves only by small steps.** These can add up to a different beat or tempo, however long `hold_ms` is, so `changes` doesn't list every way in which the pulse has moved.
+  - After each note of a chord, the leader's period is within 10% of the one before that chord. Its beat is within 15% of that period, plus 2 ms, of one of the earlier leader's beats, unless the chord follows over 34 years of silence. If a leader is picked or changed during a chord, the rest of the chord is measured from it.
+  - The leader is never lost. It's gathered around one oscillator, and passes only to one that was within 5% in tempo and 15% of a beat of that one at the note before.
+- **Predicted taps are strictly increasing** whole milliseconds, and `next_tap` gives the first one after a time.
+- **Taps are aimed at the leader's beats.** Each tap that's planned at a note comes `anticipation_ms` before one of those beats, or else 1 ms after that note. Which beats get a tap is only tested.
+- **The anticipation moves only the taps.** With any two anticipations, `listen` gives the same leader, rivals and changes, and `score_changes` gives the same report.
+
+Listeners:
+- **No tap is in two pairs.** Each pair is a real predicted tap and a real human tap within the tolerance. No other pairing has more pairs, but another may have nearer ones. Precision, recall, F-measure and mean asynchrony are those of the pairs.
+- **A listener's changes are exactly those that NOTES.md defines.** Once a change's fifth tap is made, no later tap moves, alters or removes it. `score_changes` lists the same changes as `find_changes`.
+- **What foresaw a change doesn't peek.** The leader and then its rivals are tried in order, as a tracker had them after the last note before the change, and the first that foresees it is named. So no note from the change's time on affects the answer. Whether one pulse foresees one change is only tested.
+- **No change is in two pairs, and no other pairing has more.** Each pair is one of the listener's changes and one of the model's, within the window. The model's changes are those that `listen` gives, from the listener's first tap to their last, and several at one time count as one.
+
+Bad input:
+- **Exactly the bad notes described above are refused,** by a tracker, `listen` and `score_changes`. The refusal names the first bad note and something that's wrong with it, and leaves a tracker as it was.
+- **Exactly the taps that aren't strictly increasing are refused,** by `compare`, `listen`, `find_changes` and `score_changes`.
 
 ## What's only tested
 - Every answer is exactly that of a plain version in tests/plain.tests, which runs one oscillator at a time. That covers the bank's arithmetic, how chords and runs are weighed and taken back, a pulse's members, score and averages, the rivals, which of several waiting rivals wins, the warm-up, and where a report's taps end and its continuation begins.
