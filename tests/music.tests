@@ -12,6 +12,21 @@ pub fn tapping(from_ms: Int, to_ms: Int, period_ms: Int) -> List<Int> {
   List.filled_by((to_ms - from_ms) / period_ms + 1, beat => from_ms + beat * period_ms)
 }
 
+// Notes of one strength, from one time to another.
+pub fn playing(from_ms: Int, to_ms: Int, period_ms: Int, strength: F64 = 1.0) -> List<Note> {
+  tapping(from_ms, to_ms, period_ms).map(time_ms => Note { time_ms, strength })
+}
+
+pub fn together(a: [Note], b: [Note]) -> List<Note> { (a + b).sorted_by(note => note.time_ms) }
+
+// Each of the beats has one tap near it, and there's no other from the first to the last.
+pub fn expect_on(taps: [Int], beats: [Int], tolerance_ms: Int = 25) {
+  (first_ms, last_ms) = (beats[0] - tolerance_ms, beats[beats.size - 1] + tolerance_ms)
+  during = taps.filter(tap => first_ms <= tap <= last_ms)
+  expect during.size == beats.size
+  for at, tap in during { expect (tap - beats[at]).abs() <= tolerance_ms }
+}
+
 // Plays each note as a chord, whose notes are this far apart.
 pub fn chords(notes: [Note], size: Size, roll_ms: Int = 0) -> List<Note> {
   notes.flat_map(note => {
