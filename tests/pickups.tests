@@ -1,7 +1,8 @@
 // Softer notes that come just before the beat.
 
-import entrain { listen }
-import ./music { chords, expect_on, playing, tapping, together }
+import entrain { Note, listen }
+import random
+import ./music { chords, expect_on, one_of, playing, tapping, together }
 
 test "the taps stay on the clicks when a softer pickup comes before each" {
   (period_ms, strength, size) = each((700, 70.0, 1), (700, 70.0, 3), (600, 80.0, 1))
@@ -11,4 +12,74 @@ test "the taps stay on the clicks when a softer pickup comes before each" {
   report = listen(notes, [tapping(4 * period_ms, last_ms, period_ms)])
   expect_on(report.taps, tapping(20 * period_ms, last_ms, period_ms), 60)
   expect report.changes.is_empty() and report.listeners[0].f_measure >= 0.98
+}
+
+type Beat = Int where 450 <= it <= 750
+type Early = Int where 75 <= it <= 125
+type Voices = Size where 1 <= it <= 4
+
+// Plays 50 beats, which repeat these strengths. From the 16th on, each may have a pickup.
+fn expect_kept(period_ms: Beat, bar: [F64], size: Voices, pickup: fn(Note) -> List<Note>) {
+  var notes = List<Note>()
+  for beat in 0..50 {
+    note = Note { time_ms: beat * period_ms, strength: bar[beat % bar.size] }
+    if beat >= 15 { notes.append(pickup(note)) }
+    notes.append(chords([note], size))
+  }
+
+  report = listen(notes)
+  expect_on(report.taps, tapping(15 * period_ms, 49 * period_ms, period_ms), 60)
+  expect report.changes.all(change => change.time_ms <= 14 * period_ms)
+}
+
+fn before(beat: Note, early_ms: Int, share: F64) -> Note {
+  Note { time_ms: beat.time_ms - early_ms, strength: share * beat.strength }
+}
+
+test "any steady beat is kept through pickups within README.md's limit" (
+  period_ms: Beat,
+  early_ms: Early,
+  size: Voices,
+  pickup_size: Voices,
+  seed: Int,
+) {
+  var rng = random.new(seed)
+  share = (if pickup_size == 1 { 0.8 } else { 0.7 }) * one_of(edit rng, [1.0, rng.float()])
+  roll_ms = one_of(edit rng, [0, rng.below(10)])
+  expect_kept(period_ms, [100.0], size, beat => {
+    chords([before(beat, early_ms, share)], pickup_size, roll_ms)
+  })
+}
+
+test "so it is if the pickups come and go, or follow other soft notes" (
+  period_ms: Beat,
+  size: Voices,
+  seed: Int,
+) {
+  var rng = random.new(seed)
+  expect_kept(period_ms, [100.0], size, beat => {
+    eighth = List.filled(rng.below(2), before(beat, period_ms / 2, 0.5))
+    pickup = before(beat, rng.between(75, 125), if size == 1 { 0.8 } else { 0.7 })
+    eighth + List.filled(size * rng.below(2), pickup)
+  })
+}
+
+// Until its beat comes, such a pickup can't be told from a beat that's played early.
+test "so it is if a downbeat's pickup is as strong as the beats before it" (
+  period_ms: Beat,
+  early_ms: Early,
+  size: Voices,
+) {
+  expect_kept(period_ms, [100.0, 70.0, 70.0, 70.0], size, beat => {
+    chords([before(beat, early_ms, 0.7)], size)
+  })
+}
+
+test "so it is if the beat's chord begins with a note that's as soft as the pickup" (
+  period_ms: Beat,
+  early_ms: Early,
+) {
+  expect_kept(period_ms, [100.0], 2, beat => {
+    chords([before(beat, early_ms, 0.7)], 3) + [before(beat, 0, 0.7)]
+  })
 }
