@@ -16,8 +16,9 @@ None.
 10. Once the fifth tap of a listener's change is made, no later tap moves, alters or removes that change.
 11. What foresaw a listener's change depends on no note at or after its time.
 12. No change, the model's or a listener's, is in two pairs, and no other pairing has more pairs.
-13. With an anticipation of 0, every answer is as it was before there was such a setting, and no slower.
+13. With an anticipation of 0, every answer is as it would be if there were no such setting, and no slower.
 14. The anticipation changes no leader, rival or change of mind, and no score of changes.
+15. With the usual settings, once a steady beat of 450 to 750 ms is found, pickups 75 to 125 ms early leave a tap within 60 ms of every beat. That's for lone pickups at most 80% as strong as their beats, and at most 70% where both are chords of up to four.
 
 ## Other rules
 - Who is ahead is judged only when a note sounds, so the lead changes only at a note. A tie isn't ahead.
@@ -28,13 +29,15 @@ None.
 - A note's weight is the cube of its strength over the loudest recent one, which fades by `memory_ms`. A note of strength 0 is checked and then ignored.
 - The notes of a chord are heard one after another, in the order given. None waits for the rest, and each is felt as if it had sounded with the first. Together they weigh no more than one note of full weight for each 50 ms since the chord before, or one if that's more.
 - If a note is over 1.25 times as strong as the rest of its chord so far, those were grace notes. It and the chord's later notes are felt at its time.
-- Each note of a chord pulls with all of its weight. But a chord that begins up to 275 ms after the one before pulls no more than one note of full weight, apart from any notes that take it past that one's total strength.
+- Each note of a chord pulls with all of its weight. But a chord that begins up to 275 ms after the one before pulls no more than one note of full weight, apart from any notes that take it past that one's total strength. One whose notes all weigh less than 0.73 pulls no more than that.
+- A chord was a pickup if the next begins within 150 ms, and has a note that's over 1.2 times as strong as any of its own. It's taken back at the first such note, along with any softer notes that came first in that note's chord.
+- When chords are taken back, no oscillator keeps a higher score than it had before them, and one whose beat is over 3.7 of their steps long goes on as if they hadn't pulled it. Taps and changes that were made meanwhile stay.
 - If a note would bend an oscillator past its fastest or slowest tempo, it only moves that oscillator's beat if it's the first of its chord.
 - An oscillator feels a chord within a quarter of its beat, but no further off than 0.8 of the time since the chord before, or 60 ms if that's more. That distance grows and shrinks as its period bends.
 - An even run begins at the third of three chords whose gaps are up to 275 ms, and within a ratio of 1.25 of each other. The first two have the same total strength. A note that takes a chord past that total is an accent, and is heard as usual.
-- If a run's first chord has several notes and wasn't in a run itself, its first two chords are taken back at the third. No oscillator keeps a higher score than it had before them, and one whose beat is over 3.7 steps long goes on as if they hadn't pulled it. Taps and changes that were made meanwhile stay.
+- If a run's first chord has several notes and wasn't in a run itself, its first two chords are taken back at the third.
 - A run fits the leader if that's two or more of its mean steps long, to within a quarter of a step, and is 0.545 to 1.64 times `preferred_period_ms`. Then only the chord that's nearest to each beat counts, and the leader's tempo is the preferred one.
-- A chord moves the leader by at most 9% of its period and a tenth of a beat, which keeps it inside rule 5's limit. If its oscillators have gone further, it catches up over the next chords. Following never holds it back by more than a third of the time that has passed.
+- A chord moves the leader by at most 9% of its period and a tenth of a beat, which keeps it inside rule 5's limit. A beat that's less than 150 ms away is brought forward by at most 45 ms. If its oscillators have gone further, it catches up over the next chords. Following never holds it back by more than a third of the time that has passed.
 - Each tap is aimed `anticipation_ms` before one of the leader's beats, as the notes before the tap have it. By rule 1, a note between the tap and its beat can't move it, and a beat that's only found after its tap's time isn't tapped. The rules below go by the taps' own times.
 - The anticipation doesn't change which beats are forecast, unless it leaves none of their taps after the note. Then the forecast goes on to the first beat that can be tapped.
 - A tap is left out if it would come less than half a beat after the one before.

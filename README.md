@@ -53,6 +53,8 @@ A note within a quarter of a beat of an oscillator's own pulls its phase and its
 
 Following is limited. A chord is a note and all that sound up to and including 40 ms after it, and one chord moves the leader's period by at most 10%, and its beat by at most 15% of that period. Only a recorded change moves it further. Following by such steps isn't a change of mind, however far it goes in the end, and nor is merging with a rival that the leader has come to agree with.
 
+A chord that's followed within 150 ms by a note over 1.2 times as strong as any of its own was a pickup, and is taken back. So once a steady beat of 450 to 750 ms is found, pickups 75 to 125 ms early leave a tap within 60 ms of every beat. That's for lone pickups at most 80% as strong as their beats, and at most 70% where both are chords of up to four. A pickup isn't known for one until its beat has been tapped, so it still brings that tap a little early. One that's nearly as strong as its beat can take the taps with it, with no change recorded.
+
 Among fast notes, an oscillator only feels those that are nearest to its beat, and a chord with no accent pulls no more than one loud note. So with the usual settings, equal notes or chords of up to six, at any even spacing from 60 to 250 ms, get a leader of 300 to 900 ms and are tapped to the end. Such a run can't settle which beat is meant, so if it fits the leader, only the notes on the leader's beats count, and the beat is kept. That takes a beat of 345 to 900 ms and exactly equal strengths, since any difference is heard as an accent. A run that enters off the beat is first heard as rubato, so it can put a tap or two off. The beat is kept through 99 in 100 such runs of chords, but is lost in about 1 in 6 of lone notes.
 
 The constants were tuned on generated performances, and haven't been fitted to human taps. On those in tests/listening.tests with beats of 480 to 750 ms, the mean F-measure against the intended beat is 0.96 with accents, 0.88 without, 0.96 when speeding up and 0.92 with a 5% sway. Against the made-up listeners of bench/study.stet, it's 0.85 with the usual settings, and 0.83 over all 25. Deeper rubato in lone notes tends to show up as changes of mind.
@@ -83,7 +85,7 @@ Only paired taps count in that mean, so the usual tolerance understates a large 
 | Listener | Anticipation | Tolerance | Mean asynchrony | F-measure |
 |-|-|-|-|-|
 | On the beat | 0 | 70 | 3 | 0.96 |
-| 60 ms early | 0 | 70 | -41 | 0.67 |
+| 60 ms early | 0 | 70 | -41 | 0.68 |
 | 60 ms early | 0 | 150 | -56 | 0.98 |
 | 60 ms early | 56 | 70 | -4 | 0.96 |
 
@@ -127,7 +129,7 @@ Some changes are foreseen by chance, and more rivals foresee more. So compare th
 
 | Rivals that count | 0 | 1 | 3 (usual) | 10 | 30 |
 |-|-|-|-|-|-|
-| Random beats that count as foreseen | 8% | 12% | 21% | 47% | 84% |
+| Random beats that count as foreseen | 8% | 12% | 21% | 46% | 83% |
 
 ## Speed
 With 512 oscillators, `listen` takes about 0.5 to 0.6 µs a note on one core with AVX-512, and 0.6 to 0.7 µs with AVX2. These figures are from the best runs on a busy, shared machine, and a quiet one may be twice as fast. To measure yours, build and run bench/main.stet.
@@ -166,13 +168,14 @@ Bad input:
 
 ## What's only tested
 - Every answer is exactly that of a plain version in tests/plain.tests, which runs one oscillator at a time. That covers the bank's arithmetic, how chords and runs are weighed and taken back, a pulse's members, score and averages, the rivals, which of several waiting rivals wins, the warm-up, and where a report's taps end and its continuation begins.
-- With an anticipation of 0, 300 drawn pieces get the reports that they got before there was such a setting. With any other, steady clicks of 345 to 900 ms get the same forecast, only earlier, with no tap lost or doubled. Clicks that are closer than the anticipation are each still tapped, and early listeners are matched as the figures above say.
+- With an anticipation of 0, 300 drawn pieces get a fixed set of answers. With any other, steady clicks of 345 to 900 ms get the same forecast, only earlier, with no tap lost or doubled. Clicks that are closer than the anticipation are each still tapped, and early listeners are matched as the figures above say.
 - The first pulse comes after `warm_up_ms` of music, at any beat in the bank and however rests break it up.
 - Fast notes or chords don't stall the tapping. That's tried at every spacing from 60 to 250 ms with every size of chord up to six, and on drawn rolls and clusters with any settings, where three beats never pass without a tap.
 - A beat of 345 to 900 ms is kept through an even run that fits it and starts on the beat, whether its chords are struck or rolled. Of 1,000 drawn runs of chords that enter off the beat, at least 990 keep it. Accents, or a run that doesn't fit, still move it.
 - The model finds the beat, as well as the figures above say. It follows gradual changes of tempo, and neither drops nor doubles a tap when a note moves the beat by less than a quarter.
+- A steady beat is kept through pickups within the limit above, also when they come and go, or the bar has a strong downbeat.
 - Chords with rubato are followed to within 0.06 of the benchmark, and steady ones are heard at their own tempo. Music with no two notes within 40 ms gets a fixed set of answers on 200 drawn pieces.
-- One note pulls an oscillator by less than 6.5% of a beat and 12% in tempo, apart from taking back a run's first chords. With no change recorded, the leader is then within 15% of a beat and 5% in tempo of the oscillator that was its best, or has moved as far as it may. A change's old pulse keeps the limit on following too.
+- One note pulls an oscillator by less than 6.5% of a beat and 12% in tempo, apart from taking back a pickup or a run's first chords. With no change recorded, the leader is then within 15% of a beat and 5% in tempo of the oscillator that was its best, or has moved as far as it may. A change's old pulse keeps the limit on following too.
 - Every score of changes is exactly that of a plain version in tests/plain_changes.tests. That covers whether a pulse foresees a change, whether two periods agree, how many of the model's changes count and which of several at one time, which of the largest pairings is chosen, the mean lag and the F-measure.
 - Changes are found, falsely listed and foreseen by chance as often as the figures above say.
 - Of two taps that could only have the same partner, the nearer one gets it.

@@ -1,6 +1,7 @@
 // Limits how far the leader can follow its oscillators during one chord.
 
 import ./bank { Group, Phase, Rate }
+import ./chord { longest_pickup_ms }
 
 // The leader as it stood before a chord, or as it was picked or changed during one.
 pub data Anchor { leader: Group, time_ms: Int }
@@ -14,6 +15,10 @@ const most_shift = 0.1
 // could step back from one to the next for ever, if it didn't have to keep up this share of its
 // pace.
 const least_pace = 2.0 / 3.0
+
+// A chord just before the beat may be a pickup, which is only known once the beat's tap is made. So
+// it brings that beat forward by no more than this.
+const most_haste_ms = 45.0
 
 pub fn wrapped(phase: F64) -> F64 {
   claim if phase.abs() <= 1e13 { result.abs() <= 0.51 }
@@ -64,15 +69,25 @@ pub fn Anchor.limit(self, group: Group, now_ms: Int) -> Group {
 
   rate = group.rate.clamp(@leader.rate / (1.0 + most_stretch), @leader.rate / (1.0 - most_stretch))
   most_behind = min(most_shift, (1.0 - least_pace) * @beats_until(now_ms))
-  Group { ..group, rate, phase: toward(group.phase, @phase_at(now_ms), most_behind) }
+  carried = @phase_at(now_ms)
+  may_be_pickup = -longest_pickup_ms * F64(@leader.rate) < carried < 0.0
+  most_ahead = if may_be_pickup {
+    min(most_shift, most_haste_ms * F64(@leader.rate))
+  } else {
+    most_shift
+  }
+
+  Group { ..group, rate, phase: toward(group.phase, carried, most_behind, most_ahead) }
 }
 
-fn toward(goal: Phase, carried: F64, most_behind: F64) -> F32 {
-  claim if carried.abs() <= 0.51 and 0.0 <= most_behind <= 0.1 { is_near(F64(result), carried) }
+fn toward(goal: Phase, carried: F64, most_behind: F64, most_ahead: F64) -> F32 {
+  claim if carried.abs() <= 0.51 and 0.0 <= most_behind <= 0.1 and 0.0 <= most_ahead <= 0.1 {
+    is_near(F64(result), carried)
+  }
 
   wanted = wrapped(F64(goal) - carried)
-  if -most_behind <= wanted <= most_shift { return goal }
-  shift = if wanted > 0.0 { most_shift } else { -most_behind }
+  if -most_behind <= wanted <= most_ahead { return goal }
+  shift = if wanted > 0.0 { most_ahead } else { -most_behind }
   proof if carried.abs() <= 0.51 and shift.abs() <= 0.1 { stays_near(carried, shift) }
   F32(wrapped(carried + shift))
 }

@@ -280,16 +280,20 @@ inline fn appeal(speed: F32) -> F32 {
   speed.sqrt() / (speed + choosiness * (speed - 1.0) * (speed - 1.0))
 }
 
-// An oscillator can take a run's chord for its beat if the steps are under a quarter of that beat.
-// This leaves some room for unevenness.
+// An oscillator can take a chord for its beat if that's a step away, and the step is under a
+// quarter of the beat. This leaves some room for unevenness.
 const longest_misleading_step: F32 = 0.27
 
-// Takes back what the last two chords added to the scores, and their pulls on any oscillator that
+// How many of the latest chords the bank can take back.
+pub type Chords = Int where 1 <= it <= 2
+
+// Takes back what the latest chords added to the scores, and their pulls on any oscillator that
 // their step could have misled. The first of them began `since_ms` before the latest note.
-pub simd fn Bank.take_back(edit self, step_ms: F32, since_ms: F32) {
+pub simd fn Bank.take_back(edit self, count: Chords, step_ms: F32, since_ms: F32) {
   simd512.enable()
+  stances = if count == 1 { @latest[..] } else { @earlier[..] }
   for at, edit row in @rows {
-    Stance { phase, rate, score } = @earlier[at]
+    Stance { phase, rate, score } = stances[at]
     for k in 0..width {
       row.score[k] = lesser(score[k], row.score[k])
       if step_ms * rate[k] < longest_misleading_step {

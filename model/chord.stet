@@ -7,6 +7,14 @@ const longest_chord_ms = 40
 // If a note is this many times as strong as the rest of its chord so far, those were grace notes.
 const grace_ratio = 1.25
 
+// A chord was a pickup if the next begins this soon, with a note that's over this many times as
+// strong as any of its own.
+pub const longest_pickup_ms = 150.0
+const pickup_ratio = 1.2
+
+// A chord is soft if its notes all weigh less than this, which is 90% of the loudest recent one.
+const soft_weight: F32 = 0.73
+
 // A note is felt this far from a beat, as a share of the time since the chord before. That's under
 // 1, so that one fast note on the beat counts for more than two on either side of it.
 const reach_per_step = 0.8
@@ -33,6 +41,11 @@ pub type Chord {
   // The sum of its notes' strengths so far, and that of the chord before it.
   strength: F64 = 0.0,
   previous_strength: F64 = 0.0,
+  // The same for their strongest notes.
+  peak: F64 = 0.0,
+  previous_peak: F64 = 0.0,
+  // Its latest note is the one that shows that the chord before was a pickup.
+  reveals_pickup: Bool = false,
   // The even steps that led up to it. Every chord but the first has at least one.
   run_ms: F64 = 0.0,
   run_steps: Size = 0,
@@ -41,10 +54,15 @@ pub type Chord {
   has_several: Bool = false,
   is_after_fresh_start: Bool = false,
   is_third_from_fresh_start: Bool = false,
-  // How much more its notes may weigh, and how much of that may pull in a run.
+  // How much more its notes may weigh.
   weight_left: F32 = 0.0,
-  pull_left: F32 = 0.0,
+  // The full weight of its heaviest note so far, and how much of their weight has pulled.
+  heaviest: F32 = 0.0,
+  pulled: F32 = 0.0,
 }
+
+// A chord that has turned out to follow a pickup: when it began, and how long after the pickup.
+pub data Pickup { chord_ms: Int, step_ms: F64 }
 
 // A chord that only carries on an even run.
 pub data Run {
@@ -65,48 +83,63 @@ pub fn Chord.new() -> Chord { Chord {} }
 
 // Adds a note, and returns whether it starts the next chord.
 pub fn Chord.add(edit self, time_ms: Int, strength: F64) -> Bool {
-  if @start_ms is some(start_ms) and time_ms - start_ms <= longest_chord_ms {
-    if strength > grace_ratio * @strength { @struck_ms = time_ms }
-    @strength += strength
-    @has_several = true
-    return false
-  }
+  is_first = not (@start_ms is some(start_ms) and time_ms - start_ms <= longest_chord_ms)
+  if is_first { self = @next(time_ms) } else { @has_several = true }
+  if strength > grace_ratio * @strength { @struck_ms = time_ms }
+  @reveals_pickup = @follows_pickup(strength) and not @follows_pickup(@peak)
+  @strength += strength
+  @peak = max(@peak, strength)
+  is_first
+}
 
+// Returns the chord after this one, with no notes yet.
+fn Chord.next(self, time_ms: Int) -> Chord {
   step_ms = if @start_ms is some(start_ms) { F64(time_ms - start_ms) } else { F64.infinity() }
   is_even = @strength == @previous_strength
     and step_ms <= longest_step_ms
     and max(step_ms, @step_ms) <= most_unevenness * min(step_ms, @step_ms)
-  self = Chord {
+  Chord {
     start_ms: time_ms,
     struck_ms: time_ms,
     step_ms,
-    strength,
     previous_strength: @strength,
+    previous_peak: @peak,
     run_ms: if is_even { @run_ms + step_ms } else { step_ms },
     run_steps: if is_even { @run_steps + 1 } else { 1 },
     is_after_fresh_start: @has_several and @run_steps < 2,
     is_third_from_fresh_start: @is_after_fresh_start and @run_steps < 2,
     weight_left: F32(max(step_ms / ms_per_weight, 1.0)),
-    pull_left: 1.0,
   }
+}
 
-  true
+fn Chord.follows_pickup(self, strength: F64) -> Bool {
+  @step_ms <= longest_pickup_ms and strength > pickup_ratio * @previous_peak
 }
 
 // Whether its notes so far add up to more than the chord before it.
 fn Chord.is_accented(self) -> Bool { @strength > @previous_strength }
 
+// It takes the pull of all of a chord's notes to keep up with rubato. But a soft chord may be a
+// pickup, and one that comes quickly with no accent may be part of a run.
+fn Chord.most_pull(self) -> F32 {
+  if @heaviest < soft_weight { return soft_weight }
+  if @step_ms <= longest_step_ms and not @is_accented() { 1.0 } else { F32.infinity() }
+}
+
 // Returns as much of a note's weight as the chord has room for, and the share of that which pulls.
-//
-// It takes the pull of all of a chord's notes to keep up with rubato. But a chord that comes
-// quickly may be part of a run, so short of an accent, it pulls no more than one loud note.
 pub fn Chord.make_room(edit self, full_weight: F32) -> (F32, F32) {
+  @heaviest = max(@heaviest, full_weight)
   weight = min(full_weight, @weight_left)
-  may_be_run = @step_ms <= longest_step_ms and not @is_accented()
-  pull = if may_be_run { min(weight, @pull_left) } else { weight }
+  pull = min(weight, max(@most_pull() - @pulled, 0.0))
   @weight_left -= weight
-  @pull_left = max(@pull_left - pull, 0.0)
+  @pulled += pull
   (weight, if pull < weight { pull / weight } else { 1.0 })
+}
+
+// Returns none unless the latest note has just shown that the chord before was a pickup.
+pub fn Chord.pickup(self) -> Pickup? {
+  if not @reveals_pickup { return none }
+  Pickup { chord_ms: try @start_ms, step_ms: @step_ms }
 }
 
 // How long after it was struck its latest note came.

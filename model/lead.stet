@@ -2,7 +2,7 @@
 
 import ./anchor { Anchor }
 import ./bank { Bank, Group, Nudge }
-import ./chord { Run }
+import ./chord { Pickup, Run }
 import ./contest { Challenger, Contest }
 import ./oscillator { Oscillator, Period }
 import ./taps { whole_ms }
@@ -30,6 +30,7 @@ pub data Onset {
   // When the note before it sounded.
   previous_ms: Int,
   starts_chord: Bool,
+  pickup: Pickup?,
   run: Run?,
   nudge: Nudge,
   is_in_warm_up: Bool,
@@ -161,16 +162,24 @@ pub fn Lead.follow(edit self, onset: Onset, edit changes: List<Change>) -> Group
     @anchor = Anchor { leader: before, time_ms: onset.previous_ms }
   }
 
-  // If a run enters off the beat, its first two chords are taken for rubato, and could lose it.
-  if onset.starts_chord and onset.run is some(run) and run.is_new {
-    @bank.take_back(F32(run.step_ms), F32(2.0 * run.step_ms) - onset.nudge.gap_ms)
-  }
-
+  @take_back(onset)
   (nudge, preferred_ms) = @as_heard(onset)
   @bank.hear(nudge, preferred_ms)
   leader = try @choose_leader(onset.time_ms, onset.is_in_warm_up, edit changes)
   @leading = leader
   leader
+}
+
+// A pickup, or a run that enters off the beat, is first taken for rubato, and could lose the beat.
+// This undoes those chords at the note that shows what they were.
+fn Lead.take_back(edit self, onset: Onset) {
+  if onset.pickup is some(Pickup { chord_ms, step_ms }) {
+    // Any softer notes that came first in this chord go with the pickup.
+    since_ms = F64(onset.previous_ms - chord_ms) + step_ms
+    @bank.take_back(if onset.starts_chord { 1 } else { 2 }, F32(step_ms), F32(since_ms))
+  } else if onset.starts_chord and onset.run is some(run) and run.is_new {
+    @bank.take_back(2, F32(run.step_ms), F32(2.0 * run.step_ms) - onset.nudge.gap_ms)
+  }
 }
 
 // A run keeps only a beat in this range of preferred periods, which is usually 300 to 902 ms. Or it

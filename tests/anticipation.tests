@@ -141,7 +141,7 @@ test "only the taps move" (anticipation_ms: Anticipation, seed: Int) {
   expect score_changes(notes, listeners, on_beat) == score_changes(notes, listeners, early)
 }
 
-// The checksum was taken before there was an anticipation.
+// This and the checksum for lone notes only move when the model is meant to hear differently.
 test "with no anticipation, drawn pieces get exactly the reports that they're known to" {
   set_time_limit(120s)
   var checksum: u64 = 0
@@ -153,5 +153,5 @@ test "with no anticipation, drawn pieces get exactly the reports that they're kn
     for byte in "{report}".bytes { checksum = checksum *% 31 +% u64(byte) }
   }
 
-  expect checksum == 9_981_250_407_557_026_104
+  expect checksum == 16_056_578_424_211_293_955
 }

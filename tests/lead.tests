@@ -95,7 +95,11 @@ fn is_keeping_up(pulse: Pulse, center: Pulse, origin: (Pulse, Int), note: Note) 
   is_stretched = stretch.abs() > 0.0899 and (stretch > 0.0) == (center.period_ms > pulse.period_ms)
   most_behind = min(0.1, F64(note.time_ms - earlier_ms) / earlier.period_ms / 3.0)
   rounding = 0.51 / pulse.period_ms + 0.51 / earlier.period_ms
-  is_shifted = not (rounding - most_behind < phase_lead(pulse, earlier, note) < 0.1 - rounding)
+  wait_ms = F64(earlier.beat_ms - note.time_ms).floor_mod(earlier.period_ms)
+  may_be_pickup = wait_ms < 151.0 or wait_ms > earlier.period_ms - 1.0
+  most_ahead = if may_be_pickup { min(0.1, 45.0 / earlier.period_ms) } else { 0.1 }
+  is_shifted =
+    not (rounding - most_behind < phase_lead(pulse, earlier, note) < most_ahead - rounding)
   (is_stretched or (center.period_ms / pulse.period_ms).is_near(1.0, 0.05001))
     and (is_shifted or phase_gap(pulse, center, note) <= 0.15001)
 }
@@ -108,12 +112,17 @@ test "with no change, the leader keeps up with its own best oscillator as far as
   settings = settings_with(hold_ms, is_dense)
   var tracker = Tracker.new(settings), solos = solo_trackers(settings)
   var chord_ms = Int.min_value(), previous_ms = 0, before_chord: (Pulse, Int)? = none
+  var peak = 0.0, pickup_bar = F64.infinity()
   for note in restless(seed) {
     (before, changes_before) = (tracker.leader(), tracker.changes.size)
     if note.time_ms > chord_ms + 40 {
+      pickup_bar = if note.time_ms <= chord_ms + 150 { 1.2 * peak } else { F64.infinity() }
       (chord_ms, before_chord) = (note.time_ms, before.map(pulse => (pulse, previous_ms)))
+      peak = 0.0
     }
 
+    takes_back = peak <= pickup_bar < note.strength
+    peak = max(peak, note.strength)
     previous_ms = note.time_ms
     measured_from = before_chord
     tracker.hear(note)
@@ -128,7 +137,7 @@ test "with no change, the leader keeps up with its own best oscillator as far as
       if earlier is some(from) and pulse_of(solo) is some(to) { moves.push((from, to)) }
     }
 
-    expect moves.all(((from, to)) => is_within_pull(to, from, note))
+    expect takes_back or moves.all(((from, to)) => is_within_pull(to, from, note))
 
     // A change's old pulse has to follow on from the leader too.
     (leader, origin) = (before else continue, measured_from else panic("there was a leader"))

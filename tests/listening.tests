@@ -184,7 +184,7 @@ test "an early listener is matched as well as README.md says" {
   set_time_limit(120s)
   (lead_ms, anticipation_ms, tolerance_ms, expected) = each(
     (0.0, 0, 70, ("0.96", 3.0)),
-    (60.0, 0, 70, ("0.67", -41.0)),
+    (60.0, 0, 70, ("0.68", -41.0)),
     (60.0, 0, 150, ("0.98", -56.0)),
     (60.0, 56, 70, ("0.96", -4.0)),
   )

@@ -15,8 +15,12 @@ data Single {
 
 data Merged { members: List<Size>, strongest: Size, score: F32, phase: F32, rate: F32 }
 
-// When a chord began, how many notes it has, and the sum of their strengths.
-data Struck { time_ms: Int, size: Size = 0, strength: F64 = 0.0 }
+// When a chord began, and its notes' strengths and full weights.
+data Struck { time_ms: Int, strengths: List<F64> = [], weights: List<F32> = [] }
+
+fn Struck.total(self) -> F64 { @strengths.sum() }
+
+fn Struck.peak(self) -> F64 { @strengths.max() else 0.0 }
 
 pub type Plain {
   pub readonly changes: List<Change> = [],
@@ -28,13 +32,13 @@ pub type Plain {
   loudest: F64 = 0.0,
   leading: Merged? = none,
   chords: List<Struck> = [],
-  // The oscillators as each of the last two chords found them.
-  found: List<List<Single>> = [],
+  // The oscillators as each of the last two chords found them, by its position.
+  found: Map<Int, List<Single>> = Map(),
   // When the latest chord is felt to have sounded.
   felt_ms: Int = 0,
-  // How much of the latest chord's weight and pull are left.
+  // How much of the latest chord's weight is left, and how much it has pulled.
   weight_left: F32 = 0.0,
-  pull_left: F32 = 0.0,
+  pulled: F32 = 0.0,
   // When the tap at each position was first due.
   dues_ms: Map<Int, Int> = Map(),
   // The leader that this chord is measured from, and the time at which it had that phase.
@@ -100,38 +104,43 @@ pub fn Plain.hear(edit self, note: Note) {
   is_first = not (@chords.last() is some(chord) and now_ms <= chord.time_ms + 40)
   if is_first {
     @chords.push(Struck { time_ms: now_ms })
-    (@weight_left, @pull_left) = (F32(max(@step_to(@chords.size - 1) / 50.0, 1.0)), 1.0)
+    (@weight_left, @pulled) = (F32(max(@step_to(@chords.size - 1) / 50.0, 1.0)), 0.0)
     if @leading is some(leader) { @before_chord = (leader, now_ms - gap_ms) }
   }
 
   @now_ms = now_ms
-  if note.strength > 1.25 * @chords[@chords.size - 1].strength { @felt_ms = now_ms }
-  @chords[@chords.size - 1].strength += note.strength
-  @chords[@chords.size - 1].size += 1
+  last = @chords.size - 1
+  if note.strength > 1.25 * @chords[last].total() { @felt_ms = now_ms }
+  knew_of_pickup = @has_pickup()
+  @chords[last].strengths.push(note.strength)
 
   retained = (-F64(gap_ms) / F64(@settings.memory_ms)).exp2()
   @loudest = max(@loudest * retained, note.strength)
   loudness = F32(note.strength / @loudest)
+  @chords[last].weights.push(loudness * loudness * loudness)
   weight = min(loudness * loudness * loudness, @weight_left)
-  last = @chords.size - 1
-  is_limited = @step_to(last) <= 275.0 and @chords[last].strength <= @chords[last - 1].strength
+  var pull = weight
+  if @step_to(last) <= 275.0 and not @is_accented() { pull = min(pull, max(1.0 - @pulled, 0.0)) }
+  if @chords[last].weights.all(each => each < 0.73) { pull = min(pull, max(0.73 - @pulled, 0.0)) }
   var felt = Felt {
     gap_ms: F32(gap_ms),
     is_first,
     late_ms: F32(now_ms - @felt_ms),
     retained: F32(retained),
     weight,
-    grip: if is_limited and weight > @pull_left { @pull_left / weight } else { 1.0 },
+    grip: if pull < weight { pull / weight } else { 1.0 },
     reach_ms: F32(max(0.8 * @step_to(last), 60.0)),
     preferred_ms: F32(@settings.preferred_period_ms),
   }
 
-  (@weight_left, @pull_left) = (@weight_left - weight, max(@pull_left - weight, 0.0))
-  if is_first {
-    @take_back(now_ms - gap_ms)
-    @remember(felt)
+  (@weight_left, @pulled) = (@weight_left - weight, @pulled + pull)
+  if @has_pickup() and not knew_of_pickup {
+    @take_back(last - 1, F32(@step_to(last)), now_ms - gap_ms)
+  } else if is_first {
+    @take_back_run(now_ms - gap_ms)
   }
 
+  if is_first { @remember(felt) }
   @keep_beat(edit felt)
   for edit single in @singles { single.hear(felt) }
 
@@ -146,40 +155,55 @@ fn Plain.step_to(self, at: Size) -> F64 {
   if at == 0 { F64.infinity() } else { F64(@chords[at].time_ms - @chords[at - 1].time_ms) }
 }
 
+fn Plain.is_accented(self) -> Bool {
+  [before, latest] = @chords.last_items(2) else return true
+  latest.total() > before.total()
+}
+
+fn Plain.has_pickup(self) -> Bool {
+  [before, latest] = @chords.last_items(2) else return false
+  latest.time_ms - before.time_ms <= 150 and latest.peak() > 1.2 * before.peak()
+}
+
 // Whether a chord comes in step after two equal ones.
 fn Plain.is_in_run(self, at: Int) -> Bool {
   if at < 2 { return false }
   (step_ms, earlier_ms) = (@step_to(at), @step_to(at - 1))
-  @chords[at - 2].strength == @chords[at - 1].strength
+  @chords[at - 2].total() == @chords[at - 1].total()
     and step_ms <= min(275.0, 1.25 * earlier_ms)
     and earlier_ms <= 1.25 * step_ms
 }
 
 fn Plain.remember(edit self, felt: Felt) {
-  @found.push(@singles.map(single => {
+  @found[@chords.size - 1] = @singles.map(single => {
     Single {
       ..single,
       phase: wrapped(single.phase + felt.gap_ms * single.rate),
       score: single.score * felt.retained,
     }
-  }))
+  })
 
-  if @found.size > 2 { _ = @found.remove(0) }
+  _ = @found.swap_remove(@chords.size - 3)
 }
 
 // At the third chord of a run of chords that doesn't come out of another run, the first two are
-// undone. This leaves the oscillators at the time of the note before.
-fn Plain.take_back(edit self, previous_ms: Int) {
+// undone.
+fn Plain.take_back_run(edit self, previous_ms: Int) {
   last = @chords.size - 1
   if not @is_in_run(last) or @is_in_run(last - 1) or @is_in_run(last - 2) { return }
   (first, third) = (@chords[last - 2], @chords[last])
-  if first.size == 1 or third.strength > first.strength { return }
-  step_ms = F32(third.time_ms - first.time_ms) / 2.0
-  for lane, was in @found[0] {
+  if first.strengths.size == 1 or @is_accented() { return }
+  @take_back(last - 2, F32(third.time_ms - first.time_ms) / 2.0, previous_ms)
+}
+
+// Undoes the chords from one of them on. This leaves the oscillators at the time of the note
+// before.
+fn Plain.take_back(edit self, from: Int, step_ms: F32, previous_ms: Int) {
+  for lane, was in @found.get(from) else panic("it's one of the last two") {
     edit single = @singles[lane]
     single.score = min(single.score, was.score)
     if step_ms * was.rate >= 0.27 { continue }
-    single.phase = wrapped(was.phase + F32(previous_ms - first.time_ms) * was.rate)
+    single.phase = wrapped(was.phase + F32(previous_ms - @chords[from].time_ms) * was.rate)
     single.rate = was.rate
   }
 }
@@ -188,7 +212,7 @@ fn Plain.take_back(edit self, previous_ms: Int) {
 fn Plain.keep_beat(self, edit felt: Felt) {
   (leader, leader_ms) = @before_chord else return
   last = @chords.size - 1
-  if not @is_in_run(last) or @chords[last].strength > @chords[last - 1].strength { return }
+  if not @is_in_run(last) or @is_accented() { return }
   var first = last
   while @is_in_run(first) { first -= 1 }
   time_ms = @chords[last].time_ms
@@ -260,8 +284,10 @@ fn Plain.step_toward(self, take goal: Merged, now_ms: Int) -> Merged {
   expected = carried - carried.round()
   ahead = F64(goal.phase) - expected - (F64(goal.phase) - expected).round()
   most_behind = min(0.1, (1.0 - 2.0 / 3.0) * beats)
-  if ahead > 0.1 or ahead < -most_behind {
-    phase = expected + if ahead > 0.0 { 0.1 } else { -most_behind }
+  is_just_before_beat = expected < 0.0 and -expected < 150.0 * F64(from.rate)
+  most_ahead = min(0.1, if is_just_before_beat { 45.0 * F64(from.rate) } else { 0.1 })
+  if ahead > most_ahead or ahead < -most_behind {
+    phase = expected + if ahead > 0.0 { most_ahead } else { -most_behind }
     goal.phase = F32(phase - phase.round())
   }
 
