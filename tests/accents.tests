@@ -1,7 +1,8 @@
 // Accents among quick chords.
 
 import entrain { Note, listen }
-import ./music { chords, expect_on, playing, tapping }
+import random
+import ./music { chords, expect_on, one_of, playing, tapping }
 
 // Gives a strength of 100 to the notes at these times.
 fn accented(notes: [Note], times_ms: [Int]) -> List<Note> {
@@ -22,4 +23,24 @@ test "the taps move from the old beat to the accents in quick chords" {
 test "the accents in quick chords are found with no earlier beat" {
   run = accented(playing(0, 59_850, 175, 80.0), tapping(0, 59_850, 700))
   expect_on(listen(chords(run, 4)).taps, tapping(20_300, 59_500, 700))
+}
+
+type Voices = Size where 2 <= it <= 6
+type Soft = Int where 5 <= it <= 75
+
+test "clear accents in any quick chords are tapped within 20 s" (
+  size: Voices,
+  soft: Soft,
+  has_old_beat: Bool,
+  seed: Int,
+) {
+  var rng = random.new(seed)
+  division = rng.between(2, 6)
+  step_ms = rng.between(max(400.ceil_div(division), 80), min(700 / division, 250))
+  (period_ms, first_ms) = (division * step_ms, rng.below(division) * step_ms)
+  clicks = if has_old_beat { playing(-20 * period_ms, -period_ms, period_ms, 100.0) } else { [] }
+  accents = tapping(first_ms, 30_000, period_ms)
+  run = accented(playing(0, 30_000, step_ms, F64(soft)), accents)
+  report = listen(clicks + chords(run, size, one_of(edit rng, [0, rng.below(4)])))
+  expect_on(report.taps, accents.filter(time_ms => time_ms >= 20_000))
 }
