@@ -27,14 +27,15 @@ None.
 - The warm-up leaves out any gap between notes that's longer than both `memory_ms` and the slowest beat that an oscillator can bend to (3 s with the usual settings). So notes that are all that far apart get no pulse.
 - The leader outlasts any silence, so use a new tracker for each piece.
 - A note's weight is the cube of its strength over the loudest recent one, which fades by `memory_ms`. A note of strength 0 is checked and then ignored.
-- The notes of a chord are heard one after another, in the order given. None waits for the rest, and each is felt as if it had sounded with the first. Together they weigh no more than one note of full weight for each 50 ms since the chord before, or one if that's more.
+- The notes of a chord are heard one after another, in the order given. None waits for the rest, and each is felt as if it had sounded with the first. Together they weigh no more than the heaviest so far for each 50 ms since the chord before, or than that one note if that's more.
+- A chord is an accent from the first note that takes it past the total strength of the chord before, or that's stronger than any note of that one. Its limit on weight starts again at that note.
 - If a note is over 1.25 times as strong as the rest of its chord so far, those were grace notes. It and the chord's later notes are felt at its time.
-- Each note of a chord pulls with all of its weight. But a chord that begins up to 275 ms after the one before pulls no more than one note of full weight, apart from any notes that take it past that one's total strength. One whose notes all weigh less than 0.73 pulls no more than that.
+- Each note of a chord pulls with all of its weight. But a chord that begins up to 275 ms after the one before pulls no more than one note of full weight, until it's an accent. One whose notes all weigh less than 0.73 pulls no more than that.
 - A chord was a pickup if the next begins within 150 ms, and has a note that's over 1.2 times as strong as any of its own. It's taken back at the first such note, along with any softer notes that came first in that note's chord.
 - When chords are taken back, no oscillator keeps a higher score than it had before them, and one whose beat is over 3.7 of their steps long goes on as if they hadn't pulled it. Taps and changes that were made meanwhile stay.
 - If a note would bend an oscillator past its fastest or slowest tempo, it only moves that oscillator's beat if it's the first of its chord.
 - An oscillator feels a chord within a quarter of its beat, but no further off than 0.8 of the time since the chord before, or 60 ms if that's more. That distance grows and shrinks as its period bends.
-- An even run begins at the third of three chords whose gaps are up to 275 ms, and within a ratio of 1.25 of each other. The first two have the same total strength. A note that takes a chord past that total is an accent, and is heard as usual.
+- An even run begins at the third of three chords whose gaps are up to 275 ms, and within a ratio of 1.25 of each other. The first two have the same total strength. An accent in it is heard as usual.
 - If a run's first chord has several notes and wasn't in a run itself, its first two chords are taken back at the third.
 - A run fits the leader if that's two or more of its mean steps long, to within a quarter of a step, and is 0.545 to 1.64 times `preferred_period_ms`. Then only the chord that's nearest to each beat counts, and the leader's tempo is the preferred one.
 - A chord moves the leader by at most 9% of its period and a tenth of a beat, which keeps it inside rule 5's limit. A beat that's less than 150 ms away is brought forward by at most 45 ms. If its oscillators have gone further, it catches up over the next chords. Following never holds it back by more than a third of the time that has passed.

@@ -22,8 +22,9 @@ const reach_per_step = 0.8
 // This leaves room for a player's unevenness.
 const least_reach_ms = 60.0
 
-// A chord weighs no more than one loud note for each of these since the chord before. So the first
-// chords of a run can't outweigh the beat before they're known to be a run.
+// A chord weighs no more than its heaviest note for each of these since the chord before. So the
+// first chords of a run can't outweigh the beat before they're known to be a run, and a loud chord
+// still outweighs a soft one.
 const ms_per_weight = 50.0
 
 // A run's steps are up to 250 ms, give or take some unevenness, and each is within this ratio of
@@ -54,10 +55,9 @@ pub type Chord {
   has_several: Bool = false,
   is_after_fresh_start: Bool = false,
   is_third_from_fresh_start: Bool = false,
-  // How much more its notes may weigh.
-  weight_left: F32 = 0.0,
-  // The full weight of its heaviest note so far, and how much of their weight has pulled.
+  // The full weight of its heaviest note so far, and how much its notes have weighed and pulled.
   heaviest: F32 = 0.0,
+  weighed: F32 = 0.0,
   pulled: F32 = 0.0,
 }
 
@@ -87,8 +87,12 @@ pub fn Chord.add(edit self, time_ms: Int, strength: F64) -> Bool {
   if is_first { self = @next(time_ms) } else { @has_several = true }
   if strength > grace_ratio * @strength { @struck_ms = time_ms }
   @reveals_pickup = @follows_pickup(strength) and not @follows_pickup(@peak)
+  was_accented = @is_accented()
   @strength += strength
   @peak = max(@peak, strength)
+
+  // The notes before an accent may have been heard as a run's, so they don't use up its weight.
+  if @is_accented() and not was_accented { @weighed = 0.0 }
   is_first
 }
 
@@ -108,7 +112,6 @@ fn Chord.next(self, time_ms: Int) -> Chord {
     run_steps: if is_even { @run_steps + 1 } else { 1 },
     is_after_fresh_start: @has_several and @run_steps < 2,
     is_third_from_fresh_start: @is_after_fresh_start and @run_steps < 2,
-    weight_left: F32(max(step_ms / ms_per_weight, 1.0)),
   }
 }
 
@@ -116,8 +119,8 @@ fn Chord.follows_pickup(self, strength: F64) -> Bool {
   @step_ms <= longest_pickup_ms and strength > pickup_ratio * @previous_peak
 }
 
-// Whether its notes so far add up to more than the chord before it.
-fn Chord.is_accented(self) -> Bool { @strength > @previous_strength }
+// Whether it so far outdoes the chord before it, in total or in its strongest note.
+fn Chord.is_accented(self) -> Bool { @strength > @previous_strength or @peak > @previous_peak }
 
 // It takes the pull of all of a chord's notes to keep up with rubato. But a soft chord may be a
 // pickup, and one that comes quickly with no accent may be part of a run.
@@ -129,9 +132,15 @@ fn Chord.most_pull(self) -> F32 {
 // Returns as much of a note's weight as the chord has room for, and the share of that which pulls.
 pub fn Chord.make_room(edit self, full_weight: F32) -> (F32, F32) {
   @heaviest = max(@heaviest, full_weight)
-  weight = min(full_weight, @weight_left)
+  most_weight = @heaviest * F32(max(@step_ms / ms_per_weight, 1.0))
+  weight = if @weighed + full_weight > most_weight {
+    max(most_weight - @weighed, 0.0)
+  } else {
+    full_weight
+  }
+
   pull = min(weight, max(@most_pull() - @pulled, 0.0))
-  @weight_left -= weight
+  @weighed += weight
   @pulled += pull
   (weight, if pull < weight { pull / weight } else { 1.0 })
 }

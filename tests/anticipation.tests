@@ -153,5 +153,5 @@ test "with no anticipation, drawn pieces get exactly the reports that they're kn
     for byte in "{report}".bytes { checksum = checksum *% 31 +% u64(byte) }
   }
 
-  expect checksum == 16_056_578_424_211_293_955
+  expect checksum == 17_143_560_273_436_569_535
 }

@@ -36,8 +36,8 @@ pub type Plain {
   found: Map<Int, List<Single>> = Map(),
   // When the latest chord is felt to have sounded.
   felt_ms: Int = 0,
-  // How much of the latest chord's weight is left, and how much it has pulled.
-  weight_left: F32 = 0.0,
+  // How much the latest chord has weighed since any accent, and how much it has pulled.
+  weighed: F32 = 0.0,
   pulled: F32 = 0.0,
   // When the tap at each position was first due.
   dues_ms: Map<Int, Int> = Map(),
@@ -104,21 +104,24 @@ pub fn Plain.hear(edit self, note: Note) {
   is_first = not (@chords.last() is some(chord) and now_ms <= chord.time_ms + 40)
   if is_first {
     @chords.push(Struck { time_ms: now_ms })
-    (@weight_left, @pulled) = (F32(max(@step_to(@chords.size - 1) / 50.0, 1.0)), 0.0)
+    (@weighed, @pulled) = (0.0, 0.0)
     if @leading is some(leader) { @before_chord = (leader, now_ms - gap_ms) }
   }
 
   @now_ms = now_ms
   last = @chords.size - 1
   if note.strength > 1.25 * @chords[last].total() { @felt_ms = now_ms }
-  knew_of_pickup = @has_pickup()
+  (knew_of_pickup, was_accented) = (@has_pickup(), @is_accented())
   @chords[last].strengths.push(note.strength)
+  if @is_accented() != was_accented { @weighed = 0.0 }
 
   retained = (-F64(gap_ms) / F64(@settings.memory_ms)).exp2()
   @loudest = max(@loudest * retained, note.strength)
   loudness = F32(note.strength / @loudest)
-  @chords[last].weights.push(loudness * loudness * loudness)
-  weight = min(loudness * loudness * loudness, @weight_left)
+  var weight = loudness * loudness * loudness
+  @chords[last].weights.push(weight)
+  room = (@chords[last].weights.max() else 0.0) * F32(max(@step_to(last) / 50.0, 1.0))
+  if @weighed + weight > room { weight = max(room - @weighed, 0.0) }
   var pull = weight
   if @step_to(last) <= 275.0 and not @is_accented() { pull = min(pull, max(1.0 - @pulled, 0.0)) }
   if @chords[last].weights.all(each => each < 0.73) { pull = min(pull, max(0.73 - @pulled, 0.0)) }
@@ -133,7 +136,7 @@ pub fn Plain.hear(edit self, note: Note) {
     preferred_ms: F32(@settings.preferred_period_ms),
   }
 
-  (@weight_left, @pulled) = (@weight_left - weight, @pulled + pull)
+  (@weighed, @pulled) = (@weighed + weight, @pulled + pull)
   if @has_pickup() and not knew_of_pickup {
     @take_back(last - 1, F32(@step_to(last)), now_ms - gap_ms)
   } else if is_first {
@@ -157,7 +160,7 @@ fn Plain.step_to(self, at: Size) -> F64 {
 
 fn Plain.is_accented(self) -> Bool {
   [before, latest] = @chords.last_items(2) else return true
-  latest.total() > before.total()
+  latest.total() > before.total() or latest.peak() > before.peak()
 }
 
 fn Plain.has_pickup(self) -> Bool {
