@@ -1,7 +1,8 @@
 // Runs that are short, or that change their speed.
 
 import entrain { Note, listen }
-import ./music { chords, expect_on, playing, tapping }
+import random
+import ./music { chords, expect_on, one_of, playing, tapping }
 
 // Plays 20 clicks and then the notes, in which the beat has to be kept up to some time.
 fn expect_kept(period_ms: Int, notes: [Note], last_ms: Int) {
@@ -16,4 +17,27 @@ test "a beat is kept when a short run of chords starts on each" {
     .flat_map(beat_ms => { playing(beat_ms, beat_ms + (length - 1) * step_ms, step_ms) })
 
   expect_kept(period_ms, chords(runs, 3), last_ms)
+}
+
+type Beat = Int where 345 <= it <= 900
+type Voices = Size where 1 <= it <= 6
+
+// The first steps of a beat that's divided evenly. They can go on into later beats.
+fn run_from(beat: Int, period_ms: Beat, division: Int, length: Size) -> List<Note> {
+  List.filled_by(length, step => Note { time_ms: beat * period_ms + step * period_ms / division })
+}
+
+test "any beat is kept through runs of any length that start on it" (
+  period_ms: Beat,
+  size: Voices,
+  seed: Int,
+) {
+  var rng = random.new(seed), notes = List<Note>()
+  division = rng.between(period_ms.ceil_div(250), period_ms / 60)
+  length = one_of(edit rng, [3, 4, rng.between(3, 2 * division)])
+  for beat in 20..70 by length.ceil_div(division) {
+    notes.append(run_from(beat, period_ms, division, length))
+  }
+
+  expect_kept(period_ms, chords(notes, size, one_of(edit rng, [0, rng.below(5)])), 69 * period_ms)
 }
