@@ -40,6 +40,11 @@ pub fn Anchor.phase_at(self, time_ms: Int) -> F64 {
   wrapped(F64(@leader.phase) + @beats_until(time_ms))
 }
 
+// Whether a run's chord is the nearest to one of its beats.
+pub fn Anchor.is_on_beat(self, chord_ms: Int, step_ms: F64) -> Bool {
+  @phase_at(chord_ms).abs() * F64(1.0 / @leader.rate) <= step_ms / 2.0
+}
+
 proof fn has_range(phase: Phase, rate: Rate, gap_ms: Int) {
   require 0 <= gap_ms <= 1 << 40
   claim F64(gap_ms) * F64(rate) >= 0.0 and (F64(phase) + F64(gap_ms) * F64(rate)).abs() <= 1e13

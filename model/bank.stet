@@ -304,6 +304,18 @@ pub simd fn Bank.take_back(edit self, count: Chords, step_ms: F32, since_ms: F32
   }
 }
 
+// Plays a chord that was taken back, as one note. It began `since_ms` before the latest note.
+pub simd fn Bank.hear_again(edit self, nudge: Nudge, since_ms: F32, preferred_ms: F32) {
+  simd512.enable()
+  for edit row in @rows { row.run_for(-since_ms) }
+  @hear(Nudge { ..nudge, gap_ms: 0.0, late_ms: 0.0 }, preferred_ms)
+  for edit row in @rows { row.run_for(since_ms) }
+}
+
+inline fn Row.run_for(edit self, ms: F32) {
+  for k in 0..width { @phase[k] = wrapped(@phase[k] + ms * @rate[k]) }
+}
+
 pub type Phase = F32 where -0.5 <= it <= 0.5
 
 // This has room for any period that an oscillator can bend to.

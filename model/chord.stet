@@ -50,11 +50,11 @@ pub type Chord {
   // The even steps that led up to it. Every chord but the first has at least one.
   run_ms: F64 = 0.0,
   run_steps: Size = 0,
-  // A fresh start is a chord of several notes that isn't known to be in a run. If a run that
-  // came out of another were new too, some rhythms would have every chord taken back.
   has_several: Bool = false,
-  is_after_fresh_start: Bool = false,
-  is_third_from_fresh_start: Bool = false,
+  // When the chord before began and whether it had several notes, unless it was in a run. If a run
+  // that came out of another were new too, some rhythms would have every chord taken back.
+  fresh_start: (Int, Bool)? = none,
+  opening: Opening? = none,
   // The full weight of its heaviest note so far, and how much its notes have weighed and pulled.
   heaviest: F32 = 0.0,
   weighed: F32 = 0.0,
@@ -64,13 +64,22 @@ pub type Chord {
 // A chord that has turned out to follow a pickup: when it began, and how long after the pickup.
 pub data Pickup { chord_ms: Int, step_ms: F64 }
 
+// The first two chords of a new run, which were heard as other music.
+pub data Opening {
+  first_ms: Int,
+  // The first had several notes.
+  has_several: Bool,
+  // What the second weighed, and so what any chord of the run does.
+  weight: F32,
+}
+
 // A chord that only carries on an even run.
 pub data Run {
   // When the chord began, and the run's mean step.
   chord_ms: Int,
   step_ms: F64,
-  // It's the third of a run that had a fresh start, so the first two were heard as other music.
-  is_new: Bool,
+  // This is only there at the third chord from a fresh start.
+  opening: Opening?,
 }
 
 // Whether a beat is two or more whole steps, to within a quarter of one.
@@ -110,9 +119,15 @@ fn Chord.next(self, time_ms: Int) -> Chord {
     previous_peak: @peak,
     run_ms: if is_even { @run_ms + step_ms } else { step_ms },
     run_steps: if is_even { @run_steps + 1 } else { 1 },
-    is_after_fresh_start: @has_several and @run_steps < 2,
-    is_third_from_fresh_start: @is_after_fresh_start and @run_steps < 2,
+    fresh_start: if @run_steps < 2 { @start_ms.map(ms => (ms, @has_several)) } else { none },
+    opening: if is_even and @run_steps < 2 { @as_second() } else { none },
   }
+}
+
+// The opening of a new run whose second chord is this one.
+fn Chord.as_second(self) -> Opening? {
+  (first_ms, has_several) = try @fresh_start
+  Opening { first_ms, has_several, weight: @weighed }
 }
 
 fn Chord.follows_pickup(self, strength: F64) -> Bool {
@@ -161,9 +176,5 @@ pub fn Chord.reach_ms(self) -> F32 { F32(max(reach_per_step * @step_ms, least_re
 // Returns none unless this chord follows two equal ones in step, and is so far no louder than they.
 pub fn Chord.run(self) -> Run? {
   if @run_steps < 2 or @is_accented() { return none }
-  Run {
-    chord_ms: try @start_ms,
-    step_ms: @run_ms / F64(@run_steps),
-    is_new: @is_third_from_fresh_start,
-  }
+  Run { chord_ms: try @start_ms, step_ms: @run_ms / F64(@run_steps), opening: @opening }
 }

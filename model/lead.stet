@@ -2,7 +2,7 @@
 
 import ./anchor { Anchor }
 import ./bank { Bank, Group, Nudge }
-import ./chord { Pickup, Run }
+import ./chord { Opening, Pickup, Run }
 import ./contest { Challenger, Contest }
 import ./oscillator { Oscillator, Period }
 import ./taps { whole_ms }
@@ -43,6 +43,8 @@ pub type Lead {
   preferred_ms: F32,
   // What the latest chord is measured from, once there's a leader.
   pub readonly anchor: Anchor? = none,
+  // The same for the chord before, and the one before that.
+  earlier_anchors: [Anchor?; 2] = [none, none],
   // The oscillators that were ahead of the leader at the latest note.
   challengers: List<Challenger> = [],
 }
@@ -159,6 +161,7 @@ pub fn Lead.follow(edit self, onset: Onset, edit changes: List<Change>) -> Group
   claim identical(result, @leading)
 
   if onset.starts_chord and @leading is some(before) {
+    @earlier_anchors = [@anchor, @earlier_anchors[0]]
     @anchor = Anchor { leader: before, time_ms: onset.previous_ms }
   }
 
@@ -170,15 +173,27 @@ pub fn Lead.follow(edit self, onset: Onset, edit changes: List<Change>) -> Group
   leader
 }
 
-// A pickup, or a run that enters off the beat, is first taken for rubato, and could lose the beat.
-// This undoes those chords at the note that shows what they were.
+// A pickup, or the start of a run, is first taken for rubato, and could lose the beat. This undoes
+// those chords at the note that shows what they were.
 fn Lead.take_back(edit self, onset: Onset) {
   if onset.pickup is some(Pickup { chord_ms, step_ms }) {
     // Any softer notes that came first in this chord go with the pickup.
     since_ms = F64(onset.previous_ms - chord_ms) + step_ms
     @bank.take_back(if onset.starts_chord { 1 } else { 2 }, F32(step_ms), F32(since_ms))
-  } else if onset.starts_chord and onset.run is some(run) and run.is_new {
-    @bank.take_back(2, F32(run.step_ms), F32(2.0 * run.step_ms) - onset.nudge.gap_ms)
+  } else if onset.starts_chord and onset.run is some(run) and run.opening is some(opening) {
+    @take_back_opening(opening, run.step_ms, onset)
+  }
+}
+
+// A first chord on the beat is then heard again, since in a short run it's all that the beat has.
+fn Lead.take_back_opening(edit self, opening: Opening, step_ms: F64, onset: Onset) {
+  Opening { first_ms, has_several, weight } = opening
+  is_on_beat = @earlier_anchors[1] is some(anchor) and anchor.is_on_beat(first_ms, step_ms)
+  since_ms = F32(onset.previous_ms - first_ms)
+  if has_several or is_on_beat { @bank.take_back(2, F32(step_ms), since_ms) }
+  if is_on_beat {
+    nudge = Nudge { ..onset.nudge, weight, grip: min(1.0 / weight, 1.0) }
+    @bank.hear_again(nudge, since_ms, @preferred_ms)
   }
 }
 
@@ -195,7 +210,7 @@ fn Lead.as_heard(self, onset: Onset) -> (Nudge, F32) {
   if onset.run is some(run) and @anchor is some(anchor) {
     period_ms = 1.0 / anchor.leader.rate
     if run.fits(F64(period_ms)) and quickest_kept < period_ms / @preferred_ms < slowest_kept {
-      is_on_beat = anchor.phase_at(run.chord_ms).abs() * F64(period_ms) <= run.step_ms / 2.0
+      is_on_beat = anchor.is_on_beat(run.chord_ms, run.step_ms)
       return (
         if is_on_beat { onset.nudge } else { Nudge { ..onset.nudge, weight: 0.0 } },
         period_ms,

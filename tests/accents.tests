@@ -42,5 +42,11 @@ test "clear accents in any quick chords are tapped within 20 s" (
   accents = tapping(first_ms, 30_000, period_ms)
   run = accented(playing(0, 30_000, step_ms, F64(soft)), accents)
   report = listen(clicks + chords(run, size, one_of(edit rng, [0, rng.below(4)])))
-  expect_on(report.taps, accents.filter(time_ms => time_ms >= 20_000))
+
+  // As README.md says, a beat that's well over the preferred period may be tapped at double time.
+  is_doubled =
+    period_ms > 650 and (report.leader?.period_ms else 0.0).is_near(F64(period_ms / 2), 5.0)
+  late = accents.filter(time_ms => time_ms >= 20_000)
+  beat_ms = if is_doubled { period_ms / 2 } else { period_ms }
+  expect_on(report.taps, tapping(late[0], late[late.size - 1], beat_ms))
 }

@@ -15,8 +15,15 @@ data Single {
 
 data Merged { members: List<Size>, strongest: Size, score: F32, phase: F32, rate: F32 }
 
-// When a chord began, and its notes' strengths and full weights.
-data Struck { time_ms: Int, strengths: List<F64> = [], weights: List<F32> = [] }
+data Struck {
+  time_ms: Int,
+  // Its notes' strengths and full weights, and how much they've weighed since any accent.
+  strengths: List<F64> = [],
+  weights: List<F32> = [],
+  weighed: F32 = 0.0,
+  // The leader that it's measured from, and the time at which that had its phase.
+  origin: (Merged, Int)? = none,
+}
 
 fn Struck.total(self) -> F64 { @strengths.sum() }
 
@@ -36,13 +43,10 @@ pub type Plain {
   found: Map<Int, List<Single>> = Map(),
   // When the latest chord is felt to have sounded.
   felt_ms: Int = 0,
-  // How much the latest chord has weighed since any accent, and how much it has pulled.
-  weighed: F32 = 0.0,
+  // How much the latest chord has pulled.
   pulled: F32 = 0.0,
   // When the tap at each position was first due.
   dues_ms: Map<Int, Int> = Map(),
-  // The leader that this chord is measured from, and the time at which it had that phase.
-  before_chord: (Merged, Int)? = none,
 }
 
 fn wrapped(phase: F32) -> F32 { phase - phase.round_half_even() }
@@ -103,9 +107,12 @@ pub fn Plain.hear(edit self, note: Note) {
   if could_be_beat or gap_ms <= @settings.memory_ms { @music_ms += gap_ms }
   is_first = not (@chords.last() is some(chord) and now_ms <= chord.time_ms + 40)
   if is_first {
-    @chords.push(Struck { time_ms: now_ms })
-    (@weighed, @pulled) = (0.0, 0.0)
-    if @leading is some(leader) { @before_chord = (leader, now_ms - gap_ms) }
+    @chords.push(Struck {
+      time_ms: now_ms,
+      origin: @leading.map(leader => (leader, now_ms - gap_ms)),
+    })
+
+    @pulled = 0.0
   }
 
   @now_ms = now_ms
@@ -113,7 +120,7 @@ pub fn Plain.hear(edit self, note: Note) {
   if note.strength > 1.25 * @chords[last].total() { @felt_ms = now_ms }
   (knew_of_pickup, was_accented) = (@has_pickup(), @is_accented())
   @chords[last].strengths.push(note.strength)
-  if @is_accented() != was_accented { @weighed = 0.0 }
+  if @is_accented() != was_accented { @chords[last].weighed = 0.0 }
 
   retained = (-F64(gap_ms) / F64(@settings.memory_ms)).exp2()
   @loudest = max(@loudest * retained, note.strength)
@@ -121,7 +128,8 @@ pub fn Plain.hear(edit self, note: Note) {
   var weight = loudness * loudness * loudness
   @chords[last].weights.push(weight)
   room = (@chords[last].weights.max() else 0.0) * F32(max(@step_to(last) / 50.0, 1.0))
-  if @weighed + weight > room { weight = max(room - @weighed, 0.0) }
+  weighed = @chords[last].weighed
+  if weighed + weight > room { weight = max(room - weighed, 0.0) }
   var pull = weight
   if @step_to(last) <= 275.0 and not @is_accented() { pull = min(pull, max(1.0 - @pulled, 0.0)) }
   if @chords[last].weights.all(each => each < 0.73) { pull = min(pull, max(0.73 - @pulled, 0.0)) }
@@ -136,11 +144,11 @@ pub fn Plain.hear(edit self, note: Note) {
     preferred_ms: F32(@settings.preferred_period_ms),
   }
 
-  (@weighed, @pulled) = (@weighed + weight, @pulled + pull)
+  (@chords[last].weighed, @pulled) = (weighed + weight, @pulled + pull)
   if @has_pickup() and not knew_of_pickup {
     @take_back(last - 1, F32(@step_to(last)), now_ms - gap_ms)
   } else if is_first {
-    @take_back_run(now_ms - gap_ms)
+    @take_back_run(now_ms - gap_ms, felt)
   }
 
   if is_first { @remember(felt) }
@@ -149,7 +157,7 @@ pub fn Plain.hear(edit self, note: Note) {
 
   change_count = @changes.size
   leader = @choose_leader(now_ms) else return
-  if @leading is none or @changes.size > change_count { @before_chord = (leader, now_ms) }
+  if @leading is none or @changes.size > change_count { @chords[last].origin = (leader, now_ms) }
   @replan(now_ms, F64(leader.phase), 1.0 / F64(leader.rate))
   @leading = leader
 }
@@ -189,14 +197,25 @@ fn Plain.remember(edit self, felt: Felt) {
   _ = @found.swap_remove(@chords.size - 3)
 }
 
-// At the third chord of a run of chords that doesn't come out of another run, the first two are
-// undone.
-fn Plain.take_back_run(edit self, previous_ms: Int) {
+// At the third chord of a run that doesn't come out of another, the first two are undone, unless it
+// began with a lone note off the beat. If the first was on the beat, it's heard again.
+fn Plain.take_back_run(edit self, previous_ms: Int, felt: Felt) {
   last = @chords.size - 1
   if not @is_in_run(last) or @is_in_run(last - 1) or @is_in_run(last - 2) { return }
-  (first, third) = (@chords[last - 2], @chords[last])
-  if first.strengths.size == 1 or @is_accented() { return }
-  @take_back(last - 2, F32(third.time_ms - first.time_ms) / 2.0, previous_ms)
+  (first, second, third) = (@chords[last - 2], @chords[last - 1], @chords[last])
+  step_ms = F64(third.time_ms - first.time_ms) / 2.0
+  starts_on_beat = first.is_on_beat(step_ms)
+  if @is_accented() or (first.strengths.size == 1 and not starts_on_beat) { return }
+  @take_back(last - 2, F32(step_ms), previous_ms)
+
+  if not starts_on_beat { return }
+  (weight, since_ms) = (second.weighed, F32(previous_ms - first.time_ms))
+  grip = if weight > 1.0 { 1.0 / weight } else { 1.0 }
+  for edit single in @singles {
+    single.phase = wrapped(single.phase - since_ms * single.rate)
+    single.hear(Felt { ..felt, gap_ms: 0.0, is_first: false, retained: 1.0, weight, grip })
+    single.phase = wrapped(single.phase + since_ms * single.rate)
+  }
 }
 
 // Undoes the chords from one of them on. This leaves the oscillators at the time of the note
@@ -213,8 +232,8 @@ fn Plain.take_back(edit self, from: Int, step_ms: F32, previous_ms: Int) {
 
 // In an even run that fits the leader, only its beats are heard, and its tempo is preferred.
 fn Plain.keep_beat(self, edit felt: Felt) {
-  (leader, leader_ms) = @before_chord else return
   last = @chords.size - 1
+  (leader, _) = @chords[last].origin else return
   if not @is_in_run(last) or @is_accented() { return }
   var first = last
   while @is_in_run(first) { first -= 1 }
@@ -226,8 +245,14 @@ fn Plain.keep_beat(self, edit felt: Felt) {
   if steps.round() < 2.0 or (steps - steps.round()).abs() >= 0.25 { return }
   if not (0.545 < period_ms / felt.preferred_ms < 1.64) { return }
   felt.preferred_ms = period_ms
-  beats = F64(leader.phase) + F64(time_ms - leader_ms) * F64(leader.rate)
-  if (beats - beats.round()).abs() * F64(period_ms) > step_ms / 2.0 { felt.weight = 0.0 }
+  if not @chords[last].is_on_beat(step_ms) { felt.weight = 0.0 }
+}
+
+// Whether the leader that a chord is measured from has a beat within half a step of it.
+fn Struck.is_on_beat(self, step_ms: F64) -> Bool {
+  (leader, leader_ms) = @origin else return false
+  beats = F64(leader.phase) + F64(@time_ms - leader_ms) * F64(leader.rate)
+  (beats - beats.round()).abs() * F64(1.0 / leader.rate) <= step_ms / 2.0
 }
 
 fn Plain.lanes(self) -> List<Size> { List.filled_by(@singles.size, lane => Size(lane)) }
@@ -281,7 +306,7 @@ fn Plain.merge(self, center: Size, lanes: [Size]) -> Merged {
 
 // Takes the leader as far toward its oscillators as one chord may.
 fn Plain.step_toward(self, take goal: Merged, now_ms: Int) -> Merged {
-  (from, from_ms) = @before_chord else panic("there's a leader")
+  (from, from_ms) = @chords[@chords.size - 1].origin else panic("there's a leader")
   beats = F64(now_ms - from_ms) * F64(from.rate)
   carried = F64(from.phase) + beats
   expected = carried - carried.round()
