@@ -2,7 +2,7 @@
 
 import entrain { Note, listen }
 import random
-import ./music { chords, expect_on, one_of, playing, tapping }
+import ./music { chords, expect_on, one_of, playing, tapping, together }
 
 // Gives a strength of 100 to the notes at these times.
 fn accented(notes: [Note], times_ms: [Int]) -> List<Note> {
@@ -49,4 +49,29 @@ test "clear accents in any quick chords are tapped within 20 s" (
   late = accents.filter(time_ms => time_ms >= 20_000)
   beat_ms = if is_doubled { period_ms / 2 } else { period_ms }
   expect_on(report.taps, tapping(late[0], late[late.size - 1], beat_ms))
+}
+
+// In a run, such a chord isn't known for an accent until some of its notes have been heard.
+test "so are 99 in 100 that have twice the notes, or only a louder last one" {
+  has_more_notes = each(true, false)
+  var rng = random.new(0), tapped = 0
+  for _ in 0..200 {
+    (size, division) = (rng.between(2, 6), rng.between(3, 5))
+    step_ms = rng.between(400 / division, 650 / division)
+    period_ms = division * step_ms
+    accents = tapping(rng.below(division) * step_ms, 30_000, period_ms)
+    added =
+      accents.map(time_ms => Note { time_ms, strength: if has_more_notes { 60.0 } else { 100.0 } })
+    run = together(
+      chords(playing(0, 30_000, step_ms, 60.0), size),
+      chords(added, if has_more_notes { size } else { 1 }),
+    )
+    clicks = playing(-20 * period_ms, -period_ms, period_ms, 60.0)
+    taps = listen(clicks + run).taps.filter(tap => tap >= 20_000)
+    tapped += Int(
+      taps.size >= 15 and taps.all(tap => accents.any(ms => (tap - ms).abs() <= 25) or tap > 30_000)
+    )
+  }
+
+  expect tapped >= 198
 }
