@@ -35,7 +35,7 @@ None.
 - When chords are taken back, no oscillator keeps a higher score than it had before them, and one whose beat is over 3.7 of their steps long goes on as if they hadn't pulled it. Taps and changes that were made meanwhile stay.
 - If a note would bend an oscillator past its fastest or slowest tempo, it only moves that oscillator's beat if it's the first of its chord.
 - An oscillator feels a chord within a quarter of its beat, but no further off than 0.8 of the time since the chord before, or 60 ms if that's more. That distance grows and shrinks as its period bends.
-- An even run begins at the third of three chords whose gaps are up to 275 ms, and within a ratio of 1.25 of each other. The first two have the same total strength. An accent in it is heard as usual.
+- An even run begins at the third of three chords whose gaps are up to 275 ms, and within a ratio of 1.25 of each other. The first two have the same total strength. An accent in it is heard as usual, and if its earlier notes counted for nothing, they count then, but don't pull.
 - If a run's first chord wasn't in a run itself, its first two chords are taken back at the third, unless the first was a lone note off the beat. If the first was within half a step of the leader's beat, it's heard again, with the weight of the second.
 - A run fits the leader if that's two or more of its mean steps long, to within a quarter of a step, and is 0.545 to 1.64 times `preferred_period_ms`. Then only the chord that's nearest to each beat counts, and the leader's tempo is the preferred one.
 - A chord moves the leader by at most 9% of its period and a tenth of a beat, which keeps it inside rule 5's limit. A beat that's less than 150 ms away is brought forward by at most 45 ms. If its oscillators have gone further, it catches up over the next chords. Following never holds it back by more than a third of the time that has passed.

@@ -45,6 +45,8 @@ pub type Lead {
   pub readonly anchor: Anchor? = none,
   // The same for the chord before, and the one before that.
   earlier_anchors: [Anchor?; 2] = [none, none],
+  // How much of the latest chord's weight has counted for nothing, as part of a run.
+  unheard: F32 = 0.0,
   // The oscillators that were ahead of the leader at the latest note.
   challengers: List<Challenger> = [],
 }
@@ -206,16 +208,22 @@ const slowest_kept: F32 = 1.64
 //
 // An even run fits many beats, and can't settle which is meant. So if it fits the leader, it's
 // heard as that pulse: the notes between its beats count for nothing, and its tempo is preferred.
-fn Lead.as_heard(self, onset: Onset) -> (Nudge, F32) {
+fn Lead.as_heard(edit self, onset: Onset) -> (Nudge, F32) {
+  if onset.starts_chord { @unheard = 0.0 }
   if onset.run is some(run) and @anchor is some(anchor) {
     period_ms = 1.0 / anchor.leader.rate
     if run.fits(F64(period_ms)) and quickest_kept < period_ms / @preferred_ms < slowest_kept {
-      is_on_beat = anchor.is_on_beat(run.chord_ms, run.step_ms)
-      return (
-        if is_on_beat { onset.nudge } else { Nudge { ..onset.nudge, weight: 0.0 } },
-        period_ms,
-      )
+      if anchor.is_on_beat(run.chord_ms, run.step_ms) { return (onset.nudge, period_ms) }
+      @unheard += onset.nudge.weight
+      return (Nudge { ..onset.nudge, weight: 0.0 }, period_ms)
     }
+  }
+
+  // The chord has turned out to be an accent, so its earlier notes are evidence after all.
+  if onset.run is none and @unheard > 0.0 {
+    weight = onset.nudge.weight + replace(edit @unheard, 0.0)
+    grip = onset.nudge.grip * onset.nudge.weight / weight
+    return (Nudge { ..onset.nudge, weight, grip }, @preferred_ms)
   }
 
   (onset.nudge, @preferred_ms)

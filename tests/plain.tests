@@ -21,6 +21,8 @@ data Struck {
   strengths: List<F64> = [],
   weights: List<F32> = [],
   weighed: F32 = 0.0,
+  // The weights that a run has silenced.
+  silenced: List<F32> = [],
   // The leader that it's measured from, and the time at which that had its phase.
   origin: (Merged, Int)? = none,
 }
@@ -152,6 +154,11 @@ pub fn Plain.hear(edit self, note: Note) {
   }
 
   if is_first { @remember(felt) }
+  if @is_accented() and not was_accented and @chords[last].silenced.sum() > 0.0 {
+    felt.weight += @chords[last].silenced.sum()
+    felt.grip = felt.grip * weight / felt.weight
+  }
+
   @keep_beat(edit felt)
   for edit single in @singles { single.hear(felt) }
 
@@ -231,7 +238,7 @@ fn Plain.take_back(edit self, from: Int, step_ms: F32, previous_ms: Int) {
 }
 
 // In an even run that fits the leader, only its beats are heard, and its tempo is preferred.
-fn Plain.keep_beat(self, edit felt: Felt) {
+fn Plain.keep_beat(edit self, edit felt: Felt) {
   last = @chords.size - 1
   (leader, _) = @chords[last].origin else return
   if not @is_in_run(last) or @is_accented() { return }
@@ -245,7 +252,9 @@ fn Plain.keep_beat(self, edit felt: Felt) {
   if steps.round() < 2.0 or (steps - steps.round()).abs() >= 0.25 { return }
   if not (0.545 < period_ms / felt.preferred_ms < 1.64) { return }
   felt.preferred_ms = period_ms
-  if not @chords[last].is_on_beat(step_ms) { felt.weight = 0.0 }
+  if not @chords[last].is_on_beat(step_ms) {
+    @chords[last].silenced.push(replace(edit felt.weight, 0.0))
+  }
 }
 
 // Whether the leader that a chord is measured from has a beat within half a step of it.
