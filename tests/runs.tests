@@ -41,3 +41,7 @@ test "any beat is kept through runs of any length that start on it" (
 
   expect_kept(period_ms, chords(notes, size, one_of(edit rng, [0, rng.below(5)])), 69 * period_ms)
 }
+
+test "a beat is kept when a run goes from four notes a beat to five" {
+  expect_kept(800, playing(16_000, 28_600, 200) + playing(28_800, 52_640, 160), 52_000)
+}
