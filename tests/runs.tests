@@ -45,3 +45,36 @@ test "any beat is kept through runs of any length that start on it" (
 test "a beat is kept when a run goes from four notes a beat to five" {
   expect_kept(800, playing(16_000, 28_600, 200) + playing(28_800, 52_640, 160), 52_000)
 }
+
+// Divisions that are next to each other are mostly close enough to make one run.
+test "any beat is kept through any divisions of it, one after another" (
+  period_ms: Beat,
+  size: Voices,
+  seed: Int,
+) {
+  var rng = random.new(seed), notes = List<Note>(), beat = 20
+  (least, most) = (period_ms.ceil_div(250), period_ms / 60)
+  var division = rng.between(least, most)
+  while beat < 60 {
+    beats = one_of(edit rng, [1, 2, rng.between(3, 20)])
+    notes.append(run_from(beat, period_ms, division, beats * division))
+    beat += beats
+    division =
+      one_of(edit rng, [division - 1, division + 1, rng.between(least, most)]).clamp(least, most)
+  }
+
+  expect_kept(period_ms, chords(notes, size), (beat - 1) * period_ms)
+}
+
+type Step = Int where 100 <= it <= 250
+
+test "after a run changes its speed, the taps are on its notes within 12 s" (
+  first_ms: Step,
+  seed: Int,
+) {
+  var rng = random.new(seed)
+  second_ms = rng.between(first_ms * 4 / 5, min(first_ms * 5 / 4, 250))
+  notes = playing(-120 * first_ms, -first_ms, first_ms) + playing(0, 20_000, second_ms)
+  taps = listen(notes).taps.filter(tap => 12_000 < tap < 19_000)
+  expect taps.size >= 7 and taps.all(tap => (tap + 25) % second_ms <= 50)
+}
