@@ -10,7 +10,7 @@ None.
 4. The leading pulse changes only after a rival has stayed ahead of it for the chosen time.
 5. With no change recorded, no chord moves the leader past the limit on following, with any settings. After each of its notes, the period is within 10% of the one before the chord, and the beat is within 15% of that period of one of the earlier leader's beats. Rounding may add 2 ms. If a leader is picked or changed during a chord, the rest of the chord is measured from it.
 6. Fast notes or chords never stall the tapping. With the usual settings, equal notes or chords of up to six, at any even spacing from 60 to 250 ms, get a leader of 300 to 900 ms, and from the end of the warm-up 2 s never pass without a tap.
-7. A beat of 345 to 900 ms that was already found is kept through an even run that fits it, however short, if the run starts on the beat and its strengths are exactly equal. It's also kept through 99 in 100 such runs of chords that don't start on it. Nothing is promised for a run of lone notes that doesn't.
+7. A beat of 345 to 900 ms that was already found is kept through an even run that fits it, however short, if the run starts on the beat and its strengths are exactly equal. The run may go from one division of the beat to another. It's also kept through 99 in 100 such runs of chords that don't start on it. Nothing is promised for a run of lone notes that doesn't.
 8. Chords played with rubato are followed. On README.md's made-up performances with accents, beats of 480 to 750 ms and four-note chords on the beat, the mean F-measure is at most 0.06 below README.md's benchmark, with a sway of 10% and of 15%.
 9. Bad input is refused with a reason, and leaves the model as it was.
 10. Once the fifth tap of a listener's change is made, no later tap moves, alters or removes that change.
@@ -37,6 +37,7 @@ None.
 - An oscillator feels a chord within a quarter of its beat, but no further off than 0.8 of the time since the chord before, or 60 ms if that's more. That distance grows and shrinks as its period bends.
 - An even run begins at the third of three chords whose gaps are up to 275 ms, and within a ratio of 1.25 of each other. The first two have the same total strength. An accent in it is heard as usual, and if its earlier notes counted for nothing, they count then, but don't pull.
 - If a run's first chord wasn't in a run itself, its first two chords are taken back at the third, unless the first was a lone note off the beat. If the first was within half a step of the leader's beat, it's heard again, with the weight of the second.
+- A run's mean step is that of its first four, and each later step moves it a quarter of the way to its own length.
 - A run fits the leader if that's two or more of its mean steps long, to within a quarter of a step, and is 0.545 to 1.64 times `preferred_period_ms`. Then only the chord that's nearest to each beat counts, and the leader's tempo is the preferred one.
 - A chord moves the leader by at most 9% of its period and a tenth of a beat, which keeps it inside rule 5's limit. A beat that's less than 150 ms away is brought forward by at most 45 ms. If its oscillators have gone further, it catches up over the next chords. Following never holds it back by more than a third of the time that has passed.
 - Each tap is aimed `anticipation_ms` before one of the leader's beats, as the notes before the tap have it. By rule 1, a note between the tap and its beat can't move it, and a beat that's only found after its tap's time isn't tapped. The rules below go by the taps' own times.

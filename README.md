@@ -171,7 +171,7 @@ Bad input:
 - With an anticipation of 0, 300 drawn pieces get a fixed set of answers. With any other, steady clicks of 345 to 900 ms get the same forecast, only earlier, with no tap lost or doubled. Clicks that are closer than the anticipation are each still tapped, and early listeners are matched as the figures above say.
 - The first pulse comes after `warm_up_ms` of music, at any beat in the bank and however rests break it up.
 - Fast notes or chords don't stall the tapping. That's tried at every spacing from 60 to 250 ms with every size of chord up to six, and on drawn rolls and clusters with any settings, where three beats never pass without a tap.
-- A beat of 345 to 900 ms is kept through an even run that fits it and starts on the beat, whether its chords are struck or rolled, and through short ones on every beat. Of 1,000 drawn runs of chords that enter off the beat, at least 990 keep it. Accents, or a run that doesn't fit, still move it.
+- A beat of 345 to 900 ms is kept through an even run that fits it and starts on the beat, whether its chords are struck or rolled, through short ones on every beat, and from any division of it to any other. Of 1,000 drawn runs of chords that enter off the beat, at least 990 keep it. Accents, or a run that doesn't fit, still move it, and within 12 s of a change in a run's speed, the taps are on its notes.
 - Among chords of two to six notes, 80 to 250 ms apart, accents every 400 to 700 ms are tapped within 20 s, if the other chords are at most 75% as strong. Those over 650 ms apart may get a tap between them too. So are 99 in 100 drawn accents that are a chord of twice the size, or one added note that's louder.
 - The model finds the beat, as well as the figures above say. It follows gradual changes of tempo, and neither drops nor doubles a tap when a note moves the beat by less than a quarter.
 - A steady beat is kept through pickups within the limit above, also when they come and go, or the bar has a strong downbeat.

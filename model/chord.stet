@@ -32,6 +32,10 @@ const ms_per_weight = 50.0
 const longest_step_ms = 275.0
 const most_unevenness = 1.25
 
+// A run's mean step is of about this many. That evens out a player's timing, and still reaches a
+// new division of the beat before the beat is lost.
+const steps_per_mean = 4
+
 // The chord that's sounding.
 pub type Chord {
   pub readonly start_ms: Int? = none,
@@ -47,9 +51,9 @@ pub type Chord {
   previous_peak: F64 = 0.0,
   // Its latest note is the one that shows that the chord before was a pickup.
   reveals_pickup: Bool = false,
-  // The even steps that led up to it. Every chord but the first has at least one.
-  run_ms: F64 = 0.0,
+  // How many even steps led up to it, and their recent mean. Every chord has at least one.
   run_steps: Size = 0,
+  mean_step_ms: F64 = 0.0,
   has_several: Bool = false,
   // When the chord before began and whether it had several notes, unless it was in a run. If a run
   // that came out of another were new too, some rhythms would have every chord taken back.
@@ -117,11 +121,15 @@ fn Chord.next(self, time_ms: Int) -> Chord {
     step_ms,
     previous_strength: @strength,
     previous_peak: @peak,
-    run_ms: if is_even { @run_ms + step_ms } else { step_ms },
     run_steps: if is_even { @run_steps + 1 } else { 1 },
+    mean_step_ms: if is_even { @mean_step_with(step_ms) } else { step_ms },
     fresh_start: if @run_steps < 2 { @start_ms.map(ms => (ms, @has_several)) } else { none },
     opening: if is_even and @run_steps < 2 { @as_second() } else { none },
   }
+}
+
+fn Chord.mean_step_with(self, step_ms: F64) -> F64 {
+  @mean_step_ms + (step_ms - @mean_step_ms) / F64(min(@run_steps + 1, steps_per_mean))
 }
 
 // The opening of a new run whose second chord is this one.
@@ -176,5 +184,5 @@ pub fn Chord.reach_ms(self) -> F32 { F32(max(reach_per_step * @step_ms, least_re
 // Returns none unless this chord follows two equal ones in step, and is so far no louder than they.
 pub fn Chord.run(self) -> Run? {
   if @run_steps < 2 or @is_accented() { return none }
-  Run { chord_ms: try @start_ms, step_ms: @run_ms / F64(@run_steps), opening: @opening }
+  Run { chord_ms: try @start_ms, step_ms: @mean_step_ms, opening: @opening }
 }

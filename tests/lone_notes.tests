@@ -32,5 +32,5 @@ test "lone notes get exactly the reports that they're known to" {
     checksum = checksum +% (report.leader?.period_ms else 0.0).bits()
   }
 
-  expect checksum == 7_752_104_753_417_127_213
+  expect checksum == 6_302_029_621_670_396_515
 }

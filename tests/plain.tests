@@ -244,8 +244,10 @@ fn Plain.keep_beat(edit self, edit felt: Felt) {
   if not @is_in_run(last) or @is_accented() { return }
   var first = last
   while @is_in_run(first) { first -= 1 }
-  time_ms = @chords[last].time_ms
-  step_ms = F64(time_ms - @chords[first - 1].time_ms) / F64(last - first + 1)
+  var step_ms = @step_to(first)
+  for at in first + 1..=last {
+    step_ms += (@step_to(at) - step_ms) / F64(min(at - first + 1, 4))
+  }
 
   period_ms = 1.0 / leader.rate
   steps = F64(period_ms) / step_ms
