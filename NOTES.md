@@ -27,6 +27,7 @@ None.
 - The warm-up leaves out any gap between notes that's longer than both `memory_ms` and the slowest beat that an oscillator can bend to (3 s with the usual settings). So notes that are all that far apart get no pulse.
 - The leader outlasts any silence, so use a new tracker for each piece.
 - A note's weight is the cube of its strength over the loudest recent one, which fades by `memory_ms`. A note of strength 0 is checked and then ignored.
+- Strengths, and their sums and ratios, count as equal if they're within a billionth of each other.
 - The notes of a chord are heard one after another, in the order given. None waits for the rest, and each is felt as if it had sounded with the first. Together they weigh no more than the heaviest so far for each 50 ms since the chord before, or than that one note if that's more.
 - A chord is an accent from the first note that takes it past the total strength of the chord before, or that's stronger than any note of that one. Its limit on weight starts again at that note.
 - If a note is over 1.25 times as strong as the rest of its chord so far, those were grace notes. It and the chord's later notes are felt at its time.

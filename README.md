@@ -169,6 +169,7 @@ Bad input:
 ## What's only tested
 - Every answer is exactly that of a plain version in tests/plain.tests, which runs one oscillator at a time. That covers the bank's arithmetic, how chords and runs are weighed and taken back, a pulse's members, score and averages, the rivals, which of several waiting rivals wins, the warm-up, and where a report's taps end and its continuation begins.
 - With an anticipation of 0, 300 drawn pieces get a fixed set of answers. With any other, steady clicks of 345 to 900 ms get the same forecast, only earlier, with no tap lost or doubled. Clicks that are closer than the anticipation are each still tapped, and early listeners are matched as the figures above say.
+- Dividing every strength by the same number moves no tap.
 - The first pulse comes after `warm_up_ms` of music, at any beat in the bank and however rests break it up.
 - Fast notes or chords don't stall the tapping. That's tried at every spacing from 60 to 250 ms with every size of chord up to six, and on drawn rolls and clusters with any settings, where three beats never pass without a tap.
 - A beat of 345 to 900 ms is kept through an even run that fits it and starts on the beat, whether its chords are struck or rolled, through short ones on every beat, and from any division of it to any other. Of 1,000 drawn runs of chords that enter off the beat, at least 990 keep it. Accents, or a run that doesn't fit, still move it, and within 12 s of a change in a run's speed, the taps are on its notes.

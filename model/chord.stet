@@ -36,6 +36,9 @@ const most_unevenness = 1.25
 // new division of the beat before the beat is lost.
 const steps_per_mean = 4
 
+// Strengths can be on any scale, so what rounding does to a sum or a ratio mustn't break a tie.
+fn is_stronger(a: F64, b: F64) -> Bool { a > b * 1.000_000_001 }
+
 // The chord that's sounding.
 pub type Chord {
   pub readonly start_ms: Int? = none,
@@ -98,7 +101,7 @@ pub fn Chord.new() -> Chord { Chord {} }
 pub fn Chord.add(edit self, time_ms: Int, strength: F64) -> Bool {
   is_first = not (@start_ms is some(start_ms) and time_ms - start_ms <= longest_chord_ms)
   if is_first { self = @next(time_ms) } else { @has_several = true }
-  if strength > grace_ratio * @strength { @struck_ms = time_ms }
+  if is_stronger(strength, grace_ratio * @strength) { @struck_ms = time_ms }
   @reveals_pickup = @follows_pickup(strength) and not @follows_pickup(@peak)
   was_accented = @is_accented()
   @strength += strength
@@ -112,7 +115,8 @@ pub fn Chord.add(edit self, time_ms: Int, strength: F64) -> Bool {
 // Returns the chord after this one, with no notes yet.
 fn Chord.next(self, time_ms: Int) -> Chord {
   step_ms = if @start_ms is some(start_ms) { F64(time_ms - start_ms) } else { F64.infinity() }
-  is_even = @strength == @previous_strength
+  is_even = not is_stronger(@strength, @previous_strength)
+    and not is_stronger(@previous_strength, @strength)
     and step_ms <= longest_step_ms
     and max(step_ms, @step_ms) <= most_unevenness * min(step_ms, @step_ms)
   Chord {
@@ -139,11 +143,13 @@ fn Chord.as_second(self) -> Opening? {
 }
 
 fn Chord.follows_pickup(self, strength: F64) -> Bool {
-  @step_ms <= longest_pickup_ms and strength > pickup_ratio * @previous_peak
+  @step_ms <= longest_pickup_ms and is_stronger(strength, pickup_ratio * @previous_peak)
 }
 
 // Whether it so far outdoes the chord before it, in total or in its strongest note.
-fn Chord.is_accented(self) -> Bool { @strength > @previous_strength or @peak > @previous_peak }
+fn Chord.is_accented(self) -> Bool {
+  is_stronger(@strength, @previous_strength) or is_stronger(@peak, @previous_peak)
+}
 
 // It takes the pull of all of a chord's notes to keep up with rubato. But a soft chord may be a
 // pickup, and one that comes quickly with no accent may be part of a run.

@@ -53,6 +53,8 @@ pub type Plain {
 
 fn wrapped(phase: F32) -> F32 { phase - phase.round_half_even() }
 
+fn exceeds(a: F64, b: F64) -> Bool { a - b > 1e-9 * b }
+
 fn whole(ms: F64) -> Int { ms.round().to_int() else panic("it's finite") }
 
 pub fn Plain.new(settings: Settings) -> Plain {
@@ -119,7 +121,7 @@ pub fn Plain.hear(edit self, note: Note) {
 
   @now_ms = now_ms
   last = @chords.size - 1
-  if note.strength > 1.25 * @chords[last].total() { @felt_ms = now_ms }
+  if exceeds(note.strength, 1.25 * @chords[last].total()) { @felt_ms = now_ms }
   (knew_of_pickup, was_accented) = (@has_pickup(), @is_accented())
   @chords[last].strengths.push(note.strength)
   if @is_accented() != was_accented { @chords[last].weighed = 0.0 }
@@ -175,19 +177,20 @@ fn Plain.step_to(self, at: Size) -> F64 {
 
 fn Plain.is_accented(self) -> Bool {
   [before, latest] = @chords.last_items(2) else return true
-  latest.total() > before.total() or latest.peak() > before.peak()
+  exceeds(latest.total(), before.total()) or exceeds(latest.peak(), before.peak())
 }
 
 fn Plain.has_pickup(self) -> Bool {
   [before, latest] = @chords.last_items(2) else return false
-  latest.time_ms - before.time_ms <= 150 and latest.peak() > 1.2 * before.peak()
+  latest.time_ms - before.time_ms <= 150 and exceeds(latest.peak(), 1.2 * before.peak())
 }
 
 // Whether a chord comes in step after two equal ones.
 fn Plain.is_in_run(self, at: Int) -> Bool {
   if at < 2 { return false }
   (step_ms, earlier_ms) = (@step_to(at), @step_to(at - 1))
-  @chords[at - 2].total() == @chords[at - 1].total()
+  (a, b) = (@chords[at - 2].total(), @chords[at - 1].total())
+  not exceeds(max(a, b), min(a, b))
     and step_ms <= min(275.0, 1.25 * earlier_ms)
     and earlier_ms <= 1.25 * step_ms
 }
