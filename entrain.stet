@@ -7,7 +7,7 @@ part model/batches, model/history, model/playback, model/proofs/playing
 
 import ./model/bank { Nudge }
 import ./model/chord { Chord }
-import ./model/lead { Lead, Onset, is_round, pulse_of }
+import ./model/lead { Lead, Onset, are_distinct, is_round, pulse_of }
 import ./model/matching { are_best, are_matchings, is_rising }
 import ./model/minds
 import ./model/oscillator
@@ -256,6 +256,8 @@ const usual_rival_count = 3
 
 // Returns at most this many other pulses, strongest first. No oscillator is in two pulses.
 pub fn Tracker.rivals(self, count: Size = usual_rival_count) -> List<Rival> {
+  claim are_distinct(@leader(), result)
+
   @lead.rivals(count, @ear.now_ms)
 }
 
@@ -335,6 +337,7 @@ pub fn listen(
       and result.taps + result.continuation == tracker.taps()
   }
 
+  claim if succeeds { are_distinct(result.leader, result.rivals) }
   claim if succeeds { is_rising(result.taps + result.continuation) }
   claim if succeeds { is_rising(result.taps) }
   claim if succeeds {

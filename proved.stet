@@ -9,7 +9,7 @@ import ./entrain {
 import ./model/anchor { Anchor, is_near, is_near_by, wrapped }
 import ./model/bank { Group, Phase, Rate }
 import ./model/contest { Challenger, Contest, Win, has_lane }
-import ./model/lead { is_anchored, is_round, pulse_of }
+import ./model/lead { are_twins, is_anchored, is_round, pulse_of }
 import ./model/matching { is_rising }
 import ./model/minds
 import ./model/taps { same_until, whole_ms }
@@ -100,7 +100,7 @@ spec fn is_ahead_since(
 }
 
 // The change was made at this note, to the group around an oscillator that outscored the old pulse
-// then, and had outscored the leader at every note for the chosen time.
+// then, and had outscored the leader at every note for the chosen time. It isn't the old pulse's twin.
 spec fn is_earned(change: Change, turns: [Tracker], notes: [Note], at: Int, hold_ms: Int) -> Bool {
   opaque
 
@@ -108,6 +108,7 @@ spec fn is_earned(change: Change, turns: [Tracker], notes: [Note], at: Int, hold
     and change.time_ms == notes[at].time_ms
     and turns[at + 1].lead.leading is some(winner)
     and identical(change.to, pulse_of(winner, change.time_ms))
+    and not are_twins(change.from, change.to)
     and turns[at + 1].lead.outscores(winner.center, change.from)
     and is_ahead_since(turns, notes, at, winner.center, change.ahead_since_ms)
     and change.time_ms - change.ahead_since_ms >= hold_ms

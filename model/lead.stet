@@ -17,6 +17,25 @@ pub data Pulse {
   oscillators: Size,
 }
 
+// Two pulses at one moment are twins if they're within the limits for merging, by the measure of
+// the longer. Groups with no member in common can be, since a pulse is its members' average.
+pub fn are_twins(a: Pulse, b: Pulse) -> Bool {
+  (shorter_ms, longer_ms) = (min(a.period_ms, b.period_ms), max(a.period_ms, b.period_ms))
+  if longer_ms - shorter_ms > 0.05 * longer_ms { return false }
+
+  // Their beats that are nearest to a note can be on either side of it.
+  apart_ms = F64((a.beat_ms - b.beat_ms).abs())
+  min(apart_ms, shorter_ms - apart_ms) <= 0.15 * longer_ms
+}
+
+// No rival is a twin of the leader, or of an earlier rival.
+pub spec fn are_distinct(leader: Pulse?, rivals: [Rival]) -> Bool {
+  every at in 0..rivals.size {
+    not (leader is some(pulse) and are_twins(pulse, rivals[at].pulse))
+      and every earlier in 0..at { not are_twins(rivals[earlier].pulse, rivals[at].pulse) }
+  }
+}
+
 // A rival that stays ahead takes the lead at the first note from ahead_since_ms + hold_ms on. If
 // the leader drifts into agreement with it first, the two merge, and no change is recorded.
 pub data Rival { pulse: Pulse, ahead_since_ms: Int? }
@@ -117,6 +136,7 @@ spec fn passes_lead(before: Lead, now_ms: Int, after: Lead, change: Change) -> B
   after.leading is some(winner)
     and change.time_ms == now_ms
     and identical(change.to, pulse_of(winner, now_ms))
+    and not are_twins(change.from, change.to)
     and after.outscores(winner.center, change.from)
     and change.ahead_since_ms == before.contest.clock_start(winner.center, now_ms)
     and now_ms - change.ahead_since_ms >= before.contest.hold_ms

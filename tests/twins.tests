@@ -1,7 +1,9 @@
 // Each pulse is listed once.
 
-import entrain { Pulse, listen }
-import ./music { chords, expect_on, playing, tapping }
+import entrain { Note, Pulse, Settings, Tracker, listen }
+import random
+import ../bench/pieces { compose }
+import ./music { any_notes, any_settings, chords, expect_on, one_of, playing, restless, tapping }
 
 // README.md's limits for merging, by the measure of either pulse.
 fn are_twins(a: Pulse, b: Pulse) -> Bool {
@@ -27,4 +29,35 @@ test "a beat that shifts is followed with no change of mind between twins" {
   report = listen(chords(playing(0, 13_300, 700) + playing(14_230, 34_530, 700), 3))
   expect_on(report.taps, tapping(21_230, 34_530, 700))
   expect not report.changes.any(change => are_twins(change.from, change.to))
+}
+
+fn expect_no_twins(notes: [Note], settings: Settings, rival_count: Size) {
+  var tracker = Tracker.new(settings)
+  for note in notes {
+    tracker.hear(note)
+    var pulses = tracker.rivals(rival_count).map(rival => rival.pulse)
+    if tracker.leader() is some(leader) { pulses.push(leader) }
+    for at, pulse in pulses {
+      expect not pulses[..at].any(other => are_twins(pulse, other))
+    }
+  }
+
+  expect not tracker.changes.any(change => are_twins(change.from, change.to))
+}
+
+test "with any settings and notes, no two pulses are twins, and nor are a change's" (seed: Int) {
+  var rng = random.new(seed)
+  settings = any_settings(edit rng, one_of(edit rng, [2, 17, 64, rng.below(150)]))
+  notes = if rng.chance(0.5) { restless(seed) } else { any_notes(edit rng, 100) }
+  expect_no_twins(notes, settings, one_of(edit rng, [3, 1 << 56]))
+}
+
+test "nor are they in the study's pieces, where every place among the rivals is still filled" {
+  set_time_limit(120s)
+  settings = Settings { hold_ms: each(0, 500, 1500) }
+  for seed in 0..10 {
+    notes = compose(seed).notes
+    expect_no_twins(notes, settings, 5)
+    expect listen(notes, [], settings, rival_count: 5).rivals.size == 5
+  }
 }
