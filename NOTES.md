@@ -19,10 +19,13 @@ None.
 13. With an anticipation of 0, every answer is as it would be if there were no such setting, and no slower.
 14. The anticipation changes no leader, rival or change of mind, and no score of changes.
 15. With the usual settings, once a steady beat of 450 to 750 ms is found, pickups 75 to 125 ms early leave a tap within 60 ms of every beat. That's for lone pickups at most 80% as strong as their beats, and at most 70% where both are chords of up to four.
+16. With any settings, no rival is a twin of the leader or of another rival, and no change of mind is between twins.
 
 ## Other rules
 - Who is ahead is judged only when a note sounds, so the lead changes only at a note. A tie isn't ahead.
 - If several rivals have waited long enough, the strongest wins. After a change, every rival's wait starts again.
+- Two pulses are twins if their periods differ by at most 5% of the longer, and their beats by at most 15% of it. Beats on opposite sides of the latest note are compared a shorter period apart. A twin's oscillators are in no listed pulse.
+- The leader passes to a twin that's ahead at once if that would be the first rival, or else when it would have won. That's following, and keeps its limit. Rivals that are still ahead keep their clocks.
 - The first leader is the best pulse at the end of the warm-up. It isn't a change, and needn't wait for `hold_ms`.
 - The warm-up leaves out any gap between notes that's longer than both `memory_ms` and the slowest beat that an oscillator can bend to (3 s with the usual settings). So notes that are all that far apart get no pulse.
 - The leader outlasts any silence, so use a new tracker for each piece.

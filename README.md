@@ -51,7 +51,9 @@ A note is refused with `BadNote` if it's earlier than the last one that sounded,
 ## The model
 A note within a quarter of a beat of an oscillator's own pulls its phase and its tempo toward the note. The pull is stronger for a louder note and a more willing oscillator. Every note of a chord pulls, toward the time at which the chord was struck, so chords are followed through deeper rubato than lone notes. The note also adds to that oscillator's score, by how near it fell and how appealing the tempo is. Oscillators within 5% in tempo and 15% of a beat in phase merge into a pulse, which has the score of its best member. The leading pulse follows its own best member from note to note, until an oscillator outside it has outscored it at every note for `hold_ms`.
 
-Following is limited. A chord is a note and all that sound up to and including 40 ms after it, and one chord moves the leader's period by at most 10%, and its beat by at most 15% of that period. Only a recorded change moves it further. Following by such steps isn't a change of mind, however far it goes in the end, and nor is merging with a rival that the leader has come to agree with.
+Two pulses are twins if, as reported, they're within those limits of each other, by the measure of the longer. A twin of the leader or of a stronger rival isn't listed, and its place goes to the next pulse. If the leader's twin gets ahead, the leader follows that, and no change is recorded.
+
+Following is limited. A chord is a note and all that sound up to and including 40 ms after it, and one chord moves the leader's period by at most 10%, and its beat by at most 15% of that period. Only a recorded change moves it further. Following by such steps isn't a change of mind, however far it goes in the end, and nor is passing to a twin.
 
 A chord that's followed within 150 ms by a note over 1.2 times as strong as any of its own was a pickup, and is taken back. So once a steady beat of 450 to 750 ms is found, pickups 75 to 125 ms early leave a tap within 60 ms of every beat. That's for lone pickups at most 80% as strong as their beats, and at most 70% where both are chords of up to four. A pickup isn't known for one until its beat has been tapped, so it still brings that tap a little early. One that's nearly as strong as its beat can take the taps with it, with no change recorded.
 
@@ -129,7 +131,7 @@ Some changes are foreseen by chance, and more rivals foresee more. So compare th
 
 | Rivals that count | 0 | 1 | 3 (usual) | 10 | 30 |
 |-|-|-|-|-|-|
-| Random beats that count as foreseen | 8% | 12% | 21% | 47% | 84% |
+| Random beats that count as foreseen | 8% | 13% | 23% | 48% | 86% |
 
 ## Speed
 With 512 oscillators, `listen` takes about 0.5 to 0.6 µs a note on one core with AVX-512, and 0.6 to 0.7 µs with AVX2. These figures are from the best runs on a busy, shared machine, and a quiet one may be twice as fast. To measure yours, build and run bench/main.stet.

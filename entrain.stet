@@ -211,9 +211,12 @@ pub fn Tracker.hear(edit self, note: Note) fails BadNote {
   claim @changes.size >= old @changes.size
     and identical(@changes[..old @changes.size], old @changes)
 
-  // Unless a change is recorded, the leader stays with its own oscillators.
+  // Unless a change is recorded, the leader stays with its own oscillators or passes to a twin.
   claim if @changes.size == old @changes.size and old @lead.leading is some(before) {
-    @lead.leading is some(after) and (after.center == before.strongest or identical(self, old self))
+    @lead.leading is some(after)
+      and (after.center == before.strongest
+        or @lead.has_twin_ahead(before, note.time_ms)
+        or identical(self, old self))
   }
 
   // A change goes to an oscillator whose clock has run for the chosen time.
@@ -250,11 +253,12 @@ pub fn Tracker.next_tap(self, after_ms: Int) -> Int? {
 }
 
 // Returns the leading pulse, or none during the warm-up.
-pub fn Tracker.leader(self) -> Pulse? { pulse_of(try @lead.leading, @ear.now_ms) }
+pub fn Tracker.leader(self) -> Pulse? { @lead.pulse(@ear.now_ms) }
 
 const usual_rival_count = 3
 
-// Returns at most this many other pulses, strongest first. No oscillator is in two pulses.
+// Returns at most this many other pulses, strongest first. No oscillator is in two pulses, and no
+// two pulses are within 5% in tempo and 15% of a beat of each other.
 pub fn Tracker.rivals(self, count: Size = usual_rival_count) -> List<Rival> {
   claim are_distinct(@leader(), result)
 

@@ -100,7 +100,8 @@ spec fn is_ahead_since(
 }
 
 // The change was made at this note, to the group around an oscillator that outscored the old pulse
-// then, and had outscored the leader at every note for the chosen time. It isn't the old pulse's twin.
+// then, and had outscored the leader at every note for the chosen time. It isn't the old pulse's
+// twin.
 spec fn is_earned(change: Change, turns: [Tracker], notes: [Note], at: Int, hold_ms: Int) -> Bool {
   opaque
 
@@ -153,7 +154,7 @@ pub proof fn tracker_waits(notes: [Note], settings: Settings, count: Size) {
 }
 
 // If a note records no change, the leader isn't lost, and its new center is an oscillator that
-// agreed with its old one.
+// agreed with its old one, unless a twin was ahead.
 pub proof fn leader_moves_by_steps(notes: [Note], settings: Settings, at: Size) {
   require is_heard(notes, settings), at < notes.size
 
@@ -162,7 +163,8 @@ pub proof fn leader_moves_by_steps(notes: [Note], settings: Settings, at: Size) 
   claim if turns[at + 1].changes.size == turns[at].changes.size
       and turns[at].lead.leading is some(before) {
     turns[at + 1].lead.leading is some(after)
-      and turns[at].lead.bank.is_in_group(after.center, before.center)
+      and (turns[at].lead.bank.is_in_group(after.center, before.center)
+        or turns[at + 1].lead.has_twin_ahead(before, notes[at].time_ms))
   }
 
   keeps_its_best(notes, settings, at)

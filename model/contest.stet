@@ -35,22 +35,37 @@ pub spec fn has_lane(ahead: [Challenger], lane: Int) -> Bool {
   any challenger in ahead { challenger.lane == lane }
 }
 
-// Records who is ahead at a note, and returns the strongest of those that have stayed ahead for
-// long enough. A win stops every clock, since nobody has been ahead of the new leader yet.
+// Returns the strongest of those ahead at a note that have stayed ahead for long enough.
+pub fn Contest.winner(self, time: Int, ahead: [Challenger]) -> Win? {
+  claim (result is not none)
+    == any challenger in ahead { time - @clock_start(challenger.lane, time) >= @hold_ms }
+
+  claim if result is some(win) {
+    has_lane(ahead, win.lane)
+      and win.ahead_since == @clock_start(win.lane, time)
+      and time - win.ahead_since >= @hold_ms
+  }
+
+  var winner: Win? = none, best: F32 = 0.0
+  for challenger in ahead {
+    since = @ahead_since(challenger.lane) else time
+    has_stayed = i128(time) - since >= @hold_ms
+    if has_stayed and (winner is none or challenger.score > best) {
+      winner = Win { lane: challenger.lane, ahead_since: since }
+      best = challenger.score
+    }
+  }
+
+  winner
+}
+
+// Records who is ahead at a note, and returns the winner. A win stops every clock, since nobody has
+// been ahead of the new leader yet.
 pub fn Contest.judge(edit self, time: Int, ahead: [Challenger]) -> Win? {
   require every challenger in ahead { challenger.lane < @streaks.size }
 
   claim @hold_ms == old @hold_ms
-  claim (result is not none) == any challenger in ahead {
-    time - (old self).clock_start(challenger.lane, time) >= @hold_ms
-  }
-
-  claim if result is some(win) {
-    has_lane(ahead, win.lane)
-      and win.ahead_since == (old self).clock_start(win.lane, time)
-      and time - win.ahead_since >= @hold_ms
-  }
-
+  claim result == (old self).winner(time, ahead)
   claim every lane: Size {
     if result is none and has_lane(ahead, lane) {
       @ahead_since(lane) == (old self).clock_start(lane, time)
@@ -59,7 +74,7 @@ pub fn Contest.judge(edit self, time: Int, ahead: [Challenger]) -> Win? {
     }
   }
 
-  var winner: Win? = none, best: F32 = 0.0
+  winner = @winner(time, ahead)
   for at, challenger in ahead {
     invariant every lane in 0..@streaks.size {
       if has_lane(ahead[..at], lane) {
@@ -74,12 +89,6 @@ pub fn Contest.judge(edit self, time: Int, ahead: [Challenger]) -> Win? {
     edit streak = @streaks[challenger.lane]
     streak.since = if streak.last_round < @round { time } else { streak.since }
     streak.last_round = @round + 1
-
-    has_stayed = i128(time) - streak.since >= @hold_ms
-    if has_stayed and (winner is none or challenger.score > best) {
-      winner = Win { lane: challenger.lane, ahead_since: streak.since }
-      best = challenger.score
-    }
   }
 
   @round += if winner is none { 1 } else { 2 }

@@ -36,8 +36,8 @@ pub spec fn are_distinct(leader: Pulse?, rivals: [Rival]) -> Bool {
   }
 }
 
-// A rival that stays ahead takes the lead at the first note from ahead_since_ms + hold_ms on. If
-// the leader drifts into agreement with it first, the two merge, and no change is recorded.
+// A rival that stays ahead takes the lead by the first note from ahead_since_ms + hold_ms on. If it
+// and the leader become twins first, the two merge, and no change is recorded.
 pub data Rival { pulse: Pulse, ahead_since_ms: Int? }
 
 // A change of mind. Both pulses are as they were at that moment.
@@ -117,17 +117,31 @@ pub spec fn is_round(
     }
 }
 
-// The leader stays with its own best oscillator. The clocks that run are just those of the
-// oscillators that outscore it, and none has reached the chosen time.
-spec fn keeps_lead(before: Lead, now_ms: Int, after: Lead) -> Bool {
-  after.leading?.center == before.leading?.strongest and every lane: Size {
-    if after.is_ahead(lane) {
-      after.contest.ahead_since(lane) == before.contest.clock_start(lane, now_ms)
-        and now_ms - before.contest.clock_start(lane, now_ms) < before.contest.hold_ms
-    } else {
-      after.contest.ahead_since(lane) is none
-    }
+// Had an earlier leader followed only its own oscillators, a twin would now outscore it.
+pub spec fn Lead.has_twin_ahead(self, earlier: Group, now_ms: Int) -> Bool {
+  anchor = @anchor else return false
+  own = anchor.limit(@bank.merge(earlier.strongest), now_ms)
+  any lane: Size {
+    @bank.is_above(lane, own.score)
+      and (is_twin(own, @bank.merge(lane), now_ms)
+        or (@runner_up(own) is some(group) and is_twin(own, group, now_ms)))
   }
+}
+
+// The leader stays with its own best oscillator, unless a twin is ahead. The clocks that run are
+// just those of the oscillators that outscore it, and none has reached the chosen time.
+spec fn keeps_lead(before: Lead, now_ms: Int, after: Lead) -> Bool {
+  before.leading is some(earlier)
+    and after.leading is some(leader)
+    and (leader.center == earlier.strongest or after.has_twin_ahead(earlier, now_ms))
+    and every lane: Size {
+      if after.is_ahead(lane) {
+        after.contest.ahead_since(lane) == before.contest.clock_start(lane, now_ms)
+          and now_ms - before.contest.clock_start(lane, now_ms) < before.contest.hold_ms
+      } else {
+        after.contest.ahead_since(lane) is none
+      }
+    }
 }
 
 // The lead goes to an oscillator that outscores the old pulse, and whose clock has run for the
@@ -268,11 +282,17 @@ fn Lead.choose_leader(
 
   // The leader gathers around its own best oscillator, and so follows the music as it bends.
   anchor = @anchor else panic("a leader has an anchor")
-  incumbent = anchor.limit(@bank.merge(before.strongest), now_ms)
-  if @bank.has_score_above(incumbent.score) {
-    @bank.find_above(incumbent.score, edit @challengers)
-  } else {
-    @challengers.clear()
+  var incumbent = anchor.limit(@bank.merge(before.strongest), now_ms)
+
+  // A twin that's ahead is the same pulse, so the leader follows that. Each pass raises its score.
+  loop {
+    if @bank.has_score_above(incumbent.score) {
+      @bank.find_above(incumbent.score, edit @challengers)
+    } else {
+      @challengers.clear()
+    }
+
+    incumbent = anchor.limit(@twin_ahead(incumbent, now_ms) else break, now_ms)
   }
 
   win = @contest.judge(now_ms, @challengers) else return incumbent
@@ -288,6 +308,28 @@ fn Lead.choose_leader(
   successor
 }
 
+// Returns the group to follow if a twin is ahead. One that would be the first rival needn't wait,
+// so that whenever a clock runs, callers can see a rival that's ahead.
+fn Lead.twin_ahead(self, leader: Group, now_ms: Int) -> Group? {
+  if @challengers.is_empty() { return none }
+  if @runner_up(leader) is some(group) and is_twin(leader, group, now_ms) {
+    return @bank.merge(group.center)
+  }
+
+  successor = @bank.merge((try @contest.winner(now_ms, @challengers)).lane)
+  if is_twin(leader, successor, now_ms) { successor } else { none }
+}
+
+// The strongest group outside a leader's.
+fn Lead.runner_up(self, leader: Group) -> Group? {
+  var rest = @bank.remainder(leader.center)
+  rest.take_group(@bank)
+}
+
+fn is_twin(leader: Group, other: Group, now_ms: Int) -> Bool {
+  are_twins(pulse_of(leader, now_ms), pulse_of(other, now_ms))
+}
+
 // Returns a new leader. The rest of the chord is measured from it.
 fn Lead.crown(edit self, center: Size, now_ms: Int) -> Group {
   leader = @bank.merge(center)
@@ -295,9 +337,20 @@ fn Lead.crown(edit self, center: Size, now_ms: Int) -> Group {
   leader
 }
 
+pub fn Lead.pulse(self, now_ms: Int) -> Pulse? { pulse_of(try @leading, now_ms) }
+
 pub fn Lead.rivals(self, count: Size, now_ms: Int) -> List<Rival> {
+  claim are_distinct(@pulse(now_ms), result)
+
+  leader = @pulse(now_ms)
   var rest = @bank.remainder(@leading?.center), rivals = List<Rival>()
   while rivals.size < count and rest.take_group(@bank) is some(group) {
+    invariant are_distinct(leader, rivals)
+
+    pulse = pulse_of(group, now_ms)
+    if leader is some(first) and are_twins(first, pulse) { continue }
+    if rivals.any(rival => are_twins(rival.pulse, pulse)) { continue }
+
     var ahead_since_ms: Int? = none
     for Challenger { lane, .. } in @challengers {
       if rest.is_in_last_group(lane) and @contest.ahead_since(lane) is some(since) {
@@ -305,7 +358,7 @@ pub fn Lead.rivals(self, count: Size, now_ms: Int) -> List<Rival> {
       }
     }
 
-    rivals.push(Rival { pulse: pulse_of(group, now_ms), ahead_since_ms })
+    rivals.push(Rival { pulse, ahead_since_ms })
   }
 
   rivals

@@ -153,5 +153,5 @@ test "with no anticipation, drawn pieces get exactly the reports that they're kn
     for byte in "{report}".bytes { checksum = checksum *% 31 +% u64(byte) }
   }
 
-  expect checksum == 17_143_560_273_436_569_535
+  expect checksum == 9_081_219_158_258_633_997
 }

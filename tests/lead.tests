@@ -104,7 +104,14 @@ fn is_keeping_up(pulse: Pulse, center: Pulse, origin: (Pulse, Int), note: Note) 
     and (is_shifted or phase_gap(pulse, center, note) <= 0.15001)
 }
 
-test "with no change, the leader keeps up with its own best oscillator as far as it may" (
+// Each oscillator can be at the far edge of its pulse, and so three limits from the other.
+fn is_twin_ahead(other: Pulse, own: Pulse, note: Note) -> Bool {
+  other.score > own.score
+    and (own.period_ms / other.period_ms).is_near(1.0, 0.17)
+    and phase_gap(other, own, note) <= 0.45
+}
+
+test "with no change, the leader keeps up with its best oscillator, or a twin's, as far as it may" (
   seed: Int,
   hold_ms: Hold,
   is_dense: Bool,
@@ -145,7 +152,12 @@ test "with no change, the leader keeps up with its own best oscillator as far as
       else tracker.leader()
       else panic("a leader is never lost")
     expect moves.any(((from, to)) => {
-      from.score == leader.score and is_keeping_up(incumbent, to, origin, note)
+      from.score == leader.score
+        and (is_keeping_up(incumbent, to, origin, note)
+          or moves.any(
+            ((_, other)) => is_twin_ahead(other, to, note)
+              and is_keeping_up(incumbent, other, origin, note)
+          ))
     })
   }
 }

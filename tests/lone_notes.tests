@@ -32,5 +32,5 @@ test "lone notes get exactly the reports that they're known to" {
     checksum = checksum +% (report.leader?.period_ms else 0.0).bits()
   }
 
-  expect checksum == 6_302_029_621_670_396_515
+  expect checksum == 2_081_457_992_185_461_862
 }

@@ -337,6 +337,20 @@ fn Plain.step_toward(self, take goal: Merged, now_ms: Int) -> Merged {
   goal
 }
 
+// Of the oscillators that are ahead, the strongest if its rival pulse is the leader's twin, or else
+// the strongest that has waited, if it would bring a change to a twin.
+fn Plain.twin_ahead(self, leader: Merged, now_ms: Int) -> Size? {
+  ahead = @lanes().filter(lane => @singles[lane].score > leader.score)
+  first = try @strongest(ahead)
+  others = @lanes().filter(lane => not leader.members.has(lane))
+  if @are_twins(@merge(first, others), leader) { return first }
+  winner = try @strongest(ahead.filter(lane => {
+    now_ms - (@singles[lane].ahead_since else now_ms) >= @settings.hold_ms
+  }))
+
+  if @are_twins(@merge(winner, @lanes()), leader) { winner } else { none }
+}
+
 fn Plain.choose_leader(edit self, now_ms: Int) -> Merged? {
   lanes = @lanes()
   before = @leading else {
@@ -344,7 +358,11 @@ fn Plain.choose_leader(edit self, now_ms: Int) -> Merged? {
     return @merge(try @strongest(lanes), lanes)
   }
 
-  incumbent = @step_toward(@merge(before.strongest, lanes), now_ms)
+  var incumbent = @step_toward(@merge(before.strongest, lanes), now_ms)
+  while @twin_ahead(incumbent, now_ms) is some(center) {
+    incumbent = @step_toward(@merge(center, lanes), now_ms)
+  }
+
   for edit single in @singles {
     is_ahead = single.score > incumbent.score
     single.ahead_since = if is_ahead { single.ahead_since else now_ms } else { none }
@@ -397,14 +415,28 @@ fn Plain.pulse_of(self, merged: Merged) -> Pulse {
   }
 }
 
+fn Plain.are_twins(self, one: Merged, other: Merged) -> Bool {
+  [a, b] = [@pulse_of(one), @pulse_of(other)].sorted_by(pulse => pulse.period_ms)
+    else panic("there are two")
+  apart_ms = F64((a.beat_ms - b.beat_ms).abs())
+  b.period_ms - a.period_ms <= 0.05 * b.period_ms
+    and (apart_ms <= 0.15 * b.period_ms or a.period_ms - apart_ms <= 0.15 * b.period_ms)
+}
+
 pub fn Plain.leader(self) -> Pulse? { @pulse_of(try @leading) }
 
 pub fn Plain.rivals(self, count: Size) -> List<Rival> {
-  var rest = @lanes(), rivals = List<Rival>()
-  if @leading is some(leader) { rest.retain(lane => not leader.members.has(lane)) }
+  var rest = @lanes(), listed = List<Merged>(), rivals = List<Rival>()
+  if @leading is some(leader) {
+    rest.retain(lane => not leader.members.has(lane))
+    listed.push(leader)
+  }
+
   while rivals.size < count and @strongest(rest) is some(center) {
     merged = @merge(center, rest)
     rest.retain(lane => not merged.members.has(lane))
+    if listed.any(other => @are_twins(merged, other)) { continue }
+    listed.push(merged)
     ahead_since_ms = merged.members.filter_map(lane => @singles[lane].ahead_since).min()
     rivals.push(Rival { pulse: @pulse_of(merged), ahead_since_ms })
   }

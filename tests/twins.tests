@@ -61,3 +61,22 @@ test "nor are they in the study's pieces, where every place among the rivals is 
     expect listen(notes, [], settings, rival_count: 5).rivals.size == 5
   }
 }
+
+// A change that no rival had announced would look as if it hadn't waited.
+test "a twin that isn't listed never waits for the lead unseen" {
+  set_time_limit(120s)
+  for seed in 0..20 {
+    var tracker = Tracker.new(), outscored_since: Int? = none
+    for note in compose(seed).notes {
+      changes_before = tracker.changes.size
+      tracker.hear(note)
+      leader = tracker.leader() else continue
+      if tracker.changes.get(changes_before) is some(change) {
+        expect outscored_since is some(since_ms) and since_ms <= change.ahead_since_ms
+      }
+
+      is_outscored = tracker.rivals(1).any(rival => rival.pulse.score > leader.score)
+      outscored_since = if is_outscored { outscored_since else note.time_ms } else { none }
+    }
+  }
+}
