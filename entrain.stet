@@ -153,7 +153,7 @@ inline fn Ear.take_in(edit self, note: Note) -> Onset {
     time_ms: note.time_ms,
     previous_ms,
     starts_chord,
-    pickup: @chord.pickup(),
+    pickup: @chord.pickup(note.time_ms),
     run: @chord.run(),
     nudge: Nudge {
       gap_ms: F32(gap_ms),

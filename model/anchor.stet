@@ -68,20 +68,28 @@ pub spec fn Anchor.allows(self, group: Group, now_ms: Int) -> Bool {
       ))
 }
 
-// Returns a group, with its tempo and phase as near to its own as the limit allows.
-pub fn Anchor.limit(self, group: Group, now_ms: Int) -> Group {
-  claim @allows(result, now_ms)
+// Where the leader's phase has got to at a note, and how far the limit lets it move from there.
+// It's worked out before the group is, so that the processor can do both at once.
+pub data Leeway { now_ms: Int, carried: F64, most_behind: F64, most_ahead: F64 }
 
-  rate = group.rate.clamp(@leader.rate / (1.0 + most_stretch), @leader.rate / (1.0 - most_stretch))
-  most_behind = min(most_shift, (1.0 - least_pace) * @beats_until(now_ms))
+pub fn Anchor.leeway(self, now_ms: Int) -> Leeway {
   carried = @phase_at(now_ms)
-  may_be_pickup = -longest_pickup_ms * F64(@leader.rate) < carried < 0.0
-  most_ahead = if may_be_pickup {
-    min(most_shift, most_haste_ms * F64(@leader.rate))
-  } else {
-    most_shift
+  may_be_pickup = (-longest_pickup_ms * F64(@leader.rate) < carried) & (carried < 0.0)
+  most_haste = min(most_shift, most_haste_ms * F64(@leader.rate))
+  Leeway {
+    now_ms,
+    carried,
+    most_behind: min(most_shift, (1.0 - least_pace) * @beats_until(now_ms)),
+    most_ahead: if may_be_pickup { most_haste } else { most_shift },
   }
+}
 
+// Returns a group, with its tempo and phase as near to its own as the limit allows.
+pub fn Anchor.limit(self, group: Group, leeway: Leeway) -> Group {
+  claim if identical(leeway, @leeway(leeway.now_ms)) { @allows(result, leeway.now_ms) }
+
+  Leeway { carried, most_behind, most_ahead, .. } = leeway
+  rate = group.rate.clamp(@leader.rate / (1.0 + most_stretch), @leader.rate / (1.0 - most_stretch))
   Group { ..group, rate, phase: toward(group.phase, carried, most_behind, most_ahead) }
 }
 

@@ -128,11 +128,11 @@ pub fn Bank.new(oscillators: [Oscillator]) -> Bank {
 inline fn wrapped(phase: F32) -> F32 { phase - phase.round_half_even() }
 
 // Unlike min and max, these are one instruction each, since they don't look out for a NaN.
-inline fn lesser(a: F32, b: F32) -> F32 {
+pub inline fn lesser(a: F32, b: F32) -> F32 {
   if a < b { a } else { b }
 }
 
-inline fn greater(a: F32, b: F32) -> F32 {
+pub inline fn greater(a: F32, b: F32) -> F32 {
   if a > b { a } else { b }
 }
 
@@ -147,6 +147,7 @@ pub simd fn Bank.hear(edit self, nudge: Nudge, preferred_ms: F32) {
     @top_scores =
       sweep(edit @rows, edit @latest, Nudge { ..nudge, late_ms: none }, preferred_ms, true)
   } else if nudge.late_ms == 0.0 and nudge.gap_ms == 0.0 {
+    if nudge.weight == 0.0 { return }  // With no weight and no time passing, nothing changes.
     @top_scores =
       sweep(edit @rows, edit @latest, Nudge { ..nudge, late_ms: 0.0 }, preferred_ms, false)
   } else {
@@ -154,8 +155,8 @@ pub simd fn Bank.hear(edit self, nudge: Nudge, preferred_ms: F32) {
   }
 }
 
-// A row's work is one long chain, in which each step waits for the last. So it's cut into three
-// stages, and the last two run this many rows apart, which gives the processor more to do at once.
+// A row's work is one long chain, in which each step waits for the last. So it's cut into two
+// stages that run this many rows apart, which gives the processor more to do at once.
 const stage_lag = 8
 
 // Returns the highest score in each column. At a chord's first note, it also fills in the stances.
@@ -170,14 +171,11 @@ inline fn sweep(
 
   Nudge { gap_ms, retained, weight, grip, reach_ms, late_ms } = nudge
   focus_per_ms = 1.0 / reach_ms
-  for edit row in rows {
-    row.meet_note(gap_ms, late_ms, weight, focus_per_ms, time_passes)
-  }
-
   homing = lesser(gap_ms, 1000.0) * homing_per_ms
   lag = min(stage_lag, rows.size)
   var top_scores: Lanes = [0.0; width]
   for at in 0..lag {
+    rows[at].meet_note(gap_ms, late_ms, weight, focus_per_ms, time_passes)
     if late_ms is none { rows[at].copy_to(edit stances[at], retained) }
     rows[at].pull(late_ms, grip, homing, time_passes)
   }
@@ -186,6 +184,7 @@ inline fn sweep(
     invariant every done in 0..at - lag { rows[done].is_under(top_scores) }
 
     rows[at - lag].add_evidence(retained, preferred_ms, time_passes, edit top_scores)
+    rows[at].meet_note(gap_ms, late_ms, weight, focus_per_ms, time_passes)
     if late_ms is none { rows[at].copy_to(edit stances[at], retained) }
     rows[at].pull(late_ms, grip, homing, time_passes)
   }
@@ -334,6 +333,8 @@ pub data Group {
 }
 
 pub fn Bank.score(self, lane: Size) -> F32 { @rows[lane / width].score[lane % width] }
+
+pub fn Bank.rate(self, lane: Size) -> F32 { @rows[lane / width].rate[lane % width] }
 
 fn Bank.phase_and_rate(self, lane: Size) -> (F32, F32) {
   (@rows[lane / width].phase[lane % width], @rows[lane / width].rate[lane % width])
@@ -543,8 +544,8 @@ pub type Remainder {
 // Returns all of the oscillators, apart from the group around a leader.
 pub simd fn Bank.remainder(self, leader: Size?) -> Remainder {
   simd512.enable()
-  var rest = Remainder { scores: List.filled(@rows.size.round_up(rows_per_mask), [0.0; width]) }
-  for at, row in @rows { rest.scores[at] = row.score }
+  var rest = Remainder { scores: @rows.map(row => row.score) }
+  rest.scores.grow_to(@rows.size.round_up(rows_per_mask), [0.0; width])
 
   (center_phase, center_rate) = @phase_and_rate(leader else return rest)
   (first, end) = @rows_near(center_rate)

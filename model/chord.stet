@@ -1,6 +1,8 @@
 // Gathers notes into chords, and chords into even runs, so that a crowd of notes doesn't overpower
 // the oscillators.
 
+import ./bank { greater, lesser }
+
 // A chord is a note and all that sound up to this long after it.
 const longest_chord_ms = 40
 
@@ -52,15 +54,18 @@ pub type Chord {
   // The same for their strongest notes.
   peak: F64 = 0.0,
   previous_peak: F64 = 0.0,
+  // It so far outdoes the chord before it, in total or in its strongest note.
+  is_accented: Bool = false,
   // Its latest note is the one that shows that the chord before was a pickup.
   reveals_pickup: Bool = false,
   // How many even steps led up to it, and their recent mean. Every chord has at least one.
   run_steps: Size = 0,
   mean_step_ms: F64 = 0.0,
   has_several: Bool = false,
-  // When the chord before began and whether it had several notes, unless it was in a run. If a run
-  // that came out of another were new too, some rhythms would have every chord taken back.
-  fresh_start: (Int, Bool)? = none,
+  previous_has_several: Bool = false,
+  // A fresh start is a chord that isn't known to be in a run. If a run that came out of another
+  // were new too, some rhythms would have every chord taken back.
+  is_after_fresh_start: Bool = false,
   opening: Opening? = none,
   // The full weight of its heaviest note so far, and how much its notes have weighed and pulled.
   heaviest: F32 = 0.0,
@@ -68,12 +73,11 @@ pub type Chord {
   pulled: F32 = 0.0,
 }
 
-// A chord that has turned out to follow a pickup: when it began, and how long after the pickup.
-pub data Pickup { chord_ms: Int, step_ms: F64 }
+// How long before the next chord a pickup began, and how long before the latest note.
+pub data Pickup { step_ms: F32, since_ms: F32 }
 
 // The first two chords of a new run, which were heard as other music.
 pub data Opening {
-  first_ms: Int,
   // The first had several notes.
   has_several: Bool,
   // What the second weighed, and so what any chord of the run does.
@@ -101,22 +105,26 @@ pub fn Chord.new() -> Chord { Chord {} }
 pub fn Chord.add(edit self, time_ms: Int, strength: F64) -> Bool {
   is_first = not (@start_ms is some(start_ms) and time_ms - start_ms <= longest_chord_ms)
   if is_first { self = @next(time_ms) } else { @has_several = true }
-  if is_stronger(strength, grace_ratio * @strength) { @struck_ms = time_ms }
-  @reveals_pickup = @follows_pickup(strength) and not @follows_pickup(@peak)
-  was_accented = @is_accented()
+
+  // It's hard to predict which notes are the stronger, so nothing branches on that.
+  @struck_ms = if is_stronger(strength, grace_ratio * @strength) { time_ms } else { @struck_ms }
+  @reveals_pickup = @follows_pickup(strength) & (not @follows_pickup(@peak))
   @strength += strength
-  @peak = max(@peak, strength)
+  @peak = if strength > @peak { strength } else { @peak }
+  is_accented = is_stronger(@strength, @previous_strength) | is_stronger(@peak, @previous_peak)
 
   // The notes before an accent may have been heard as a run's, so they don't use up its weight.
-  if @is_accented() and not was_accented { @weighed = 0.0 }
+  @weighed *= F32(u8(is_accented == @is_accented))
+  @is_accented = is_accented
   is_first
 }
 
 // Returns the chord after this one, with no notes yet.
 fn Chord.next(self, time_ms: Int) -> Chord {
   step_ms = if @start_ms is some(start_ms) { F64(time_ms - start_ms) } else { F64.infinity() }
-  is_even = not is_stronger(@strength, @previous_strength)
-    and not is_stronger(@previous_strength, @strength)
+  is_equal =
+    not (is_stronger(@strength, @previous_strength) | is_stronger(@previous_strength, @strength))
+  is_even = is_equal
     and step_ms <= longest_step_ms
     and max(step_ms, @step_ms) <= most_unevenness * min(step_ms, @step_ms)
   Chord {
@@ -127,8 +135,13 @@ fn Chord.next(self, time_ms: Int) -> Chord {
     previous_peak: @peak,
     run_steps: if is_even { @run_steps + 1 } else { 1 },
     mean_step_ms: if is_even { @mean_step_with(step_ms) } else { step_ms },
-    fresh_start: if @run_steps < 2 { @start_ms.map(ms => (ms, @has_several)) } else { none },
-    opening: if is_even and @run_steps < 2 { @as_second() } else { none },
+    previous_has_several: @has_several,
+    is_after_fresh_start: @run_steps < 2,
+    opening: if is_even and @is_after_fresh_start and @run_steps < 2 {
+      Opening { has_several: @previous_has_several, weight: @weighed }
+    } else {
+      none
+    },
   }
 }
 
@@ -136,48 +149,33 @@ fn Chord.mean_step_with(self, step_ms: F64) -> F64 {
   @mean_step_ms + (step_ms - @mean_step_ms) / F64(min(@run_steps + 1, steps_per_mean))
 }
 
-// The opening of a new run whose second chord is this one.
-fn Chord.as_second(self) -> Opening? {
-  (first_ms, has_several) = try @fresh_start
-  Opening { first_ms, has_several, weight: @weighed }
-}
-
 fn Chord.follows_pickup(self, strength: F64) -> Bool {
-  @step_ms <= longest_pickup_ms and is_stronger(strength, pickup_ratio * @previous_peak)
-}
-
-// Whether it so far outdoes the chord before it, in total or in its strongest note.
-fn Chord.is_accented(self) -> Bool {
-  is_stronger(@strength, @previous_strength) or is_stronger(@peak, @previous_peak)
+  (@step_ms <= longest_pickup_ms) & is_stronger(strength, pickup_ratio * @previous_peak)
 }
 
 // It takes the pull of all of a chord's notes to keep up with rubato. But a soft chord may be a
 // pickup, and one that comes quickly with no accent may be part of a run.
 fn Chord.most_pull(self) -> F32 {
-  if @heaviest < soft_weight { return soft_weight }
-  if @step_ms <= longest_step_ms and not @is_accented() { 1.0 } else { F32.infinity() }
+  may_be_run = (@step_ms <= longest_step_ms) & (not @is_accented)
+  if_loud = if may_be_run { 1.0 } else { F32.infinity() }
+  if @heaviest < soft_weight { soft_weight } else { if_loud }
 }
 
 // Returns as much of a note's weight as the chord has room for, and the share of that which pulls.
 pub fn Chord.make_room(edit self, full_weight: F32) -> (F32, F32) {
-  @heaviest = max(@heaviest, full_weight)
+  @heaviest = greater(@heaviest, full_weight)
   most_weight = @heaviest * F32(max(@step_ms / ms_per_weight, 1.0))
-  weight = if @weighed + full_weight > most_weight {
-    max(most_weight - @weighed, 0.0)
-  } else {
-    full_weight
-  }
-
-  pull = min(weight, max(@most_pull() - @pulled, 0.0))
+  weight = lesser(greater(most_weight - @weighed, 0.0), full_weight)
+  pull = lesser(greater(@most_pull() - @pulled, 0.0), weight)
   @weighed += weight
   @pulled += pull
   (weight, if pull < weight { pull / weight } else { 1.0 })
 }
 
 // Returns none unless the latest note has just shown that the chord before was a pickup.
-pub fn Chord.pickup(self) -> Pickup? {
+pub fn Chord.pickup(self, time_ms: Int) -> Pickup? {
   if not @reveals_pickup { return none }
-  Pickup { chord_ms: try @start_ms, step_ms: @step_ms }
+  Pickup { step_ms: F32(@step_ms), since_ms: F32(@step_ms) + F32(time_ms - try @start_ms) }
 }
 
 // How long after it was struck its latest note came.
@@ -189,6 +187,6 @@ pub fn Chord.reach_ms(self) -> F32 { F32(max(reach_per_step * @step_ms, least_re
 
 // Returns none unless this chord follows two equal ones in step, and is so far no louder than they.
 pub fn Chord.run(self) -> Run? {
-  if @run_steps < 2 or @is_accented() { return none }
+  if @run_steps < 2 or @is_accented { return none }
   Run { chord_ms: try @start_ms, step_ms: @mean_step_ms, opening: @opening }
 }

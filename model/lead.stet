@@ -19,7 +19,7 @@ pub data Pulse {
 
 // Two pulses at one moment are twins if they're within the limits for merging, by the measure of
 // the longer. Groups with no member in common can be, since a pulse is its members' average.
-pub fn are_twins(a: Pulse, b: Pulse) -> Bool {
+pub inline fn are_twins(a: Pulse, b: Pulse) -> Bool {
   (shorter_ms, longer_ms) = (min(a.period_ms, b.period_ms), max(a.period_ms, b.period_ms))
   if longer_ms - shorter_ms > 0.05 * longer_ms { return false }
 
@@ -120,7 +120,7 @@ pub spec fn is_round(
 // Had an earlier leader followed only its own oscillators, a twin would now outscore it.
 pub spec fn Lead.has_twin_ahead(self, earlier: Group, now_ms: Int) -> Bool {
   anchor = @anchor else return false
-  own = anchor.limit(@bank.merge(earlier.strongest), now_ms)
+  own = anchor.limit(@bank.merge(earlier.strongest), anchor.leeway(now_ms))
   any lane: Size {
     @bank.is_above(lane, own.score)
       and (is_twin(own, @bank.merge(lane), now_ms)
@@ -212,10 +212,9 @@ pub fn Lead.follow(edit self, onset: Onset, edit changes: List<Change>) -> Group
 // A pickup, or the start of a run, is first taken for rubato, and could lose the beat. This undoes
 // those chords at the note that shows what they were.
 fn Lead.take_back(edit self, onset: Onset) {
-  if onset.pickup is some(Pickup { chord_ms, step_ms }) {
+  if onset.pickup is some(Pickup { step_ms, since_ms }) {
     // Any softer notes that came first in this chord go with the pickup.
-    since_ms = F64(onset.previous_ms - chord_ms) + step_ms
-    @bank.take_back(if onset.starts_chord { 1 } else { 2 }, F32(step_ms), F32(since_ms))
+    @bank.take_back(if onset.starts_chord { 1 } else { 2 }, step_ms, since_ms - onset.nudge.gap_ms)
   } else if onset.starts_chord and onset.run is some(run) and run.opening is some(opening) {
     @take_back_opening(opening, run.step_ms, onset)
   }
@@ -223,7 +222,8 @@ fn Lead.take_back(edit self, onset: Onset) {
 
 // A first chord on the beat is then heard again, since in a short run it's all that the beat has.
 fn Lead.take_back_opening(edit self, opening: Opening, step_ms: F64, onset: Onset) {
-  Opening { first_ms, has_several, weight } = opening
+  Opening { has_several, weight } = opening
+  first_ms = onset.time_ms - whole_ms(2.0 * step_ms)
   is_on_beat = @earlier_anchors[1] is some(anchor) and anchor.is_on_beat(first_ms, step_ms)
   since_ms = F32(onset.previous_ms - first_ms)
   if has_several or is_on_beat { @bank.take_back(2, F32(step_ms), since_ms) }
@@ -282,7 +282,8 @@ fn Lead.choose_leader(
 
   // The leader gathers around its own best oscillator, and so follows the music as it bends.
   anchor = @anchor else panic("a leader has an anchor")
-  var incumbent = anchor.limit(@bank.merge(before.strongest), now_ms)
+  leeway = anchor.leeway(now_ms)
+  var incumbent = anchor.limit(@bank.merge(before.strongest), leeway)
 
   // A twin that's ahead is the same pulse, so the leader follows that. Each pass raises its score.
   loop {
@@ -292,7 +293,7 @@ fn Lead.choose_leader(
       @challengers.clear()
     }
 
-    incumbent = anchor.limit(@twin_ahead(incumbent, now_ms) else break, now_ms)
+    incumbent = anchor.limit(@twin_ahead(incumbent, now_ms) else break, leeway)
   }
 
   win = @contest.judge(now_ms, @challengers) else return incumbent
@@ -311,7 +312,10 @@ fn Lead.choose_leader(
 // Returns the group to follow if a twin is ahead. One that would be the first rival needn't wait,
 // so that whenever a clock runs, callers can see a rival that's ahead.
 fn Lead.twin_ahead(self, leader: Group, now_ms: Int) -> Group? {
-  if @challengers.is_empty() { return none }
+  // A group's tempo is within 5% of its center's, so most challengers are ruled out with no search.
+  margin = 0.12 * leader.rate
+  if @challengers.all(each => (@bank.rate(each.lane) - leader.rate).abs() > margin) { return none }
+
   if @runner_up(leader) is some(group) and is_twin(leader, group, now_ms) {
     return @bank.merge(group.center)
   }

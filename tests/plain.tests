@@ -129,11 +129,11 @@ pub fn Plain.hear(edit self, note: Note) {
   retained = (-F64(gap_ms) / F64(@settings.memory_ms)).exp2()
   @loudest = max(@loudest * retained, note.strength)
   loudness = F32(note.strength / @loudest)
-  var weight = loudness * loudness * loudness
-  @chords[last].weights.push(weight)
+  full_weight = loudness * loudness * loudness
+  @chords[last].weights.push(full_weight)
   room = (@chords[last].weights.max() else 0.0) * F32(max(@step_to(last) / 50.0, 1.0))
   weighed = @chords[last].weighed
-  if weighed + weight > room { weight = max(room - weighed, 0.0) }
+  weight = (room - weighed).clamp(0.0, full_weight)
   var pull = weight
   if @step_to(last) <= 275.0 and not @is_accented() { pull = min(pull, max(1.0 - @pulled, 0.0)) }
   if @chords[last].weights.all(each => each < 0.73) { pull = min(pull, max(0.73 - @pulled, 0.0)) }
