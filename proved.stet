@@ -168,6 +168,7 @@ pub proof fn leader_moves_by_steps(notes: [Note], settings: Settings, at: Size) 
   }
 
   keeps_its_best(notes, settings, at)
+  takes_turn(turns[at], notes[at], turns[at + 1])
 }
 
 // When the chord began that's sounding after the first few notes.

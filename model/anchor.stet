@@ -72,7 +72,15 @@ pub spec fn Anchor.allows(self, group: Group, now_ms: Int) -> Bool {
 // It's worked out before the group is, so that the processor can do both at once.
 pub data Leeway { now_ms: Int, carried: F64, most_behind: F64, most_ahead: F64 }
 
+pub spec fn Anchor.gives(self, leeway: Leeway) -> Bool {
+  Leeway { now_ms, carried, most_behind, most_ahead } = leeway
+  identical(carried, @phase_at(now_ms))
+    and (not @is_recent(now_ms) or (0.0 <= most_behind <= 0.1 and 0.0 <= most_ahead <= 0.1))
+}
+
 pub fn Anchor.leeway(self, now_ms: Int) -> Leeway {
+  claim @gives(result) and result.now_ms == now_ms
+
   carried = @phase_at(now_ms)
   may_be_pickup = (-longest_pickup_ms * F64(@leader.rate) < carried) & (carried < 0.0)
   most_haste = min(most_shift, most_haste_ms * F64(@leader.rate))
@@ -86,7 +94,7 @@ pub fn Anchor.leeway(self, now_ms: Int) -> Leeway {
 
 // Returns a group, with its tempo and phase as near to its own as the limit allows.
 pub fn Anchor.limit(self, group: Group, leeway: Leeway) -> Group {
-  claim if identical(leeway, @leeway(leeway.now_ms)) { @allows(result, leeway.now_ms) }
+  claim if @gives(leeway) { @allows(result, leeway.now_ms) }
 
   Leeway { carried, most_behind, most_ahead, .. } = leeway
   rate = group.rate.clamp(@leader.rate / (1.0 + most_stretch), @leader.rate / (1.0 - most_stretch))

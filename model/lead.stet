@@ -3,7 +3,7 @@
 import ./anchor { Anchor }
 import ./bank { Bank, Group, Nudge }
 import ./chord { Opening, Pickup, Run }
-import ./contest { Challenger, Contest }
+import ./contest { Challenger, Contest, has_lane }
 import ./oscillator { Oscillator, Period }
 import ./taps { whole_ms }
 
@@ -24,7 +24,7 @@ pub inline fn are_twins(a: Pulse, b: Pulse) -> Bool {
   if longer_ms - shorter_ms > 0.05 * longer_ms { return false }
 
   // Their beats that are nearest to a note can be on either side of it.
-  apart_ms = F64((a.beat_ms - b.beat_ms).abs())
+  apart_ms = F64(a.beat_ms.checked_sub(b.beat_ms) else return false).abs()
   min(apart_ms, shorter_ms - apart_ms) <= 0.15 * longer_ms
 }
 
@@ -120,11 +120,17 @@ pub spec fn is_round(
 // Had an earlier leader followed only its own oscillators, a twin would now outscore it.
 pub spec fn Lead.has_twin_ahead(self, earlier: Group, now_ms: Int) -> Bool {
   anchor = @anchor else return false
-  own = anchor.limit(@bank.merge(earlier.strongest), anchor.leeway(now_ms))
+  has_twin_above(@bank, anchor.limit(@bank.merge(earlier.strongest), anchor.leeway(now_ms)), now_ms)
+}
+
+// An oscillator outscores a leader, and its group or the strongest other group is that one's twin.
+spec fn has_twin_above(bank: Bank, leader: Group, now_ms: Int) -> Bool {
+  opaque
+
   any lane: Size {
-    @bank.is_above(lane, own.score)
-      and (is_twin(own, @bank.merge(lane), now_ms)
-        or (@runner_up(own) is some(group) and is_twin(own, group, now_ms)))
+    bank.is_above(lane, leader.score)
+      and (is_twin(leader, bank.merge(lane), now_ms)
+        or (runner_up(bank, leader) is some(group) and is_twin(leader, group, now_ms)))
   }
 }
 
@@ -201,12 +207,18 @@ pub fn Lead.follow(edit self, onset: Onset, edit changes: List<Change>) -> Group
     @anchor = Anchor { leader: before, time_ms: onset.previous_ms }
   }
 
-  @take_back(onset)
-  (nudge, preferred_ms) = @as_heard(onset)
-  @bank.hear(nudge, preferred_ms)
+  @play(onset)
   leader = try @choose_leader(onset.time_ms, onset.is_in_warm_up, edit changes)
   @leading = leader
   leader
+}
+
+inline fn Lead.play(edit self, onset: Onset) {
+  claim identical(self, Lead { ..old self, bank: @bank, unheard: @unheard })
+
+  @take_back(onset)
+  (nudge, preferred_ms) = @as_heard(onset)
+  @bank.hear(nudge, preferred_ms)
 }
 
 // A pickup, or the start of a run, is first taken for rubato, and could lose the beat. This undoes
@@ -280,22 +292,7 @@ fn Lead.choose_leader(
     return @crown(try @bank.remainder(none).strongest(), now_ms)
   }
 
-  // The leader gathers around its own best oscillator, and so follows the music as it bends.
-  anchor = @anchor else panic("a leader has an anchor")
-  leeway = anchor.leeway(now_ms)
-  var incumbent = anchor.limit(@bank.merge(before.strongest), leeway)
-
-  // A twin that's ahead is the same pulse, so the leader follows that. Each pass raises its score.
-  loop {
-    if @bank.has_score_above(incumbent.score) {
-      @bank.find_above(incumbent.score, edit @challengers)
-    } else {
-      @challengers.clear()
-    }
-
-    incumbent = anchor.limit(@twin_ahead(incumbent, now_ms) else break, leeway)
-  }
-
+  incumbent = @keep_up(before, now_ms)
   win = @contest.judge(now_ms, @challengers) else return incumbent
 
   successor = @crown(win.lane, now_ms)
@@ -309,25 +306,70 @@ fn Lead.choose_leader(
   successor
 }
 
-// Returns the group to follow if a twin is ahead. One that would be the first rival needn't wait,
-// so that whenever a clock runs, callers can see a rival that's ahead.
-fn Lead.twin_ahead(self, leader: Group, now_ms: Int) -> Group? {
-  // A group's tempo is within 5% of its center's, so most challengers are ruled out with no search.
-  margin = 0.12 * leader.rate
-  if @challengers.all(each => (@bank.rate(each.lane) - leader.rate).abs() > margin) { return none }
-
-  if @runner_up(leader) is some(group) and is_twin(leader, group, now_ms) {
-    return @bank.merge(group.center)
+// Returns the leader after a note, short of a change, and finds its challengers. It gathers around
+// its own best oscillator, and so follows the music as it bends.
+inline fn Lead.keep_up(edit self, before: Group, now_ms: Int) -> Group {
+  claim identical(self, Lead { ..old self, challengers: @challengers })
+  claim @anchor is some(anchor) and anchor.allows(result, now_ms)
+  claim @bank.is_in_group(result.strongest, result.center)
+  claim result.center == before.strongest or @has_twin_ahead(before, now_ms)
+  claim every lane: Size {
+    has_lane(@challengers, lane) == @bank.is_above(lane, result.score)
   }
 
-  successor = @bank.merge((try @contest.winner(now_ms, @challengers)).lane)
-  if is_twin(leader, successor, now_ms) { successor } else { none }
+  claim if @contest.winner(now_ms, @challengers) is some(win) {
+    not is_twin(result, @bank.merge(win.lane), now_ms)
+  }
+
+  anchor = @anchor else panic("a leader has an anchor")
+  leeway = anchor.leeway(now_ms)
+  var leader = anchor.limit(@bank.merge(before.strongest), leeway)
+  spec own = leader
+
+  // A twin that's ahead is the same pulse, so the leader follows that. Each pass raises its score.
+  loop {
+    invariant anchor.allows(leader, now_ms) and @bank.is_in_group(leader.strongest, leader.center)
+    invariant identical(leader, own) or has_twin_above(@bank, own, now_ms)
+
+    if @bank.has_score_above(leader.score) {
+      @bank.find_above(leader.score, edit @challengers)
+    } else {
+      @challengers.clear()
+    }
+
+    center = @twin_ahead(leader, now_ms) else return leader
+    leader = anchor.limit(@bank.merge(center), leeway)
+  }
+}
+
+// Returns the center to follow if a twin is ahead. One that would be the first rival needn't wait,
+// so that whenever a clock runs, callers can see a rival that's ahead.
+fn Lead.twin_ahead(self, leader: Group, now_ms: Int) -> Size? {
+  proved require every each in @challengers { @bank.is_above(each.lane, leader.score) }
+
+  claim result is none or has_twin_above(@bank, leader, now_ms)
+  claim if result is none and @contest.winner(now_ms, @challengers) is some(win) {
+    not is_twin(leader, @bank.merge(win.lane), now_ms)
+  }
+
+  if @challengers.is_empty() { return none }
+  prove @bank.is_above(@challengers[0].lane, leader.score)
+
+  // A group's tempo is within 5% of its center's, so most challengers are ruled out with no search.
+  margin = 0.12 * leader.rate
+  is_near = @challengers.any(each => (@bank.rate(each.lane) - leader.rate).abs() < margin)
+  if is_near and runner_up(@bank, leader) is some(group) and is_twin(leader, group, now_ms) {
+    return group.center
+  }
+
+  win = try @contest.winner(now_ms, @challengers)
+  if is_twin(leader, @bank.merge(win.lane), now_ms) { win.lane } else { none }
 }
 
 // The strongest group outside a leader's.
-fn Lead.runner_up(self, leader: Group) -> Group? {
-  var rest = @bank.remainder(leader.center)
-  rest.take_group(@bank)
+fn runner_up(bank: Bank, leader: Group) -> Group? {
+  var rest = bank.remainder(leader.center)
+  rest.take_group(bank)
 }
 
 fn is_twin(leader: Group, other: Group, now_ms: Int) -> Bool {
