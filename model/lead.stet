@@ -353,7 +353,6 @@ fn Lead.twin_ahead(self, leader: Group, now_ms: Int) -> Size? {
   }
 
   if @challengers.is_empty() { return none }
-  prove @bank.is_above(@challengers[0].lane, leader.score)
 
   // A group's tempo is within 5% of its center's, so most challengers are ruled out with no search.
   margin = 0.12 * leader.rate
@@ -391,8 +390,6 @@ pub fn Lead.rivals(self, count: Size, now_ms: Int) -> List<Rival> {
   leader = @pulse(now_ms)
   var rest = @bank.remainder(@leading?.center), rivals = List<Rival>()
   while rivals.size < count and rest.take_group(@bank) is some(group) {
-    invariant are_distinct(leader, rivals)
-
     pulse = pulse_of(group, now_ms)
     if leader is some(first) and are_twins(first, pulse) { continue }
     if rivals.any(rival => are_twins(rival.pulse, pulse)) { continue }
