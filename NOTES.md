@@ -1,7 +1,7 @@
 # Notes
 
 ## Open questions
-None.
+- Does rule 7's "99 in 100" cover short runs of chords that enter off the beat on every beat? It's taken to mean one run that goes on. The repeated figure often loses the beat, as it does with lone notes, and README.md gives that as a limit.
 
 ## Rules that must always hold
 1. No prediction peeks ahead: a tap depends only on notes that sounded before it.

@@ -49,7 +49,7 @@ For a demo in which the model and its listeners change their minds, run `stet bu
 A note is refused with `BadNote` if it's earlier than the last one that sounded, more than 2^53 ms from 0, or of a strength that's negative or not finite. Taps that aren't strictly increasing are refused with `TapOutOfOrder`.
 
 ## The model
-A note within a quarter of a beat of an oscillator's own pulls its phase and its tempo toward the note. The pull is stronger for a louder note and a more willing oscillator. Every note of a chord pulls, toward the time at which the chord was struck, so chords are followed through deeper rubato than lone notes. The note also adds to that oscillator's score, by how near it fell and how appealing the tempo is. Oscillators within 5% in tempo and 15% of a beat in phase merge into a pulse, which has the score of its best member. The leading pulse follows its own best member from note to note, until an oscillator outside it has outscored it at every note for `hold_ms`.
+A note within a quarter of a beat of an oscillator's own pulls its phase and its tempo toward the note. The pull is stronger for a louder note and a more willing oscillator. Every note of a chord pulls, toward the time at which the chord was struck, so chords are followed through deeper rubato than lone notes. The note also adds to that oscillator's score, by how near it fell and how appealing the tempo is. Oscillators within 5% in tempo and 15% of a beat in phase merge into a pulse, which has the score of its best member. The leading pulse follows its own best member from note to note, until an oscillator of another pulse has outscored it at every note for `hold_ms`.
 
 Two pulses are twins if, as reported, they're within those limits of each other, by the measure of the longer. A twin of the leader or of a stronger rival isn't listed, and its place goes to the next pulse. If the leader's twin gets ahead, the leader follows that, and no change is recorded.
 
@@ -66,14 +66,14 @@ These are the mean F-measures of 200 such performances with accents, rubato and 
 | Chords | 10% sway | 15% sway |
 |-|-|-|
 | Struck together | 0.88 (0.89) | 0.77 (0.80) |
-| Each note with its own time and strength | 0.91 (0.93) | 0.82 (0.85) |
+| Each note with its own time and strength | 0.91 (0.93) | 0.81 (0.85) |
 
 A beat that's far from `preferred_period_ms` is usually tapped at half or double time, and a fast one with no accents is often missed. So set the preference near the tempo that you expect. These are the mean F-measures, with accents and without:
 
 | Beat | Usual preference | Preference in the middle of the range |
 |-|-|-|
-| 250 to 350 ms | 0.61, 0.42 | 0.97, 0.88 |
-| 350 to 480 ms | 0.96, 0.76 | 0.97, 0.91 |
+| 250 to 350 ms | 0.64, 0.42 | 0.97, 0.90 |
+| 350 to 480 ms | 0.97, 0.76 | 0.98, 0.91 |
 | 750 to 1,000 ms | 0.71, 0.66 | 0.95, 0.87 |
 | 1,000 to 1,500 ms | 0.64, 0.64 | 0.92, 0.82 |
 
@@ -113,7 +113,7 @@ fn main() {
 ```
 This prints `500 to 700 ms at 13000`, `rival 0 foresaw it` and `the lag is -1400 ms`. Rivals count from 0, and the lag is negative because the listener changed 1.4 s before the model.
 
-A listener has changed their mind when their taps stop being steady, and then five steady ones have a period over 1.2 times longer or shorter, or are over 30% of a period off the old beat. So a gradual change of tempo isn't one. A pulse foresaw it if, after the last note before it, that pulse had the new period to within a ratio of 1.1, and a beat within 20% of a period of it. The model's changes from a listener's first tap to their last are paired with that listener's as taps are. NOTES.md has the exact rules.
+A listener has changed their mind when their taps stop being steady, and then five steady ones have a period over 1.2 times longer or shorter, or are over 30% of a period off the old beat. So a gradual change of tempo isn't one, and a sudden one by less than 1.24 times can be missed, even with perfect taps. A pulse foresaw it if, after the last note before it, that pulse had the new period to within a ratio of 1.1, and a beat within 20% of a period of it. The model's changes from a listener's first tap to their last are paired with that listener's as taps are. NOTES.md has the exact rules.
 
 These limits are from bench/limits.stet, and haven't been measured on people. Its made-up listeners start at a beat of 400 to 800 ms, miss 3% of their taps and add a stray one after 1%. There are 1,000 for each figure. A real change is found if one is listed within 5 s of it, with its new period right to 10%.
 
@@ -150,10 +150,11 @@ They don't say that the model finds the beat, or that there's ever a leader or a
 The model:
 - **`listen` is a tracker.** Its leader, rivals, changes and taps (with the continuation) are exactly those of a tracker that hears the same notes one by one. So the rules on the model hold for both.
 - **Nothing peeks.** Whatever is played from some time on, the taps up to and including that time stay as they were predicted, and so do the changes of mind before it.
-- **A recorded change of mind waits.** The lead goes to the pulse around one oscillator, which has outscored the leader for at least `hold_ms`, at every note that sounded in that time. Once an oscillator has done that, a change is recorded. That the change's `from` pulse is the leader that lost is only tested.
+- **A recorded change of mind waits.** The lead goes to the pulse around one oscillator, which has outscored the leader for at least `hold_ms`, at every note that sounded in that time. No oscillator stays ahead that long without a change being recorded. That the change's `from` pulse is the leader that lost is only tested.
 - **Without a recorded change, the leader moves only by small steps.** These can add up to a different beat or tempo, however long `hold_ms` is, so `changes` doesn't list every way in which the pulse has moved.
   - After each note of a chord, the leader's period is within 10% of the one before that chord. Its beat is within 15% of that period, plus 2 ms, of one of the earlier leader's beats, unless the chord follows over 34 years of silence. If a leader is picked or changed during a chord, the rest of the chord is measured from it.
-  - The leader is never lost. It's gathered around one oscillator, and passes only to one that was within 5% in tempo and 15% of a beat of that one at the note before.
+  - The leader is never lost. It's gathered around one oscillator, and passes only to one that was within 5% in tempo and 15% of a beat of that one at the note before, unless it has been outscored and another group of oscillators is its twin. That it then passes to that twin is only tested.
+- **No rival is a twin of the leader or of another rival, and no change of mind is between twins.** The arithmetic that tells whether two pulses are twins is only tested, and so is that a twin's place goes to the next pulse.
 - **Predicted taps are strictly increasing** whole milliseconds, and `next_tap` gives the first one after a time.
 - **Taps are aimed at the leader's beats.** Each tap that's planned at a note comes `anticipation_ms` before one of those beats, or else 1 ms after that note. Which beats get a tap is only tested.
 - **The anticipation moves only the taps.** With any two anticipations, `listen` gives the same leader, rivals and changes, and `score_changes` gives the same report.
@@ -169,7 +170,7 @@ Bad input:
 - **Exactly the taps that aren't strictly increasing are refused,** by `compare`, `listen`, `find_changes` and `score_changes`.
 
 ## What's only tested
-- Every answer is exactly that of a plain version in tests/plain.tests, which runs one oscillator at a time. That covers the bank's arithmetic, how chords and runs are weighed and taken back, a pulse's members, score and averages, the rivals, which of several waiting rivals wins, the warm-up, and where a report's taps end and its continuation begins.
+- Every answer is exactly that of a plain version in tests/plain.tests, which runs one oscillator at a time. That covers the bank's arithmetic, how chords, pickups and runs are weighed and taken back, a pulse's members, score and averages, the rivals, passing to a twin, which of several waiting rivals wins, the warm-up, and where a report's taps end and its continuation begins.
 - With an anticipation of 0, 300 drawn pieces get a fixed set of answers. With any other, steady clicks of 345 to 900 ms get the same forecast, only earlier, with no tap lost or doubled. Clicks that are closer than the anticipation are each still tapped, and early listeners are matched as the figures above say.
 - Dividing every strength by the same number moves no tap.
 - The first pulse comes after `warm_up_ms` of music, at any beat in the bank and however rests break it up.
@@ -179,9 +180,9 @@ Bad input:
 - The model finds the beat, as well as the figures above say. It follows gradual changes of tempo, and neither drops nor doubles a tap when a note moves the beat by less than a quarter.
 - A steady beat is kept through pickups within the limit above, also when they come and go, or the bar has a strong downbeat.
 - Chords with rubato are followed to within 0.06 of the benchmark, and steady ones are heard at their own tempo. Music with no two notes within 40 ms gets a fixed set of answers on 200 drawn pieces.
-- One note pulls an oscillator by less than 6.5% of a beat and 12% in tempo, apart from taking back a pickup or a run's first chords. With no change recorded, the leader is then within 15% of a beat and 5% in tempo of the oscillator that was its best, or has moved as far as it may. A change's old pulse keeps the limit on following too.
+- One note pulls an oscillator by less than 6.5% of a beat and 12% in tempo, apart from taking back a pickup or a run's first chords. With no change recorded, the leader is then within 15% of a beat and 5% in tempo of the oscillator that was its best or of a twin's that has outscored that, or has moved as far as it may. A change's old pulse keeps the limit on following too.
 - Every score of changes is exactly that of a plain version in tests/plain_changes.tests. That covers whether a pulse foresees a change, whether two periods agree, how many of the model's changes count and which of several at one time, which of the largest pairings is chosen, the mean lag and the F-measure.
-- Changes are found, falsely listed and foreseen by chance as often as the figures above say.
+- Changes are found, falsely listed and foreseen by chance as often as the figures above say. With perfect taps, a sudden change of tempo by 1.24 times is found.
 - Of two taps that could only have the same partner, the nearer one gets it.
 - A refusal of taps says whose they are, and which one is out of order. If a note is bad too, the note is refused.
 - Extreme times, strengths and settings don't cause a panic, apart from a `coast_beats` too large for memory. Overflow, indexes and the ranges of settings and of a pulse's phase and tempo are checked at run time.

@@ -22,6 +22,17 @@ test "a new tempo is a change at its first tap, once it has five" {
   expect changes_after(tapping(5750, 7250, 750)).is_empty()
 }
 
+test "with perfect taps, a new tempo is found from 1.24 times on, but can be missed below that" {
+  for old_ms in 250..=1500 {
+    for new_ms in [(old_ms * 124).ceil_div(100), old_ms * 100 / 124] {
+      taps = tapping(-10 * old_ms, 0, old_ms) + tapping(new_ms, 10 * new_ms, new_ms)
+      expect find_changes(taps).size == 1
+    }
+  }
+
+  expect changes_after(tapping(5615, 11_150, 615)).is_empty()
+}
+
 test "a new place in the beat is a change if it's over 30% of a period off, either way" {
   expect changes_after(tapping(6151, 8151, 500)) == [from_500(6151, 500)]
   expect changes_after(tapping(6150, 8150, 500)).is_empty()
