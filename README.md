@@ -57,7 +57,7 @@ Following is limited. A chord is a note and all that sound up to and including 4
 
 A chord that's followed within 150 ms by a note over 1.2 times as strong as any of its own was a pickup, and is taken back. So once a steady beat of 450 to 750 ms is found, pickups 75 to 125 ms early leave a tap within 60 ms of every beat. That's for lone pickups at most 80% as strong as their beats, and at most 70% where both are chords of up to four. A pickup isn't known for one until its beat has been tapped, so it still brings that tap a little early. One that's nearly as strong as its beat can take the taps with it, with no change recorded.
 
-Among fast notes, an oscillator only feels those that are nearest to its beat, and a chord with no accent pulls no more than one loud note. So with the usual settings, equal notes or chords of up to six, at any even spacing from 60 to 250 ms, get a leader of 300 to 900 ms and are tapped to the end. Such a run can't settle which beat is meant, so if it fits the leader, only the notes on the leader's beats count, and the beat is kept. That takes a beat of 345 to 900 ms and exactly equal strengths, since any difference is heard as an accent. A run that enters off the beat is first heard as rubato, so it can put a tap or two off. The beat is kept through 99 in 100 such runs of chords, but is lost in about 1 in 6 of lone notes. Short runs that enter off the beat again and again often lose it too.
+Among fast notes, an oscillator only feels those that are nearest to its beat, and a chord with no accent pulls no more than one loud note. So with the usual settings, equal notes or chords of up to six, at any even spacing from 60 to 250 ms, get a leader of 300 to 900 ms and are tapped to the end. Such a run can't settle which beat is meant, so if it fits the leader, only the notes on the leader's beats count, and the beat is kept. That takes a beat of 345 to 900 ms and exactly equal strengths, since any difference is heard as an accent. A run that enters off the beat is first heard as rubato, so it can put a tap or two off. The beat is kept through 99 in 100 such runs of chords, but is lost in about 1 in 7 of lone notes. Short runs that enter off the beat again and again often lose it too.
 
 The constants were tuned on generated performances, and haven't been fitted to human taps. On those in tests/listening.tests with beats of 480 to 750 ms, the mean F-measure against the intended beat is 0.96 with accents, 0.88 without, 0.96 when speeding up and 0.92 with a 5% sway. Against the made-up listeners of bench/study.stet, it's 0.85 with the usual settings, and 0.83 over all 25. Deeper rubato in lone notes tends to show up as changes of mind.
 
