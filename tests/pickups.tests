@@ -14,6 +14,13 @@ test "the taps stay on the clicks when a softer pickup comes before each" {
   expect report.changes.is_empty() and report.listeners[0].f_measure >= 0.98
 }
 
+test "so they do if the pickup has more notes, and is stronger in total" {
+  clicks = chords(playing(0, 34_300, 700, 100.0), each(1, 2))
+  report = listen(together(clicks, chords(playing(10_400, 34_200, 700, 70.0), 4)))
+  expect_on(report.taps, tapping(10_500, 34_300, 700), 60)
+  expect report.changes.is_empty()
+}
+
 type Beat = Int where 450 <= it <= 750
 type Early = Int where 75 <= it <= 125
 type Voices = Size where 1 <= it <= 4
