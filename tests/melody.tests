@@ -1,7 +1,8 @@
 // Chords on the beat, with a louder melody between them.
 
 import entrain { Note, listen }
-import ./music { chords, expect_on, playing, tapping, together }
+import random
+import ./music { chords, expect_on, one_of, playing, tapping, together }
 
 fn expect_kept(notes: [Note], beats: [Int]) {
   report = listen(notes)
@@ -33,4 +34,83 @@ test "the taps find struck or rolled chords under a melody that's there from the
     after_each(tapping(0, last_ms, period_ms), sixteenths, 80.0),
   )
   expect_kept(notes, tapping(10 * period_ms, last_ms, period_ms))
+}
+
+// Plays 60 steady beats, and a melody that's within README.md's limit. Its rhythm and its strength
+// are each either fixed or drawn as it goes.
+fn any_accompanied(edit rng: random.Rng) -> (List<Note>, List<Int>) {
+  period_ms = rng.between(450, 600)
+  var notes = chords(
+    playing(0, 59 * period_ms, period_ms, 60.0),
+    rng.between(3, 6),
+    one_of(edit rng, [0, rng.below(8)]),
+  )
+  (rhythm, is_repeated) = (rng.between(1, 7), rng.chance(0.7))
+  loudest = one_of(edit rng, [80.0, 80.0 - 10.0 * rng.float(), 80.0 * rng.float()])
+  unevenness = one_of(edit rng, [0.0, 0.0, 0.3])
+  for beat in one_of(edit rng, [0, rng.below(30)])..60 {
+    sixteenths = if is_repeated { rhythm } else { rng.below(8) }
+    for step in 1..=3 {
+      if (sixteenths >> (step - 1)) & 1 == 0 { continue }
+      strength = loudest * (1.0 - unevenness * rng.float())
+      notes.push(Note { time_ms: beat * period_ms + step * period_ms / 4, strength })
+    }
+  }
+
+  (notes.sorted_by(note => note.time_ms), tapping(0, 59 * period_ms, period_ms))
+}
+
+fn are_tapped(beats: [Int], notes: [Note]) -> Bool {
+  taps = listen(notes).taps
+  beats.all(beat_ms => taps.any(tap => (tap - beat_ms).abs() <= 60))
+}
+
+test "99 in 100 pieces within README.md's limit have a tap on every chord after the first 15" {
+  set_time_limit(120s)
+  var rng = random.new(0), kept = 0
+  for _ in 0..1000 {
+    (notes, beats) = any_accompanied(edit rng)
+    kept += Int(are_tapped(beats[15..], notes))
+  }
+
+  expect kept >= 990
+}
+
+// Plays chords at all of the beats but the last, with notes on these sixteenths after each.
+fn accompanied(beats: [Int], size: Size, steps: [Int], strength: F64) -> List<Note> {
+  List
+    .filled_by(beats.size - 1, at => {
+      (beat_ms, length_ms) = (beats[at], beats[at + 1] - beats[at])
+      chords([Note { time_ms: beat_ms, strength: 60.0 }], size)
+        + after_each([beat_ms], steps.map(step => step * length_ms / 4), strength)
+    })
+    .join([])
+}
+
+const rhythms: List<List<Int>> = [[1], [2], [3], [1, 2], [1, 3], [2, 3], [1, 2, 3]]
+
+test "so do those on the very limit, for each size of chord and each rhythm" {
+  set_time_limit(120s)
+  (size, steps) = (each(3..=6), each(rhythms))
+  var lost = 0
+  for period_ms in 450..=600 {
+    beats = tapping(0, 40 * period_ms, period_ms)
+    lost += Int(not are_tapped(beats[15..40], accompanied(beats, size, steps, 80.0)))
+  }
+
+  expect lost <= 1
+}
+
+// The old beat then falls on the melody now and then, and mustn't stay there.
+test "in 95 in 100, the taps are back on the chords within 20 beats of a sudden change of tempo" {
+  set_time_limit(120s)
+  var rng = random.new(0), kept = 0
+  for _ in 0..400 {
+    (old_ms, new_ms) = (rng.between(450, 600), rng.between(450, 600))
+    beats = tapping(-30 * old_ms, -old_ms, old_ms) + tapping(0, 40 * new_ms, new_ms)
+    notes = accompanied(beats, rng.between(3, 6), rhythms[rng.below(rhythms.size)], 80.0)
+    kept += Int(are_tapped(beats[50..70], notes))
+  }
+
+  expect kept >= 380
 }

@@ -90,3 +90,17 @@ test "so it is if the beat's chord begins with a note that's as soft as the pick
     chords([before(beat, early_ms, 0.7)], 3) + [before(beat, 0, 0.7)]
   })
 }
+
+// Each pair by itself is just like a chord on the beat with a melody after it.
+test "so it is through chords that are 75% as strong, whatever their size" (
+  period_ms: Beat,
+  early_ms: Early,
+  size: Voices,
+  seed: Int,
+) {
+  var rng = random.new(seed)
+  pickup_size = rng.between(2, 6)
+  expect_kept(period_ms, [100.0], size, beat => {
+    chords([before(beat, early_ms, 0.75)], pickup_size)
+  })
+}
