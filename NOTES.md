@@ -20,6 +20,7 @@
 14. The anticipation changes no leader, rival or change of mind, and no score of changes.
 15. With the usual settings, once a steady beat of 450 to 750 ms is found, pickups 75 to 125 ms early leave a tap within 60 ms of every beat. That's for lone pickups at most 80% as strong as their beats, and at most 70% where both are chords of up to four.
 16. With any settings, no rival is a twin of the leader or of another rival, and no change of mind is between twins.
+17. A melody doesn't take the taps from its chords. With the usual settings, take equal chords of three to six notes on a steady beat of 450 to 600 ms, and lone notes on any of the three sixteenths after each, at most 4/3 as strong as one note of the chord. In 99 in 100 such pieces, every beat after the first 15 has a tap within 60 ms.
 
 ## Other rules
 - Who is ahead is judged only when a note sounds, so the lead changes only at a note. A tie isn't ahead.
@@ -36,6 +37,7 @@
 - If a note is over 1.25 times as strong as the rest of its chord so far, those were grace notes. It and the chord's later notes are felt at its time.
 - Each note of a chord pulls with all of its weight. But a chord that begins up to 275 ms after the one before pulls no more than one note of full weight, until it's an accent. One whose notes all weigh less than 0.73 pulls no more than that.
 - A chord was a pickup if the next begins within 150 ms, and has a note that's over 1.2 times as strong as any of its own. It's taken back at the first such note, along with any softer notes that came first in that note's chord.
+- But if that note is at most 1.4 times as strong, and its chord so far is no stronger in total, it's taken for a melody and nothing is taken back, unless its chord had the beat first. That means that it begins within half the gap between the two of a beat of the leader from before them, and no chord in the 2 s before it was taken for a melody.
 - When chords are taken back, no oscillator keeps a higher score than it had before them, and one whose beat is over 3.7 of their steps long goes on as if they hadn't pulled it. Taps and changes that were made meanwhile stay.
 - If a note would bend an oscillator past its fastest or slowest tempo, it only moves that oscillator's beat if it's the first of its chord.
 - An oscillator feels a chord within a quarter of its beat, but no further off than 0.8 of the time since the chord before, or 60 ms if that's more. That distance grows and shrinks as its period bends.

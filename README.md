@@ -57,6 +57,8 @@ Following is limited. A chord is a note and all that sound up to and including 4
 
 A chord that's followed within 150 ms by a note over 1.2 times as strong as any of its own was a pickup, and is taken back. So once a steady beat of 450 to 750 ms is found, pickups 75 to 125 ms early leave a tap within 60 ms of every beat. That's for lone pickups at most 80% as strong as their beats, and at most 70% where both are chords of up to four. A pickup isn't known for one until its beat has been tapped, so it still brings that tap a little early. One that's nearly as strong as its beat can take the taps with it, with no change recorded.
 
+A chord on the beat with a louder melody just after it can look the same. So if the chord is the stronger in total, and the note is at most 1.4 times as strong as any of its own, whichever had the beat first keeps it, and that's the chord if neither did. Take equal chords of three to six notes on a steady beat of 450 to 600 ms, and lone notes on any of the three sixteenths after each, at most 4/3 as strong as one note of the chord. With the usual settings, in 99 in 100 such pieces every beat after the first 15 has a tap within 60 ms. A melody that's over 1.4 times as strong, and within 150 ms of its chords, makes pickups of them and takes the taps, with no change recorded.
+
 Among fast notes, an oscillator only feels those that are nearest to its beat, and a chord with no accent pulls no more than one loud note. So with the usual settings, equal notes or chords of up to six, at any even spacing from 60 to 250 ms, get a leader of 300 to 900 ms and are tapped to the end. Such a run can't settle which beat is meant, so if it fits the leader, only the notes on the leader's beats count, and the beat is kept. That takes a beat of 345 to 900 ms and exactly equal strengths, since any difference is heard as an accent. A run that enters off the beat is first heard as rubato, so it can put a tap or two off. The beat is kept through 99 in 100 such runs of chords, but is lost in about 1 in 7 of lone notes. Short runs that enter off the beat again and again often lose it too.
 
 The constants were tuned on generated performances, and haven't been fitted to human taps. On those in tests/listening.tests with beats of 480 to 750 ms, the mean F-measure against the intended beat is 0.96 with accents, 0.88 without, 0.96 when speeding up and 0.92 with a 5% sway. Against the made-up listeners of bench/study.stet, it's 0.85 with the usual settings, and 0.83 over all 25. Deeper rubato in lone notes tends to show up as changes of mind.
@@ -170,7 +172,7 @@ Bad input:
 - **Exactly the taps that aren't strictly increasing are refused,** by `compare`, `listen`, `find_changes` and `score_changes`.
 
 ## What's only tested
-- Every answer is exactly that of a plain version in tests/plain.tests, which runs one oscillator at a time. That covers the bank's arithmetic, how chords, pickups and runs are weighed and taken back, a pulse's members, score and averages, the rivals, passing to a twin, which of several waiting rivals wins, the warm-up, and where a report's taps end and its continuation begins.
+- Every answer is exactly that of a plain version in tests/plain.tests, which runs one oscillator at a time. That covers the bank's arithmetic, how chords, pickups, melodies and runs are weighed and taken back, a pulse's members, score and averages, the rivals, passing to a twin, which of several waiting rivals wins, the warm-up, and where a report's taps end and its continuation begins.
 - With an anticipation of 0, 300 drawn pieces get a fixed set of answers. With any other, steady clicks of 345 to 900 ms get the same forecast, only earlier, with no tap lost or doubled. Clicks that are closer than the anticipation are each still tapped, and early listeners are matched as the figures above say.
 - Dividing every strength by the same number moves no tap.
 - The first pulse comes after `warm_up_ms` of music, at any beat in the bank and however rests break it up.
@@ -178,7 +180,8 @@ Bad input:
 - A beat of 345 to 900 ms is kept through an even run that fits it and starts on the beat, whether its chords are struck or rolled, through short ones on every beat, and from any division of it to any other. Of 1,000 drawn runs of chords that enter off the beat, at least 990 keep it. Accents, or a run that doesn't fit, still move it, and within 12 s of a change in a run's speed, the taps are on its notes.
 - Among chords of two to six notes, 80 to 250 ms apart, accents every 400 to 700 ms are tapped within 20 s, if the other chords are at most 75% as strong. Those over 650 ms apart may get a tap between them too. So are 99 in 100 drawn accents that are a chord of twice the size, or one added note that's louder.
 - The model finds the beat, as well as the figures above say. It follows gradual changes of tempo, and neither drops nor doubles a tap when a note moves the beat by less than a quarter.
-- A steady beat is kept through pickups within the limit above, also when they come and go, or the bar has a strong downbeat.
+- A steady beat is kept through pickups within the limit above, also when they come and go, or the bar has a strong downbeat. So it is through chords of up to six that are 75% as strong as the beat's notes, if the beat was found before they began.
+- Chords keep the beat under a melody within the limit above, whether they're struck or rolled, and whenever it enters. After a sudden change of tempo within that range, the taps are back on them within 20 beats in 95 in 100 pieces.
 - Chords with rubato are followed to within 0.06 of the benchmark, and steady ones are heard at their own tempo. Music with no two notes within 40 ms gets a fixed set of answers on 200 drawn pieces.
 - One note pulls an oscillator by less than 6.5% of a beat and 12% in tempo, apart from taking back a pickup or a run's first chords. With no change recorded, the leader is then within 15% of a beat and 5% in tempo of the oscillator that was its best or of a twin's that has outscored that, or has moved as far as it may. A change's old pulse keeps the limit on following too.
 - Every score of changes is exactly that of a plain version in tests/plain_changes.tests. That covers whether a pulse foresees a change, whether two periods agree, how many of the model's changes count and which of several at one time, which of the largest pairings is chosen, the mean lag and the F-measure.

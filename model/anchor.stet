@@ -40,7 +40,7 @@ pub fn Anchor.phase_at(self, time_ms: Int) -> F64 {
   wrapped(F64(@leader.phase) + @beats_until(time_ms))
 }
 
-// Whether a run's chord is the nearest to one of its beats.
+// Whether a chord is within half a step of one of its beats, and so nearer than its neighbors.
 pub fn Anchor.is_on_beat(self, chord_ms: Int, step_ms: F64) -> Bool {
   @phase_at(chord_ms).abs() * F64(1.0 / @leader.rate) <= step_ms / 2.0
 }

@@ -14,6 +14,9 @@ const grace_ratio = 1.25
 pub const longest_pickup_ms = 150.0
 const pickup_ratio = 1.2
 
+// But up to this ratio, a chord that's the stronger in total may be a beat with a melody after it.
+const most_melody_ratio = 1.4
+
 // A chord is soft if its notes all weigh less than this, which is 90% of the loudest recent one.
 const soft_weight: F32 = 0.73
 
@@ -56,7 +59,7 @@ pub type Chord {
   previous_peak: F64 = 0.0,
   // It so far outdoes the chord before it, in total or in its strongest note.
   is_accented: Bool = false,
-  // Its latest note is the one that shows that the chord before was a pickup.
+  // Its latest note is the one that suggests that the chord before was a pickup.
   reveals_pickup: Bool = false,
   // How many even steps led up to it, and their recent mean. Every chord has at least one.
   run_steps: Size = 0,
@@ -73,8 +76,16 @@ pub type Chord {
   pulled: F32 = 0.0,
 }
 
-// How long before the next chord a pickup began, and how long before the latest note.
-pub data Pickup { step_ms: F32, since_ms: F32 }
+// A chord that a louder one has followed closely.
+pub data Pickup {
+  // When the louder one began.
+  louder_ms: Int,
+  // How long before that the pickup began, and how long before the latest note.
+  step_ms: F32,
+  since_ms: F32,
+  // By their strengths, the louder one could as well be a melody that follows the beat.
+  is_in_doubt: Bool,
+}
 
 // The first two chords of a new run, which were heard as other music.
 pub data Opening {
@@ -172,10 +183,17 @@ pub fn Chord.make_room(edit self, full_weight: F32) -> (F32, F32) {
   (weight, if pull < weight { pull / weight } else { 1.0 })
 }
 
-// Returns none unless the latest note has just shown that the chord before was a pickup.
+// Returns none unless the latest note has just suggested that the chord before was a pickup.
 pub fn Chord.pickup(self, time_ms: Int) -> Pickup? {
   if not @reveals_pickup { return none }
-  Pickup { step_ms: F32(@step_ms), since_ms: F32(@step_ms) + F32(time_ms - try @start_ms) }
+  louder_ms = try @start_ms
+  Pickup {
+    louder_ms,
+    step_ms: F32(@step_ms),
+    since_ms: F32(@step_ms) + F32(time_ms - louder_ms),
+    is_in_doubt: not is_stronger(@strength, @previous_strength)
+      and not is_stronger(@peak, most_melody_ratio * @previous_peak),
+  }
 }
 
 // How long after it was struck its latest note came.

@@ -66,6 +66,8 @@ pub type Lead {
   earlier_anchors: [Anchor?; 2] = [none, none],
   // How much of the latest chord's weight has counted for nothing, as part of a run.
   unheard: F32 = 0.0,
+  // When a louder chord was last taken for a melody, and so the one before it for no pickup.
+  melody_ms: Int? = none,
   // The oscillators that were ahead of the leader at the latest note.
   challengers: List<Challenger> = [],
 }
@@ -214,7 +216,7 @@ pub fn Lead.follow(edit self, onset: Onset, edit changes: List<Change>) -> Group
 }
 
 inline fn Lead.play(edit self, onset: Onset) {
-  claim identical(self, Lead { ..old self, bank: @bank, unheard: @unheard })
+  claim identical(self, Lead { ..old self, bank: @bank, unheard: @unheard, melody_ms: @melody_ms })
 
   @take_back(onset)
   (nudge, preferred_ms) = @as_heard(onset)
@@ -224,12 +226,27 @@ inline fn Lead.play(edit self, onset: Onset) {
 // A pickup, or the start of a run, is first taken for rubato, and could lose the beat. This undoes
 // those chords at the note that shows what they were.
 fn Lead.take_back(edit self, onset: Onset) {
-  if onset.pickup is some(Pickup { step_ms, since_ms }) {
+  if onset.pickup is some(Pickup { louder_ms, step_ms, since_ms, is_in_doubt }) {
+    if is_in_doubt and not @had_beat_first(louder_ms, F64(step_ms)) {
+      @melody_ms = louder_ms
+      return
+    }
+
     // Any softer notes that came first in this chord go with the pickup.
     @bank.take_back(if onset.starts_chord { 1 } else { 2 }, step_ms, since_ms - onset.nudge.gap_ms)
   } else if onset.starts_chord and onset.run is some(run) and run.opening is some(opening) {
     @take_back_opening(opening, run.step_ms, onset)
   }
+}
+
+// A melody is taken to go on through a gap of up to this long.
+const longest_melody_gap_ms = 2000
+
+// Whether the beat was found on a louder chord like this one before softer ones came just ahead of
+// it. A leader that has lost the beat can cross a melody by chance, and that mustn't keep it there.
+fn Lead.had_beat_first(self, louder_ms: Int, step_ms: F64) -> Bool {
+  if @melody_ms is some(last_ms) and louder_ms - last_ms <= longest_melody_gap_ms { return false }
+  @earlier_anchors[0] is some(anchor) and anchor.is_on_beat(louder_ms, step_ms)
 }
 
 // A first chord on the beat is then heard again, since in a short run it's all that the beat has.

@@ -153,5 +153,5 @@ test "with no anticipation, drawn pieces get exactly the reports that they're kn
     for byte in "{report}".bytes { checksum = checksum *% 31 +% u64(byte) }
   }
 
-  expect checksum == 4_647_735_890_071_368_985
+  expect checksum == 12_832_480_814_342_636_787
 }

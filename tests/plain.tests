@@ -23,6 +23,8 @@ data Struck {
   weighed: F32 = 0.0,
   // The weights that a run has silenced.
   silenced: List<F32> = [],
+  // It was taken for a melody after the chord before.
+  is_melody: Bool = false,
   // The leader that it's measured from, and the time at which that had its phase.
   origin: (Merged, Int)? = none,
 }
@@ -150,7 +152,8 @@ pub fn Plain.hear(edit self, note: Note) {
 
   (@chords[last].weighed, @pulled) = (weighed + weight, @pulled + pull)
   if @has_pickup() and not knew_of_pickup {
-    @take_back(last - 1, F32(@step_to(last)), now_ms - gap_ms)
+    @chords[last].is_melody = @is_melody()
+    if not @chords[last].is_melody { @take_back(last - 1, F32(@step_to(last)), now_ms - gap_ms) }
   } else if is_first {
     @take_back_run(now_ms - gap_ms, felt)
   }
@@ -183,6 +186,19 @@ fn Plain.is_accented(self) -> Bool {
 fn Plain.has_pickup(self) -> Bool {
   [before, latest] = @chords.last_items(2) else return false
   latest.time_ms - before.time_ms <= 150 and exceeds(latest.peak(), 1.2 * before.peak())
+}
+
+// Where strength can't tell a pickup and its beat from a beat and its melody, it's a melody unless
+// the louder chord had the beat first.
+fn Plain.is_melody(self) -> Bool {
+  [before, latest] = @chords.last_items(2) else return false
+  if exceeds(latest.total(), before.total()) or exceeds(latest.peak(), 1.4 * before.peak()) {
+    return false
+  }
+
+  step_ms = F64(latest.time_ms - before.time_ms)
+  @chords.any(chord => chord.is_melody and chord.time_ms >= latest.time_ms - 2000)
+    or not Struck { time_ms: latest.time_ms, origin: before.origin }.is_on_beat(step_ms)
 }
 
 // Whether a chord comes in step after two equal ones.

@@ -26,7 +26,7 @@ test "the scale moves no tap" (seed: Int) {
   for _ in 0..10 {
     step_ms = one_of(edit rng, [100, 125, 250, 500])
     var strengths = List.filled_by(rng.between(1, 4), _ => {
-      one_of(edit rng, [40.0, 50.0, 60.0, 72.0, 75.0, 90.0, 100.0])
+      one_of(edit rng, [40.0, 50.0, 60.0, 70.0, 72.0, 75.0, 90.0, 100.0])
     })
 
     for _ in 0..rng.between(1, 12) {
