@@ -114,3 +114,17 @@ test "in 95 in 100, the taps are back on the chords within 20 beats of a sudden 
 
   expect kept >= 380
 }
+
+// Returns the times of 81 beats, whose length sways by this share.
+fn swaying(period_ms: Int, sway: F64) -> List<Int> {
+  var time_ms = 0.0
+  List.filled_by(81, beat => {
+    time_ms += F64(period_ms) * (1.0 + sway * (F64(beat) * 0.4).sin())
+    time_ms.to_int() else panic("it's finite")
+  })
+}
+
+test "swaying chords are followed when the melody comes just before them too" {
+  beats = swaying(each(480, 500, 550), 0.1)
+  expect are_tapped(beats[15..80], accompanied(beats, 4, [1, 3], 70.0))
+}
