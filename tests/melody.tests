@@ -2,7 +2,7 @@
 
 import entrain { Note, listen }
 import random
-import ./music { chords, expect_on, one_of, playing, tapping, together }
+import ./music { are_tapped, chords, expect_on, one_of, playing, tapping, together }
 
 fn expect_kept(notes: [Note], beats: [Int]) {
   report = listen(notes)
@@ -58,11 +58,6 @@ fn any_accompanied(edit rng: random.Rng) -> (List<Note>, List<Int>) {
   }
 
   (notes.sorted_by(note => note.time_ms), tapping(0, 59 * period_ms, period_ms))
-}
-
-fn are_tapped(beats: [Int], notes: [Note]) -> Bool {
-  taps = listen(notes).taps
-  beats.all(beat_ms => taps.any(tap => (tap - beat_ms).abs() <= 60))
 }
 
 test "99 in 100 pieces within README.md's limit have a tap on every chord after the first 15" {
@@ -127,4 +122,17 @@ fn swaying(period_ms: Int, sway: F64) -> List<Int> {
 test "swaying chords are followed when the melody comes just before them too" {
   beats = swaying(each(480, 500, 550), 0.1)
   expect are_tapped(beats[15..80], accompanied(beats, 4, [1, 3], 70.0))
+}
+
+test "so are 99 in 100 of any chords and melodies within the limit, through a sway of up to 10%" {
+  set_time_limit(120s)
+  var rng = random.new(0), kept = 0
+  for _ in 0..500 {
+    beats = swaying(rng.between(450, 600), one_of(edit rng, [0.1, 0.1 * rng.float()]))
+    strength = F64(one_of(edit rng, [80, rng.between(40, 80)]))
+    notes = accompanied(beats, rng.between(3, 6), rhythms[rng.below(rhythms.size)], strength)
+    kept += Int(are_tapped(beats[15..80], notes))
+  }
+
+  expect kept >= 495
 }

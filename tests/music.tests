@@ -27,6 +27,12 @@ pub fn expect_on(taps: [Int], beats: [Int], tolerance_ms: Int = 25) {
   for at, tap in during { expect (tap - beats[at]).abs() <= tolerance_ms }
 }
 
+// With the usual settings, each of the beats has a tap within 60 ms.
+pub fn are_tapped(beats: [Int], notes: [Note]) -> Bool {
+  taps = entrain.listen(notes).taps
+  beats.all(beat_ms => taps.any(tap => (tap - beat_ms).abs() <= 60))
+}
+
 // Plays each note as a chord, whose notes are this far apart.
 pub fn chords(notes: [Note], size: Size, roll_ms: Int = 0) -> List<Note> {
   notes.flat_map(note => {

@@ -2,7 +2,7 @@
 
 import entrain { Note, listen }
 import random
-import ./music { chords, expect_on, one_of, playing, tapping, together }
+import ./music { are_tapped, chords, expect_on, one_of, playing, tapping, together }
 
 test "the taps stay on the clicks when a softer pickup comes before each" {
   (period_ms, strength, size) = each((700, 70.0, 1), (700, 70.0, 3), (600, 80.0, 1))
@@ -103,4 +103,20 @@ test "so it is through chords that are 75% as strong, whatever their size" (
   expect_kept(period_ms, [100.0], size, beat => {
     chords([before(beat, early_ms, 0.75)], pickup_size)
   })
+}
+
+// Eighths that are this loud can be tapped too, at double time.
+test "every beat still has a tap if the pickups follow a louder note between the beats" (
+  period_ms: Beat,
+  early_ms: Early,
+  size: Voices,
+  pickup_size: Voices,
+) {
+  clicks = playing(0, 49 * period_ms, period_ms, 100.0)
+  between = clicks[15..].flat_map(beat => {
+    [before(beat, period_ms / 2, 0.9)].list() + chords([before(beat, early_ms, 0.7)], pickup_size)
+  })
+
+  beats = tapping(15 * period_ms, 49 * period_ms, period_ms)
+  expect are_tapped(beats, together(chords(clicks, size), between))
 }
