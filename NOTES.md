@@ -35,7 +35,7 @@
 - The notes of a chord are heard one after another, in the order given. None waits for the rest, and each is felt as if it had sounded with the first. Together they weigh no more than the heaviest so far for each 50 ms since the chord before, or than that one note if that's more.
 - A chord is an accent from the first note that takes it past the total strength of the chord before, or that's stronger than any note of that one. Its limit on weight starts again at that note.
 - If a note is over 1.25 times as strong as the rest of its chord so far, those were grace notes. It and the chord's later notes are felt at its time.
-- Each note of a chord pulls with all of its weight. But a chord that begins up to 275 ms after the one before pulls no more than one note of full weight, until it's an accent. One whose notes all weigh less than 0.73 pulls no more than that.
+- Each note of a chord pulls with all of its weight. But a chord that begins up to 275 ms after the one before pulls no more than one note of full weight, until it's an accent. One whose notes all weigh less than 0.73 pulls no more than that, unless it begins up to 275 ms after a chord with a stronger note than any of its own.
 - A chord was a pickup if the next begins within 150 ms, and has a note that's over 1.2 times as strong as any of its own. It's taken back at the first such note, along with any softer notes that came first in that note's chord.
 - But if that note is at most 1.4 times as strong, and its chord so far is no stronger in total, it's taken for a melody and nothing is taken back, unless its chord had the beat first. That means that it begins within half the gap between the two of a beat of the leader from before them, and no chord in the 2 s before it was taken for a melody.
 - When chords are taken back, no oscillator keeps a higher score than it had before them, and one whose beat is over 3.7 of their steps long goes on as if they hadn't pulled it. Taps and changes that were made meanwhile stay.

@@ -74,7 +74,7 @@ A beat that's far from `preferred_period_ms` is usually tapped at half or double
 
 | Beat | Usual preference | Preference in the middle of the range |
 |-|-|-|
-| 250 to 350 ms | 0.64, 0.42 | 0.97, 0.90 |
+| 250 to 350 ms | 0.64, 0.43 | 0.97, 0.90 |
 | 350 to 480 ms | 0.97, 0.76 | 0.98, 0.91 |
 | 750 to 1,000 ms | 0.71, 0.66 | 0.95, 0.87 |
 | 1,000 to 1,500 ms | 0.64, 0.64 | 0.92, 0.82 |
@@ -133,7 +133,7 @@ Some changes are foreseen by chance, and more rivals foresee more. So compare th
 
 | Rivals that count | 0 | 1 | 3 (usual) | 10 | 30 |
 |-|-|-|-|-|-|
-| Random beats that count as foreseen | 8% | 13% | 23% | 48% | 86% |
+| Random beats that count as foreseen | 8% | 13% | 22% | 49% | 86% |
 
 ## Speed
 With 512 oscillators, `listen` takes about 0.5 to 0.6 µs a note on one core with AVX-512, and 0.6 to 0.7 µs with AVX2. These figures are from the best runs on a busy, shared machine, and a quiet one may be twice as fast. To measure yours, build and run bench/main.stet.
@@ -180,8 +180,8 @@ Bad input:
 - A beat of 345 to 900 ms is kept through an even run that fits it and starts on the beat, whether its chords are struck or rolled, through short ones on every beat, and from any division of it to any other. Of 1,000 drawn runs of chords that enter off the beat, at least 990 keep it. Accents, or a run that doesn't fit, still move it, and within 12 s of a change in a run's speed, the taps are on its notes.
 - Among chords of two to six notes, 80 to 250 ms apart, accents every 400 to 700 ms are tapped within 20 s, if the other chords are at most 75% as strong. Those over 650 ms apart may get a tap between them too. So are 99 in 100 drawn accents that are a chord of twice the size, or one added note that's louder.
 - The model finds the beat, as well as the figures above say. It follows gradual changes of tempo, and neither drops nor doubles a tap when a note moves the beat by less than a quarter.
-- A steady beat is kept through pickups within the limit above, also when they come and go, or the bar has a strong downbeat. So it is through chords of up to six that are 75% as strong as the beat's notes, if the beat was found before they began.
-- Chords keep the beat under a melody within the limit above, whether they're struck or rolled, and whenever it enters. After a sudden change of tempo within that range, the taps are back on them within 20 beats in 95 in 100 pieces.
+- A steady beat is kept through pickups within the limit above, also when they come and go, or the bar has a strong downbeat. So it is through chords of up to six that are 75% as strong as the beat's notes, if the beat was found before they began. Pickups that follow a louder note leave a tap on every beat too.
+- Chords keep the beat under a melody within the limit above, whether they're struck or rolled, and whenever it enters. They're followed through a sway of up to 10% in 99 in 100 pieces. After a sudden change of tempo within that range, the taps are back on them within 20 beats in 95 in 100 pieces.
 - Chords with rubato are followed to within 0.06 of the benchmark, and steady ones are heard at their own tempo. Music with no two notes within 40 ms gets a fixed set of answers on 200 drawn pieces.
 - One note pulls an oscillator by less than 6.5% of a beat and 12% in tempo, apart from taking back a pickup or a run's first chords. With no change recorded, the leader is then within 15% of a beat and 5% in tempo of the oscillator that was its best or of a twin's that has outscored that, or has moved as far as it may. A change's old pulse keeps the limit on following too.
 - Every score of changes is exactly that of a plain version in tests/plain_changes.tests. That covers whether a pulse foresees a change, whether two periods agree, how many of the model's changes count and which of several at one time, which of the largest pairings is chosen, the mean lag and the F-measure.

@@ -165,11 +165,14 @@ fn Chord.follows_pickup(self, strength: F64) -> Bool {
 }
 
 // It takes the pull of all of a chord's notes to keep up with rubato. But a soft chord may be a
-// pickup, and one that comes quickly with no accent may be part of a run.
+// pickup, and one that comes quickly with no accent may be part of a run. One that comes quickly
+// after a louder note isn't held back for being soft, or a melody would outpull its chords.
 fn Chord.most_pull(self) -> F32 {
-  may_be_run = (@step_ms <= longest_step_ms) & (not @is_accented)
+  is_quick = @step_ms <= longest_step_ms
+  may_be_run = is_quick & (not @is_accented)
+  follows_louder = is_quick & is_stronger(@previous_peak, @peak)
   if_loud = if may_be_run { 1.0 } else { F32.infinity() }
-  if @heaviest < soft_weight { soft_weight } else { if_loud }
+  if (@heaviest < soft_weight) & (not follows_louder) { soft_weight } else { if_loud }
 }
 
 // Returns as much of a note's weight as the chord has room for, and the share of that which pulls.

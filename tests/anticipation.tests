@@ -153,5 +153,5 @@ test "with no anticipation, drawn pieces get exactly the reports that they're kn
     for byte in "{report}".bytes { checksum = checksum *% 31 +% u64(byte) }
   }
 
-  expect checksum == 12_832_480_814_342_636_787
+  expect checksum == 34_206_271_973_860_984
 }

@@ -16,6 +16,6 @@ test "real changes are found, and false ones listed, as often as README.md says"
 
 test "a random beat counts as foreseen as often as README.md says" {
   set_time_limit(120s)
-  (rival_count, expected) = each((0, 8.0), (1, 13.0), (3, 23.0), (10, 48.0), (30, 86.0))
+  (rival_count, expected) = each((0, 8.0), (1, 13.0), (3, 22.0), (10, 49.0), (30, 86.0))
   expect percent(foreseen_by_chance(rival_count)) == expected
 }

@@ -138,7 +138,10 @@ pub fn Plain.hear(edit self, note: Note) {
   weight = (room - weighed).clamp(0.0, full_weight)
   var pull = weight
   if @step_to(last) <= 275.0 and not @is_accented() { pull = min(pull, max(1.0 - @pulled, 0.0)) }
-  if @chords[last].weights.all(each => each < 0.73) { pull = min(pull, max(0.73 - @pulled, 0.0)) }
+  if @chords[last].weights.all(each => each < 0.73) and not @follows_louder() {
+    pull = min(pull, max(0.73 - @pulled, 0.0))
+  }
+
   var felt = Felt {
     gap_ms: F32(gap_ms),
     is_first,
@@ -181,6 +184,11 @@ fn Plain.step_to(self, at: Size) -> F64 {
 fn Plain.is_accented(self) -> Bool {
   [before, latest] = @chords.last_items(2) else return true
   exceeds(latest.total(), before.total()) or exceeds(latest.peak(), before.peak())
+}
+
+fn Plain.follows_louder(self) -> Bool {
+  [before, latest] = @chords.last_items(2) else return false
+  latest.time_ms - before.time_ms <= 275 and exceeds(before.peak(), latest.peak())
 }
 
 fn Plain.has_pickup(self) -> Bool {
