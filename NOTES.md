@@ -1,7 +1,7 @@
 # Notes
 
 ## Open questions
-- Does rule 7's "99 in 100" cover short runs of chords that enter off the beat on every beat? It's taken to mean one run that goes on. The repeated figure often loses the beat, as it does with lone notes, and README.md gives that as a limit.
+None.
 
 ## Rules that must always hold
 1. No prediction peeks ahead: a tap depends only on notes that sounded before it.
@@ -10,7 +10,7 @@
 4. The leading pulse changes only after a rival has stayed ahead of it for the chosen time.
 5. With no change recorded, no chord moves the leader past the limit on following, with any settings. After each of its notes, the period is within 10% of the one before the chord, and the beat is within 15% of that period of one of the earlier leader's beats. Rounding may add 2 ms. If a leader is picked or changed during a chord, the rest of the chord is measured from it.
 6. Fast notes or chords never stall the tapping. With the usual settings, equal notes or chords of up to six, at any even spacing from 60 to 250 ms, get a leader of 300 to 900 ms, and from the end of the warm-up 2 s never pass without a tap.
-7. A beat of 345 to 900 ms that was already found is kept through an even run that fits it, however short, if the run starts on the beat and its strengths are exactly equal. The run may go from one division of the beat to another. It's also kept through 99 in 100 such runs of chords that don't start on it. Nothing is promised for a run of lone notes that doesn't.
+7. A beat of 345 to 900 ms that was already found is kept through an even run that fits it, however short, if the run starts on the beat and its strengths are exactly equal. The run may go from one division of the beat to another. It's also kept through 99 in 100 such runs of chords that don't start on it, where that's one run that goes on. Nothing is promised for a run of lone notes that doesn't, or for short runs that enter off the beat again and again.
 8. Chords played with rubato are followed. On README.md's made-up performances with accents, beats of 480 to 750 ms and four-note chords on the beat, the mean F-measure is at most 0.06 below README.md's benchmark, with a sway of 10% and of 15%.
 9. Bad input is refused with a reason, and leaves the model as it was.
 10. Once the fifth tap of a listener's change is made, no later tap moves, alters or removes that change.
