@@ -55,9 +55,11 @@ Two pulses are twins if, as reported, they're within those limits of each other,
 
 Following is limited. A chord is a note and all that sound up to and including 40 ms after it, and one chord moves the leader's period by at most 10%, and its beat by at most 15% of that period. Only a recorded change moves it further. Following by such steps isn't a change of mind, however far it goes in the end, and nor is passing to a twin.
 
-A chord that's followed within 150 ms by a note over 1.2 times as strong as any of its own was a pickup, and is taken back. So once a steady beat of 450 to 750 ms is found, pickups 75 to 125 ms early leave a tap within 60 ms of every beat. That's for lone pickups at most 80% as strong as their beats, and at most 70% where both are chords of up to four. A pickup isn't known for one until its beat has been tapped, so it still brings that tap a little early. One that's nearly as strong as its beat can take the taps with it, with no change recorded.
+A chord that's followed within 150 ms by a note over 1.2 times as strong as any of its own was usually a pickup, and is taken back. So once a steady beat of 450 to 750 ms is found, pickups 75 to 125 ms early leave a tap within 60 ms of every beat. That's for lone pickups at most 80% as strong as their beats, and at most 70% where both are chords of up to four. A pickup isn't known for one until its beat has been tapped, so it still brings that tap a little early. One that's nearly as strong as its beat can take the taps with it, with no change recorded.
 
-A chord on the beat with a louder melody just after it can look the same. So if the chord is the stronger in total, and the note is at most 1.4 times as strong as any of its own, whichever had the beat first keeps it, and that's the chord if neither did. Take equal chords of three to six notes on a steady beat of 450 to 600 ms, and lone notes on any of the three sixteenths after each, at most 4/3 as strong as one note of the chord. With the usual settings, in 99 in 100 such pieces every beat after the first 15 has a tap within 60 ms. A melody that's over 1.4 times as strong, and within 150 ms of its chords, makes pickups of them and takes the taps, with no change recorded.
+A chord on the beat with a louder melody just after it can look the same. So if the chord is the stronger in total, and the note is at most 1.4 times as strong as any of its own, whichever had the beat first keeps it, and that's the chord if neither did. Pickups like that can therefore take the taps if they're there from the start, or if the beat is lost among them.
+
+For a melody, the limit is 4/3. Take equal chords of three to six notes on a steady beat of 450 to 600 ms, and lone notes on any of the three sixteenths after each, at most 4/3 as strong as one note of the chord. With the usual settings, in 99 in 100 such pieces every beat after the first 15 has a tap within 60 ms. A melody that's over 1.4 times as strong, and within 150 ms of its chords, makes pickups of them and takes the taps, with no change recorded.
 
 Among fast notes, an oscillator only feels those that are nearest to its beat, and a chord with no accent pulls no more than one loud note. So with the usual settings, equal notes or chords of up to six, at any even spacing from 60 to 250 ms, get a leader of 300 to 900 ms and are tapped to the end. Such a run can't settle which beat is meant, so if it fits the leader, only the notes on the leader's beats count, and the beat is kept. That takes a beat of 345 to 900 ms and exactly equal strengths, since any difference is heard as an accent. A run that enters off the beat is first heard as rubato, so it can put a tap or two off. The beat is kept through 99 in 100 such runs of chords, but is lost in about 1 in 7 of lone notes. Short runs that enter off the beat again and again often lose it too.
 
