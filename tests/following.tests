@@ -1,9 +1,11 @@
 // How far the leader may move with no change of mind.
 
-import entrain { Note, Pulse, Settings, Tracker }
+import entrain { Note, Pulse, Settings, Tracker, listen }
 import random
 import ../bench/pieces { compose }
-import ./music { after, any_notes, any_settings, chords, metronome, one_of }
+import ./music {
+  after, any_notes, any_settings, chords, expect_on, metronome, one_of, playing, tapping, together,
+}
 
 // These give a leader of 500 ms, with its beat at 9,500.
 fn clicks() -> List<Note> { metronome(0, 500, 20) }
@@ -32,6 +34,15 @@ test "a new tempo is still a change of mind" {
   expect not tracker.changes.is_empty()
   expect tracker.changes.all(change => change.time_ms - change.ahead_since_ms >= 1500)
   expect (tracker.leader()?.period_ms else 0.0).is_near(700.0, 14.0)
+}
+
+test "small steps can add up to another beat with no change of mind, however long the hold is" {
+  dotted = together(playing(10_000, 39_500, 500), playing(10_375, 39_875, 500))
+  report =
+    listen(chords(playing(0, 9500, 500) + dotted, 3), [], Settings { hold_ms: 1_000_000_000 })
+  expect_on(report.taps, tapping(5000, 15_000, 500))
+  expect_on(report.taps, tapping(24_875, 39_875, 500))
+  expect report.changes.is_empty()
 }
 
 // How far a pulse's beat is from the nearest beat of an earlier pulse, carried forward.

@@ -3,7 +3,7 @@
 import entrain { Agreement, Anticipation, BadNote, Note, Settings, TapOutOfOrder, listen }
 import random
 import ../bench/pieces { Piece, compose }
-import ./music { after, drum, metronome }
+import ./music { after, drum, metronome, playing, tapping, together }
 
 test "a report has what a tracker has after the same notes" {
   notes = drum(0, 220, "Xx", 24) + drum(10_560, 220, "Xxx", 24)
@@ -24,6 +24,20 @@ test "each listener gets their own agreement, over the length of the music" {
   expect report.listeners.map(each => each.f_measure) == [1.0, 16.0 / 23.0, 0.0]
   expect (report.listeners[0].mean_asynchrony_ms else 0.0).is_near(-30.0, 3.0)
   expect listen(metronome(0, 500, 20), [on_beat], tolerance_ms: 10).listeners[0].f_measure == 0.0
+}
+
+test "a listener's taps during the warm-up count as missed" {
+  report = listen(playing(0, 9500, 500), [tapping(0, 9500, 500)])
+  Agreement { pairs, precision, recall, f_measure, .. } = report.listeners[0]
+  expect pairs.map(pair => pair.human_ms) == tapping(2500, 9500, 500)
+  expect (precision, recall, f_measure) == (1.0, 0.75, 6.0 / 7.0) and report.changes.is_empty()
+}
+
+test "accented eighths get the answers that README.md's example prints" {
+  notes = together(playing(0, 9500, 500, 100.0), playing(250, 9750, 500, 60.0))
+  report = listen(notes, [tapping(2480, 9480, 500)], Settings { hold_ms: 2000 })
+  expect report.leader?.period_ms.round() == 500.0 and report.changes.is_empty()
+  expect report.taps.size == 16 and report.listeners[0].f_measure == 30.0 / 31.0
 }
 
 test "no music gives an empty report" {

@@ -136,3 +136,16 @@ test "so are 99 in 100 of any chords and melodies within the limit, through a sw
 
   expect kept >= 495
 }
+
+test "chords keep the taps under a melody that's 1.4 times as strong, and lose them to a stronger" {
+  (strength, beats) =
+    each((98.0, tapping(10_000, 50_000, 500)), (99.0, tapping(20_125, 50_125, 500)))
+  melody = playing(10_125, 50_125, 500, strength)
+  expect_kept(together(chords(playing(0, 50_000, 500, 70.0), 4), melody), beats)
+}
+
+test "a much louder melody takes the taps if it's 150 ms after its chords, but not if it's 151" {
+  (delay_ms, beats) = each((150, tapping(24_150, 47_550, 600)), (151, tapping(12_000, 47_400, 600)))
+  melody = playing(12_000 + delay_ms, 47_400 + delay_ms, 600, 90.0)
+  expect_kept(together(chords(playing(0, 47_400, 600, 60.0), 4), melody), beats)
+}

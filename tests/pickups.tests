@@ -1,6 +1,6 @@
 // Softer notes that come just before the beat.
 
-import entrain { Note, listen }
+import entrain { Note, Report, listen }
 import random
 import ./music { are_tapped, chords, expect_on, one_of, playing, tapping, together }
 
@@ -119,4 +119,23 @@ test "every beat still has a tap if the pickups follow a louder note between the
 
   beats = tapping(15 * period_ms, 49 * period_ms, period_ms)
   expect are_tapped(beats, together(chords(clicks, size), between))
+}
+
+// Plays clicks of strength 100, with a four-note chord 100 ms before each from some time on.
+fn clicks_after_chords(from_ms: Int, strength: F64) -> Report {
+  pickups = chords(playing(from_ms, 35_400, 600, strength), 4)
+  listen(together(playing(100, 35_500, 600, 100.0), pickups))
+}
+
+test "chord pickups that are 75% as strong take the taps if they're there from the start" {
+  report = clicks_after_chords(0, 75.0)
+  expect_on(report.taps, tapping(6000, 35_400, 600))
+  expect report.changes.is_empty()
+}
+
+test "the clicks keep the taps if chord pickups are 70% as strong, or begin after the beat is found" {
+  (from_ms, strength) = each((0, 70.0), (12_000, 75.0))
+  report = clicks_after_chords(from_ms, strength)
+  expect_on(report.taps, tapping(6100, 35_500, 600), 60)
+  expect report.changes.is_empty()
 }
