@@ -6,7 +6,7 @@ pub module
 part model/batches, model/history, model/playback, model/proofs/playing
 
 import ./model/bank { Nudge }
-import ./model/chord { Chord }
+import ./model/chord { Chords }
 import ./model/lead { Lead, Onset, are_distinct, is_round, pulse_of }
 import ./model/matching { are_best, are_matchings, is_rising }
 import ./model/minds
@@ -123,7 +123,7 @@ type Ear {
   now_ms: Int = 0,
   music_ms: Int = 0,
   loudest: F64 = 0.0,
-  chord: Chord = Chord.new(),
+  chords: Chords = Chords.new(),
 }
 
 fn Ear.problem_with(self, note: Note) -> NoteProblem? {
@@ -137,7 +137,8 @@ fn Ear.problem_with(self, note: Note) -> NoteProblem? {
 inline fn Ear.take_in(edit self, note: Note) -> Onset {
   previous_ms = if @has_heard { @now_ms } else { note.time_ms }
   gap_ms = note.time_ms - previous_ms
-  starts_chord = @chord.add(note.time_ms, note.strength)
+  starts_chord = @chords.advance_to(note.time_ms)
+  pickup = @chords.add(note.time_ms, note.strength)
 
   // A stray note long before the music shouldn't use up the warm-up.
   if F64(gap_ms) <= @longest_gap_ms { @music_ms += gap_ms }
@@ -148,20 +149,20 @@ inline fn Ear.take_in(edit self, note: Note) -> Onset {
   retained = (-F64(gap_ms) / F64(@memory_ms)).exp2()
   @loudest = max(@loudest * retained, note.strength)
   loudness = F32(note.strength / @loudest)
-  (weight, grip) = @chord.make_room(loudness * loudness * loudness)
+  (weight, grip) = @chords.make_room(loudness * loudness * loudness)
   Onset {
     time_ms: note.time_ms,
     previous_ms,
     starts_chord,
-    pickup: @chord.pickup(note.time_ms),
-    run: @chord.run(),
+    pickup,
+    run: @chords.run(),
     nudge: Nudge {
       gap_ms: F32(gap_ms),
       retained: F32(retained),
       weight,
       grip,
-      reach_ms: @chord.reach_ms(),
-      late_ms: if starts_chord { none } else { @chord.late_ms(note.time_ms) },
+      reach_ms: @chords.reach_ms(),
+      late_ms: if starts_chord { none } else { @chords.late_ms(note.time_ms) },
     },
     is_in_warm_up: @music_ms < @warm_up_ms,
   }

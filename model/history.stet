@@ -33,7 +33,7 @@ internal spec fn Tracker.now_ms(self) -> Int { @ear.now_ms }
 
 internal spec fn Tracker.has_heard(self) -> Bool { @ear.has_heard }
 
-internal spec fn Tracker.chord_ms(self) -> Int? { @ear.chord.start_ms }
+internal spec fn Tracker.chord_ms(self) -> Int? { @ear.chords.start_ms() }
 
 internal spec fn Tracker.is_after(self, notes: [Note], count: Int) -> Bool {
   @ear.is_after(notes, count)

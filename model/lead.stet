@@ -2,9 +2,10 @@
 
 import ./anchor { Anchor }
 import ./bank { Bank, Group, Nudge }
-import ./chord { Opening, Pickup, Run }
+import ./chord { Pickup }
 import ./contest { Challenger, Contest, has_lane }
 import ./oscillator { Oscillator, Period }
+import ./run { Opening, Run }
 import ./taps { whole_ms }
 
 // One way of hearing the beat, shared by oscillators that agree.

@@ -1,0 +1,9 @@
+// The one shape in which the model remembers chords.
+
+// What's kept of the chord that's sounding, and of the one before it. Every one of these moves on
+// at the same moment, which is just before a chord's first note is added.
+pub data Recent<T> { current: T, previous: T }
+
+// The current chord becomes the previous one. The caller then fills in `current`, which holds what
+// has been forgotten, so that its memory can be used again.
+pub inline fn Recent.move_on(edit self) { swap(edit @current, edit @previous) }
