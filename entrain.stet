@@ -7,7 +7,8 @@ part model/batches, model/history, model/playback, model/proofs/playing
 
 import ./model/bank { Nudge }
 import ./model/chord { Chords }
-import ./model/lead { Lead, Onset, are_distinct, is_round, pulse_of }
+import ./model/hearing { Onset }
+import ./model/lead { Lead, are_distinct, is_round, pulse_of }
 import ./model/matching { are_best, are_matchings, is_rising }
 import ./model/minds
 import ./model/oscillator

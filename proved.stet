@@ -224,7 +224,8 @@ pub proof fn chords_keep_the_limit(notes: [Note], settings: Settings, count: Siz
   }
 
   has_its_anchor(notes, settings, count)
-  if turns[count].lead.leading is some(leader) and turns[count].lead.anchor is some(anchor) {
+  if turns[count].lead.leading is some(leader)
+      and turns[count].lead.hearing.anchor() is some(anchor) {
     allows_in_ms(anchor, leader, turns[count].now_ms())
   }
 }

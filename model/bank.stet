@@ -46,7 +46,11 @@ type Row {
 }
 
 // A row as a chord found it.
-type Stance { phase: Lanes = [0.0; width], rate: Lanes = [0.0; width], score: Lanes = [0.0; width] }
+pub type Stance {
+  phase: Lanes = [0.0; width],
+  rate: Lanes = [0.0; width],
+  score: Lanes = [0.0; width],
+}
 
 const rows_per_reach = 32
 
@@ -62,9 +66,6 @@ pub type Bank {
   reaches: List<Reach>,
   // The highest score in each column. At most notes, it shows that nobody has passed the leader.
   top_scores: Lanes = [0.0; width],
-  // The rows as the latest chord found them, and as the one before it did.
-  latest: List<Stance>,
-  earlier: List<Stance>,
 }
   claim every row in @rows { row.is_under(@top_scores) }
 
@@ -121,9 +122,11 @@ pub fn Bank.new(oscillators: [Oscillator]) -> Bank {
     reach.most_rate[at % rows_per_reach] = most
   }
 
-  stances = List.filled(rows.size, Stance {})
-  Bank { rows, reaches, latest: stances, earlier: stances }
+  Bank { rows, reaches }
 }
+
+// Returns a stance for each row, for `hear` to fill in.
+pub fn Bank.blank_stances(self) -> List<Stance> { List.filled(@rows.size, Stance {}) }
 
 inline fn wrapped(phase: F32) -> F32 { phase - phase.round_half_even() }
 
@@ -136,22 +139,22 @@ pub inline fn greater(a: F32, b: F32) -> F32 {
   if a > b { a } else { b }
 }
 
-// Runs every oscillator up to a note, and lets the note pull it earlier or later.
-pub simd fn Bank.hear(edit self, nudge: Nudge, preferred_ms: F32) {
+// Runs every oscillator up to a note, and lets the note pull it earlier or later. Only a chord's
+// first note uses the stances, and fills them in with the rows as it finds them.
+pub simd fn Bank.hear(edit self, nudge: Nudge, preferred_ms: F32, edit stances: [Stance]) {
   simd512.enable()
 
   // A chord's first note, those struck with it and those that come later each have their own copy
   // of the loops, with only the work that they need.
   if nudge.late_ms is none {
-    swap(edit @latest, edit @earlier)
     @top_scores =
-      sweep(edit @rows, edit @latest, Nudge { ..nudge, late_ms: none }, preferred_ms, true)
+      sweep(edit @rows, edit stances, Nudge { ..nudge, late_ms: none }, preferred_ms, true)
   } else if nudge.late_ms == 0.0 and nudge.gap_ms == 0.0 {
     if nudge.weight == 0.0 { return }  // With no weight and no time passing, nothing changes.
     @top_scores =
-      sweep(edit @rows, edit @latest, Nudge { ..nudge, late_ms: 0.0 }, preferred_ms, false)
+      sweep(edit @rows, edit stances, Nudge { ..nudge, late_ms: 0.0 }, preferred_ms, false)
   } else {
-    @top_scores = sweep(edit @rows, edit @latest, nudge, preferred_ms, true)
+    @top_scores = sweep(edit @rows, edit stances, nudge, preferred_ms, true)
   }
 }
 
@@ -283,14 +286,11 @@ inline fn appeal(speed: F32) -> F32 {
 // quarter of the beat. This leaves some room for unevenness.
 const longest_misleading_step: F32 = 0.27
 
-// How many of the latest chords the bank can take back.
-pub type Chords = Int where 1 <= it <= 2
-
-// Takes back what the latest chords added to the scores, and their pulls on any oscillator that
-// their step could have misled. The first of them began `since_ms` before the latest note.
-pub simd fn Bank.take_back(edit self, count: Chords, step_ms: F32, since_ms: F32) {
+// Takes back the chord that found these stances, and all that has sounded since. That's what they
+// added to the scores, and their pulls on any oscillator that their step could have misled. The
+// chord began `since_ms` before the latest note.
+pub simd fn Bank.take_back(edit self, stances: [Stance], step_ms: F32, since_ms: F32) {
   simd512.enable()
-  stances = if count == 1 { @latest[..] } else { @earlier[..] }
   for at, edit row in @rows {
     Stance { phase, rate, score } = stances[at]
     for k in 0..width {
@@ -307,7 +307,8 @@ pub simd fn Bank.take_back(edit self, count: Chords, step_ms: F32, since_ms: F32
 pub simd fn Bank.hear_again(edit self, nudge: Nudge, since_ms: F32, preferred_ms: F32) {
   simd512.enable()
   for edit row in @rows { row.run_for(-since_ms) }
-  @hear(Nudge { ..nudge, gap_ms: 0.0, late_ms: 0.0 }, preferred_ms)
+  var no_stances = List<Stance>()
+  @hear(Nudge { ..nudge, gap_ms: 0.0, late_ms: 0.0 }, preferred_ms, edit no_stances)
   for edit row in @rows { row.run_for(since_ms) }
 }
 

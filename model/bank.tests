@@ -61,6 +61,7 @@ fn Bank.single(self, lane: Size) -> State {
 fn after_random_notes(count: Size, seed: Int) -> (Bank, List<Single>) {
   oscillators = spread(count, 400.0, 700.0)
   var bank = Bank.new(oscillators), plain = plain_bank(oscillators), rng = random.new(seed)
+  var stances = bank.blank_stances()
   for _ in 0..rng.below(60) {
     gap_ms = [0, 250, 500, rng.below(900), rng.below(9000)][rng.below(5)]
     nudge = Nudge {
@@ -71,7 +72,7 @@ fn after_random_notes(count: Size, seed: Int) -> (Bank, List<Single>) {
       reach_ms: F32(rng.between(60, 300)),
     }
 
-    bank.hear(nudge, 550.0)
+    bank.hear(nudge, 550.0, edit stances)
     for edit single in plain { single.hear(nudge) }
   }
 
@@ -87,8 +88,9 @@ test "every lane does exactly what the plain version does" (count: u8, seed: Int
 // Returns an oscillator that starts at 500 ms, after notes with these gaps before them.
 fn after_gaps(willingness: F64, gaps_ms: [F32]) -> State {
   var bank = Bank.new([Oscillator { period_ms: 500.0, willingness }])
+  var stances = bank.blank_stances()
   for gap_ms in gaps_ms {
-    bank.hear(Nudge { gap_ms, retained: 0.9, weight: 1.0 }, 550.0)
+    bank.hear(Nudge { gap_ms, retained: 0.9, weight: 1.0 }, 550.0, edit stances)
   }
 
   bank.single(0)

@@ -1,11 +1,10 @@
 // Follows the leading pulse from note to note, and decides when a rival takes its place.
 
 import ./anchor { Anchor }
-import ./bank { Bank, Group, Nudge }
-import ./chord { Pickup }
+import ./bank { Bank, Group }
 import ./contest { Challenger, Contest, has_lane }
+import ./hearing { Hearing, Onset }
 import ./oscillator { Oscillator, Period }
-import ./run { Opening, Run }
 import ./taps { whole_ms }
 
 // One way of hearing the beat, shared by oscillators that agree.
@@ -44,31 +43,11 @@ pub data Rival { pulse: Pulse, ahead_since_ms: Int? }
 // A change of mind. Both pulses are as they were at that moment.
 pub data Change { time_ms: Int, ahead_since_ms: Int, from: Pulse, to: Pulse }
 
-// A note that sounded.
-pub data Onset {
-  time_ms: Int,
-  // When the note before it sounded.
-  previous_ms: Int,
-  starts_chord: Bool,
-  pickup: Pickup?,
-  run: Run?,
-  nudge: Nudge,
-  is_in_warm_up: Bool,
-}
-
 pub type Lead {
   pub readonly bank: Bank,
+  pub readonly hearing: Hearing,
   pub readonly contest: Contest,
   pub readonly leading: Group? = none,
-  preferred_ms: F32,
-  // What the latest chord is measured from, once there's a leader.
-  pub readonly anchor: Anchor? = none,
-  // The same for the chord before, and the one before that.
-  earlier_anchors: [Anchor?; 2] = [none, none],
-  // How much of the latest chord's weight has counted for nothing, as part of a run.
-  unheard: F32 = 0.0,
-  // When a louder chord was last taken for a melody, and so the one before it for no pickup.
-  melody_ms: Int? = none,
   // The oscillators that were ahead of the leader at the latest note.
   challengers: List<Challenger> = [],
 }
@@ -92,11 +71,9 @@ pub spec fn Lead.outscores(self, lane: Size, pulse: Pulse) -> Bool {
 }
 
 pub fn Lead.new(oscillators: [Oscillator], preferred_ms: Period, hold_ms: Int) -> Lead {
-  Lead {
-    bank: Bank.new(oscillators),
-    contest: Contest.new(oscillators.size, hold_ms),
-    preferred_ms: F32(preferred_ms),
-  }
+  bank = Bank.new(oscillators)
+  hearing = Hearing.new(bank, F32(preferred_ms))
+  Lead { bank, hearing, contest: Contest.new(oscillators.size, hold_ms) }
 }
 
 // What a note may do to the lead, and to the list of changes.
@@ -122,7 +99,7 @@ pub spec fn is_round(
 
 // Had an earlier leader followed only its own oscillators, a twin would now outscore it.
 pub spec fn Lead.has_twin_ahead(self, earlier: Group, now_ms: Int) -> Bool {
-  anchor = @anchor else return false
+  anchor = @hearing.anchor() else return false
   has_twin_above(@bank, anchor.limit(@bank.merge(earlier.strongest), anchor.leeway(now_ms)), now_ms)
 }
 
@@ -179,13 +156,13 @@ pub spec fn is_anchored(
   opaque
 
   leader = after.leading else return before.leading is none
-  anchor = after.anchor else return false
+  anchor = after.hearing.anchor() else return false
   if before.leading is some(earlier) and not is_change {
     anchor.allows(leader, now_ms)
       and if starts_chord {
         identical(anchor, Anchor { leader: earlier, time_ms: previous_ms })
       } else {
-        identical(after.anchor, before.anchor)
+        identical(after.hearing.anchor(), before.hearing.anchor())
       }
   } else {
     identical(anchor, Anchor { leader, time_ms: now_ms })
@@ -205,92 +182,10 @@ pub fn Lead.follow(edit self, onset: Onset, edit changes: List<Change>) -> Group
   )
   claim identical(result, @leading)
 
-  if onset.starts_chord and @leading is some(before) {
-    @earlier_anchors = [@anchor, @earlier_anchors[0]]
-    @anchor = Anchor { leader: before, time_ms: onset.previous_ms }
-  }
-
-  @play(onset)
+  @hearing.play(onset, @leading, edit @bank)
   leader = try @choose_leader(onset.time_ms, onset.is_in_warm_up, edit changes)
   @leading = leader
   leader
-}
-
-inline fn Lead.play(edit self, onset: Onset) {
-  claim identical(self, Lead { ..old self, bank: @bank, unheard: @unheard, melody_ms: @melody_ms })
-
-  @take_back(onset)
-  (nudge, preferred_ms) = @as_heard(onset)
-  @bank.hear(nudge, preferred_ms)
-}
-
-// A pickup, or the start of a run, is first taken for rubato, and could lose the beat. This undoes
-// those chords at the note that shows what they were.
-fn Lead.take_back(edit self, onset: Onset) {
-  if onset.pickup is some(Pickup { louder_ms, step_ms, since_ms, is_in_doubt }) {
-    if is_in_doubt and not @had_beat_first(louder_ms, F64(step_ms)) {
-      @melody_ms = louder_ms
-      return
-    }
-
-    // Any softer notes that came first in this chord go with the pickup.
-    @bank.take_back(if onset.starts_chord { 1 } else { 2 }, step_ms, since_ms - onset.nudge.gap_ms)
-  } else if onset.starts_chord and onset.run is some(run) and run.opening is some(opening) {
-    @take_back_opening(opening, run.step_ms, onset)
-  }
-}
-
-// A melody is taken to go on through a gap of up to this long.
-const longest_melody_gap_ms = 2000
-
-// Whether the beat was found on a louder chord like this one before softer ones came just ahead of
-// it. A leader that has lost the beat can cross a melody by chance, and that mustn't keep it there.
-fn Lead.had_beat_first(self, louder_ms: Int, step_ms: F64) -> Bool {
-  if @melody_ms is some(last_ms) and louder_ms - last_ms <= longest_melody_gap_ms { return false }
-  @earlier_anchors[0] is some(anchor) and anchor.is_on_beat(louder_ms, step_ms)
-}
-
-// A first chord on the beat is then heard again, since in a short run it's all that the beat has.
-fn Lead.take_back_opening(edit self, opening: Opening, step_ms: F64, onset: Onset) {
-  Opening { has_several, weight } = opening
-  first_ms = onset.time_ms - whole_ms(2.0 * step_ms)
-  is_on_beat = @earlier_anchors[1] is some(anchor) and anchor.is_on_beat(first_ms, step_ms)
-  since_ms = F32(onset.previous_ms - first_ms)
-  if has_several or is_on_beat { @bank.take_back(2, F32(step_ms), since_ms) }
-  if is_on_beat {
-    nudge = Nudge { ..onset.nudge, weight, grip: min(1.0 / weight, 1.0) }
-    @bank.hear_again(nudge, since_ms, @preferred_ms)
-  }
-}
-
-// A run keeps only a beat in this range of preferred periods, which is usually 300 to 902 ms. Or it
-// could drag one that didn't fit it out to the next step, and keep it there.
-const quickest_kept: F32 = 0.545
-const slowest_kept: F32 = 1.64
-
-// Returns a note as the oscillators are to hear it, and the period to prefer.
-//
-// An even run fits many beats, and can't settle which is meant. So if it fits the leader, it's
-// heard as that pulse: the notes between its beats count for nothing, and its tempo is preferred.
-fn Lead.as_heard(edit self, onset: Onset) -> (Nudge, F32) {
-  if onset.starts_chord { @unheard = 0.0 }
-  if onset.run is some(run) and @anchor is some(anchor) {
-    period_ms = 1.0 / anchor.leader.rate
-    if run.fits(F64(period_ms)) and quickest_kept < period_ms / @preferred_ms < slowest_kept {
-      if anchor.is_on_beat(run.chord_ms, run.step_ms) { return (onset.nudge, period_ms) }
-      @unheard += onset.nudge.weight
-      return (Nudge { ..onset.nudge, weight: 0.0 }, period_ms)
-    }
-  }
-
-  // The chord has turned out to be an accent, so its earlier notes are evidence after all.
-  if onset.run is none and @unheard > 0.0 {
-    weight = onset.nudge.weight + replace(edit @unheard, 0.0)
-    grip = onset.nudge.grip * onset.nudge.weight / weight
-    return (Nudge { ..onset.nudge, weight, grip }, @preferred_ms)
-  }
-
-  (onset.nudge, @preferred_ms)
 }
 
 fn Lead.choose_leader(
@@ -328,7 +223,7 @@ fn Lead.choose_leader(
 // its own best oscillator, and so follows the music as it bends.
 inline fn Lead.keep_up(edit self, before: Group, now_ms: Int) -> Group {
   claim identical(self, Lead { ..old self, challengers: @challengers })
-  claim @anchor is some(anchor) and anchor.allows(result, now_ms)
+  claim @hearing.anchor() is some(anchor) and anchor.allows(result, now_ms)
   claim @bank.is_in_group(result.strongest, result.center)
   claim result.center == before.strongest or @has_twin_ahead(before, now_ms)
   claim every lane: Size {
@@ -339,7 +234,7 @@ inline fn Lead.keep_up(edit self, before: Group, now_ms: Int) -> Group {
     not is_twin(result, @bank.merge(win.lane), now_ms)
   }
 
-  anchor = @anchor else panic("a leader has an anchor")
+  anchor = @hearing.anchor() else panic("a leader has an anchor")
   leeway = anchor.leeway(now_ms)
   var leader = anchor.limit(@bank.merge(before.strongest), leeway)
   spec own = leader
@@ -396,7 +291,7 @@ fn is_twin(leader: Group, other: Group, now_ms: Int) -> Bool {
 // Returns a new leader. The rest of the chord is measured from it.
 fn Lead.crown(edit self, center: Size, now_ms: Int) -> Group {
   leader = @bank.merge(center)
-  @anchor = Anchor { leader, time_ms: now_ms }
+  @hearing.set_anchor(Anchor { leader, time_ms: now_ms })
   leader
 }
 

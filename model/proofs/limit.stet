@@ -15,7 +15,7 @@ proof fn has_its_anchor(notes: [Note], settings: Settings, count: Size) {
   claim tracker.now_ms().abs() <= 1 << 53
   claim if tracker.lead.leading is some(leader) {
     tracker.has_heard()
-      and tracker.lead.anchor is some(anchor)
+      and tracker.lead.hearing.anchor() is some(anchor)
       and identical(from.lead.leading, anchor.leader)
       and anchor.time_ms == from.now_ms()
       and -(1 << 53) <= anchor.time_ms <= tracker.now_ms()
