@@ -139,7 +139,7 @@ inline fn Ear.take_in(edit self, note: Note) -> Onset {
   previous_ms = if @has_heard { @now_ms } else { note.time_ms }
   gap_ms = note.time_ms - previous_ms
   starts_chord = @chords.advance_to(note.time_ms)
-  pickup = @chords.add(note.time_ms, note.strength)
+  clash = @chords.add(note.time_ms, note.strength)
 
   // A stray note long before the music shouldn't use up the warm-up.
   if F64(gap_ms) <= @longest_gap_ms { @music_ms += gap_ms }
@@ -155,7 +155,7 @@ inline fn Ear.take_in(edit self, note: Note) -> Onset {
     time_ms: note.time_ms,
     previous_ms,
     starts_chord,
-    pickup,
+    clash,
     run: @chords.run(),
     nudge: Nudge {
       gap_ms: F32(gap_ms),

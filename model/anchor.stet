@@ -1,7 +1,7 @@
 // Limits how far the leader can follow its oscillators during one chord.
 
 import ./bank { Group, Phase, Rate }
-import ./chord { longest_pickup_ms }
+import ./pickup { longest_pickup_ms }
 
 // The leader as it stood before a chord, or as it was picked or changed during one.
 pub data Anchor { leader: Group, time_ms: Int }

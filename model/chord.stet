@@ -2,6 +2,7 @@
 // oscillators.
 
 import ./bank { greater, lesser }
+import ./pickup { Clash, clashes }
 import ./recent { Recent }
 import ./run { Opening, Pace, Run, longest_step_ms }
 import ./sound { Sound, is_stronger }
@@ -11,14 +12,6 @@ const longest_chord_ms = 40
 
 // If a note is this many times as strong as the rest of its chord so far, those were grace notes.
 const grace_ratio = 1.25
-
-// A chord was a pickup if the next begins this soon, with a note that's over this many times as
-// strong as any of its own.
-pub const longest_pickup_ms = 150.0
-const pickup_ratio = 1.2
-
-// But up to this ratio, a chord that's the stronger in total may be a beat with a melody after it.
-const most_melody_ratio = 1.4
 
 // A chord is soft if its notes all weigh less than this, which is 90% of the loudest recent one.
 const soft_weight: F32 = 0.73
@@ -53,17 +46,6 @@ type Chord {
 
 // The chord that's sounding, and the one before it.
 pub type Chords { recent: Recent<Chord> }
-
-// A chord that a louder one has followed closely.
-pub data Pickup {
-  // When the louder one began.
-  louder_ms: Int,
-  // How long before that the pickup began, and how long before the latest note.
-  step_ms: F32,
-  since_ms: F32,
-  // By their strengths, the louder one could as well be a melody that follows the beat.
-  is_in_doubt: Bool,
-}
 
 pub fn Chords.new() -> Chords {
   Chords { recent: Recent { current: Chord {}, previous: Chord {} } }
@@ -101,9 +83,9 @@ fn Chords.next(self, time_ms: Int) -> Chord {
   }
 }
 
-// Adds a note to the current chord. Returns none unless it's the first to suggest that the chord
-// before was a pickup.
-pub fn Chords.add(edit self, time_ms: Int, strength: F64) -> Pickup? {
+// Adds a note to the current chord. Returns none unless it's the note that makes that clash with
+// the chord before.
+pub fn Chords.add(edit self, time_ms: Int, strength: F64) -> Clash? {
   previous = @recent.previous.sound
   edit chord = @recent.current
   before = chord.sound
@@ -117,17 +99,10 @@ pub fn Chords.add(edit self, time_ms: Int, strength: F64) -> Pickup? {
   becomes_accent = chord.sound.is_accent_after(previous) & (not before.is_accent_after(previous))
   chord.load.weighed = if becomes_accent { 0.0 } else { chord.load.weighed }
 
-  (step_ms, bar) = (chord.pace.step_ms, pickup_ratio * previous.peak)
-  is_first_louder = is_stronger(strength, bar) & (not is_stronger(before.peak, bar))
-  if not ((step_ms <= longest_pickup_ms) & is_first_louder) { return none }
-  louder_ms = try chord.start_ms
-  Pickup {
-    louder_ms,
-    step_ms: F32(step_ms),
-    since_ms: F32(step_ms) + F32(time_ms - louder_ms),
-    is_in_doubt: not is_stronger(chord.sound.total, previous.total)
-      and not is_stronger(chord.sound.peak, most_melody_ratio * previous.peak),
-  }
+  step_ms = chord.pace.step_ms
+  begins_clash = clashes(previous, chord.sound, step_ms) & (not clashes(previous, before, step_ms))
+  if not begins_clash { return none }
+  Clash { softer: previous, louder: chord.sound, louder_ms: try chord.start_ms, step_ms }
 }
 
 fn Chords.is_accented(self) -> Bool {

@@ -3,13 +3,10 @@
 
 import ./anchor { Anchor }
 import ./bank { Bank, Group, Nudge, Stance }
-import ./chord { Pickup }
+import ./pickup { Clash }
 import ./recent { Recent }
 import ./run { Opening, Run }
 import ./taps { whole_ms }
-
-// A melody is taken to go on through a gap of up to this long.
-const longest_melody_gap_ms = 2000
 
 // A run keeps only a beat in this range of preferred periods, which is usually 300 to 902 ms. Or it
 // could drag one that didn't fit it out to the next step, and keep it there.
@@ -22,7 +19,7 @@ pub data Onset {
   // When the note before it sounded.
   previous_ms: Int,
   starts_chord: Bool,
-  pickup: Pickup?,
+  clash: Clash?,
   run: Run?,
   nudge: Nudge,
   is_in_warm_up: Bool,
@@ -37,7 +34,7 @@ pub type Hearing {
   footings: Recent<Footing>,
   // How much of the current chord's weight has counted for nothing, as part of a run.
   unheard: F32 = 0.0,
-  // When a louder chord was last taken for a melody, and so the one before it for no pickup.
+  // When a chord was last taken for a melody.
   melody_ms: Int? = none,
 }
 
@@ -73,27 +70,22 @@ pub inline fn Hearing.play(edit self, onset: Onset, leading: Group?, edit bank: 
     @unheard = 0.0
   }
 
-  if onset.pickup is some(pickup) { @take_back_pickup(pickup, onset, edit bank) }
+  if onset.clash is some(clash) {
+    match clash.verdict(@footings.previous.anchor, @melody_ms) {
+      :pickup => @take_back_pickup(clash, onset, edit bank)
+      :melody => @melody_ms = clash.louder_ms
+    }
+  }
+
   (nudge, preferred_ms) = @as_heard(onset)
   bank.hear(nudge, preferred_ms, edit @footings.current.stances)
 }
 
 // Any softer notes that came first in the current chord go with the pickup.
-fn Hearing.take_back_pickup(edit self, pickup: Pickup, onset: Onset, edit bank: Bank) {
-  Pickup { louder_ms, step_ms, since_ms, is_in_doubt } = pickup
-  if is_in_doubt and not @had_beat_first(louder_ms, F64(step_ms)) {
-    @melody_ms = louder_ms
-    return
-  }
-
-  bank.take_back(@footings.previous.stances, step_ms, since_ms - onset.nudge.gap_ms)
-}
-
-// Whether the beat was found on a louder chord like this one before softer ones came just ahead of
-// it. A leader that has lost the beat can cross a melody by chance, and that mustn't keep it there.
-fn Hearing.had_beat_first(self, louder_ms: Int, step_ms: F64) -> Bool {
-  if @melody_ms is some(last_ms) and louder_ms - last_ms <= longest_melody_gap_ms { return false }
-  @footings.previous.anchor is some(anchor) and anchor.is_on_beat(louder_ms, step_ms)
+fn Hearing.take_back_pickup(self, clash: Clash, onset: Onset, edit bank: Bank) {
+  step_ms = F32(clash.step_ms)
+  since_ms = step_ms + F32(onset.time_ms - clash.louder_ms) - onset.nudge.gap_ms
+  bank.take_back(@footings.previous.stances, step_ms, since_ms)
 }
 
 // A first chord on the beat is then heard again, since in a short run it's all that the beat has.
