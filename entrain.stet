@@ -8,16 +8,17 @@ part model/batches, model/history, model/playback, model/proofs/playing
 import ./model/bank { Nudge }
 import ./model/chord { Chords }
 import ./model/hearing { Onset }
-import ./model/lead { Lead, are_distinct, is_round, pulse_of }
+import ./model/lead { Lead, are_distinct, is_round }
 import ./model/matching { are_best, are_matchings, is_rising }
 import ./model/minds
 import ./model/oscillator
+import ./model/pulses { pulse_of }
 import ./model/scoring { Timeline, foresees }
 import ./model/taps {
   Forecast, Taps, cut_is_unseen, first_after, full_plan, is_cut_after, same_until, whole_ms,
 }
 
-pub type Pulse = lead.Pulse
+pub type Pulse = pulses.Pulse
 pub type Rival = lead.Rival
 pub type Change = lead.Change
 pub type Agreement = matching.Agreement

@@ -9,9 +9,10 @@ import ./entrain {
 import ./model/anchor { Anchor, is_near, is_near_by, wrapped }
 import ./model/bank { Group, Phase, Rate }
 import ./model/contest { Challenger, Contest, Win, has_lane }
-import ./model/lead { are_twins, is_anchored, is_round, pulse_of }
+import ./model/lead { is_anchored, is_round }
 import ./model/matching { is_rising }
 import ./model/minds
+import ./model/pulses { are_twins, pulse_of }
 import ./model/taps { same_until, whole_ms }
 
 // Whatever is played from some time on, the taps up to that time are those predicted beforehand,

@@ -1,44 +1,13 @@
 // Follows the leading pulse from note to note, and decides when a rival takes its place.
 
+part rivals, proofs/rounds
+
 import ./anchor { Anchor }
 import ./bank { Bank, Group }
 import ./contest { Challenger, Contest, has_lane }
 import ./hearing { Hearing, Onset }
 import ./oscillator { Oscillator, Period }
-import ./taps { whole_ms }
-
-// One way of hearing the beat, shared by oscillators that agree.
-pub data Pulse {
-  period_ms: F64,
-  // The time of the beat that's nearest to the latest note.
-  beat_ms: Int,
-  // How well it fits the recent notes. This is only for comparing pulses at one moment.
-  score: F64,
-  oscillators: Size,
-}
-
-// Two pulses at one moment are twins if they're within the limits for merging, by the measure of
-// the longer. Groups with no member in common can be, since a pulse is its members' average.
-pub inline fn are_twins(a: Pulse, b: Pulse) -> Bool {
-  (shorter_ms, longer_ms) = (min(a.period_ms, b.period_ms), max(a.period_ms, b.period_ms))
-  if longer_ms - shorter_ms > 0.05 * longer_ms { return false }
-
-  // Their beats that are nearest to a note can be on either side of it.
-  apart_ms = F64(a.beat_ms.checked_sub(b.beat_ms) else return false).abs()
-  min(apart_ms, shorter_ms - apart_ms) <= 0.15 * longer_ms
-}
-
-// No rival is a twin of the leader, or of an earlier rival.
-pub spec fn are_distinct(leader: Pulse?, rivals: [Rival]) -> Bool {
-  every at in 0..rivals.size {
-    not (leader is some(pulse) and are_twins(pulse, rivals[at].pulse))
-      and every earlier in 0..at { not are_twins(rivals[earlier].pulse, rivals[at].pulse) }
-  }
-}
-
-// A rival that stays ahead takes the lead by the first note from ahead_since_ms + hold_ms on. If it
-// and the leader become twins first, the two merge, and no change is recorded.
-pub data Rival { pulse: Pulse, ahead_since_ms: Int? }
+import ./pulses { Pulse, are_twins, is_twin, pulse_of }
 
 // A change of mind. Both pulses are as they were at that moment.
 pub data Change { time_ms: Int, ahead_since_ms: Int, from: Pulse, to: Pulse }
@@ -52,121 +21,10 @@ pub type Lead {
   challengers: List<Challenger> = [],
 }
 
-// The oscillator outscores the leading pulse.
-pub spec fn Lead.is_ahead(self, lane: Size) -> Bool {
-  @leading is some(leader) and @bank.is_above(lane, leader.score)
-}
-
-// The oscillator that the leader will gather around next is one of its own.
-pub spec fn Lead.has_its_best(self) -> Bool {
-  leader = @leading else return true
-  @bank.is_in_group(leader.strongest, leader.center)
-}
-
-// A pulse's score is an F32 that has been widened.
-pub spec fn Lead.outscores(self, lane: Size, pulse: Pulse) -> Bool {
-  any score: F32 {
-    identical(F64(score), pulse.score) and @bank.is_above(lane, score)
-  }
-}
-
 pub fn Lead.new(oscillators: [Oscillator], preferred_ms: Period, hold_ms: Int) -> Lead {
   bank = Bank.new(oscillators)
   hearing = Hearing.new(bank, F32(preferred_ms))
   Lead { bank, hearing, contest: Contest.new(oscillators.size, hold_ms) }
-}
-
-// What a note may do to the lead, and to the list of changes.
-pub spec fn is_round(
-  before: Lead,
-  earlier: [Change],
-  now_ms: Int,
-  after: Lead,
-  changes: [Change],
-) -> Bool {
-  after.contest.hold_ms == before.contest.hold_ms
-    and earlier.size <= changes.size <= earlier.size + 1
-    and identical(changes[..earlier.size], earlier)
-    and after.has_its_best()
-    and if before.leading is none {
-      changes.size == earlier.size and identical(after.contest, before.contest)
-    } else if changes.get(earlier.size) is some(change) {
-      passes_lead(before, now_ms, after, change)
-    } else {
-      keeps_lead(before, now_ms, after)
-    }
-}
-
-// Had an earlier leader followed only its own oscillators, a twin would now outscore it.
-pub spec fn Lead.has_twin_ahead(self, earlier: Group, now_ms: Int) -> Bool {
-  anchor = @hearing.anchor() else return false
-  has_twin_above(@bank, anchor.limit(@bank.merge(earlier.strongest), anchor.leeway(now_ms)), now_ms)
-}
-
-// An oscillator outscores a leader, and its group or the strongest other group is that one's twin.
-spec fn has_twin_above(bank: Bank, leader: Group, now_ms: Int) -> Bool {
-  opaque
-
-  any lane: Size {
-    bank.is_above(lane, leader.score)
-      and (is_twin(leader, bank.merge(lane), now_ms)
-        or (runner_up(bank, leader) is some(group) and is_twin(leader, group, now_ms)))
-  }
-}
-
-// The leader stays with its own best oscillator, unless a twin is ahead. The clocks that run are
-// just those of the oscillators that outscore it, and none has reached the chosen time.
-spec fn keeps_lead(before: Lead, now_ms: Int, after: Lead) -> Bool {
-  before.leading is some(earlier)
-    and after.leading is some(leader)
-    and (leader.center == earlier.strongest or after.has_twin_ahead(earlier, now_ms))
-    and every lane: Size {
-      if after.is_ahead(lane) {
-        after.contest.ahead_since(lane) == before.contest.clock_start(lane, now_ms)
-          and now_ms - before.contest.clock_start(lane, now_ms) < before.contest.hold_ms
-      } else {
-        after.contest.ahead_since(lane) is none
-      }
-    }
-}
-
-// The lead goes to an oscillator that outscores the old pulse, and whose clock has run for the
-// chosen time. That stops every clock.
-spec fn passes_lead(before: Lead, now_ms: Int, after: Lead, change: Change) -> Bool {
-  after.leading is some(winner)
-    and change.time_ms == now_ms
-    and identical(change.to, pulse_of(winner, now_ms))
-    and not are_twins(change.from, change.to)
-    and after.outscores(winner.center, change.from)
-    and change.ahead_since_ms == before.contest.clock_start(winner.center, now_ms)
-    and now_ms - change.ahead_since_ms >= before.contest.hold_ms
-    and every lane: Size { after.contest.ahead_since(lane) is none }
-}
-
-// A new leader is its own anchor. One that follows stays within the limit of the anchor that it
-// had, or at the start of a chord, of where it stood.
-pub spec fn is_anchored(
-  before: Lead,
-  previous_ms: Int,
-  starts_chord: Bool,
-  is_change: Bool,
-  now_ms: Int,
-  after: Lead,
-) -> Bool {
-  opaque
-
-  leader = after.leading else return before.leading is none
-  anchor = after.hearing.anchor() else return false
-  if before.leading is some(earlier) and not is_change {
-    anchor.allows(leader, now_ms)
-      and if starts_chord {
-        identical(anchor, Anchor { leader: earlier, time_ms: previous_ms })
-      } else {
-        identical(after.hearing.anchor(), before.hearing.anchor())
-      }
-  } else {
-    identical(anchor, Anchor { leader, time_ms: now_ms })
-  }
 }
 
 // Plays a note to the oscillators, and returns the leader after it.
@@ -284,10 +142,6 @@ fn runner_up(bank: Bank, leader: Group) -> Group? {
   rest.take_group(bank)
 }
 
-fn is_twin(leader: Group, other: Group, now_ms: Int) -> Bool {
-  are_twins(pulse_of(leader, now_ms), pulse_of(other, now_ms))
-}
-
 // Returns a new leader. The rest of the chord is measured from it.
 fn Lead.crown(edit self, center: Size, now_ms: Int) -> Group {
   leader = @bank.merge(center)
@@ -296,36 +150,3 @@ fn Lead.crown(edit self, center: Size, now_ms: Int) -> Group {
 }
 
 pub fn Lead.pulse(self, now_ms: Int) -> Pulse? { pulse_of(try @leading, now_ms) }
-
-pub fn Lead.rivals(self, count: Size, now_ms: Int) -> List<Rival> {
-  claim are_distinct(@pulse(now_ms), result)
-
-  leader = @pulse(now_ms)
-  var rest = @bank.remainder(@leading?.center), rivals = List<Rival>()
-  while rivals.size < count and rest.take_group(@bank) is some(group) {
-    pulse = pulse_of(group, now_ms)
-    if leader is some(first) and are_twins(first, pulse) { continue }
-    if rivals.any(rival => are_twins(rival.pulse, pulse)) { continue }
-
-    var ahead_since_ms: Int? = none
-    for Challenger { lane, .. } in @challengers {
-      if rest.is_in_last_group(lane) and @contest.ahead_since(lane) is some(since) {
-        ahead_since_ms = min(since, ahead_since_ms else since)
-      }
-    }
-
-    rivals.push(Rival { pulse, ahead_since_ms })
-  }
-
-  rivals
-}
-
-pub fn pulse_of(group: Group, now_ms: Int) -> Pulse {
-  period_ms = 1.0 / F64(group.rate)
-  Pulse {
-    period_ms,
-    beat_ms: now_ms - whole_ms(F64(group.phase) * period_ms),
-    score: F64(group.score),
-    oscillators: group.size,
-  }
-}

@@ -2,9 +2,10 @@
 
 part proofs/scores
 
-import ./lead { Change, Pulse }
+import ./lead { Change }
 import ./matching { Pair, is_rising }
 import ./minds { ListenerChange }
+import ./pulses { Pulse }
 
 // A rival is given by its place, which counts from 0, as in `Tracker.rivals`.
 pub type Foreseer = leader | rival(Size) | nobody
