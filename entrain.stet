@@ -3,7 +3,8 @@
 
 pub module
 
-part model/batches, model/history, model/playback, model/proofs/playing
+part model/batches, model/playback
+part model/proofs/batching, model/proofs/history, model/proofs/playing
 
 import ./model/bank { Nudge }
 import ./model/chord { Chords }
