@@ -12,11 +12,12 @@ import ./model/hearing { Onset }
 import ./model/lead { Lead, are_distinct, is_round }
 import ./model/matching { are_best, are_matchings, is_rising }
 import ./model/minds
+import ./model/numbers { whole_ms }
 import ./model/oscillator
 import ./model/pulses { pulse_of }
 import ./model/scoring { Timeline, foresees }
 import ./model/taps {
-  Forecast, Taps, cut_is_unseen, first_after, full_plan, is_cut_after, same_until, whole_ms,
+  Forecast, Taps, cut_is_unseen, first_after, full_plan, is_cut_after, same_until,
 }
 
 pub type Pulse = pulses.Pulse

@@ -12,8 +12,9 @@ import ./model/contest { Challenger, Contest, Win, has_lane }
 import ./model/lead { is_anchored, is_round }
 import ./model/matching { is_rising }
 import ./model/minds
+import ./model/numbers { whole_ms }
 import ./model/pulses { are_twins, pulse_of }
-import ./model/taps { same_until, whole_ms }
+import ./model/taps { same_until }
 
 // Whatever is played from some time on, the taps up to that time are those predicted beforehand,
 // and the changes of mind before it stay as they were.

@@ -8,6 +8,7 @@ part groups
 import masks
 import cpu/simd512
 import ./contest { Challenger, has_lane }
+import ./numbers { greater, lesser }
 import ./oscillator { Oscillator, most_bend }
 
 const width = 16
@@ -111,15 +112,6 @@ pub fn Bank.new(oscillators: [Oscillator]) -> Bank {
 pub fn Bank.blank_stances(self) -> List<Stance> { List.filled(@rows.size, Stance {}) }
 
 inline fn wrapped(phase: F32) -> F32 { phase - phase.round_half_even() }
-
-// Unlike min and max, these are one instruction each, since they don't look out for a NaN.
-pub inline fn lesser(a: F32, b: F32) -> F32 {
-  if a < b { a } else { b }
-}
-
-pub inline fn greater(a: F32, b: F32) -> F32 {
-  if a > b { a } else { b }
-}
 
 // Runs every oscillator up to a note, and lets the note pull it earlier or later. Only a chord's
 // first note uses the stances, and fills them in with the rows as it finds them.

@@ -1,7 +1,7 @@
 // Gathers notes into chords, and weighs them so that a crowd of notes doesn't overpower the
 // oscillators.
 
-import ./bank { greater, lesser }
+import ./numbers { greater, lesser }
 import ./pickup { Clash, clashes }
 import ./recent { Recent }
 import ./run { Opening, Pace, Run, longest_step_ms }

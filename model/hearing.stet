@@ -3,10 +3,10 @@
 
 import ./anchor { Anchor }
 import ./bank { Bank, Group, Nudge, Stance }
+import ./numbers { whole_ms }
 import ./pickup { Clash }
 import ./recent { Recent }
 import ./run { Opening, Run }
-import ./taps { whole_ms }
 
 // A run keeps only a beat in this range of preferred periods, which is usually 300 to 902 ms. Or it
 // could drag one that didn't fit it out to the next step, and keep it there.

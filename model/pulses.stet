@@ -1,7 +1,7 @@
 // A group of oscillators as callers see it, and when two are the same pulse over again.
 
 import ./bank { Group }
-import ./taps { whole_ms }
+import ./numbers { whole_ms }
 
 // One way of hearing the beat, shared by oscillators that agree.
 pub data Pulse {

@@ -4,6 +4,8 @@
 // plan that comes after it, so no tap can depend on a later note, or on one at its own time. That's
 // why the anticipation is part of the plan, and isn't taken off the taps afterward.
 
+import ./numbers { whole_ms }
+
 pub type Anticipation = Int where 0 <= it <= 200
 
 pub type Taps {
@@ -221,12 +223,4 @@ pub inline fn Taps.replan(
 // The note is less than a quarter of a beat past where this beat's tap is aimed.
 fn is_just_past(phase: F64, period_ms: F64, anticipation_ms: Anticipation, beat: Int) -> Bool {
   phase - F64(beat) + F64(anticipation_ms) / period_ms < 0.25
-}
-
-pub fn whole_ms(ms: F64) -> Int {
-  claim if ms.abs() <= 1e7 {
-    (F64(result) - ms).abs() <= 0.501 and result.abs() <= 20_000_000
-  }
-
-  ms.round().to_int() else panic("a pulse's period is finite")
 }
