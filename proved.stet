@@ -13,7 +13,7 @@ import ./model/lead { is_anchored, is_round }
 import ./model/matching { is_rising }
 import ./model/minds
 import ./model/numbers { whole_ms }
-import ./model/pulses { are_twins, pulse_of }
+import ./model/pulses { are_twin_pulses, pulse_of }
 import ./model/taps { same_until }
 
 // Whatever is played from some time on, the taps up to that time are those predicted beforehand,
@@ -111,7 +111,7 @@ spec fn is_earned(change: Change, turns: [Tracker], notes: [Note], at: Int, hold
     and change.time_ms == notes[at].time_ms
     and turns[at + 1].lead.leading is some(winner)
     and identical(change.to, pulse_of(winner, change.time_ms))
-    and not are_twins(change.from, change.to)
+    and not are_twin_pulses(change.from, change.to)
     and turns[at + 1].lead.outscores(winner.center, change.from)
     and is_ahead_since(turns, notes, at, winner.center, change.ahead_since_ms)
     and change.time_ms - change.ahead_since_ms >= hold_ms

@@ -10,6 +10,7 @@ import cpu/simd512
 import ./contest { Challenger, has_lane }
 import ./numbers { greater, lesser }
 import ./oscillator { Oscillator, most_bend }
+import ./tolerance { phase_tolerance, tempo_tolerance }
 
 const width = 16
 

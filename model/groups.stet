@@ -2,10 +2,6 @@
 
 part of bank
 
-// Two oscillators agree if their tempos are within 5%, and their beats within 15% of a beat.
-const rate_tolerance: F32 = 0.05
-const phase_tolerance: F32 = 0.15
-
 const rows_per_reach = 32
 
 // The lanes of this many rows make one 64-bit mask.
@@ -61,8 +57,8 @@ fn Bank.phase_and_rate(self, lane: Size) -> (F32, F32) {
 
 // A lane with no oscillator has a rate of 0, so it never agrees with one.
 inline fn Row.agrees(self, k: Column, center_phase: F32, center_rate: F32) -> Bool {
-  ((@rate[k] - center_rate).abs() < rate_tolerance * center_rate)
-    & (wrapped(@phase[k] - center_phase).abs() < phase_tolerance)
+  ((@rate[k] - center_rate).abs() < F32(tempo_tolerance) * center_rate)
+    & (wrapped(@phase[k] - center_phase).abs() < F32(phase_tolerance))
 }
 
 // An oscillator is the center, or is within 5% of its tempo and 15% of a beat of its phase.
@@ -78,7 +74,7 @@ pub spec fn Bank.is_in_group(self, lane: Size, center: Size) -> Bool {
 
 // Returns a range of rows, outside of which no rate can agree with this one.
 inline fn Bank.rows_near(self, center_rate: F32) -> (Int, Int) {
-  tolerance = rate_tolerance * center_rate
+  tolerance = F32(tempo_tolerance) * center_rate
   var first = @rows.size, end = 0
   for block, reach in @reaches {
     near = u64(masks.bitmask_x32(k => {

@@ -7,7 +7,8 @@ import ./bank { Bank, Group }
 import ./contest { Challenger, Contest, has_lane }
 import ./hearing { Hearing, Onset }
 import ./oscillator { Oscillator, Period }
-import ./pulses { Pulse, are_twins, is_twin, pulse_of }
+import ./pulses { Pulse, are_twin_groups, are_twin_pulses, pulse_of }
+import ./tolerance { twin_center_tolerance }
 
 // A change of mind. Both pulses are as they were at that moment.
 pub data Change { time_ms: Int, ahead_since_ms: Int, from: Pulse, to: Pulse }
@@ -89,7 +90,7 @@ inline fn Lead.keep_up(edit self, before: Group, now_ms: Int) -> Group {
   }
 
   claim if @contest.winner(now_ms, @challengers) is some(win) {
-    not is_twin(result, @bank.merge(win.lane), now_ms)
+    not are_twin_groups(result, @bank.merge(win.lane), now_ms)
   }
 
   anchor = @hearing.anchor() else panic("a leader has an anchor")
@@ -120,20 +121,22 @@ fn Lead.twin_ahead(self, leader: Group, now_ms: Int) -> Size? {
 
   claim result is none or has_twin_above(@bank, leader, now_ms)
   claim if result is none and @contest.winner(now_ms, @challengers) is some(win) {
-    not is_twin(leader, @bank.merge(win.lane), now_ms)
+    not are_twin_groups(leader, @bank.merge(win.lane), now_ms)
   }
 
   if @challengers.is_empty() { return none }
 
-  // A group's tempo is within 5% of its center's, so most challengers are ruled out with no search.
-  margin = 0.12 * leader.rate
+  // Most challengers are too far off in tempo to be a twin's center, and that saves a search.
+  margin = F32(twin_center_tolerance) * leader.rate
   is_near = @challengers.any(each => (@bank.rate(each.lane) - leader.rate).abs() < margin)
-  if is_near and runner_up(@bank, leader) is some(group) and is_twin(leader, group, now_ms) {
+  if is_near
+      and runner_up(@bank, leader) is some(group)
+      and are_twin_groups(leader, group, now_ms) {
     return group.center
   }
 
   win = try @contest.winner(now_ms, @challengers)
-  if is_twin(leader, @bank.merge(win.lane), now_ms) { win.lane } else { none }
+  if are_twin_groups(leader, @bank.merge(win.lane), now_ms) { win.lane } else { none }
 }
 
 // The strongest group outside a leader's.

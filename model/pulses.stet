@@ -2,6 +2,7 @@
 
 import ./bank { Group }
 import ./numbers { whole_ms }
+import ./tolerance { phase_tolerance, tempo_tolerance }
 
 // One way of hearing the beat, shared by oscillators that agree.
 pub data Pulse {
@@ -23,17 +24,17 @@ pub fn pulse_of(group: Group, now_ms: Int) -> Pulse {
   }
 }
 
-// Two pulses at one moment are twins if they're within the limits for merging, by the measure of
-// the longer. Groups with no member in common can be, since a pulse is its members' average.
-pub inline fn are_twins(a: Pulse, b: Pulse) -> Bool {
+// Two pulses at one moment are twins if they're within the tolerances, by the measure of the longer.
+// Groups with no member in common can be, since a pulse is its members' average.
+pub inline fn are_twin_pulses(a: Pulse, b: Pulse) -> Bool {
   (shorter_ms, longer_ms) = (min(a.period_ms, b.period_ms), max(a.period_ms, b.period_ms))
-  if longer_ms - shorter_ms > 0.05 * longer_ms { return false }
+  if longer_ms - shorter_ms > tempo_tolerance * longer_ms { return false }
 
   // Their beats that are nearest to a note can be on either side of it.
   apart_ms = F64(a.beat_ms.checked_sub(b.beat_ms) else return false).abs()
-  min(apart_ms, shorter_ms - apart_ms) <= 0.15 * longer_ms
+  min(apart_ms, shorter_ms - apart_ms) <= phase_tolerance * longer_ms
 }
 
-pub fn is_twin(leader: Group, other: Group, now_ms: Int) -> Bool {
-  are_twins(pulse_of(leader, now_ms), pulse_of(other, now_ms))
+pub fn are_twin_groups(a: Group, b: Group, now_ms: Int) -> Bool {
+  are_twin_pulses(pulse_of(a, now_ms), pulse_of(b, now_ms))
 }

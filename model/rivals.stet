@@ -9,8 +9,8 @@ pub data Rival { pulse: Pulse, ahead_since_ms: Int? }
 // No rival is a twin of the leader, or of an earlier rival.
 pub spec fn are_distinct(leader: Pulse?, rivals: [Rival]) -> Bool {
   every at in 0..rivals.size {
-    not (leader is some(pulse) and are_twins(pulse, rivals[at].pulse))
-      and every earlier in 0..at { not are_twins(rivals[earlier].pulse, rivals[at].pulse) }
+    not (leader is some(pulse) and are_twin_pulses(pulse, rivals[at].pulse))
+      and every earlier in 0..at { not are_twin_pulses(rivals[earlier].pulse, rivals[at].pulse) }
   }
 }
 
@@ -21,8 +21,8 @@ pub fn Lead.rivals(self, count: Size, now_ms: Int) -> List<Rival> {
   var rest = @bank.remainder(@leading?.center), rivals = List<Rival>()
   while rivals.size < count and rest.take_group(@bank) is some(group) {
     pulse = pulse_of(group, now_ms)
-    if leader is some(first) and are_twins(first, pulse) { continue }
-    if rivals.any(rival => are_twins(rival.pulse, pulse)) { continue }
+    if leader is some(first) and are_twin_pulses(first, pulse) { continue }
+    if rivals.any(rival => are_twin_pulses(rival.pulse, pulse)) { continue }
 
     var ahead_since_ms: Int? = none
     for Challenger { lane, .. } in @challengers {

@@ -53,8 +53,8 @@ spec fn has_twin_above(bank: Bank, leader: Group, now_ms: Int) -> Bool {
 
   any lane: Size {
     bank.is_above(lane, leader.score)
-      and (is_twin(leader, bank.merge(lane), now_ms)
-        or (runner_up(bank, leader) is some(group) and is_twin(leader, group, now_ms)))
+      and (are_twin_groups(leader, bank.merge(lane), now_ms)
+        or (runner_up(bank, leader) is some(group) and are_twin_groups(leader, group, now_ms)))
   }
 }
 
@@ -80,7 +80,7 @@ spec fn passes_lead(before: Lead, now_ms: Int, after: Lead, change: Change) -> B
   after.leading is some(winner)
     and change.time_ms == now_ms
     and identical(change.to, pulse_of(winner, now_ms))
-    and not are_twins(change.from, change.to)
+    and not are_twin_pulses(change.from, change.to)
     and after.outscores(winner.center, change.from)
     and change.ahead_since_ms == before.contest.clock_start(winner.center, now_ms)
     and now_ms - change.ahead_since_ms >= before.contest.hold_ms
