@@ -60,9 +60,7 @@ pub fn Chords.advance_to(edit self, time_ms: Int) -> Bool {
     return false
   }
 
-  next = @next(time_ms)
-  @recent.move_on()
-  @recent.current = next
+  @recent.move_on(@next(time_ms))
   true
 }
 

@@ -65,8 +65,9 @@ pub inline fn Hearing.play(edit self, onset: Onset, leading: Group?, edit bank: 
       @take_back_opening(opening, run.step_ms, onset, edit bank)
     }
 
-    @footings.move_on()
-    @footings.current.anchor = leading.map(leader => Anchor { leader, time_ms: onset.previous_ms })
+    // The stances that are about to be forgotten lend their memory to this chord's.
+    anchor = leading.map(leader => Anchor { leader, time_ms: onset.previous_ms })
+    @footings.move_on(Footing { anchor, stances: replace(edit @footings.previous.stances, []) })
     @unheard = 0.0
   }
 

@@ -47,7 +47,7 @@ pub fn Lead.follow(edit self, onset: Onset, edit changes: List<Change>) -> Group
   leader
 }
 
-fn Lead.choose_leader(
+inline fn Lead.choose_leader(
   edit self,
   now_ms: Int,
   is_in_warm_up: Bool,

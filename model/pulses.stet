@@ -24,8 +24,8 @@ pub fn pulse_of(group: Group, now_ms: Int) -> Pulse {
   }
 }
 
-// Two pulses at one moment are twins if they're within the tolerances, by the measure of the longer.
-// Groups with no member in common can be, since a pulse is its members' average.
+// Two pulses at one moment are twins if they're within the tolerances, by the measure of the
+// longer. Groups with no member in common can be, since a pulse is its members' average.
 pub inline fn are_twin_pulses(a: Pulse, b: Pulse) -> Bool {
   (shorter_ms, longer_ms) = (min(a.period_ms, b.period_ms), max(a.period_ms, b.period_ms))
   if longer_ms - shorter_ms > tempo_tolerance * longer_ms { return false }

@@ -4,6 +4,5 @@
 // at the same moment, which is just before a chord's first note is added.
 pub data Recent<T> { current: T, previous: T }
 
-// The current chord becomes the previous one. The caller then fills in `current`, which holds what
-// has been forgotten, so that its memory can be used again.
-pub inline fn Recent.move_on(edit self) { swap(edit @current, edit @previous) }
+// The current chord becomes the previous one, and the one before it is forgotten.
+pub inline fn Recent.move_on(edit self, take next: T) { @previous = replace(edit @current, next) }
