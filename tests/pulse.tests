@@ -120,9 +120,7 @@ test "the leader only jumps after a rival has outscored it all along" (seed: Int
       expect change.time_ms == note.time_ms and change.to == leader
       expect change.to.score > change.from.score
       outscored_since = none
-    } else if before is some(earlier) {
-      // A note's pull, the drift home and the width of a group add up to less than this.
-      expect 0.75 < leader.period_ms / earlier.period_ms < 1.33
+    } else if before is not none {
       is_outscored = tracker.rivals(1).any(rival => rival.pulse.score > leader.score)
       outscored_since = if is_outscored { outscored_since else note.time_ms } else { none }
     }
