@@ -4,10 +4,10 @@ import entrain { Anticipation, Note, Report, Settings, Tracker, listen, score_ch
 import random
 import ../bench/pieces { Piece, compose }
 import ./music {
-  after, any_notes, any_on_beat_settings, chords, fickle_taps, metronome, one_of, tapping,
+  after, any_notes, any_on_beat_settings, chords, fickle_taps, one_of, playing, tapping,
 }
 
-fn clicks() -> List<Note> { metronome(0, 500, 21) }
+fn clicks() -> List<Note> { playing(0, 10_000, 500) }
 
 fn early_by(anticipation_ms: Anticipation) -> Settings {
   Settings { warm_up_ms: 4000, anticipation_ms }
@@ -82,7 +82,7 @@ test "a steady beat gets the same taps, only earlier" (period_ms: Beat, early_ms
   settings = Settings { coast_beats: each(1, 8) }
   var on_beat = Tracker.new(settings)
   var early = Tracker.new(Settings { ..settings, anticipation_ms: early_ms })
-  for note in metronome(0, period_ms, 30) {
+  for note in playing(0, 29 * period_ms, period_ms) {
     on_beat.hear(note)
     early.hear(note)
     from_ms = note.time_ms + period_ms / 4
@@ -99,7 +99,7 @@ test "a beat that's shorter than the anticipation is still tapped every time" {
   (period_ms, coast_beats) = (each(60, 130, 190), each(1, 8))
   oscillators = [entrain.Oscillator { period_ms: F64(period_ms), willingness: 0.5, phase: 0.0 }]
   settings = Settings { ..early_by(200), coast_beats, oscillators: oscillators.list() }
-  taps = listen(metronome(0, period_ms, 200), [], settings).taps
+  taps = listen(playing(0, 199 * period_ms, period_ms), [], settings).taps
   expected = tapping(100 * period_ms - 200, 190 * period_ms - 200, period_ms)
   expect_near(taps.filter(tap => expected[0] - 20 < tap < expected[90] + 20), expected)
 }
@@ -107,7 +107,7 @@ test "a beat that's shorter than the anticipation is still tapped every time" {
 test "fast notes or chords are tapped to the end" (anticipation_ms: Anticipation, seed: Int) {
   var rng = random.new(seed)
   step_ms = rng.between(60, 250)
-  notes = chords(metronome(0, step_ms, 15_000 / step_ms), rng.between(1, 6))
+  notes = chords(playing(0, 15_000 - step_ms, step_ms), rng.between(1, 6))
   times = [2000].list() + listen(notes, [], Settings { anticipation_ms }).taps + [15_000]
   for at in 1..times.size { expect times[at] - times[at - 1] < 2000 }
 }

@@ -2,7 +2,7 @@
 
 import entrain { Note, Report, Settings, Tracker, listen }
 import random
-import ./music { after, any_settings, chords, drum, metronome, one_of }
+import ./music { after, any_settings, chords, drum, one_of, playing }
 
 // The longest time with no tap, from some time to the last note.
 fn longest_wait_ms(report: Report, from_ms: Int, notes: [Note]) -> Int {
@@ -13,14 +13,15 @@ fn longest_wait_ms(report: Report, from_ms: Int, notes: [Note]) -> Int {
 
 test "30 seconds of sixteenths or quick chords are tapped to the end" {
   (step_ms, size) = each((125, 1), (200, 2), (180, 4), (250, 6))
-  notes = chords(metronome(0, step_ms, 30_000.ceil_div(step_ms)), size)
+  notes = chords(playing(0, 29_999, step_ms), size)
   report = listen(notes)
   expect 300.0 <= (report.leader?.period_ms else 0.0) <= 900.0
   expect report.taps.size >= 30 and longest_wait_ms(report, 2000, notes) < 2000
 }
 
 test "a run of sixteenths in a steady piece is tapped on its beats" {
-  report = listen(metronome(0, 500, 20) + metronome(10_000, 125, 80) + metronome(20_000, 500, 20))
+  report =
+    listen(playing(0, 9500, 500) + playing(10_000, 19_875, 125) + playing(20_000, 29_500, 500))
   expect report.changes.is_empty()
   for beat_ms in 3000..=29_500 by 500 {
     expect report.taps.count(tap => (tap - beat_ms).abs() <= 20) == 1
@@ -42,14 +43,14 @@ test "equal notes or chords at any spacing from 60 to 250 ms are tapped to the e
   set_time_limit(120s)
   size = each(1..=6)
   for step_ms in 60..=250 {
-    expect_tapped(chords(metronome(0, step_ms, 30_000 / step_ms), size))
+    expect_tapped(chords(playing(0, 30_000 - step_ms, step_ms), size))
   }
 }
 
 test "so are ones that are rolled, or a little uneven in time or strength" (seed: Int) {
   var rng = random.new(seed)
   (step_ms, unevenness) = (rng.between(60, 250), one_of(edit rng, [0.0, 0.1]))
-  notes = metronome(0, step_ms, 15_000 / step_ms).map(note => {
+  notes = playing(0, 15_000 - step_ms, step_ms).map(note => {
     Note { time_ms: note.time_ms + rng.below(8), strength: 1.0 + unevenness * rng.float() }
   })
 
@@ -103,9 +104,9 @@ fn expect_kept(
     Note { time_ms: 20 * period_ms + step * period_ms / division }
   })
 
-  notes = chords(metronome(0, period_ms, 20), click_size, roll_ms)
+  notes = chords(playing(0, 19 * period_ms, period_ms), click_size, roll_ms)
     + chords(run, size, roll_ms)
-    + chords(metronome(50 * period_ms, period_ms, 10), click_size, roll_ms)
+    + chords(playing(50 * period_ms, 59 * period_ms, period_ms), click_size, roll_ms)
   report = listen(notes, [], settings)
   expect report.changes.all(change => change.time_ms < 15 * period_ms)
   taps = report.taps.filter(tap => tap > 15 * period_ms - 20)
@@ -145,9 +146,9 @@ fn is_kept_from(first_step: Size, period_ms: Int, division: Int, size: Size) -> 
     Note { time_ms: 20 * period_ms + step * period_ms / division }
   })
 
-  notes = metronome(0, period_ms, 20)
+  notes = playing(0, 19 * period_ms, period_ms)
     + chords(run[first_step..], size)
-    + metronome(32 * period_ms, period_ms, 8)
+    + playing(32 * period_ms, 39 * period_ms, period_ms)
   report = listen(notes)
   taps = report.taps.filter(tap => tap > 15 * period_ms - 20)
   for at, tap in taps {
@@ -178,7 +179,10 @@ test "so are 99 in 100 of all beats, wherever a run of chords enters" {
 
 test "a run that doesn't fit the beat gets a pulse of its own" {
   (period_ms, step_ms) = each((500, 200), (600, 250), (830, 190), (860, 235))
-  report = listen(metronome(0, period_ms, 20) + metronome(20 * period_ms, step_ms, 100))
+  report = listen(
+    playing(0, 19 * period_ms, period_ms)
+      + playing(20 * period_ms, 20 * period_ms + 99 * step_ms, step_ms)
+  )
   heard_ms = report.leader?.period_ms else 0.0
   steps = heard_ms / F64(step_ms)
   expect 300.0 <= heard_ms <= 900.0 and steps.is_near(steps.round(), 0.02)
@@ -186,8 +190,8 @@ test "a run that doesn't fit the beat gets a pulse of its own" {
 
 test "accents in a run still move the beat, whether they're louder notes or larger chords" {
   by_size =
-    (metronome(10_000, 250, 40) + metronome(10_250, 500, 20)).sorted_by(note => note.time_ms)
+    (playing(10_000, 19_750, 250) + playing(10_250, 19_750, 500)).sorted_by(note => note.time_ms)
   run = each(drum(10_000, 250, "xX", 20), drum(10_000, 125, "xxXx", 20), by_size)
-  leader = after(metronome(0, 500, 20) + run).leader() else panic("there's a leader")
+  leader = after(playing(0, 9500, 500) + run).leader() else panic("there's a leader")
   expect leader.period_ms.is_near(500.0, 3.0) and (leader.beat_ms % 500 - 250).abs() <= 5
 }

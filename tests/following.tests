@@ -4,11 +4,11 @@ import entrain { Note, Pulse, Settings, Tracker, listen }
 import random
 import ../bench/pieces { compose }
 import ./music {
-  after, any_notes, any_settings, chords, expect_on, metronome, one_of, playing, tapping, together,
+  after, any_notes, any_settings, chords, expect_on, one_of, playing, tapping, together,
 }
 
 // These give a leader of 500 ms, with its beat at 9,500.
-fn clicks() -> List<Note> { metronome(0, 500, 20) }
+fn clicks() -> List<Note> { playing(0, 9500, 500) }
 
 test "an early, late or rolled chord only bends the pulse" {
   (time_ms, roll_ms) = each((9900, 0), (9900, 8), (10_100, 0))
@@ -30,7 +30,7 @@ test "the leader follows an early note" {
 }
 
 test "a new tempo is still a change of mind" {
-  tracker = after(clicks() + metronome(10_200, 700, 30))
+  tracker = after(clicks() + playing(10_200, 30_500, 700))
   expect not tracker.changes.is_empty()
   expect tracker.changes.all(change => change.time_ms - change.ahead_since_ms >= 1500)
   expect (tracker.leader()?.period_ms else 0.0).is_near(700.0, 14.0)
@@ -96,7 +96,7 @@ test "nor does a long chord, a slow roll or a note just after one" (seed: Int) {
 test "nor does a chord after the longest silence" {
   first_ms = -(1 << 53)
   last_ms = (1 << 53) - each(0..500)
-  notes = metronome(first_ms, 500, 9) + chords([Note { time_ms: last_ms }], 4)
+  notes = playing(first_ms, first_ms + 4000, 500) + chords([Note { time_ms: last_ms }], 4)
   expect_limited(notes, Settings { oscillators: entrain.spread(100, 250.0, 1500.0) })
 }
 

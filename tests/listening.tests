@@ -3,7 +3,7 @@
 import entrain { Agreement, Anticipation, BadNote, Note, Settings, TapOutOfOrder, listen }
 import random
 import ../bench/pieces { Piece, compose }
-import ./music { after, drum, metronome, playing, tapping, together }
+import ./music { after, drum, playing, tapping, together }
 
 test "a report has what a tracker has after the same notes" {
   notes = drum(0, 220, "Xx", 24) + drum(10_560, 220, "Xxx", 24)
@@ -19,11 +19,11 @@ test "each listener gets their own agreement, over the length of the music" {
   on_beat = List.filled_by(15, beat => 2470 + 500 * beat)
   half_time = List.filled_by(8, beat => 2500 + 1000 * beat)
   off_beat = on_beat.map(tap => tap + 250)
-  report = listen(metronome(0, 500, 20), [on_beat, half_time, off_beat])
+  report = listen(playing(0, 9500, 500), [on_beat, half_time, off_beat])
   expect report.taps.size == 15 and report.continuation.size == 8
   expect report.listeners.map(each => each.f_measure) == [1.0, 16.0 / 23.0, 0.0]
   expect (report.listeners[0].mean_asynchrony_ms else 0.0).is_near(-30.0, 3.0)
-  expect listen(metronome(0, 500, 20), [on_beat], tolerance_ms: 10).listeners[0].f_measure == 0.0
+  expect listen(playing(0, 9500, 500), [on_beat], tolerance_ms: 10).listeners[0].f_measure == 0.0
 }
 
 test "a listener's taps during the warm-up count as missed" {

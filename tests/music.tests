@@ -3,10 +3,6 @@
 import entrain { Note, Oscillator, Settings, Tracker }
 import random
 
-pub fn metronome(from_ms: Int, period_ms: Int, count: Size) -> List<Note> {
-  List.filled_by(count, beat => Note { time_ms: from_ms + beat * period_ms })
-}
-
 // Taps from one time to another, including both.
 pub fn tapping(from_ms: Int, to_ms: Int, period_ms: Int) -> List<Int> {
   List.filled_by((to_ms - from_ms) / period_ms + 1, beat => from_ms + beat * period_ms)

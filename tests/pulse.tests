@@ -1,13 +1,13 @@
 // The leading pulse, its rivals and changes of mind.
 
 import entrain { BadNote, Note, Oscillator, Pulse, Settings, Tracker }
-import ./music { after, drum, metronome, restless }
+import ./music { after, drum, playing, restless }
 
 fn leader_after(notes: [Note]) -> Pulse { after(notes).leader() else panic("there's a leader") }
 
 test "a metronome is heard at its own tempo" {
   period_ms = each(350, 430, 500, 610, 750, 900)
-  tracker = after(metronome(-3000, period_ms, 30))
+  tracker = after(playing(-3000, 29 * period_ms - 3000, period_ms))
   leader = tracker.leader() else panic("there's a leader")
   expect leader.period_ms.is_near(F64(period_ms), 2.0)
   expect (leader.beat_ms - (29 * period_ms - 3000)).abs() <= 3
@@ -16,13 +16,14 @@ test "a metronome is heard at its own tempo" {
 
 test "a metronome anywhere in the bank is heard at its own tempo, if that's preferred" {
   period_ms = 50 * each(5..=30)
-  tracker = after(metronome(0, period_ms, 40), Settings { preferred_period_ms: F64(period_ms) })
+  tracker =
+    after(playing(0, 39 * period_ms, period_ms), Settings { preferred_period_ms: F64(period_ms) })
   expect ((tracker.leader()?.period_ms else 0.0) / F64(period_ms)).is_near(1.0, 0.005)
 }
 
 test "with the usual preference, a fast metronome is heard in twos, and a slow one is divided" {
   (period_ms, heard_ms) = each((250, 500.0), (300, 600.0), (1000, 500.0), (1500, 750.0))
-  expect leader_after(metronome(0, period_ms, 40)).period_ms.is_near(heard_ms, 2.0)
+  expect leader_after(playing(0, 39 * period_ms, period_ms)).period_ms.is_near(heard_ms, 2.0)
 }
 
 test "accents decide whether quick notes go in twos or threes" {
@@ -39,24 +40,24 @@ test "strengths can be on any scale" {
 test "there's no leader until the warm-up is over, and a stray note doesn't shorten it" {
   stray = [Note { time_ms: -60_000 }]
   expect after([]).leader() is none and after([]).rivals().is_empty()
-  expect after(stray + metronome(0, 500, 4)).leader() is none
-  expect after(stray + metronome(0, 500, 5)).leader() is not none
+  expect after(stray + playing(0, 1500, 500)).leader() is none
+  expect after(stray + playing(0, 2000, 500)).leader() is not none
 }
 
 test "a bank with no oscillators finds no pulse" {
-  expect after(metronome(0, 500, 9), Settings { oscillators: [] }).leader() is none
+  expect after(playing(0, 4000, 500), Settings { oscillators: [] }).leader() is none
 }
 
 test "a lab's own oscillators are the only ones" {
   oscillators: List<Oscillator> = [Oscillator { period_ms: 1000.0, willingness: 0.0 }]
-  tracker = after(metronome(0, 500, 9), Settings { oscillators })
+  tracker = after(playing(0, 4000, 500), Settings { oscillators })
   leader = tracker.leader() else panic("there's a leader")
   expect leader.period_ms.is_near(1000.0, 0.01) and leader.oscillators == 1
   expect tracker.rivals().is_empty()
 }
 
 test "the rivals of a metronome include half and double time, strongest first" {
-  tracker = after(metronome(0, 550, 30))
+  tracker = after(playing(0, 15_950, 550))
   rivals = tracker.rivals(8)
   expect rivals.size == 8 and rivals.map(rival => -rival.pulse.score).is_sorted()
   expect rivals.any(rival => rival.pulse.period_ms.is_near(275.0, 5.0))
@@ -131,7 +132,7 @@ test "the leader only jumps after a rival has outscored it all along" (seed: Int
 }
 
 test "a bad note is refused, and changes nothing" {
-  var tracker = after(metronome(0, 500, 9))
+  var tracker = after(playing(0, 4000, 500))
   expect tracker.hear(Note { time_ms: 3999 }) fails BadNote { problem: :out_of_order, .. }
   for time_ms in [Int.min_value(), (1 << 53) + 1] {
     expect tracker.hear(Note { time_ms }) fails BadNote { problem: :time_out_of_range, .. }
@@ -145,7 +146,7 @@ test "a bad note is refused, and changes nothing" {
   }
 
   tracker.hear(Note { time_ms: 4500 })
-  expect tracker.leader() == leader_after(metronome(0, 500, 10))
+  expect tracker.leader() == leader_after(playing(0, 4500, 500))
 }
 
 test "a refusal says which note, and why" {
@@ -159,5 +160,5 @@ test "a refusal says which note, and why" {
 
 test "a silent note changes nothing" {
   silent = [Note { time_ms: 4100, strength: 0.0 }]
-  expect leader_after(metronome(0, 500, 9) + silent) == leader_after(metronome(0, 500, 9))
+  expect leader_after(playing(0, 4000, 500) + silent) == leader_after(playing(0, 4000, 500))
 }

@@ -1,7 +1,7 @@
 // Chords on a beat that sways, and on one that doesn't.
 
 import entrain { Note, listen }
-import ./music { chords, metronome }
+import ./music { chords, playing }
 
 // How the beats are played. Each has a four-note chord, and a note at each of these later quarters.
 data Rhythm { quarters: List<Int>, roll_ms: Int = 0, rests_every_fourth: Bool = false }
@@ -52,13 +52,13 @@ test "chords among sixteenths are followed through a deep sway" {
 }
 
 test "a rolled chord is tapped at its start" {
-  taps = listen(chords(metronome(0, 500, 30), 6, 8)).taps.filter(tap => tap > 4750)
+  taps = listen(chords(playing(0, 14_500, 500), 6, 8)).taps.filter(tap => tap > 4750)
   expect taps.size == 20
   for at, tap in taps { expect (tap - (10 + at) * 500).abs() <= 3 }
 }
 
 test "a grace note isn't taken for its chord's start" {
-  notes = metronome(0, 500, 30).flat_map(note => {
+  notes = playing(0, 14_500, 500).flat_map(note => {
     [Note { time_ms: note.time_ms - 35, strength: 0.3 }, note].list()
   })
 
@@ -72,7 +72,7 @@ test "steady chords are heard at their own tempo, with no change of mind" {
   set_time_limit(120s)
   (size, roll_ms) = each((4, 0), (4, 4), (10, 0), (10, 4))
   for period_ms in 345..=900 by 5 {
-    report = listen(chords(metronome(0, period_ms, 40), size, roll_ms))
+    report = listen(chords(playing(0, 39 * period_ms, period_ms), size, roll_ms))
     expect report.changes.all(change => change.time_ms <= 10 * period_ms)
     expect ((report.leader?.period_ms else 0.0) / F64(period_ms)).is_near(1.0, 0.03)
   }

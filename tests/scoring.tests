@@ -5,11 +5,11 @@ import entrain {
   score_changes,
 }
 import random
-import ./music { any_notes, any_settings, fickle_taps, metronome, one_of, tapping }
+import ./music { any_notes, any_settings, fickle_taps, one_of, playing, tapping }
 import ./plain_changes { plain_report }
 
 // The beat goes from 500 ms to 700 at 9,500, and the model follows at 14,400.
-fn slowing() -> List<Note> { metronome(0, 500, 20) + metronome(10_200, 700, 30) }
+fn slowing() -> List<Note> { playing(0, 9500, 500) + playing(10_200, 30_500, 700) }
 
 // A listener who taps its first tempo, and then these taps.
 fn listener(from_ms: Int, to_ms: Int, period_ms: Int) -> List<Int> {
@@ -129,7 +129,8 @@ test "a silent note from after a change doesn't hide the notes before it" {
 }
 
 test "the furthest times don't overflow" {
-  notes = metronome(each(-(1 << 53), (1 << 53) - 10_000), 500, 20)
+  from_ms = each(-(1 << 53), (1 << 53) - 10_000)
+  notes = playing(from_ms, from_ms + 9500, 500)
   (least, most) = (Int.min_value(), Int.max_value())
   taps = tapping(least, least + 400, 100)
     + tapping(least + 1000, least + 3000, 500)

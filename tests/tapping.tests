@@ -1,18 +1,18 @@
 // The taps that a tracker predicts.
 
 import entrain { Anticipation, Note, Settings, Tracker }
-import ./music { after, drum, metronome, restless }
+import ./music { after, drum, playing, restless }
 
 fn small_bank() -> Settings { Settings { oscillators: entrain.spread(100, 250.0, 1500.0) } }
 
 test "a metronome is tapped on every click after the warm-up, and for eight more" {
-  tracker = after(metronome(0, 500, 20))
+  tracker = after(playing(0, 9500, 500))
   expect tracker.taps().size == 15 + 8
   for at, tap in tracker.taps() { expect (tap - (2500 + 500 * at)).abs() <= 10 }
 }
 
 test "tapping goes on through a rest, stops in a long silence, and starts again" {
-  notes = metronome(0, 500, 20) + metronome(11_000, 500, 4) + metronome(100_130, 500, 20)
+  notes = playing(0, 9500, 500) + playing(11_000, 12_500, 500) + playing(100_130, 109_630, 500)
   tracker = after(notes)
   expect tracker.taps().count(tap => 9700 < tap < 10_800) == 2
   expect tracker.taps().count(tap => 12_700 < tap <= 100_130) == 8
@@ -27,7 +27,7 @@ test "a syncopated rhythm is tapped on its beats, even those with no note" {
 }
 
 test "the next tap is the first one after the time that's asked about" {
-  tracker = after(metronome(0, 500, 9), Settings { coast_beats: 1 })
+  tracker = after(playing(0, 4000, 500), Settings { coast_beats: 1 })
   taps = tracker.taps()
   expect tracker.next_tap(taps[0] - 1) == taps[0] and tracker.next_tap(taps[0]) == taps[1]
   expect tracker.next_tap(4600) is none and Tracker.new().next_tap(0) is none
@@ -61,8 +61,8 @@ test "no two taps are too close for a hand" (seed: Int) {
 test "the earliest and latest times, and the weakest and strongest notes, are safe" {
   limit_ms = 1 << 53
   strength = each(5e-324, 1.0, F64.max_value())
-  early = metronome(-limit_ms, 500, 9).map(note => Note { ..note, strength })
-  tracker = after(early + metronome(limit_ms - 10_000, 500, 21))
+  early = playing(-limit_ms, -limit_ms + 4000, 500, strength)
+  tracker = after(early + playing(limit_ms - 10_000, limit_ms, 500))
   expect ((tracker.next_tap(-limit_ms + 4100) else 0) - (-limit_ms + 4500)).abs() <= 5
   expect ((tracker.next_tap(limit_ms + 100) else 0) - (limit_ms + 500)).abs() <= 5
 }

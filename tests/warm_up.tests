@@ -2,14 +2,14 @@
 
 import entrain { Note, Settings, Tracker, listen }
 import random
-import ./music { drum, metronome, one_of }
+import ./music { drum, one_of, playing }
 
 test "a beat that's slower than the memory is found" {
   (period_ms, settings) = each(
     (1200, Settings { memory_ms: 1000, preferred_period_ms: 1200.0 }),
     (4000, Settings { oscillators: entrain.spread(64, 3000.0, 6000.0) }),
   )
-  report = listen(metronome(0, period_ms, 40), [], settings)
+  report = listen(playing(0, 39 * period_ms, period_ms), [], settings)
   expect ((report.leader?.period_ms else 0.0) / F64(period_ms)).is_near(1.0, 0.01)
   expect report.taps.size >= 37
 }
@@ -48,6 +48,8 @@ test "the first pulse comes after the chosen length of music, however it's broke
 
 test "a gap is music up to the memory or the slowest beat, whichever is longer" {
   (memory_ms, longest_gap_ms) = each((3000, 3000), (1000, 2250))
-  expect listen(metronome(0, longest_gap_ms, 2), [], Settings { memory_ms }).leader is not none
-  expect listen(metronome(0, longest_gap_ms + 1, 9), [], Settings { memory_ms }).leader is none
+  expect listen(playing(0, longest_gap_ms, longest_gap_ms), [], Settings { memory_ms }).leader
+    is not none
+  silence_ms = longest_gap_ms + 1
+  expect listen(playing(0, 8 * silence_ms, silence_ms), [], Settings { memory_ms }).leader is none
 }
