@@ -2,7 +2,8 @@
 
 import entrain { Note, listen }
 import random
-import ./music { chords, expect_on, one_of, playing, tapping, together }
+import ./checks { expect_on }
+import ./music { chords, one_of, playing, tapping, together }
 
 // Gives a strength of 100 to the notes at these times.
 fn accented(notes: [Note], times_ms: [Int]) -> List<Note> {

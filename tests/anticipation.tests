@@ -3,6 +3,7 @@
 import entrain { Anticipation, Note, Report, Settings, Tracker, listen, score_changes }
 import random
 import ../bench/pieces { Piece, compose }
+import ./checks { expect_near }
 import ./music {
   after, any_notes, any_on_beat_settings, chords, fickle_taps, one_of, playing, tapping,
 }
@@ -17,11 +18,6 @@ fn is_near(tap: Int?, expected_ms: Int) -> Bool {
   tap is some(ms) and (ms - expected_ms).abs() <= 2
 }
 
-fn expect_near(taps: [Int], expected: [Int]) {
-  expect taps.size == expected.size
-  for at, tap in taps { expect is_near(tap, expected[at]) }
-}
-
 test "the anticipation is from 0 to 200 ms, and usually 0" {
   expect Settings {}.anticipation_ms == 0
   expect [-1, 0, 200, 201].map(ms => Anticipation.of(ms) is not none) == [false, true, true, false]
@@ -34,8 +30,8 @@ test "the taps and their continuation come early by the anticipation" {
     (200, tapping(4300, 9800, 500), tapping(10_300, 13_800, 500)),
   )
   report = listen(clicks(), [], early_by(anticipation_ms))
-  expect_near(report.taps, taps)
-  expect_near(report.continuation, continuation)
+  expect_near(report.taps, taps, 2)
+  expect_near(report.continuation, continuation, 2)
 }
 
 test "a listener is compared with the earlier taps" {
@@ -44,7 +40,7 @@ test "a listener is compared with the earlier taps" {
   }) else panic("there are three")
 
   expect on_beat.pairs.is_empty() and on_beat.f_measure == 0.0
-  expect_near(halfway.pairs.map(pair => pair.predicted_ms), tapping(4460, 9960, 500))
+  expect_near(halfway.pairs.map(pair => pair.predicted_ms), tapping(4460, 9960, 500), 2)
   expect halfway.f_measure == 1.0 and (halfway.mean_asynchrony_ms else 0.0).is_near(-40.0, 2.0)
   expect (with_them.mean_asynchrony_ms else 99.0).is_near(0.0, 2.0)
 }
@@ -101,7 +97,7 @@ test "a beat that's shorter than the anticipation is still tapped every time" {
   settings = Settings { ..early_by(200), coast_beats, oscillators: oscillators.list() }
   taps = listen(playing(0, 199 * period_ms, period_ms), [], settings).taps
   expected = tapping(100 * period_ms - 200, 190 * period_ms - 200, period_ms)
-  expect_near(taps.filter(tap => expected[0] - 20 < tap < expected[90] + 20), expected)
+  expect_near(taps.filter(tap => expected[0] - 20 < tap < expected[90] + 20), expected, 2)
 }
 
 test "fast notes or chords are tapped to the end" (anticipation_ms: Anticipation, seed: Int) {

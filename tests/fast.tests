@@ -2,7 +2,8 @@
 
 import entrain { Note, Report, Settings, Tracker, listen }
 import random
-import ./music { after, any_settings, chords, drum, one_of, playing }
+import ./checks { expect_kept, expect_near }
+import ./music { after, any_settings, chords, drum, one_of, playing, tapping }
 
 // The longest time with no tap, from some time to the last note.
 fn longest_wait_ms(report: Report, from_ms: Int, notes: [Note]) -> Int {
@@ -22,10 +23,7 @@ test "30 seconds of sixteenths or quick chords are tapped to the end" {
 test "a run of sixteenths in a steady piece is tapped on its beats" {
   report =
     listen(playing(0, 9500, 500) + playing(10_000, 19_875, 125) + playing(20_000, 29_500, 500))
-  expect report.changes.is_empty()
-  for beat_ms in 3000..=29_500 by 500 {
-    expect report.taps.count(tap => (tap - beat_ms).abs() <= 20) == 1
-  }
+  expect_kept(report, tapping(3000, 29_500, 500), 20)
 }
 
 // From the first pulse on, it's one that a person could tap, and 2 s never pass without a tap.
@@ -92,7 +90,7 @@ test "with any settings, no fast notes hold up the tapping for three beats" (see
 
 // Plays 20 clicks, a run that divides 30 more of their beats, and then 10 clicks. The clicks can be
 // chords too.
-fn expect_kept(
+fn expect_run_bridged(
   period_ms: Int,
   division: Int,
   size: Size,
@@ -110,13 +108,12 @@ fn expect_kept(
   report = listen(notes, [], settings)
   expect report.changes.all(change => change.time_ms < 15 * period_ms)
   taps = report.taps.filter(tap => tap > 15 * period_ms - 20)
-  expect taps.size == 45
-  for at, tap in taps { expect (tap - (15 + at) * period_ms).abs() <= 20 }
+  expect_near(taps, tapping(15 * period_ms, 59 * period_ms, period_ms), 20)
 }
 
 test "a slow or a quick beat is kept through a run that would suggest another" {
   (period_ms, division) = each((900, 4), (800, 4), (750, 3), (350, 2), (870, 14))
-  expect_kept(period_ms, division, each(1, 6))
+  expect_run_bridged(period_ms, division, each(1, 6))
 }
 
 // Clicks outside this range are heard at half or double time in the first place.
@@ -125,18 +122,18 @@ type Beat = Int where 345 <= it <= 900
 test "any beat is kept through any even run that fits it" (period_ms: Beat, seed: Int) {
   var rng = random.new(seed)
   division = rng.between(period_ms.ceil_div(250), period_ms / 60)
-  expect_kept(period_ms, division, rng.between(1, 6))
+  expect_run_bridged(period_ms, division, rng.between(1, 6))
 }
 
 test "so is a beat of chords, however they're rolled" (period_ms: Beat, seed: Int) {
   var rng = random.new(seed)
   division = rng.between(period_ms.ceil_div(250), period_ms / 60)
   (size, click_size, roll_ms) = (rng.between(1, 6), rng.between(1, 6), rng.below(8))
-  expect_kept(period_ms, division, size, click_size: click_size, roll_ms: roll_ms)
+  expect_run_bridged(period_ms, division, size, click_size: click_size, roll_ms: roll_ms)
 }
 
 test "so is a slower beat, if the settings prefer it" {
-  expect_kept(1200, each(5, 6, 8), 1, Settings { preferred_period_ms: 1000.0 })
+  expect_run_bridged(1200, each(5, 6, 8), 1, Settings { preferred_period_ms: 1000.0 })
 }
 
 // Plays 20 clicks, a run of chords that leaves out its first steps, and then 8 clicks. The two taps

@@ -3,9 +3,8 @@
 import entrain { Note, Pulse, Settings, Tracker, listen }
 import random
 import ../bench/pieces { compose }
-import ./music {
-  after, any_notes, any_settings, chords, expect_on, one_of, playing, tapping, together,
-}
+import ./checks { expect_kept, expect_on }
+import ./music { after, any_notes, any_settings, chords, one_of, playing, tapping, together }
 
 // These give a leader of 500 ms, with its beat at 9,500.
 fn clicks() -> List<Note> { playing(0, 9500, 500) }
@@ -41,8 +40,7 @@ test "small steps can add up to another beat with no change of mind, however lon
   report =
     listen(chords(playing(0, 9500, 500) + dotted, 3), [], Settings { hold_ms: 1_000_000_000 })
   expect_on(report.taps, tapping(5000, 15_000, 500))
-  expect_on(report.taps, tapping(24_875, 39_875, 500))
-  expect report.changes.is_empty()
+  expect_kept(report, tapping(24_875, 39_875, 500))
 }
 
 // How far a pulse's beat is from the nearest beat of an earlier pulse, carried forward.

@@ -2,13 +2,8 @@
 
 import entrain { Note, listen }
 import random
-import ./music { are_tapped, chords, expect_on, one_of, playing, tapping, together }
-
-fn expect_kept(notes: [Note], beats: [Int]) {
-  report = listen(notes)
-  expect_on(report.taps, beats)
-  expect report.changes.is_empty()
-}
+import ./checks { are_tapped, expect_kept }
+import ./music { chords, one_of, playing, tapping, together }
 
 // Plays a lone note this long after each beat.
 fn after_each(beats: [Int], delays_ms: [Int], strength: F64) -> List<Note> {
@@ -17,13 +12,13 @@ fn after_each(beats: [Int], delays_ms: [Int], strength: F64) -> List<Note> {
 
 test "the taps stay on the chords when a melody enters a sixteenth after them" {
   notes = together(chords(playing(0, 50_000, 500, 70.0), 4), playing(10_125, 50_125, 500, 90.0))
-  expect_kept(notes, tapping(10_000, 50_000, 500))
+  expect_kept(listen(notes), tapping(10_000, 50_000, 500))
 }
 
 test "so they do if it has the last sixteenth too" {
   melody = after_each(tapping(12_000, 47_400, 600), [150, 450], 100.0)
   notes = together(chords(playing(0, 47_400, 600, 80.0), 6), melody)
-  expect_kept(notes, tapping(12_000, 47_400, 600))
+  expect_kept(listen(notes), tapping(12_000, 47_400, 600))
 }
 
 test "the taps find struck or rolled chords under a melody that's there from the start" {
@@ -33,7 +28,7 @@ test "the taps find struck or rolled chords under a melody that's there from the
     chords(playing(0, last_ms, period_ms, 60.0), size, roll_ms),
     after_each(tapping(0, last_ms, period_ms), sixteenths, 80.0),
   )
-  expect_kept(notes, tapping(10 * period_ms, last_ms, period_ms))
+  expect_kept(listen(notes), tapping(10 * period_ms, last_ms, period_ms))
 }
 
 // Plays 60 steady beats, and a melody that's within README.md's limit. Its rhythm and its strength
@@ -141,11 +136,11 @@ test "chords keep the taps under a melody that's 1.4 times as strong, and lose t
   (strength, beats) =
     each((98.0, tapping(10_000, 50_000, 500)), (99.0, tapping(20_125, 50_125, 500)))
   melody = playing(10_125, 50_125, 500, strength)
-  expect_kept(together(chords(playing(0, 50_000, 500, 70.0), 4), melody), beats)
+  expect_kept(listen(together(chords(playing(0, 50_000, 500, 70.0), 4), melody)), beats)
 }
 
 test "a much louder melody takes the taps if it's 150 ms after its chords, but not if it's 151" {
   (delay_ms, beats) = each((150, tapping(24_150, 47_550, 600)), (151, tapping(12_000, 47_400, 600)))
   melody = playing(12_000 + delay_ms, 47_400 + delay_ms, 600, 90.0)
-  expect_kept(together(chords(playing(0, 47_400, 600, 60.0), 4), melody), beats)
+  expect_kept(listen(together(chords(playing(0, 47_400, 600, 60.0), 4), melody)), beats)
 }

@@ -15,20 +15,6 @@ pub fn playing(from_ms: Int, to_ms: Int, period_ms: Int, strength: F64 = 1.0) ->
 
 pub fn together(a: [Note], b: [Note]) -> List<Note> { (a + b).sorted_by(note => note.time_ms) }
 
-// Each of the beats has one tap near it, and there's no other from the first to the last.
-pub fn expect_on(taps: [Int], beats: [Int], tolerance_ms: Int = 25) {
-  (first_ms, last_ms) = (beats[0] - tolerance_ms, beats[beats.size - 1] + tolerance_ms)
-  during = taps.filter(tap => first_ms <= tap <= last_ms)
-  expect during.size == beats.size
-  for at, tap in during { expect (tap - beats[at]).abs() <= tolerance_ms }
-}
-
-// With the usual settings, each of the beats has a tap within 60 ms.
-pub fn are_tapped(beats: [Int], notes: [Note]) -> Bool {
-  taps = entrain.listen(notes).taps
-  beats.all(beat_ms => taps.any(tap => (tap - beat_ms).abs() <= 60))
-}
-
 // Plays each note as a chord, whose notes are this far apart.
 pub fn chords(notes: [Note], size: Size, roll_ms: Int = 0) -> List<Note> {
   notes.flat_map(note => {

@@ -2,7 +2,8 @@
 
 import entrain { Note, Report, listen }
 import random
-import ./music { are_tapped, chords, expect_on, one_of, playing, tapping, together }
+import ./checks { are_tapped, expect_kept }
+import ./music { chords, one_of, playing, tapping, together }
 
 test "the taps stay on the clicks when a softer pickup comes before each" {
   (period_ms, strength, size) = each((700, 70.0, 1), (700, 70.0, 3), (600, 80.0, 1))
@@ -10,15 +11,14 @@ test "the taps stay on the clicks when a softer pickup comes before each" {
   pickups = playing(20 * period_ms - 100, last_ms - 100, period_ms, strength)
   notes = chords(together(playing(0, last_ms, period_ms, 100.0), pickups), size)
   report = listen(notes, [tapping(4 * period_ms, last_ms, period_ms)])
-  expect_on(report.taps, tapping(20 * period_ms, last_ms, period_ms), 60)
-  expect report.changes.is_empty() and report.listeners[0].f_measure >= 0.98
+  expect_kept(report, tapping(20 * period_ms, last_ms, period_ms), 60)
+  expect report.listeners[0].f_measure >= 0.98
 }
 
 test "so they do if the pickup has more notes, and is stronger in total" {
   clicks = chords(playing(0, 34_300, 700, 100.0), each(1, 2))
   report = listen(together(clicks, chords(playing(10_400, 34_200, 700, 70.0), 4)))
-  expect_on(report.taps, tapping(10_500, 34_300, 700), 60)
-  expect report.changes.is_empty()
+  expect_kept(report, tapping(10_500, 34_300, 700), 60)
 }
 
 type Beat = Int where 450 <= it <= 750
@@ -26,7 +26,12 @@ type Early = Int where 75 <= it <= 125
 type Voices = Size where 1 <= it <= 4
 
 // Plays 50 beats, which repeat these strengths. From the 16th on, each may have a pickup.
-fn expect_kept(period_ms: Beat, bar: [F64], size: Voices, pickup: fn(Note) -> List<Note>) {
+fn expect_pickups_ignored(
+  period_ms: Beat,
+  bar: [F64],
+  size: Voices,
+  pickup: fn(Note) -> List<Note>,
+) {
   var notes = List<Note>()
   for beat in 0..50 {
     note = Note { time_ms: beat * period_ms, strength: bar[beat % bar.size] }
@@ -34,9 +39,8 @@ fn expect_kept(period_ms: Beat, bar: [F64], size: Voices, pickup: fn(Note) -> Li
     notes.append(chords([note], size))
   }
 
-  report = listen(notes)
-  expect_on(report.taps, tapping(15 * period_ms, 49 * period_ms, period_ms), 60)
-  expect report.changes.all(change => change.time_ms <= 14 * period_ms)
+  beats = tapping(15 * period_ms, 49 * period_ms, period_ms)
+  expect_kept(listen(notes), beats, 60, settled_ms: 14 * period_ms + 1)
 }
 
 fn before(beat: Note, early_ms: Int, share: F64) -> Note {
@@ -53,7 +57,7 @@ test "any steady beat is kept through pickups within README.md's limit" (
   var rng = random.new(seed)
   share = (if pickup_size == 1 { 0.8 } else { 0.7 }) * one_of(edit rng, [1.0, rng.float()])
   roll_ms = one_of(edit rng, [0, rng.below(10)])
-  expect_kept(period_ms, [100.0], size, beat => {
+  expect_pickups_ignored(period_ms, [100.0], size, beat => {
     chords([before(beat, early_ms, share)], pickup_size, roll_ms)
   })
 }
@@ -64,7 +68,7 @@ test "so it is if the pickups come and go, or follow other soft notes" (
   seed: Int,
 ) {
   var rng = random.new(seed)
-  expect_kept(period_ms, [100.0], size, beat => {
+  expect_pickups_ignored(period_ms, [100.0], size, beat => {
     eighth = List.filled(rng.below(2), before(beat, period_ms / 2, 0.5))
     pickup = before(beat, rng.between(75, 125), if size == 1 { 0.8 } else { 0.7 })
     eighth + List.filled(size * rng.below(2), pickup)
@@ -77,7 +81,7 @@ test "so it is if a downbeat's pickup is as strong as the beats before it" (
   early_ms: Early,
   size: Voices,
 ) {
-  expect_kept(period_ms, [100.0, 70.0, 70.0, 70.0], size, beat => {
+  expect_pickups_ignored(period_ms, [100.0, 70.0, 70.0, 70.0], size, beat => {
     chords([before(beat, early_ms, 0.7)], size)
   })
 }
@@ -86,7 +90,7 @@ test "so it is if the beat's chord begins with a note that's as soft as the pick
   period_ms: Beat,
   early_ms: Early,
 ) {
-  expect_kept(period_ms, [100.0], 2, beat => {
+  expect_pickups_ignored(period_ms, [100.0], 2, beat => {
     chords([before(beat, early_ms, 0.7)], 3) + [before(beat, 0, 0.7)]
   })
 }
@@ -100,7 +104,7 @@ test "so it is through chords that are 75% as strong, whatever their size" (
 ) {
   var rng = random.new(seed)
   pickup_size = rng.between(2, 6)
-  expect_kept(period_ms, [100.0], size, beat => {
+  expect_pickups_ignored(period_ms, [100.0], size, beat => {
     chords([before(beat, early_ms, 0.75)], pickup_size)
   })
 }
@@ -128,14 +132,10 @@ fn clicks_after_chords(from_ms: Int, strength: F64) -> Report {
 }
 
 test "chord pickups that are 75% as strong take the taps if they're there from the start" {
-  report = clicks_after_chords(0, 75.0)
-  expect_on(report.taps, tapping(6000, 35_400, 600))
-  expect report.changes.is_empty()
+  expect_kept(clicks_after_chords(0, 75.0), tapping(6000, 35_400, 600))
 }
 
 test "the clicks keep the taps if chord pickups are 70% as strong, or begin after the beat is found" {
   (from_ms, strength) = each((0, 70.0), (12_000, 75.0))
-  report = clicks_after_chords(from_ms, strength)
-  expect_on(report.taps, tapping(6100, 35_500, 600), 60)
-  expect report.changes.is_empty()
+  expect_kept(clicks_after_chords(from_ms, strength), tapping(6100, 35_500, 600), 60)
 }

@@ -1,7 +1,8 @@
 // Chords on a beat that sways, and on one that doesn't.
 
 import entrain { Note, listen }
-import ./music { chords, playing }
+import ./checks { expect_near }
+import ./music { chords, playing, tapping }
 
 // How the beats are played. Each has a four-note chord, and a note at each of these later quarters.
 data Rhythm { quarters: List<Int>, roll_ms: Int = 0, rests_every_fourth: Bool = false }
@@ -53,8 +54,7 @@ test "chords among sixteenths are followed through a deep sway" {
 
 test "a rolled chord is tapped at its start" {
   taps = listen(chords(playing(0, 14_500, 500), 6, 8)).taps.filter(tap => tap > 4750)
-  expect taps.size == 20
-  for at, tap in taps { expect (tap - (10 + at) * 500).abs() <= 3 }
+  expect_near(taps, tapping(5000, 14_500, 500), 3)
 }
 
 test "a grace note isn't taken for its chord's start" {
@@ -63,8 +63,7 @@ test "a grace note isn't taken for its chord's start" {
   })
 
   taps = listen(notes).taps.filter(tap => tap > 4750)
-  expect taps.size == 20
-  for at, tap in taps { expect (tap - (10 + at) * 500).abs() <= 3 }
+  expect_near(taps, tapping(5000, 14_500, 500), 3)
 }
 
 // A chord that pulled too well would let an oscillator of the wrong tempo stay on the beat.

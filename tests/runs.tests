@@ -2,13 +2,13 @@
 
 import entrain { Note, listen }
 import random
-import ./music { chords, expect_on, one_of, playing, tapping }
+import ./checks { expect_kept }
+import ./music { chords, one_of, playing, tapping }
 
 // Plays 20 clicks and then the notes, in which the beat has to be kept up to some time.
-fn expect_kept(period_ms: Int, notes: [Note], last_ms: Int) {
+fn expect_clicks_continued(period_ms: Int, notes: [Note], last_ms: Int) {
   report = listen(playing(0, 19 * period_ms, period_ms) + notes)
-  expect_on(report.taps, tapping(20 * period_ms, last_ms, period_ms))
-  expect report.changes.all(change => change.time_ms < 15 * period_ms)
+  expect_kept(report, tapping(20 * period_ms, last_ms, period_ms), settled_ms: 15 * period_ms)
 }
 
 test "a beat is kept when a short run of chords starts on each" {
@@ -16,7 +16,7 @@ test "a beat is kept when a short run of chords starts on each" {
   runs = tapping(20 * period_ms, last_ms, period_ms)
     .flat_map(beat_ms => { playing(beat_ms, beat_ms + (length - 1) * step_ms, step_ms) })
 
-  expect_kept(period_ms, chords(runs, 3), last_ms)
+  expect_clicks_continued(period_ms, chords(runs, 3), last_ms)
 }
 
 type Beat = Int where 345 <= it <= 900
@@ -39,11 +39,15 @@ test "any beat is kept through runs of any length that start on it" (
     notes.append(run_from(beat, period_ms, division, length))
   }
 
-  expect_kept(period_ms, chords(notes, size, one_of(edit rng, [0, rng.below(5)])), 69 * period_ms)
+  expect_clicks_continued(
+    period_ms,
+    chords(notes, size, one_of(edit rng, [0, rng.below(5)])),
+    69 * period_ms,
+  )
 }
 
 test "a beat is kept when a run goes from four notes a beat to five" {
-  expect_kept(800, playing(16_000, 28_600, 200) + playing(28_800, 52_640, 160), 52_000)
+  expect_clicks_continued(800, playing(16_000, 28_600, 200) + playing(28_800, 52_640, 160), 52_000)
 }
 
 // Divisions that are next to each other are mostly close enough to make one run.
@@ -63,7 +67,7 @@ test "any beat is kept through any divisions of it, one after another" (
       one_of(edit rng, [division - 1, division + 1, rng.between(least, most)]).clamp(least, most)
   }
 
-  expect_kept(period_ms, chords(notes, size), (beat - 1) * period_ms)
+  expect_clicks_continued(period_ms, chords(notes, size), (beat - 1) * period_ms)
 }
 
 type Step = Int where 100 <= it <= 250

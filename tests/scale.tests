@@ -2,7 +2,8 @@
 
 import entrain { Note, listen }
 import random
-import ./music { expect_on, one_of, playing, tapping }
+import ./checks { expect_kept }
+import ./music { one_of, playing, tapping }
 
 fn divided(notes: [Note], scale: F64) -> List<Note> {
   notes.map(note => Note { ..note, strength: note.strength / scale })
@@ -15,8 +16,7 @@ test "a run of one chord keeps the beat, in whatever order its notes are listed"
   })
 
   report = listen(divided(playing(0, 15_200, 800, 100.0) + run, each(1.0, 100.0, 127.0)))
-  expect report.changes.is_empty()
-  expect_on(report.taps, tapping(16_000, 39_200, 800))
+  expect_kept(report, tapping(16_000, 39_200, 800))
 }
 
 // These strengths often tie, alone or added up, or are just on the ratio of a grace note or a

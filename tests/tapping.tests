@@ -1,14 +1,14 @@
 // The taps that a tracker predicts.
 
 import entrain { Anticipation, Note, Settings, Tracker }
-import ./music { after, drum, playing, restless }
+import ./checks { expect_near }
+import ./music { after, drum, playing, restless, tapping }
 
 fn small_bank() -> Settings { Settings { oscillators: entrain.spread(100, 250.0, 1500.0) } }
 
 test "a metronome is tapped on every click after the warm-up, and for eight more" {
   tracker = after(playing(0, 9500, 500))
-  expect tracker.taps().size == 15 + 8
-  for at, tap in tracker.taps() { expect (tap - (2500 + 500 * at)).abs() <= 10 }
+  expect_near(tracker.taps(), tapping(2500, 9500 + 8 * 500, 500), 10)
 }
 
 test "tapping goes on through a rest, stops in a long silence, and starts again" {
@@ -22,8 +22,7 @@ test "tapping goes on through a rest, stops in a long silence, and starts again"
 test "a syncopated rhythm is tapped on its beats, even those with no note" {
   tracker = after(drum(0, 130, "X..xX.x...x.X.x.", 12))
   taps = tracker.taps().filter(tap => 8200 < tap < 24_700)
-  expect taps.size == 32
-  for at, tap in taps { expect (tap - (16 + at) * 520).abs() <= 25 }
+  expect_near(taps, tapping(16 * 520, 47 * 520, 520), 25)
 }
 
 test "the next tap is the first one after the time that's asked about" {

@@ -3,7 +3,8 @@
 import entrain { Note, Pulse, Settings, Tracker, listen }
 import random
 import ../bench/pieces { compose }
-import ./music { any_notes, any_settings, chords, expect_on, one_of, playing, restless, tapping }
+import ./checks { expect_on }
+import ./music { any_notes, any_settings, chords, one_of, playing, restless, tapping }
 
 // README.md's limits for merging, by the measure of either pulse.
 fn are_twins(a: Pulse, b: Pulse) -> Bool {
