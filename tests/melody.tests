@@ -5,9 +5,27 @@ import random
 import ./checks { are_tapped, expect_kept }
 import ./music { chords, one_of, playing, tapping, together }
 
-// Plays a lone note this long after each beat.
-fn after_each(beats: [Int], delays_ms: [Int], strength: F64) -> List<Note> {
-  beats.flat_map(beat_ms => delays_ms.map(ms => Note { time_ms: beat_ms + ms, strength }))
+// A note of a melody, on one of the three sixteenths after a chord.
+data Offbeat { step: Int, strength: F64 }
+
+const rhythms: List<List<Int>> = [[1], [2], [3], [1, 2], [1, 3], [2, 3], [1, 2, 3]]
+
+fn figure(steps: [Int], strength: F64) -> List<Offbeat> {
+  steps.map(step => Offbeat { step, strength })
+}
+
+// Plays chords of strength 60 at all of the beats but the last. The figures follow them by turns.
+fn accompanied(beats: [Int], size: Size, figures: [List<Offbeat>], roll_ms: Int = 0) -> List<Note> {
+  var notes = List<Note>()
+  for at in 0..beats.size - 1 {
+    (beat_ms, length_ms) = (beats[at], beats[at + 1] - beats[at])
+    notes.append(chords([Note { time_ms: beat_ms, strength: 60.0 }], size, roll_ms))
+    for Offbeat { step, strength } in figures[at % figures.size] {
+      notes.push(Note { time_ms: beat_ms + step * length_ms / 4, strength })
+    }
+  }
+
+  notes
 }
 
 test "the taps stay on the chords when a melody enters a sixteenth after them" {
@@ -16,18 +34,15 @@ test "the taps stay on the chords when a melody enters a sixteenth after them" {
 }
 
 test "so they do if it has the last sixteenth too" {
-  melody = after_each(tapping(12_000, 47_400, 600), [150, 450], 100.0)
+  melody = playing(12_150, 47_850, 300, 100.0)
   notes = together(chords(playing(0, 47_400, 600, 80.0), 6), melody)
   expect_kept(listen(notes), tapping(12_000, 47_400, 600))
 }
 
 test "the taps find struck or rolled chords under a melody that's there from the start" {
   (period_ms, last_ms, size, roll_ms) = each((500, 29_500, 3, 0), (480, 37_920, 4, 5))
-  sixteenths = tapping(period_ms / 4, 3 * period_ms / 4, period_ms / 4)
-  notes = together(
-    chords(playing(0, last_ms, period_ms, 60.0), size, roll_ms),
-    after_each(tapping(0, last_ms, period_ms), sixteenths, 80.0),
-  )
+  beats = tapping(0, last_ms + period_ms, period_ms)
+  notes = accompanied(beats, size, [figure([1, 2, 3], 80.0)], roll_ms)
   expect_kept(listen(notes), tapping(10 * period_ms, last_ms, period_ms))
 }
 
@@ -35,24 +50,21 @@ test "the taps find struck or rolled chords under a melody that's there from the
 // are each either fixed or drawn as it goes.
 fn any_accompanied(edit rng: random.Rng) -> (List<Note>, List<Int>) {
   period_ms = rng.between(450, 600)
-  var notes = chords(
-    playing(0, 59 * period_ms, period_ms, 60.0),
-    rng.between(3, 6),
-    one_of(edit rng, [0, rng.below(8)]),
-  )
+  (size, roll_ms) = (rng.between(3, 6), one_of(edit rng, [0, rng.below(8)]))
   (rhythm, is_repeated) = (rng.between(1, 7), rng.chance(0.7))
   loudest = one_of(edit rng, [80.0, 80.0 - 10.0 * rng.float(), 80.0 * rng.float()])
   unevenness = one_of(edit rng, [0.0, 0.0, 0.3])
-  for beat in one_of(edit rng, [0, rng.below(30)])..60 {
+  var figures = List.filled(one_of(edit rng, [0, rng.below(30)]), List<Offbeat>())
+  while figures.size < 60 {
     sixteenths = if is_repeated { rhythm } else { rng.below(8) }
-    for step in 1..=3 {
-      if (sixteenths >> (step - 1)) & 1 == 0 { continue }
-      strength = loudest * (1.0 - unevenness * rng.float())
-      notes.push(Note { time_ms: beat * period_ms + step * period_ms / 4, strength })
-    }
+    steps = [1, 2, 3].filter(step => (sixteenths >> (step - 1)) & 1 == 1)
+    figures.push(steps.map(step => {
+      Offbeat { step, strength: loudest * (1.0 - unevenness * rng.float()) }
+    }))
   }
 
-  (notes.sorted_by(note => note.time_ms), tapping(0, 59 * period_ms, period_ms))
+  beats = tapping(0, 60 * period_ms, period_ms)
+  (accompanied(beats, size, figures, roll_ms), beats[..60].list())
 }
 
 test "99 in 100 pieces within README.md's limit have a tap on every chord after the first 15" {
@@ -66,26 +78,13 @@ test "99 in 100 pieces within README.md's limit have a tap on every chord after 
   expect kept >= 990
 }
 
-// Plays chords at all of the beats but the last, with notes on these sixteenths after each.
-fn accompanied(beats: [Int], size: Size, steps: [Int], strength: F64) -> List<Note> {
-  List
-    .filled_by(beats.size - 1, at => {
-      (beat_ms, length_ms) = (beats[at], beats[at + 1] - beats[at])
-      chords([Note { time_ms: beat_ms, strength: 60.0 }], size)
-        + after_each([beat_ms], steps.map(step => step * length_ms / 4), strength)
-    })
-    .join([])
-}
-
-const rhythms: List<List<Int>> = [[1], [2], [3], [1, 2], [1, 3], [2, 3], [1, 2, 3]]
-
 test "so do those on the very limit, for each size of chord and each rhythm" {
   set_time_limit(120s)
   (size, steps) = (each(3..=6), each(rhythms))
   var lost = 0
   for period_ms in 450..=600 {
     beats = tapping(0, 40 * period_ms, period_ms)
-    lost += Int(not are_tapped(beats[15..40], accompanied(beats, size, steps, 80.0)))
+    lost += Int(not are_tapped(beats[15..40], accompanied(beats, size, [figure(steps, 80.0)])))
   }
 
   expect lost <= 1
@@ -98,7 +97,8 @@ test "in 95 in 100, the taps are back on the chords within 20 beats of a sudden 
   for _ in 0..400 {
     (old_ms, new_ms) = (rng.between(450, 600), rng.between(450, 600))
     beats = tapping(-30 * old_ms, -old_ms, old_ms) + tapping(0, 40 * new_ms, new_ms)
-    notes = accompanied(beats, rng.between(3, 6), rhythms[rng.below(rhythms.size)], 80.0)
+    (size, steps) = (rng.between(3, 6), rhythms[rng.below(rhythms.size)])
+    notes = accompanied(beats, size, [figure(steps, 80.0)])
     kept += Int(are_tapped(beats[50..70], notes))
   }
 
@@ -116,7 +116,7 @@ fn swaying(period_ms: Int, sway: F64) -> List<Int> {
 
 test "swaying chords are followed when the melody comes just before them too" {
   beats = swaying(each(480, 500, 550), 0.1)
-  expect are_tapped(beats[15..80], accompanied(beats, 4, [1, 3], 70.0))
+  expect are_tapped(beats[15..80], accompanied(beats, 4, [figure([1, 3], 70.0)]))
 }
 
 test "so are 99 in 100 of any chords and melodies within the limit, through a sway of up to 10%" {
@@ -125,7 +125,8 @@ test "so are 99 in 100 of any chords and melodies within the limit, through a sw
   for _ in 0..500 {
     beats = swaying(rng.between(450, 600), one_of(edit rng, [0.1, 0.1 * rng.float()]))
     strength = F64(one_of(edit rng, [80, rng.between(40, 80)]))
-    notes = accompanied(beats, rng.between(3, 6), rhythms[rng.below(rhythms.size)], strength)
+    (size, steps) = (rng.between(3, 6), rhythms[rng.below(rhythms.size)])
+    notes = accompanied(beats, size, [figure(steps, strength)])
     kept += Int(are_tapped(beats[15..80], notes))
   }
 
