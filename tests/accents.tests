@@ -1,9 +1,9 @@
-// Accents among quick chords.
+// Accents among quick notes and chords.
 
 import entrain { Note, listen }
 import random
 import ./checks { expect_on }
-import ./music { chords, one_of, playing, tapping, together }
+import ./music { after, chords, drum, one_of, playing, tapping, together }
 
 // Gives a strength of 100 to the notes at these times.
 fn accented(notes: [Note], times_ms: [Int]) -> List<Note> {
@@ -12,6 +12,19 @@ fn accented(notes: [Note], times_ms: [Int]) -> List<Note> {
   } else {
     note
   })
+}
+
+test "accents decide whether quick notes go in twos or threes" {
+  (pattern, bars, period_ms) = each(("Xx", 30, 440.0), ("Xxx", 20, 660.0))
+  leader = after(drum(0, 220, pattern, bars)).leader() else panic("there's a leader")
+  expect leader.period_ms.is_near(period_ms, 3.0)
+}
+
+test "accents in a run still move the beat, whether they're louder notes or larger chords" {
+  by_size = together(playing(10_000, 19_750, 250), playing(10_250, 19_750, 500))
+  run = each(drum(10_000, 250, "xX", 20), drum(10_000, 125, "xxXx", 20), by_size)
+  leader = after(playing(0, 9500, 500) + run).leader() else panic("there's a leader")
+  expect leader.period_ms.is_near(500.0, 3.0) and (leader.beat_ms % 500 - 250).abs() <= 5
 }
 
 test "the taps move from the old beat to the accents in quick chords" {
@@ -26,11 +39,11 @@ test "the accents in quick chords are found with no earlier beat" {
   expect_on(listen(chords(run, 4)).taps, tapping(20_300, 59_500, 700))
 }
 
-type Voices = Size where 2 <= it <= 6
+type TwoToSixNotes = Size where 2 <= it <= 6
 type Soft = Int where 5 <= it <= 75
 
 test "clear accents in any quick chords are tapped within 20 s" (
-  size: Voices,
+  size: TwoToSixNotes,
   soft: Soft,
   has_old_beat: Bool,
   seed: Int,

@@ -5,7 +5,7 @@ import random
 import ../bench/pieces { Piece, compose }
 import ./checks { expect_near }
 import ./music {
-  after, any_notes, any_on_beat_settings, chords, fickle_taps, one_of, playing, tapping,
+  UsualBeat, after, any_notes, any_on_beat_settings, chords, fickle_taps, one_of, playing, tapping,
 }
 
 fn clicks() -> List<Note> { playing(0, 10_000, 500) }
@@ -71,10 +71,11 @@ test "the same rival foresees a listener's change" {
 
 fn all_taps(report: Report) -> List<Int> { report.taps + report.continuation }
 
-type Beat = Int where 345 <= it <= 900
-
 // The forecasts are compared, since a note on the beat is too late to correct an early tap.
-test "a steady beat gets the same taps, only earlier" (period_ms: Beat, early_ms: Anticipation) {
+test "a steady beat gets the same taps, only earlier" (
+  period_ms: UsualBeat,
+  early_ms: Anticipation,
+) {
   settings = Settings { coast_beats: each(1, 8) }
   var on_beat = Tracker.new(settings)
   var early = Tracker.new(Settings { ..settings, anticipation_ms: early_ms })

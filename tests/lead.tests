@@ -6,7 +6,7 @@
 
 import entrain { Note, Pulse, Settings, Tracker }
 import ../bench/pieces { compose }
-import ./music { restless }
+import ./music { Hold, restless }
 
 // These never pick a leader, since a leader can lag behind its oscillator.
 fn solo_trackers(settings: Settings) -> List<Tracker> {
@@ -24,8 +24,6 @@ fn settings_with(hold_ms: Int, is_dense: Bool) -> Settings {
   (first_ms, last_ms) = if is_dense { (450.0, 600.0) } else { (250.0, 1500.0) }
   Settings { hold_ms, oscillators: entrain.spread(30, first_ms, last_ms) }
 }
-
-type Hold = Int where 0 <= it <= 3000
 
 test "the lead passes just when one and the same oscillator has stayed ahead for the chosen time" (
   seed: Int,

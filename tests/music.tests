@@ -3,6 +3,11 @@
 import entrain { Note, Oscillator, Settings, Tracker }
 import random
 
+// Clicks outside this range are heard at half or double time, with the usual settings.
+pub type UsualBeat = Int where 345 <= it <= 900
+
+pub type Hold = Int where 0 <= it <= 3000
+
 // Taps from one time to another, including both.
 pub fn tapping(from_ms: Int, to_ms: Int, period_ms: Int) -> List<Int> {
   List.filled_by((to_ms - from_ms) / period_ms + 1, beat => from_ms + beat * period_ms)

@@ -21,15 +21,16 @@ test "so they do if the pickup has more notes, and is stronger in total" {
   expect_kept(report, tapping(10_500, 34_300, 700), 60)
 }
 
-type Beat = Int where 450 <= it <= 750
+// These are the ranges in which README.md says that a beat is kept through pickups.
+type PickupBeat = Int where 450 <= it <= 750
 type Early = Int where 75 <= it <= 125
-type Voices = Size where 1 <= it <= 4
+type UpToFourNotes = Size where 1 <= it <= 4
 
 // Plays 50 beats, which repeat these strengths. From the 16th on, each may have a pickup.
 fn expect_pickups_ignored(
-  period_ms: Beat,
+  period_ms: PickupBeat,
   bar: [F64],
-  size: Voices,
+  size: UpToFourNotes,
   pickup: fn(Note) -> List<Note>,
 ) {
   var notes = List<Note>()
@@ -48,10 +49,10 @@ fn before(beat: Note, early_ms: Int, share: F64) -> Note {
 }
 
 test "any steady beat is kept through pickups within README.md's limit" (
-  period_ms: Beat,
+  period_ms: PickupBeat,
   early_ms: Early,
-  size: Voices,
-  pickup_size: Voices,
+  size: UpToFourNotes,
+  pickup_size: UpToFourNotes,
   seed: Int,
 ) {
   var rng = random.new(seed)
@@ -63,8 +64,8 @@ test "any steady beat is kept through pickups within README.md's limit" (
 }
 
 test "so it is if the pickups come and go, or follow other soft notes" (
-  period_ms: Beat,
-  size: Voices,
+  period_ms: PickupBeat,
+  size: UpToFourNotes,
   seed: Int,
 ) {
   var rng = random.new(seed)
@@ -77,9 +78,9 @@ test "so it is if the pickups come and go, or follow other soft notes" (
 
 // Until its beat comes, such a pickup can't be told from a beat that's played early.
 test "so it is if a downbeat's pickup is as strong as the beats before it" (
-  period_ms: Beat,
+  period_ms: PickupBeat,
   early_ms: Early,
-  size: Voices,
+  size: UpToFourNotes,
 ) {
   expect_pickups_ignored(period_ms, [100.0, 70.0, 70.0, 70.0], size, beat => {
     chords([before(beat, early_ms, 0.7)], size)
@@ -87,7 +88,7 @@ test "so it is if a downbeat's pickup is as strong as the beats before it" (
 }
 
 test "so it is if the beat's chord begins with a note that's as soft as the pickup" (
-  period_ms: Beat,
+  period_ms: PickupBeat,
   early_ms: Early,
 ) {
   expect_pickups_ignored(period_ms, [100.0], 2, beat => {
@@ -97,9 +98,9 @@ test "so it is if the beat's chord begins with a note that's as soft as the pick
 
 // Each pair by itself is just like a chord on the beat with a melody after it.
 test "so it is through chords that are 75% as strong, whatever their size" (
-  period_ms: Beat,
+  period_ms: PickupBeat,
   early_ms: Early,
-  size: Voices,
+  size: UpToFourNotes,
   seed: Int,
 ) {
   var rng = random.new(seed)
@@ -111,10 +112,10 @@ test "so it is through chords that are 75% as strong, whatever their size" (
 
 // Eighths that are this loud can be tapped too, at double time.
 test "every beat still has a tap if the pickups follow a louder note between the beats" (
-  period_ms: Beat,
+  period_ms: PickupBeat,
   early_ms: Early,
-  size: Voices,
-  pickup_size: Voices,
+  size: UpToFourNotes,
+  pickup_size: UpToFourNotes,
 ) {
   clicks = playing(0, 49 * period_ms, period_ms, 100.0)
   between = clicks[15..].flat_map(beat => {

@@ -1,7 +1,7 @@
 // The leading pulse, its rivals and changes of mind.
 
 import entrain { BadNote, Note, Oscillator, Pulse, Settings, Tracker }
-import ./music { after, drum, playing, restless }
+import ./music { Hold, after, drum, playing, restless }
 
 fn leader_after(notes: [Note]) -> Pulse { after(notes).leader() else panic("there's a leader") }
 
@@ -24,11 +24,6 @@ test "a metronome anywhere in the bank is heard at its own tempo, if that's pref
 test "with the usual preference, a fast metronome is heard in twos, and a slow one is divided" {
   (period_ms, heard_ms) = each((250, 500.0), (300, 600.0), (1000, 500.0), (1500, 750.0))
   expect leader_after(playing(0, 39 * period_ms, period_ms)).period_ms.is_near(heard_ms, 2.0)
-}
-
-test "accents decide whether quick notes go in twos or threes" {
-  expect leader_after(drum(0, 220, "Xx", 30)).period_ms.is_near(440.0, 3.0)
-  expect leader_after(drum(0, 220, "Xxx", 20)).period_ms.is_near(660.0, 3.0)
 }
 
 test "strengths can be on any scale" {
@@ -100,8 +95,6 @@ test "accents that move to the offbeat are a change of mind, at the same tempo" 
   expect change.to.period_ms.is_near(500.0, 3.0)
   expect (change.to.beat_ms % 500 - 250).abs() <= 5
 }
-
-type Hold = Int where 0 <= it <= 3000
 
 // This only looks at the pulses that a caller sees, and not at the contest's clocks.
 test "the leader only jumps after a rival has outscored it all along" (seed: Int, hold_ms: Hold) {
