@@ -66,7 +66,7 @@ test "clear accents in any quick chords are tapped within 20 s" (
 }
 
 // In a run, such a chord isn't known for an accent until some of its notes have been heard.
-test "so are 99 in 100 that have twice the notes, or only a louder last one" {
+test "99 in 100 accents that have twice the notes, or only a louder last one, are tapped" {
   has_more_notes = each(true, false)
   var rng = random.new(0), tapped = 0
   for _ in 0..200 {

@@ -45,7 +45,7 @@ test "a listener is compared with the earlier taps" {
   expect (with_them.mean_asynchrony_ms else 99.0).is_near(0.0, 2.0)
 }
 
-test "a tracker's next tap is early too" {
+test "a tracker's next tap comes early by the anticipation" {
   tracker = after(clicks(), early_by(40))
   expect is_near(tracker.next_tap(10_000), 10_460) and is_near(tracker.next_tap(10_480), 10_960)
 }
@@ -56,14 +56,14 @@ test "a tap falls before or after the end of a report by its own time" {
   expect is_near(report.taps.last(), last_ms) and is_near(report.continuation.first(), next_ms)
 }
 
-test "the leader's beat and the rivals stay where they are" {
+test "the anticipation leaves the leader's beat and the rivals where they are" {
   (early, on_beat) = (listen(clicks(), [], early_by(200)), listen(clicks(), [], early_by(0)))
   leader = early.leader else panic("there's a leader")
   expect leader.period_ms.is_near(500.0, 2.0) and is_near(leader.beat_ms, 10_000)
   expect early.leader == on_beat.leader and early.rivals == on_beat.rivals
 }
 
-test "the same rival foresees a listener's change" {
+test "the same rival foresees a listener's change, whatever the anticipation" {
   taps = tapping(4500, 7000, 500) + tapping(8000, 12_000, 1000)
   score = score_changes(clicks(), [taps], early_by(each(0, 200))).listeners[0]
   expect score.changes.map(each => (each.change.time_ms, each.foreseen_by)) == [(7000, :rival(1))]
@@ -72,7 +72,7 @@ test "the same rival foresees a listener's change" {
 fn all_taps(report: Report) -> List<Int> { report.taps + report.continuation }
 
 // The forecasts are compared, since a note on the beat is too late to correct an early tap.
-test "a steady beat gets the same taps, only earlier" (
+test "with an anticipation, a steady beat gets the same taps, only earlier" (
   period_ms: UsualBeat,
   early_ms: Anticipation,
 ) {
@@ -101,7 +101,10 @@ test "a beat that's shorter than the anticipation is still tapped every time" {
   expect_near(taps.filter(tap => expected[0] - 20 < tap < expected[90] + 20), expected, 2)
 }
 
-test "fast notes or chords are tapped to the end" (anticipation_ms: Anticipation, seed: Int) {
+test "with any anticipation, fast notes or chords are tapped to the end" (
+  anticipation_ms: Anticipation,
+  seed: Int,
+) {
   var rng = random.new(seed)
   step_ms = rng.between(60, 250)
   notes = chords(playing(0, 15_000 - step_ms, step_ms), rng.between(1, 6))
@@ -109,7 +112,7 @@ test "fast notes or chords are tapped to the end" (anticipation_ms: Anticipation
   for at in 1..times.size { expect times[at] - times[at - 1] < 2000 }
 }
 
-test "the study's pieces get as many taps, and nearly all of them are just earlier" {
+test "with an anticipation, the study's pieces get as many taps, nearly all just earlier" {
   set_time_limit(120s)
   anticipation_ms = each(40, 200)
   var on_beat_count = 0, early_count = 0, matched = 0
@@ -126,7 +129,10 @@ test "the study's pieces get as many taps, and nearly all of them are just earli
   expect matched >= on_beat_count * 95 / 100
 }
 
-test "only the taps move" (anticipation_ms: Anticipation, seed: Int) {
+test "the anticipation moves no leader, rival, change of mind or score of changes" (
+  anticipation_ms: Anticipation,
+  seed: Int,
+) {
   var rng = random.new(seed)
   on_beat = any_on_beat_settings(edit rng, one_of(edit rng, [1, 17, 40]))
   early = Settings { ..on_beat, anticipation_ms }

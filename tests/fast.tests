@@ -38,7 +38,7 @@ test "equal notes or chords at any spacing from 60 to 250 ms are tapped to the e
   }
 }
 
-test "so are ones that are rolled, or a little uneven in time or strength" (seed: Int) {
+test "fast notes or chords that are rolled or a little uneven are tapped to the end" (seed: Int) {
   var rng = random.new(seed)
   (step_ms, unevenness) = (rng.between(60, 250), one_of(edit rng, [0.0, 0.1]))
   notes = playing(0, 15_000 - step_ms, step_ms).map(note => {

@@ -78,7 +78,7 @@ test "no chord moves the leader past the limit, with any settings and notes" (se
 }
 
 // The gaps are on both sides of the 40 ms that end a chord.
-test "nor does a long chord, a slow roll or a note just after one" (seed: Int) {
+test "no long chord, slow roll or note just after one moves the leader past the limit" (seed: Int) {
   var rng = random.new(seed), notes = clicks(), time_ms = 9500
   for _ in 0..12 {
     time_ms += one_of(edit rng, [40, 41, rng.between(300, 700), rng.below(9000)])
@@ -91,14 +91,14 @@ test "nor does a long chord, a slow roll or a note just after one" (seed: Int) {
 }
 
 // The proof of the limit doesn't reach this far.
-test "nor does a chord after the longest silence" {
+test "a chord after the longest silence doesn't move the leader past the limit" {
   first_ms = -(1 << 53)
   last_ms = (1 << 53) - each(0..500)
   notes = playing(first_ms, first_ms + 4000, 500) + chords([Note { time_ms: last_ms }], 4)
   expect_limited(notes, Settings { oscillators: entrain.spread(100, 250.0, 1500.0) })
 }
 
-test "nor does any chord in the study's pieces" {
+test "no chord in the study's pieces moves the leader past the limit" {
   set_time_limit(120s)
   hold_ms = each(1500, 1_000_000_000)
   for seed in 0..200 { expect_limited(compose(seed).notes, Settings { hold_ms }) }

@@ -10,7 +10,7 @@ fn times(agreement: Agreement) -> List<(Int, Int)> {
   agreement.pairs.map(pair => (pair.predicted_ms, pair.human_ms))
 }
 
-test "a listener who taps early on every other beat" {
+test "a listener who taps early on every other beat is matched on half of the predicted taps" {
   agreement = one([500, 1000, 1500, 2000], [480, 1460])
   expect times(agreement) == [(500, 480), (1500, 1460)]
   expect agreement.precision == 0.5 and agreement.recall == 1.0

@@ -33,7 +33,7 @@ test "the taps stay on the chords when a melody enters a sixteenth after them" {
   expect_kept(listen(notes), tapping(10_000, 50_000, 500))
 }
 
-test "so they do if it has the last sixteenth too" {
+test "the taps stay on the chords when a melody has the first and last sixteenths after them" {
   melody = playing(12_150, 47_850, 300, 100.0)
   notes = together(chords(playing(0, 47_400, 600, 80.0), 6), melody)
   expect_kept(listen(notes), tapping(12_000, 47_400, 600))
@@ -67,7 +67,7 @@ fn any_accompanied(edit rng: random.Rng) -> (List<Note>, List<Int>) {
   (accompanied(beats, size, figures, roll_ms), beats[..60].list())
 }
 
-test "99 in 100 pieces within README.md's limit have a tap on every chord after the first 15" {
+test "in 99 in 100 pieces, chords under a melody each have a tap after the first 15" {
   set_time_limit(120s)
   var rng = random.new(0), kept = 0
   for _ in 0..1000 {
@@ -78,7 +78,7 @@ test "99 in 100 pieces within README.md's limit have a tap on every chord after 
   expect kept >= 990
 }
 
-test "so do those on the very limit, for each size of chord and each rhythm" {
+test "chords of each size keep the taps under each rhythm of a melody that's 4/3 as strong" {
   set_time_limit(120s)
   (size, steps) = (each(3..=6), each(rhythms))
   var lost = 0
@@ -91,7 +91,7 @@ test "so do those on the very limit, for each size of chord and each rhythm" {
 }
 
 // The old beat then falls on the melody now and then, and mustn't stay there.
-test "in 95 in 100, the taps are back on the chords within 20 beats of a sudden change of tempo" {
+test "in 95 in 100 pieces, chords under a melody regain the taps within 20 beats of a new tempo" {
   set_time_limit(120s)
   var rng = random.new(0), kept = 0
   for _ in 0..400 {
@@ -114,12 +114,12 @@ fn swaying(period_ms: Int, sway: F64) -> List<Int> {
   })
 }
 
-test "swaying chords are followed when the melody comes just before them too" {
+test "swaying chords are followed when a melody comes both just after and just before them" {
   beats = swaying(each(480, 500, 550), 0.1)
   expect are_tapped(beats[15..80], accompanied(beats, 4, [figure([1, 3], 70.0)]))
 }
 
-test "so are 99 in 100 of any chords and melodies within the limit, through a sway of up to 10%" {
+test "in 99 in 100 pieces, chords under a melody are followed through a sway of up to 10%" {
   set_time_limit(120s)
   var rng = random.new(0), kept = 0
   for _ in 0..500 {

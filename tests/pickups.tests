@@ -15,7 +15,7 @@ test "the taps stay on the clicks when a softer pickup comes before each" {
   expect report.listeners[0].f_measure >= 0.98
 }
 
-test "so they do if the pickup has more notes, and is stronger in total" {
+test "the taps stay on the clicks when their pickups have more notes, and are stronger in total" {
   clicks = chords(playing(0, 34_300, 700, 100.0), each(1, 2))
   report = listen(together(clicks, chords(playing(10_400, 34_200, 700, 70.0), 4)))
   expect_kept(report, tapping(10_500, 34_300, 700), 60)
@@ -63,7 +63,7 @@ test "any steady beat is kept through pickups within README.md's limit" (
   })
 }
 
-test "so it is if the pickups come and go, or follow other soft notes" (
+test "a steady beat is kept if its pickups come and go, or follow other soft notes" (
   period_ms: PickupBeat,
   size: UpToFourNotes,
   seed: Int,
@@ -77,7 +77,7 @@ test "so it is if the pickups come and go, or follow other soft notes" (
 }
 
 // Until its beat comes, such a pickup can't be told from a beat that's played early.
-test "so it is if a downbeat's pickup is as strong as the beats before it" (
+test "a steady beat is kept if a downbeat's pickup is as strong as the beats before it" (
   period_ms: PickupBeat,
   early_ms: Early,
   size: UpToFourNotes,
@@ -87,7 +87,7 @@ test "so it is if a downbeat's pickup is as strong as the beats before it" (
   })
 }
 
-test "so it is if the beat's chord begins with a note that's as soft as the pickup" (
+test "a steady beat is kept if its chord begins with a note that's as soft as the pickup" (
   period_ms: PickupBeat,
   early_ms: Early,
 ) {
@@ -97,7 +97,7 @@ test "so it is if the beat's chord begins with a note that's as soft as the pick
 }
 
 // Each pair by itself is just like a chord on the beat with a melody after it.
-test "so it is through chords that are 75% as strong, whatever their size" (
+test "a steady beat is kept through chord pickups that are 75% as strong, whatever their size" (
   period_ms: PickupBeat,
   early_ms: Early,
   size: UpToFourNotes,
@@ -136,7 +136,7 @@ test "chord pickups that are 75% as strong take the taps if they're there from t
   expect_kept(clicks_after_chords(0, 75.0), tapping(6000, 35_400, 600))
 }
 
-test "the clicks keep the taps if chord pickups are 70% as strong, or begin after the beat is found" {
+test "clicks keep the taps if chord pickups are 70% as strong, or begin once the beat is found" {
   (from_ms, strength) = each((0, 70.0), (12_000, 75.0))
   expect_kept(clicks_after_chords(from_ms, strength), tapping(6100, 35_500, 600), 60)
 }

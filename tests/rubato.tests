@@ -33,7 +33,7 @@ test "a dotted rhythm is followed as it sways, whether its chords are struck or 
   expect_followed(gentle_sway, Rhythm { quarters: [3], roll_ms: each(0, 5) })
 }
 
-test "so is a slower one" {
+test "a slow dotted rhythm is followed as it sways" {
   lengths_ms = [700, 725, 750, 775, 750, 725, 700, 675, 650, 625, 650, 675]
   expect_followed(lengths_ms, Rhythm { quarters: [3] })
 }

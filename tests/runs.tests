@@ -49,14 +49,17 @@ test "any beat is kept through any even run that fits it" (period_ms: UsualBeat,
   expect_run_bridged(period_ms, division, rng.between(1, 6))
 }
 
-test "so is a beat of chords, however they're rolled" (period_ms: UsualBeat, seed: Int) {
+test "a beat of chords is kept through an even run, however they're rolled" (
+  period_ms: UsualBeat,
+  seed: Int,
+) {
   var rng = random.new(seed)
   division = rng.between(period_ms.ceil_div(250), period_ms / 60)
   (size, click_size, roll_ms) = (rng.between(1, 6), rng.between(1, 6), rng.below(8))
   expect_run_bridged(period_ms, division, size, click_size: click_size, roll_ms: roll_ms)
 }
 
-test "so is a slower beat, if the settings prefer it" {
+test "a beat of 1,200 ms is kept through an even run, if the settings prefer a slow one" {
   expect_run_bridged(1200, each(5, 6, 8), 1, Settings { preferred_period_ms: 1000.0 })
 }
 
@@ -82,7 +85,7 @@ test "a beat is kept through a run of chords that enters just after it, before i
 }
 
 // The few that are lost enter about a quarter of a beat from it. See rule 7 in NOTES.md.
-test "so are 99 in 100 of all beats, wherever a run of chords enters" {
+test "99 in 100 beats are kept through a run of chords, wherever it enters" {
   set_time_limit(120s)
   var rng = random.new(0), kept = 0
   for _ in 0..1000 {

@@ -40,7 +40,7 @@ test "any settings and notes get the plain version's answers" (seed: Int) {
 }
 
 // Drawn strengths are never equal, so the notes above have no even runs.
-test "so do runs of equal notes and chords, with an accent now and then" (seed: Int) {
+test "even runs with an accent now and then get the plain version's answers" (seed: Int) {
   var rng = random.new(seed), notes = List<Note>(), time_ms = 0
   settings = any_settings(edit rng, one_of(edit rng, [1, 17, 65]))
   for _ in 0..5 {

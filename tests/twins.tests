@@ -53,7 +53,7 @@ test "with any settings and notes, no two pulses are twins, and nor are a change
   expect_no_twins(notes, settings, one_of(edit rng, [3, 1 << 56]))
 }
 
-test "nor are they in the study's pieces, where every place among the rivals is still filled" {
+test "in the study's pieces, no two pulses are twins, and every rival's place is filled" {
   set_time_limit(120s)
   settings = Settings { hold_ms: each(0, 500, 1500) }
   for seed in 0..10 {
