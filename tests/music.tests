@@ -65,7 +65,7 @@ pub fn one_of<T: Copy>(edit rng: random.Rng, choices: [T]) -> T {
   rng.choice(choices) else panic("there's a choice")
 }
 
-// Banks that rise, fall or are shuffled, and that may have twins, whose scores always tie.
+// Banks that rise, fall or are shuffled. Some have identical oscillators, whose scores always tie.
 fn any_bank(edit rng: random.Rng, count: Size) -> List<Oscillator> {
   (first_ms, last_ms) = one_of(edit rng, [
     (250.0, 1500.0),
