@@ -1,32 +1,74 @@
 # entrain
-A package that lets hundreds of adaptive oscillators fall into step with a rhythm, and predicts where listeners will tap and when they will change their minds.
+This package predicts where listeners will tap along to a piece of music, and when they will change their minds about its beat. It's for a lab that has the time and strength of each note, and perhaps the taps of people who listened. It lets hundreds of adaptive oscillators fall into step with the notes as they unfold, taps along with the best of them, and says how well those taps match each listener's.
 
-Add it with `stet add PATH_TO_THIS_FOLDER lab/entrain`. All times are whole milliseconds.
+Add it with `stet add PATH_TO_THIS_FOLDER lab/entrain`. Before you choose your music, read [Limits](#limits).
+
+## Terms
+- A **note** has a time and a strength. All times are whole milliseconds, and strengths can be on any scale. A **chord** is a note and all that sound up to and including 40 ms after it.
+- An **oscillator** keeps a beat of its own, which notes pull earlier or later. Its **period** is the time between its beats, and its **score** says how well they have fitted the recent notes. The **bank** is all of the oscillators.
+- A **pulse** is one way of hearing the beat. It's a group of oscillators that agree on the tempo, and on where the beat falls.
+- The **leader** is the pulse that the model taps to, and the other pulses are its **rivals**. The model picks its first leader after a **warm-up**, in which it only listens.
+- The model makes a **change of mind** when a rival has outscored the leader for a chosen time, and takes its place. A listener makes one when their taps settle into another tempo, or another place in the beat.
+- An **F-measure** says how well the model's taps match a listener's, from 0 for not at all to 1 for tap for tap.
+
+## Comparing the model's taps with listeners'
+Call `listen` with the notes of a piece, in order, and a list of taps for each listener.
 
 ```stet
-import lab/entrain { Note, Settings, Tracker }
+import lab/entrain { Note, Settings }
 
 fn main() {
-  // Eighth notes, with every other one accented. Strengths can be on any scale.
+  // Ten seconds of eighth notes, with every other one accented.
   notes = List.filled_by(40, n => {
     Note { time_ms: n * 250, strength: if n % 2 == 0 { 100.0 } else { 60.0 } }
   })
 
-  // A whole piece at once, with a list of taps for each listener.
+  // One listener, who joins in at the sixth accent and taps 20 ms early.
   listener = List.filled_by(15, beat => 2480 + beat * 500)
+
   report = entrain.listen(notes, [listener], Settings { hold_ms: 2000 })
   if report.leader is some(pulse) { Console.print("a beat every {pulse.period_ms.round()} ms") }
-  Console.print("{report.taps.size} taps, F-measure {report.listeners[0].f_measure.to_fixed(2)}")
 
-  // Or a note at a time, as the music unfolds.
-  var tracker = Tracker.new()
-  for note in notes { tracker.hear(note) }
-  if tracker.next_tap(9750) is some(tap) { Console.print("the next tap is at {tap} ms") }
+  agreement = report.listeners[0]
+  Console.print("{report.taps.size} taps, and {agreement.pairs.size} match the listener's")
+  Console.print("F-measure {agreement.f_measure.to_fixed(2)}")
 }
 ```
+It prints:
+```text
+a beat every 500 ms
+16 taps, and 15 match the listener's
+F-measure 0.97
+```
+
+A predicted tap and a listener's can be paired if they're within a tolerance, which is usually 70 ms, and no tap is in two pairs. Each listener's agreement has those `pairs`, and four figures:
+- `precision` is the share of the predicted taps that are paired.
+- `recall` is the share of the listener's taps that are paired. Any that they made during the warm-up count as missed, so you may want to leave those out.
+- `f_measure` is the harmonic mean of those two.
+- `mean_asynchrony_ms` is how long after the model the listener taps, on average. It's negative if they tap first.
+
+The report also has the `leader` and its `rivals` as they stood at the last note, and the model's `changes` of mind. Its `taps` end half a beat after the last note. The later ones are its `continuation`, and aren't compared with listeners.
 
 For a demo in which the model and its listeners change their minds, run `stet build demo/main.stet -o tmp/demo && tmp/demo`.
 
+## Hearing a note at a time
+A `Tracker` is the same model, for music that's still being played. Its leader outlasts any silence, so use a new one for each piece.
+
+```stet
+import lab/entrain { Note, Tracker }
+
+fn main() {
+  var tracker = Tracker.new()
+  for beat in 0..20 { tracker.hear(Note { time_ms: beat * 500 }) }
+  if tracker.next_tap(9750) is some(tap) { Console.print("the next tap is at {tap} ms") }
+}
+```
+It prints:
+```text
+the next tap is at 10000 ms
+```
+
+## Calls and settings
 | Call | What it gives |
 |-|-|
 | `listen(notes, listeners, settings)` | The leading pulse, its rivals, each change of mind, the predicted taps and how well they match each listener |
@@ -42,44 +84,11 @@ For a demo in which the model and its listeners change their minds, run `stet bu
 | `warm_up_ms` | 2000 | How much music the model hears before it picks its first pulse. Long silences don't count |
 | `memory_ms` | 3000 | The half-life of a note's evidence |
 | `preferred_period_ms` | 550 | The tempo that wins when others fit as well |
-| `coast_beats` | 8 | How many beats are forecast after each note, and so tapped in a silence. Each one is stored, so a huge number runs out of memory |
+| `coast_beats` | 8 | How many beats are forecast after each note, and so tapped in a silence. See [its limits](#early-taps-and-the-forecast) |
 | `anticipation_ms` | 0 | How long before the leader's beat each tap is aimed, from 0 to 200. See [Tapping early](#tapping-early) |
 | `oscillators` | `spread(512, 250.0, 1500.0)` | The bank |
 
 A note is refused with `BadNote` if it's earlier than the last one that sounded, more than 2^53 ms from 0, or of a strength that's negative or not finite. Taps that aren't strictly increasing are refused with `TapOutOfOrder`.
-
-## The model
-A note within a quarter of a beat of an oscillator's own pulls its phase and its tempo toward the note. The pull is stronger for a louder note and a more willing oscillator. Every note of a chord pulls, toward the time at which the chord was struck, so chords are followed through deeper rubato than lone notes. The note also adds to that oscillator's score, by how near it fell and how appealing the tempo is. Oscillators within 5% in tempo and 15% of a beat in phase merge into a pulse, which has the score of its best member. The leading pulse follows its own best member from note to note, until an oscillator of another pulse has outscored it at every note for `hold_ms`.
-
-Two pulses are twins if, as reported, they're within those limits of each other, by the measure of the longer. A twin of the leader or of a stronger rival isn't listed, and its place goes to the next pulse. If the leader's twin gets ahead, the leader follows that, and no change is recorded.
-
-Following is limited. A chord is a note and all that sound up to and including 40 ms after it, and one chord moves the leader's period by at most 10%, and its beat by at most 15% of that period. Only a recorded change moves it further. Following by such steps isn't a change of mind, however far it goes in the end, and nor is passing to a twin.
-
-A chord that's followed within 150 ms by a note over 1.2 times as strong as any of its own was usually a pickup, and is taken back. So once a steady beat of 450 to 750 ms is found, pickups 75 to 125 ms early leave a tap within 60 ms of every beat. That's for lone pickups at most 80% as strong as their beats, and at most 70% where both are chords of up to four. A pickup isn't known for one until its beat has been tapped, so it still brings that tap a little early. One that's nearly as strong as its beat can take the taps with it, with no change recorded.
-
-A chord on the beat with a louder melody just after it can look the same. So if the chord is the stronger in total, and the note is at most 1.4 times as strong as any of its own, whichever had the beat first keeps it, and that's the chord if neither did. Pickups like that can therefore take the taps if they're there from the start, or if the beat is lost among them.
-
-For a melody, the limit is 4/3. Take equal chords of three to six notes on a steady beat of 450 to 600 ms, and lone notes on any of the three sixteenths after each, at most 4/3 as strong as one note of the chord. With the usual settings, in 99 in 100 such pieces every beat after the first 15 has a tap within 60 ms. A melody that's over 1.4 times as strong, and within 150 ms of its chords, makes pickups of them and takes the taps, with no change recorded.
-
-Among fast notes, an oscillator only feels those that are nearest to its beat, and a chord with no accent pulls no more than one loud note. So with the usual settings, equal notes or chords of up to six, at any even spacing from 60 to 250 ms, get a leader of 300 to 900 ms and are tapped to the end. Such a run can't settle which beat is meant, so if it fits the leader, only the notes on the leader's beats count, and the beat is kept. That takes a beat of 345 to 900 ms and exactly equal strengths, since any difference is heard as an accent. A run that enters off the beat is first heard as rubato, so it can put a tap or two off. The beat is kept through 99 in 100 such runs of chords, but is lost in about 1 in 7 of lone notes. Short runs that enter off the beat again and again often lose it too.
-
-The constants were tuned on generated performances, and haven't been fitted to human taps. On those in tests/listening.tests with beats of 480 to 750 ms, the mean F-measure against the intended beat is 0.96 with accents, 0.88 without, 0.96 when speeding up and 0.92 with a 5% sway. Against the made-up listeners of bench/study.stet, it's 0.85 with the usual settings, and 0.83 over all 25. Deeper rubato in lone notes tends to show up as changes of mind.
-
-These are the mean F-measures of 200 such performances with accents, rubato and four-note chords on the beat. The benchmark, in brackets, is this model before it had any limits on fast notes or on following.
-
-| Chords | 10% sway | 15% sway |
-|-|-|-|
-| Struck together | 0.88 (0.89) | 0.77 (0.80) |
-| Each note with its own time and strength | 0.91 (0.93) | 0.81 (0.85) |
-
-A beat that's far from `preferred_period_ms` is usually tapped at half or double time, and a fast one with no accents is often missed. So set the preference near the tempo that you expect. These are the mean F-measures, with accents and without:
-
-| Beat | Usual preference | Preference in the middle of the range |
-|-|-|-|
-| 250 to 350 ms | 0.64, 0.43 | 0.97, 0.90 |
-| 350 to 480 ms | 0.97, 0.76 | 0.98, 0.91 |
-| 750 to 1,000 ms | 0.71, 0.66 | 0.95, 0.87 |
-| 1,000 to 1,500 ms | 0.64, 0.64 | 0.92, 0.82 |
 
 ## Tapping early
 People tap a little ahead of the beat, and `anticipation_ms` lets the model do so too. It moves the taps, their continuation and `next_tap`, and listeners are compared with the earlier taps. Pulses, changes of mind and their scores stay as they are.
@@ -95,9 +104,9 @@ Only paired taps count in that mean, so the usual tolerance understates a large 
 | 60 ms early | 0 | 150 | -56 | 0.98 |
 | 60 ms early | 56 | 70 | -4 | 0.96 |
 
-An early tap doesn't peek, so a note between it and its beat is too late to correct it. The taps therefore aren't always exactly those of 0, moved earlier. On the study's pieces, with 40 or 200, at least 95% are within 30 ms of that. The forecast also ends that much sooner, so if `coast_beats` beats last little longer than the anticipation, raise it, or taps will be missed between notes.
-
 ## Listeners' changes of mind
+`find_changes` lists the changes of mind in a listener's taps. `score_changes` also says whether the model foresaw each one, and pairs them with the model's own.
+
 ```stet
 import lab/entrain { Note }
 
@@ -115,11 +124,83 @@ fn main() {
   if score.mean_lag_ms is some(lag_ms) { Console.print("the lag is {lag_ms} ms") }
 }
 ```
-This prints `500 to 700 ms at 13000`, `rival 0 foresaw it` and `the lag is -1400 ms`. Rivals count from 0, and the lag is negative because the listener changed 1.4 s before the model.
+It prints:
+```text
+500 to 700 ms at 13000
+rival 0 foresaw it
+the lag is -1400 ms
+```
+Rivals count from 0, and the lag is negative because the listener changed 1.4 s before the model.
 
-A listener has changed their mind when their taps stop being steady, and then five steady ones have a period over 1.2 times longer or shorter, or are over 30% of a period off the old beat. So a gradual change of tempo isn't one, and a sudden one by less than 1.24 times can be missed, even with perfect taps. A pulse foresaw it if, after the last note before it, that pulse had the new period to within a ratio of 1.1, and a beat within 20% of a period of it. The model's changes from a listener's first tap to their last are paired with that listener's as taps are. NOTES.md has the exact rules.
+A listener has changed their mind when their taps stop being steady, and then five steady ones have a period over 1.2 times longer or shorter, or are over 30% of a period off the old beat. NOTES.md has the exact rules.
 
-These limits are from bench/limits.stet, and haven't been measured on people. Its made-up listeners start at a beat of 400 to 800 ms, miss 3% of their taps and add a stray one after 1%. There are 1,000 for each figure. A real change is found if one is listed within 5 s of it, with its new period right to 10%.
+Two periods agree if the longer is at most 1.1 times the shorter. A pulse foresaw a change if, after the last note before it, that pulse's period agreed with the new one, and the change came within 20% of the pulse's period of one of its beats. The model's changes from a listener's first tap to their last are paired with that listener's as taps are, with the window as the tolerance.
+
+## How the model hears
+**Notes pull the oscillators.** A note within a quarter of a beat of an oscillator's own pulls its beat and its tempo toward the note. The pull is stronger for a louder note and a more willing oscillator. Every note of a chord pulls, toward the time at which the chord was struck. The note also adds to the oscillator's score, by how near it fell and how near the tempo is to the preferred one.
+
+**Oscillators merge into pulses.** Those within 5% in tempo and 15% of a beat make one pulse, which has the score of its best member. Two pulses can still come out within those limits of each other, by the measure of the longer, and then they're *twins*. A twin of the leader or of a stronger rival isn't listed, and its place goes to the next pulse.
+
+**The leader follows the music by small steps.** It follows its own best member from note to note, or its twin if that gets ahead. Neither is a change of mind. One chord moves its period by at most 10%, and its beat by at most 15% of that period. Only a change of mind moves it further, and that comes when an oscillator of another pulse has outscored it at every note for `hold_ms`.
+
+**A pickup is taken back.** A *pickup* is a softer note or chord just before the beat. A chord is usually taken for one if the next begins within 150 ms, and has a note over 1.2 times as strong as any of its own. The model then undoes what the pickup did to the oscillators.
+
+**A melody can look the same.** A chord on the beat may have a louder *melody* note just after it. So if the earlier chord is at least as strong in total, and the louder note is at most 1.4 times as strong as any of its own, whichever had the beat first keeps it. If neither did, the earlier chord does.
+
+**A run keeps the beat that it finds.** A *run* is a series of equal notes or chords that are fast and evenly spaced. It can't settle which beat is meant, so if it fits the leader, only the notes on the leader's beats count. Among any fast notes, an oscillator only feels those that are nearest to its beat, and a chord with no accent pulls no more than one loud note.
+
+## Limits
+The constants were tuned on generated performances, and haven't been fitted to human taps. These limits are for the usual settings, unless they say otherwise.
+
+### Tempo
+On the performances in tests/listening.tests with beats of 480 to 750 ms, the mean F-measure against the intended beat is 0.96 with accents, 0.88 without, 0.96 when speeding up and 0.92 when the tempo sways by 5%. Against the made-up listeners of the study in bench/study.stet, it's 0.85 with the usual settings, and 0.83 over all 25 that it tries.
+
+A beat that's far from `preferred_period_ms` is usually tapped at half or double time, and a fast one with no accents is often missed. So set the preference near the tempo that you expect. These are the mean F-measures, with accents and without:
+
+| Beat | Usual preference | Preference in the middle of the range |
+|-|-|-|
+| 250 to 350 ms | 0.64, 0.43 | 0.97, 0.90 |
+| 350 to 480 ms | 0.97, 0.76 | 0.98, 0.91 |
+| 750 to 1,000 ms | 0.71, 0.66 | 0.95, 0.87 |
+| 1,000 to 1,500 ms | 0.64, 0.64 | 0.92, 0.82 |
+
+### Rubato
+Chords are followed through deeper rubato than lone notes, in which a sway of over 5% tends to show up as changes of mind. These are the mean F-measures of 200 such performances with accents, rubato and four-note chords on the beat. The benchmark, in brackets, is this model before it had any limits on fast notes or on following.
+
+| Chords | 10% sway | 15% sway |
+|-|-|-|
+| Struck together | 0.88 (0.89) | 0.77 (0.80) |
+| Each note with its own time and strength | 0.91 (0.93) | 0.81 (0.85) |
+
+### Pickups
+Once a steady beat of 450 to 750 ms is found, pickups 75 to 125 ms early leave a tap within 60 ms of every beat. That's for lone pickups at most 80% as strong as their beats, and at most 70% where both are chords of up to four. A pickup isn't known for one until its beat has been tapped, so it still brings that tap a little early.
+
+A pickup that's nearly as strong as its beat can take the taps with it, with no change recorded. So can a chord pickup that looks like a beat with a melody after it, if it's there from the start, or if the beat is lost among such pickups. For example, four-note chords 100 ms before each click take the taps from the start if they're 75% as strong, but not if they're 70%.
+
+### Melodies
+Chords keep the beat under a melody that's up to 4/3 as strong. Take equal chords of three to six notes on a steady beat of 450 to 600 ms, and lone notes on any of the three sixteenths after each, at most 4/3 as strong as one note of the chord. In 99 in 100 such pieces, every beat after the first 15 has a tap within 60 ms.
+
+A melody that's over 1.4 times as strong, and within 150 ms of its chords, makes pickups of them and takes the taps, with no change recorded.
+
+### Fast notes and runs
+Equal notes or chords of up to six, at any even spacing from 60 to 250 ms, get a leader of 300 to 900 ms and are tapped to the end.
+
+A beat of 345 to 900 ms is kept through a run that fits it and starts on the beat. The strengths have to be exactly equal, since any difference is heard as an accent. A run that enters off the beat is first heard as rubato, so it can put a tap or two off. The beat is kept through 99 in 100 such runs of chords, but is lost in about 1 in 7 of lone notes. Short runs that enter off the beat again and again often lose it too.
+
+### The leader can drift with no change of mind
+The leader's small steps can add up to another beat or tempo, however long `hold_ms` is. No change is recorded then, so `score_changes` has none to pair with a listener's. For example, take three-note chords every 500 ms. If from some point each is followed by another 375 ms later, the taps move to the added chords within 15 s, and stay a quarter of a beat early.
+
+### Early taps and the forecast
+An early tap doesn't peek, so a note between it and its beat is too late to correct it. The taps therefore aren't always exactly those of 0, moved earlier. On the study's pieces, with 40 or 200, at least 95% are within 30 ms of that. The forecast also ends that much sooner, so if `coast_beats` beats last little longer than the anticipation, raise it, or taps will be missed between notes.
+
+`coast_beats` can't be used to mean "for ever". Each beat is stored, and planned again at each note that a tracker hears, so a huge number is slow and can run out of memory.
+
+### Finding and pairing listeners' changes
+A gradual change of tempo isn't a change of mind, and a sudden one by less than 1.24 times can be missed, even with perfect taps.
+
+A listener's change can be paired with a farther change of the model's while a nearer one goes unpaired, which skews the mean lag. That's rare with the usual `hold_ms`, but commoner with a short one, so take care when you compare lags between holds.
+
+These figures are from bench/limits.stet, and haven't been measured on people. Its made-up listeners start at a beat of 400 to 800 ms, miss 3% of their taps and add a stray one after 1%. There are 1,000 for each figure. A real change is found if one is listed within 5 s of it, with its new period right to 10%.
 
 | Standard deviation of a tap | 15 ms | 25 ms | 40 ms |
 |-|-|-|-|
@@ -147,11 +228,11 @@ With the study's 30 listeners, `score_changes` takes about 1.1 times as long as 
 A call uses one core. To use more, give each its own pieces, as in `parallel.map(pieces, piece => entrain.listen(piece.notes, piece.listeners))`.
 
 ## What's proved
-These rules hold for calls that return, on pieces that a tracker gets through, so they don't rule out a panic. Most are stated on the calls in entrain.stet, and those about many notes are in proved.stet.
+The compiler proves the rules below. They hold with any settings, for all calls that return, on pieces that a tracker gets through, so they don't rule out a panic. Most are stated on the calls in entrain.stet, and those about many notes are in proved.stet.
 
 They don't say that the model finds the beat, or that there's ever a leader or a tap. How the oscillators move and are scored, and how a pulse's period, beat and score come from its members, are only tested.
 
-The model:
+These are proved of the model:
 - **`listen` is a tracker.** Its leader, rivals, changes and taps (with the continuation) are exactly those of a tracker that hears the same notes one by one. So the rules on the model hold for both.
 - **Nothing peeks.** Whatever is played from some time on, the taps up to and including that time stay as they were predicted, and so do the changes of mind before it.
 - **A recorded change of mind waits.** The lead goes to the pulse around one oscillator, which has outscored the leader for at least `hold_ms`, at every note that sounded in that time. No oscillator stays ahead that long without a change being recorded. That the change's `from` pulse is the leader that lost is only tested.
@@ -163,17 +244,19 @@ The model:
 - **Taps are aimed at the leader's beats.** Each tap that's planned at a note comes `anticipation_ms` before one of those beats, or else 1 ms after that note. Which beats get a tap is only tested.
 - **The anticipation moves only the taps.** With any two anticipations, `listen` gives the same leader, rivals and changes, and `score_changes` gives the same report.
 
-Listeners:
+These are proved of the comparison with listeners:
 - **No tap is in two pairs.** Each pair is a real predicted tap and a real human tap within the tolerance. No other pairing has more pairs, but another may have nearer ones. Precision, recall, F-measure and mean asynchrony are those of the pairs.
 - **A listener's changes are exactly those that NOTES.md defines.** Once a change's fifth tap is made, no later tap moves, alters or removes it. `score_changes` lists the same changes as `find_changes`.
 - **What foresaw a change doesn't peek.** The leader and then its rivals are tried in order, as a tracker had them after the last note before the change, and the first that foresees it is named. So no note from the change's time on affects the answer. Whether one pulse foresees one change is only tested.
 - **No change is in two pairs, and no other pairing has more.** Each pair is one of the listener's changes and one of the model's, within the window. The model's changes are those that `listen` gives, from the listener's first tap to their last, and several at one time count as one.
 
-Bad input:
+These are proved of bad input:
 - **Exactly the bad notes described above are refused,** by a tracker, `listen` and `score_changes`. The refusal names the first bad note and something that's wrong with it, and leaves a tracker as it was.
 - **Exactly the taps that aren't strictly increasing are refused,** by `compare`, `listen`, `find_changes` and `score_changes`.
 
 ## What's only tested
+The rest is checked on fixed and randomly drawn pieces, so there may be others on which it doesn't hold.
+
 - Every answer is exactly that of a plain version in tests/plain.tests, which runs one oscillator at a time. That covers the bank's arithmetic, how chords, pickups, melodies and runs are weighed and taken back, a pulse's members, score and averages, the rivals, passing to a twin, which of several waiting rivals wins, the warm-up, and where a report's taps end and its continuation begins.
 - With an anticipation of 0, 300 drawn pieces get a fixed set of answers. With any other, steady clicks of 345 to 900 ms get the same forecast, only earlier, with no tap lost or doubled. Clicks that are closer than the anticipation are each still tapped, and early listeners are matched as the figures above say.
 - Dividing every strength by the same number moves no tap.
