@@ -81,8 +81,8 @@ fn Chords.next(self, time_ms: Int) -> Chord {
   }
 }
 
-// Adds a note to the current chord. Returns none unless it's the note that makes that clash with
-// the chord before.
+// Adds a note to the current chord. Returns none unless this is the note at which that chord
+// becomes loud enough to clash with the one before.
 pub fn Chords.add(edit self, time_ms: Int, strength: F64) -> Clash? {
   previous = @recent.previous.sound
   edit chord = @recent.current

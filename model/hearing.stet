@@ -60,7 +60,7 @@ pub inline fn Hearing.play(edit self, onset: Onset, leading: Group?, edit bank: 
   claim if not onset.starts_chord { identical(@anchor(), (old self).anchor()) }
 
   if onset.starts_chord {
-    // An opening is the two chords before this one, so it has to go before the first is forgotten.
+    // An opening is the two chords that are remembered now. Moving on would forget the first.
     if onset.run is some(run) and run.opening is some(opening) {
       @take_back_opening(opening, run.step_ms, onset, edit bank)
     }
